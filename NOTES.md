@@ -1,0 +1,28 @@
+# Notes
+
+## Open questions
+The brief is silent on these. Each has the answer that the app gives today.
+- **What if more people are going than the bus seats?** Nobody is bumped, since the brief gives no order to bump them in. The secretary can't confirm until she hires a larger bus or somebody withdraws.
+- **What if a member drops out after the list is confirmed?** They ask the secretary, who reopens the outing. They change their reply, and she confirms again at the new price. The app doesn't record who has paid.
+- **What about a member who has no email, or won't use the app?** They can't be on a list, because nobody may reply for anyone else.
+- **Which currency?** Dollars, since the brief speaks of cents.
+
+## Rules that always hold
+Who may see and do what:
+- A visitor sees only the sign-in form. People join by invitation.
+- A member sees every outing, who is going and the price. They give and change their own reply.
+- A member's reply is shown only to them and the secretaries. The one exception is that a companion is told who has named them. Others can still guess at a limit, by watching who leaves the list as the price moves.
+- A secretary is a member who also sees every reply. She posts, edits, confirms, reopens and cancels outings, and invites and removes members.
+- An admin is a secretary who also gives out roles.
+
+The list:
+1. Nobody is confirmed unless they said yes and all their conditions hold: their companion is confirmed too, and their share is no more than their limit.
+2. Nobody is left out who could have gone. So two people who each need the other go together, and so does a longer ring.
+3. The shares add up to the bus's cost, to the cent, and no two differ by more than a cent.
+4. Only a member can give or change their own reply. Not even an admin can.
+5. Confirming fails if any reply, or the outing itself, has changed since the secretary saw the list. That includes a reply that was changed and changed back.
+6. While an outing is confirmed, its replies, details and shares stay as they are.
+7. Nobody replies once the bus has left or the outing is canceled, and a canceled outing stays canceled.
+8. Nobody is confirmed without a seat.
+9. Only a secretary posts or changes an outing.
+10. A preview changes nothing, and shows what a real withdrawal would do.
