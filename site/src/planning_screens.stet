@@ -1,0 +1,52 @@
+// Where the secretary posts an outing.
+import editing { Draft }
+import locale
+import router
+import ../../src/outing { Details }
+import ../../src/planning
+import ./layout { Field, MemberLayout, MoneyField }
+
+view NewOutingScreen() at "/outings/new" in MemberLayout {
+  var draft = Draft<Details>.blank()
+
+  <title>"Post an outing"</title>
+  <h1>"Post an outing"</h1>
+  <form
+    class="card sheet"
+    edits={edit @draft}
+    key={1}
+    on.submit={
+      _ = await Server.planning.post(locale.zone_name() else "UTC", form)
+      form.reset()
+      router.push("/")
+    }
+  >
+    <OutingFields details={edit @draft}/>
+    <footer>
+      <button class="primary">"Post it"</button>
+      <button type="button" on.click={router.push("/")}>"Cancel"</button>
+    </footer>
+  </form>
+}
+
+view OutingFields(edit details: Draft<Details>) {
+  <Field label="Where are you going?" value={edit @details.title} required/>
+  <div>
+    <label>
+      "About the day (optional)"
+      <textarea rows="3" value={edit @details.description}></textarea>
+    </label>
+  </div>
+  <div class="field-pair">
+    <Field label="Day" type="date" value={edit @details.day} required/>
+    <Field label="The bus leaves at" type="time" value={edit @details.departure} required/>
+  </div>
+  <Field label="Meeting place" value={edit @details.meeting_place} required/>
+  <div class="field-pair">
+    <MoneyField label="Cost of the bus" value={edit @details.cost} required/>
+    <Field label="Seats on the bus (optional)" inputmode="numeric" value={edit @details.seats}/>
+  </div>
+  <div class="field-pair">
+    <Field label="Ask for replies by (optional)" type="date" value={edit @details.reply_by}/>
+  </div>
+}

@@ -1,0 +1,27 @@
+// An outing, as it's saved. A form shows the message that follows each `where`.
+import time
+import ../share/money { Amount }
+
+pub type Title = Text
+  where not it.is_blank() and it.char_count() <= 80, "Name the outing, in up to 80 characters."
+
+pub type MeetingPlace = Text
+  where not it.is_blank() and it.char_count() <= 120, "Say where to meet, in up to 120 characters."
+
+pub type Description = Text where it.char_count() <= 2_000, "Keep this to 2,000 characters."
+pub type Seats = Int where 1 <= it <= 500, "Enter from 1 to 500 seats, or leave this blank."
+
+// What the secretary writes.
+pub data Details {
+  title: Title,
+  description: Description = "",
+  day: time.Date,
+  departure: time.TimeOfDay,
+  meeting_place: MeetingPlace,
+  cost: Amount,
+  seats: Seats? = none,
+  reply_by: time.Date? = none,
+}
+
+// `leaves_at` is the moment when the clocks in `zone` show the day and time of departure.
+pub data Outing { details: Details, zone: Text, leaves_at: Moment }

@@ -1,0 +1,43 @@
+// The secretary posts an outing.
+import calls
+import tzdata
+import zone
+import server/backend { Staff, Tx }
+import ./outing { Details, Outing }
+import ./state { State }
+
+// `zone_name` comes from the secretary's browser, so the club has no time zone to set up.
+export mutation post(
+  _: Staff,
+  edit db: State,
+  edit tx: Tx,
+  zone_name: Text,
+  details: Details,
+) -> Text {
+  known_zone = if tzdata.load(zone_name) is none { "UTC" } else { zone_name }
+  leaves_at = checked_departure(details, known_zone, tx.now)
+  id = tx.new_id()
+  db.outings.insert(id, Outing { details, zone: known_zone, leaves_at })
+  id
+}
+
+// Returns when the bus leaves, or refuses dates that make no sense.
+fn checked_departure(details: Details, zone_name: Str, now: Moment) -> Moment {
+  clocks = tzdata.load(zone_name) else zone.Zone.new_utc()
+  leaves_at = match clocks.to_moment(zone.LocalTime {
+    date: details.day,
+    time: details.departure,
+  }) {
+    :unique(moment) | :ambiguous(_, moment) | :skipped(_, moment) => moment
+  }
+
+  if leaves_at <= now {
+    fail calls.invalid("That day and time have already passed.", field: "day")
+  }
+
+  if details.reply_by is some(last_day) and last_day > details.day {
+    fail calls.invalid("Ask for replies by the day of the outing, or sooner.", field: "reply_by")
+  }
+
+  leaves_at
+}

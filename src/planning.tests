@@ -1,0 +1,85 @@
+import test_tabs { BrowserTab, css }
+import server/scenarios { anonymous, kill, start, wait }
+import ./account { joined, signed_in }
+import ./main { play }
+import ./outing { day, gardens }
+import ./outings
+
+with scenarios
+
+fn fill_in(tab: BrowserTab, date: Str, cost: Str) {
+  tab.click("Post an outing")
+  tab.type("Where are you going?", "Lighthouse")
+  tab.type("Day", date)
+  tab.type("The bus leaves at", "09:15")
+  tab.type("Meeting place", "Church hall")
+  tab.type("Cost of the bus", cost)
+}
+
+test "the secretary posts an outing, and members see the soonest first" with test_tabs {
+  play(() => {
+    sue = signed_in("admin")
+    tab = sue.open_tab("/")
+    expect tab.is_visible("No outings are planned")
+    _ = sue.send(Server.planning.post("UTC", gardens()))
+    fill_in(tab, "2027-03-09", "1250.5")
+    tab.click("Post it")
+
+    member = joined("ann").open_tab("/")
+    expect member.texts(css(".outing-card h2")) == ["Lighthouse", "Rose gardens"]
+    expect member.has_text(css("main"), "Tuesday, March 9, 2027")
+    expect member.has_text(css("main"), "$1,250.50")
+    expect not member.is_visible("Post an outing")
+  })
+}
+
+test "a mistake in the form is explained, and what was typed stays" with test_tabs {
+  play(() => {
+    tab = signed_in("admin").open_tab("/")
+    fill_in(tab, "2027-02-28", "-5")
+    tab.click("Post it")
+    expect tab.is_visible("Enter an amount from $0 to $100,000.")
+    tab.type("Cost of the bus", "500")
+    tab.click("Post it")
+    expect tab.is_visible("That day and time have already passed.")
+    tab.type("Day", "2027-03-09")
+    tab.type("Ask for replies by (optional)", "2027-03-10")
+    tab.click("Post it")
+    expect tab.is_visible("Ask for replies by the day of the outing, or sooner.")
+    expect tab.value("Meeting place") == "Church hall"
+  })
+}
+
+test "only a secretary can post" {
+  play(() => {
+    posting = Server.planning.post("UTC", gardens())
+    expect joined("ann").send(posting) fails e and e.kind is :forbidden
+    expect anonymous().send(posting) fails e and e.kind is :signed_out
+  })
+}
+
+test "the bus leaves by the secretary's clock, and not the server's" {
+  play(() => {
+    sue = signed_in("admin")
+
+    // It's 9:00 in London and 1:00 in Los Angeles, where 8:30 is still to come.
+    today = Details { ..gardens(), day: day("2027-03-01") }
+    expect sue.send(Server.planning.post(each("Europe/London", "Nowhere"), today)) fails _
+    _ = sue.send(Server.planning.post("America/Los_Angeles", today))
+    wait(7h)
+    expect sue.send(Server.outings.upcoming()).size == 1
+    wait(1h)
+    expect sue.send(Server.outings.upcoming()).is_empty()
+  })
+}
+
+test "an outing is posted once, even if it's sent again after the server is killed" {
+  play(() => {
+    same_call = signed_in("admin").with_header("idempotency-key", "k1")
+    id = same_call.send(Server.planning.post("UTC", gardens()))
+    kill()
+    start([])
+    expect same_call.send(Server.planning.post("UTC", gardens())) == id
+    expect same_call.send(Server.outings.upcoming()).size == 1
+  })
+}
