@@ -2,6 +2,8 @@
 // conditions fail. Leaving someone out never helps anyone else, so what remains is the one largest
 // group that works.
 import ../share/money { Amount }
+import ./promises { is_acceptable, loses_nobody }
+import ./shares { Shares }
 
 // What a yes depends on: a companion's id, and the most that they'd pay.
 pub data Conditions { companion: Text? = none, limit: Amount? = none }
@@ -21,15 +23,21 @@ pub fn settle(yeses: Group, cost: Amount) -> Settled {
     yeses.get(id) == conditions and conditions.obstacle(result.group, cost) is none
   }
 
+  claim loses_nobody(result.group, yeses, cost)
   claim terminates
 
   var group = copy yeses, rounds = List<Round>()
   loop {
     invariant every id, conditions in group { yeses.get(id) == conditions }
+    invariant loses_nobody(group, yeses, cost)
     decreases group.size
 
     var staying = copy group
     staying.retain((_, conditions) => conditions.obstacle(group, cost) is none)
+    prove every shares: Shares {
+      if is_acceptable(shares, yeses, cost) { every id, _ in shares { staying.has(id) } }
+    } by { promises.nobody_is_lost(shares, group, yeses, cost) }
+
     if staying.size == group.size { return Settled { group, rounds } }
     rounds.push(describe_round(group, cost))
     group = staying

@@ -1,0 +1,78 @@
+// What the club promises about a list of passengers, and the lemmas that tie the code to that.
+// Nothing here is run.
+import ../share/money { Amount }
+import ./group { Conditions, Group }
+import ./shares { Shares }
+
+// This is written from the brief, and calls none of the code that it judges.
+pub spec fn is_acceptable(shares: Shares, yeses: Group, cost: Amount) -> Bool {
+  adds_up = shares.values().sum(share => share.units) == cost.units
+  is_even = every _, one in shares { every _, other in shares { one.units <= other.units + 1 } }
+  conditions_hold = every id, share in shares {
+    yeses.get(id) is some(conditions)
+      and share >= 0
+      and (conditions.companion is not some(companion) or shares.has(companion))
+      and (conditions.limit is not some(limit) or share <= limit)
+  }
+
+  adds_up and is_even and conditions_hold
+}
+
+// Everyone who is on any acceptable list is in `going`.
+pub spec fn loses_nobody(going: Group, yeses: Group, cost: Amount) -> Bool {
+  every shares: Shares {
+    if is_acceptable(shares, yeses, cost) { every id, _ in shares { going.has(id) } }
+  }
+}
+
+// While a group has everyone from an acceptable list, a round leaves none of them out.
+pub proof fn nobody_is_lost(shares: Shares, going: Group, yeses: Group, cost: Amount) {
+  require is_acceptable(shares, yeses, cost)
+  require every id, _ in shares { going.has(id) }
+  require every id, conditions in going { yeses.get(id) == conditions }
+  claim every id, _ in shares { going[id].obstacle(going, cost) is none } by {
+    if going[id].limit is some(limit) { more_people_raise_more(shares, going, limit) }
+  }
+}
+
+proof fn more_people_raise_more(shares: Shares, going: Group, limit: Amount) {
+  require every id, share in shares {
+    going.get(id) is some(conditions) and share.units <= conditions.most_beside(limit)
+  }
+  claim shares.values().sum(share => share.units) <= going.values().sum(it => it.most_beside(limit))
+  decreases shares.size
+
+  if shares.size > 0 {
+    id = shares.key_at(0)
+    more_people_raise_more(without(shares, id), without(going, id), limit)
+  }
+}
+
+spec fn without<V: Copy + Owned>(entries: Map<Text, V>, id: Text) -> Map<Text, V> {
+  var rest = copy entries
+  rest.swap_remove(id)
+  rest
+}
+
+// In a settled group everyone would pay the even share, and enough of them would pay a cent more.
+pub proof fn even_split_fits(going: Group, cost: Amount) {
+  require going.size > 0
+  require every _, conditions in going { conditions.obstacle(going, cost) is none }
+  even = cost.units / going.size
+  claim every _, conditions in going { conditions.would_pay(even) }
+  claim cost.units % going.size <= going.values().count(it => it.would_pay(even + 1))
+
+  prove every _, conditions in going {
+    if conditions.limit is some(limit) {
+      spare_cents = going.values().count(it => it.would_pay(limit.units + 1))
+      limit.units * going.size + spare_cents >= cost.units and spare_cents < going.size
+    }
+  } by {
+    if conditions.limit is some(limit) { most_raised(going.values(), limit) }
+  }
+}
+
+proof fn most_raised(everyone: [Conditions], limit: Amount) {
+  claim everyone.sum(it => it.most_beside(limit))
+    == limit.units * everyone.size + everyone.count(it => it.would_pay(limit.units + 1))
+}
