@@ -1,9 +1,28 @@
 // Who may see what. Queries and mutations get their rows from these functions.
+import calls
 import server/backend { User }
+import server/private_rows
 import ./outing { Outing }
+import ./reply { Answer }
 import ./state { State }
 
-// Every member may see every outing. These are by id, with the soonest first.
+// ## Outings
+// Every member may see every outing.
+
+pub fn outing(db: State, _user: User, id: Str) -> Outing {
+  db.outings.get(id) else fail calls.not_found("There's no such outing.")
+}
+
+// These are by id, with the soonest first.
 pub fn upcoming_outings(db: State, _user: User, now: Moment) -> List<(Text, Outing)> {
   db.outings.all_by(it => it.leaves_at).after(now).map(row => (row.key(), row.value()))
+}
+
+// ## Replies
+// What someone can afford is their own business, so replies are private rows. main.stet lists the
+// functions that may look inside one.
+
+pub fn own_answer(db: State, user: User, outing_id: Str) -> Answer? {
+  stored = try db.replies.get((outing_id, user.id))
+  stored.read(private_rows.read_as(user.id))?.answer
 }

@@ -2,7 +2,10 @@ import server/access_test { Customer }
 import server/scenarios { anonymous }
 import server/two_worlds
 import ./account { joined, signed_in }
+import ./club { post, reply_call }
+import ./group { at_most }
 import ./main { play }
+import ./outing { gardens }
 import ./people { invited }
 
 // This fails if a user can see or change what's another's, or use what's only for staff. It finds
@@ -13,6 +16,7 @@ test "each route keeps users apart" with scenarios {
     :shared("/_calls/account/join"),
     :shared("/_calls/reset/*"),
     :shared("/_calls/outings/upcoming"),
+    :shared_input("POST /_calls/replies/give", "outing_id"),
   ])
 }
 
@@ -45,6 +49,7 @@ fn set_up_users(name: Str) -> Customer {
   expect signed_out.post("/_calls/sign_out", "").status() == 204
   ((clerk, _), (leaver, leaver_id)) =
     (invited("clerk-{name}", :secretary), invited("left-{name}", :secretary))
+  _ = user.send(reply_call(post(gardens()), :yes(at_most(73.5))))
   Customer {
     people: [user],
     staff: [copy admin, copy clerk],  // They may see every user's data.

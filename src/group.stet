@@ -35,8 +35,12 @@ pub fn settle(yeses: Group, cost: Amount) -> Settled {
     var staying = copy group
     staying.retain((_, conditions) => conditions.obstacle(group, cost) is none)
     prove every shares: Shares {
-      if is_acceptable(shares, yeses, cost) { every id, _ in shares { staying.has(id) } }
-    } by { promises.nobody_is_lost(shares, group, yeses, cost) }
+      if is_acceptable(shares, yeses, cost) {
+        every id, _ in shares { staying.has(id) }
+      }
+    } by {
+      promises.nobody_is_lost(shares, group, yeses, cost)
+    }
 
     if staying.size == group.size { return Settled { group, rounds } }
     rounds.push(describe_round(group, cost))

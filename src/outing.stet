@@ -1,4 +1,5 @@
 // An outing, as it's saved. A form shows the message that follows each `where`.
+import calls
 import time
 import ../share/money { Amount }
 
@@ -25,3 +26,7 @@ pub data Details {
 
 // `leaves_at` is the moment when the clocks in `zone` show the day and time of departure.
 pub data Outing { details: Details, zone: Text, leaves_at: Moment }
+
+pub fn Outing.check_is_open(self, now: Moment) {
+  if now >= @leaves_at { fail calls.invalid("The time for this outing has passed.") }
+}

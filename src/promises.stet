@@ -7,7 +7,10 @@ import ./shares { Shares }
 // This is written from the brief, and calls none of the code that it judges.
 pub spec fn is_acceptable(shares: Shares, yeses: Group, cost: Amount) -> Bool {
   adds_up = shares.values().sum(share => share.units) == cost.units
-  is_even = every _, one in shares { every _, other in shares { one.units <= other.units + 1 } }
+  is_even = every _, one in shares {
+    every _, other in shares { one.units <= other.units + 1 }
+  }
+
   conditions_hold = every id, share in shares {
     yeses.get(id) is some(conditions)
       and share >= 0
@@ -21,7 +24,9 @@ pub spec fn is_acceptable(shares: Shares, yeses: Group, cost: Amount) -> Bool {
 // Everyone who is on any acceptable list is in `going`.
 pub spec fn loses_nobody(going: Group, yeses: Group, cost: Amount) -> Bool {
   every shares: Shares {
-    if is_acceptable(shares, yeses, cost) { every id, _ in shares { going.has(id) } }
+    if is_acceptable(shares, yeses, cost) {
+      every id, _ in shares { going.has(id) }
+    }
   }
 }
 
@@ -39,6 +44,7 @@ proof fn more_people_raise_more(shares: Shares, going: Group, limit: Amount) {
   require every id, share in shares {
     going.get(id) is some(conditions) and share.units <= conditions.most_beside(limit)
   }
+
   claim shares.values().sum(share => share.units) <= going.values().sum(it => it.most_beside(limit))
   decreases shares.size
 
@@ -58,6 +64,7 @@ spec fn without<V: Copy + Owned>(entries: Map<Text, V>, id: Text) -> Map<Text, V
 pub proof fn even_split_fits(going: Group, cost: Amount) {
   require going.size > 0
   require every _, conditions in going { conditions.obstacle(going, cost) is none }
+
   even = cost.units / going.size
   claim every _, conditions in going { conditions.would_pay(even) }
   claim cost.units % going.size <= going.values().count(it => it.would_pay(even + 1))

@@ -1,0 +1,27 @@
+// Helpers that set up a club for a scene.
+import calls { Edit, ExportCall, Seen }
+import server/scenarios { TestClient }
+import ./account { signed_in }
+import ./outing { Details }
+import ./people { invited }
+import ./planning
+import ./replies { Offer }
+import ./reply { Answer }
+
+pub data Member { client: TestClient, id: Text }
+
+pub fn member(name: Str) -> Member {
+  (client, id) = invited(name)
+  Member { client, id }
+}
+
+pub fn secretary() -> TestClient { signed_in("admin") }
+
+pub fn post(details: Details) -> Offer {
+  Offer { outing_id: secretary().send(Server.planning.post("UTC", details)), details }
+}
+
+// The call that the reply form makes, if it began from the answer `was`.
+pub fn reply_call(offer: Offer, answer: Answer, was: Answer? = none) -> ExportCall<Answer?> {
+  Server.replies.give(Seen.of(offer), Edit<Answer?>.of(was, answer))
+}
