@@ -3,8 +3,9 @@ import calls
 import server/backend { User }
 import server/private_rows
 import ./outing { Outing }
-import ./reply { Answer }
+import ./reply { Answer, Reply }
 import ./state { State }
+import ./tally { Standing, Tally }
 
 // ## Outings
 // Every member may see every outing.
@@ -25,4 +26,18 @@ pub fn upcoming_outings(db: State, _user: User, now: Moment) -> List<(Text, Outi
 pub fn own_answer(db: State, user: User, outing_id: Str) -> Answer? {
   stored = try db.replies.get((outing_id, user.id))
   stored.read(private_rows.read_as(user.id))?.answer
+}
+
+pub fn standing(db: State, user: User, outing_id: Str, saved: Outing) -> Standing {
+  whole_tally(db, outing_id, saved).standing_of(user.id)
+}
+
+fn whole_tally(db: State, outing_id: Str, saved: Outing) -> Tally {
+  var replies = Map<Text, Reply>()
+  for row in db.replies.all().under(outing_id) {
+    stored = row.value()
+    replies[row.key().1] = stored.read(private_rows.read_as(stored.owner)) else never
+  }
+
+  Tally(saved.details.cost, replies)
 }

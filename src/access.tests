@@ -2,11 +2,12 @@ import server/access_test { Customer }
 import server/scenarios { anonymous }
 import server/two_worlds
 import ./account { joined, signed_in }
-import ./club { post, reply_call }
-import ./group { at_most }
+import ./club { member, post, reply_call }
+import ./group { at_most, only_with, plain }
 import ./main { play }
 import ./outing { gardens }
 import ./people { invited }
+import ./reply { Answer }
 
 // This fails if a user can see or change what's another's, or use what's only for staff. It finds
 // each export by itself. What is listed here is meant for every member.
@@ -15,7 +16,7 @@ test "each route keeps users apart" with scenarios {
   access_test.run(play, set_up_users, [
     :shared("/_calls/account/join"),
     :shared("/_calls/reset/*"),
-    :shared("/_calls/outings/upcoming"),
+    :shared("/_calls/outings/*"),
     :shared_input("POST /_calls/replies/give", "outing_id"),
   ])
 }
@@ -33,6 +34,31 @@ test "only staff can tell what a member's email address is" with scenarios {
       () => admin.post_call(Server.people.invite("Ann", "ann@example.com", :member)),
       () => admin.post_call(Server.people.invite("Ann", "amy@example.com", :member)),
     )
+  })
+}
+
+test "a member can't tell another's limit, whom they named, or why they aren't going"
+    with scenarios {
+  set_time_limit(5m)
+  (one, another) = each(("no", "low"), ("low", "named"), ("high", "plain"))
+  two_worlds.run(play, worlds => {
+    (ann, bo, cy, offer) = (member("ann"), member("bo"), member("cy"), post(gardens()))
+    answers: Map<Text, Answer> = Map.of_pairs([
+      ("no", :no),
+      ("low", :yes(at_most(12))),
+      ("named", :yes(only_with(cy.id))),
+      ("high", :yes(at_most(150))),
+      ("plain", :yes(plain())),
+    ])
+
+    _ = worlds.secretly_either(
+      owner: ann.client,
+      outsiders: [copy bo.client, anonymous()],
+      () => ann.client.post_call(reply_call(offer, answers[one])),
+      () => ann.client.post_call(reply_call(offer, answers[another])),
+    )
+
+    _ = bo.client.send(reply_call(offer, :yes(only_with(ann.id))))
   })
 }
 

@@ -25,3 +25,10 @@ pub fn post(details: Details) -> Offer {
 pub fn reply_call(offer: Offer, answer: Answer, was: Answer? = none) -> ExportCall<Answer?> {
   Server.replies.give(Seen.of(offer), Edit<Answer?>.of(was, answer))
 }
+
+// Has a new member reply.
+pub fn replying(name: Str, offer: Offer, answer: Answer) -> Member {
+  newcomer = member(name)
+  _ = newcomer.client.send(reply_call(offer, answer))
+  newcomer
+}

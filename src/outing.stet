@@ -27,6 +27,13 @@ pub data Details {
 // `leaves_at` is the moment when the clocks in `zone` show the day and time of departure.
 pub data Outing { details: Details, zone: Text, leaves_at: Moment }
 
+// An outing has lapsed if its time has come and it was never confirmed.
+pub type Stage = open | lapsed
+
+pub fn Outing.stage(self, now: Moment) -> Stage {
+  if now < @leaves_at { :open } else { :lapsed }
+}
+
 pub fn Outing.check_is_open(self, now: Moment) {
-  if now >= @leaves_at { fail calls.invalid("The time for this outing has passed.") }
+  if @stage(now) is :lapsed { fail calls.invalid("The time for this outing has passed.") }
 }

@@ -1,12 +1,58 @@
 // The outings, as every member sees them.
 import server/backend { Now, User }
+import ../share/money { Money }
 import ./access
-import ./outing { Details }
+import ./account { name_of }
+import ./outing { Details, Outing, Stage }
+import ./reply { Answer }
 import ./state { State }
+import ./tally { Place, Standing }
 
-pub data Summary { key id: Text, details: Details }
+// `place` is that of the member who asked.
+pub data Summary {
+  key id: Text,
+  details: Details,
+  stage: Stage,
+  head_count: Int,
+  price: Money?,
+  place: Place,
+}
+
+// `going` is everyone's names, and `named_by` those who won't go without the member who asked.
+pub data Notice { summary: Summary, answer: Answer?, going: List<Text>, named_by: List<Text> }
+
+pub data Clubmate { key id: Text, name: Text }
 
 export query upcoming(user: User, db: State, now: Now) -> List<Summary> {
-  access.upcoming_outings(db, user, now)
-    .map(((id, outing)) => Summary { id, details: outing.details })
+  access.upcoming_outings(db, user, now).map(((id, outing)) => {
+    summarize(id, outing, access.standing(db, user, id, outing), now)
+  })
+}
+
+export query one(user: User, db: State, now: Now, id: Text) -> Notice {
+  outing = access.outing(db, user, id)
+  standing = access.standing(db, user, id, outing)
+  Notice {
+    summary: summarize(id, outing, standing, now),
+    answer: access.own_answer(db, user, id),
+    going: standing.going.map(other => name_of(db, other)).sorted(),
+    named_by: standing.named_by.map(other => name_of(db, other)).sorted(),
+  }
+}
+
+// The people whom this member could name as a companion.
+export query clubmates(user: User, db: State) -> List<Clubmate> {
+  others = db.names.all().keys().filter(id => id != user.id)
+  others.map(id => Clubmate { id, name: name_of(db, id) }).sorted_by(it => it.name.lower_ascii())
+}
+
+pub fn summarize(id: Str, outing: Outing, standing: Standing, now: Moment) -> Summary {
+  Summary {
+    id,
+    details: outing.details,
+    stage: outing.stage(now),
+    head_count: standing.going.size,
+    price: standing.price,
+    place: standing.place,
+  }
 }

@@ -1,0 +1,44 @@
+// One outing's replies, and what they come to. This holds everyone's conditions, so only
+// access.stet makes one, and it gives a member just their own `Standing`.
+import ../share/money { Amount, Money }
+import ./group { Group, Obstacle }
+import ./reply { Reply }
+import ./shares { Reckoning, price_each, reckon }
+
+pub data Tally { cost: Amount, replies: Map<Text, Reply>, yeses: Group, reckoning: Reckoning }
+
+// Where one member stands. Someone who is going has a share to pay.
+pub type Place = not_replied | declined | going(Money) | left_out(Obstacle)
+
+// All that one member may know of a tally. `going` and `named_by` are ids.
+pub data Standing { going: List<Text>, price: Money?, place: Place, named_by: List<Text> }
+
+pub fn Tally.new(cost: Amount, take replies: Map<Text, Reply>) -> Tally {
+  var yeses = Group()
+  for id, reply in replies {
+    if reply.answer is :yes(conditions) { yeses[id] = conditions }
+  }
+
+  reckoning = reckon(yeses, cost)
+  Tally { cost, replies, yeses, reckoning }
+}
+
+pub fn Tally.price(self) -> Money? { price_each(@cost, @reckoning.shares.size) }
+
+pub fn Tally.place_of(self, id: Str) -> Place {
+  if @reckoning.shares.get(id) is some(share) { return :going(share) }
+  for round in @reckoning.rounds {
+    if round.left_out.get(id) is some(obstacle) { return :left_out(obstacle) }
+  }
+
+  if @replies.has(id) { :declined } else { :not_replied }
+}
+
+pub fn Tally.standing_of(self, id: Str) -> Standing {
+  Standing {
+    going: @reckoning.shares.keys(),
+    price: @price(),
+    place: @place_of(id),
+    named_by: @yeses.keys().filter(other => @yeses[other].companion == id),
+  }
+}
