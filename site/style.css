@@ -11,6 +11,7 @@
 }
 
 .sheet { max-width: 42rem }
+.halves { display: grid; grid-template-columns: repeat(auto-fit, minmax(min(22rem, 100%), 1fr)); gap: 1.5rem; align-items: start }
 .field-pair { display: grid; grid-template-columns: repeat(auto-fill, minmax(15rem, 1fr)); gap: 1rem }
 
 .sign-in { width: 100%; max-width: 24rem; margin-inline: auto }

@@ -1,5 +1,6 @@
 // Helpers that set up a club for a scene.
 import calls { Edit, ExportCall, Seen }
+import test_tabs { BrowserTab }
 import server/scenarios { TestClient }
 import ./account { signed_in }
 import ./outing { Details }
@@ -31,4 +32,8 @@ pub fn replying(name: Str, offer: Offer, answer: Answer) -> Member {
   newcomer = member(name)
   _ = newcomer.client.send(reply_call(offer, answer))
   newcomer
+}
+
+pub fn Member.open(self, offer: Offer) -> BrowserTab {
+  @client.open_tab("/outings/{offer.outing_id}")
 }

@@ -1,8 +1,10 @@
-import server/scenarios { anonymous, wait }
-import ./club { member, post, reply_call }
-import ./group { only_with, plain }
+import test_tabs { BrowserTab, css }
+import server/scenarios { anonymous, becomes_true, wait }
+import ./club { member, post, reply_call, replying }
+import ./group { at_most, only_with, plain }
 import ./main { play }
 import ./outing { gardens }
+import ./outings
 
 with scenarios
 
@@ -42,5 +44,83 @@ test "a stranger can't reply, and nobody can once the bus has left" {
     wait(24h * 17)
     expect ann.send(reply_call(offer, :no)) fails e
       and e.message == "The time for this outing has passed."
+  })
+}
+
+// ## Through the page
+
+const limit_field = "Only if my share is no more than"
+
+fn say_yes(tab: BrowserTab, companion: Str = "", limit: Str = "") {
+  tab.click("Yes, I'd like to")
+  tab.type("Only if this person goes too", companion)
+  tab.type(limit_field, limit)
+  tab.click("Save my reply")
+}
+
+fn figures(tab: BrowserTab) -> List<Text> { tab.texts(css(".stats dd")) }
+
+test "two members who name each other go together" with test_tabs {
+  play(() => {
+    (ann, bo, offer) = (member("ann"), member("bo"), post(gardens(cost: 100.01)))
+    (anns_tab, bos_tab) = (ann.open(offer), bo.open(offer))
+    say_yes(anns_tab, companion: bo.id)
+    expect anns_tab.is_visible("bo isn't on the list at the moment, so nor are you.")
+    expect figures(anns_tab) == ["0", "—", "$100.01"]
+
+    expect becomes_true(2s, () => bos_tab.is_visible("ann will only go if you do."))
+    wait(1s)
+    say_yes(bos_tab, companion: ann.id)
+    expect bos_tab.has_text(css(".your-place"), "Your share would be $50.00.")
+    expect becomes_true(2s, () => anns_tab.has_text(css(".your-place"), "would be $50.01."))
+    expect figures(anns_tab) == ["2", "$50.01", "$100.01"]
+    expect anns_tab.texts(css(".passengers .name")) == ["ann", "bo"]
+
+    anns_tab.click("Outings")
+    expect anns_tab.is_visible("2 people going, at $50.01 each")
+    expect anns_tab.is_visible("You're on the list")
+  })
+}
+
+test "a member waits for a lower price, raises their limit, and then says no" with test_tabs {
+  play(() => {
+    offer = post(gardens())
+    _ = replying("bo", offer, :yes(plain()))
+    tab = member("ann").open(offer)
+    say_yes(tab, limit: "30")
+    expect tab.has_text(css(".your-place"), "over your limit of $30.00. It takes 4 people")
+    tab.type(limit_field, "50")
+    tab.click("Save my reply")
+    expect figures(tab) == ["2", "$50.00", "$100.00"]
+
+    tab.reload()
+    expect tab.is_checked("Yes, I'd like to") and tab.value(limit_field) == "50.00"
+    tab.click("No, not this time")
+    tab.click("Save my reply")
+    expect tab.is_visible("You said no") and figures(tab) == ["1", "$100.00", "$100.00"]
+  })
+}
+
+test "a reply with no answer or a mistyped limit isn't saved" with test_tabs {
+  play(() => {
+    (ann, offer) = (member("ann"), post(gardens()))
+    tab = ann.open(offer)
+    tab.click("Save my reply")
+    expect tab.is_visible("Choose yes or no.")
+    say_yes(tab, limit: each("forty", "-1", "12.345", "4,5"))
+    expect tab.count(css(".field-error")) == 1
+    expect ann.client.send(Server.outings.one(offer.outing_id)).answer is none
+  })
+}
+
+test "a reply is saved, whatever the network does" with test_tabs {
+  play(() => {
+    (ann, offer) = (member("ann"), post(gardens()))
+    tab = ann.open(offer)
+    tab.set_network(each(:lost_request(1), :lost_reply(1), :repeat(5s)))
+    say_yes(tab, limit: "120")
+    wait(45s)
+    expect tab.is_visible("You're on the list") and tab.count(css(".form-error")) == 0
+    expect ann.client.send(Server.outings.one(offer.outing_id)).answer == Answer.yes(at_most(120))
   })
 }

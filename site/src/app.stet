@@ -5,6 +5,7 @@ import site
 import ./layout { VisitorLayout }
 import ./account_screen
 import ./home_screen
+import ./outing_screen
 import ./people_screen
 import ./planning_screens
 import ./reset_screens

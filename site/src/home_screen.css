@@ -1,6 +1,8 @@
 .outing-cards { display: grid; gap: 1rem; padding: 0; list-style: none }
-.outing-card { display: flex; gap: 1.25rem; align-items: center }
+.outing-card { position: relative; display: flex; flex-wrap: wrap; gap: 0.75rem 1.25rem; align-items: center }
+.outing-card:hover { border-color: var(--primary) }
+.about { flex: 1 1 11rem; display: grid; gap: 0.2rem; overflow-wrap: anywhere }
 
-.calendar-leaf { flex: none; width: 4.25rem; overflow: hidden; border: 1px solid var(--border); border-radius: var(--radius); text-align: center }
-.calendar-leaf span { display: block; background: var(--primary); color: var(--primary-foreground); font-weight: 600; text-transform: uppercase }
-.calendar-leaf strong { font: 700 2rem / 1.5 var(--font-heading) }
+/* The title's link covers the whole card. */
+h2 a { color: inherit; text-decoration: none }
+h2 a::after { content: ""; position: absolute; inset: 0 }

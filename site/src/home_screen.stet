@@ -1,11 +1,11 @@
 // The outings that are still to come.
 import icons { Icon }
-import locale
-import time
 import ../../share/money { dollars }
 import ../../src/account
 import ../../src/outings { Summary }
 import ./layout { MemberLayout }
+import ./outing_parts { CalendarLeaf, people, when }
+import ./your_place { PlaceBadge }
 
 view HomeScreen() at "/" in MemberLayout {
   live upcoming = await Server.outings.upcoming()
@@ -33,24 +33,19 @@ view HomeScreen() at "/" in MemberLayout {
 }
 
 view OutingCard(outing: Summary) {
-  live details = outing.details
-
   <li class="card outing-card">
-    <CalendarLeaf day={@details.day}/>
-    <div>
-      <h2>{@details.title}</h2>
-      <p class="muted">
-        "{locale.date(@details.day, :full)}, at {locale.time(@details.departure)}"
+    <CalendarLeaf day={outing.details.day}/>
+    <div class="about">
+      <h2><a href="/outings/{outing.id}">{outing.details.title}</a></h2>
+      <p class="muted">{when(outing.details)}</p>
+      <p class="so-far">
+        if outing.price is some(price) {
+          "{people(outing.head_count)} going, at {dollars(price)} each"
+        } else {
+          "Nobody is on the list yet. The bus costs {dollars(outing.details.cost)}."
+        }
       </p>
-      <p>"The bus costs {dollars(@details.cost)}."</p>
     </div>
+    <PlaceBadge outing={outing}/>
   </li>
-}
-
-// The date is always written out beside this, so a screen reader skips it.
-pub view CalendarLeaf(day: time.Date) {
-  <div class="calendar-leaf" aria-hidden="true">
-    <span>{locale.date(day, :short_month)}</span>
-    <strong>"{day.day}"</strong>
-  </div>
 }

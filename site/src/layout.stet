@@ -65,11 +65,12 @@ pub view MemberLayout(children: view()) in Layout {
 pub view Field(label: Str, ...input) {<div><label>{label} <input .../></label></div>}
 
 // The same for an amount of money.
-pub view MoneyField(label: Str, ...input) {
+pub view MoneyField(label: Str, hint: Str = "", ...input) {
   <div>
     <label>
       {label}
       <span class="input">"$" <input aria-label={label} inputmode="decimal" .../></span>
+      if not hint.is_empty() { <small>{hint}</small> }
     </label>
   </div>
 }

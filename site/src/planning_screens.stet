@@ -16,9 +16,9 @@ view NewOutingScreen() at "/outings/new" in MemberLayout {
     edits={edit @draft}
     key={1}
     on.submit={
-      _ = await Server.planning.post(locale.zone_name() else "UTC", form)
+      id = await Server.planning.post(locale.zone_name() else "UTC", form)
       form.reset()
-      router.push("/")
+      router.push("/outings/{id}")
     }
   >
     <OutingFields details={edit @draft}/>

@@ -1,0 +1,8 @@
+.calendar-leaf { flex: none; width: 4.25rem; overflow: hidden; border: 1px solid var(--border); border-radius: var(--radius); background: var(--card); text-align: center }
+.calendar-leaf span { display: block; background: var(--primary); color: var(--primary-foreground); font-weight: 600; text-transform: uppercase }
+.calendar-leaf strong { font: 700 2rem / 1.5 var(--font-heading) }
+
+.outing-header { display: flex; flex-wrap: nowrap; gap: 1.25rem; align-items: center; justify-content: start }
+.outing-header h1 { overflow-wrap: anywhere }
+.facts { display: flex; flex-wrap: wrap; gap: 0.25rem 1.5rem; margin-top: 0.375rem; color: var(--muted-foreground) }
+.facts span { display: flex; gap: 0.4rem; align-items: center; overflow-wrap: anywhere }

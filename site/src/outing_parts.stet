@@ -1,0 +1,50 @@
+// Pieces that several screens use to show an outing.
+import icons { Icon }
+import locale
+import time
+import ../../share/money { Money, dollars }
+import ../../src/outing { Details }
+import ../../src/outings { Summary }
+
+// The date is always written out beside this, so a screen reader skips it.
+pub view CalendarLeaf(day: time.Date) {
+  <div class="calendar-leaf" aria-hidden="true">
+    <span>{locale.date(day, :short_month)}</span>
+    <strong>"{day.day}"</strong>
+  </div>
+}
+
+pub fn when(details: Details) -> Text {
+  "{locale.date(details.day, :full)}, at {locale.time(details.departure)}"
+}
+
+pub fn price_text(price: Money?) -> Text { price.map(dollars) else "—" }
+
+pub fn people(count: Int) -> Text { count.with_noun("person", "people") }
+
+pub view OutingHeader(outing: Summary) {
+  live details = outing.details
+
+  <title>{@details.title}</title>
+  <header class="outing-header">
+    <CalendarLeaf day={@details.day}/>
+    <div>
+      <h1>{@details.title}</h1>
+      <p class="facts">
+        <span><Icon name={icons.clock}/>{when(@details)}</span>
+        <span><Icon name={icons.map_pin}/>{@details.meeting_place}</span>
+      </p>
+    </div>
+  </header>
+}
+
+pub view Figures(outing: Summary) {
+  <dl class="stats">
+    <div>
+      <dt>"Going"</dt>
+      <dd>"{outing.head_count}"</dd>
+    </div>
+    <div><dt>"Price each"</dt><dd>{price_text(outing.price)}</dd></div>
+    <div><dt>"The bus costs"</dt><dd>{dollars(outing.details.cost)}</dd></div>
+  </dl>
+}

@@ -1,0 +1,34 @@
+// One outing, as any member sees it.
+import avatar { Avatar }
+import ../../src/outings
+import ./layout { MemberLayout }
+import ./outing_parts { Figures, OutingHeader }
+import ./reply_form { ReplyForm }
+import ./your_place { YourPlace }
+
+view OutingScreen(id: Text) at "/outings/{id}" in MemberLayout {
+  live notice = await Server.outings.one(id)
+  live clubmates = await Server.outings.clubmates()
+  live outing = @notice.summary
+
+  <OutingHeader outing={@outing}/>
+  if not @outing.details.description.is_blank() {
+    <p class="description">{@outing.details.description}</p>
+  }
+  <div class="halves">
+    <div class="stack">
+      <YourPlace notice={@notice} clubmates={@clubmates}/>
+      if @outing.stage is :open { <ReplyForm notice={@notice} clubmates={@clubmates}/> }
+    </div>
+    <div class="card stack">
+      <h2>"Who's going"</h2>
+      <Figures outing={@outing}/>
+      if @notice.going.is_empty() { <p class="muted">"Nobody is on the list yet."</p> }
+      <ul class="passengers">
+        for i, name in @notice.going key i {
+          <li><Avatar name={name} aria-hidden="true"/><span class="name">{name}</span></li>
+        }
+      </ul>
+    </div>
+  </div>
+}

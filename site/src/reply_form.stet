@@ -1,0 +1,56 @@
+// Where a member says yes or no, and on what conditions.
+import calls
+import editing { Draft }
+import locale
+import widgets/toasts
+import ../../src/outings { Clubmate, Notice }
+import ../../src/replies { Offer }
+import ./layout { MoneyField }
+
+pub view ReplyForm(notice: Notice, clubmates: List<Clubmate>) {
+  live outing = notice.summary
+  live decision = calls.deciding_on(Offer { outing_id: @outing.id, details: @outing.details })
+  var draft = Draft.of(notice.answer)
+
+  <form
+    class="card"
+    edits={edit @draft}
+    key={@outing.id}
+    on.submit={
+      await Server.replies.give(@decision.seen, form)
+      toasts.show("Your reply is saved.", kind: :success)
+    }
+  >
+    <hgroup>
+      <h2>"Would you like to go?"</h2>
+      if @outing.details.reply_by is some(day) {
+        <p>"Please reply by {locale.date(day, :full)}."</p>
+      }
+    </hgroup>
+    if not notice.named_by.is_empty() {
+      <p class="alert primary named-by">"{locale.list(notice.named_by)} will only go if you do."</p>
+    }
+    <fieldset class="choices" aria-label="Your answer">
+      <label><input type="radio" value="yes" checked={edit @draft}/> "Yes, I'd like to"</label>
+      <label><input type="radio" value="no" checked={edit @draft}/> "No, not this time"</label>
+    </fieldset>
+    if @draft.yes.is_on() {
+      <div>
+        <label>
+          "Only if this person goes too"
+          <select aria-label="Only if this person goes too" value={edit @draft.yes.companion}>
+            <option value="">"I'll go either way"</option>
+            for clubmate in clubmates { <option value={clubmate.id}>{clubmate.name}</option> }
+          </select>
+          <small>"They'll see that you've named them. It's fine if they name you too."</small>
+        </label>
+      </div>
+      <MoneyField
+        label="Only if my share is no more than"
+        hint="Leave this blank for no limit. It's shown only to you and the secretary."
+        value={edit @draft.yes.limit}
+      />
+    }
+    <footer><button class="primary">"Save my reply"</button></footer>
+  </form>
+}
