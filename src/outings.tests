@@ -1,5 +1,7 @@
+import test_tabs { css }
 import server/scenarios
-import ./club { member, post, reply_call, replying }
+import ./account { signed_in }
+import ./club { busy_outing, member, post, reply_call, replying }
 import ./group { at_most, only_with, plain }
 import ./main { play }
 import ./outing { gardens }
@@ -34,5 +36,30 @@ test "a reply counts only for its own outing" {
     _ = replying("bo", first, :yes(plain()))
     _ = ann.send(reply_call(second, :yes(plain())))
     expect ann.send(Server.outings.upcoming()).map(it => it.place) == [:going(30), :going(90)]
+  })
+}
+
+// ## Through the page
+
+test "the screen shows the figures, the seats and the names of a busy outing" with test_tabs {
+  play(() => {
+    _ = busy_outing()
+    tab = signed_in("arthur").open_tab("/")
+    expect tab.is_visible("Waiting for a lower price")
+    tab.click("Rose gardens")
+    expect tab.texts(css(".stats dd")) == ["12", "$35.00", "$420.00"]
+    expect tab.count(css(".seat")) == 24 and tab.count(css(".seat.taken")) == 12
+    expect tab.texts(css(".passengers .name")).map(name => Text(name.cut(' ').0)).join(" ")
+      == "Doris Edith Frank Grace Harold Irene Len Mabel Nora Stan Vera Walter"
+    expect tab.has_text(css(".your-place"), "It takes 14 people")
+  })
+}
+
+test "the drawing says how many seats are free, or how many are missing" with test_tabs {
+  (seats, caption) = each((5, "3 of 5 seats free"), (2, "The bus is full"), (1, "1 seat short"))
+  play(() => {
+    offer = post(gardens(seats: seats))
+    _ = replying("ann", offer, :yes(plain()))
+    expect replying("bo", offer, :yes(plain())).open(offer).texts(css("figcaption")) == [caption]
   })
 }

@@ -69,7 +69,7 @@ pub view MoneyField(label: Str, hint: Str = "", ...input) {
   <div>
     <label>
       {label}
-      <span class="input">"$" <input aria-label={label} inputmode="decimal" .../></span>
+      <span class="input"><span>"$"</span><input aria-label={label} inputmode="decimal" .../></span>
       if not hint.is_empty() { <small>{hint}</small> }
     </label>
   </div>

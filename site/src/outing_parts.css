@@ -6,3 +6,7 @@
 .outing-header h1 { overflow-wrap: anywhere }
 .facts { display: flex; flex-wrap: wrap; gap: 0.25rem 1.5rem; margin-top: 0.375rem; color: var(--muted-foreground) }
 .facts span { display: flex; gap: 0.4rem; align-items: center; overflow-wrap: anywhere }
+
+.figures { display: flex; flex-wrap: wrap; gap: 1rem 3rem; align-items: center; justify-content: center }
+.figures .stats { flex: 1 1 26rem; display: flex; flex-wrap: wrap; gap: 1rem }
+.figures .stats > div { flex: 1 1 auto }

@@ -5,6 +5,7 @@ import time
 import ../../share/money { Money, dollars }
 import ../../src/outing { Details }
 import ../../src/outings { Summary }
+import ./bus_drawing { BusDrawing }
 
 // The date is always written out beside this, so a screen reader skips it.
 pub view CalendarLeaf(day: time.Date) {
@@ -39,12 +40,14 @@ pub view OutingHeader(outing: Summary) {
 }
 
 pub view Figures(outing: Summary) {
-  <dl class="stats">
-    <div>
-      <dt>"Going"</dt>
-      <dd>"{outing.head_count}"</dd>
-    </div>
-    <div><dt>"Price each"</dt><dd>{price_text(outing.price)}</dd></div>
-    <div><dt>"The bus costs"</dt><dd>{dollars(outing.details.cost)}</dd></div>
-  </dl>
+  <div class="figures">
+    <dl class="stats">
+      <div><dt>"Going"</dt><dd>"{outing.head_count}"</dd></div>
+      <div><dt>"Price each"</dt><dd>{price_text(outing.price)}</dd></div>
+      <div><dt>"The bus costs"</dt><dd>{dollars(outing.details.cost)}</dd></div>
+    </dl>
+    if outing.details.seats is some(seats) {
+      <BusDrawing seats={seats} head_count={outing.head_count}/>
+    }
+  </div>
 }

@@ -15,6 +15,7 @@ view OutingScreen(id: Text) at "/outings/{id}" in MemberLayout {
   if not @outing.details.description.is_blank() {
     <p class="description">{@outing.details.description}</p>
   }
+  <Figures outing={@outing}/>
   <div class="halves">
     <div class="stack">
       <YourPlace notice={@notice} clubmates={@clubmates}/>
@@ -22,7 +23,6 @@ view OutingScreen(id: Text) at "/outings/{id}" in MemberLayout {
     </div>
     <div class="card stack">
       <h2>"Who's going"</h2>
-      <Figures outing={@outing}/>
       if @notice.going.is_empty() { <p class="muted">"Nobody is on the list yet."</p> }
       <ul class="passengers">
         for i, name in @notice.going key i {

@@ -1,0 +1,41 @@
+// The bus from above, with a seat filled in for each person who is going.
+
+const seats_across = 4
+const seat_pitch = 22
+
+pub view BusDrawing(seats: Int, head_count: Int) {
+  live length = seats.ceil_div(seats_across) * seat_pitch + 56
+
+  <figure class="bus" class.too-full={head_count > seats}>
+    <svg viewBox="0 0 {@length} 116" aria-hidden="true">
+      for x in [22, @length - 58] {
+        <rect class="wheel" x={x} y="0" width="26" height="116" rx="4"/>
+      }
+      <rect class="body" x="1" y="4" width={@length - 2} height="108" rx="16"/>
+      <rect class="windshield" x={@length - 22} y="16" width="11" height="84" rx="5"/>
+      for seat in 0..seats {
+        across = seat % seats_across
+        aisle = if across >= 2 { 12 } else { 0 }
+        <rect
+          class="seat"
+          class.taken={seat < head_count}
+          x={@length - 52 - seat / seats_across * seat_pitch}
+          y={13 + across * 20 + aisle}
+          width="17"
+          height="17"
+          rx="5"
+        />
+      }
+    </svg>
+    <figcaption>{caption(seats, head_count)}</figcaption>
+  </figure>
+}
+
+fn caption(seats: Int, head_count: Int) -> Text {
+  if head_count > seats {
+    return "{(head_count - seats).with_noun("seat", "seats")} short"
+  }
+
+  if head_count == seats { return "The bus is full" }
+  "{seats - head_count} of {seats.with_noun("seat", "seats")} free"
+}
