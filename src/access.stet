@@ -1,6 +1,6 @@
 // Who may see what. Queries and mutations get their rows from these functions.
 import calls
-import server/backend { User }
+import server/backend { Staff, User }
 import server/private_rows
 import ./outing { Outing }
 import ./reply { Answer, Reply }
@@ -10,7 +10,12 @@ import ./tally { Standing, Tally }
 // ## Outings
 // Every member may see every outing.
 
-pub fn outing(db: State, _user: User, id: Str) -> Outing {
+pub fn outing(db: State, _user: User, id: Str) -> Outing { find_outing(db, id) }
+
+// Any secretary may run any outing. Only a secretary or an admin is given a `Staff`.
+pub fn outing_to_run(db: State, _staff: Staff, id: Str) -> Outing { find_outing(db, id) }
+
+fn find_outing(db: State, id: Str) -> Outing {
   db.outings.get(id) else fail calls.not_found("There's no such outing.")
 }
 
@@ -30,6 +35,10 @@ pub fn own_answer(db: State, user: User, outing_id: Str) -> Answer? {
 
 pub fn standing(db: State, user: User, outing_id: Str, saved: Outing) -> Standing {
   whole_tally(db, outing_id, saved).standing_of(user.id)
+}
+
+pub fn tally(db: State, _staff: Staff, outing_id: Str, saved: Outing) -> Tally {
+  whole_tally(db, outing_id, saved)
 }
 
 fn whole_tally(db: State, outing_id: Str, saved: Outing) -> Tally {

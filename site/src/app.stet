@@ -4,6 +4,7 @@ import calls { CallError }
 import site
 import ./layout { VisitorLayout }
 import ./account_screen
+import ./desk_screen
 import ./home_screen
 import ./outing_screen
 import ./people_screen

@@ -10,3 +10,7 @@
 .figures { display: flex; flex-wrap: wrap; gap: 1rem 3rem; align-items: center; justify-content: center }
 .figures .stats { flex: 1 1 26rem; display: flex; flex-wrap: wrap; gap: 1rem }
 .figures .stats > div { flex: 1 1 auto }
+
+.outing-tabs { display: flex; gap: 1.5rem; border-bottom: 1px solid var(--border) }
+.outing-tabs a { margin-bottom: -1px; padding: 0.5rem 0.125rem; border-bottom: 3px solid transparent; border-radius: 0; color: var(--muted-foreground); font-weight: 600; text-decoration: none }
+.outing-tabs a[aria-current] { border-color: var(--primary); color: var(--foreground) }

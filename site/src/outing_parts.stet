@@ -39,6 +39,18 @@ pub view OutingHeader(outing: Summary) {
   </header>
 }
 
+// A secretary is a member too, so she has two screens for each outing.
+pub view OutingTabs(id: Str, is_desk: Bool) {
+  <nav class="outing-tabs" aria-label="This outing">
+    <a href="/outings/{id}" aria-current={if not is_desk { "page" }}>
+      "Your reply"
+    </a>
+    <a href="/outings/{id}/desk" aria-current={if is_desk { "page" }}>
+      "Secretary's desk"
+    </a>
+  </nav>
+}
+
 pub view Figures(outing: Summary) {
   <div class="figures">
     <dl class="stats">

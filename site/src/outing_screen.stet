@@ -1,17 +1,20 @@
 // One outing, as any member sees it.
 import avatar { Avatar }
+import ../../src/account
 import ../../src/outings
 import ./layout { MemberLayout }
-import ./outing_parts { Figures, OutingHeader }
+import ./outing_parts { Figures, OutingHeader, OutingTabs }
 import ./reply_form { ReplyForm }
 import ./your_place { YourPlace }
 
 view OutingScreen(id: Text) at "/outings/{id}" in MemberLayout {
   live notice = await Server.outings.one(id)
   live clubmates = await Server.outings.clubmates()
+  live is_secretary = await Server.account.is_staff()
   live outing = @notice.summary
 
   <OutingHeader outing={@outing}/>
+  if @is_secretary { <OutingTabs id={id} is_desk={false}/> }
   if not @outing.details.description.is_blank() {
     <p class="description">{@outing.details.description}</p>
   }

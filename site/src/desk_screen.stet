@@ -1,0 +1,42 @@
+// The secretary's screen for one outing. For anyone else the query is refused.
+import locale
+import ../../src/desk { Desk }
+import ./layout { MemberLayout }
+import ./outing_parts { Figures, OutingHeader, OutingTabs, people }
+import ./replies_table { RepliesTable }
+import ./steps { Steps }
+
+view DeskScreen(id: Text) at "/outings/{id}/desk" in MemberLayout {
+  live desk = await Server.desk.overview(id)
+  live outing = @desk.summary
+
+  <OutingHeader outing={@outing}/>
+  <OutingTabs id={id} is_desk={true}/>
+  <Figures outing={@outing}/>
+  <Reasoning desk={@desk}/>
+  <section>
+    <h2>"Replies"</h2>
+    <RepliesTable respondents={@desk.respondents}/>
+  </section>
+  if not @desk.yet_to_reply.is_empty() {
+    <section>
+      <h2>"Yet to reply"</h2>
+      <p class="yet-to-reply">{locale.list(@desk.yet_to_reply)}</p>
+    </section>
+  }
+}
+
+view Reasoning(desk: Desk) {
+  live yes_count = desk.steps.first()?.head_count else desk.summary.head_count
+
+  <div class="card stack reasoning">
+    <h2>"How the list was worked out"</h2>
+    if @yes_count == 0 {
+      <p class="muted">"Nobody has said yes yet."</p>
+    } else {
+      <Steps steps={desk.steps} head_count={desk.summary.head_count} price={desk.summary.price}>
+        "{people(@yes_count)} said yes"
+      </Steps>
+    }
+  </div>
+}

@@ -1,0 +1,84 @@
+// Every reply to an outing, for the secretary to sort.
+import fields
+import locale
+import extra/data_table
+import ../../share/money { Money }
+import ../../src/desk { Respondent }
+import ../../src/tally { Place }
+import ./outing_parts { price_text }
+
+// The table sorts by the order of these.
+table Outcome | label: Str | tone: Literal {
+  going       | "Going"    | "success"
+  left_out    | "Left out" | "warning"
+  declined    | "Said no"  | ""
+}
+
+Outcome is fields.Fields
+
+data Line {
+  id: Text,
+  name: Text,
+  outcome: Outcome,
+  companion: Text?,
+  limit: Money?,
+  share: Money?,
+  replied_at: Moment,
+}
+
+Line is fields.Fields
+
+fn outcome_of(place: Place) -> Outcome {
+  match place {
+    :going(_) => :going
+    :left_out(_) => :left_out
+    :declined | :not_replied => :declined
+  }
+}
+
+fn Line.new(who: Respondent) -> Line {
+  Line {
+    id: who.id,
+    name: who.name,
+    outcome: outcome_of(who.place),
+    companion: who.companion,
+    limit: who.limit,
+    share: if who.place is :going(share) { share } else { none },
+    replied_at: who.replied_at,
+  }
+}
+
+pub view RepliesTable(respondents: List<Respondent>) {
+  live columns = [
+    data_table.column("name", "Name"),
+    data_table.column("outcome", "Place", cell_class: "card-top"),
+    data_table.column("companion", "Only with"),
+    data_table.column("limit", "Limit"),
+    data_table.column("share", "Share"),
+    data_table.column("replied_at", "Replied"),
+  ]
+  live lines = respondents.map(who => Line(who))
+  var query = data_table.Query { page_size: 100 }
+  live table = data_table.table(
+    @lines,
+    line => line.id,
+    @columns,
+    @query,
+    default_sort: "outcome,name",
+    on.query: @query = value,
+  )
+
+  <data_table.Table table={@table} label="Replies" empty="Nobody has replied yet.">
+    view cell(line, field) {
+      match field {
+        "outcome" => <span class="badge {line.outcome.tone}">{line.outcome.label}</span>
+        "companion" => "{line.companion else "—"}"
+        "limit" => "{price_text(line.limit)}"
+        "share" => "{price_text(line.share)}"
+        "replied_at" => "{locale.moment_date(line.replied_at, :month_and_day)}"
+        else => "{line.name}"
+      }
+    }
+  </data_table.Table>
+  if @table.page_count > 1 { <data_table.Footer table={@table}/> }
+}

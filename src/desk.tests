@@ -1,0 +1,69 @@
+import test_tabs { BrowserTab, css }
+import server/scenarios
+import ./club { busy_outing, member, post, replying, secretary }
+import ./group { at_most }
+import ./main { play }
+import ./outing { gardens }
+import ./replies { Offer }
+
+with scenarios
+
+pub fn open_desk(offer: Offer) -> BrowserTab {
+  secretary().open_tab("/outings/{offer.outing_id}/desk")
+}
+
+// The lines of the steps that are shown inside `area`.
+pub fn steps_in(tab: BrowserTab, area: Str) -> List<Text> {
+  tab.texts(css("{area} .steps h3, {area} .steps p"))
+}
+
+pub fn column(tab: BrowserTab, position: Int) -> List<Text> {
+  tab.texts(css("tbody td:nth-child({position})"))
+}
+
+test "the secretary sees every reply, and how the list was worked out" with test_tabs {
+  play(() => {
+    _ = busy_outing()
+    tab = secretary().open_tab("/")
+    tab.click("Rose gardens")
+    tab.click("Secretary's desk")
+    expect steps_in(tab, ".reasoning") == [
+      "14 people said yes",
+      "With 14 people, it's $30.00 each",
+      "Joan Whitfield won't go without Percy Adeyemi.",
+      "With 13 people, it's $32.31 each",
+      "Arthur Pym won't pay more than $30.00.",
+      "12 people can go, at $35.00 each",
+    ]
+
+    expect column(tab, 1)[11..] == ["Walter Reyes", "Arthur Pym", "Joan Whitfield", "Percy Adeyemi"]
+    expect column(tab, 2)[11..] == ["Going", "Left out", "Left out", "Said no"]
+    expect column(tab, 3)[11..] == ["Mabel Okafor", "—", "Percy Adeyemi", "—"]
+    expect column(tab, 4)[11..] == ["—", "$30.00", "—", "—"]
+    expect column(tab, 5)[11..] == ["$35.00", "—", "—", "—"]
+    expect tab.texts(css(".yet-to-reply")) == ["Admin and Rose Tanaka"]
+  })
+}
+
+test "the desk says when nobody has replied, and when nobody is left" with test_tabs {
+  play(() => {
+    offer = post(gardens())
+    tab = open_desk(offer)
+    expect tab.is_visible("Nobody has said yes yet.") and tab.is_visible("Nobody has replied yet.")
+    _ = replying("ann", offer, :yes(at_most(10)))
+    tab.reload()
+    expect steps_in(tab, ".reasoning")[1..] == [
+      "With 1 person, it's $100.00 each",
+      "ann won't pay more than $10.00.",
+      "Nobody is left to go",
+    ]
+  })
+}
+
+test "a member isn't offered the desk, and can't call for it" with test_tabs {
+  play(() => {
+    (ann, offer) = (member("ann"), post(gardens()))
+    expect not ann.open(offer).is_visible("Secretary's desk")
+    expect ann.client.send(Server.desk.overview(offer.outing_id)) fails e and e.kind is :forbidden
+  })
+}
