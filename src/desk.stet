@@ -7,7 +7,7 @@ import ./group { Conditions, Obstacle, Round }
 import ./outings { Summary, summarize }
 import ./shares { price_each }
 import ./state { State }
-import ./tally { Place, Tally }
+import ./tally { KnockOn, Place, Tally }
 
 // Someone who has replied, and their conditions. `companion` is a name.
 pub data Respondent {
@@ -23,12 +23,13 @@ pub data Respondent {
 pub data Step { head_count: Int, price: Money?, dropouts: List<Dropout> }
 pub data Dropout { who: Respondent, obstacle: Obstacle }
 
-// `yet_to_reply` is names.
+// `yet_to_reply` is names, and `knock_ons` has each passenger's, by their id.
 pub data Desk {
   summary: Summary,
   respondents: List<Respondent>,
   steps: List<Step>,
   yet_to_reply: List<Text>,
+  knock_ons: Map<Text, KnockOn>,
 }
 
 export query overview(staff: Staff, db: State, now: Now, id: Text) -> Desk {
@@ -40,6 +41,29 @@ export query overview(staff: Staff, db: State, now: Now, id: Text) -> Desk {
     respondents: tally.replies.keys().map(member_id => respondent(db, tally, member_id)),
     steps: tally.reckoning.rounds.map(round => step(db, tally, round)),
     yet_to_reply: silent.map(member_id => name_of(db, member_id)).sorted(),
+    knock_ons: Map.of(tally.reckoning.shares.keys(), it => (it, tally.knock_on(it) else never)),
+  }
+}
+
+// `withdrawing` counts only those who are on the list now.
+pub data Preview {
+  withdrawing: Int,
+  others_lost: Int,
+  steps: List<Step>,
+  head_count: Int,
+  price: Money?,
+}
+
+export query preview(staff: Staff, db: State, id: Text, member_ids: List<Text>) -> Preview {
+  tally = access.tally(db, staff, id, access.outing_to_run(db, staff, id))
+  withdrawing = tally.reckoning.shares.keys().filter(member_id => member_ids.has(member_id))
+  after = tally.without(withdrawing)
+  Preview {
+    withdrawing: withdrawing.size,
+    others_lost: tally.reckoning.shares.size - withdrawing.size - after.shares.size,
+    steps: after.rounds.map(round => step(db, tally, round)),
+    head_count: after.shares.size,
+    price: price_each(tally.cost, after.shares.size),
   }
 }
 

@@ -1,5 +1,6 @@
 import test_tabs { BrowserTab, css }
 import server/scenarios
+import ./account { signed_in }
 import ./club { busy_outing, member, post, replying, secretary }
 import ./group { at_most }
 import ./main { play }
@@ -65,5 +66,52 @@ test "a member isn't offered the desk, and can't call for it" with test_tabs {
     (ann, offer) = (member("ann"), post(gardens()))
     expect not ann.open(offer).is_visible("Secretary's desk")
     expect ann.client.send(Server.desk.overview(offer.outing_id)) fails e and e.kind is :forbidden
+  })
+}
+
+test "the preview shows what a withdrawal would unravel, and the real one agrees" with test_tabs {
+  play(() => {
+    offer = busy_outing()
+    tab = open_desk(offer)
+
+    // Anyone's withdrawal puts the price over Mabel's limit. Doris's also takes Len.
+    expect column(tab, 7)[..3] == ["4 others follow", "4 others follow", "3 others follow"]
+    tab.click("What if Doris Lindqvist withdraws?")
+    expect steps_in(tab, ".what-if") == [
+      "1 person withdraws",
+      "With 11 people, it's $38.19 each",
+      "Len Kowalski won't go without Doris Lindqvist.",
+      "Mabel Okafor won't pay more than $35.00.",
+      "With 9 people, it's $46.67 each",
+      "Grace Chen won't pay more than $40.00.",
+      "Walter Reyes won't go without Mabel Okafor.",
+      "7 people can go, at $60.00 each",
+    ]
+    expect tab.is_visible(
+      "Another 4 people would drop out, and the rest would each pay $25.00 more."
+    )
+    expect tab.texts(css(".stats dd"))[..2] == ["12", "$35.00"]
+
+    doris = signed_in("doris").open_tab("/outings/{offer.outing_id}")
+    doris.click("No, not this time")
+    expect doris.texts(css(".knock-on"))
+      == ["If you withdraw, 4 others lose their places, and the rest will pay $60.00 each."]
+    doris.click("Save my reply")
+    expect doris.texts(css(".stats dd"))[..2] == ["7", "$60.00"]
+  })
+}
+
+test "several withdrawals can be tried at once" with test_tabs {
+  play(() => {
+    offer = post(gardens())
+    for name in ["ann", "bo"] { _ = replying(name, offer, :yes(at_most(100))) }
+    _ = replying("cy", offer, :yes(at_most(50)))
+    tab = open_desk(offer)
+    tab.click("What if ann withdraws?")
+    expect tab.is_visible("Nobody else would drop out, and the rest would each pay $16.66 more.")
+    tab.type("Who might withdraw", "bo")
+    tab.click(css("[role=option]", text: "bo"))
+    expect steps_in(tab, ".what-if")[0] == "2 people withdraw"
+    expect tab.is_visible("The whole outing would fall through.")
   })
 }

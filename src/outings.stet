@@ -6,7 +6,7 @@ import ./account { name_of }
 import ./outing { Details, Outing, Stage }
 import ./reply { Answer }
 import ./state { State }
-import ./tally { Place, Standing }
+import ./tally { KnockOn, Place, Standing }
 
 // `place` is that of the member who asked.
 pub data Summary {
@@ -19,7 +19,13 @@ pub data Summary {
 }
 
 // `going` is everyone's names, and `named_by` those who won't go without the member who asked.
-pub data Notice { summary: Summary, answer: Answer?, going: List<Text>, named_by: List<Text> }
+pub data Notice {
+  summary: Summary,
+  answer: Answer?,
+  going: List<Text>,
+  named_by: List<Text>,
+  knock_on: KnockOn?,
+}
 
 pub data Clubmate { key id: Text, name: Text }
 
@@ -37,6 +43,7 @@ export query one(user: User, db: State, now: Now, id: Text) -> Notice {
     answer: access.own_answer(db, user, id),
     going: standing.going.map(other => name_of(db, other)).sorted(),
     named_by: standing.named_by.map(other => name_of(db, other)).sorted(),
+    knock_on: standing.knock_on,
   }
 }
 

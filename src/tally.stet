@@ -3,15 +3,24 @@
 import ../share/money { Amount, Money }
 import ./group { Group, Obstacle }
 import ./reply { Reply }
-import ./shares { Reckoning, price_each, reckon }
+import ./shares { Reckoning, price_each, reckon, reckon_without }
 
 pub data Tally { cost: Amount, replies: Map<Text, Reply>, yeses: Group, reckoning: Reckoning }
 
 // Where one member stands. Someone who is going has a share to pay.
 pub type Place = not_replied | declined | going(Money) | left_out(Obstacle)
 
+// What one person's withdrawal would do. There's no price if nobody would be left.
+pub data KnockOn { others_lost: Int, price: Money? }
+
 // All that one member may know of a tally. `going` and `named_by` are ids.
-pub data Standing { going: List<Text>, price: Money?, place: Place, named_by: List<Text> }
+pub data Standing {
+  going: List<Text>,
+  price: Money?,
+  place: Place,
+  named_by: List<Text>,
+  knock_on: KnockOn?,
+}
 
 pub fn Tally.new(cost: Amount, take replies: Map<Text, Reply>) -> Tally {
   var yeses = Group()
@@ -34,11 +43,26 @@ pub fn Tally.place_of(self, id: Str) -> Place {
   if @replies.has(id) { :declined } else { :not_replied }
 }
 
+pub fn Tally.without(self, withdrawing: [Text]) -> Reckoning {
+  reckon_without(withdrawing, @yeses, @cost)
+}
+
+// Returns none for someone who isn't going.
+pub fn Tally.knock_on(self, id: Text) -> KnockOn? {
+  if not @reckoning.shares.has(id) { return none }
+  remaining = @without([id]).shares.size
+  KnockOn {
+    others_lost: @reckoning.shares.size - 1 - remaining,
+    price: price_each(@cost, remaining),
+  }
+}
+
 pub fn Tally.standing_of(self, id: Str) -> Standing {
   Standing {
     going: @reckoning.shares.keys(),
     price: @price(),
     place: @place_of(id),
     named_by: @yeses.keys().filter(other => @yeses[other].companion == id),
+    knock_on: @knock_on(id),
   }
 }

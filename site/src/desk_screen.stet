@@ -5,18 +5,29 @@ import ./layout { MemberLayout }
 import ./outing_parts { Figures, OutingHeader, OutingTabs, people }
 import ./replies_table { RepliesTable }
 import ./steps { Steps }
+import ./what_if { WhatIf }
 
 view DeskScreen(id: Text) at "/outings/{id}/desk" in MemberLayout {
   live desk = await Server.desk.overview(id)
   live outing = @desk.summary
+  var withdrawing = List<Text>()
 
   <OutingHeader outing={@outing}/>
   <OutingTabs id={id} is_desk={true}/>
   <Figures outing={@outing}/>
-  <Reasoning desk={@desk}/>
+  <div class="halves">
+    <Reasoning desk={@desk}/>
+    if @outing.head_count > 0 { <WhatIf desk={@desk} withdrawing={edit @withdrawing}/> }
+  </div>
   <section>
     <h2>"Replies"</h2>
-    <RepliesTable respondents={@desk.respondents}/>
+    <RepliesTable
+      desk={@desk}
+      on.preview={
+        @withdrawing = [value]
+        Window.focus("what-if")
+      }
+    />
   </section>
   if not @desk.yet_to_reply.is_empty() {
     <section>

@@ -3,8 +3,8 @@ import fields
 import locale
 import extra/data_table
 import ../../share/money { Money }
-import ../../src/desk { Respondent }
-import ../../src/tally { Place }
+import ../../src/desk { Desk, Respondent }
+import ../../src/tally { KnockOn, Place }
 import ./outing_parts { price_text }
 
 // The table sorts by the order of these.
@@ -23,6 +23,7 @@ data Line {
   companion: Text?,
   limit: Money?,
   share: Money?,
+  others_lost: Int?,
   replied_at: Moment,
 }
 
@@ -36,7 +37,7 @@ fn outcome_of(place: Place) -> Outcome {
   }
 }
 
-fn Line.new(who: Respondent) -> Line {
+fn Line.new(who: Respondent, knock_on: KnockOn?) -> Line {
   Line {
     id: who.id,
     name: who.name,
@@ -44,11 +45,13 @@ fn Line.new(who: Respondent) -> Line {
     companion: who.companion,
     limit: who.limit,
     share: if who.place is :going(share) { share } else { none },
+    others_lost: knock_on?.others_lost,
     replied_at: who.replied_at,
   }
 }
 
-pub view RepliesTable(respondents: List<Respondent>) {
+// `on.preview` is given the id of a passenger whose withdrawal the secretary wants to see.
+pub view RepliesTable(desk: Desk, on.preview: Text) {
   live columns = [
     data_table.column("name", "Name"),
     data_table.column("outcome", "Place", cell_class: "card-top"),
@@ -56,8 +59,9 @@ pub view RepliesTable(respondents: List<Respondent>) {
     data_table.column("limit", "Limit"),
     data_table.column("share", "Share"),
     data_table.column("replied_at", "Replied"),
+    data_table.column("others_lost", "If they withdraw"),
   ]
-  live lines = respondents.map(who => Line(who))
+  live lines = desk.respondents.map(who => Line(who, desk.knock_ons.get(who.id)))
   var query = data_table.Query { page_size: 100 }
   live table = data_table.table(
     @lines,
@@ -76,6 +80,22 @@ pub view RepliesTable(respondents: List<Respondent>) {
         "limit" => "{price_text(line.limit)}"
         "share" => "{price_text(line.share)}"
         "replied_at" => "{locale.moment_date(line.replied_at, :month_and_day)}"
+        "others_lost" => if line.others_lost is some(count) {
+          <button
+            class="link"
+            class.warning={count > 0}
+            aria-label="What if {line.name} withdraws?"
+            on.click={on.preview(line.id)}
+          >
+            if count == 0 {
+              "Nobody follows"
+            } else {
+              "{count.with_noun("other follows", "others follow")}"
+            }
+          </button>
+        } else {
+          "—"
+        }
         else => "{line.name}"
       }
     }

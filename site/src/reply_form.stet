@@ -3,8 +3,10 @@ import calls
 import editing { Draft }
 import locale
 import widgets/toasts
+import ../../share/money { dollars }
 import ../../src/outings { Clubmate, Notice }
 import ../../src/replies { Offer }
+import ../../src/tally { KnockOn }
 import ./layout { MoneyField }
 
 pub view ReplyForm(notice: Notice, clubmates: List<Clubmate>) {
@@ -51,6 +53,20 @@ pub view ReplyForm(notice: Notice, clubmates: List<Clubmate>) {
         value={edit @draft.yes.limit}
       />
     }
+    if @draft.text() == "no" and notice.knock_on is some(knock_on) {
+      <p class="alert warning knock-on" role="status">{consequences(knock_on)}</p>
+    }
     <footer><button class="primary">"Save my reply"</button></footer>
   </form>
+}
+
+fn consequences(knock_on: KnockOn) -> Text {
+  price = knock_on.price else return "If you withdraw, nobody will be left on the list."
+  if knock_on.others_lost == 0 {
+    return "If you withdraw, the others will pay {dollars(price)} each."
+  }
+
+  others =
+    knock_on.others_lost.with_noun("other person loses their place", "others lose their places")
+  "If you withdraw, {others}, and the rest will pay {dollars(price)} each."
 }
