@@ -42,11 +42,27 @@ pub fn tally(db: State, _staff: Staff, outing_id: Str, saved: Outing) -> Tally {
 }
 
 fn whole_tally(db: State, outing_id: Str, saved: Outing) -> Tally {
+  var counted = Tally(saved.details.cost, all_replies(db, outing_id))
+
+  // What people were told that they owe stands, even if a later release would split it differently.
+  if saved.status is :confirmed(list) { counted.reckoning.shares = list.shares }
+  counted
+}
+
+fn all_replies(db: State, outing_id: Str) -> Map<Text, Reply> {
+  claim every id, reply in result { saved_reply(db, outing_id, id) == reply }
+
   var replies = Map<Text, Reply>()
-  for row in db.replies.all().under(outing_id) {
-    stored = row.value()
-    replies[row.key().1] = stored.read(private_rows.read_as(stored.owner)) else never
+  for (_, id) in db.replies.all().under(outing_id).keys() {
+    invariant every earlier, reply in replies { saved_reply(db, outing_id, earlier) == reply }
+
+    replies[id] = saved_reply(db, outing_id, id) else panic("its key was just listed")
   }
 
-  Tally(saved.details.cost, replies)
+  replies
+}
+
+fn saved_reply(db: State, outing_id: Str, member_id: Str) -> Reply? {
+  stored = try db.replies.get((outing_id, member_id))
+  stored.read(private_rows.read_as(stored.owner))
 }

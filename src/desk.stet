@@ -3,6 +3,7 @@ import server/backend { Now, Staff }
 import ../share/money { Money }
 import ./access
 import ./account { name_of }
+import ./deciding { Proposal }
 import ./group { Conditions, Obstacle, Round }
 import ./outings { Summary, summarize }
 import ./shares { price_each }
@@ -26,6 +27,7 @@ pub data Dropout { who: Respondent, obstacle: Obstacle }
 // `yet_to_reply` is names, and `knock_ons` has each passenger's, by their id.
 pub data Desk {
   summary: Summary,
+  proposal: Proposal,
   respondents: List<Respondent>,
   steps: List<Step>,
   yet_to_reply: List<Text>,
@@ -38,6 +40,7 @@ export query overview(staff: Staff, db: State, now: Now, id: Text) -> Desk {
   silent = db.names.all().keys().filter(member_id => not tally.replies.has(member_id))
   Desk {
     summary: summarize(id, outing, tally.standing_of(staff.id), now),
+    proposal: Proposal { outing_id: id, revision: db.revision(id), shares: tally.reckoning.shares },
     respondents: tally.replies.keys().map(member_id => respondent(db, tally, member_id)),
     steps: tally.reckoning.rounds.map(round => step(db, tally, round)),
     yet_to_reply: silent.map(member_id => name_of(db, member_id)).sorted(),

@@ -18,7 +18,12 @@ import ./routes
 import ./state { database }
 
 // Only these can look inside a saved reply.
-claim never uses private_rows.read_as except [access.own_answer, access.standing, access.tally]
+claim never uses private_rows.read_as except [
+  access.own_answer,
+  access.standing,
+  access.tally,
+  state.State.rules,
+]
 
 fn main() {
   system.private_file_modes()  // so that this machine's other users can't read what it saves

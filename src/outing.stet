@@ -2,6 +2,7 @@
 import calls
 import time
 import ../share/money { Amount }
+import ./shares { Shares }
 
 pub type Title = Text
   where not it.is_blank() and it.char_count() <= 80, "Name the outing, in up to 80 characters."
@@ -24,16 +25,34 @@ pub data Details {
   reply_by: time.Date? = none,
 }
 
-// `leaves_at` is the moment when the clocks in `zone` show the day and time of departure.
-pub data Outing { details: Details, zone: Text, leaves_at: Moment }
+pub data Confirmation { shares: Shares }
+pub type Status = open | confirmed(Confirmation) | canceled
 
-// An outing has lapsed if its time has come and it was never confirmed.
-pub type Stage = open | lapsed
+// `leaves_at` is the moment when the clocks in `zone` show the day and time of departure.
+pub data Outing { details: Details, zone: Text, leaves_at: Moment, status: Status = :open }
+
+// The status as people are shown it. An outing has lapsed if it was still open when its time came,
+// and is over if it was confirmed.
+pub type Stage = open | confirmed | canceled | lapsed | over
 
 pub fn Outing.stage(self, now: Moment) -> Stage {
-  if now < @leaves_at { :open } else { :lapsed }
+  match @status {
+    :open => if now < @leaves_at { :open } else { :lapsed }
+    :confirmed(_) => if now < @leaves_at { :confirmed } else { :over }
+    :canceled => :canceled
+  }
+}
+
+pub fn Outing.check_is_to_come(self, now: Moment) {
+  if @status is :canceled { fail calls.invalid("This outing has been canceled.") }
+  if now >= @leaves_at { fail calls.invalid("The time for this outing has passed.") }
 }
 
 pub fn Outing.check_is_open(self, now: Moment) {
-  if @stage(now) is :lapsed { fail calls.invalid("The time for this outing has passed.") }
+  @check_is_to_come(now)
+  if @status is :confirmed(_) {
+    fail calls.invalid(
+      "The list has been confirmed. A secretary has to reopen it before anything can change."
+    )
+  }
 }

@@ -18,6 +18,7 @@ export mutation post(
   leaves_at = checked_departure(details, known_zone, tx.now)
   id = tx.new_id()
   db.outings.insert(id, Outing { details, zone: known_zone, leaves_at })
+  db.next_revision(id)
   id
 }
 

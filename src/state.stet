@@ -7,6 +7,7 @@ import server/store
 import ./outing { Outing }
 import ./reply { Reply }
 import ./roles { Role }
+import ./rules
 
 // A form shows the message that follows each `where`.
 pub type UserName = Text
@@ -26,7 +27,8 @@ pub type State {
   // By the outing's id and the member's.
   pub replies: store.Table<(Text, Text), Private<Reply>> = store.Table(),
 
-  // How many times each outing's replies have changed. This catches even a change that was undone.
+  // How many times each outing or its replies have changed. This catches even a change that was
+  // undone.
   pub revisions: store.Table<Text, Int> = store.Table(),
 }
 
@@ -36,6 +38,11 @@ pub fn State.revision(self, outing_id: Str) -> Int { @revisions.get(outing_id) e
 
 pub fn State.next_revision(edit self, outing_id: Str) {
   @revisions.put(outing_id, @revision(outing_id) + 1)
+}
+
+pub fn State.put_outing(edit self, id: Str, take outing: Outing) {
+  @outings.put(id, outing)
+  @next_revision(id)
 }
 
 pub const database = saved_state.Database<State>.new()
@@ -58,8 +65,8 @@ pub State is saved_state.Stored {
   // This runs after every change, whichever mutation, job or sign-up made it. If a rule is broken,
   // nothing is saved. state.tests breaks each rule on purpose.
   fn rules(before: State, after: State, edit tx: saved_state.Tx) {
-    // A new table won't compile until it's listed here. Give it a rule, or write `name: _`.
-    State { names, outings, replies, revisions } = after
+    // A new table won't compile until it's listed here. Give it a rule in rules.stet.
+    State { names, outings, replies: _, revisions: _ } = after
 
     only_own_name = names.all_changes(before.names, (member_id, _, _) => member_id == tx.user_id)
     tx.guard_rule(
@@ -72,28 +79,40 @@ pub State is saved_state.Stored {
     kept_by_secretary = tx.keeps_rule("only a secretary posts or changes an outing", by_secretary)
     proved require kept_by_secretary
 
-    only_own = replies.all_changes(before.replies, ((_, member_id), _, new_reply) => {
-      member_id == tx.user_id and (new_reply is not some(stored) or stored.owner == member_id)
-    })
-
-    kept_only_own = tx.keeps_rule("only a member can give or change their own reply", only_own)
+    kept_only_own = tx.keeps_rule(
+      "only a member can give or change their own reply",
+      rules.only_own_replies(before, after, tx.user_id),
+    )
     proved require kept_only_own
 
-    in_time = replies.all_changes(before.replies, ((outing_id, _), _, _) => {
-      before.outings.get(outing_id) is some(outing) and tx.now < outing.leaves_at
-    })
-
-    kept_in_time = tx.keeps_rule("replies change only while an outing is open", in_time)
+    kept_in_time = tx.keeps_rule(
+      "replies change only while an outing is open",
+      rules.replies_while_open(before, after, tx.now),
+    )
     proved require kept_in_time
 
-    is_counted = replies.all_changes(before.replies, ((outing_id, _), _, _) => {
-      after.revision(outing_id) > before.revision(outing_id)
-    })
-      and revisions.all_changes(
-        before.revisions,
-        (id, _, _) => after.revision(id) > before.revision(id),
-      )
-    kept_counted = tx.keeps_rule("every change raises the outing's revision", is_counted)
+    kept_counted = tx.keeps_rule(
+      "every change raises the outing's revision",
+      rules.revisions_rise(before, after),
+    )
     proved require kept_counted
+
+    kept_conditions = tx.keeps_rule(
+      "nobody is confirmed unless their conditions hold",
+      rules.conditions_hold(before, after),
+    )
+    proved require kept_conditions
+
+    kept_fit = tx.keeps_rule(
+      "the shares add up, and everyone has a seat",
+      rules.lists_fit_the_bus(before, after),
+    )
+    proved require kept_fit
+
+    kept_decisions = tx.keeps_rule(
+      "a confirmed list isn't edited, and a cancellation isn't undone",
+      rules.decisions_stand(before, after),
+    )
+    proved require kept_decisions
   }
 }

@@ -2,6 +2,7 @@
 // access.stet makes one, and it gives a member just their own `Standing`.
 import ../share/money { Amount, Money }
 import ./group { Group, Obstacle }
+import ./promises { is_acceptable }
 import ./reply { Reply }
 import ./shares { Reckoning, price_each, reckon, reckon_without }
 
@@ -23,8 +24,16 @@ pub data Standing {
 }
 
 pub fn Tally.new(cost: Amount, take replies: Map<Text, Reply>) -> Tally {
+  claim every id, conditions in result.yeses { replies.get(id)?.answer == :yes(conditions) }
+  claim result.reckoning.shares.is_empty()
+    or is_acceptable(result.reckoning.shares, result.yeses, cost)
+
   var yeses = Group()
   for id, reply in replies {
+    invariant every earlier, conditions in yeses {
+      replies.get(earlier)?.answer == :yes(conditions)
+    }
+
     if reply.answer is :yes(conditions) { yeses[id] = conditions }
   }
 

@@ -1,0 +1,56 @@
+// The secretary confirms an outing, reopens it or cancels it.
+import calls { Seen }
+import server/backend { Staff, Tx }
+import ./access
+import ./outing { Confirmation, Outing, Status }
+import ./shares { Shares }
+import ./state { State }
+
+// What the secretary was looking at when she decided.
+pub data Proposal { outing_id: Text, revision: Int, shares: Shares }
+
+const has_changed =
+  "The replies or the outing have changed since you looked. Check the list, and then try again."
+
+export mutation confirm(staff: Staff, edit db: State, edit tx: Tx, seen: Seen<Proposal>) {
+  claim if succeeds {
+    seen.value.revision == (old db).revision(seen.value.outing_id)
+  }
+
+  id = seen.value.outing_id
+  outing = access.outing_to_run(db, staff, id)
+  outing.check_is_open(tx.now)
+  shares = access.tally(db, staff, id, outing).reckoning.shares
+  seen.check_unchanged(Proposal { outing_id: id, revision: db.revision(id), shares }, has_changed)
+
+  if shares.is_empty() {
+    fail calls.invalid("Nobody can go yet, so there's no list to confirm.")
+  }
+
+  if outing.details.seats is some(seats) and shares.size > seats {
+    fail calls.invalid("More people are going than the bus has seats for.")
+  }
+
+  db.put_outing(id, Outing { ..outing, status: :confirmed(Confirmation { shares }) })
+}
+
+// Lets members change their replies again. The old shares no longer stand.
+export mutation reopen(staff: Staff, edit db: State, edit tx: Tx, seen: Seen<Proposal>) {
+  outing = as_seen(db, staff, seen, tx.now)
+  if outing.status is not :confirmed(_) { fail calls.invalid("This outing is already open.") }
+  db.put_outing(seen.value.outing_id, Outing { ..outing, status: :open })
+}
+
+export mutation cancel(staff: Staff, edit db: State, edit tx: Tx, seen: Seen<Proposal>) {
+  outing = as_seen(db, staff, seen, tx.now)
+  db.put_outing(seen.value.outing_id, Outing { ..outing, status: :canceled })
+}
+
+// Returns the outing, if it's still to come and is as the secretary saw it.
+fn as_seen(db: State, staff: Staff, seen: Seen<Proposal>, now: Moment) -> Outing {
+  id = seen.value.outing_id
+  outing = access.outing_to_run(db, staff, id)
+  outing.check_is_to_come(now)
+  seen.check_unchanged(Proposal { ..seen.value, revision: db.revision(id) }, has_changed)
+  outing
+}

@@ -1,0 +1,166 @@
+import tasks
+import server/scenarios { anonymous, kill, start, wait }
+import ./club { member, post, reply_call, replying, secretary }
+import ./group { at_most, only_with, plain }
+import ./main { play }
+import ./outing { gardens }
+import ./replies { Offer }
+import ./reply { Answer }
+import ./desk
+import ./outings
+
+with scenarios
+
+pub fn look_at(offer: Offer) -> Seen<Proposal> {
+  Seen.of(secretary().send(Server.desk.overview(offer.outing_id)).proposal)
+}
+
+pub fn confirm_now(offer: Offer) { secretary().send(Server.deciding.confirm(look_at(offer))) }
+
+fn stage_of(offer: Offer) -> outing.Stage {
+  secretary().send(Server.outings.one(offer.outing_id)).summary.stage
+}
+
+test "confirming fixes the shares and closes the replies, even after a restart" {
+  play(() => {
+    offer = post(gardens())
+    ann = replying("ann", offer, :yes(at_most(33.33)))
+    for name in ["bo", "cy"] { _ = replying(name, offer, :yes(only_with(ann.id))) }
+    confirm_now(offer)
+    kill()
+    start([])
+    expect stage_of(offer) is :confirmed
+    expect look_at(offer).value.shares.values() == [33.33, 33.34, 33.33]
+    expect ann.client.send(reply_call(offer, :no, was: Answer.yes(at_most(33.33)))) fails e
+      and e.message.starts_with("The list has been confirmed.")
+  })
+}
+
+test "confirming fails if any reply has changed, even one that leaves the list as it was" {
+  play(() => {
+    offer = post(gardens())
+    (ann, bo) = (replying("ann", offer, :yes(plain())).client, member("bo").client)
+    seen = look_at(offer)
+    match each("a new no", "a harmless limit", "a change that's undone") {
+      "a new no" => _ = bo.send(reply_call(offer, :no))
+      "a harmless limit" => _ = ann.send(reply_call(offer, :yes(at_most(500)), Answer.yes(plain())))
+      else => {
+        _ = ann.send(reply_call(offer, :no, Answer.yes(plain())))
+        _ = ann.send(reply_call(offer, :yes(plain()), Answer.no))
+      }
+    }
+
+    expect secretary().send(Server.deciding.confirm(seen)) fails e and e.message == has_changed
+    confirm_now(offer)
+  })
+}
+
+test "saving the same reply again, or replying to another outing, doesn't stop her" {
+  play(() => {
+    (offer, other) = (post(gardens()), post(gardens()))
+    ann = replying("ann", offer, :yes(plain())).client
+    seen = look_at(offer)
+    _ = ann.send(reply_call(offer, :yes(plain()), was: Answer.yes(plain())))
+    _ = ann.send(reply_call(other, :no))
+    secretary().send(Server.deciding.confirm(seen))
+  })
+}
+
+test "when a withdrawal races with confirming, just one of them happens" {
+  play(() => {
+    (sue, offer) = (secretary(), post(gardens()))
+    ann = replying("ann", offer, :yes(plain()))
+    _ = replying("bo", offer, :yes(only_with(ann.id)))
+    seen = look_at(offer)
+    simulate(only: [], () => {
+      saved = tasks.map_index(2, i => {
+        reply = if i == 0 {
+          sue.post_call(Server.deciding.confirm(seen))
+        } else {
+          ann.client.post_call(reply_call(offer, :no, was: Answer.yes(plain())))
+        }
+
+        reply.status() < 300
+      })
+
+      expect saved[0] != saved[1]
+      expect look_at(offer).value.shares.size == if saved[0] { 2 } else { 0 }
+    })
+  })
+}
+
+test "she can't confirm an empty bus, an overfull one, or shares of her own making" {
+  play(() => {
+    offer = post(gardens(seats: 1))
+    expect confirm_now(offer) fails e and e.message.starts_with("Nobody can go yet")
+    ann = replying("ann", offer, :yes(plain()))
+    bo = replying("bo", offer, :yes(plain()))
+    expect confirm_now(offer) fails e and e.message.starts_with("More people are going")
+    forged = Proposal { ..look_at(offer).value, shares: Map.of_pairs([(copy ann.id, 100)]) }
+    expect secretary().send(Server.deciding.confirm(Seen.of(forged))) fails e
+      and e.message == has_changed
+    _ = bo.client.send(reply_call(offer, :no, was: Answer.yes(plain())))
+    confirm_now(offer)
+  })
+}
+
+test "a reopened outing takes replies again, and a late second Reopen doesn't undo the new list" {
+  play(() => {
+    offer = post(gardens())
+    _ = replying("ann", offer, :yes(plain()))
+    confirm_now(offer)
+    reopening = Server.deciding.reopen(look_at(offer))
+    secretary().send(reopening)
+    _ = replying("bo", offer, :yes(plain()))
+    confirm_now(offer)
+    expect secretary().send(reopening) fails e and e.message == has_changed
+    expect look_at(offer).value.shares.values() == [50, 50]
+  })
+}
+
+test "nothing more happens to an outing that's canceled, or whose bus has left" {
+  play(() => {
+    offer = post(gardens())
+    ann = replying("ann", offer, :yes(plain())).client
+    if each(false, true) { confirm_now(offer) }
+    is_canceled = each(false, true)
+    if is_canceled {
+      secretary().send(Server.deciding.cancel(look_at(offer)))
+    } else {
+      wait(24h * 17)
+    }
+
+    why = if is_canceled {
+      "This outing has been canceled."
+    } else {
+      "The time for this outing has passed."
+    }
+
+    seen = look_at(offer)
+    for call in [
+      Server.deciding.confirm(seen),
+      Server.deciding.reopen(seen),
+      Server.deciding.cancel(seen),
+    ] {
+      expect secretary().send(call) fails e and e.message == why
+    }
+
+    expect ann.send(reply_call(offer, :no, was: Answer.yes(plain()))) fails e and e.message == why
+  })
+}
+
+test "only a secretary decides" {
+  play(() => {
+    offer = post(gardens())
+    ann = replying("ann", offer, :yes(plain())).client
+    seen = look_at(offer)
+    for call in [
+      Server.deciding.confirm(seen),
+      Server.deciding.reopen(seen),
+      Server.deciding.cancel(seen),
+    ] {
+      expect ann.send(call) fails e and e.kind is :forbidden
+      expect anonymous().send(call) fails e and e.kind is :signed_out
+    }
+  })
+}
