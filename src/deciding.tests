@@ -1,6 +1,8 @@
 import tasks
-import server/scenarios { anonymous, kill, start, wait }
+import test_tabs { css }
+import server/scenarios { anonymous, becomes_true, kill, start, wait }
 import ./club { member, post, reply_call, replying, secretary }
+import ./desk { open_desk }
 import ./group { at_most, only_with, plain }
 import ./main { play }
 import ./outing { gardens }
@@ -162,5 +164,88 @@ test "only a secretary decides" {
       expect ann.send(call) fails e and e.kind is :forbidden
       expect anonymous().send(call) fails e and e.kind is :signed_out
     }
+  })
+}
+
+// ## Through the page
+
+test "the secretary confirms, and everyone sees their own outcome" with test_tabs {
+  play(() => {
+    offer = post(gardens())
+    cy = replying("cy", offer, :yes(plain()))
+    for name in ["bo", "ann"] { _ = replying(name, offer, :yes(plain())) }
+    di = replying("di", offer, :yes(at_most(20)))
+    tab = open_desk(offer)
+    tab.click("Confirm the list")
+    expect tab.is_visible("Confirm 3 people at $33.34 each?")
+    tab.click("Yes, confirm")
+    tab.click("Passenger list")
+    expect tab.texts(css("li .name")) == ["1. ann", "2. bo", "3. cy"]
+    expect tab.texts(css(".share")) == ["$33.33", "$33.33", "$33.34", "$100.00"]
+
+    (cys_tab, dis_tab) = (cy.open(offer), di.open(offer))
+    expect cys_tab.is_visible("Your place is confirmed") and not cys_tab.is_visible("Save my reply")
+    expect cys_tab.has_text(css(".your-place"), "Your share is $33.34.")
+    expect dis_tab.has_text(css(".your-place"), "Your share would have been over your limit.")
+  })
+}
+
+test "a reply that arrives while she's being asked stops the confirmation" with test_tabs {
+  play(() => {
+    (bo, offer) = (member("bo").client, post(gardens()))
+    _ = replying("ann", offer, :yes(plain()))
+    tab = open_desk(offer)
+    tab.click("Confirm the list")
+
+    // Her page either hears of the reply before she presses, or sends its request too late.
+    is_overtaken = each(false, true)
+    if is_overtaken {
+      tab.set_network(:late_request(2s))
+      tab.click("Yes, confirm")
+    }
+
+    _ = bo.send(reply_call(offer, :yes(plain())))
+    wait(5s)
+    if not is_overtaken { tab.click("Yes, confirm") }
+    expect tab.has_text(css("body"), "changed since") and stage_of(offer) is :open
+
+    tab.set_network(:ok)
+    wait(5s)
+    tab.click("Confirm the list")
+    expect tab.is_visible("Confirm 2 people at $50.00 each?")
+    tab.click("Yes, confirm")
+    expect stage_of(offer) is :confirmed
+  })
+}
+
+test "the desk says why a list can't be confirmed" with test_tabs {
+  play(() => {
+    offer = post(gardens(seats: 1))
+    tab = open_desk(offer)
+    expect tab.is_disabled("Confirm the list") and tab.is_visible("Nobody can go yet.")
+    for name in ["ann", "bo"] { _ = replying(name, offer, :yes(plain())) }
+    expect becomes_true(
+      2s,
+      () => tab.has_text(css(".decision"), "2 people can go, but the bus seats 1."),
+    )
+    expect tab.is_disabled("Confirm the list")
+  })
+}
+
+test "a member's screen follows as the secretary reopens and then cancels" with test_tabs {
+  play(() => {
+    offer = post(gardens())
+    ann = replying("ann", offer, :yes(plain()))
+    confirm_now(offer)
+    (tab, anns_tab) = (open_desk(offer), ann.open(offer))
+    tab.click("Reopen")
+    tab.click("Yes, reopen")
+    expect becomes_true(2s, () => anns_tab.is_visible("Save my reply"))
+    tab.click("Cancel the outing")
+    tab.click("Yes, cancel it")
+    expect becomes_true(2s, () => anns_tab.is_visible("The secretary has called this outing off."))
+    expect anns_tab.count(css("form, .stats, .passengers")) == 0
+    tab.visit("/outings/{offer.outing_id}/passengers")
+    expect tab.is_visible("This outing has no confirmed list.")
   })
 }

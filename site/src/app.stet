@@ -7,6 +7,7 @@ import ./account_screen
 import ./desk_screen
 import ./home_screen
 import ./outing_screen
+import ./passengers_screen
 import ./people_screen
 import ./planning_screens
 import ./reset_screens

@@ -1,6 +1,7 @@
 // The secretary's screen for one outing. For anyone else the query is refused.
 import locale
 import ../../src/desk { Desk }
+import ./decision { Decision }
 import ./layout { MemberLayout }
 import ./outing_parts { Figures, OutingHeader, OutingTabs, people }
 import ./replies_table { RepliesTable }
@@ -15,9 +16,12 @@ view DeskScreen(id: Text) at "/outings/{id}/desk" in MemberLayout {
   <OutingHeader outing={@outing}/>
   <OutingTabs id={id} is_desk={true}/>
   <Figures outing={@outing}/>
+  <Decision desk={@desk}/>
   <div class="halves">
     <Reasoning desk={@desk}/>
-    if @outing.head_count > 0 { <WhatIf desk={@desk} withdrawing={edit @withdrawing}/> }
+    if @outing.head_count > 0 and @outing.stage is :open | :confirmed {
+      <WhatIf desk={@desk} withdrawing={edit @withdrawing}/>
+    }
   </div>
   <section>
     <h2>"Replies"</h2>
@@ -29,7 +33,7 @@ view DeskScreen(id: Text) at "/outings/{id}/desk" in MemberLayout {
       }
     />
   </section>
-  if not @desk.yet_to_reply.is_empty() {
+  if @outing.stage is :open and not @desk.yet_to_reply.is_empty() {
     <section>
       <h2>"Yet to reply"</h2>
       <p class="yet-to-reply">{locale.list(@desk.yet_to_reply)}</p>

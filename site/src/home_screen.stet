@@ -38,14 +38,15 @@ view OutingCard(outing: Summary) {
     <div class="about">
       <h2><a href="/outings/{outing.id}">{outing.details.title}</a></h2>
       <p class="muted">{when(outing.details)}</p>
-      <p class="so-far">
-        if outing.price is some(price) {
-          "{people(outing.head_count)} going, at {dollars(price)} each"
-        } else {
-          "Nobody is on the list yet. The bus costs {dollars(outing.details.cost)}."
-        }
-      </p>
+      if outing.stage is not :canceled | :lapsed { <p>{so_far(outing)}</p> }
     </div>
     <PlaceBadge outing={outing}/>
   </li>
+}
+
+fn so_far(outing: Summary) -> Text {
+  price = outing.price
+    else return "Nobody is on the list yet. The bus costs {dollars(outing.details.cost)}."
+  verb = if outing.stage is :over { "went" } else { "going" }
+  "{people(outing.head_count)} {verb}, at {dollars(price)} each"
 }

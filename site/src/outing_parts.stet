@@ -63,3 +63,10 @@ pub view Figures(outing: Summary) {
     }
   </div>
 }
+
+pub view Banner(icon: icons.Drawing, title: Str, children: view(), ...div) {
+  <div class="alert banner" role="status" ...>
+    <Icon name={icon}/>
+    <div><h2>{title}</h2><p>children()</p></div>
+  </div>
+}

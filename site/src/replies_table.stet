@@ -59,8 +59,9 @@ pub view RepliesTable(desk: Desk, on.preview: Text) {
     data_table.column("limit", "Limit"),
     data_table.column("share", "Share"),
     data_table.column("replied_at", "Replied"),
-    data_table.column("others_lost", "If they withdraw"),
+    data_table.column("others_lost", "If they withdraw", hidden: not @is_to_come),
   ]
+  live is_to_come = desk.summary.stage is :open | :confirmed
   live lines = desk.respondents.map(who => Line(who, desk.knock_ons.get(who.id)))
   var query = data_table.Query { page_size: 100 }
   live table = data_table.table(

@@ -1,69 +1,74 @@
 // Tells a member where they stand, in a few words or in full.
-import icons { Icon }
+import icons
 import ../../share/money { dollars }
+import ../../src/group { Conditions }
+import ../../src/outing { Stage }
 import ../../src/outings { Clubmate, Notice, Summary }
+import ../../src/tally { Place }
+import ./outing_parts { Banner, people }
+
+data Headline { title: Text, tone: Literal, icon: icons.Drawing }
+
+fn Headline.new(title: Str, tone: Literal, icon: icons.Drawing) -> Headline {
+  Headline { title, tone, icon }
+}
+
+// The first row that matches wins.
+table headline(stage: Stage, place: Place) -> Headline {
+  :canceled  | _                     => Headline("Canceled", "danger", icons.ban)
+  :lapsed    | _                     => Headline("Never confirmed", "", icons.clock)
+  :over      | :going(_)             => Headline("You had a place", "success", icons.badge_check)
+  :over      | _                     => Headline("You didn't go", "", icons.circle_x)
+  :confirmed | :going(_)             => Headline("Your place is confirmed", "success", icons.badge_check)
+  :confirmed | _                     => Headline("You're not going", "", icons.circle_x)
+  :open      | :going(_)             => Headline("You're on the list", "success", icons.circle_check)
+  :open      | :left_out(:companion) => Headline("Waiting for your companion", "warning", icons.users)
+  :open      | :left_out(:price)     => Headline("Waiting for a lower price", "warning", icons.piggy_bank)
+  :open      | :declined             => Headline("You said no", "", icons.circle_x)
+  :open      | _                     => Headline("Please reply", "primary", icons.mail)
+}
 
 pub view PlaceBadge(outing: Summary) {
-  match (outing.stage, outing.place) {
-    (:lapsed, _) => <span class="badge">"Never confirmed"</span>
-    (_, :going(_)) => <span class="badge success">"You're on the list"</span>
-    (_, :left_out(:companion)) => <span class="badge warning">"Waiting for your companion"</span>
-    (_, :left_out(:price)) => <span class="badge warning">"Waiting for a lower price"</span>
-    (_, :declined) => <span class="badge">"You said no"</span>
-    (_, :not_replied) => <span class="badge primary">"Please reply"</span>
-  }
+  live shown = headline(outing.stage, outing.place)
+
+  <span class="badge {@shown.tone}">{@shown.title}</span>
 }
 
 pub view YourPlace(notice: Notice, clubmates: List<Clubmate>) {
-  match (notice.summary.stage, notice.summary.place) {
-    (:lapsed, _) => <Banner icon={icons.clock} title="This outing was never confirmed">
-      "Its day has come, so it takes no more replies."
-    </Banner>
-    (_, :going(share)) => <Banner
-      class="success"
-      icon={icons.circle_check}
-      title="You're on the list"
-    >
-      "Your share would be {dollars(share)}. That can change until the secretary confirms."
-    </Banner>
-    (_, :left_out(:companion)) => <Banner
-      class="warning"
-      icon={icons.users}
-      title="Waiting for your companion"
-    >
-      "{companion_name(notice, clubmates)} isn't on the list at the moment, so nor are you."
-    </Banner>
-    (_, :left_out(:price)) => <Banner
-      class="warning"
-      icon={icons.piggy_bank}
-      title="Waiting for a lower price"
-    >
-      {why_too_dear(notice)}
-    </Banner>
-    (_, :declined) => <Banner icon={icons.circle_x} title="You said no">
-      "You can change your mind until the secretary confirms."
-    </Banner>
-    (_, :not_replied) => {}
+  live shown = headline(notice.summary.stage, notice.summary.place)
+
+  if explanation(notice, clubmates) is some(text) {
+    <Banner class="your-place {@shown.tone}" icon={@shown.icon} title={@shown.title}>{text}</Banner>
   }
 }
 
-view Banner(icon: icons.Drawing, title: Str, children: view(), ...div) {
-  <div class="alert your-place" role="status" ...>
-    <Icon name={icon}/>
-    <div><h2>{title}</h2><p>children()</p></div>
-  </div>
+// Returns none for someone who has yet to reply, since the form says all that they need.
+fn explanation(notice: Notice, clubmates: [Clubmate]) -> Text? {
+  conditions = if notice.answer is some(:yes(given)) { given } else { Conditions {} }
+  companion = clubmates.first_where(it => it.id == conditions.companion)?.name else "Your companion"
+  ask = "If anything changes, tell the secretary, who can reopen the list."
+  match (notice.summary.stage, notice.summary.place) {
+    (:canceled, _) => "The secretary has called this outing off."
+    (:lapsed, _) => "Its time has passed, so it takes no more replies."
+    (:over, :going(share)) => "Your share was {dollars(share)}."
+    (:over, _) => "The bus has left."
+    (:confirmed, :going(share)) => "Your share is {dollars(share)}. {ask}"
+    (:confirmed, :left_out(:companion)) => "{companion} isn't going, so nor are you. {ask}"
+    (:confirmed, :left_out(:price)) => "Your share would have been over your limit. {ask}"
+    (:confirmed, _) => "The list has been confirmed. {ask}"
+    (:open, :going(share)) =>
+      "Your share would be {dollars(share)}. That can change until the secretary confirms."
+    (:open, :left_out(:companion)) => "{companion} isn't on the list at the moment, so nor are you."
+    (:open, :left_out(:price)) => why_too_dear(conditions, notice.summary)
+    (:open, :declined) => "You can change your mind until the secretary confirms."
+    (:open, _) => none
+  }
 }
 
-fn companion_name(notice: Notice, clubmates: [Clubmate]) -> Text {
-  id = if notice.answer is some(:yes(conditions)) { conditions.companion } else { none }
-  clubmates.first_where(it => it.id == id)?.name else "Your companion"
-}
+fn why_too_dear(conditions: Conditions, outing: Summary) -> Text? {
+  limit = try conditions.limit
+  if limit == 0 { return "You said that you'd only go for free." }
 
-fn why_too_dear(notice: Notice) -> Text {
-  limit = if notice.answer is some(:yes(conditions)) { conditions.limit } else { none }
-  most = limit else return ""
-  if most == 0 { return "You said that you'd only go for free." }
-
-  needed = notice.summary.details.cost.units.ceil_div(most.units)
-  "Your share would be over your limit of {dollars(most)}. It takes {needed} people to bring it down to that."
+  needed = people(outing.details.cost.units.ceil_div(limit.units))
+  "Your share would be over your limit of {dollars(limit)}. It takes {needed} to bring it down to that."
 }
