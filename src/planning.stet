@@ -1,8 +1,9 @@
-// The secretary posts an outing.
-import calls
+// The secretary posts an outing, and corrects it.
+import calls { Edit }
 import tzdata
 import zone
 import server/backend { Staff, Tx }
+import ./access
 import ./outing { Details, Outing }
 import ./state { State }
 
@@ -20,6 +21,25 @@ export mutation post(
   db.outings.insert(id, Outing { details, zone: known_zone, leaves_at })
   db.next_revision(id)
   id
+}
+
+// The replies stay, and are weighed again at the new cost.
+export mutation update(
+  staff: Staff,
+  edit db: State,
+  edit tx: Tx,
+  id: Text,
+  change: Edit<Details>,
+) -> Details {
+  outing = access.outing_to_run(db, staff, id)
+  outing.check_is_open(tx.now)
+  details = change.over(outing.details)
+  if details != outing.details {
+    leaves_at = checked_departure(details, outing.zone, tx.now)
+    db.put_outing(id, Outing { ..outing, details, leaves_at })
+  }
+
+  details
 }
 
 // Returns when the bus leaves, or refuses dates that make no sense.

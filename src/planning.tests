@@ -1,6 +1,10 @@
 import test_tabs { BrowserTab, css }
 import server/scenarios { anonymous, kill, start, wait }
 import ./account { joined, signed_in }
+import ./club { post, replying, secretary }
+import ./deciding { confirm_now, look_at }
+import ./desk { open_desk }
+import ./group { at_most, plain }
 import ./main { play }
 import ./outing { day, gardens }
 import ./outings
@@ -81,5 +85,46 @@ test "an outing is posted once, even if it's sent again after the server is kill
     start([])
     expect same_call.send(Server.planning.post("UTC", gardens())) == id
     expect same_call.send(Server.outings.upcoming()).size == 1
+  })
+}
+
+test "a cheaper bus brings back someone who was left out" with test_tabs {
+  play(() => {
+    offer = post(gardens())
+    _ = replying("ann", offer, :yes(plain()))
+    _ = replying("bo", offer, :yes(at_most(40)))
+    tab = open_desk(offer)
+    expect tab.texts(css(".stats dd")) == ["1", "$100.00", "$100.00"]
+    tab.click("Edit")
+    tab.type("Cost of the bus", "80")
+    tab.click("Save the changes")
+    expect tab.texts(css(".stats dd")) == ["2", "$40.00", "$80.00"]
+  })
+}
+
+test "moving the day moves when replies close" {
+  play(() => {
+    (sue, offer) = (secretary(), post(gardens()))
+    sooner = Details { ..gardens(), day: day("2027-03-02") }
+    _ = sue.send(Server.planning.update(offer.outing_id, Edit.of(gardens(), sooner)))
+    wait(24h)
+    expect sue.send(Server.outings.one(offer.outing_id)).summary.stage is :lapsed
+  })
+}
+
+test "an edit stops a confirmation from an older screen, and is refused once confirmed" {
+  play(() => {
+    (sue, offer) = (secretary(), post(gardens()))
+    ann = replying("ann", offer, :yes(plain())).client
+    (seen, moved) = (look_at(offer), Details { ..gardens(), meeting_place: "Town square" })
+    moving = Server.planning.update(offer.outing_id, Edit.of(gardens(), moved))
+    expect ann.send(moving) fails e and e.kind is :forbidden
+    _ = sue.send(moving)
+    expect sue.send(moving) fails e and e.code == "changed_elsewhere"
+    expect sue.send(Server.deciding.confirm(seen)) fails e and e.code == "changed_elsewhere"
+
+    confirm_now(offer)
+    expect sue.send(Server.planning.update(offer.outing_id, Edit.of(moved, gardens()))) fails e
+      and e.message.starts_with("The list has been confirmed.")
   })
 }

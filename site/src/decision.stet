@@ -55,6 +55,7 @@ pub view Decision(desk: Desk) {
         <button class="primary" disabled={hold_up(@outing) is not none} on.click={await confirm()}>
           <Icon name={icons.check}/>"Confirm the list"
         </button>
+        <a class="button" href="/outings/{@outing.id}/edit"><Icon name={icons.pencil}/>"Edit"</a>
       }
       if @outing.stage is :confirmed | :over {
         <a class="button primary" href="/outings/{@outing.id}/passengers">

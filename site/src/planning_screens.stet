@@ -1,16 +1,23 @@
-// Where the secretary posts an outing.
+// Where the secretary posts an outing, and corrects it.
 import editing { Draft }
 import locale
 import router
 import ../../src/outing { Details }
+import ../../src/account
+import ../../src/desk
 import ../../src/planning
 import ./layout { Field, MemberLayout, MoneyField }
 
 view NewOutingScreen() at "/outings/new" in MemberLayout {
+  live is_secretary = await Server.account.is_staff()
   var draft = Draft<Details>.blank()
 
   <title>"Post an outing"</title>
   <h1>"Post an outing"</h1>
+  if not @is_secretary {
+    <p class="empty">"Only a secretary can post an outing."</p>
+    return
+  }
   <form
     class="card sheet"
     edits={edit @draft}
@@ -18,13 +25,39 @@ view NewOutingScreen() at "/outings/new" in MemberLayout {
     on.submit={
       id = await Server.planning.post(locale.zone_name() else "UTC", form)
       form.reset()
-      router.push("/outings/{id}")
+      router.push("/outings/{id}/desk")
     }
   >
     <OutingFields details={edit @draft}/>
     <footer>
       <button class="primary">"Post it"</button>
       <button type="button" on.click={router.push("/")}>"Cancel"</button>
+    </footer>
+  </form>
+}
+
+view EditOutingScreen(id: Text) at "/outings/{id}/edit" in MemberLayout {
+  live overview = await Server.desk.overview(id)
+  var draft = Draft.of(@overview.summary.details)
+
+  <title>"Edit the outing"</title>
+  <hgroup>
+    <h1>"Edit the outing"</h1>
+    <p>"Everyone's replies will stay. If the cost changes, the list is worked out again."</p>
+  </hgroup>
+  <form
+    class="card sheet"
+    edits={edit @draft}
+    key={id}
+    on.submit={
+      await Server.planning.update(id, form)
+      router.push("/outings/{id}/desk")
+    }
+  >
+    <OutingFields details={edit @draft}/>
+    <footer>
+      <button class="primary">"Save the changes"</button>
+      <button type="button" on.click={router.push("/outings/{id}/desk")}>"Go back"</button>
     </footer>
   </form>
 }
