@@ -42,10 +42,16 @@ pub fn tally(db: State, _staff: Staff, outing_id: Str, saved: Outing) -> Tally {
 }
 
 fn whole_tally(db: State, outing_id: Str, saved: Outing) -> Tally {
-  var counted = Tally(saved.details.cost, all_replies(db, outing_id))
+  replies = all_replies(db, outing_id)
+  :confirmed(list) = saved.status else return Tally(
+    saved.details.cost,
+    replies,
+    replies.keys().filter(id => db.departures.has(id)),
+  )
 
   // What people were told that they owe stands, even if a later release would split it differently.
-  if saved.status is :confirmed(list) { counted.reckoning.shares = list.shares }
+  var counted = Tally(saved.details.cost, replies, list.former_members)
+  counted.reckoning.shares = list.shares
   counted
 }
 

@@ -20,7 +20,8 @@ export mutation confirm(staff: Staff, edit db: State, edit tx: Tx, seen: Seen<Pr
   id = seen.value.outing_id
   outing = access.outing_to_run(db, staff, id)
   outing.check_is_open(tx.now)
-  shares = access.tally(db, staff, id, outing).reckoning.shares
+  tally = access.tally(db, staff, id, outing)
+  shares = tally.reckoning.shares
   seen.check_unchanged(Proposal { outing_id: id, revision: db.revision(id), shares }, has_changed)
 
   if shares.is_empty() {
@@ -31,7 +32,8 @@ export mutation confirm(staff: Staff, edit db: State, edit tx: Tx, seen: Seen<Pr
     fail calls.invalid("More people are going than the bus has seats for.")
   }
 
-  db.put_outing(id, Outing { ..outing, status: :confirmed(Confirmation { shares }) })
+  list = Confirmation { shares, former_members: tally.former_members }
+  db.put_outing(id, Outing { ..outing, status: :confirmed(list) })
 }
 
 // Lets members change their replies again. The old shares no longer stand.

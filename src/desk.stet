@@ -37,7 +37,7 @@ pub data Desk {
 export query overview(staff: Staff, db: State, now: Now, id: Text) -> Desk {
   outing = access.outing_to_run(db, staff, id)
   tally = access.tally(db, staff, id, outing)
-  silent = db.names.all().keys().filter(member_id => not tally.replies.has(member_id))
+  silent = db.member_ids().filter(member_id => not tally.replies.has(member_id))
   Desk {
     summary: summarize(id, outing, tally.standing_of(staff.id), now),
     proposal: Proposal { outing_id: id, revision: db.revision(id), shares: tally.reckoning.shares },

@@ -25,7 +25,9 @@ pub data Details {
   reply_by: time.Date? = none,
 }
 
-pub data Confirmation { shares: Shares }
+// `former_members` had replied, but weren't counted because they had left the club by then.
+pub data Confirmation { shares: Shares, former_members: List<Text> = [] }
+
 pub type Status = open | confirmed(Confirmation) | canceled
 
 // `leaves_at` is the moment when the clocks in `zone` show the day and time of departure.

@@ -49,7 +49,7 @@ export query one(user: User, db: State, now: Now, id: Text) -> Notice {
 
 // The people whom this member could name as a companion.
 export query clubmates(user: User, db: State) -> List<Clubmate> {
-  others = db.names.all().keys().filter(id => id != user.id)
+  others = db.member_ids().filter(id => id != user.id)
   others.map(id => Clubmate { id, name: name_of(db, id) }).sorted_by(it => it.name.lower_ascii())
 }
 

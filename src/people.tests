@@ -1,7 +1,12 @@
-import test_tabs { open_tab }
+import test_tabs { css, open_tab }
 import server/scenarios { TestClient, anonymous, checkpoint }
 import ./account { mailed_code, signed_in }
+import ./club { post, replying, secretary }
+import ./deciding { confirm_now, look_at }
+import ./desk { column, open_desk }
+import ./group { only_with, plain }
 import ./main { play }
+import ./outing { gardens }
 import ./people
 import ./reset
 import ./roles { Role }
@@ -56,5 +61,44 @@ test "an admin can disable another, even the first, but not themselves" with sce
     ann.send(Server.people.set_disabled(id_of(ann, "admin"), true))
     expect first.send(Server.people.list()) fails e and e.kind is :signed_out
     expect ann.send(Server.people.set_disabled(ann_id, true)) fails e and e.kind is :forbidden
+  })
+}
+
+// ## Members who leave
+
+test "a former member's yes stops counting, and so does that of someone who needs them"
+    with scenarios, test_tabs {
+  play(() => {
+    offer = post(gardens())
+    ann = replying("ann", offer, :yes(plain()))
+    bo = replying("bo", offer, :yes(only_with(ann.id)))
+    _ = replying("cy", offer, :yes(plain()))
+    seen = look_at(offer)
+    secretary().send(Server.people.set_disabled(ann.id, true))
+    expect secretary().send(Server.deciding.confirm(seen)) fails e and e.code == "changed_elsewhere"
+    expect column(open_desk(offer), 2) == ["Going", "Left out", "Left the club"]
+
+    tab = bo.open(offer)
+    expect tab.texts(css("option"))
+      == ["I'll go either way", "Admin", "cy", "Someone who has left the club"]
+    tab.type("Only if this person goes too", "")
+    tab.click("Save my reply")
+    expect look_at(offer).value.shares.size == 2
+
+    secretary().send(Server.people.set_disabled(ann.id, false))
+    expect look_at(offer).value.shares.size == 3
+  })
+}
+
+test "a confirmed list stays as it is when people leave or come back" with scenarios {
+  play(() => {
+    (sue, offer) = (secretary(), post(gardens()))
+    (ann, bo) = (replying("ann", offer, :yes(plain())), replying("bo", offer, :yes(plain())))
+    sue.send(Server.people.set_disabled(ann.id, true))
+    confirm_now(offer)
+    sue.send(Server.people.set_disabled(ann.id, false))
+    sue.send(Server.people.set_disabled(bo.id, true))
+    respondents = sue.send(Server.desk.overview(offer.outing_id)).respondents
+    expect respondents.map(who => who.place) == [:not_counted, :going(100)]
   })
 }

@@ -45,5 +45,5 @@ fn check_companion(db: State, member_id: Str, companion_id: Str) {
     fail calls.invalid("Choose a companion other than yourself.")
   }
 
-  if not db.names.has(companion_id) { fail calls.invalid("That companion isn't in the club.") }
+  if not db.is_member(companion_id) { fail calls.invalid("That companion isn't in the club.") }
 }

@@ -22,6 +22,10 @@ pub OutingIndexes is store.Indexes<Text, Outing> {
 pub type State {
   // By user id. Show these to others, and not email addresses.
   pub names: store.Table<Text, UserName> = store.Table(),
+
+  // When each former member was removed, by their id. Their names and replies stay.
+  pub departures: store.Table<Text, Moment> = store.Table(),
+
   pub outings: store.Table<Text, Outing, store.InMemory, OutingIndexes> = store.Table(),  // by id
 
   // By the outing's id and the member's.
@@ -33,6 +37,10 @@ pub type State {
 }
 
 pub State is store.Tables
+
+pub fn State.is_member(self, id: Str) -> Bool { @names.has(id) and not @departures.has(id) }
+
+pub fn State.member_ids(self) -> List<Text> { @names.all().keys().filter(id => @is_member(id)) }
 
 pub fn State.revision(self, outing_id: Str) -> Int { @revisions.get(outing_id) else 0 }
 
@@ -66,12 +74,18 @@ pub State is saved_state.Stored {
   // nothing is saved. state.tests breaks each rule on purpose.
   fn rules(before: State, after: State, edit tx: saved_state.Tx) {
     // A new table won't compile until it's listed here. Give it a rule in rules.stet.
-    State { names, outings, replies: _, revisions: _ } = after
+    State { names, departures, outings, replies: _, revisions: _ } = after
 
     only_own_name = names.all_changes(before.names, (member_id, _, _) => member_id == tx.user_id)
     tx.guard_rule(
       "only staff can set someone else's name",
       only_own_name or tx.role >= Role.secretary.rank(),
+    )
+
+    tx.guard_rule(
+      "only a secretary removes or restores a member",
+      tx.role >= Role.secretary.rank()
+        or departures.all_changes(before.departures, (_, _, _) => false),
     )
 
     by_secretary =

@@ -132,3 +132,8 @@ test "a confirmed or canceled outing takes no replies" {
     current => put_reply(edit current, "di", :no),
   )
 }
+
+test "only a secretary removes or restores a member" {
+  expect is_allowed("sue", secretary, current => current.departures.put("ann", departure))
+  expect not is_allowed("bo", current => current.departures.put("ann", departure))
+}

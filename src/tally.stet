@@ -6,10 +6,17 @@ import ./promises { is_acceptable }
 import ./reply { Reply }
 import ./shares { Reckoning, price_each, reckon, reckon_without }
 
-pub data Tally { cost: Amount, replies: Map<Text, Reply>, yeses: Group, reckoning: Reckoning }
+pub data Tally {
+  cost: Amount,
+  replies: Map<Text, Reply>,
+  yeses: Group,
+  former_members: List<Text>,
+  reckoning: Reckoning,
+}
 
-// Where one member stands. Someone who is going has a share to pay.
-pub type Place = not_replied | declined | going(Money) | left_out(Obstacle)
+// Where one member stands. Someone who is going has a share to pay, and the reply of someone
+// who has left the club isn't counted.
+pub type Place = not_replied | declined | going(Money) | left_out(Obstacle) | not_counted
 
 // What one person's withdrawal would do. There's no price if nobody would be left.
 pub data KnockOn { others_lost: Int, price: Money? }
@@ -23,7 +30,11 @@ pub data Standing {
   knock_on: KnockOn?,
 }
 
-pub fn Tally.new(cost: Amount, take replies: Map<Text, Reply>) -> Tally {
+pub fn Tally.new(
+  cost: Amount,
+  take replies: Map<Text, Reply>,
+  take former_members: List<Text>,
+) -> Tally {
   claim every id, conditions in result.yeses { replies.get(id)?.answer == :yes(conditions) }
   claim result.reckoning.shares.is_empty()
     or is_acceptable(result.reckoning.shares, result.yeses, cost)
@@ -34,11 +45,11 @@ pub fn Tally.new(cost: Amount, take replies: Map<Text, Reply>) -> Tally {
       replies.get(earlier)?.answer == :yes(conditions)
     }
 
-    if reply.answer is :yes(conditions) { yeses[id] = conditions }
+    if reply.answer is :yes(conditions) and not former_members.has(id) { yeses[id] = conditions }
   }
 
   reckoning = reckon(yeses, cost)
-  Tally { cost, replies, yeses, reckoning }
+  Tally { cost, replies, yeses, former_members, reckoning }
 }
 
 pub fn Tally.price(self) -> Money? { price_each(@cost, @reckoning.shares.size) }
@@ -49,6 +60,7 @@ pub fn Tally.place_of(self, id: Str) -> Place {
     if round.left_out.get(id) is some(obstacle) { return :left_out(obstacle) }
   }
 
+  if @former_members.has(id) { return :not_counted }
   if @replies.has(id) { :declined } else { :not_replied }
 }
 

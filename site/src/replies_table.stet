@@ -8,10 +8,11 @@ import ../../src/tally { KnockOn, Place }
 import ./outing_parts { price_text }
 
 // The table sorts by the order of these.
-table Outcome | label: Str | tone: Literal {
-  going       | "Going"    | "success"
-  left_out    | "Left out" | "warning"
-  declined    | "Said no"  | ""
+table Outcome | label: Str      | tone: Literal {
+  going       | "Going"         | "success"
+  left_out    | "Left out"      | "warning"
+  not_counted | "Left the club" | ""
+  declined    | "Said no"       | ""
 }
 
 Outcome is fields.Fields
@@ -33,6 +34,7 @@ fn outcome_of(place: Place) -> Outcome {
   match place {
     :going(_) => :going
     :left_out(_) => :left_out
+    :not_counted => :not_counted
     :declined | :not_replied => :declined
   }
 }

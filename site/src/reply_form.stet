@@ -43,6 +43,10 @@ pub view ReplyForm(notice: Notice, clubmates: List<Clubmate>) {
           <select aria-label="Only if this person goes too" value={edit @draft.yes.companion}>
             <option value="">"I'll go either way"</option>
             for clubmate in clubmates { <option value={clubmate.id}>{clubmate.name}</option> }
+            chosen = @draft.yes.companion.text()
+            if not chosen.is_empty() and not clubmates.any(it => it.id == chosen) {
+              <option value={chosen}>"Someone who has left the club"</option>
+            }
           </select>
           <small>"They'll see that you've named them. It's fine if they name you too."</small>
         </label>
