@@ -1,5 +1,7 @@
 // Joining, signing in, and a user's own account.
-import calls
+import calls { Edit }
+import error
+import unicode
 import server/backend { Password, Session, User }
 import ../share/joining { anyone_may_join }
 import ./account_mail
@@ -11,6 +13,31 @@ pub type UserName = state.UserName
 pub fn name_of(db: State, user_id: Str) -> Text { db.names.get(user_id) else "a former member" }
 
 export query my_name(user: User, db: State) -> Text { name_of(db, user.id) }
+
+export mutation rename(user: User, edit db: State, change: Edit<UserName>) -> UserName {
+  name = change.over(db.names.get(user.id) else fail calls.not_found())
+  set_name(edit db, user.id, name)
+  name
+}
+
+const name_is_taken = "Another member has that name. Add an initial or a nickname."
+
+// Companions are chosen by name, so no two members may share one.
+pub fn set_name(edit db: State, user_id: Str, name: UserName) {
+  wanted = name_key(name)
+  for row in db.names.all() {
+    if row.key() != user_id and name_key(row.value()) == wanted {
+      fail calls.invalid(name_is_taken)
+    }
+  }
+
+  db.names.put(user_id, name)
+}
+
+// A page shows a run of spaces as one.
+fn name_key(name: Str) -> Text {
+  unicode.name_key(name).split(' ').list().filter(word => not word.is_empty()).join(" ")
+}
 
 export query is_staff(user: User) -> Bool { user.role >= Role.secretary.rank() }
 export query is_admin(user: User) -> Bool { user.role >= Role.admin.rank() }
@@ -31,7 +58,7 @@ export mutation join(
   if not anyone_may_join { fail calls.forbidden("You need an invitation to join.") }
   account_mail.check_can_send()
   backend.sign_up_with_code(edit session, email, password, code, database, (draft, user) => {
-    draft.state.names.insert(user.id, name)
+    set_name(edit draft.state, user.id, name) catch _ { fail error.new(409, name_is_taken) }
   })
 }
 

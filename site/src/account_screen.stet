@@ -1,14 +1,43 @@
 // A user's own account.
+import editing { Draft }
+import widgets/toasts
 import ../../src/account
 import ./layout { Field, MemberLayout }
 
 view AccountScreen() at "/account" in MemberLayout {
-  var is_changed = false
+  live name = await Server.account.my_name()
 
   <title>"Your account"</title>
   <h1>"Your account"</h1>
+  <div class="halves">
+    if account.UserName.of(@name) is some(saved) { <NameForm name={saved}/> }
+    <PasswordForm/>
+  </div>
+}
+
+view NameForm(name: account.UserName) {
+  var draft = Draft.of(name)
+
   <form
-    class="card sheet"
+    class="card"
+    edits={edit @draft}
+    key={1}
+    on.submit={
+      await Server.account.rename(form)
+      toasts.show("Your name has been saved.", kind: :success)
+    }
+  >
+    <h2>"Your name"</h2>
+    <Field label="As other members know you" value={edit @draft} required autocomplete="name"/>
+    <footer><button>"Save name"</button></footer>
+  </form>
+}
+
+view PasswordForm() {
+  var is_changed = false
+
+  <form
+    class="card"
     on.submit={
       @is_changed = false
       await Server.account.change_password(form)
@@ -16,6 +45,7 @@ view AccountScreen() at "/account" in MemberLayout {
       @is_changed = true
     }
   >
+    <h2>"Your password"</h2>
     <Field
       label="Current password"
       name="old_password"
@@ -30,9 +60,9 @@ view AccountScreen() at "/account" in MemberLayout {
       required
       autocomplete="new-password"
     />
-    <button class="primary">"Change password"</button>
     <p role="status">
       if @is_changed { "Your password has been changed." }
     </p>
+    <footer><button>"Change password"</button></footer>
   </form>
 }
