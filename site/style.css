@@ -15,9 +15,11 @@ h2 { font-family: var(--font-heading); font-size: 1.4rem }
 .halves { display: grid; grid-template-columns: repeat(auto-fit, minmax(min(22rem, 100%), 1fr)); gap: 1.5rem; align-items: start }
 .field-pair { display: grid; grid-template-columns: repeat(auto-fill, minmax(15rem, 1fr)); gap: 1rem }
 
-.sign-in { width: 100%; max-width: 24rem; margin-inline: auto }
+.sign-in { width: 100%; max-width: 27rem; margin-inline: auto }
+.welcome { text-align: center }
+.welcome svg { width: 3.5rem; height: 3.5rem; margin-inline: auto; color: var(--primary-text) }
 .signed-out { visibility: hidden }
-.sign-in-again { width: 26rem; border: 0; background: none; box-shadow: none }
+.sign-in-again { width: 29rem; border: 0; background: none; box-shadow: none }
 .sign-in-again[open] { display: grid; gap: 1rem }
 .sign-in-again > .row { order: -1 }
 .sign-in-again::backdrop { background: var(--background) }

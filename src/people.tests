@@ -37,9 +37,12 @@ test "an admin invites someone as staff, demotes them, and disables them"
 
     ann = signed_in("ann")
     expect ann.send(Server.people.list()).size == 2
-    office.click("Make ann@example.com member")
+    office.click("Manage ann")
+    office.click("Change role to member")
     expect ann.send(Server.people.list()) fails e and e.kind is :forbidden
-    office.click("Disable ann@example.com")
+    office.click("Manage ann")
+    office.click("Remove from the club")
+    office.click("Yes, remove")
     expect ann.send(Server.people.list()) fails e and e.kind is :signed_out
   })
 }

@@ -1,4 +1,10 @@
-// The staff's list of accounts. For anyone else the query is refused, and they get the error page.
+// The secretary's list of members. For anyone else the query is refused, and they get the error
+// page.
+import avatar { Avatar }
+import icons { Icon }
+import widgets/dialog
+import widgets/menus { Menu, MenuItem }
+import widgets/toasts
 import ../../src/account
 import ../../src/people { Person }
 import ../../src/roles { Role }
@@ -7,70 +13,94 @@ import ./layout { Field, MemberLayout }
 view PeopleScreen() at "/people" in MemberLayout {
   live everyone = await Server.people.list()
   live is_admin = await Server.account.is_admin()
+  live in_order = @everyone.sorted_by(person => (person.is_disabled, person.name.lower_ascii()))
 
   <title>"Members"</title>
   <h1>"Members"</h1>
-  <ul class="list">
-    for person in @everyone { <PersonRow person={person} is_admin={@is_admin}/> }
-  </ul>
-  <h2>"Invite someone"</h2>
+  <div class="halves">
+    <InviteForm is_admin={@is_admin}/>
+    <ul class="list">
+      for person in @in_order { <PersonRow person={person} is_admin={@is_admin}/> }
+    </ul>
+  </div>
+}
+
+view InviteForm(is_admin: Bool) {
   <form
-    class="card sheet"
+    class="card"
     on.submit={
       await Server.people.invite(form)
       form.reset()
+      toasts.show("The invitation is on its way.", kind: :success)
     }
   >
+    <hgroup>
+      <h2>"Invite someone"</h2>
+      <p>"They'll be emailed a link to choose a password."</p>
+    </hgroup>
     <Field label="Their name" name="name" required autocomplete="off"/>
     <Field label="Their email" name="email" type="email" required autocomplete="off"/>
     <label>
       "Their role"
       <select name="role">
-        for role in Role.all.filter(it => @is_admin or it is :member) key role {
+        for role in Role.all.filter(it => is_admin or it is :member) key role {
           <option value={role}>{role.name}</option>
         }
       </select>
     </label>
-    if @is_admin {
-      <p class="muted">"An admin can demote or disable any other admin, including you."</p>
+    if is_admin {
+      <p class="muted">
+        "A secretary runs outings and sees every reply. An admin can also change anyone's role, including yours."
+      </p>
     }
-    <button class="primary">"Invite"</button>
+    <footer><button class="primary">"Invite"</button></footer>
   </form>
 }
 
 view PersonRow(person: Person, is_admin: Bool) {
   <li tabindex="-1">
-    <div>
-      "{person.name} ({person.email})"
-      <small>
-        {person.role.name}
-        if person.is_invited { ", invited" }
-      </small>
-    </div>
-    if person.may_change {
-      for role in Role.all.filter(it => is_admin and it != person.role) key role {
-        <button
-          aria-label="Make {person.email} {role.name}"
-          on.click={await Server.people.set_role(person.id, role)}
-        >
-          "Make {role.name}"
-        </button>
-      }
-      verb = if person.is_disabled { "Enable" } else { "Disable" }
-      <button
-        aria-label="{verb} {person.email}"
-        on.click={await Server.people.set_disabled(person.id, not person.is_disabled)}
-      >
-        {verb}
-      </button>
-      if person.is_invited {
-        <button
-          aria-label="Delete {person.email}"
-          on.click={await Server.people.withdraw(person.id)}
-        >
-          "Delete"
-        </button>
-      }
+    <Avatar name={person.name} aria-hidden="true"/>
+    <div>{person.name}<small>{person.email}</small></div>
+    if person.is_disabled {
+      <span class="badge">"left the club"</span>
+    } else if person.is_invited {
+      <span class="badge warning">"invited"</span>
     }
+    if person.role is not :member { <span class="badge primary">{person.role.name}</span> }
+    if person.may_change { <PersonMenu person={person} is_admin={is_admin}/> }
   </li>
+}
+
+view PersonMenu(person: Person, is_admin: Bool) {
+  fn remove() {
+    is_sure = await dialog.confirm(
+      "Remove {person.name} from the club?",
+      detail: "They won't be able to sign in, and their replies will stop counting. Lists that are already confirmed stay as they are until you reopen them.",
+      accept: "Yes, remove",
+      is_destructive: true,
+    )
+
+    if is_sure { await Server.people.set_disabled(person.id, true) }
+  }
+
+  <Menu aria-label="Manage {person.name}" class="ghost icon">
+    view label() { <Icon name={icons.ellipsis}/> }
+    for role in Role.all.filter(it => is_admin and it != person.role) key role {
+      <MenuItem on.click={await Server.people.set_role(person.id, role)}>
+        "Change role to {role.name}"
+      </MenuItem>
+    }
+    if person.is_disabled {
+      <MenuItem on.click={await Server.people.set_disabled(person.id, false)}>
+        "Welcome back"
+      </MenuItem>
+    } else if not person.is_invited {
+      <MenuItem on.click={await remove()}>"Remove from the club"</MenuItem>
+    }
+    if person.is_invited {
+      <MenuItem on.click={await Server.people.withdraw(person.id)}>
+        "Withdraw the invitation"
+      </MenuItem>
+    }
+  </Menu>
 }
