@@ -2,6 +2,7 @@
 import calls { Seen }
 import server/backend { Staff, Tx }
 import ./access
+import ./letters
 import ./outing { Confirmation, Outing, Status }
 import ./shares { Shares }
 import ./state { State }
@@ -34,18 +35,22 @@ export mutation confirm(staff: Staff, edit db: State, edit tx: Tx, seen: Seen<Pr
 
   list = Confirmation { shares, former_members: tally.former_members }
   db.put_outing(id, Outing { ..outing, status: :confirmed(list) })
+  letters.announce(edit tx, id, :confirmed, tally.yeses.keys())
 }
 
 // Lets members change their replies again. The old shares no longer stand.
 export mutation reopen(staff: Staff, edit db: State, edit tx: Tx, seen: Seen<Proposal>) {
   outing = as_seen(db, staff, seen, tx.now)
   if outing.status is not :confirmed(_) { fail calls.invalid("This outing is already open.") }
-  db.put_outing(seen.value.outing_id, Outing { ..outing, status: :open })
+  id = seen.value.outing_id
+  letters.announce(edit tx, id, :reopened, access.tally(db, staff, id, outing).yeses.keys())
+  db.put_outing(id, Outing { ..outing, status: :open })
 }
 
 export mutation cancel(staff: Staff, edit db: State, edit tx: Tx, seen: Seen<Proposal>) {
   outing = as_seen(db, staff, seen, tx.now)
   db.put_outing(seen.value.outing_id, Outing { ..outing, status: :canceled })
+  letters.announce(edit tx, seen.value.outing_id, :canceled, db.member_ids())
 }
 
 // Returns the outing, if it's still to come and is as the secretary saw it.

@@ -4,6 +4,7 @@ import tzdata
 import zone
 import server/backend { Staff, Tx }
 import ./access
+import ./letters
 import ./outing { Details, Outing }
 import ./state { State }
 
@@ -20,6 +21,7 @@ export mutation post(
   id = tx.new_id()
   db.outings.insert(id, Outing { details, zone: known_zone, leaves_at })
   db.next_revision(id)
+  letters.announce(edit tx, id, :posted, db.member_ids())
   id
 }
 
@@ -39,7 +41,19 @@ export mutation update(
     db.put_outing(id, Outing { ..outing, details, leaves_at })
   }
 
+  if affects_plans(outing.details, details) {
+    letters.announce(edit tx, id, :changed, db.member_ids())
+  }
+
   details
+}
+
+// Nobody needs an email about a corrected spelling.
+fn affects_plans(was: Details, now: Details) -> Bool {
+  was.day != now.day
+    or was.departure != now.departure
+    or was.meeting_place != now.meeting_place
+    or was.cost != now.cost
 }
 
 // Returns when the bus leaves, or refuses dates that make no sense.

@@ -5,6 +5,7 @@ import ./account
 import ./account_mail
 import ./deciding
 import ./desk
+import ./letters
 import ./outings
 import ./people
 import ./planning
@@ -32,6 +33,7 @@ pub fn add(edit router: backend.Router) {
   backend.add_sign_out(edit router, database)
   router.background(() => account_mail.send_codes(database))
   router.background(() => account_mail.send_links(database))
+  router.background(() => letters.send_all())
 }
 
 // Says who sent each request.

@@ -17,7 +17,7 @@ pub view Decision(desk: Desk) {
   fn confirm() {
     is_sure = await dialog.confirm(
       "Confirm {people(@outing.head_count)} at {price_text(@outing.price)} each?",
-      detail: "Replies will close. You can reopen them until the bus leaves.",
+      detail: "Replies will close, and everyone who said yes will be emailed. You can reopen the list until the bus leaves.",
       accept: "Yes, confirm",
       decline: "Not yet",
     )
@@ -39,7 +39,7 @@ pub view Decision(desk: Desk) {
   fn cancel() {
     is_sure = await dialog.confirm(
       "Cancel {@outing.details.title}?",
-      detail: "This can't be undone.",
+      detail: "Every member will be emailed. This can't be undone.",
       accept: "Yes, cancel it",
       decline: "Keep it",
       is_destructive: true,

@@ -13,7 +13,10 @@ view NewOutingScreen() at "/outings/new" in MemberLayout {
   var draft = Draft<Details>.blank()
 
   <title>"Post an outing"</title>
-  <h1>"Post an outing"</h1>
+  <hgroup>
+    <h1>"Post an outing"</h1>
+    <p>"Every member will be emailed, and asked to reply."</p>
+  </hgroup>
   if not @is_secretary {
     <p class="empty">"Only a secretary can post an outing."</p>
     return
@@ -43,7 +46,9 @@ view EditOutingScreen(id: Text) at "/outings/{id}/edit" in MemberLayout {
   <title>"Edit the outing"</title>
   <hgroup>
     <h1>"Edit the outing"</h1>
-    <p>"Everyone's replies will stay. If the cost changes, the list is worked out again."</p>
+    <p>
+      "Everyone's replies will stay. Members are emailed if the day, time, meeting place or cost changes."
+    </p>
   </hgroup>
   <form
     class="card sheet"

@@ -1,0 +1,96 @@
+// Emails members about an outing, since few of them will keep checking the page.
+import error
+import json { Json }
+import locale
+import messages
+import smtp
+import server/backend { Tx }
+import server/jobs
+import server/mail
+import ../share/money { dollars }
+import ./mail_settings { Mailer }
+import ./outing { Outing }
+import ./state { database }
+
+pub type News = posted | changed | confirmed | reopened | canceled
+pub News is Json
+
+data Letter { outing_id: Text, member_id: Text, news: News }
+Letter is Json { is_saved = true }
+
+data Letters {}
+
+Letters is jobs.Queue {
+  name = "letters"
+  Value = Letter
+}
+
+// Call this in the change that makes the news, so that a crash can't lose the letters.
+pub fn announce(edit tx: Tx, outing_id: Str, news: News, member_ids: [Text]) {
+  for member_id in member_ids {
+    Letters {}.add(edit tx, outing_id, Letter { outing_id, member_id, news })
+  }
+}
+
+// Sends letters until the server stops. If mail isn't set up, account_mail logs that.
+pub fn send_all() {
+  (mailer, site_url) = (mail_settings.mailer(), mail_settings.site_url()) catch _ { return }
+  Letters {}.run_calls(database, :one_peer, job => send(mailer, site_url, job.value))
+}
+
+// A letter may be held up, so it's written as it's sent, and dropped if it's no longer true.
+fn send(mailer: Mailer, site_url: Href, letter: Letter) {
+  outing = database.state().outings.get(letter.outing_id) else return
+  member = database.members().get(letter.member_id) else return
+  if member.disabled or member.invited or Clock.now() >= outing.leaves_at { return }
+  (subject, opening) = wording(letter, outing) else return
+
+  address =
+    smtp.Address.parse_international(member.name) else fail jobs.give_up(error.other("bad address"))
+  link: Href = "{site_url}/outings/{letter.outing_id}"
+  message = smtp.Mail {
+    sender: smtp.Mailbox { name: "Club Outings", address: mailer.sender },
+    to: [smtp.Mailbox { name: "", address }],
+    subject: "{subject}: {outing.details.title}",
+    text: "{opening}\n\n{particulars(outing)}\n\n{link}\n",
+  }
+
+  with mail.Transport = mailer.relay { jobs.require_sent(mail.try_send("", message)) }
+}
+
+// Returns the subject and the first paragraph, or none if later news has overtaken this.
+fn wording(letter: Letter, outing: Outing) -> (Text, Text)? {
+  match (letter.news, outing.status) {
+    (:posted, :open) => ("New outing", "Would you like to come? Reply at the link below.")
+    (:changed, :open) => (
+      "Change of plan",
+      "The day, time, meeting place or cost has changed. Any reply that you gave still stands, so please check it.",
+    )
+    (:reopened, :open) => (
+      "Reopened",
+      "The secretary has reopened the list, so places and shares aren't confirmed for now.",
+    )
+    (:confirmed, :confirmed(list)) => match list.shares.get(letter.member_id) {
+      some(share) =>
+        ("You're going", "Your place is confirmed. Your share of the bus is {dollars(share)}.")
+      none => (
+        "Not this time",
+        "The list has been confirmed without you, because a condition of yours wasn't met.",
+      )
+    }
+    (:canceled, :canceled) => ("Canceled", "The secretary has called this outing off.")
+    else => none
+  }
+}
+
+fn particulars(outing: Outing) -> Text {
+  details = outing.details
+  with Intl = messages.English {} {
+    """
+      {details.title}
+      When: {locale.date(details.day, :full)}, at {locale.time(details.departure)}
+      Meet at: {details.meeting_place}
+      The bus costs {dollars(details.cost)}, shared among those who go.
+      """
+  }
+}
