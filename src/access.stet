@@ -2,6 +2,7 @@
 import calls
 import server/backend { Staff, User }
 import server/private_rows
+import server/store
 import ./outing { Outing }
 import ./reply { Answer, Reply }
 import ./state { State }
@@ -23,6 +24,19 @@ fn find_outing(db: State, id: Str) -> Outing {
 pub fn upcoming_outings(db: State, _user: User, now: Moment) -> List<(Text, Outing)> {
   db.outings.all_by(it => it.leaves_at).after(now).map(row => (row.key(), row.value()))
 }
+
+// These have the latest first.
+pub fn past_outings(
+  db: State,
+  _user: User,
+  now: Moment,
+  cursor: Str,
+) -> store.Page<(Text, Outing)> {
+  latest_first = db.outings.all_by(it => it.leaves_at).through(now).reversed()
+  latest_first.page(cursor, page_size, (id, saved) => some((copy id, copy saved)))
+}
+
+const page_size = 20
 
 // ## Replies
 // What someone can afford is their own business, so replies are private rows. main.stet lists the

@@ -30,9 +30,15 @@ pub data Notice {
 pub data Clubmate { key id: Text, name: Text }
 
 export query upcoming(user: User, db: State, now: Now) -> List<Summary> {
-  access.upcoming_outings(db, user, now).map(((id, outing)) => {
-    summarize(id, outing, access.standing(db, user, id, outing), now)
-  })
+  summarize_all(db, user, access.upcoming_outings(db, user, now), now)
+}
+
+// `next` is the cursor for the page of earlier ones, if there is one.
+pub data PastOutings { outings: List<Summary>, next: Text? }
+
+export query past(user: User, db: State, now: Now, cursor: Text?) -> PastOutings {
+  page = access.past_outings(db, user, now, cursor else "")
+  PastOutings { outings: summarize_all(db, user, page.items, now), next: page.next }
 }
 
 export query one(user: User, db: State, now: Now, id: Text) -> Notice {
@@ -51,6 +57,10 @@ export query one(user: User, db: State, now: Now, id: Text) -> Notice {
 export query clubmates(user: User, db: State) -> List<Clubmate> {
   others = db.member_ids().filter(id => id != user.id)
   others.map(id => Clubmate { id, name: name_of(db, id) }).sorted_by(it => it.name.lower_ascii())
+}
+
+fn summarize_all(db: State, user: User, outings: [(Text, Outing)], now: Moment) -> List<Summary> {
+  outings.map(((id, outing)) => summarize(id, outing, access.standing(db, user, id, outing), now))
 }
 
 pub fn summarize(id: Str, outing: Outing, standing: Standing, now: Moment) -> Summary {

@@ -1,10 +1,12 @@
 import test_tabs { css }
-import server/scenarios
+import server/scenarios { wait }
 import ./account { signed_in }
 import ./club { busy_outing, member, post, reply_call, replying }
+import ./deciding { confirm_now }
 import ./group { at_most, only_with, plain }
 import ./main { play }
-import ./outing { gardens }
+import ./outing { Details, day, gardens }
+import ./planning
 
 with scenarios
 
@@ -61,5 +63,39 @@ test "the drawing says how many seats are free, or how many are missing" with te
     offer = post(gardens(seats: seats))
     _ = replying("ann", offer, :yes(plain()))
     expect replying("bo", offer, :yes(plain())).open(offer).texts(css("figcaption")) == [caption]
+  })
+}
+
+test "past outings say what became of them, with the latest first" with test_tabs {
+  play(() => {
+    offer = post(gardens())
+    _ = post(Details { ..gardens(), title: "Lighthouse", day: day("2027-03-17") })
+    _ = post(Details { ..gardens(), title: "Still to come", day: day("2027-03-19") })
+    ann = replying("ann", offer, :yes(plain()))
+    confirm_now(offer)
+    wait(24h * 17)
+    tab = ann.client.open_tab("/")
+    expect tab.texts(css(".outing-card h2")) == ["Still to come"]
+    tab.click("Past")
+    expect tab.texts(css(".outing-card h2")) == ["Rose gardens", "Lighthouse"]
+    expect tab.texts(css(".outing-card .badge")) == ["You had a place", "Never confirmed"]
+    expect tab.is_visible("1 person went, at $100.00 each")
+    tab.click("Lighthouse")
+    expect tab.count(css("form")) == 0
+  })
+}
+
+test "the second page of past outings starts where the first one ends" with test_tabs {
+  play(() => {
+    sue = signed_in("admin")
+    for number in 1..=22 {
+      _ = sue.send(Server.planning.post("UTC", Details { ..gardens(), title: "Trip {number}" }))
+    }
+
+    wait(24h * 17)
+    tab = sue.open_tab("/past")
+    expect tab.texts(css(".outing-card h2")).last() == "Trip 3"
+    tab.click("Earlier outings")
+    expect tab.texts(css(".outing-card h2")) == ["Trip 2", "Trip 1"]
   })
 }

@@ -1,4 +1,4 @@
-// The outings that are still to come.
+// The outings that are still to come, and those that are past.
 import icons { Icon }
 import ../../share/money { dollars }
 import ../../src/account
@@ -30,6 +30,22 @@ view HomeScreen() at "/" in MemberLayout {
   <ul class="outing-cards">
     for outing in @upcoming { <OutingCard outing={outing}/> }
   </ul>
+}
+
+view PastScreen(before: Text? = none) at "/past" in MemberLayout {
+  live page = await Server.outings.past(before)
+
+  <title>"Past outings"</title>
+  <h1>"Past outings"</h1>
+  if @page.outings.is_empty() {
+    <p class="empty">"Outings move here once the bus has left."</p>
+  }
+  <ul class="outing-cards">
+    for outing in @page.outings { <OutingCard outing={outing}/> }
+  </ul>
+  if @page.next is some(next) {
+    <p><a class="button" href="/past?before={next}">"Earlier outings"</a></p>
+  }
 }
 
 view OutingCard(outing: Summary) {

@@ -42,6 +42,9 @@ pub view MemberLayout(children: view()) in Layout {
         <a href="/" aria-current={if @section == "outings" { "page" }}>
           <Icon name={icons.calendar_days}/>"Outings"
         </a>
+        <a href="/past" aria-current={if @section == "past" { "page" }}>
+          <Icon name={icons.archive}/>"Past"
+        </a>
         if @is_secretary {
           <a href="/people" aria-current={if @section == "people" { "page" }}>
             <Icon name={icons.users}/>"Members"
