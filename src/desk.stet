@@ -24,7 +24,8 @@ pub data Respondent {
 pub data Step { head_count: Int, price: Money?, dropouts: List<Dropout> }
 pub data Dropout { who: Respondent, obstacle: Obstacle }
 
-// `yet_to_reply` is names, and `knock_ons` has each passenger's, by their id.
+// `respondents` is in order of name, `yet_to_reply` is names, and `knock_ons` has each passenger's,
+// by their id.
 pub data Desk {
   summary: Summary,
   proposal: Proposal,
@@ -37,11 +38,12 @@ pub data Desk {
 export query overview(staff: Staff, db: State, now: Now, id: Text) -> Desk {
   outing = access.outing_to_run(db, staff, id)
   tally = access.tally(db, staff, id, outing)
+  respondents = tally.replies.keys().map(member_id => respondent(db, tally, member_id))
   silent = db.member_ids().filter(member_id => not tally.replies.has(member_id))
   Desk {
     summary: summarize(id, outing, tally.standing_of(staff.id), now),
     proposal: Proposal { outing_id: id, revision: db.revision(id), shares: tally.reckoning.shares },
-    respondents: tally.replies.keys().map(member_id => respondent(db, tally, member_id)),
+    respondents: respondents.sorted_by(who => who.name.lower_ascii()),
     steps: tally.reckoning.rounds.map(round => step(db, tally, round)),
     yet_to_reply: silent.map(member_id => name_of(db, member_id)).sorted(),
     knock_ons: Map.of(tally.reckoning.shares.keys(), it => (it, tally.knock_on(it) else never)),

@@ -27,6 +27,7 @@ test "the secretary sees every reply, and how the list was worked out" with test
     _ = busy_outing()
     tab = secretary().open_tab("/")
     tab.click("Rose gardens")
+    tab.click("Your reply")
     tab.click("Secretary's desk")
     expect steps_in(tab, ".reasoning") == [
       "14 people said yes",
@@ -75,8 +76,9 @@ test "the preview shows what a withdrawal would unravel, and the real one agrees
     tab = open_desk(offer)
 
     // Anyone's withdrawal puts the price over Mabel's limit. Doris's also takes Len.
-    expect column(tab, 7)[..3] == ["4 others follow", "4 others follow", "3 others follow"]
-    tab.click("What if Doris Lindqvist withdraws?")
+    expect column(tab, 7)[..3] == ["4 more drop out", "4 more drop out", "3 more drop out"]
+    expect tab.has_text(css(".linchpin"), "If Doris Lindqvist withdrew, another 4 people")
+    tab.click(each("See how", "What if Doris Lindqvist withdraws?"))
     expect steps_in(tab, ".what-if") == [
       "1 person withdraws",
       "With 11 people, it's $38.19 each",

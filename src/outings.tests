@@ -58,7 +58,11 @@ test "the screen shows the figures, the seats and the names of a busy outing" wi
 }
 
 test "the drawing says how many seats are free, or how many are missing" with test_tabs {
-  (seats, caption) = each((5, "3 of 5 seats free"), (2, "The bus is full"), (1, "1 seat short"))
+  (seats, caption) = each(
+    (7, "5 of 7 seats free. $14.29 each if it fills."),
+    (2, "The bus is full"),
+    (1, "1 seat short"),
+  )
   play(() => {
     offer = post(gardens(seats: seats))
     _ = replying("ann", offer, :yes(plain()))

@@ -73,11 +73,11 @@ test "two members who name each other go together" with test_tabs {
     say_yes(bos_tab, companion: ann.id)
     expect bos_tab.has_text(css(".your-place"), "Your share would be $50.00.")
     expect becomes_true(2s, () => anns_tab.has_text(css(".your-place"), "would be $50.01."))
-    expect figures(anns_tab) == ["2", "$50.01", "$100.01"]
+    expect figures(anns_tab) == ["2", "$50.01", "Some pay a cent less", "$100.01"]
     expect anns_tab.texts(css(".passengers .name")) == ["ann", "bo"]
 
     anns_tab.click("Outings")
-    expect anns_tab.is_visible("2 people going, at $50.01 each")
+    expect anns_tab.is_visible("2 people so far, at $50.01 each")
     expect anns_tab.is_visible("You're on the list")
   })
 }

@@ -2,7 +2,7 @@
 // import that file here.
 import calls { CallError }
 import site
-import ./layout { VisitorLayout }
+import ./layout { Layout }
 import ./account_screen
 import ./desk_screen
 import ./home_screen
@@ -17,13 +17,15 @@ import ./sign_in { SignInForm }
 const config = site.Config {}
 
 // This takes a screen's place if there's no such address, or if a query that the screen awaits is
-// refused.
-view ErrorPage(error: CallError) at else in VisitorLayout {
+// refused. It's drawn inside whichever of that screen's layouts could be loaded.
+view ErrorPage(error: CallError) at else in Layout {
   // If a session has just ended, the layout is already offering a sign-in.
   if error.kind is :signed_out and not Server.session_ended {
-    <SignInForm/>
+    <main class="visitor"><SignInForm/></main>
   } else {
-    <h1>{error.message}</h1>
-    <a href="/">"Go to the outings"</a>
+    <div class="visitor dead-end">
+      <h1>{error.message}</h1>
+      <a class="button" href="/">"Go to the outings"</a>
+    </div>
   }
 }

@@ -1,14 +1,15 @@
 // The bus from above, with a seat filled in for each person who is going.
+import ../../share/money { Money, dollars }
 
 const seats_across = 4
-const seat_pitch = 22
+const seat_pitch = 28
 
-pub view BusDrawing(seats: Int, head_count: Int) {
-  live length = seats.ceil_div(seats_across) * seat_pitch + 56
+pub view BusDrawing(seats: Int, head_count: Int, cost: Money) {
+  live length = seats.ceil_div(seats_across) * seat_pitch + 60
 
   <figure class="bus" class.too-full={head_count > seats}>
     <svg viewBox="0 0 {@length} 116" aria-hidden="true">
-      for x in [22, @length - 58] {
+      for x in [26, @length - 70] {
         <rect class="wheel" x={x} y="0" width="26" height="116" rx="4"/>
       }
       <rect class="body" x="1" y="4" width={@length - 2} height="108" rx="16"/>
@@ -19,15 +20,18 @@ pub view BusDrawing(seats: Int, head_count: Int) {
         <rect
           class="seat"
           class.taken={seat < head_count}
-          x={@length - 52 - seat / seats_across * seat_pitch}
+          x={@length - 56 - seat / seats_across * seat_pitch}
           y={13 + across * 20 + aisle}
-          width="17"
+          width="20"
           height="17"
           rx="5"
         />
       }
     </svg>
-    <figcaption>{caption(seats, head_count)}</figcaption>
+    <figcaption>
+      {caption(seats, head_count)}
+      if head_count < seats { ". {dollars(cost.div(seats, :up))} each if it fills." }
+    </figcaption>
   </figure>
 }
 

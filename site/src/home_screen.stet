@@ -28,7 +28,7 @@ view HomeScreen() at "/" in MemberLayout {
     </div>
   }
   <ul class="outing-cards">
-    for outing in @upcoming { <OutingCard outing={outing}/> }
+    for outing in @upcoming { <OutingCard outing={outing} opens_desk={@is_secretary}/> }
   </ul>
 }
 
@@ -48,11 +48,13 @@ view PastScreen(before: Text? = none) at "/past" in MemberLayout {
   }
 }
 
-view OutingCard(outing: Summary) {
+view OutingCard(outing: Summary, opens_desk: Bool = false) {
+  live link: Href = if opens_desk { "/outings/{outing.id}/desk" } else { "/outings/{outing.id}" }
+
   <li class="card outing-card">
     <CalendarLeaf day={outing.details.day}/>
     <div class="about">
-      <h2><a href="/outings/{outing.id}">{outing.details.title}</a></h2>
+      <h2><a href={@link}>{outing.details.title}</a></h2>
       <p class="muted">{when(outing.details)}</p>
       if outing.stage is not :canceled | :lapsed { <p>{so_far(outing)}</p> }
     </div>
@@ -63,6 +65,11 @@ view OutingCard(outing: Summary) {
 fn so_far(outing: Summary) -> Text {
   price = outing.price
     else return "Nobody is on the list yet. The bus costs {dollars(outing.details.cost)}."
-  verb = if outing.stage is :over { "went" } else { "going" }
+  verb = match outing.stage {
+    :over => "went"
+    :confirmed => "confirmed"
+    else => "so far"
+  }
+
   "{people(outing.head_count)} {verb}, at {dollars(price)} each"
 }

@@ -24,7 +24,7 @@ pub view Layout(children: view()) {
 
 // Goes around the screens that a visitor may open.
 pub view VisitorLayout(children: view()) in Layout {
-  <main class="flow narrow">children()</main>
+  <main class="flow narrow visitor">children()</main>
 }
 
 // Goes around the screens that need an account.

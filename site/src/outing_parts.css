@@ -14,3 +14,5 @@
 .outing-tabs { display: flex; gap: 1.5rem; border-bottom: 1px solid var(--border) }
 .outing-tabs a { margin-bottom: -1px; padding: 0.5rem 0.125rem; border-bottom: 3px solid transparent; border-radius: 0; color: var(--muted-foreground); font-weight: 600; text-decoration: none }
 .outing-tabs a[aria-current] { border-color: var(--primary); color: var(--foreground) }
+
+.banner p { margin-top: 0.125rem }

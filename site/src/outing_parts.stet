@@ -55,11 +55,17 @@ pub view Figures(outing: Summary) {
   <div class="figures">
     <dl class="stats">
       <div><dt>"Going"</dt><dd>"{outing.head_count}"</dd></div>
-      <div><dt>"Price each"</dt><dd>{price_text(outing.price)}</dd></div>
+      <div>
+        <dt>"Price each"</dt>
+        <dd>{price_text(outing.price)}</dd> if outing.price is some(price)
+            and price * outing.head_count != outing.details.cost {
+          <dd>"Some pay a cent less"</dd>
+        }
+      </div>
       <div><dt>"The bus costs"</dt><dd>{dollars(outing.details.cost)}</dd></div>
     </dl>
     if outing.details.seats is some(seats) {
-      <BusDrawing seats={seats} head_count={outing.head_count}/>
+      <BusDrawing seats={seats} head_count={outing.head_count} cost={outing.details.cost}/>
     }
   </div>
 }

@@ -8,9 +8,7 @@ import ./outing_parts { OutingHeader }
 view PassengersScreen(id: Text) at "/outings/{id}/passengers" in MemberLayout {
   live overview = await Server.desk.overview(id)
   live shares = @overview.proposal.shares
-  live passengers = @overview.respondents
-    .filter(who => @shares.has(who.id))
-    .sorted_by(who => who.name.lower_ascii())
+  live passengers = @overview.respondents.filter(who => @shares.has(who.id))
 
   <OutingHeader outing={@overview.summary}/>
   <div class="row screen-only">

@@ -60,7 +60,7 @@ pub view RepliesTable(desk: Desk, on.preview: Text) {
     data_table.column("companion", "Only with"),
     data_table.column("limit", "Limit"),
     data_table.column("share", "Share"),
-    data_table.column("replied_at", "Replied"),
+    data_table.column("replied_at", "Replied", cell_class: "wide-only"),
     data_table.column("others_lost", "If they withdraw", hidden: not @is_to_come),
   ]
   live is_to_come = desk.summary.stage is :open | :confirmed
@@ -71,7 +71,7 @@ pub view RepliesTable(desk: Desk, on.preview: Text) {
     line => line.id,
     @columns,
     @query,
-    default_sort: "outcome,name",
+    default_sort: "outcome",
     on.query: @query = value,
   )
 
@@ -86,15 +86,10 @@ pub view RepliesTable(desk: Desk, on.preview: Text) {
         "others_lost" => if line.others_lost is some(count) {
           <button
             class="link"
-            class.warning={count > 0}
             aria-label="What if {line.name} withdraws?"
             on.click={on.preview(line.id)}
           >
-            if count == 0 {
-              "Nobody follows"
-            } else {
-              "{count.with_noun("other follows", "others follow")}"
-            }
+            {knock_on_text(count)}
           </button>
         } else {
           "—"
@@ -104,4 +99,10 @@ pub view RepliesTable(desk: Desk, on.preview: Text) {
     }
   </data_table.Table>
   if @table.page_count > 1 { <data_table.Footer table={@table}/> }
+}
+
+table knock_on_text(others_lost: Int) -> Text {
+  0    => "Nobody else drops out"
+  1    => "1 more drops out"
+  else => "{others_lost} more drop out"
 }

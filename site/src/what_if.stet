@@ -3,7 +3,7 @@ import calls
 import text_search
 import widgets/combobox { Option }
 import ../../share/money { dollars }
-import ../../src/desk { Desk, Preview }
+import ../../src/desk { Desk, Preview, Respondent }
 import ./outing_parts { people }
 import ./steps { Steps }
 
@@ -12,7 +12,6 @@ pub view WhatIf(desk: Desk, edit withdrawing: List<Text>) {
   live passengers = desk.respondents
     .filter(who => who.place is :going(_))
     .map(who => Option { value: who.id, label: who.name })
-    .sorted_by(option => option.label.lower_ascii())
   live chosen = @passengers.filter(option => @withdrawing.has(option.value))
   live fresh = Server.desk.preview(desk.summary.id, @chosen.map(option => option.value))
   live preview = calls.keep_previous(@fresh)
@@ -30,6 +29,12 @@ pub view WhatIf(desk: Desk, edit withdrawing: List<Text>) {
       on.search={@search = value}
       on.change={@withdrawing = value.map(option => option.value)}
     />
+    if @chosen.is_empty() and linchpin(desk) is some((who, others_lost)) {
+      <p class="linchpin">
+        "If {who.name} withdrew, another {people(others_lost)} would drop out. Nobody would take more with them. "
+        <button class="link" on.click={@withdrawing = [who.id]}>"See how"</button>
+      </p>
+    }
     if @preview.value is some(shown) and shown.withdrawing > 0 and not @chosen.is_empty() {
       <Steps steps={shown.steps} head_count={shown.head_count} price={shown.price}>
         "{shown.withdrawing.with_noun("person withdraws", "people withdraw")}"
@@ -39,6 +44,13 @@ pub view WhatIf(desk: Desk, edit withdrawing: List<Text>) {
       </p>
     }
   </div>
+}
+
+// The passenger whose withdrawal would take the most others with it, unless nobody's would take
+// any.
+fn linchpin(desk: Desk) -> (Respondent, Int)? {
+  ranked = desk.respondents.map(who => (copy who, desk.knock_ons.get(who.id)?.others_lost else 0))
+  ranked.filter(((_, lost)) => lost > 0).min_by(((_, lost)) => -lost)
 }
 
 fn verdict(preview: Preview, desk: Desk) -> Text {

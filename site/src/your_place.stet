@@ -25,7 +25,7 @@ table headline(stage: Stage, place: Place) -> Headline {
   :open      | :left_out(:companion) => Headline("Waiting for your companion", "warning", icons.users)
   :open      | :left_out(:price)     => Headline("Waiting for a lower price", "warning", icons.piggy_bank)
   :open      | :declined             => Headline("You said no", "", icons.circle_x)
-  :open      | _                     => Headline("Please reply", "primary", icons.mail)
+  :open      | _                     => Headline("Please reply", "asking", icons.mail)
 }
 
 pub view PlaceBadge(outing: Summary) {
