@@ -64,7 +64,7 @@ fn wording(letter: Letter, outing: Outing) -> (Text, Text)? {
     (:posted, :open) => ("New outing", "Would you like to come? Reply at the link below.")
     (:changed, :open) => (
       "Change of plan",
-      "The day, time, meeting place or cost has changed. Any reply that you gave still stands, so please check it.",
+      "The destination, day, time, meeting place or cost has changed. Any reply that you gave still stands, so please check it.",
     )
     (:reopened, :open) => (
       "Reopened",

@@ -50,11 +50,14 @@ test "everyone who said yes is told their own outcome, and told again if it's un
   })
 }
 
-test "a change of cost is mailed, but a corrected description isn't" {
+test "a change of cost or destination is mailed, but a corrected description isn't" {
   play(() => {
     (_, offer) = (member("ann"), post(gardens()))
-    (edited, is_news) =
-      each((gardens(cost: 120), true), (Details { ..gardens(), description: "Hats!" }, false))
+    (edited, is_news) = each(
+      (gardens(cost: 120), true),
+      (Details { ..gardens(), title: "Casino" }, true),
+      (Details { ..gardens(), description: "Hats!" }, false),
+    )
     editing = Server.planning.update(offer.outing_id, Edit.of(gardens(), edited))
     expect mail_after(["ann"], () => _ = secretary().send(editing))[0].contains("has changed")
       == is_news

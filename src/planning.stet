@@ -48,9 +48,10 @@ export mutation update(
   details
 }
 
-// Nobody needs an email about a corrected spelling.
+// Nobody needs an email about a reworded description.
 fn affects_plans(was: Details, now: Details) -> Bool {
-  was.day != now.day
+  was.title != now.title
+    or was.day != now.day
     or was.departure != now.departure
     or was.meeting_place != now.meeting_place
     or was.cost != now.cost

@@ -47,7 +47,7 @@ view EditOutingScreen(id: Text) at "/outings/{id}/edit" in MemberLayout {
   <hgroup>
     <h1>"Edit the outing"</h1>
     <p>
-      "Everyone's replies will stay. Members are emailed if the day, time, meeting place or cost changes."
+      "Everyone's replies will stay. Members are emailed if the destination, day, time, meeting place or cost changes."
     </p>
   </hgroup>
   <form
