@@ -70,7 +70,7 @@ fn whole_tally(db: State, outing_id: Str, saved: Outing) -> Tally {
 }
 
 fn all_replies(db: State, outing_id: Str) -> Map<Text, Reply> {
-  claim every id, reply in result { saved_reply(db, outing_id, id) == reply }
+  claim every id: Text { result.get(id) == saved_reply(db, outing_id, id) }
 
   var replies = Map<Text, Reply>()
   for (_, id) in db.replies.all().under(outing_id).keys() {

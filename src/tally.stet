@@ -1,7 +1,7 @@
 // One outing's replies, and what they come to. This holds everyone's conditions, so only
 // access.stet makes one, and it gives a member just their own `Standing`.
 import ../share/money { Amount, Money }
-import ./group { Group, Obstacle }
+import ./group { Conditions, Group, Obstacle }
 import ./promises { is_acceptable }
 import ./reply { Reply }
 import ./shares { Reckoning, price_each, reckon, reckon_without }
@@ -35,14 +35,19 @@ pub fn Tally.new(
   take replies: Map<Text, Reply>,
   take former_members: List<Text>,
 ) -> Tally {
-  claim every id, conditions in result.yeses { replies.get(id)?.answer == :yes(conditions) }
+  // Each member's yes is counted, with the conditions that they gave, and nothing else is.
+  claim every id: Text {
+    result.yeses.get(id) == counted_yes(replies, former_members, id)
+  }
+
   claim result.reckoning.shares.is_empty()
     or is_acceptable(result.reckoning.shares, result.yeses, cost)
 
   var yeses = Group()
   for id, reply in replies {
-    invariant every earlier, conditions in yeses {
-      replies.get(earlier)?.answer == :yes(conditions)
+    invariant every other: Text {
+      yeses.get(other)
+        == if _rest.has(other) { none } else { counted_yes(replies, former_members, other) }
     }
 
     if reply.answer is :yes(conditions) and not former_members.has(id) { yeses[id] = conditions }
@@ -50,6 +55,14 @@ pub fn Tally.new(
 
   reckoning = reckon(yeses, cost)
   Tally { cost, replies, yeses, former_members, reckoning }
+}
+
+spec fn counted_yes(replies: Map<Text, Reply>, former_members: [Text], id: Text) -> Conditions? {
+  if replies.get(id)?.answer is some(:yes(conditions)) and not former_members.has(id) {
+    conditions
+  } else {
+    none
+  }
 }
 
 pub fn Tally.price(self) -> Money? { price_each(@cost, @reckoning.shares.size) }
