@@ -26,3 +26,18 @@ The list:
 8. Nobody is confirmed without a seat.
 9. Only a secretary posts or changes an outing.
 10. A preview changes nothing, and shows what a real withdrawal would do.
+
+## Other rules that people will notice
+- A reply names at most one companion, who has to be another current member. Three friends can name each other in a ring.
+- A share that equals someone's limit is within it.
+- The price that's shown is the largest share. The odd cents go to the longest-standing members whose limits allow it.
+- A member who is going can see how many others their withdrawal would take, and the new price, but not who.
+- "Reply by" is a request. Replies are taken until the secretary confirms or the bus leaves.
+- The bus leaves by the clock of the device that the outing was posted from.
+- Editing an outing keeps its replies. A reply from a screen that shows the old details is refused.
+- Saving the same reply again isn't a change.
+- When a member is removed from the club, their replies stop counting, and count again if they're welcomed back. A list that's already confirmed stays as it is.
+- No two members have the same name, since companions are chosen by name.
+- Every member is emailed when an outing is posted or canceled, or its destination, day, time, meeting place or cost changes. Those who said yes are emailed when it's confirmed or reopened. Someone who hasn't accepted their invitation gets none of these.
+- A bus costs at most $100,000, and has at most 500 seats. If the seats are left blank, there's no limit on how many go.
+- Admins can demote or remove each other.
