@@ -1,11 +1,12 @@
 import test_tabs { BrowserTab, css }
 import server/scenarios
 import ./account { signed_in }
-import ./club { busy_outing, member, post, replying, secretary }
-import ./group { at_most }
+import ./club { Member, busy_outing, member, post, reply_call, replying, secretary }
+import ./group { at_most, only_with, plain }
 import ./main { play }
 import ./outing { gardens }
 import ./replies { Offer }
+import ./reply { Answer }
 
 with scenarios
 
@@ -116,4 +117,31 @@ test "several withdrawals can be tried at once" with test_tabs {
     expect steps_in(tab, ".what-if")[0] == "2 people withdraw"
     expect tab.is_visible("The whole outing would fall through.")
   })
+}
+
+test "the desk and each passenger agree on what their withdrawal would do" with test_tabs {
+  play(() => {
+    offer = post(gardens())
+    ann = replying("ann", offer, :yes(at_most(100)))
+    bo = replying("bo", offer, :yes(only_with(ann.id)))
+    cy = replying("cy", offer, :yes(at_most(50)))
+    expect column(open_desk(offer), 7)
+      == ["2 more drop out", "Nobody else drops out", "Nobody else drops out"]
+    expect warning_for(ann, offer) == "If you withdraw, nobody will be left on the list."
+    expect warning_for(bo, offer) == "If you withdraw, the others will pay $50.00 each."
+
+    _ = cy.client.send(reply_call(offer, :yes(plain()), was: Answer.yes(at_most(50))))
+    expect column(open_desk(offer), 7)[0] == "1 more drops out"
+    expect warning_for(ann, offer)
+      == "If you withdraw, 1 other person loses their place, and the rest will pay $100.00 each."
+  })
+}
+
+fn warning_for(passenger: Member, offer: Offer) -> Text {
+  tab = passenger.open(offer)
+  tab.click("No, not this time")
+  warning = tab.texts(css(".knock-on")).join("")
+  tab.click("Yes, I'd like to")
+  tab.close()
+  warning
 }

@@ -86,6 +86,7 @@ test "past outings say what became of them, with the latest first" with test_tab
     expect tab.is_visible("1 person went, at $100.00 each")
     tab.click("Lighthouse")
     expect tab.count(css("form")) == 0
+    expect ann.open(offer).is_visible("Your share was $100.00.")
   })
 }
 

@@ -1,7 +1,7 @@
 import test_tabs { css, open_tab }
 import server/scenarios { TestClient, anonymous, checkpoint }
 import ./account { mailed_code, signed_in }
-import ./club { post, replying, secretary }
+import ./club { member, post, reply_call, replying, secretary }
 import ./deciding { confirm_now, look_at }
 import ./desk { column, open_desk }
 import ./group { only_with, plain }
@@ -103,5 +103,15 @@ test "a confirmed list stays as it is when people leave or come back" with scena
     sue.send(Server.people.set_disabled(bo.id, true))
     respondents = sue.send(Server.desk.overview(offer.outing_id)).respondents
     expect respondents.map(who => who.place) == [:not_counted, :going(100)]
+  })
+}
+
+test "a former member isn't waited for, and can't be named as a companion" with scenarios {
+  play(() => {
+    (ann, bo, offer) = (member("ann"), member("bo"), post(gardens()))
+    secretary().send(Server.people.set_disabled(ann.id, true))
+    expect secretary().send(Server.desk.overview(offer.outing_id)).yet_to_reply == ["Admin", "bo"]
+    expect bo.client.send(reply_call(offer, :yes(only_with(ann.id)))) fails e
+      and e.message == "That companion isn't in the club."
   })
 }
