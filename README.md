@@ -11,7 +11,7 @@ Open http://127.0.0.1:8081 and sign in with those. Put in your name under Your a
 `stet prove` checks the proofs, and `stet test --scripts` runs the tests, which need Node 22.15 or later and Python 3.
 
 ## What's proved
-For every set of replies and every cost:
+For any cost, and any replies from current members:
 - Everyone on the list said yes, has their companion on it, and pays no more than their limit.
 - The shares add up to the cost, and no two differ by more than a cent.
 - Nobody is left out who is on any other list that meets those two rules. So people who need each other go together.
