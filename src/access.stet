@@ -4,6 +4,7 @@ import server/backend { Staff, User }
 import server/private_rows
 import server/store
 import ./outing { Outing }
+import ./promises { are_saved_yeses, is_fullest }
 import ./reply { Answer, Reply }
 import ./state { State }
 import ./tally { Standing, Tally }
@@ -56,6 +57,13 @@ pub fn tally(db: State, _staff: Staff, outing_id: Str, saved: Outing) -> Tally {
 }
 
 fn whole_tally(db: State, outing_id: Str, saved: Outing) -> Tally {
+  claim result.cost == saved.details.cost
+  claim match saved.status {
+    :confirmed(list) => identical(result.reckoning.shares, list.shares)
+    :open | :canceled => are_saved_yeses(result.yeses, db, outing_id)
+      and is_fullest(result.reckoning.shares, result.yeses, result.cost)
+  }
+
   replies = all_replies(db, outing_id)
   :confirmed(list) = saved.status else return Tally(
     saved.details.cost,

@@ -1,8 +1,11 @@
 // What the club promises about a list of passengers, and the lemmas that tie the code to that.
 // Nothing here is run.
+import server/private_rows
 import ../share/money { Amount }
 import ./group { Conditions, Group }
+import ./reply { Answer }
 import ./shares { Shares }
+import ./state { State }
 
 // This is written from the brief, and calls none of the code that it judges.
 pub spec fn is_acceptable(shares: Shares, yeses: Group, cost: Amount) -> Bool {
@@ -20,6 +23,47 @@ pub spec fn is_acceptable(shares: Shares, yeses: Group, cost: Amount) -> Bool {
 
   adds_up and is_even and conditions_hold
 }
+
+// Everyone who is on any acceptable list has a share.
+pub spec fn leaves_nobody_out(shares: Shares, yeses: Group, cost: Amount) -> Bool {
+  every other: Shares {
+    if is_acceptable(other, yeses, cost) {
+      every id, _ in other { shares.has(id) }
+    }
+  }
+}
+
+// The list that the club promises. It's empty only if no list is acceptable.
+pub spec fn is_fullest(shares: Shares, yeses: Group, cost: Amount) -> Bool {
+  (shares.is_empty() or is_acceptable(shares, yeses, cost))
+    and leaves_nobody_out(shares, yeses, cost)
+}
+
+// ## The same, in terms of what's saved
+
+pub spec fn saved_answer(db: State, outing_id: Str, member_id: Str) -> Answer? {
+  stored = try db.replies.row((outing_id, member_id))
+  stored.read(private_rows.read_as(stored.owner))?.answer
+}
+
+// A yes counts unless the member has left the club.
+pub spec fn saved_yes(db: State, outing_id: Str, member_id: Str) -> Conditions? {
+  if db.departures.row(member_id) is not none { return none }
+  if saved_answer(db, outing_id, member_id) is some(:yes(conditions)) { conditions } else { none }
+}
+
+pub spec fn are_saved_yeses(yeses: Group, db: State, outing_id: Str) -> Bool {
+  every id: Text { yeses.get(id) == saved_yes(db, outing_id, id) }
+}
+
+// `shares` is the fullest list that the saved replies of current members allow.
+pub spec fn follows_from_replies(shares: Shares, db: State, outing_id: Str, cost: Amount) -> Bool {
+  any yeses: Group {
+    are_saved_yeses(yeses, db, outing_id) and is_fullest(shares, yeses, cost)
+  }
+}
+
+// ## Lemmas
 
 // Everyone who is on any acceptable list is in `going`.
 pub spec fn loses_nobody(going: Group, yeses: Group, cost: Amount) -> Bool {

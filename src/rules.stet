@@ -1,7 +1,10 @@
 // The tests that `State.rules` puts every change through. Each compares the State before a change
 // with the State after it.
 import server/private_rows
-import ./shares { Shares }
+import ../share/money { Amount }
+import ./group { Conditions, Group }
+import ./promises { are_saved_yeses, leaves_nobody_out, saved_yes }
+import ./shares { Shares, reckon }
 import ./state { State }
 
 pub fn only_own_replies(before: State, after: State, user_id: Str) -> Bool {
@@ -36,10 +39,15 @@ pub fn conditions_hold(before: State, after: State) -> Bool {
   })
 }
 
+// Returns none unless the member said yes.
+fn conditions_of(db: State, outing_id: Str, member_id: Str) -> Conditions? {
+  stored = try db.replies.get((outing_id, member_id))
+  reply = try stored.read(private_rows.read_as(stored.owner))
+  if reply.answer is :yes(conditions) { conditions } else { none }
+}
+
 fn has_agreed(db: State, outing_id: Str, member_id: Str, shares: Shares) -> Bool {
-  stored = db.replies.get((outing_id, member_id)) else return false
-  reply = stored.read(private_rows.read_as(stored.owner)) else return false
-  :yes(conditions) = reply.answer else return false
+  conditions = conditions_of(db, outing_id, member_id) else return false
   (conditions.companion is not some(companion) or shares.has(companion))
     and (conditions.limit is not some(limit) or shares[member_id] <= limit)
 }
@@ -51,6 +59,54 @@ pub fn lists_fit_the_bus(before: State, after: State) -> Bool {
     list.shares.values().sum(share => share.units) == outing.details.cost.units
       and (outing.details.seats is not some(seats) or list.shares.size <= seats)
   })
+}
+
+pub fn shares_are_even(before: State, after: State) -> Bool {
+  after.outings.all_changes(before.outings, (_, _, new_outing) => {
+    :confirmed(list) = (new_outing else return true).status else return true
+    list.shares.all((_, one) => list.shares.all((_, other) => one.units - 1 <= other.units))
+  })
+}
+
+// This is tested as a list is confirmed, so the list stands if a passenger leaves the club later.
+pub fn only_members_confirmed(before: State, after: State) -> Bool {
+  after.outings.all_changes(before.outings, (_, _, new_outing) => {
+    :confirmed(list) = (new_outing else return true).status else return true
+    list.shares.all((member_id, _) => not after.departures.has(member_id))
+  })
+}
+
+pub fn nobody_is_left_out(before: State, after: State) -> Bool {
+  after.outings.all_changes(before.outings, (outing_id, _, new_outing) => {
+    outing = new_outing else return true
+    :confirmed(list) = outing.status else return true
+    has_everyone(after, outing_id, outing.details.cost, list.shares)
+  })
+}
+
+// A running server can't try every other list, so this reckons again. The claim says that it comes
+// to the same thing.
+fn has_everyone(db: State, outing_id: Str, cost: Amount, shares: Shares) -> Bool {
+  claim every yeses: Group {
+    if are_saved_yeses(yeses, db, outing_id) { result == leaves_nobody_out(shares, yeses, cost) }
+  }
+
+  reckon(current_yeses(db, outing_id), cost).shares.all((member_id, _) => shares.has(member_id))
+}
+
+fn current_yeses(db: State, outing_id: Str) -> Group {
+  claim are_saved_yeses(result, db, outing_id)
+
+  var yeses = Group()
+  for (_, id) in db.replies.all().under(outing_id).keys() {
+    invariant every earlier, conditions in yeses { saved_yes(db, outing_id, earlier) == conditions }
+
+    if conditions_of(db, outing_id, id) is some(conditions) and not db.departures.has(id) {
+      yeses[id] = conditions
+    }
+  }
+
+  yeses
 }
 
 // All that can happen to a confirmed outing is that it stops being confirmed.

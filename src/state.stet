@@ -123,6 +123,24 @@ pub State is saved_state.Stored {
     )
     proved require kept_fit
 
+    kept_even = tx.keeps_rule(
+      "no two shares differ by more than a cent",
+      rules.shares_are_even(before, after),
+    )
+    proved require kept_even
+
+    kept_members = tx.keeps_rule(
+      "nobody is confirmed who has left the club",
+      rules.only_members_confirmed(before, after),
+    )
+    proved require kept_members
+
+    kept_everyone = tx.keeps_rule(
+      "nobody is left out who could have gone",
+      rules.nobody_is_left_out(before, after),
+    )
+    proved require kept_everyone
+
     kept_decisions = tx.keeps_rule(
       "a confirmed list isn't edited, and a cancellation isn't undone",
       rules.decisions_stand(before, after),

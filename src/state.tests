@@ -80,57 +80,90 @@ fn confirmed(take shares: List<(Text, Money)>) -> Status {
   :confirmed(Confirmation { shares: Map.of_pairs(shares) })
 }
 
-// The bus costs $100 and has two seats. Ann said no, Bo needs Cy, Cy would pay up to $50, and Di
-// and Ed said a plain yes.
+// The bus costs $100. Ann said no, Bo needs Cy, Cy would pay up to $25, and Di and Ed said a plain
+// yes. So the right list is `all_four()`.
 fn with_replies(take status: Status) -> State {
   var current = State {}
-  current.put_outing("1", Outing { ..open_outing(), details: gardens(seats: 2), status })
+  current.put_outing("1", Outing { ..open_outing(), status })
   put_reply(edit current, "ann", :no)
   put_reply(edit current, "bo", :yes(only_with("cy")))
-  put_reply(edit current, "cy", :yes(at_most(50)))
+  put_reply(edit current, "cy", :yes(at_most(25)))
   for id in ["di", "ed"] { put_reply(edit current, id, :yes(plain())) }
   current
 }
 
-// Returns whether the rules let Di, who is a secretary, make this edit.
-fn may_edit(status: Status, make_edit: fn(edit State)) -> Bool {
-  before = with_replies(status)
+fn all_four(bo: Money = 25, cy: Money = 25, di: Money = 25, ed: Money = 25) -> Status {
+  confirmed([("bo", bo), ("cy", cy), ("di", di), ("ed", ed)])
+}
+
+// Returns the first rule that this edit by Di, who is a secretary, breaks. A bad list often breaks
+// several, so a test that only expected a refusal wouldn't miss one of them.
+fn broken_by(before: State, make_edit: fn(edit State)) -> Text? {
   var after = copy before, tx = saved_state.fake_tx("di", Moment.epoch(), secretary)
   make_edit(edit after)
   saved_state.run_rules(before, after, edit tx)
-  tx.broken_rule is none
+  tx.broken_rule.map(error => Text("{error.text()}"))
 }
 
-fn may_move(from: Status, to: Status, cost: Money = 100) -> Bool {
-  moved = Outing { ..open_outing(), details: gardens(cost, seats: 2), status: to }
-  may_edit(from, current => current.put_outing("1", moved))
+fn broken_by_move(before: State, to: Status, cost: Money = 100, seats: Int? = none) -> Text? {
+  moved = Outing { ..open_outing(), details: gardens(cost, seats), status: to }
+  broken_by(before, current => current.put_outing("1", moved))
+}
+
+fn broken_by_confirming(list: Status, cost: Money = 100, seats: Int? = none) -> Text? {
+  broken_by_move(with_replies(:open), list, cost, seats)
 }
 
 test "nobody is confirmed unless their conditions hold" {
-  expect may_move(:open, confirmed([("bo", 50), ("cy", 50)]))
-  expect not may_move(:open, confirmed([(each("ann", "bo", "stranger"), 50), ("di", 50)]))
-  expect not may_move(:open, confirmed([("cy", 50.01), ("di", 49.99)]))
+  rule = "nobody is confirmed unless their conditions hold"
+  expect broken_by_confirming(all_four()) is none
+  expect broken_by_confirming(confirmed([(each("ann", "bo", "stranger"), 50), ("di", 50)])) == rule
+  expect broken_by_confirming(all_four(cy: 25.01), cost: 100.01) == rule
 }
 
 test "the shares add up, and everyone has a seat" {
-  expect not may_move(:open, confirmed([("di", 50), ("ed", each(49.99, 50.01))]))
-  expect not may_move(:open, confirmed([("cy", 33.33), ("di", 33.33), ("ed", 33.34)]))
+  rule = "the shares add up, and everyone has a seat"
+  expect broken_by_confirming(all_four(ed: each(24.99, 25.01))) == rule
+  expect broken_by_confirming(all_four(), seats: 3) == rule
+  expect broken_by_confirming(all_four(), seats: 4) is none
+}
+
+test "no two shares differ by more than a cent" {
+  expect broken_by_confirming(all_four(ed: 25.01), cost: 100.01) is none
+  expect broken_by_confirming(all_four(di: 24.99, ed: 25.01))
+    == "no two shares differ by more than a cent"
+}
+
+test "nobody is confirmed who has left the club, and nobody waits for them" {
+  var before = with_replies(:open)
+  before.departures.put("ed", Moment.epoch())
+  expect broken_by_move(before, all_four()) == "nobody is confirmed who has left the club"
+  expect broken_by_move(before, confirmed([("di", 100)])) is none
+}
+
+test "nobody is left out who could have gone" {
+  two = confirmed([("di", 50), ("ed", 50)])
+  expect broken_by_confirming(two) == "nobody is left out who could have gone"
+
+  // At $26 each, Cy can't go, and so nor can Bo.
+  expect broken_by_confirming(confirmed([("di", 52), ("ed", 52)]), cost: 104) is none
 }
 
 test "a confirmed list isn't edited, and a cancellation isn't undone" {
-  list = confirmed([("di", 100)])
-  expect may_move(list, each(:open, :canceled))
-  expect not may_move(list, confirmed([("ed", 100)]))
-  expect not may_move(list, :open, cost: 90)
-  expect not may_move(:canceled, :open)
+  rule = "a confirmed list isn't edited, and a cancellation isn't undone"
+  settled = with_replies(all_four())
+  expect broken_by_move(settled, each(:open, :canceled)) is none
+  expect broken_by_move(settled, all_four(ed: 25.01), cost: 100.01) == rule
+  expect broken_by_move(with_replies(confirmed([("di", 100)])), all_four()) == rule
+  expect broken_by_move(settled, :open, cost: 90) == rule
+  expect broken_by_move(with_replies(:canceled), :open) == rule
 }
 
 test "a confirmed or canceled outing takes no replies" {
-  expect may_edit(:open, current => put_reply(edit current, "di", :no))
-  expect not may_edit(
-    each(confirmed([("di", 100)]), :canceled),
-    current => put_reply(edit current, "di", :no),
-  )
+  expect broken_by(with_replies(:open), current => put_reply(edit current, "di", :no)) is none
+  closed = with_replies(each(all_four(), :canceled))
+  expect broken_by(closed, current => put_reply(edit current, "di", :no))
+    == "replies change only while an outing is open"
 }
 
 test "only a secretary removes or restores a member" {

@@ -2,7 +2,7 @@
 // access.stet makes one, and it gives a member just their own `Standing`.
 import ../share/money { Amount, Money }
 import ./group { Conditions, Group, Obstacle }
-import ./promises { is_acceptable }
+import ./promises { is_fullest }
 import ./reply { Reply }
 import ./shares { Reckoning, price_each, reckon, reckon_without }
 
@@ -40,8 +40,7 @@ pub fn Tally.new(
     result.yeses.get(id) == counted_yes(replies, former_members, id)
   }
 
-  claim result.reckoning.shares.is_empty()
-    or is_acceptable(result.reckoning.shares, result.yeses, cost)
+  claim is_fullest(result.reckoning.shares, result.yeses, cost)
 
   var yeses = Group()
   for id, reply in replies {
