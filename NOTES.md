@@ -16,11 +16,11 @@ Who may see and do what:
 - An admin is a secretary who also gives out roles.
 
 The list:
-1. Nobody is confirmed unless they said yes and all their conditions hold: their companion is confirmed too, and their share is no more than their limit.
+1. Nobody is confirmed unless they're in the club, they said yes and all their conditions hold: their companion is confirmed too, and their share is no more than their limit.
 2. Nobody is left out who could have gone. So two people who each need the other go together, and so does a longer ring.
 3. The shares add up to the bus's cost, to the cent, and no two differ by more than a cent.
 4. Only a member can give or change their own reply. Not even an admin can.
-5. Confirming fails if any reply, or the outing itself, has changed since the secretary saw the list. That includes a reply that was changed and changed back.
+5. Confirming fails if any reply, or the outing itself, has changed since the secretary saw the list. That includes a reply that was changed and changed back, and one whose member was removed or welcomed back.
 6. While an outing is confirmed, its replies, details and shares stay as they are.
 7. Nobody replies once the bus has left or the outing is canceled, and a canceled outing stays canceled.
 8. Nobody is confirmed without a seat.

@@ -10,6 +10,7 @@ import ./replies { Offer }
 import ./reply { Answer }
 import ./desk
 import ./outings
+import ./people
 
 with scenarios
 
@@ -54,6 +55,37 @@ test "confirming fails if any reply has changed, even one that leaves the list a
 
     expect secretary().send(Server.deciding.confirm(seen)) fails e and e.message == has_changed
     confirm_now(offer)
+  })
+}
+
+test "confirming fails if someone who replied has left or come back, even if the list is the same" {
+  play(() => {
+    (sue, offer) = (secretary(), post(gardens()))
+    (ann, bo) = (replying("ann", offer, :yes(plain())), replying("bo", offer, :yes(at_most(5))))
+    case = each("left out and removed", "removed and welcomed back", "welcomed back")
+    if case == "welcomed back" { sue.send(Server.people.set_disabled(bo.id, true)) }
+    seen = look_at(offer)
+    match case {
+      "left out and removed" => sue.send(Server.people.set_disabled(bo.id, true))
+      "welcomed back" => sue.send(Server.people.set_disabled(bo.id, false))
+      else => for is_out in [true, false] { sue.send(Server.people.set_disabled(ann.id, is_out)) }
+    }
+
+    expect look_at(offer).value.shares == seen.value.shares
+    expect sue.send(Server.deciding.confirm(seen)) fails e and e.message == has_changed
+    confirm_now(offer)
+  })
+}
+
+test "removing someone who hasn't replied, or who had already left, doesn't stop her" {
+  play(() => {
+    (sue, offer) = (secretary(), post(gardens()))
+    _ = replying("ann", offer, :yes(plain()))
+    (bo, cy) = (replying("bo", offer, :no), replying("cy", post(gardens()), :no))
+    sue.send(Server.people.set_disabled(bo.id, true))
+    seen = look_at(offer)
+    for leaver in [bo, cy] { sue.send(Server.people.set_disabled(leaver.id, true)) }
+    sue.send(Server.deciding.confirm(seen))
   })
 }
 

@@ -72,7 +72,7 @@ Invitation is backend.Change {
 export mutation withdraw(staff: Staff, edit db: State, edit tx: Tx, id: Text) {
   members.withdraw_invitation(edit tx, id, members.as_staff(staff), database)
   db.names.remove(id)
-  db.departures.remove(id)
+  db.set_departure(id, none)
 }
 
 export mutation set_role(staff: Staff, edit _db: State, edit tx: Tx, id: Text, role: Role) {
@@ -89,11 +89,13 @@ export mutation set_disabled(
   id: Text,
   is_disabled: Bool,
 ) {
+  claim if succeeds { db.departures.has(id) == is_disabled }
+
   if is_disabled {
     members.disable(edit tx, id, members.as_staff(staff), database)
-    db.departures.put(id, tx.now)
+    db.set_departure(id, tx.now)
   } else {
     members.enable(edit tx, id, members.as_staff(staff), database)
-    db.departures.remove(id)
+    db.set_departure(id, none)
   }
 }

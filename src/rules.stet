@@ -27,6 +27,16 @@ pub fn revisions_rise(before: State, after: State) -> Bool {
     and after.revisions.all_changes(before.revisions, (id, _, _) => has_risen(before, after, id))
 }
 
+pub fn departures_raise_revisions(before: State, after: State) -> Bool {
+  after.departures.all_changes(before.departures, (member_id, was, now) => {
+    (was is none) == (now is none) or after.outings.all().keys().all(id => {
+      is_affected =
+        after.outings.get(id)?.status is some(:open) and after.replies.has((id, member_id))
+      not is_affected or has_risen(before, after, id)
+    })
+  })
+}
+
 fn has_risen(before: State, after: State, outing_id: Str) -> Bool {
   after.revision(outing_id) > before.revision(outing_id)
 }

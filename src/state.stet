@@ -31,8 +31,8 @@ pub type State {
   // By the outing's id and the member's.
   pub replies: store.Table<(Text, Text), Private<Reply>> = store.Table(),
 
-  // How many times each outing or its replies have changed. This catches even a change that was
-  // undone.
+  // How many times each outing has changed, or its replies, or which of them count. This catches
+  // even a change that was undone.
   pub revisions: store.Table<Text, Int> = store.Table(),
 }
 
@@ -51,6 +51,47 @@ pub fn State.next_revision(edit self, outing_id: Str) {
 pub fn State.put_outing(edit self, id: Str, take outing: Outing) {
   @outings.put(id, outing)
   @next_revision(id)
+}
+
+// Records when a member left, or with none that they haven't. That decides whether their replies
+// count, so it's a change to each open outing that they've replied to.
+pub fn State.set_departure(edit self, member_id: Str, left_at: Moment?) {
+  if @departures.has(member_id) != (left_at is not none) { @revise_outings_of(member_id) }
+
+  if left_at is some(moment) {
+    @departures.put(member_id, moment)
+  } else {
+    @departures.remove(member_id)
+  }
+}
+
+fn State.revise_outings_of(edit self, member_id: Str) {
+  claim identical(self, State { ..old self, revisions: @revisions })
+  claim every id: Text {
+    if @has_open_reply(id, member_id) {
+      @revision(id) > (old self).revision(id)
+    } else {
+      @revisions.row(id) == (old self).revisions.row(id)
+    }
+  }
+
+  ids = @outings.all().keys()
+  for done, id in ids {
+    invariant identical(self, State { ..old self, revisions: @revisions })
+    invariant every other: Text {
+      if ids[..done].has(other) and @has_open_reply(other, member_id) {
+        @revision(other) > (old self).revision(other)
+      } else {
+        @revisions.row(other) == (old self).revisions.row(other)
+      }
+    }
+
+    if @has_open_reply(id, member_id) { @next_revision(id) }
+  }
+}
+
+fn State.has_open_reply(self, outing_id: Str, member_id: Str) -> Bool {
+  @replies.has((outing_id, member_id)) and @outings.get(outing_id)?.status is some(:open)
 }
 
 pub const database = saved_state.Database<State>.new()
@@ -77,16 +118,18 @@ pub State is saved_state.Stored {
     State { names, departures, outings, replies: _, revisions: _ } = after
 
     only_own_name = names.all_changes(before.names, (member_id, _, _) => member_id == tx.user_id)
-    tx.guard_rule(
+    kept_names = tx.keeps_rule(
       "only staff can set someone else's name",
       only_own_name or tx.role >= Role.secretary.rank(),
     )
+    proved require kept_names
 
-    tx.guard_rule(
+    kept_membership = tx.keeps_rule(
       "only a secretary removes or restores a member",
       tx.role >= Role.secretary.rank()
         or departures.all_changes(before.departures, (_, _, _) => false),
     )
+    proved require kept_membership
 
     by_secretary =
       tx.role >= Role.secretary.rank() or outings.all_changes(before.outings, (_, _, _) => false)
@@ -110,6 +153,12 @@ pub State is saved_state.Stored {
       rules.revisions_rise(before, after),
     )
     proved require kept_counted
+
+    kept_departures = tx.keeps_rule(
+      "leaving or coming back raises the revision of each open outing that's been replied to",
+      rules.departures_raise_revisions(before, after),
+    )
+    proved require kept_departures
 
     kept_conditions = tx.keeps_rule(
       "nobody is confirmed unless their conditions hold",

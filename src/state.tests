@@ -167,6 +167,18 @@ test "a confirmed or canceled outing takes no replies" {
 }
 
 test "only a secretary removes or restores a member" {
-  expect is_allowed("sue", secretary, current => current.departures.put("ann", departure))
-  expect not is_allowed("bo", current => current.departures.put("ann", departure))
+  expect is_allowed("sue", secretary, current => current.set_departure("ann", departure))
+  expect not is_allowed("bo", current => current.set_departure("ann", departure))
+}
+
+test "leaving or coming back raises the revision of each open outing that's been replied to" {
+  rule = "leaving or coming back raises the revision of each open outing that's been replied to"
+  var before = with_replies(:open)
+  before.departures.put("ed", Moment.epoch())
+  expect broken_by(before, current => current.departures.put("bo", departure)) == rule
+  expect broken_by(before, current => _ = current.departures.remove("ed")) == rule
+  expect broken_by(before, current => current.set_departure("ed", none)) is none
+  expect broken_by(before, current => current.departures.put("stranger", departure)) is none
+  expect broken_by(with_replies(all_four()), current => current.departures.put("bo", departure))
+    is none
 }
