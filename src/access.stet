@@ -4,7 +4,7 @@ import server/backend { Staff, User }
 import server/private_rows
 import server/store
 import ./outing { Outing }
-import ./promises { are_saved_yeses, is_fullest }
+import ./promises { are_saved_yeses, is_fullest, saved_answer }
 import ./reply { Answer, Reply }
 import ./state { State }
 import ./tally { Standing, Tally }
@@ -44,6 +44,13 @@ const page_size = 20
 // functions that may look inside one.
 
 pub fn own_answer(db: State, user: User, outing_id: Str) -> Answer? {
+  // A store rule makes each member the owner of their own reply.
+  claim if db.replies.row((outing_id, user.id))?.owner == user.id {
+    result == saved_answer(db, outing_id, user.id)
+  } else {
+    result is none
+  }
+
   stored = try db.replies.get((outing_id, user.id))
   stored.read(private_rows.read_as(user.id))?.answer
 }

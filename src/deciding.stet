@@ -4,6 +4,7 @@ import server/backend { Staff, Tx }
 import ./access
 import ./letters
 import ./outing { Confirmation, Outing, Status }
+import ./promises { follows_from_replies }
 import ./shares { Shares }
 import ./state { State }
 
@@ -14,8 +15,14 @@ const has_changed =
   "The replies or the outing have changed since you looked. Check the list, and then try again."
 
 export mutation confirm(staff: Staff, edit db: State, edit tx: Tx, seen: Seen<Proposal>) {
+  // It saves the very list that she saw, and only while that's the right one.
   claim if succeeds {
-    seen.value.revision == (old db).revision(seen.value.outing_id)
+    is_ready(seen.value, old db, (old tx).now) and is_confirmed_as_seen(seen.value, old db, db)
+  }
+
+  // It doesn't refuse the list that her desk shows, if that's ready.
+  claim if is_ready(seen.value, old db, (old tx).now) and is_on_desk(seen.value, old db, staff) {
+    succeeds
   }
 
   id = seen.value.outing_id
@@ -36,6 +43,31 @@ export mutation confirm(staff: Staff, edit db: State, edit tx: Tx, seen: Seen<Pr
   list = Confirmation { shares, former_members: tally.former_members }
   db.put_outing(id, Outing { ..outing, status: :confirmed(list) })
   letters.announce(edit tx, id, :confirmed, tally.yeses.keys())
+}
+
+spec fn is_ready(proposal: Proposal, db: State, now: Moment) -> Bool {
+  Proposal { outing_id, revision, shares } = proposal
+  outing = db.outings.row(outing_id) else return false
+  outing.status is :open
+    and now < outing.leaves_at
+    and revision == db.revision(outing_id)
+    and shares.size > 0
+    and (outing.details.seats is not some(seats) or shares.size <= seats)
+}
+
+spec fn is_on_desk(proposal: Proposal, db: State, staff: Staff) -> Bool {
+  db.outings.row(proposal.outing_id) is some(outing)
+    and proposal.shares == access.tally(db, staff, proposal.outing_id, outing).reckoning.shares
+}
+
+spec fn is_confirmed_as_seen(proposal: Proposal, before: State, after: State) -> Bool {
+  was = before.outings.row(proposal.outing_id) else return false
+  now = after.outings.row(proposal.outing_id) else return false
+  now.status is :confirmed(list)
+    and list.shares == proposal.shares
+    and follows_from_replies(list.shares, before, proposal.outing_id, was.details.cost)
+    and identical(now, Outing { ..was, status: now.status })
+    and after.outings.differs_only_at(before.outings, proposal.outing_id)
 }
 
 // Lets members change their replies again. The old shares no longer stand.

@@ -4,6 +4,7 @@ import server/backend { Tx, User }
 import server/private_rows { Private }
 import ./access
 import ./outing { Details }
+import ./promises { saved_answer }
 import ./reply { Answer, Reply }
 import ./state { State }
 
@@ -17,6 +18,24 @@ export mutation give(
   seen: Seen<Offer>,
   change: Edit<Answer?>,
 ) -> Answer? {
+  // The server always makes this true, but a proof doesn't know that.
+  spec is_caller = user.id == (old tx).user_id
+  spec is_open = is_on_offer(seen.value, old db, (old tx).now)
+  spec was = access.own_answer(old db, user, seen.value.outing_id)
+
+  // What's saved is the answer that they gave, to the outing as they saw it.
+  claim if is_caller and succeeds {
+    is_open
+      and result == change.over(was)
+      and result == saved_answer(db, seen.value.outing_id, user.id)
+      and (result == was or result is some(given) and has_fair_companion(given, old db, user.id))
+  }
+
+  // No fair reply is refused.
+  claim if is_caller and is_open and change.over(was) returns some(given) {
+    if has_fair_companion(given, old db, user.id) { succeeds }
+  }
+
   outing_id = seen.value.outing_id
   outing = access.outing(db, user, outing_id)
   outing.check_is_open(tx.now)
@@ -38,6 +57,17 @@ export mutation give(
   db.replies.put((outing_id, tx.user_id), Private(tx.user_id, Reply { answer, given_at: tx.now }))
   db.next_revision(outing_id)
   answer
+}
+
+spec fn is_on_offer(offer: Offer, db: State, now: Moment) -> Bool {
+  outing = db.outings.row(offer.outing_id) else return false
+  outing.status is :open and now < outing.leaves_at and outing.details == offer.details
+}
+
+spec fn has_fair_companion(answer: Answer, db: State, member_id: Str) -> Bool {
+  :yes(conditions) = answer else return true
+  id = conditions.companion else return true
+  id != member_id and db.names.row(id) is not none and db.departures.row(id) is none
 }
 
 fn check_companion(db: State, member_id: Str, companion_id: Str) {
