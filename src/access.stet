@@ -65,23 +65,20 @@ pub fn tally(db: State, _staff: Staff, outing_id: Str, saved: Outing) -> Tally {
 
 fn whole_tally(db: State, outing_id: Str, saved: Outing) -> Tally {
   claim result.cost == saved.details.cost
+  claim are_saved_yeses(result.current_yeses, db, outing_id)
   claim match saved.status {
     :confirmed(list) => identical(result.reckoning.shares, list.shares)
-    :open | :canceled => are_saved_yeses(result.yeses, db, outing_id)
-      and is_fullest(result.reckoning.shares, result.yeses, result.cost)
+    :open | :canceled => is_fullest(result.reckoning.shares, result.current_yeses, result.cost)
   }
 
   replies = all_replies(db, outing_id)
-  :confirmed(list) = saved.status else return Tally(
+  departed = replies.keys().filter(id => db.departures.has(id))
+  Tally(
     saved.details.cost,
     replies,
-    replies.keys().filter(id => db.departures.has(id)),
+    departed,
+    if saved.status is :confirmed(list) { list } else { none },
   )
-
-  // What people were told that they owe stands, even if a later release would split it differently.
-  var counted = Tally(saved.details.cost, replies, list.former_members)
-  counted.reckoning.shares = list.shares
-  counted
 }
 
 fn all_replies(db: State, outing_id: Str) -> Map<Text, Reply> {

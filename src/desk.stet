@@ -50,30 +50,32 @@ export query overview(staff: Staff, db: State, now: Now, id: Text) -> Desk {
   }
 }
 
-// `withdrawing` counts only those who are on the list now.
+// `withdrawing` counts only those who are on the list now. `has_club_changed` says that someone who
+// said yes has left or come back since the list was confirmed.
 pub data Preview {
   withdrawing: Int,
   others_lost: Int,
   steps: List<Step>,
   head_count: Int,
   price: Money?,
+  has_club_changed: Bool,
 }
 
 export query preview(staff: Staff, db: State, id: Text, member_ids: List<Text>) -> Preview {
   tally = access.tally(db, staff, id, access.outing_to_run(db, staff, id))
-  withdrawing = tally.reckoning.shares.keys().filter(member_id => member_ids.has(member_id))
-  after = tally.without(withdrawing)
+  after = tally.without(member_ids)
   Preview {
-    withdrawing: withdrawing.size,
-    others_lost: tally.reckoning.shares.size - withdrawing.size - after.shares.size,
+    withdrawing: tally.reckoning.shares.keys().count(member_id => member_ids.has(member_id)),
+    others_lost: tally.others_lost(member_ids, after.shares),
     steps: after.rounds.map(round => step(db, tally, round)),
     head_count: after.shares.size,
     price: price_each(tally.cost, after.shares.size),
+    has_club_changed: tally.current_yeses != tally.yeses,
   }
 }
 
 fn respondent(db: State, tally: Tally, id: Str) -> Respondent {
-  conditions = tally.yeses.get(id) else Conditions {}
+  conditions = tally.yeses.get(id) else tally.current_yeses.get(id) else Conditions {}
   Respondent {
     id,
     name: name_of(db, id),

@@ -2,9 +2,11 @@ import test_tabs { BrowserTab, css }
 import server/scenarios
 import ./account { signed_in }
 import ./club { Member, busy_outing, member, post, reply_call, replying, secretary }
+import ./deciding { confirm_now, look_at }
 import ./group { at_most, only_with, plain }
 import ./main { play }
 import ./outing { gardens }
+import ./people
 import ./replies { Offer }
 import ./reply { Answer }
 
@@ -116,6 +118,48 @@ test "several withdrawals can be tried at once" with test_tabs {
     tab.click(css("[role=option]", text: "bo"))
     expect steps_in(tab, ".what-if")[0] == "2 people withdraw"
     expect tab.is_visible("The whole outing would fall through.")
+  })
+}
+
+test "a confirmed list's preview allows for a passenger who has left the club since"
+    with test_tabs {
+  play(() => {
+    (sue, offer) = (secretary(), post(gardens(cost: 120)))
+    ann = replying("ann", offer, :yes(plain()))
+    bo = replying("bo", offer, :yes(plain()))
+    for name in ["cy", "di"] { _ = replying(name, offer, :yes(plain())) }
+    confirm_now(offer)
+    sue.send(Server.people.set_disabled(bo.id, true))
+    tab = open_desk(offer)
+    expect column(tab, 7)[..2] == ["1 more drops out", "Nobody else drops out"]
+    tab.click("What if ann withdraws?")
+    expect steps_in(tab, ".what-if") == ["1 person withdraws", "2 people can go, at $60.00 each"]
+    expect tab.has_text(css(".what-if"), "left the club or come back")
+
+    sue.send(Server.deciding.reopen(look_at(offer)))
+    _ = ann.client.send(reply_call(offer, :no, was: Answer.yes(plain())))
+    expect look_at(offer).value.shares.values() == [60, 60]
+  })
+}
+
+test "a confirmed list's preview allows for those who have been welcomed back" with test_tabs {
+  play(() => {
+    (sue, offer) = (secretary(), post(gardens(cost: 120)))
+    for name in ["ann", "bo"] { _ = replying(name, offer, :yes(plain())) }
+    away = [
+      replying("cy", offer, :yes(plain())),
+      replying("di", offer, :yes(plain())),
+      replying("ed", offer, :yes(at_most(25))),
+    ]
+
+    for it in away { sue.send(Server.people.set_disabled(it.id, true)) }
+    confirm_now(offer)
+    for it in away { sue.send(Server.people.set_disabled(it.id, false)) }
+    tab = open_desk(offer)
+    tab.click("What if ann withdraws?")
+    expect steps_in(tab, ".what-if")[2..]
+      == ["ed won't pay more than $25.00.", "3 people can go, at $40.00 each"]
+    expect tab.is_visible("Nobody else would drop out, and the rest would each pay $20.00 less.")
   })
 }
 

@@ -2,16 +2,23 @@
 // access.stet makes one, and it gives a member just their own `Standing`.
 import ../share/money { Amount, Money }
 import ./group { Conditions, Group, Obstacle }
+import ./outing { Confirmation }
 import ./promises { is_fullest }
 import ./reply { Reply }
-import ./shares { Reckoning, price_each, reckon, reckon_without }
+import ./shares { Reckoning, Shares, price_each, reckon, reckon_without }
 
-pub data Tally {
-  cost: Amount,
-  replies: Map<Text, Reply>,
-  yeses: Group,
-  former_members: List<Text>,
-  reckoning: Reckoning,
+pub type Tally {
+  pub readonly cost: Amount,
+  pub readonly replies: Map<Text, Reply>,
+
+  // Once a list is confirmed, these three stay as they were then.
+  pub readonly former_members: List<Text>,
+  pub readonly yeses: Group,
+  pub readonly reckoning: Reckoning,
+
+  // The yeses of today's members. Previews use these, since nobody can withdraw from a confirmed
+  // list until it's reopened, and then it's these that count.
+  pub readonly current_yeses: Group,
 }
 
 // Where one member stands. Someone who is going has a share to pay, and the reply of someone
@@ -30,17 +37,42 @@ pub data Standing {
   knock_on: KnockOn?,
 }
 
+// `departed` is those who have replied and aren't in the club today.
 pub fn Tally.new(
   cost: Amount,
   take replies: Map<Text, Reply>,
-  take former_members: List<Text>,
+  take departed: List<Text>,
+  confirmation: Confirmation?,
 ) -> Tally {
-  // Each member's yes is counted, with the conditions that they gave, and nothing else is.
+  claim result.cost == cost
   claim every id: Text {
-    result.yeses.get(id) == counted_yes(replies, former_members, id)
+    result.current_yeses.get(id) == counted_yes(replies, departed, id)
   }
 
-  claim is_fullest(result.reckoning.shares, result.yeses, cost)
+  claim every id: Text {
+    result.yeses.get(id) == counted_yes(replies, result.former_members, id)
+  }
+
+  claim if confirmation is some(list) {
+    result.former_members == list.former_members and identical(result.reckoning.shares, list.shares)
+  } else {
+    result.former_members == departed
+      and is_fullest(result.reckoning.shares, result.current_yeses, cost)
+  }
+
+  current_yeses = count_yeses(replies, departed)
+  former_members = confirmation?.former_members else departed
+  yeses = count_yeses(replies, former_members)
+  var reckoning = reckon(yeses, cost)
+
+  // What people were told that they owe stands, even if a later release would split it differently.
+  if confirmation is some(list) { reckoning.shares = list.shares }
+  Tally { cost, replies, former_members, yeses, reckoning, current_yeses }
+}
+
+fn count_yeses(replies: Map<Text, Reply>, former_members: [Text]) -> Group {
+  // Each member's yes is counted, with the conditions that they gave, and nothing else is.
+  claim every id: Text { result.get(id) == counted_yes(replies, former_members, id) }
 
   var yeses = Group()
   for id, reply in replies {
@@ -52,8 +84,7 @@ pub fn Tally.new(
     if reply.answer is :yes(conditions) and not former_members.has(id) { yeses[id] = conditions }
   }
 
-  reckoning = reckon(yeses, cost)
-  Tally { cost, replies, yeses, former_members, reckoning }
+  yeses
 }
 
 spec fn counted_yes(replies: Map<Text, Reply>, former_members: [Text], id: Text) -> Conditions? {
@@ -77,17 +108,19 @@ pub fn Tally.place_of(self, id: Str) -> Place {
 }
 
 pub fn Tally.without(self, withdrawing: [Text]) -> Reckoning {
-  reckon_without(withdrawing, @yeses, @cost)
+  reckon_without(withdrawing, @current_yeses, @cost)
+}
+
+// How many of today's passengers would lose their places, though they didn't withdraw.
+pub fn Tally.others_lost(self, withdrawing: [Text], remaining: Shares) -> Int {
+  @reckoning.shares.keys().count(id => not remaining.has(id) and not withdrawing.has(id))
 }
 
 // Returns none for someone who isn't going.
 pub fn Tally.knock_on(self, id: Text) -> KnockOn? {
   if not @reckoning.shares.has(id) { return none }
-  remaining = @without([id]).shares.size
-  KnockOn {
-    others_lost: @reckoning.shares.size - 1 - remaining,
-    price: price_each(@cost, remaining),
-  }
+  remaining = @without([id]).shares
+  KnockOn { others_lost: @others_lost([id], remaining), price: price_each(@cost, remaining.size) }
 }
 
 pub fn Tally.standing_of(self, id: Str) -> Standing {

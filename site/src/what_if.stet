@@ -36,6 +36,11 @@ pub view WhatIf(desk: Desk, edit withdrawing: List<Text>) {
       </p>
     }
     if @preview.value is some(shown) and shown.withdrawing > 0 and not @chosen.is_empty() {
+      if shown.has_club_changed {
+        <p class="muted">
+          "Someone has left the club or come back since the list was confirmed. These figures allow for that, as reopening would."
+        </p>
+      }
       <Steps steps={shown.steps} head_count={shown.head_count} price={shown.price}>
         "{shown.withdrawing.with_noun("person withdraws", "people withdraw")}"
       </Steps>
@@ -63,5 +68,6 @@ fn verdict(preview: Preview, desk: Desk) -> Text {
     "Another {people(preview.others_lost)}"
   }
 
-  "{others} would drop out, and the rest would each pay {dollars(then - now)} more."
+  change = if then < now { "{dollars(now - then)} less" } else { "{dollars(then - now)} more" }
+  "{others} would drop out, and the rest would each pay {change}."
 }
