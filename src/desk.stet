@@ -4,9 +4,12 @@ import ../share/money { Money }
 import ./access
 import ./account { name_of }
 import ./deciding { Proposal }
-import ./group { Conditions, Obstacle, Round }
-import ./outings { Summary, summarize }
-import ./shares { price_each }
+import ./group { Conditions, Group, Obstacle, Round }
+import ./outings { Summary, is_place_in, summarize, sums_up }
+import ./promises {
+  are_saved_yeses, dropouts, foretells, is_fullest_without, is_list_of, is_price_of,
+}
+import ./shares { Shares, price_each }
 import ./state { State }
 import ./tally { KnockOn, Place, Tally }
 
@@ -36,6 +39,22 @@ pub data Desk {
 }
 
 export query overview(staff: Staff, db: State, now: Now, id: Text) -> Desk {
+  claim if succeeds {
+    Proposal { outing_id, revision, shares } = result.proposal
+    db.outings.row(id) is some(outing)
+      and outing_id == id
+      and revision == db.revision(id)
+      and is_list_of(shares, db, id, outing)
+      and sums_up(result.summary, outing, shares, staff.id)
+      and (every who in result.respondents { is_place_in(who.place, shares, who.id) })
+      and any yeses: Group {
+        are_saved_yeses(yeses, db, id) and every member_id, _ in shares {
+          result.knock_ons.get(member_id) is some(figures)
+            and foretells(figures, member_id, shares, yeses, outing.details.cost)
+        }
+      }
+  }
+
   outing = access.outing_to_run(db, staff, id)
   tally = access.tally(db, staff, id, outing)
   respondents = tally.replies.keys().map(member_id => respondent(db, tally, member_id))
@@ -46,7 +65,7 @@ export query overview(staff: Staff, db: State, now: Now, id: Text) -> Desk {
     respondents: respondents.sorted_by(who => who.name.lower_ascii()),
     steps: tally.reckoning.rounds.map(round => step(db, tally, round)),
     yet_to_reply: silent.map(member_id => name_of(db, member_id)).sorted(),
-    knock_ons: Map.of(tally.reckoning.shares.keys(), it => (it, tally.knock_on(it) else never)),
+    knock_ons: tally.knock_ons(),
   }
 }
 
@@ -62,8 +81,24 @@ pub data Preview {
 }
 
 export query preview(staff: Staff, db: State, id: Text, member_ids: List<Text>) -> Preview {
+  claim if succeeds {
+    db.outings.row(id) is some(outing) and any shares: Shares {
+      is_list_of(shares, db, id, outing)
+        and result.withdrawing == shares.keys().count(it => member_ids.has(it))
+        and any yeses: Group {
+          are_saved_yeses(yeses, db, id) and any after: Shares {
+            is_fullest_without(member_ids, after, yeses, outing.details.cost)
+              and result.others_lost == dropouts(shares, after, member_ids)
+              and result.head_count == after.size
+              and is_price_of(result.price, after)
+          }
+        }
+    }
+  }
+
   tally = access.tally(db, staff, id, access.outing_to_run(db, staff, id))
   after = tally.without(member_ids)
+  proof promises.price_is_largest_share(after.shares, tally.cost)
   Preview {
     withdrawing: tally.reckoning.shares.keys().count(member_id => member_ids.has(member_id)),
     others_lost: tally.others_lost(member_ids, after.shares),
@@ -87,11 +122,11 @@ fn respondent(db: State, tally: Tally, id: Str) -> Respondent {
 }
 
 fn step(db: State, tally: Tally, round: Round) -> Step {
-  dropouts =
+  leaving =
     round.left_out.map((id, obstacle) => Dropout { who: respondent(db, tally, id), obstacle })
   Step {
     head_count: round.head_count,
     price: price_each(tally.cost, round.head_count),
-    dropouts: dropouts.sorted_by(dropout => dropout.who.name[..]),
+    dropouts: leaving.sorted_by(dropout => dropout.who.name[..]),
   }
 }

@@ -3,8 +3,11 @@ import server/backend { Now, User }
 import ../share/money { Money }
 import ./access
 import ./account { name_of }
+import ./group { Group }
 import ./outing { Details, Outing, Stage }
+import ./promises { are_saved_yeses, foretells, is_list_of, is_price_of, splits_evenly }
 import ./reply { Answer }
+import ./shares { Shares }
 import ./state { State }
 import ./tally { KnockOn, Place, Standing }
 
@@ -42,6 +45,21 @@ export query past(user: User, db: State, now: Now, cursor: Text?) -> PastOutings
 }
 
 export query one(user: User, db: State, now: Now, id: Text) -> Notice {
+  claim if succeeds {
+    db.outings.row(id) is some(outing) and any shares: Shares {
+      is_list_of(shares, db, id, outing)
+        and sums_up(result.summary, outing, shares, user.id)
+        and is_permutation(result.going, shares.keys().map(other => name_of(db, other)))
+        and (result.knock_on is not none) == shares.has(user.id)
+        and any yeses: Group {
+          are_saved_yeses(yeses, db, id)
+            and if result.knock_on is some(figures) {
+              foretells(figures, user.id, shares, yeses, outing.details.cost)
+            }
+        }
+    }
+  }
+
   outing = access.outing(db, user, id)
   standing = access.standing(db, user, id, outing)
   Notice {
@@ -60,7 +78,15 @@ export query clubmates(user: User, db: State) -> List<Clubmate> {
 }
 
 fn summarize_all(db: State, user: User, outings: [(Text, Outing)], now: Moment) -> List<Summary> {
-  outings.map(((id, outing)) => summarize(id, outing, access.standing(db, user, id, outing), now))
+  outings.map(((id, outing)) => summary_for(db, user, id, outing, now))
+}
+
+fn summary_for(db: State, user: User, id: Str, outing: Outing, now: Moment) -> Summary {
+  claim any shares: Shares {
+    is_list_of(shares, db, id, outing) and sums_up(result, outing, shares, user.id)
+  }
+
+  summarize(id, outing, access.standing(db, user, id, outing), now)
 }
 
 pub fn summarize(id: Str, outing: Outing, standing: Standing, now: Moment) -> Summary {
@@ -72,4 +98,18 @@ pub fn summarize(id: Str, outing: Outing, standing: Standing, now: Moment) -> Su
     price: standing.price,
     place: standing.place,
   }
+}
+
+// `summary` has the figures of the list `shares`, and this member's place on it. The store's rules
+// see that a confirmed list splits the cost evenly, and every other list is proved to.
+pub spec fn sums_up(summary: Summary, outing: Outing, shares: Shares, member_id: Str) -> Bool {
+  is_even = shares.is_empty() or splits_evenly(shares, outing.details.cost)
+  summary.details == outing.details
+    and summary.head_count == shares.size
+    and is_place_in(summary.place, shares, member_id)
+    and (not is_even or is_price_of(summary.price, shares))
+}
+
+pub spec fn is_place_in(place: Place, shares: Shares, member_id: Str) -> Bool {
+  if place is :going(share) { shares.get(member_id) == share } else { not shares.has(member_id) }
 }

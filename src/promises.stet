@@ -1,19 +1,16 @@
 // What the club promises about a list of passengers, and the lemmas that tie the code to that.
 // Nothing here is run.
 import server/private_rows
-import ../share/money { Amount }
+import ../share/money { Amount, Money }
 import ./group { Conditions, Group }
+import ./outing { Outing }
 import ./reply { Answer }
-import ./shares { Shares }
+import ./shares { Shares, price_each }
 import ./state { State }
+import ./tally { KnockOn }
 
 // This is written from the brief, and calls none of the code that it judges.
 pub spec fn is_acceptable(shares: Shares, yeses: Group, cost: Amount) -> Bool {
-  adds_up = shares.values().sum(share => share.units) == cost.units
-  is_even = every _, one in shares {
-    every _, other in shares { one.units <= other.units + 1 }
-  }
-
   conditions_hold = every id, share in shares {
     yeses.get(id) is some(conditions)
       and share >= 0
@@ -21,7 +18,16 @@ pub spec fn is_acceptable(shares: Shares, yeses: Group, cost: Amount) -> Bool {
       and (conditions.limit is not some(limit) or share <= limit)
   }
 
-  adds_up and is_even and conditions_hold
+  splits_evenly(shares, cost) and conditions_hold
+}
+
+pub spec fn splits_evenly(shares: Shares, cost: Amount) -> Bool {
+  adds_up = shares.values().sum(share => share.units) == cost.units
+  is_even = every _, one in shares {
+    every _, other in shares { one.units <= other.units + 1 }
+  }
+
+  adds_up and is_even
 }
 
 // Everyone who is on any acceptable list has a share.
@@ -37,6 +43,50 @@ pub spec fn leaves_nobody_out(shares: Shares, yeses: Group, cost: Amount) -> Boo
 pub spec fn is_fullest(shares: Shares, yeses: Group, cost: Amount) -> Bool {
   (shares.is_empty() or is_acceptable(shares, yeses, cost))
     and leaves_nobody_out(shares, yeses, cost)
+}
+
+// The list that there would be if these people said no.
+pub spec fn is_fullest_without(
+  withdrawing: [Text],
+  shares: Shares,
+  yeses: Group,
+  cost: Amount,
+) -> Bool {
+  has_everyone_else = every other: Shares {
+    if is_acceptable(other, yeses, cost) and (every id in withdrawing { not other.has(id) }) {
+      every id, _ in other { shares.has(id) }
+    }
+  }
+
+  (shares.is_empty() or is_acceptable(shares, yeses, cost))
+    and (every id in withdrawing { not shares.has(id) })
+    and has_everyone_else
+}
+
+// The price that's shown is the largest share, and there's none for an empty list.
+pub spec fn is_price_of(price: Money?, shares: Shares) -> Bool {
+  largest = price else return shares.is_empty()
+  (every _, share in shares { share <= largest }) and (any _, share in shares { share == largest })
+}
+
+// How many people are on one list and not the next, though they didn't withdraw.
+pub spec fn dropouts(before: Shares, after: Shares, withdrawing: [Text]) -> Int {
+  before.keys().count(id => not after.has(id) and not withdrawing.has(id))
+}
+
+// `figures` says what would become of the list `shares` if this passenger said no.
+pub spec fn foretells(
+  figures: KnockOn,
+  id: Text,
+  shares: Shares,
+  yeses: Group,
+  cost: Amount,
+) -> Bool {
+  any after: Shares {
+    is_fullest_without([id], after, yeses, cost)
+      and figures.others_lost == dropouts(shares, after, [id])
+      and is_price_of(figures.price, after)
+  }
 }
 
 // ## The same, in terms of what's saved
@@ -60,6 +110,14 @@ pub spec fn are_saved_yeses(yeses: Group, db: State, outing_id: Str) -> Bool {
 pub spec fn follows_from_replies(shares: Shares, db: State, outing_id: Str, cost: Amount) -> Bool {
   any yeses: Group {
     are_saved_yeses(yeses, db, outing_id) and is_fullest(shares, yeses, cost)
+  }
+}
+
+// The list that people are to be shown.
+pub spec fn is_list_of(shares: Shares, db: State, outing_id: Str, outing: Outing) -> Bool {
+  match outing.status {
+    :confirmed(list) => identical(shares, list.shares)
+    :open | :canceled => follows_from_replies(shares, db, outing_id, outing.details.cost)
   }
 }
 
@@ -126,4 +184,10 @@ pub proof fn even_split_fits(going: Group, cost: Amount) {
 proof fn most_raised(everyone: [Conditions], limit: Amount) {
   claim everyone.sum(it => it.most_beside(limit))
     == limit.units * everyone.size + everyone.count(it => it.would_pay(limit.units + 1))
+}
+
+pub proof fn price_is_largest_share(shares: Shares, cost: Amount) {
+  claim if shares.is_empty() or splits_evenly(shares, cost) {
+    is_price_of(price_each(cost, shares.size), shares)
+  }
 }

@@ -3,7 +3,7 @@
 import ../share/money { Amount, Money }
 import ./group { Conditions, Group, Obstacle }
 import ./outing { Confirmation }
-import ./promises { is_fullest }
+import ./promises { foretells, is_fullest, is_fullest_without, is_price_of, splits_evenly }
 import ./reply { Reply }
 import ./shares { Reckoning, Shares, price_each, reckon, reckon_without }
 
@@ -95,7 +95,14 @@ spec fn counted_yes(replies: Map<Text, Reply>, former_members: [Text], id: Text)
   }
 }
 
-pub fn Tally.price(self) -> Money? { price_each(@cost, @reckoning.shares.size) }
+pub fn Tally.price(self) -> Money? {
+  claim if @reckoning.shares.is_empty() or splits_evenly(@reckoning.shares, @cost) {
+    is_price_of(result, @reckoning.shares)
+  }
+
+  proof promises.price_is_largest_share(@reckoning.shares, @cost)
+  price_each(@cost, @reckoning.shares.size)
+}
 
 pub fn Tally.place_of(self, id: Str) -> Place {
   if @reckoning.shares.get(id) is some(share) { return :going(share) }
@@ -108,6 +115,8 @@ pub fn Tally.place_of(self, id: Str) -> Place {
 }
 
 pub fn Tally.without(self, withdrawing: [Text]) -> Reckoning {
+  claim is_fullest_without(withdrawing, result.shares, @current_yeses, @cost)
+
   reckon_without(withdrawing, @current_yeses, @cost)
 }
 
@@ -118,9 +127,35 @@ pub fn Tally.others_lost(self, withdrawing: [Text], remaining: Shares) -> Int {
 
 // Returns none for someone who isn't going.
 pub fn Tally.knock_on(self, id: Text) -> KnockOn? {
+  claim (result is not none) == @reckoning.shares.has(id)
+  claim if result is some(figures) {
+    foretells(figures, id, @reckoning.shares, @current_yeses, @cost)
+  }
+
   if not @reckoning.shares.has(id) { return none }
   remaining = @without([id]).shares
+  proof promises.price_is_largest_share(remaining, @cost)
   KnockOn { others_lost: @others_lost([id], remaining), price: price_each(@cost, remaining.size) }
+}
+
+// By each passenger's id.
+pub fn Tally.knock_ons(self) -> Map<Text, KnockOn> {
+  claim every id, _ in @reckoning.shares {
+    result.get(id) is some(figures)
+      and foretells(figures, id, @reckoning.shares, @current_yeses, @cost)
+  }
+
+  var found = Map<Text, KnockOn>()
+  for id, _ in @reckoning.shares {
+    invariant every done, _ in @reckoning.shares { _rest.has(done) or found.has(done) }
+    invariant every done, figures in found {
+      foretells(figures, done, @reckoning.shares, @current_yeses, @cost)
+    }
+
+    found[id] = @knock_on(id) else never
+  }
+
+  found
 }
 
 pub fn Tally.standing_of(self, id: Str) -> Standing {
