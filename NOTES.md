@@ -32,6 +32,7 @@ The list:
 - A share that equals someone's limit is within it.
 - The price that's shown is the largest share. The odd cents go to the longest-standing members whose limits allow it.
 - A member who is going can see how many others their withdrawal would take, and the new price, but not who.
+- Someone who is left out is told why, from just the list and their own conditions. If their companion isn't going, that's the reason, unless the price would be over their limit even with both of them added. The desk may give the other reason, since it shows which came first.
 - "Reply by" is a request. Replies are taken until the secretary confirms or the bus leaves.
 - The bus leaves by the clock of the device that the outing was posted from.
 - Editing an outing keeps its replies. A reply from a screen that shows the old details is refused.

@@ -3,7 +3,7 @@ import server/scenarios { anonymous }
 import server/two_worlds
 import ./account { joined, signed_in }
 import ./club { member, post, reply_call }
-import ./group { at_most, only_with, plain }
+import ./group { Conditions, at_most, only_with, plain }
 import ./main { play }
 import ./outing { gardens }
 import ./people { invited }
@@ -59,6 +59,23 @@ test "a member can't tell another's limit, whom they named, or why they aren't g
     )
 
     _ = bo.client.send(reply_call(offer, :yes(only_with(ann.id))))
+  })
+}
+
+// Bo has both conditions, and both fail. Which of them the reckoning meets first depends on whether
+// Ann said yes.
+test "the reason that a member is given says nothing of their companion's reply" with scenarios {
+  set_time_limit(5m)
+  two_worlds.run(play, worlds => {
+    (ann, bo, offer) = (member("ann"), member("bo"), post(gardens()))
+    _ = worlds.secretly_either(
+      owner: ann.client,
+      outsiders: [copy bo.client],
+      () => ann.client.post_call(reply_call(offer, :no)),
+      () => ann.client.post_call(reply_call(offer, :yes(at_most(12)))),
+    )
+
+    _ = bo.client.send(reply_call(offer, :yes(Conditions { companion: copy ann.id, limit: 20 })))
   })
 }
 

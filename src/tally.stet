@@ -106,12 +106,20 @@ pub fn Tally.price(self) -> Money? {
 
 pub fn Tally.place_of(self, id: Str) -> Place {
   if @reckoning.shares.get(id) is some(share) { return :going(share) }
-  for round in @reckoning.rounds {
-    if round.left_out.get(id) is some(obstacle) { return :left_out(obstacle) }
-  }
-
+  if @yeses.get(id) is some(conditions) { return :left_out(@reason_for(conditions)) }
   if @former_members.has(id) { return :not_counted }
   if @replies.has(id) { :declined } else { :not_replied }
+}
+
+// Says why someone isn't going, from just the list and their own conditions. The round that left
+// them out would give away whether their companion had said yes.
+fn Tally.reason_for(self, conditions: Conditions) -> Obstacle {
+  limit = conditions.limit else return :companion
+  companion = conditions.companion else return :price
+  if @reckoning.shares.has(companion) { return :price }
+
+  // If the two of them joining wouldn't be enough, say so, or each might wait for the other.
+  if limit.units * (@reckoning.shares.size + 2) < @cost.units { :price } else { :companion }
 }
 
 pub fn Tally.without(self, withdrawing: [Text]) -> Reckoning {
