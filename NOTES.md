@@ -11,7 +11,7 @@ The brief is silent on these. Each has the answer that the app gives today.
 Who may see and do what:
 - A visitor sees only the sign-in form. People join by invitation.
 - A member sees every outing, who is going and the price. They give and change their own reply.
-- A member's reply is shown only to them and the secretaries. The one exception is that a companion is told who has named them. Others can still guess at a limit, by watching who leaves the list as the price moves.
+- A member's reply is shown only to them and the secretaries. All that a member is told from the others' replies is who is going, their own share, who has named them as a companion, and what their own withdrawal would do. From those they can still guess at a limit, as by watching who leaves the list as the price moves.
 - A secretary is a member who also sees every reply. She posts, edits, confirms, reopens and cancels outings, and invites and removes members.
 - An admin is a secretary who also gives out roles.
 

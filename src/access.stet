@@ -7,7 +7,7 @@ import ./outing { Outing }
 import ./promises { are_saved_yeses, is_fullest, saved_answer }
 import ./reply { Answer, Reply }
 import ./state { State }
-import ./tally { Standing, Tally }
+import ./tally { Standing, Tally, counted_yes }
 
 // ## Outings
 // Every member may see every outing.
@@ -66,6 +66,18 @@ pub fn tally(db: State, _staff: Staff, outing_id: Str, saved: Outing) -> Tally {
 fn whole_tally(db: State, outing_id: Str, saved: Outing) -> Tally {
   claim result.cost == saved.details.cost
   claim are_saved_yeses(result.current_yeses, db, outing_id)
+  claim every id: Text { result.replies.get(id) == saved_reply(db, outing_id, id) }
+  claim every id: Text {
+    result.former_members.has(id) == match saved.status {
+      :confirmed(list) => list.former_members.has(id)
+      :open | :canceled => result.replies.has(id) and db.departures.has(id)
+    }
+  }
+
+  claim every id: Text {
+    result.yeses.get(id) == counted_yes(result.replies, result.former_members, id)
+  }
+
   claim match saved.status {
     :confirmed(list) => identical(result.reckoning.shares, list.shares)
     :open | :canceled => is_fullest(result.reckoning.shares, result.current_yeses, result.cost)

@@ -14,7 +14,9 @@ import server/private_rows
 import server/saved_state
 import ./access
 import ./foresight
+import ./outings
 import ./people
+import ./privacy
 import ./routes
 import ./state { database }
 
@@ -25,6 +27,9 @@ claim never uses private_rows.read_as except [
   access.tally,
   state.State.rules,
 ]
+
+// Only these tell a member what the others' replies come to, and privacy.stet has a proof for each.
+claim never uses access.standing except [outings.one, outings.upcoming, outings.past]
 
 fn main() {
   system.private_file_modes()  // so that this machine's other users can't read what it saves

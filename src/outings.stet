@@ -49,7 +49,7 @@ export query one(user: User, db: State, now: Now, id: Text) -> Notice {
     db.outings.row(id) is some(outing) and any shares: Shares {
       is_list_of(shares, db, id, outing)
         and sums_up(result.summary, outing, shares, user.id)
-        and is_permutation(result.going, shares.keys().map(other => name_of(db, other)))
+        and is_permutation(result.going, shares.keys().sorted().map(other => name_of(db, other)))
         and (result.knock_on is not none) == shares.has(user.id)
         and any yeses: Group {
           are_saved_yeses(yeses, db, id)
@@ -65,10 +65,14 @@ export query one(user: User, db: State, now: Now, id: Text) -> Notice {
   Notice {
     summary: summarize(id, outing, standing, now),
     answer: access.own_answer(db, user, id),
-    going: standing.going.map(other => name_of(db, other)).sorted(),
-    named_by: standing.named_by.map(other => name_of(db, other)).sorted(),
+    going: sorted_names(db, standing.going),
+    named_by: sorted_names(db, standing.named_by),
     knock_on: standing.knock_on,
   }
+}
+
+pub fn sorted_names(db: State, ids: [Text]) -> List<Text> {
+  ids.map(id => name_of(db, id)).sorted()
 }
 
 // The people whom this member could name as a companion.
@@ -77,11 +81,16 @@ export query clubmates(user: User, db: State) -> List<Clubmate> {
   others.map(id => Clubmate { id, name: name_of(db, id) }).sorted_by(it => it.name.lower_ascii())
 }
 
-fn summarize_all(db: State, user: User, outings: [(Text, Outing)], now: Moment) -> List<Summary> {
+pub fn summarize_all(
+  db: State,
+  user: User,
+  outings: [(Text, Outing)],
+  now: Moment,
+) -> List<Summary> {
   outings.map(((id, outing)) => summary_for(db, user, id, outing, now))
 }
 
-fn summary_for(db: State, user: User, id: Str, outing: Outing, now: Moment) -> Summary {
+pub fn summary_for(db: State, user: User, id: Str, outing: Outing, now: Moment) -> Summary {
   claim any shares: Shares {
     is_list_of(shares, db, id, outing) and sums_up(result, outing, shares, user.id)
   }

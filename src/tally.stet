@@ -28,7 +28,8 @@ pub type Place = not_replied | declined | going(Money) | left_out(Obstacle) | no
 // What one person's withdrawal would do. There's no price if nobody would be left.
 pub data KnockOn { others_lost: Int, price: Money? }
 
-// All that one member may know of a tally. `going` and `named_by` are ids.
+// All that one member may know of a tally. `going` and `named_by` are ids, which are sorted so that
+// their order tells nothing.
 pub data Standing {
   going: List<Text>,
   price: Money?,
@@ -44,7 +45,7 @@ pub fn Tally.new(
   take departed: List<Text>,
   confirmation: Confirmation?,
 ) -> Tally {
-  claim result.cost == cost
+  claim result.cost == cost and identical(result.replies, replies)
   claim every id: Text {
     result.current_yeses.get(id) == counted_yes(replies, departed, id)
   }
@@ -87,7 +88,11 @@ fn count_yeses(replies: Map<Text, Reply>, former_members: [Text]) -> Group {
   yeses
 }
 
-spec fn counted_yes(replies: Map<Text, Reply>, former_members: [Text], id: Text) -> Conditions? {
+pub spec fn counted_yes(
+  replies: Map<Text, Reply>,
+  former_members: [Text],
+  id: Text,
+) -> Conditions? {
   if replies.get(id)?.answer is some(:yes(conditions)) and not former_members.has(id) {
     conditions
   } else {
@@ -166,12 +171,20 @@ pub fn Tally.knock_ons(self) -> Map<Text, KnockOn> {
   found
 }
 
-pub fn Tally.standing_of(self, id: Str) -> Standing {
+// Those who won't go without this member.
+pub fn Tally.named_by(self, id: Text) -> List<Text> {
+  claim result.all_distinct(other => other)
+  claim every other: Text { result.has(other) == (@yeses.get(other)?.companion == id) }
+
+  @yeses.keys().filter(other => @yeses[other].companion == id)
+}
+
+pub fn Tally.standing_of(self, id: Text) -> Standing {
   Standing {
-    going: @reckoning.shares.keys(),
+    going: @reckoning.shares.keys().sorted(),
     price: @price(),
     place: @place_of(id),
-    named_by: @yeses.keys().filter(other => @yeses[other].companion == id),
+    named_by: @named_by(id).sorted(),
     knock_on: @knock_on(id),
   }
 }

@@ -1,0 +1,194 @@
+// Proves that a member is sent nothing of the others' replies, beyond what NOTES.md allows. It
+// compares whole answers and refusals, so it covers any field that's added to them. Nothing here is
+// run.
+import calls { Edit, Seen }
+import server/backend { Now, Staff, Tx, User }
+import ./access
+import ./account
+import ./outing { Outing }
+import ./outings
+import ./promises { dropouts }
+import ./replies { Offer }
+import ./reply { Answer }
+import ./state { State }
+import ./tally { Tally }
+
+// The others' replies may be anything, or missing, and may have changed any number of times.
+spec fn differ_in_others_replies(one: State, other: State, viewer: Str) -> Bool {
+  identical(other, State { ..one, replies: other.replies, revisions: other.revisions })
+    and every id: Text {
+      identical(one.replies.row((id, viewer)), other.replies.row((id, viewer)))
+    }
+}
+
+// All that a member may learn from the others' replies to an outing.
+spec fn agree_on_what_is_told(one: Tally, other: Tally, viewer: Text) -> Bool {
+  (shares, other_shares) = (one.reckoning.shares, other.reckoning.shares)
+  who_goes = every id: Text { shares.has(id) == other_shares.has(id) }
+  own_share = shares.get(viewer) == other_shares.get(viewer)
+  who_named_them = every id: Text {
+    (one.yeses.get(id)?.companion == viewer) == (other.yeses.get(id)?.companion == viewer)
+  }
+
+  (knock_on, other_knock_on) = (one.knock_on(viewer), other.knock_on(viewer))
+  own_knock_on = knock_on?.others_lost == other_knock_on?.others_lost
+    and knock_on?.price == other_knock_on?.price
+  who_goes and own_share and who_named_them and own_knock_on
+}
+
+// `staff` is only there to see the whole tallies.
+spec fn look_alike(one: State, other: State, viewer: Text, id: Text, staff: Staff) -> Bool {
+  outing = one.outings.row(id) else return true
+  agree_on_what_is_told(
+    access.tally(one, staff, id, outing),
+    access.tally(other, staff, id, outing),
+    viewer,
+  )
+}
+
+type Outcome<T, E> = answered(T) | refused(E)
+
+fn outcome<T, E>(call: fn() -> T fails E) -> Outcome<T, E> {
+  :answered(call() catch refusal { return :refused(refusal) })
+}
+
+pub fn notice_tells_no_more(
+  user: User,
+  one: State,
+  other: State,
+  now: Now,
+  id: Text,
+  staff: Staff,
+) -> ProofOnly<Bool> fails nothing {
+  proved require differ_in_others_replies(one, other, user.id)
+  proved require look_alike(one, other, user.id, id, staff)
+  claim result
+
+  proof standing_tells_no_more(user, one, other, id, staff)
+  if one.outings.get(id) is some(outing) {
+    standing = access.standing(one, user, id, outing)
+    proof names_agree(one, other, standing.going)
+    proof names_agree(one, other, standing.named_by)
+  }
+
+  prove identical(access.own_answer(one, user, id), access.own_answer(other, user, id))
+  first = outcome(() => outings.one(user, one, now, id))
+  second = outcome(() => outings.one(user, other, now, id))
+  proof_only(identical(first, second))
+}
+
+pub fn lists_tell_no_more(
+  user: User,
+  one: State,
+  other: State,
+  now: Now,
+  cursor: Text?,
+  staff: Staff,
+) -> ProofOnly<Bool> fails nothing {
+  proved require differ_in_others_replies(one, other, user.id)
+  proved require every id: Text { look_alike(one, other, user.id, id, staff) }
+  claim result
+
+  to_come = access.upcoming_outings(one, user, now)
+  gone = access.past_outings(one, user, now, cursor else "").items
+  prove identical(to_come, access.upcoming_outings(other, user, now))
+  prove identical(
+    access.past_outings(one, user, now, cursor else ""),
+    access.past_outings(other, user, now, cursor else ""),
+  )
+  proof summaries_agree(user, one, other, to_come, now, staff)
+  proof summaries_agree(user, one, other, gone, now, staff)
+  upcoming = outcome(() => outings.upcoming(user, one, now))
+  other_upcoming = outcome(() => outings.upcoming(user, other, now))
+  past = outcome(() => outings.past(user, one, now, cursor))
+  other_past = outcome(() => outings.past(user, other, now, cursor))
+  proof_only(identical(upcoming, other_upcoming) and identical(past, other_past))
+}
+
+// Whether a reply is taken, and what's said if it isn't, doesn't depend on the others' at all.
+pub fn replying_tells_nothing(
+  user: User,
+  edit one: State,
+  edit other: State,
+  edit tx: Tx,
+  edit other_tx: Tx,
+  seen: Seen<Offer>,
+  change: Edit<Answer?>,
+) -> ProofOnly<Bool> fails nothing {
+  proved require differ_in_others_replies(one, other, user.id) and identical(tx, other_tx)
+  claim result
+
+  first = outcome(() => replies.give(user, edit one, edit tx, seen, change))
+  second = outcome(() => replies.give(user, edit other, edit other_tx, seen, change))
+  proof_only(identical(first, second))
+}
+
+proof fn summaries_agree(
+  user: User,
+  one: State,
+  other: State,
+  listed: [(Text, Outing)],
+  now: Moment,
+  staff: Staff,
+) {
+  require differ_in_others_replies(one, other, user.id)
+  require every id: Text { look_alike(one, other, user.id, id, staff) }
+  require every (id, outing) in listed { identical(one.outings.row(id), some(outing)) }
+  claim identical(
+    outings.summarize_all(one, user, listed, now),
+    outings.summarize_all(other, user, listed, now),
+  )
+
+  prove every (id, outing) in listed {
+    identical(
+      outings.summary_for(one, user, id, outing, now),
+      outings.summary_for(other, user, id, outing, now),
+    )
+  } by {
+    standing_tells_no_more(user, one, other, id, staff)
+  }
+}
+
+proof fn standing_tells_no_more(user: User, one: State, other: State, id: Text, staff: Staff) {
+  require differ_in_others_replies(one, other, user.id)
+  require look_alike(one, other, user.id, id, staff)
+  claim if one.outings.row(id) is some(outing) {
+    identical(access.standing(one, user, id, outing), access.standing(other, user, id, outing))
+  }
+
+  if one.outings.row(id) is some(outing) {
+    standings_agree(
+      access.tally(one, staff, id, outing),
+      access.tally(other, staff, id, outing),
+      user.id,
+    )
+  }
+}
+
+proof fn standings_agree(one: Tally, other: Tally, viewer: Text) {
+  require agree_on_what_is_told(one, other, viewer)
+  require one.cost == other.cost and identical(one.yeses.get(viewer), other.yeses.get(viewer))
+  require one.replies.has(viewer) == other.replies.has(viewer)
+  require one.former_members.has(viewer) == other.former_members.has(viewer)
+  claim identical(one.standing_of(viewer), other.standing_of(viewer))
+
+  sorts_agree(one.reckoning.shares.keys(), other.reckoning.shares.keys())
+  sorts_agree(one.named_by(viewer), other.named_by(viewer))
+  prove one.reckoning.shares.keys().sorted().size == one.reckoning.shares.size
+  prove one.reckoning.shares.size == other.reckoning.shares.size
+  prove identical(one.place_of(viewer), other.place_of(viewer))
+  prove identical(one.knock_on(viewer), other.knock_on(viewer))
+}
+
+proof fn sorts_agree(one: List<Text>, other: List<Text>) {
+  require one.all_distinct(id => id) and other.all_distinct(id => id)
+  require every id: Text { one.has(id) == other.has(id) }
+  claim identical(one.sorted(), other.sorted())
+}
+
+proof fn names_agree(one: State, other: State, ids: [Text]) {
+  require identical(one.names, other.names)
+  claim identical(outings.sorted_names(one, ids), outings.sorted_names(other, ids))
+
+  map_same(ids, id => account.name_of(one, id), id => account.name_of(other, id))
+}
