@@ -1,3 +1,4 @@
+import calls { Edit }
 import server/access_test { Customer }
 import server/scenarios { anonymous }
 import server/two_worlds
@@ -5,8 +6,10 @@ import ./account { joined, signed_in }
 import ./club { member, post, reply_call }
 import ./group { Conditions, at_most, only_with, plain }
 import ./main { play }
-import ./outing { gardens }
+import ./outing { Details, gardens }
+import ./outings
 import ./people { invited }
+import ./planning
 import ./reply { Answer }
 
 // This fails if a user can see or change what's another's, or use what's only for staff. It finds
@@ -27,13 +30,26 @@ test "each route keeps users apart" with scenarios {
 test "only staff can tell what a member's email address is" with scenarios {
   set_time_limit(5m)
   two_worlds.run(play, worlds => {
-    (admin, (bo, _)) = (signed_in("admin"), invited("bo"))
+    (admin, (bo, _), offer) = (signed_in("admin"), invited("bo"), post(gardens()))
     _ = worlds.secretly_either(
       owner: admin,
       outsiders: [bo, anonymous()],
       () => admin.post_call(Server.people.invite("Ann", "ann@example.com", :member)),
       () => admin.post_call(Server.people.invite("Ann", "amy@example.com", :member)),
     )
+
+    // two_worlds can't make up these calls. They name Ann by her id, and by a guess at her address.
+    ann = bo.send(Server.outings.clubmates()).first_where(it => it.name == "Ann") else never
+    for outsider in [copy bo, anonymous()] {
+      for guess in [Text("ann@example.com"), copy ann.id] {
+        details = Details { ..gardens(), title: guess, meeting_place: guess }
+        _ = outsider.post_call(Server.planning.post("UTC", details))
+        _ = outsider.post_call(Server.planning.update(offer.outing_id, Edit.of(gardens(), details)))
+        _ = outsider.post_call(reply_call(offer, :yes(only_with(guess))))
+      }
+    }
+
+    expect bo.send(Server.outings.one(offer.outing_id)).answer == Answer.yes(only_with(ann.id))
   })
 }
 
