@@ -1,7 +1,6 @@
 // Joining, signing in, and a user's own account.
 import calls { Edit }
 import error
-import unicode
 import server/backend { Password, Session, User }
 import ../share/joining { anyone_may_join }
 import ./account_mail
@@ -24,19 +23,8 @@ const name_is_taken = "Another member has that name. Add an initial or a nicknam
 
 // Companions are chosen by name, so no two members may share one.
 pub fn set_name(edit db: State, user_id: Str, name: UserName) {
-  wanted = name_key(name)
-  for row in db.names.all() {
-    if row.key() != user_id and name_key(row.value()) == wanted {
-      fail calls.invalid(name_is_taken)
-    }
-  }
-
+  if db.is_anothers_name(user_id, name) { fail calls.invalid(name_is_taken) }
   db.names.put(user_id, name)
-}
-
-// A page shows a run of spaces as one.
-fn name_key(name: Str) -> Text {
-  unicode.name_key(name).split(' ').list().filter(word => not word.is_empty()).join(" ")
 }
 
 export query is_staff(user: User) -> Bool { user.role >= Role.secretary.rank() }

@@ -22,8 +22,21 @@ pub fn add_first_admin() {
     "ADMIN_PASSWORD",
     database,
     Role.admin.rank(),
-    (draft, admin) => { draft.state.names.insert(admin.id, "Admin") },
+    (draft, admin) => {
+      draft.state.names.insert(admin.id, unused_admin_name(draft.state, admin.id))
+    },
   )
+}
+
+// An earlier admin may still be called "Admin".
+fn unused_admin_name(db: State, id: Str) -> UserName {
+  var name: UserName = "Admin", number = 1
+  while db.is_anothers_name(id, name) {
+    number += 1
+    name = UserName.of("Admin {number}") else panic("a number is short")
+  }
+
+  name
 }
 
 pub data Person {

@@ -1,5 +1,6 @@
+import calls { Edit }
 import test_tabs { css, open_tab }
-import server/scenarios { TestClient, anonymous, checkpoint }
+import server/scenarios { TestClient, anonymous, checkpoint, kill, start }
 import ./account { mailed_code, signed_in }
 import ./club { member, post, reply_call, replying, secretary }
 import ./deciding { confirm_now, look_at }
@@ -64,6 +65,16 @@ test "an admin can disable another, even the first, but not themselves" with sce
     ann.send(Server.people.set_disabled(id_of(ann, "admin"), true))
     expect first.send(Server.people.list()) fails e and e.kind is :signed_out
     expect ann.send(Server.people.set_disabled(ann_id, true)) fails e and e.kind is :forbidden
+  })
+}
+
+test "an admin who is added by a new ADMIN_EMAIL gets a name of their own" with scenarios {
+  play(() => {
+    _ = member("bo").client.send(Server.account.rename(Edit.of("bo", "ADMIN  2")))
+    kill()
+    start(["ADMIN_EMAIL=sue@example.com"])
+    expect signed_in("sue").send(Server.people.list()).map(it => it.name).sorted()
+      == ["ADMIN  2", "Admin", "Admin 3"]
   })
 }
 

@@ -7,6 +7,12 @@ import ./promises { are_saved_yeses, leaves_nobody_out, saved_yes }
 import ./shares { Shares, reckon }
 import ./state { State }
 
+pub fn names_differ(before: State, after: State) -> Bool {
+  after.names.all_changes(before.names, (member_id, _, new_name) => {
+    new_name is not some(name) or not after.is_anothers_name(member_id, name)
+  })
+}
+
 pub fn only_own_replies(before: State, after: State, user_id: Str) -> Bool {
   after.replies.all_changes(before.replies, ((_, member_id), _, new_reply) => {
     member_id == user_id and (new_reply is not some(stored) or stored.owner == member_id)

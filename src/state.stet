@@ -1,5 +1,6 @@
 // What the server saves, and the rules that it follows. Rows are held in memory, and each change is
 // synced to a log on disk before the reply is sent.
+import unicode
 import server/members
 import server/private_rows { Private }
 import server/saved_state
@@ -41,6 +42,20 @@ pub State is store.Tables
 pub fn State.is_member(self, id: Str) -> Bool { @names.has(id) and not @departures.has(id) }
 
 pub fn State.member_ids(self) -> List<Text> { @names.all().keys().filter(id => @is_member(id)) }
+
+pub fn State.is_anothers_name(self, member_id: Str, name: Str) -> Bool {
+  wanted = name_key(name)
+  for row in @names.all() {
+    if row.key() != member_id and name_key(row.value()) == wanted { return true }
+  }
+
+  false
+}
+
+// A page shows a run of spaces as one.
+fn name_key(name: Str) -> Text {
+  unicode.name_key(name).split(' ').list().filter(word => not word.is_empty()).join(" ")
+}
 
 pub fn State.revision(self, outing_id: Str) -> Int { @revisions.get(outing_id) else 0 }
 
@@ -123,6 +138,8 @@ pub State is saved_state.Stored {
       only_own_name or tx.role >= Role.secretary.rank(),
     )
     proved require kept_names
+
+    tx.guard_rule("no two members have the same name", rules.names_differ(before, after))
 
     kept_membership = tx.keeps_rule(
       "only a secretary removes or restores a member",

@@ -42,6 +42,15 @@ test "only staff can set someone else's name" {
   expect is_allowed("bo", secretary, current => current.names.put("ann", "Ann"))
 }
 
+test "no two members have the same name" {
+  var before = State {}
+  before.names.put("ann", "Ann Lee")
+  expect broken_by(before, current => current.names.put("bo", "ann  LEE"))
+    == "no two members have the same name"
+  expect broken_by(before, current => current.names.put("bo", "Ann Lee B.")) is none
+  expect broken_by(before, current => current.names.put("ann", "ANN LEE")) is none
+}
+
 test "only a secretary posts or changes an outing" {
   expect is_allowed("sue", secretary, current => current.put_outing("2", open_outing()))
   expect not is_allowed("bo", current => current.put_outing("2", open_outing()))
