@@ -118,7 +118,25 @@ test "when a withdrawal races with confirming, just one of them happens" {
       })
 
       expect saved[0] != saved[1]
-      expect look_at(offer).value.shares.size == if saved[0] { 2 } else { 0 }
+      shares = sue.send(Server.desk.overview(offer.outing_id)).proposal.shares
+      expect shares.size == if saved[0] { 2 } else { 0 }
+    })
+  })
+}
+
+test "when a removal races with confirming, she saves the list that she saw or nothing" {
+  play(() => {
+    (sue, offer) = (secretary(), post(gardens()))
+    ann = replying("ann", offer, :yes(plain()))
+    _ = replying("bo", offer, :yes(plain()))
+    seen = look_at(offer)
+    rivals = [Server.deciding.confirm(seen), Server.people.set_disabled(ann.id, true)]
+    simulate(only: [], () => {
+      [is_confirmed, is_removed] =
+        tasks.map(rivals, call => sue.post_call(call).status() < 300) else never
+      shown = sue.send(Server.desk.overview(offer.outing_id))
+      expect is_removed and (shown.summary.stage is :confirmed) == is_confirmed
+      expect shown.proposal.shares.size == if is_confirmed { 2 } else { 1 }
     })
   })
 }

@@ -53,6 +53,18 @@ test "the reason that someone is given is true" (cost: Cents, drawn: Map<Who, Dr
   }
 }
 
+test "a preview's rounds name each of the others who would drop out, once" (
+  cost: Cents,
+  drawn: Map<Who, Drawn>,
+  who: List<Who>,
+) {
+  (tally, withdrawing) = (drawn_tally(cost, drawn), who.map(it => Text(it.name)))
+  after = tally.without(withdrawing)
+  lost =
+    tally.reckoning.shares.keys().filter(id => not withdrawing.has(id) and not after.shares.has(id))
+  expect after.rounds.flat_map(round => round.left_out.keys()).sorted() == lost.sorted()
+}
+
 // The privacy proof lets a member know the list and their knock-on. This checks that those don't
 // give away why someone isn't going.
 test "to the others, a yes that's left out is just like a no" (
