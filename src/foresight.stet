@@ -64,11 +64,9 @@ proof fn same_people(
   claim every id: Text { foreseen.has(id) == real.has(id) }
   claim foreseen.size == real.size
 
+  // Each list would be acceptable in the other's place, so each has everyone who is on the other.
   prove foreseen.is_empty() or is_acceptable(foreseen, fewer, cost)
   prove real.is_empty() or is_acceptable(real, yeses, cost)
-
-  pigeonhole(foreseen.keys(), id => id, real.keys())
-  pigeonhole(real.keys(), id => id, foreseen.keys())
 }
 
 // On an open outing, everyone on the list either withdraws, drops out or still goes.

@@ -28,6 +28,7 @@ pub fn settle(yeses: Group, cost: Amount) -> Settled {
 
   var group = copy yeses, rounds = List<Round>()
   loop {
+    // The group only loses people, and never one who could go.
     invariant every id, conditions in group { yeses.get(id) == conditions }
     invariant loses_nobody(group, yeses, cost)
     decreases group.size

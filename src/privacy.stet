@@ -4,10 +4,8 @@
 import calls { Edit, Seen }
 import server/backend { Now, Staff, Tx, User }
 import ./access
-import ./account
 import ./outing { Outing }
 import ./outings
-import ./promises { dropouts }
 import ./replies { Offer }
 import ./reply { Answer }
 import ./state { State }
@@ -52,6 +50,7 @@ fn outcome<T, E>(call: fn() -> T fails E) -> Outcome<T, E> {
   :answered(call() catch refusal { return :refused(refusal) })
 }
 
+// An outing's own screen.
 pub fn notice_tells_no_more(
   user: User,
   one: State,
@@ -77,6 +76,7 @@ pub fn notice_tells_no_more(
   proof_only(identical(first, second))
 }
 
+// The lists of upcoming and past outings.
 pub fn lists_tell_no_more(
   user: User,
   one: State,
@@ -122,6 +122,8 @@ pub fn replying_tells_nothing(
   second = outcome(() => replies.give(user, edit other, edit other_tx, seen, change))
   proof_only(identical(first, second))
 }
+
+// ## Lemmas
 
 proof fn summaries_agree(
   user: User,
@@ -189,6 +191,4 @@ proof fn sorts_agree(one: List<Text>, other: List<Text>) {
 proof fn names_agree(one: State, other: State, ids: [Text]) {
   require identical(one.names, other.names)
   claim identical(outings.sorted_names(one, ids), outings.sorted_names(other, ids))
-
-  map_same(ids, id => account.name_of(one, id), id => account.name_of(other, id))
 }

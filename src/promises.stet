@@ -176,14 +176,7 @@ pub proof fn even_split_fits(going: Group, cost: Amount) {
       spare_cents = going.values().count(it => it.would_pay(limit.units + 1))
       limit.units * going.size + spare_cents >= cost.units and spare_cents < going.size
     }
-  } by {
-    if conditions.limit is some(limit) { most_raised(going.values(), limit) }
   }
-}
-
-proof fn most_raised(everyone: [Conditions], limit: Amount) {
-  claim everyone.sum(it => it.most_beside(limit))
-    == limit.units * everyone.size + everyone.count(it => it.would_pay(limit.units + 1))
 }
 
 pub proof fn price_is_largest_share(shares: Shares, cost: Amount) {

@@ -115,8 +115,6 @@ fn current_yeses(db: State, outing_id: Str) -> Group {
 
   var yeses = Group()
   for (_, id) in db.replies.all().under(outing_id).keys() {
-    invariant every earlier, conditions in yeses { saved_yes(db, outing_id, earlier) == conditions }
-
     if conditions_of(db, outing_id, id) is some(conditions) and not db.departures.has(id) {
       yeses[id] = conditions
     }

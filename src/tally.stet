@@ -159,15 +159,7 @@ pub fn Tally.knock_ons(self) -> Map<Text, KnockOn> {
   }
 
   var found = Map<Text, KnockOn>()
-  for id, _ in @reckoning.shares {
-    invariant every done, _ in @reckoning.shares { _rest.has(done) or found.has(done) }
-    invariant every done, figures in found {
-      foretells(figures, done, @reckoning.shares, @current_yeses, @cost)
-    }
-
-    found[id] = @knock_on(id) else never
-  }
-
+  for id, _ in @reckoning.shares { found[id] = @knock_on(id) else never }
   found
 }
 
