@@ -23,6 +23,8 @@ fn find_outing(db: State, id: Str) -> Outing {
 
 // These are by id, with the soonest first.
 pub fn upcoming_outings(db: State, _user: User, now: Moment) -> List<(Text, Outing)> {
+  claim every (id, saved) in result { identical(db.outings.row(id), some(saved)) }
+
   db.outings.all_by(it => it.leaves_at).after(now).map(row => (row.key(), row.value()))
 }
 

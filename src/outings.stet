@@ -33,6 +33,10 @@ pub data Notice {
 pub data Clubmate { key id: Text, name: Text }
 
 export query upcoming(user: User, db: State, now: Now) -> List<Summary> {
+  claim if succeeds {
+    every summary in result { is_true_of(summary, db, user.id) }
+  }
+
   summarize_all(db, user, access.upcoming_outings(db, user, now), now)
 }
 
@@ -40,6 +44,10 @@ export query upcoming(user: User, db: State, now: Now) -> List<Summary> {
 pub data PastOutings { outings: List<Summary>, next: Text? }
 
 export query past(user: User, db: State, now: Now, cursor: Text?) -> PastOutings {
+  claim if succeeds {
+    every summary in result.outings { is_true_of(summary, db, user.id) }
+  }
+
   page = access.past_outings(db, user, now, cursor else "")
   PastOutings { outings: summarize_all(db, user, page.items, now), next: page.next }
 }
@@ -87,13 +95,15 @@ pub fn summarize_all(
   outings: [(Text, Outing)],
   now: Moment,
 ) -> List<Summary> {
+  claim if every (id, outing) in outings { identical(db.outings.row(id), some(outing)) } {
+    every summary in result { is_true_of(summary, db, user.id) }
+  }
+
   outings.map(((id, outing)) => summary_for(db, user, id, outing, now))
 }
 
 pub fn summary_for(db: State, user: User, id: Str, outing: Outing, now: Moment) -> Summary {
-  claim any shares: Shares {
-    is_list_of(shares, db, id, outing) and sums_up(result, outing, shares, user.id)
-  }
+  claim if identical(db.outings.row(id), some(outing)) { is_true_of(result, db, user.id) }
 
   summarize(id, outing, access.standing(db, user, id, outing), now)
 }
@@ -106,6 +116,12 @@ pub fn summarize(id: Str, outing: Outing, standing: Standing, now: Moment) -> Su
     head_count: standing.going.size,
     price: standing.price,
     place: standing.place,
+  }
+}
+
+spec fn is_true_of(summary: Summary, db: State, member_id: Str) -> Bool {
+  db.outings.row(summary.id) is some(outing) and any shares: Shares {
+    is_list_of(shares, db, summary.id, outing) and sums_up(summary, outing, shares, member_id)
   }
 }
 
