@@ -11,30 +11,46 @@ Open http://127.0.0.1:8081 and sign in with those. Put in your name under Your a
 `stet prove` checks the proofs, and `stet test --scripts` runs the tests, which need Node 22.15 or later and Python 3.
 
 ## What's proved
-For any cost, and any replies from current members:
-- Everyone on the list said yes, has their companion on it, and pays no more than their limit.
-- The shares add up to the cost, and no two differ by more than a cent.
-- Nobody is left out who is on any other list that meets those two rules. So people who need each other go together.
-- A preview's list is the largest such list without the people who withdraw.
+A list is *right* if everyone on it is a current member who said yes, has their companion on it and pays no more than their limit, the shares add up to the cost and differ by at most a cent, and nobody is left out who is on any other such list. So people who need each other go together.
+
+What the server sends, whatever replies are saved:
+- The list is the right one or, once it's confirmed, the saved one. That covers the names and the head count, each person's own share, and the shares on the secretary's desk. The price is the largest share.
+- A preview's figures, and what a passenger is told of their own withdrawal, are those of the right list without the people who withdraw.
+- If just those people do withdraw, the desk then has the head count and the price that the preview gave. On an open outing, those who withdraw, drop out and still go add up to the list.
+- Of the others' replies, a member is sent only who is going, their own share, who has named them, and what their own withdrawal would do. If those are the same, so is every answer or refusal from an outing's screen and the lists of outings. Whether their own reply is taken doesn't depend on the others' at all. The compiler keeps a member's other calls from looking inside anyone else's reply.
+
+Replying and confirming:
+- A reply is saved as it was given, and only if the outing is as the member saw it. A new reply can only name another current member. A reply that meets those rules, in time and from an up-to-date form, is accepted.
+- Confirm saves the very shares that it was sent, and only if they're right, the revision is current and the bus hasn't left. It accepts the desk's current list if that has someone on it and fits the bus.
 
 For every mutation, including any that's added later:
-- Nobody is confirmed unless their saved reply is a yes whose conditions hold, the shares add up, and everyone has a seat.
+- A list that's confirmed is right at that moment, and everyone has a seat.
 - Only a member changes their own reply, and only while the outing is open and before the bus leaves.
-- Only a secretary posts or changes an outing. A confirmed list isn't edited without being reopened, and a cancellation isn't undone.
-- Every change to an outing or its replies raises its revision. Today's Confirm succeeds only with the current one.
+- Only a secretary posts or changes an outing, marks a member as having left or come back, or sets someone else's name.
+- A confirmed list isn't edited without being reopened, and a cancellation isn't undone.
+- Every change to an outing or its replies raises its revision. So does removing or welcoming back someone who has replied, while it's open.
 
-The proofs take Stet's store on trust.
+Where the proofs stop:
+- They end at what a query or a mutation returns, and say nothing of a call that panics. They take Stet's store on trust, and its word for who is calling.
+- The rules for every mutation are about changes, so a list that an earlier release confirmed isn't checked again. Its price is only proved to be its largest share if its shares are even and add up.
+- The privacy proof doesn't cover timing, mail, or what can be guessed from the four things that a member is told. Nor does it cover a later mutation that copies a reply somewhere else, or a new query that only says whether someone has replied, or tests an exact guess at their reply.
+
+## What's checked as it runs
+No two members have the same name. The store refuses any change that would break that, and the tests try it.
 
 ## What's only tested
-- Everything that the page shows, including that it sends the revision that the secretary saw, and the reasons that it gives for leaving someone out.
-- That a valid reply or confirmation is accepted, and saved as it was given.
-- That a member isn't sent another's limit or companion. The compiler also limits which functions can look inside a reply.
-- That the replies of former members stop counting, when the bus leaves in each time zone, the mail, and accounts.
+- Everything that the page shows, including that it sends the revision and the shares that the secretary saw.
+- The reason that someone is given for being left out, the desk's steps, the conditions and the names of those who are yet to reply that it lists, and who gets the odd cents.
+- That, to the other members, a yes that's left out looks just like a no, unless it names them.
+- Which outings count as upcoming or past, that an outing is saved as it was posted or edited, and when the bus leaves in each time zone.
+- The mail and accounts, including that a removed member can't sign in, and that only a secretary can tell a member's email address.
+- Confirm racing with a withdrawal or a removal. The gate tries 10 orders of each, and `stet test src/deciding.tests --only races --for 1m` tries some 3,000.
 - Size. With 200 members in one ring of companions, which is about the slowest case, the secretary's desk took under half a second. That case grows with the cube of the size.
 
 ## Finding your way
 - src/group.stet works out who goes, and src/shares.stet what they pay. src/promises.stet says what they're proved to do.
 - src/state.stet and src/rules.stet have the saved data and its rules, and src/access.stet says who may see what.
+- src/foresight.stet proves that previews come true, and src/privacy.stet that replies stay private.
 - site/src/ is the page, which starts in app.stet.
 
 The page uses Stet's look, data table, MultiSelect, dialogs, menus, toasts, avatars and icons. It leaves out these:
