@@ -42,6 +42,7 @@ No two members have the same name. The store refuses any change that would break
 - Everything that the page shows, including that it sends the revision and the shares that the secretary saw.
 - The reason that someone is given for being left out, the desk's steps, the conditions and the names of those who are yet to reply that it lists, and who gets the odd cents.
 - That, to the other members, a yes that's left out looks just like a no, unless it names them.
+- That the queries answer, since their claims are about the answers that they give.
 - Which outings count as upcoming or past, that an outing is saved as it was posted or edited, and when the bus leaves in each time zone.
 - The mail and accounts, including that a removed member can't sign in, and that only a secretary can tell a member's email address.
 - Confirm racing with a withdrawal or a removal. The gate tries 10 orders of each, and `stet test src/deciding.tests --only races --for 1m` tries some 3,000.
