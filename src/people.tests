@@ -1,6 +1,6 @@
 import calls { Edit }
 import test_tabs { css, open_tab }
-import server/scenarios { TestClient, anonymous, checkpoint, kill, start }
+import server/scenarios { TestClient, anonymous, checkpoint, kill, start, wait }
 import ./account { mailed_code, signed_in }
 import ./club { member, post, reply_call, replying, secretary }
 import ./deciding { confirm_now, look_at }
@@ -75,6 +75,28 @@ test "an admin who is added by a new ADMIN_EMAIL gets a name of their own" with 
     start(["ADMIN_EMAIL=sue@example.com"])
     expect signed_in("sue").send(Server.people.list()).map(it => it.name).sorted()
       == ["ADMIN  2", "Admin", "Admin 3"]
+  })
+}
+
+test "someone who shares an address doesn't take over the invitation that's waiting there"
+    with scenarios {
+  play(() => {
+    (sue, bo, offer) = (secretary(), member("bo").client, post(gardens()))
+    sue.send(Server.people.invite("Harold Marsh", "marsh@example.com", :member))
+    _ = bo.send(reply_call(offer, :yes(only_with(id_of(sue, "marsh")))))
+    reply = sue.post_call(Server.people.invite("Edith Marsh", "marsh@example.com", :member))
+    expect sue.send(Server.desk.overview(offer.outing_id)).respondents[0].companion
+      == "Harold Marsh"
+    expect reply.contains("That address already has an invitation, for Harold Marsh.")
+  })
+}
+
+test "inviting the same person again sends a link that works" with scenarios {
+  play(() => {
+    secretary().send(Server.people.invite("Ann Lee", "ann@example.com", :member))
+    wait(24h * 8)
+    (ann, _) = invited(each("Ann Lee", "ann  lee"))
+    expect ann.send(Server.account.my_name()).lower_ascii().words().list() == ["ann", "lee"]
   })
 }
 
