@@ -7,6 +7,13 @@ import ./promises { are_saved_yeses, leaves_nobody_out, saved_yes }
 import ./shares { Shares, reckon }
 import ./state { State }
 
+// A companion is chosen by name and saved by id, so renaming someone would change others' replies.
+pub fn only_own_renames(before: State, after: State, user_id: Str) -> Bool {
+  after.names.all_changes(before.names, (member_id, was, now) => {
+    member_id == user_id or was is none or now is none
+  })
+}
+
 pub fn names_differ(before: State, after: State) -> Bool {
   after.names.all_changes(before.names, (member_id, _, new_name) => {
     new_name is not some(name) or not after.is_anothers_name(member_id, name)

@@ -139,6 +139,12 @@ pub State is saved_state.Stored {
     )
     proved require kept_names
 
+    kept_identities = tx.keeps_rule(
+      "once a member has a name, only they can change it",
+      rules.only_own_renames(before, after, tx.user_id),
+    )
+    proved require kept_identities
+
     tx.guard_rule("no two members have the same name", rules.names_differ(before, after))
 
     kept_membership = tx.keeps_rule(

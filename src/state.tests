@@ -42,13 +42,22 @@ test "only staff can set someone else's name" {
   expect is_allowed("bo", secretary, current => current.names.put("ann", "Ann"))
 }
 
+test "once a member has a name, only they can change it" {
+  var before = State {}
+  for id in ["ann", "di"] { before.names.put(id, UserName.of(id) else never) }
+  expect broken_by(before, current => current.names.put("ann", "Edith"))
+    == "once a member has a name, only they can change it"
+  expect broken_by(before, current => current.names.put(each("di", "newcomer"), "Edith")) is none
+  expect broken_by(before, current => _ = current.names.remove("ann")) is none
+}
+
 test "no two members have the same name" {
   var before = State {}
-  before.names.put("ann", "Ann Lee")
+  before.names.put("di", "Ann Lee")
   expect broken_by(before, current => current.names.put("bo", "ann  LEE"))
     == "no two members have the same name"
   expect broken_by(before, current => current.names.put("bo", "Ann Lee B.")) is none
-  expect broken_by(before, current => current.names.put("ann", "ANN LEE")) is none
+  expect broken_by(before, current => current.names.put("di", "ANN LEE")) is none
 }
 
 test "only a secretary posts or changes an outing" {
