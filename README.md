@@ -26,7 +26,7 @@ Replying and confirming:
 For every mutation, including any that's added later:
 - A list that's confirmed is right at that moment, and everyone has a seat.
 - Only a member changes their own reply, and only while the outing is open and before the bus leaves.
-- Only a secretary posts or changes an outing, marks a member as having left or come back, or sets someone else's name.
+- Only a secretary posts or changes an outing, marks a member as having left or come back, or adds or removes someone else's name. Nobody changes someone else's name.
 - A confirmed list isn't edited without being reopened, and a cancellation isn't undone.
 - Every change to an outing or its replies raises its revision. So does removing or welcoming back someone who has replied, while it's open.
 

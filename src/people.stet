@@ -4,6 +4,7 @@
 //
 // Nothing here sets a password or an address, since whoever can do that can sign in as anyone, and
 // read what's private to them. People choose their own passwords, by a link that's mailed to them.
+import calls
 import server/backend { After, Staff, Tx }
 import server/members
 import server/password_reset
@@ -12,7 +13,7 @@ import ./account { UserName }
 import ./account_mail
 import ./roles
 import ./roles { Role }
-import ./state { database, State }
+import ./state { database, State, is_same_name }
 
 // If the role went to whoever joined first, a stranger could take over a new server. If no admin
 // can sign in, a new ADMIN_EMAIL adds another, who can then disable the old ones.
@@ -77,7 +78,14 @@ Invitation is backend.Change {
     if @role is not :member { roles.check_at_least(staff.role, :admin) }
     member = password_reset.invite(edit tx, @email, members.as_staff(staff), database)
     members.set_role(edit tx, member.id, @role.rank(), members.as_staff(staff), database)
-    account.set_name(edit db, member.id, @name)
+
+    // Others may already have named this person as a companion, so the invitation stays theirs.
+    invitee = db.names.get(member.id) else return account.set_name(edit db, member.id, @name)
+    if not is_same_name(invitee, @name) {
+      fail calls.invalid(
+        "That address already has an invitation, for {invitee}. To send it again, enter that name. To invite someone else there, withdraw it first."
+      )
+    }
   }
 }
 

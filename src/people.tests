@@ -96,7 +96,7 @@ test "inviting the same person again sends a link that works" with scenarios {
     secretary().send(Server.people.invite("Ann Lee", "ann@example.com", :member))
     wait(24h * 8)
     (ann, _) = invited(each("Ann Lee", "ann  lee"))
-    expect ann.send(Server.account.my_name()).lower_ascii().words().list() == ["ann", "lee"]
+    expect ann.send(Server.account.my_name()) == "Ann Lee"
   })
 }
 

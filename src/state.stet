@@ -52,6 +52,8 @@ pub fn State.is_anothers_name(self, member_id: Str, name: Str) -> Bool {
   false
 }
 
+pub fn is_same_name(one: Str, other: Str) -> Bool { name_key(one) == name_key(other) }
+
 // A page shows a run of spaces as one.
 fn name_key(name: Str) -> Text {
   unicode.name_key(name).split(' ').list().filter(word => not word.is_empty()).join(" ")
