@@ -95,3 +95,19 @@ test "someone can change their name, but not to another member's" with scenarios
       and e.message.starts_with("Another member has that name.")
   })
 }
+
+test "a name that only looks like another member's is refused too" with scenarios {
+  play(() => {
+    (_, bo) = (joined("Ann Lee"), joined("bo"))
+    twin = UserName.of(each("Ann\u{a0}Lee", "Ann\tLee", "Ann Lee\u{200b}")) else never
+    expect bo.send(Server.account.rename(Edit.of("bo", twin))) fails e
+      and e.message == name_is_taken
+  })
+}
+
+test "a name that shows as nothing is refused" with scenarios {
+  play(() => {
+    expect joined("bo").send(Server.account.rename(Edit.of("bo", "\u{200e}"))) fails e
+      and e.message == "Enter a name that can be read."
+  })
+}
