@@ -60,6 +60,29 @@ test "no two members have the same name" {
   expect broken_by(before, current => current.names.put("di", "ANN LEE")) is none
 }
 
+// Every character that has this Unicode property.
+fn chars_with(property: Str) -> List<Char> {
+  var found = List<Char>()
+  for range in (unicode.property_ranges(property) else never).chunks(2) {
+    for code in range[0]..=range[1] { found.push(Char(u32(code))) }
+  }
+
+  found
+}
+
+test "no kind of space, and no invisible character, makes a name a different one" {
+  for space in chars_with("White_Space") {
+    expect is_same_name("Ann Lee", "{space}Ann{space}{space}Lee{space}")
+    expect not is_same_name("AnnLee", "Ann{space}Lee")
+  }
+
+  for unseen in chars_with("Default_Ignorable_Code_Point") {
+    expect is_same_name("René Lee", "{unseen}Rene{unseen}\u{301} {unseen} Lee{unseen}")
+  }
+
+  expect is_same_name("Griffin", "Gri\u{fb03}n") and not is_same_name("René", "Rene")
+}
+
 test "only a secretary posts or changes an outing" {
   expect is_allowed("sue", secretary, current => current.put_outing("2", open_outing()))
   expect not is_allowed("bo", current => current.put_outing("2", open_outing()))
