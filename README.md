@@ -36,7 +36,7 @@ Where the proofs stop:
 - The privacy proof doesn't cover timing, mail, or what can be guessed from the four things that a member is told. Nor does it cover a later mutation that copies a reply somewhere else, or a new query that only says whether someone has replied, or tests an exact guess at their reply.
 
 ## What's checked as it runs
-No two members have the same name. The store refuses any change that would break that, and the tests try it.
+No two members have the same name. The store refuses any change that would break that, and the tests try it. It doesn't catch a look-alike letter from another alphabet, or names that an earlier release let through.
 
 ## What's only tested
 - Everything that the page shows, including that it sends the revision and the shares that the secretary saw.

@@ -5,7 +5,7 @@ import server/backend { Password, Session, User }
 import ../share/joining { anyone_may_join }
 import ./account_mail
 import ./roles { Role }
-import ./state { database, State }
+import ./state { database, State, is_same_name }
 
 pub type UserName = state.UserName
 
@@ -23,6 +23,7 @@ const name_is_taken = "Another member has that name. Add an initial or a nicknam
 
 // Companions are chosen by name, so no two members may share one.
 pub fn set_name(edit db: State, user_id: Str, name: UserName) {
+  if is_same_name(name, "") { fail calls.invalid("Enter a name that can be read.") }
   if db.is_anothers_name(user_id, name) { fail calls.invalid(name_is_taken) }
   db.names.put(user_id, name)
 }

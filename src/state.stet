@@ -54,9 +54,10 @@ pub fn State.is_anothers_name(self, member_id: Str, name: Str) -> Bool {
 
 pub fn is_same_name(one: Str, other: Str) -> Bool { name_key(one) == name_key(other) }
 
-// A page shows a run of spaces as one.
+// Leaves out what a reader wouldn't see, such as a zero-width mark or the kind of space.
 fn name_key(name: Str) -> Text {
-  unicode.name_key(name).split(' ').list().filter(word => not word.is_empty()).join(" ")
+  visible = unicode.split_where(name, unicode.is_default_ignorable).join("")
+  unicode.words(unicode.name_key(unicode.nfkc(visible))).join(" ")
 }
 
 pub fn State.revision(self, outing_id: Str) -> Int { @revisions.get(outing_id) else 0 }
