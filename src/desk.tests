@@ -1,5 +1,5 @@
 import test_tabs { BrowserTab, css }
-import server/scenarios
+import server/scenarios { wait }
 import ./account { signed_in }
 import ./club { Member, busy_outing, member, post, reply_call, replying, secretary }
 import ./deciding { confirm_now, look_at }
@@ -103,6 +103,18 @@ test "the preview shows what a withdrawal would unravel, and the real one agrees
       == ["If you withdraw, 4 others lose their places, and the rest will pay $60.00 each."]
     doris.click("Save my reply")
     expect doris.texts(css(".stats dd"))[..2] == ["7", "$60.00"]
+  })
+}
+
+test "one passenger's preview isn't shown as another's when the network is down" with test_tabs {
+  play(() => {
+    tab = open_desk(busy_outing())
+    tab.click("What if Frank Bell withdraws?")
+    expect steps_in(tab, ".what-if").last() == "8 people can go, at $52.50 each"
+    tab.set_network(:offline)
+    tab.click("What if Doris Lindqvist withdraws?")
+    wait(2m)
+    expect steps_in(tab, ".what-if").is_empty()
   })
 }
 
