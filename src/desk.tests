@@ -1,5 +1,5 @@
 import test_tabs { BrowserTab, css }
-import server/scenarios { wait }
+import server/scenarios { becomes_true, wait }
 import ./account { signed_in }
 import ./club { Member, busy_outing, member, post, reply_call, replying, secretary }
 import ./deciding { confirm_now, look_at }
@@ -115,6 +115,40 @@ test "one passenger's preview isn't shown as another's when the network is down"
     tab.click("What if Doris Lindqvist withdraws?")
     wait(2m)
     expect steps_in(tab, ".what-if").is_empty()
+  })
+}
+
+test "whatever the network does, a preview is that of the people who are chosen" with test_tabs {
+  play(() => {
+    offer = post(gardens(cost: 120))
+    ann = replying("ann", offer, :yes(plain()))
+    _ = replying("bo", offer, :yes(only_with(ann.id)))
+    for name in ["cy", "di"] { _ = replying(name, offer, :yes(plain())) }
+    tab = open_desk(offer)
+    tab.click("What if cy withdraws?")
+    tab.set_network(each(:offline, :lost_request(1), :lost_reply(2), :late_request(20s)))
+
+    is_added = each(false, true)
+    if is_added {
+      tab.type("Who might withdraw", "ann")
+      tab.click(css("[role=option]", text: "ann"))
+    } else {
+      tab.click("What if ann withdraws?")
+    }
+
+    right = if is_added {
+      "1 person can go, at $120.00 each"
+    } else {
+      "2 people can go, at $60.00 each"
+    }
+
+    for _ in 0..12 {
+      expect steps_in(tab, ".what-if").last() is not some(outcome) or outcome == right
+      wait(5s)
+    }
+
+    tab.set_network(:ok)
+    expect becomes_true(1m, () => steps_in(tab, ".what-if").last() == right)
   })
 }
 
