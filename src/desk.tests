@@ -115,6 +115,7 @@ test "one passenger's preview isn't shown as another's when the network is down"
     tab.click("What if Doris Lindqvist withdraws?")
     wait(2m)
     expect steps_in(tab, ".what-if").is_empty()
+    expect tab.has_text(css(".what-if"), "The server can't be reached.")
   })
 }
 
@@ -126,7 +127,11 @@ test "whatever the network does, a preview is that of the people who are chosen"
     for name in ["cy", "di"] { _ = replying(name, offer, :yes(plain())) }
     tab = open_desk(offer)
     tab.click("What if cy withdraws?")
-    tab.set_network(each(:offline, :lost_request(1), :lost_reply(2), :late_request(20s)))
+    if each(true, false) {
+      tab.set_network(:offline)
+    } else {
+      tab.set_network(each(:lost_request(4), :lost_reply(4), :late_reply(20s)), only: "/_calls/")
+    }
 
     is_added = each(false, true)
     if is_added {

@@ -1,5 +1,4 @@
 // Shows the secretary what would unravel if some people withdrew. It changes nothing.
-import calls
 import text_search
 import widgets/combobox { Option }
 import ../../share/money { dollars }
@@ -13,8 +12,7 @@ pub view WhatIf(desk: Desk, edit withdrawing: List<Text>) {
     .filter(who => who.place is :going(_))
     .map(who => Option { value: who.id, label: who.name })
   live chosen = @passengers.filter(option => @withdrawing.has(option.value))
-  live fresh = Server.desk.preview(desk.summary.id, @chosen.map(option => option.value))
-  live preview = calls.keep_previous(@fresh)
+  live preview = Server.desk.preview(desk.summary.id, @chosen.map(option => option.value))
 
   <div id="what-if" class="card stack what-if" tabindex="-1">
     <hgroup>
@@ -35,7 +33,10 @@ pub view WhatIf(desk: Desk, edit withdrawing: List<Text>) {
         <button class="link" on.click={@withdrawing = [who.id]}>"See how"</button>
       </p>
     }
-    if @preview.value is some(shown) and shown.withdrawing > 0 and not @chosen.is_empty() {
+    if @preview is none and not @chosen.is_empty() {
+      <p class="muted" role="status">{@preview.failure?.message else "Working it out…"}</p>
+    }
+    if @preview is some(shown) and shown.withdrawing > 0 {
       if shown.has_club_changed {
         <p class="muted">
           "Someone has left the club or come back since the list was confirmed. These figures allow for that, as reopening would."
