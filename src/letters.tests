@@ -1,12 +1,13 @@
 import calls { Edit }
-import server/scenarios { Checkpoint, checkpoint, last_as_reply, wait }
-import ./club { member, post, replying, secretary }
+import server/scenarios { Checkpoint, checkpoint, last_as_reply, set_peer, wait }
+import ./club { member, post, reply_call, replying, secretary }
 import ./deciding { confirm_now, look_at }
 import ./group { at_most, plain }
 import ./main { play }
-import ./outing { Details, gardens }
+import ./outing { Details, day, gardens }
 import ./people
 import ./planning
+import ./reply { Answer }
 
 with scenarios
 
@@ -67,4 +68,57 @@ test "a change of cost or destination is mailed, but a corrected description isn
 test "a confirmation that was held up isn't sent once the list has been reopened" {
   reopened = Outing { details: gardens(), zone: "UTC", leaves_at: Moment.epoch(), status: :open }
   expect wording(Letter { outing_id: "1", member_id: "ann", news: :confirmed }, reopened) is none
+}
+
+test "someone who was welcomed back is told when the list is reopened" {
+  play(() => {
+    (sue, offer) = (secretary(), post(gardens()))
+    (_, bo) = (replying("ann", offer, :yes(plain())), replying("bo", offer, :yes(plain())))
+    sue.send(Server.people.set_disabled(bo.id, true))
+    confirm_now(offer)
+    sue.send(Server.people.set_disabled(bo.id, false))
+    expect mail_after(["bo"], () => sue.send(Server.deciding.reopen(look_at(offer))))[0]
+      .contains("reopened the list")
+  })
+}
+
+// Does something while the mail relay is down, and returns the subjects of the mail that Bo gets
+// once it's back, without the outing's title.
+fn held_up_for_bo(act: fn()) -> List<Text> {
+  wait(1m)
+  since = checkpoint()
+  set_peer("smtp", :down, optional: true)
+  act()
+  set_peer("smtp", :ok)
+  wait(15m)
+  since.outgoing_calls("MAIL bo@").map(sent => Text(sent.header("Subject").cut(':').0)).sorted()
+}
+
+test "a change of day is still mailed if the list is confirmed before it goes out" {
+  play(() => {
+    offer = post(gardens())
+    _ = replying("bo", offer, :yes(plain()))
+    subjects = held_up_for_bo(() => {
+      sooner = Details { ..gardens(), day: day("2027-03-10") }
+      _ = secretary().send(Server.planning.update(offer.outing_id, Edit.of(gardens(), sooner)))
+      confirm_now(offer)
+    })
+
+    expect subjects == ["Change of plan", "You're going"]
+  })
+}
+
+test "someone who has withdrawn isn't told that a condition of theirs wasn't met" {
+  play(() => {
+    offer = post(gardens())
+    (_, bo) = (replying("ann", offer, :yes(plain())), replying("bo", offer, :yes(plain())))
+    subjects = held_up_for_bo(() => {
+      confirm_now(offer)
+      secretary().send(Server.deciding.reopen(look_at(offer)))
+      _ = bo.client.send(reply_call(offer, :no, was: Answer.yes(plain())))
+      confirm_now(offer)
+    })
+
+    expect subjects.is_empty()
+  })
 }
