@@ -1,12 +1,15 @@
-import calls { Edit }
-import server/scenarios { Checkpoint, checkpoint, last_as_reply, set_peer, wait }
-import ./club { member, post, reply_call, replying, secretary }
+import calls { Edit, Seen }
+import server/scenarios { Checkpoint, TestClient, checkpoint, last_as_reply, set_peer, wait }
+import ./account { signed_in }
+import ./club { Member, member, post, reply_call, replying, secretary }
 import ./deciding { confirm_now, look_at }
+import ./desk
 import ./group { at_most, plain }
 import ./main { play }
 import ./outing { Details, day, gardens }
 import ./people
 import ./planning
+import ./replies { Offer }
 import ./reply { Answer }
 
 with scenarios
@@ -90,7 +93,7 @@ fn held_up_for_bo(act: fn()) -> List<Text> {
   set_peer("smtp", :down, optional: true)
   act()
   set_peer("smtp", :ok)
-  wait(15m)
+  wait(2m)
   since.outgoing_calls("MAIL bo@").map(sent => Text(sent.header("Subject").cut(':').0)).sorted()
 }
 
@@ -120,5 +123,89 @@ test "someone who has withdrawn isn't told that a condition of theirs wasn't met
     })
 
     expect subjects.is_empty()
+  })
+}
+
+// ## Any run of events
+
+// Each happens if it can. A decision confirms an open list, and reopens a confirmed one.
+type Event = new_place | decision | bo_changes_his_mind | bo_leaves_or_returns
+
+// Bo has no conditions. The last three fields are what he has yet to be told.
+data Story {
+  offer: Offer,
+  bo: Member,
+  is_confirmed: Bool = false,
+  says_yes: Bool = true,
+  is_away: Bool = false,
+  unheard_changes: Int = 0,
+  has_unheard_place: Bool = false,
+  unheard_reopenings: Int = 0,
+}
+
+fn Story.go_on(edit self, sue: TestClient, event: Event) {
+  match event {
+    :new_place => if not @is_confirmed {
+      was = copy @offer.details
+      @offer.details.meeting_place = if was == gardens() { "Town square" } else { "Library steps" }
+      _ = sue.send(Server.planning.update(@offer.outing_id, Edit.of(was, @offer.details)))
+      if not @is_away { @unheard_changes += 1 }
+    }
+    :decision => {
+      seen = Seen.of(sue.send(Server.desk.overview(@offer.outing_id)).proposal)
+      sue.send(
+        if @is_confirmed { Server.deciding.reopen(seen) } else { Server.deciding.confirm(seen) }
+      )
+      @is_confirmed = not @is_confirmed
+      @has_unheard_place = @is_confirmed and @says_yes and not @is_away
+      if not @is_confirmed and @says_yes { @unheard_reopenings += 1 }
+    }
+    :bo_changes_his_mind => if not @is_confirmed and not @is_away {
+      (was, now) = if @says_yes {
+        (Answer.yes(plain()), Answer.no)
+      } else {
+        (Answer.no, Answer.yes(plain()))
+      }
+
+      _ = @bo.client.send(reply_call(@offer, now, was))
+      @says_yes = not @says_yes
+    }
+    :bo_leaves_or_returns => {
+      @is_away = not @is_away
+      sue.send(Server.people.set_disabled(@bo.id, @is_away))
+      if not @is_away { @bo.client = signed_in("bo") }
+    }
+  }
+}
+
+fn Story.subjects_due(self) -> List<Text> {
+  if @is_away { return [] }
+  List.filled(@unheard_changes, Text("Change of plan"))
+    + List.filled(if @is_confirmed { 0 } else { @unheard_reopenings }, Text("Reopened"))
+    + List.filled(if @has_unheard_place { 1 } else { 0 }, Text("You're going"))
+}
+
+fn every_run(length: Int) -> List<List<Event>> {
+  if length == 0 { return [[]] }
+  every_run(length - 1).flat_map(run => Event.all.map(event => run + [event]))
+}
+
+test "however long mail is held up, a member hears all that still holds and nothing else" {
+  set_time_limit(5m)
+  play(() => {
+    (sue, ann) = (secretary(), member("ann").client)
+    var bo = member("bo")
+    for events in every_run(4) {
+      id = sue.send(Server.planning.post("UTC", gardens()))
+      var story = Story { offer: Offer { outing_id: id, details: gardens() }, bo }
+      for client in [copy ann, copy bo.client] {
+        _ = client.send(reply_call(story.offer, :yes(plain())))
+      }
+
+      subjects = held_up_for_bo(() => for event in events { story.go_on(sue, event) })
+      expect (events, subjects) == (events, story.subjects_due())
+      if story.is_away { story.go_on(sue, :bo_leaves_or_returns) }
+      bo = story.bo
+    }
   })
 }
