@@ -66,6 +66,10 @@ fn wording(letter: Letter, outing: Outing) -> (Text, Text)? {
       "Change of plan",
       "The destination, day, time, meeting place or cost has changed. Any reply that you gave still stands, so please check it.",
     )
+    (:changed, :confirmed(_)) => (
+      "Change of plan",
+      "The destination, day, time, meeting place or cost has changed, and the list has since been confirmed. If you'd now reply differently, tell the secretary.",
+    )
     (:reopened, :open) => (
       "Reopened",
       "The secretary has reopened the list, so places and shares aren't confirmed for now.",
