@@ -27,8 +27,11 @@ Letters is jobs.Queue {
 
 // Call this in the change that makes the news, so that a crash can't lose the letters.
 pub fn announce(edit tx: Tx, outing_id: Str, news: News, member_ids: [Text]) {
+  // Letters about an earlier list would be worded from this one, which may be for other people.
+  batch = if news is :confirmed { "{outing_id}/confirmed" } else { Text(outing_id) }
+  if news is :confirmed { Letters {}.remove_for(edit tx, batch) }
   for member_id in member_ids {
-    Letters {}.add(edit tx, outing_id, Letter { outing_id, member_id, news })
+    Letters {}.add(edit tx, batch, Letter { outing_id, member_id, news })
   }
 }
 
