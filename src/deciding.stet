@@ -75,7 +75,7 @@ export mutation reopen(staff: Staff, edit db: State, edit tx: Tx, seen: Seen<Pro
   outing = as_seen(db, staff, seen, tx.now)
   if outing.status is not :confirmed(_) { fail calls.invalid("This outing is already open.") }
   id = seen.value.outing_id
-  letters.announce(edit tx, id, :reopened, access.tally(db, staff, id, outing).yeses.keys())
+  letters.announce(edit tx, id, :reopened, access.tally(db, staff, id, outing).current_yeses.keys())
   db.put_outing(id, Outing { ..outing, status: :open })
 }
 

@@ -158,7 +158,7 @@ fn Story.go_on(edit self, sue: TestClient, event: Event) {
       )
       @is_confirmed = not @is_confirmed
       @has_unheard_place = @is_confirmed and @says_yes and not @is_away
-      if not @is_confirmed and @says_yes { @unheard_reopenings += 1 }
+      if not @is_confirmed and @says_yes and not @is_away { @unheard_reopenings += 1 }
     }
     :bo_changes_his_mind => if not @is_confirmed and not @is_away {
       (was, now) = if @says_yes {
