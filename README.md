@@ -15,6 +15,7 @@ A list is *right* if everyone on it is a current member who said yes, has their 
 
 What the server sends, whatever replies are saved:
 - The list is the right one or, once it's confirmed, the saved one. That covers the names and the head count, each person's own share, and the shares on the secretary's desk. The price is the largest share.
+- An outing is said to be confirmed, or canceled, just when it is. The desk's replies, from which the passenger list is printed, have everyone who replied and nobody else, each under their own name.
 - A preview's figures, and what a passenger is told of their own withdrawal, are those of the right list without the people who withdraw.
 - If just those people do withdraw, the desk then has the head count and the price that the preview gave. On an open outing, those who withdraw, drop out and still go add up to the list.
 - Of the others' replies, a member is sent only who is going, their own share, who has named them, and what their own withdrawal would do. If those are the same, so is every answer or refusal from an outing's screen and the lists of outings. Whether their own reply is taken doesn't depend on the others' at all. The compiler keeps a member's other calls from looking inside anyone else's reply.

@@ -55,6 +55,15 @@ export query overview(staff: Staff, db: State, now: Now, id: Text) -> Desk {
       }
   }
 
+  // The passenger list is printed from `respondents`, so it has everyone who replied, by name.
+  claim if succeeds {
+    (every who in result.respondents { db.names.row(who.id) is not some(name) or who.name == name })
+      and every member_id: Text {
+        (db.replies.row((id, member_id)) is not none)
+          == (any who in result.respondents { who.id == member_id })
+      }
+  }
+
   outing = access.outing_to_run(db, staff, id)
   tally = access.tally(db, staff, id, outing)
   respondents = tally.replies.keys().map(member_id => respondent(db, tally, member_id))

@@ -125,11 +125,14 @@ spec fn is_true_of(summary: Summary, db: State, member_id: Str) -> Bool {
   }
 }
 
-// `summary` has the figures of the list `shares`, and this member's place on it. The store's rules
-// see that a confirmed list splits the cost evenly, and every other list is proved to.
+// `summary` has the figures of the list `shares`, whether it's confirmed, and this member's place
+// on it. The store's rules see that a confirmed list splits the cost evenly, and every other list
+// is proved to.
 pub spec fn sums_up(summary: Summary, outing: Outing, shares: Shares, member_id: Str) -> Bool {
   is_even = shares.is_empty() or splits_evenly(shares, outing.details.cost)
   summary.details == outing.details
+    and (summary.stage is :confirmed | :over) == (outing.status is :confirmed(_))
+    and (summary.stage is :canceled) == (outing.status is :canceled)
     and summary.head_count == shares.size
     and is_place_in(summary.place, shares, member_id)
     and (not is_even or is_price_of(summary.price, shares))
