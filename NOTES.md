@@ -5,6 +5,9 @@ The brief is silent on these. Each has the answer that the app gives today.
 - **What if more people are going than the bus seats?** Nobody is bumped, since the brief gives no order to bump them in. The secretary can't confirm until she hires a larger bus or somebody withdraws.
 - **What if a member drops out after the list is confirmed?** They ask the secretary, who reopens the outing. They change their reply, and she confirms again at the new price. The app doesn't record who has paid.
 - **What about a member who has no email, or won't use the app?** They can't be on a list, because nobody may reply for anyone else.
+- **Should a yes survive a change of day, destination or cost?** It does, and members are emailed. But the secretary can confirm straight after the edit, so someone can be confirmed for a day that they never agreed to, or at any price if they set no limit. The alternative is to ask everyone to reply again.
+- **What if a confirmed passenger is removed from the club?** They stay on the list with their share, and anyone who needs them stays confirmed. The desk still shows them as going. The alternative is to reopen the outing, or to warn her there.
+- **May a member work out another's limit?** Roughly, they can: they say no, see who leaves the list at the higher price, and say yes again. The alternative is to hide who is going until the list is confirmed.
 - **Which currency?** Dollars, since the brief speaks of cents.
 
 ## Rules that always hold
@@ -34,7 +37,7 @@ The list:
 - A member who is going can see how many others their withdrawal would take, and the new price, but not who.
 - Someone who is left out is told why, from just the list and their own conditions. If their companion isn't going, that's the reason, unless the price would be over their limit even with both of them added. The desk may give the other reason, since it shows which came first.
 - "Reply by" is a request. Replies are taken until the secretary confirms or the bus leaves.
-- The bus leaves by the clock of the device that the outing was posted from.
+- The bus leaves by the clock of the device that the outing was posted from, or by UTC if the server doesn't know that time zone.
 - Editing an outing keeps its replies. A reply from a screen that shows the old details is refused.
 - Saving the same reply again isn't a change.
 - When a member is removed from the club, their replies stop counting, and count again if they're welcomed back. A list that's already confirmed stays as it is, but its previews count today's members, since it would have to be reopened for anyone to withdraw.

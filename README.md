@@ -44,10 +44,11 @@ No two members have the same name. The store refuses any change that would break
 - The reason that someone is given for being left out, the desk's steps, the conditions and the names of those who are yet to reply that it lists, and who gets the odd cents.
 - That, to the other members, a yes that's left out looks just like a no, unless it names them.
 - That the queries answer, since their claims are about the answers that they give.
+- That a member is shown their own saved reply, and that Reopen and Cancel are refused from an out-of-date screen.
 - Which outings count as upcoming or past, that an outing is saved as it was posted or edited, and when the bus leaves in each time zone.
 - The mail and accounts, including that a removed member can't sign in, and that only a secretary can tell a member's email address.
 - Confirm racing with a withdrawal or a removal. The gate tries 10 orders of each, and `stet test src/deciding.tests --only races --for 1m` tries some 3,000.
-- Size. With 200 members in one ring of companions, which is about the slowest case, the secretary's desk took under half a second. That case grows with the cube of the size.
+- Size. With 200 members in one ring of companions, the secretary's desk took under half a second, and that grows with the cube of the size. It took 14 seconds when the bus also cost one cent and nearly everyone's limit was $0, which is the slowest case that's been found.
 
 ## Finding your way
 - src/group.stet works out who goes, and src/shares.stet what they pay. src/promises.stet says what they're proved to do.

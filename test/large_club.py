@@ -1,5 +1,5 @@
 #!/usr/bin/env python3
-"""Runs the built server for a club of 200, in the case that takes it longest to work out.
+"""Runs the built server for a club of 200, in a case that takes it long to work out.
 
 Everyone needs the next person in one long ring, so each withdrawal unravels it a person at a time.
 """
