@@ -2,9 +2,11 @@
 import calls { Edit, ExportCall, Seen }
 import test_tabs { BrowserTab }
 import server/scenarios { TestClient }
+import ../share/money { dollars }
 import ./account { signed_in }
+import ./desk
 import ./group { at_most, only_with, plain }
-import ./outing { Details, gardens }
+import ./outing { Details, day, gardens }
 import ./people { invited }
 import ./planning
 import ./replies { Offer }
@@ -37,6 +39,38 @@ pub fn replying(name: Str, offer: Offer, answer: Answer) -> Member {
 
 pub fn Member.open(self, offer: Offer) -> BrowserTab {
   @client.open_tab("/outings/{offer.outing_id}")
+}
+
+// Has the secretary edit an outing, and returns it as it then is.
+pub fn edited(offer: Offer, details: Details) -> Offer {
+  _ = secretary().send(Server.planning.update(offer.outing_id, Edit.of(offer.details, details)))
+  Offer { ..offer, details }
+}
+
+pub fn moved(offer: Offer, date: Str) -> Offer {
+  edited(offer, Details { ..offer.details, day: day(date) })
+}
+
+pub data Party { offer: Offer, ann: Member, bo: Member, cy: Member, di: Member }
+
+// Gardens is on June 1, with a $120 bus. Ann goes only with Bo, Cy would pay up to $70, and Di says
+// no. So Ann, Bo and Cy are going at $40 each.
+pub fn party_of_four() -> Party {
+  (ann, bo, cy, di) = (member("Ann"), member("Bo"), member("Cy"), member("Di"))
+  offer = post(Details { ..gardens(cost: 120), title: "Gardens", day: day("2027-06-01") })
+  _ = ann.client.send(reply_call(offer, :yes(only_with(bo.id))))
+  _ = bo.client.send(reply_call(offer, :yes(plain())))
+  _ = cy.client.send(reply_call(offer, :yes(at_most(70))))
+  _ = di.client.send(reply_call(offer, :no))
+  Party { offer, ann, bo, cy, di }
+}
+
+// Who the desk says is going, as in "Ann $60.00, Bo $60.00".
+pub fn going(offer: Offer) -> Text {
+  respondents = secretary().send(Server.desk.overview(offer.outing_id)).respondents
+  respondents
+    .filter_map(who => if who.place is :going(share) { Text("{who.name} {dollars(share)}") } else { none })
+    .join(", ")
 }
 
 // Fourteen say yes to a $420 bus. Joan is left out for want of Percy, and then Arthur over the
