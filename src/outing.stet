@@ -31,7 +31,17 @@ pub data Confirmation { shares: Shares, former_members: List<Text> = [] }
 pub type Status = open | confirmed(Confirmation) | canceled
 
 // `leaves_at` is the moment when the clocks in `zone` show the day and time of departure.
-pub data Outing { details: Details, zone: Text, leaves_at: Moment, status: Status = :open }
+// `first_moved_from` is set by the first change of day, and never again.
+pub data Outing {
+  details: Details,
+  zone: Text,
+  leaves_at: Moment,
+  status: Status = :open,
+  first_moved_from: time.Date? = none,
+}
+
+// The day that it was posted for or, if it's older, that it had when replies began to record theirs.
+pub fn Outing.first_day(self) -> time.Date { @first_moved_from else @details.day }
 
 // The status as people are shown it. An outing has lapsed if it was still open when its time came,
 // and is over if it was confirmed.

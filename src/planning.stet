@@ -38,7 +38,9 @@ export mutation update(
   details = change.over(outing.details)
   if details != outing.details {
     leaves_at = checked_departure(details, outing.zone, tx.now)
-    db.put_outing(id, Outing { ..outing, details, leaves_at })
+    var revised = Outing { ..outing, details, leaves_at }
+    if details.day != outing.details.day { revised.first_moved_from = outing.first_day() }
+    db.put_outing(id, revised)
   }
 
   if affects_plans(outing.details, details) {

@@ -54,7 +54,8 @@ export mutation give(
     check_companion(db, tx.user_id, companion)
   }
 
-  db.replies.put((outing_id, tx.user_id), Private(tx.user_id, Reply { answer, given_at: tx.now }))
+  reply = Reply { answer, given_at: tx.now, day: outing.details.day }
+  db.replies.put((outing_id, tx.user_id), Private(tx.user_id, reply))
   db.next_revision(outing_id)
   answer
 }

@@ -4,6 +4,7 @@ import server/private_rows
 import ../share/money { Amount }
 import ./group { Conditions, Group }
 import ./promises { are_saved_yeses, leaves_nobody_out, saved_yes }
+import ./reply { Reply }
 import ./shares { Shares, reckon }
 import ./state { State }
 
@@ -31,6 +32,21 @@ pub fn replies_while_open(before: State, after: State, now: Moment) -> Bool {
     before.outings.get(outing_id) is some(outing)
       and outing.status is :open
       and now < outing.leaves_at
+  })
+}
+
+pub fn replies_are_dated(before: State, after: State) -> Bool {
+  after.replies.all_changes(before.replies, ((outing_id, member_id), _, _) => {
+    reply = reply_of(after, outing_id, member_id) else return true
+    before.outings.get(outing_id) is some(outing) and reply.day == outing.details.day
+  })
+}
+
+// The replies that have no day of their own are for this one.
+pub fn first_days_stand(before: State, after: State) -> Bool {
+  after.outings.all_changes(before.outings, (_, old_outing, new_outing) => {
+    (some(was), some(now)) = (old_outing, new_outing) else return true
+    now.first_day() == was.first_day()
   })
 }
 
@@ -62,10 +78,25 @@ pub fn conditions_hold(before: State, after: State) -> Bool {
   })
 }
 
+pub fn confirmed_for_their_day(before: State, after: State) -> Bool {
+  after.outings.all_changes(before.outings, (outing_id, _, new_outing) => {
+    outing = new_outing else return true
+    :confirmed(list) = outing.status else return true
+    list.shares.all((member_id, _) => {
+      reply = reply_of(after, outing_id, member_id) else return false
+      reply.answer is :yes(_) and (reply.day else outing.first_day()) == outing.details.day
+    })
+  })
+}
+
+fn reply_of(db: State, outing_id: Str, member_id: Str) -> Reply? {
+  stored = try db.replies.get((outing_id, member_id))
+  stored.read(private_rows.read_as(stored.owner))
+}
+
 // Returns none unless the member said yes.
 fn conditions_of(db: State, outing_id: Str, member_id: Str) -> Conditions? {
-  stored = try db.replies.get((outing_id, member_id))
-  reply = try stored.read(private_rows.read_as(stored.owner))
+  reply = try reply_of(db, outing_id, member_id)
   if reply.answer is :yes(conditions) { conditions } else { none }
 }
 

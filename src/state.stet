@@ -174,6 +174,18 @@ pub State is saved_state.Stored {
     )
     proved require kept_in_time
 
+    kept_dated = tx.keeps_rule(
+      "a reply is for the day that the outing has as it's given",
+      rules.replies_are_dated(before, after),
+    )
+    proved require kept_dated
+
+    kept_first_days = tx.keeps_rule(
+      "moving an outing doesn't take an undated reply with it",
+      rules.first_days_stand(before, after),
+    )
+    proved require kept_first_days
+
     kept_counted = tx.keeps_rule(
       "every change raises the outing's revision",
       rules.revisions_rise(before, after),
@@ -191,6 +203,12 @@ pub State is saved_state.Stored {
       rules.conditions_hold(before, after),
     )
     proved require kept_conditions
+
+    kept_days = tx.keeps_rule(
+      "nobody is confirmed for a day that they didn't say yes to",
+      rules.confirmed_for_their_day(before, after),
+    )
+    proved require kept_days
 
     kept_fit = tx.keeps_rule(
       "the shares add up, and everyone has a seat",

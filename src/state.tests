@@ -1,8 +1,9 @@
 // These tests break each rule in `State.rules` on purpose. The mutations never do, so nothing else
 // would notice if a rule were weakened or removed.
+import time
 import ../share/money { Money }
 import ./group { at_most, only_with, plain }
-import ./outing { Confirmation, Status, gardens }
+import ./outing { Confirmation, Details, Status, day, gardens }
 import ./reply { Answer }
 
 const secretary = Role.secretary.rank()
@@ -13,8 +14,14 @@ fn open_outing() -> Outing {
 }
 
 // Saves a reply without any of the mutation's checks.
-fn put_reply(edit current: State, member_id: Str, take answer: Answer, owner: Str? = none) {
-  stored = Private(owner else member_id, Reply { answer, given_at: Moment.epoch() })
+fn put_reply(
+  edit current: State,
+  member_id: Str,
+  take answer: Answer,
+  owner: Str? = none,
+  given_for: time.Date? = gardens().day,
+) {
+  stored = Private(owner else member_id, Reply { answer, given_at: Moment.epoch(), day: given_for })
   current.replies.put(("1", member_id), stored)
   current.next_revision("1")
 }
@@ -160,6 +167,41 @@ test "nobody is confirmed unless their conditions hold" {
   expect broken_by_confirming(all_four()) is none
   expect broken_by_confirming(confirmed([(each("ann", "bo", "stranger"), 50), ("di", 50)])) == rule
   expect broken_by_confirming(all_four(cy: 25.01), cost: 100.01) == rule
+}
+
+const next_week = day("2027-03-25")
+
+test "a reply is for the day that the outing has as it's given" {
+  wrong = each(none, some(next_week))
+  expect broken_by(
+    with_replies(:open),
+    current => put_reply(edit current, "di", :no, given_for: wrong),
+  ) == "a reply is for the day that the outing has as it's given"
+}
+
+test "moving an outing doesn't take an undated reply with it" {
+  later = Outing { ..open_outing(), details: Details { ..gardens(), day: next_week } }
+  remembering = Outing { ..later, first_moved_from: gardens().day }
+  expect broken_by(with_replies(:open), current => current.put_outing("1", remembering)) is none
+  expect broken_by(with_replies(:open), current => current.put_outing("1", later))
+    == "moving an outing doesn't take an undated reply with it"
+}
+
+test "nobody is confirmed for a day that they didn't say yes to" {
+  rule = "nobody is confirmed for a day that they didn't say yes to"
+  var before = with_replies(:open)
+  put_reply(edit before, "ed", :yes(plain()), given_for: next_week)
+  expect broken_by_move(before, all_four()) == rule
+
+  // An undated reply is for the first day.
+  put_reply(edit before, "ed", :yes(plain()), given_for: none)
+  expect broken_by_move(before, all_four()) is none
+  moved = Outing { ..open_outing(), first_moved_from: next_week }
+  before.put_outing("1", moved)
+  expect broken_by(before, current => current.put_outing("1", Outing {
+    ..moved,
+    status: all_four(),
+  })) == rule
 }
 
 test "the shares add up, and everyone has a seat" {
