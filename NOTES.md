@@ -5,7 +5,6 @@ The brief is silent on these. Each has the answer that the app gives today.
 - **What if more people are going than the bus seats?** Nobody is bumped, since the brief gives no order to bump them in. The secretary can't confirm until she hires a larger bus or somebody withdraws.
 - **What if a member drops out after the list is confirmed?** They ask the secretary, who reopens the outing. They change their reply, and she confirms again at the new price. The app doesn't record who has paid.
 - **What about a member who has no email, or won't use the app?** They can't be on a list, because nobody may reply for anyone else.
-- **Should a yes survive a change of day, destination or cost?** It does, and members are emailed. But the secretary can confirm straight after the edit, so someone can be confirmed for a day that they never agreed to, or at any price if they set no limit. The alternative is to ask everyone to reply again.
 - **What if a confirmed passenger is removed from the club?** They stay on the list with their share, and anyone who needs them stays confirmed. The desk still shows them as going. The alternative is to reopen the outing, or to warn her there.
 - **May a member work out another's limit?** Roughly, they can: they say no, see who leaves the list at the higher price, and say yes again. The alternative is to hide who is going until the list is confirmed.
 - **Which currency?** Dollars, since the brief speaks of cents.
@@ -19,10 +18,10 @@ Who may see and do what:
 - An admin is a secretary who also gives out roles.
 
 The list:
-1. Nobody is confirmed unless they're in the club, they said yes and all their conditions hold: their companion is confirmed too, and their share is no more than their limit.
+1. Nobody is confirmed unless they're in the club, they said yes for that day and all their conditions hold: their companion is confirmed too, and their share is no more than their limit.
 2. Nobody is left out who could have gone. So two people who each need the other go together, and so does a longer ring.
 3. The shares add up to the bus's cost, to the cent, and no two differ by more than a cent.
-4. Only a member can give or change their own reply. Not even an admin can.
+4. Only a member can give or change their own reply. Not even an admin can, and moving the day never rewrites it.
 5. Confirming fails if any reply, or the outing itself, has changed since the secretary saw the list. That includes a reply that was changed and changed back, and one whose member was removed or welcomed back.
 6. While an outing is confirmed, its replies, details and shares stay as they are.
 7. Nobody replies once the bus has left or the outing is canceled, and a canceled outing stays canceled.
@@ -38,8 +37,11 @@ The list:
 - Someone who is left out is told why, from just the list and their own conditions. If their companion isn't going, that's the reason, unless the price would be over their limit even with both of them added. The desk may give the other reason, since it shows which came first.
 - "Reply by" is a request. Replies are taken until the secretary confirms or the bus leaves.
 - The bus leaves by the clock of the device that the outing was posted from, or by UTC if the server doesn't know that time zone.
-- Editing an outing keeps its replies. A reply from a screen that shows the old details is refused.
-- Saving the same reply again isn't a change.
+- A reply, yes or no, is for the day that it was given for. While the outing is on another day it counts nowhere, and the member is yet to reply. It counts again if the day is moved back, unless they've replied since, as only their latest is kept.
+- A reply from before days were recorded is for the day that its outing had at the upgrade.
+- Any other edit keeps the replies, even a new cost or destination. A reply from a screen that shows the old details is refused.
+- Saving the same answer again isn't a change, unless it's for a new day. Then it's a new reply, so it's refused if its companion has since left the club.
+- Removing or welcoming back a member stops a Confirm from an older desk even if their reply is for another day, by rule 5.
 - When a member is removed from the club, their replies stop counting, and count again if they're welcomed back. A list that's already confirmed stays as it is, but its previews count today's members, since it would have to be reopened for anyone to withdraw.
 - No two members have the same name, since companions are chosen by name. Case, spacing and invisible characters make no difference, and a name that's wholly invisible is refused. An admin who is added by ADMIN_EMAIL starts as "Admin", or "Admin 2" and so on if that's taken.
 - Each member needs an email address of their own, so a couple can't share one. Inviting an address again sends a new link to the same person, and is refused under another name. Once a member has a name, only they can change it.

@@ -5,7 +5,7 @@ import server/private_rows
 import server/store
 import ./outing { Outing }
 import ./promises { are_saved_yeses, is_fullest, saved_answer }
-import ./reply { Answer, Reply }
+import ./reply { Reply }
 import ./state { State }
 import ./tally { Standing, Tally, counted_yes }
 
@@ -45,16 +45,17 @@ const page_size = 20
 // What someone can afford is their own business, so replies are private rows. main.stet lists the
 // functions that may look inside one.
 
-pub fn own_answer(db: State, user: User, outing_id: Str) -> Answer? {
+// Their latest, whichever day it's for.
+pub fn own_reply(db: State, user: User, outing_id: Str) -> Reply? {
   // A store rule makes each member the owner of their own reply.
   claim if db.replies.row((outing_id, user.id))?.owner == user.id {
-    result == saved_answer(db, outing_id, user.id)
+    result?.answer == saved_answer(db, outing_id, user.id)
   } else {
     result is none
   }
 
   stored = try db.replies.get((outing_id, user.id))
-  stored.read(private_rows.read_as(user.id))?.answer
+  stored.read(private_rows.read_as(user.id))
 }
 
 pub fn standing(db: State, user: User, outing_id: Str, saved: Outing) -> Standing {
@@ -67,8 +68,17 @@ pub fn tally(db: State, _staff: Staff, outing_id: Str, saved: Outing) -> Tally {
 
 fn whole_tally(db: State, outing_id: Str, saved: Outing) -> Tally {
   claim result.cost == saved.details.cost
-  claim are_saved_yeses(result.current_yeses, db, outing_id)
-  claim every id: Text { result.replies.get(id) == saved_reply(db, outing_id, id) }
+  claim if identical(db.outings.row(outing_id), some(saved)) {
+    are_saved_yeses(result.current_yeses, db, outing_id)
+  }
+
+  claim every id: Text {
+    result.replies.get(id) == match saved_reply(db, outing_id, id) {
+      some(reply) if reply.is_for_day_of(saved) => some(reply)
+      else => none
+    }
+  }
+
   claim every id: Text {
     result.former_members.has(id) == match saved.status {
       :confirmed(list) => list.former_members.has(id)
@@ -85,7 +95,8 @@ fn whole_tally(db: State, outing_id: Str, saved: Outing) -> Tally {
     :open | :canceled => is_fullest(result.reckoning.shares, result.current_yeses, result.cost)
   }
 
-  replies = all_replies(db, outing_id)
+  var replies = all_replies(db, outing_id)
+  replies.retain((_, reply) => reply.is_for_day_of(saved))
   departed = replies.keys().filter(id => db.departures.has(id))
   Tally(
     saved.details.cost,

@@ -7,6 +7,7 @@ import ./account { signed_in }
 import ./desk
 import ./group { at_most, only_with, plain }
 import ./outing { Details, day, gardens }
+import ./outings { Notice }
 import ./people { invited }
 import ./planning
 import ./replies { Offer }
@@ -35,6 +36,16 @@ pub fn replying(name: Str, offer: Offer, answer: Answer) -> Member {
   newcomer = member(name)
   _ = newcomer.client.send(reply_call(offer, answer))
   newcomer
+}
+
+pub fn Member.notice(self, offer: Offer) -> Notice {
+  @client.send(Server.outings.one(offer.outing_id))
+}
+
+// Saves their last answer unchanged.
+pub fn Member.reply_again(self, offer: Offer) {
+  answer = @notice(offer).answer else panic("they haven't replied")
+  _ = @client.send(reply_call(offer, answer, was: answer))
 }
 
 pub fn Member.open(self, offer: Offer) -> BrowserTab {
@@ -69,7 +80,11 @@ pub fn party_of_four() -> Party {
 pub fn going(offer: Offer) -> Text {
   respondents = secretary().send(Server.desk.overview(offer.outing_id)).respondents
   respondents
-    .filter_map(who => if who.place is :going(share) { Text("{who.name} {dollars(share)}") } else { none })
+    .filter_map(who => if who.place is :going(share) {
+      Text("{who.name} {dollars(share)}")
+    } else {
+      none
+    })
     .join(", ")
 }
 

@@ -7,13 +7,13 @@ import ./deciding { Proposal }
 import ./group { Conditions, Group, Obstacle, Round }
 import ./outings { Summary, is_place_in, summarize, sums_up }
 import ./promises {
-  are_saved_yeses, dropouts, foretells, is_fullest_without, is_list_of, is_price_of,
+  are_saved_yeses, dropouts, foretells, has_replied, is_fullest_without, is_list_of, is_price_of,
 }
 import ./shares { Shares, price_each }
 import ./state { State }
 import ./tally { KnockOn, Place, Tally }
 
-// Someone who has replied, and their conditions. `companion` is a name.
+// Someone who has replied for this day, and their conditions. `companion` is a name.
 pub data Respondent {
   key id: Text,
   name: Text,
@@ -55,12 +55,12 @@ export query overview(staff: Staff, db: State, now: Now, id: Text) -> Desk {
       }
   }
 
-  // The passenger list is printed from `respondents`, so it has everyone who replied, by name.
+  // The passenger list is printed from `respondents`, so it names everyone who has replied for this
+  // day.
   claim if succeeds {
     (every who in result.respondents { db.names.row(who.id) is not some(name) or who.name == name })
       and every member_id: Text {
-        (db.replies.row((id, member_id)) is not none)
-          == (any who in result.respondents { who.id == member_id })
+        has_replied(db, id, member_id) == (any who in result.respondents { who.id == member_id })
       }
   }
 

@@ -1,12 +1,12 @@
 import calls { Edit, Seen }
 import server/scenarios { Checkpoint, TestClient, checkpoint, last_as_reply, set_peer, wait }
 import ./account { signed_in }
-import ./club { Member, member, post, reply_call, replying, secretary }
+import ./club { Member, member, moved, post, reply_call, replying, secretary }
 import ./deciding { confirm_now, look_at }
 import ./desk
 import ./group { at_most, plain }
 import ./main { play }
-import ./outing { Details, day, gardens }
+import ./outing { Details, gardens }
 import ./people
 import ./planning
 import ./replies { Offer }
@@ -100,10 +100,9 @@ fn held_up_for_bo(act: fn()) -> List<Text> {
 test "a change of day is still mailed if the list is confirmed before it goes out" {
   play(() => {
     offer = post(gardens())
-    _ = replying("bo", offer, :yes(plain()))
+    bo = replying("bo", offer, :yes(plain()))
     subjects = held_up_for_bo(() => {
-      sooner = Details { ..gardens(), day: day("2027-03-10") }
-      _ = secretary().send(Server.planning.update(offer.outing_id, Edit.of(gardens(), sooner)))
+      bo.reply_again(moved(offer, "2027-03-10"))
       confirm_now(offer)
     })
 

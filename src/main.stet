@@ -22,7 +22,7 @@ import ./state { database }
 
 // Only these can look inside a saved reply.
 claim never uses private_rows.read_as except [
-  access.own_answer,
+  access.own_reply,
   access.standing,
   access.tally,
   state.State.rules,

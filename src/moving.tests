@@ -1,17 +1,110 @@
 // What becomes of the replies when an outing moves to another day.
+import calls { Edit }
+import tasks
+import time
 import server/scenarios
-import ./club { going, moved, party_of_four }
-import ./deciding { confirm_now }
+import ./club { Party, edited, going, moved, party_of_four, reply_call, secretary }
+import ./deciding { confirm_now, look_at }
+import ./desk
+import ./group { only_with, plain }
 import ./main { play }
+import ./outing { Details, day }
+import ./people
+import ./planning
+import ./replies { Offer }
+import ./reply { Answer }
 
 with scenarios
 
+fn yet_to_reply(offer: Offer) -> List<Text> {
+  secretary().send(Server.desk.overview(offer.outing_id)).yet_to_reply
+}
+
 test "nobody is going, or can be confirmed, just after the day has moved" {
   play(() => {
-    offer = party_of_four().offer
+    Party { offer, ann, bo, .. } = party_of_four()
     expect going(offer) == "Ann $40.00, Bo $40.00, Cy $40.00"
+    expect bo.notice(offer).named_by == ["Ann"]
     _ = moved(offer, "2027-06-08")
     expect confirm_now(offer) fails e and e.message.starts_with("Nobody can go yet")
-    expect going(offer) == ""
+    expect going(offer) == "" and yet_to_reply(offer) == ["Admin", "Ann", "Bo", "Cy", "Di"]
+    expect ann.notice(offer).answer == Answer.yes(only_with(bo.id))
+    expect bo.notice(offer).named_by.is_empty()
+  })
+}
+
+test "the same answer for a new day is a change of reply" {
+  play(() => {
+    Party { offer: first, ann, bo, .. } = party_of_four()
+    offer = moved(first, "2027-06-08")
+    ann.reply_again(offer)
+    expect ann.notice(offer).summary.place == :left_out(:companion)
+    seen = look_at(offer)
+    bo.reply_again(offer)
+    expect secretary().send(Server.deciding.confirm(seen)) fails e and e.code == "changed_elsewhere"
+
+    // Saving it once more isn't.
+    fresh = look_at(offer)
+    bo.reply_again(offer)
+    secretary().send(Server.deciding.confirm(fresh))
+    expect going(offer) == "Ann $60.00, Bo $60.00"
+  })
+}
+
+test "moving back revives the replies of those who haven't replied since" {
+  play(() => {
+    Party { offer: first, cy, di, .. } = party_of_four()
+    later = moved(first, "2027-06-08")
+    cy.reply_again(later)
+    offer = moved(later, "2027-06-01")
+    expect going(offer) == "Ann $60.00, Bo $60.00"
+    expect di.notice(offer).summary.place is :declined and yet_to_reply(offer) == ["Admin", "Cy"]
+  })
+}
+
+test "any other edit keeps the replies" {
+  play(() => {
+    offer = party_of_four().offer
+    departure = time.TimeOfDay.parse("23:45") else never
+    _ = edited(offer, Details {
+      ..offer.details,
+      title: "Casino",
+      departure,
+      meeting_place: "Pier",
+      cost: 150,
+    })
+
+    confirm_now(offer)
+    expect going(offer) == "Ann $50.00, Bo $50.00, Cy $50.00"
+  })
+}
+
+test "an old answer can't be given again if its companion has left the club" {
+  play(() => {
+    Party { offer: first, ann, bo, .. } = party_of_four()
+    offer = moved(first, "2027-06-08")
+    secretary().send(Server.people.set_disabled(bo.id, true))
+    expect ann.reply_again(offer) fails e and e.message == "That companion isn't in the club."
+  })
+}
+
+test "when a yes races with a change of day, it never counts for the new one" {
+  play(() => {
+    Party { offer, di, .. } = party_of_four()
+    (sue, later) = (secretary(), Details { ..offer.details, day: day("2027-06-08") })
+    simulate(only: [], () => {
+      [is_moved, is_taken] = tasks.map_index(2, i => {
+        reply = if i == 0 {
+          sue.post_call(Server.planning.update(offer.outing_id, Edit.of(offer.details, later)))
+        } else {
+          di.client.post_call(reply_call(offer, :yes(plain()), was: Answer.no))
+        }
+
+        reply.status() < 300
+      }) else never
+
+      expect is_moved and going(offer) == ""
+      expect (di.notice(offer).answer == Answer.no) != is_taken
+    })
   })
 }

@@ -40,7 +40,7 @@ pub data Outing {
   first_moved_from: time.Date? = none,
 }
 
-// The day that it was posted for or, if it's older, that it had when replies began to record theirs.
+// The day that it was posted for or, if an earlier release posted it, that it had at the upgrade.
 pub fn Outing.first_day(self) -> time.Date { @first_moved_from else @details.day }
 
 // The status as people are shown it. An outing has lapsed if it was still open when its time came,

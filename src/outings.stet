@@ -21,7 +21,8 @@ pub data Summary {
   place: Place,
 }
 
-// `going` is everyone's names, and `named_by` those who won't go without the member who asked.
+// `answer` is the latest from the member who asked, even if it's for another day. `going` is
+// everyone's names, and `named_by` those who won't go without that member.
 pub data Notice {
   summary: Summary,
   answer: Answer?,
@@ -72,7 +73,7 @@ export query one(user: User, db: State, now: Now, id: Text) -> Notice {
   standing = access.standing(db, user, id, outing)
   Notice {
     summary: summarize(id, outing, standing, now),
-    answer: access.own_answer(db, user, id),
+    answer: access.own_reply(db, user, id)?.answer,
     going: sorted_names(db, standing.going),
     named_by: sorted_names(db, standing.named_by),
     knock_on: standing.knock_on,

@@ -25,7 +25,7 @@ export mutation post(
   id
 }
 
-// The replies stay, and are weighed again at the new cost.
+// The replies stay as they were given. Those for the new day are weighed again at the new cost.
 export mutation update(
   staff: Staff,
   edit db: State,

@@ -70,7 +70,7 @@ pub fn notice_tells_no_more(
     proof names_agree(one, other, standing.named_by)
   }
 
-  prove identical(access.own_answer(one, user, id), access.own_answer(other, user, id))
+  prove identical(access.own_reply(one, user, id), access.own_reply(other, user, id))
   first = outcome(() => outings.one(user, one, now, id))
   second = outcome(() => outings.one(user, other, now, id))
   proof_only(identical(first, second))

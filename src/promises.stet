@@ -1,5 +1,6 @@
 // What the club promises about a list of passengers, and the lemmas that tie the code to that.
 // Nothing here is run.
+import time
 import server/private_rows
 import ../share/money { Amount, Money }
 import ./group { Conditions, Group }
@@ -96,8 +97,24 @@ pub spec fn saved_answer(db: State, outing_id: Str, member_id: Str) -> Answer? {
   stored.read(private_rows.read_as(stored.owner))?.answer
 }
 
-// A yes counts unless the member has left the club.
+// The day that a member's latest reply is for. One that has no day was saved by an earlier release,
+// and is for the day that the outing had then.
+pub spec fn saved_day(db: State, outing_id: Str, member_id: Str) -> time.Date? {
+  outing = try db.outings.row(outing_id)
+  stored = try db.replies.row((outing_id, member_id))
+  reply = try stored.read(private_rows.read_as(stored.owner))
+  reply.day else outing.first_moved_from else outing.details.day
+}
+
+// The member has replied for the day that the outing is on now.
+pub spec fn has_replied(db: State, outing_id: Str, member_id: Str) -> Bool {
+  db.outings.row(outing_id) is some(outing)
+    and saved_day(db, outing_id, member_id) == outing.details.day
+}
+
+// A yes counts unless it's for another day, or the member has left the club.
 pub spec fn saved_yes(db: State, outing_id: Str, member_id: Str) -> Conditions? {
+  if not has_replied(db, outing_id, member_id) { return none }
   if db.departures.row(member_id) is not none { return none }
   if saved_answer(db, outing_id, member_id) is some(:yes(conditions)) { conditions } else { none }
 }

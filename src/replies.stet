@@ -4,7 +4,7 @@ import server/backend { Tx, User }
 import server/private_rows { Private }
 import ./access
 import ./outing { Details }
-import ./promises { saved_answer }
+import ./promises { has_replied, saved_answer, saved_day }
 import ./reply { Answer, Reply }
 import ./state { State }
 
@@ -21,14 +21,17 @@ export mutation give(
   // The server always makes this true, but a proof doesn't know that.
   spec is_caller = user.id == (old tx).user_id
   spec is_open = is_on_offer(seen.value, old db, (old tx).now)
-  spec was = access.own_answer(old db, user, seen.value.outing_id)
+  spec was = access.own_reply(old db, user, seen.value.outing_id)?.answer
+  spec was_for_this_day = has_replied(old db, seen.value.outing_id, user.id)
 
-  // What's saved is the answer that they gave, to the outing as they saw it.
+  // What's saved is the answer that they gave, to the outing as they saw it and for that day.
   claim if is_caller and succeeds {
     is_open
       and result == change.over(was)
       and result == saved_answer(db, seen.value.outing_id, user.id)
-      and (result == was or result is some(given) and has_fair_companion(given, old db, user.id))
+      and saved_day(db, seen.value.outing_id, user.id) == seen.value.details.day
+      and ((was_for_this_day and result == was)
+        or result is some(given) and has_fair_companion(given, old db, user.id))
   }
 
   // No fair reply is refused.
@@ -44,11 +47,11 @@ export mutation give(
     "The secretary has just changed this outing. Have another look, and then reply again.",
   )
 
-  saved = access.own_answer(db, user, outing_id)
-  answer = change.over(saved) else fail calls.invalid("Choose yes or no.")
+  saved = access.own_reply(db, user, outing_id)
+  answer = change.over(saved?.answer) else fail calls.invalid("Choose yes or no.")
 
-  // Saving the same answer again mustn't stop the secretary from confirming.
-  if saved == answer { return saved }
+  // Saving the same answer for the same day mustn't stop the secretary from confirming.
+  if saved is some(last) and last.answer == answer and last.is_for_day_of(outing) { return answer }
 
   if answer is :yes(conditions) and conditions.companion is some(companion) {
     check_companion(db, tx.user_id, companion)

@@ -151,9 +151,13 @@ fn has_everyone(db: State, outing_id: Str, cost: Amount, shares: Shares) -> Bool
 fn current_yeses(db: State, outing_id: Str) -> Group {
   claim are_saved_yeses(result, db, outing_id)
 
+  outing = db.outings.get(outing_id) else return Group()
   var yeses = Group()
   for (_, id) in db.replies.all().under(outing_id).keys() {
-    if conditions_of(db, outing_id, id) is some(conditions) and not db.departures.has(id) {
+    if reply_of(db, outing_id, id) is some(reply)
+        and reply.answer is :yes(conditions)
+        and reply.is_for_day_of(outing)
+        and not db.departures.has(id) {
       yeses[id] = conditions
     }
   }

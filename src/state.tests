@@ -192,6 +192,7 @@ test "nobody is confirmed for a day that they didn't say yes to" {
   var before = with_replies(:open)
   put_reply(edit before, "ed", :yes(plain()), given_for: next_week)
   expect broken_by_move(before, all_four()) == rule
+  expect broken_by_move(before, confirmed([("di", 100)])) is none
 
   // An undated reply is for the first day.
   put_reply(edit before, "ed", :yes(plain()), given_for: none)

@@ -9,7 +9,7 @@ import ./shares { Reckoning, Shares, price_each, reckon, reckon_without }
 
 pub type Tally {
   pub readonly cost: Amount,
-  pub readonly replies: Map<Text, Reply>,
+  pub readonly replies: Map<Text, Reply>,  // just those for the day that it's on
 
   // Once a list is confirmed, these three stay as they were then.
   pub readonly former_members: List<Text>,
