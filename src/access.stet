@@ -80,6 +80,11 @@ fn whole_tally(db: State, outing_id: Str, saved: Outing) -> Tally {
   }
 
   claim every id: Text {
+    result.to_reply_again.has(id)
+      == (saved_reply(db, outing_id, id) is not none and not result.replies.has(id))
+  }
+
+  claim every id: Text {
     result.former_members.has(id) == match saved.status {
       :confirmed(list) => list.former_members.has(id)
       :open | :canceled => result.replies.has(id) and db.departures.has(id)
@@ -96,11 +101,13 @@ fn whole_tally(db: State, outing_id: Str, saved: Outing) -> Tally {
   }
 
   var replies = all_replies(db, outing_id)
+  to_reply_again = replies.keys().filter(id => not replies[id].is_for_day_of(saved))
   replies.retain((_, reply) => reply.is_for_day_of(saved))
   departed = replies.keys().filter(id => db.departures.has(id))
   Tally(
     saved.details.cost,
     replies,
+    to_reply_again,
     departed,
     if saved.status is :confirmed(list) { list } else { none },
   )

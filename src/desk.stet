@@ -5,7 +5,7 @@ import ./access
 import ./account { name_of }
 import ./deciding { Proposal }
 import ./group { Conditions, Group, Obstacle, Round }
-import ./outings { Summary, is_place_in, summarize, sums_up }
+import ./outings { Summary, is_place_in, sorted_names, summarize, sums_up }
 import ./promises {
   are_saved_yeses, dropouts, foretells, has_replied, is_fullest_without, is_list_of, is_price_of,
 }
@@ -27,14 +27,15 @@ pub data Respondent {
 pub data Step { head_count: Int, price: Money?, dropouts: List<Dropout> }
 pub data Dropout { who: Respondent, obstacle: Obstacle }
 
-// `respondents` is in order of name, `yet_to_reply` is names, and `knock_ons` has each passenger's,
-// by their id.
+// `respondents` is in order of name, and `knock_ons` has each passenger's, by their id.
+// `yet_to_reply` is names, and `to_reply_again` is those of them who replied for another day.
 pub data Desk {
   summary: Summary,
   proposal: Proposal,
   respondents: List<Respondent>,
   steps: List<Step>,
   yet_to_reply: List<Text>,
+  to_reply_again: List<Text>,
   knock_ons: Map<Text, KnockOn>,
 }
 
@@ -73,7 +74,11 @@ export query overview(staff: Staff, db: State, now: Now, id: Text) -> Desk {
     proposal: Proposal { outing_id: id, revision: db.revision(id), shares: tally.reckoning.shares },
     respondents: respondents.sorted_by(who => who.name.lower_ascii()),
     steps: tally.reckoning.rounds.map(round => step(db, tally, round)),
-    yet_to_reply: silent.map(member_id => name_of(db, member_id)).sorted(),
+    yet_to_reply: sorted_names(db, silent),
+    to_reply_again: sorted_names(
+      db,
+      silent.filter(member_id => tally.to_reply_again.has(member_id)),
+    ),
     knock_ons: tally.knock_ons(),
   }
 }

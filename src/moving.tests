@@ -1,11 +1,13 @@
 // What becomes of the replies when an outing moves to another day.
 import calls { Edit }
 import tasks
+import test_tabs { css }
 import time
-import server/scenarios
+import server/scenarios { becomes_true }
 import ./club { Party, edited, going, moved, party_of_four, reply_call, secretary }
 import ./deciding { confirm_now, look_at }
 import ./desk
+import ./desk { column, open_desk }
 import ./group { only_with, plain }
 import ./main { play }
 import ./outing { Details, day }
@@ -106,5 +108,76 @@ test "when a yes races with a change of day, it never counts for the new one" {
       expect is_moved and going(offer) == ""
       expect (di.notice(offer).answer == Answer.no) != is_taken
     })
+  })
+}
+
+// ## Through the page
+
+test "the secretary is warned before she moves the day, and then sees who has to reply again"
+    with test_tabs {
+  play(() => {
+    Party { offer, ann, di, .. } = party_of_four()
+    tab = open_desk(offer)
+    tab.click("Edit")
+    expect tab.has_text(css("hgroup"), "A new day means new replies")
+    expect tab.has_text(
+      css("hgroup"),
+      "For a different destination, cancel this outing and post it afresh",
+    )
+    tab.type("Cost of the bus", "150")
+    expect tab.count(css(".new-day")) == 0
+    tab.type("Day", "2027-06-08")
+    expect tab.has_text(css(".new-day"), "Only replies for Tuesday, June 8, 2027 will count.")
+    tab.click("Save the changes")
+    expect tab.is_disabled("Confirm the list") and tab.texts(css(".stats dd"))[0] == "0"
+    expect tab.texts(css(".to-reply-again")) == ["Ann, Bo, Cy, and Di"]
+    expect tab.texts(css(".yet-to-reply")) == ["Admin"]
+
+    di.reply_again(Offer { ..offer, details: di.notice(offer).summary.details })
+    secretary().send(Server.people.set_disabled(ann.id, true))
+    tab.reload()
+    expect tab.texts(css(".to-reply-again")) == ["Bo and Cy"]
+    expect column(tab, 1) == ["Di"] and column(tab, 2) == ["Said no"]
+  })
+}
+
+test "a member is told that the day has moved, and one press gives their old answer for it"
+    with test_tabs {
+  play(() => {
+    Party { offer: first, ann, bo, di, .. } = party_of_four()
+    bos_tab = bo.open(first)
+    expect bos_tab.is_visible("Ann will only go if you do.")
+    offer = moved(first, "2027-06-08")
+    expect becomes_true(2s, () => bos_tab.is_visible("Please reply again"))
+    expect bos_tab.count(css(".named-by")) == 0
+
+    tab = ann.client.open_tab("/")
+    expect tab.texts(css(".badge")) == ["Please reply again"]
+    tab.click("Gardens")
+    expect tab.has_text(css(".your-place"), "The day has moved since you replied")
+    expect tab.is_checked("Yes, I'd like to") and tab.value("Only if this person goes too") == bo.id
+    tab.click("Save my reply")
+    expect tab.is_visible("Bo isn't on the list at the moment, so nor are you.")
+
+    dis_tab = di.open(offer)
+    expect dis_tab.is_visible("Please reply again") and dis_tab.is_checked("No, not this time")
+    dis_tab.click("Save my reply")
+    expect dis_tab.is_visible("You said no")
+  })
+}
+
+test "someone who didn't reply again is told why the list was confirmed without them"
+    with test_tabs {
+  play(() => {
+    Party { offer: first, bo, cy, .. } = party_of_four()
+    offer = moved(first, "2027-06-08")
+    bo.reply_again(offer)
+    confirm_now(offer)
+    tab = cy.open(offer)
+    expect tab.is_visible("You're not going")
+    expect tab.has_text(
+      css(".your-place"),
+      "The day moved after you replied, so your reply didn't count.",
+    )
   })
 }

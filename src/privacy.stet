@@ -171,6 +171,7 @@ proof fn standings_agree(one: Tally, other: Tally, viewer: Text) {
   require agree_on_what_is_told(one, other, viewer)
   require one.cost == other.cost and identical(one.yeses.get(viewer), other.yeses.get(viewer))
   require one.replies.has(viewer) == other.replies.has(viewer)
+  require one.to_reply_again.has(viewer) == other.to_reply_again.has(viewer)
   require one.former_members.has(viewer) == other.former_members.has(viewer)
   claim identical(one.standing_of(viewer), other.standing_of(viewer))
 

@@ -9,7 +9,10 @@ import ./shares { Reckoning, Shares, price_each, reckon, reckon_without }
 
 pub type Tally {
   pub readonly cost: Amount,
-  pub readonly replies: Map<Text, Reply>,  // just those for the day that it's on
+
+  // The replies for the day that the outing is on, and the ids of those who replied for another.
+  pub readonly replies: Map<Text, Reply>,
+  pub readonly to_reply_again: List<Text>,
 
   // Once a list is confirmed, these three stay as they were then.
   pub readonly former_members: List<Text>,
@@ -22,8 +25,14 @@ pub type Tally {
 }
 
 // Where one member stands. Someone who is going has a share to pay, and the reply of someone
-// who has left the club isn't counted.
-pub type Place = not_replied | declined | going(Money) | left_out(Obstacle) | not_counted
+// who has left the club isn't counted. Someone whose reply is for another day has to reply again.
+pub type Place =
+  | not_replied
+  | to_reply_again
+  | declined
+  | going(Money)
+  | left_out(Obstacle)
+  | not_counted
 
 // What one person's withdrawal would do. There's no price if nobody would be left.
 pub data KnockOn { others_lost: Int, price: Money? }
@@ -42,10 +51,12 @@ pub data Standing {
 pub fn Tally.new(
   cost: Amount,
   take replies: Map<Text, Reply>,
+  take to_reply_again: List<Text>,
   take departed: List<Text>,
   confirmation: Confirmation?,
 ) -> Tally {
   claim result.cost == cost and identical(result.replies, replies)
+  claim result.to_reply_again == to_reply_again
   claim every id: Text {
     result.current_yeses.get(id) == counted_yes(replies, departed, id)
   }
@@ -68,7 +79,7 @@ pub fn Tally.new(
 
   // What people were told that they owe stands, even if a later release would split it differently.
   if confirmation is some(list) { reckoning.shares = list.shares }
-  Tally { cost, replies, former_members, yeses, reckoning, current_yeses }
+  Tally { cost, replies, to_reply_again, former_members, yeses, reckoning, current_yeses }
 }
 
 fn count_yeses(replies: Map<Text, Reply>, former_members: [Text]) -> Group {
@@ -113,6 +124,7 @@ pub fn Tally.place_of(self, id: Str) -> Place {
   if @reckoning.shares.get(id) is some(share) { return :going(share) }
   if @yeses.get(id) is some(conditions) { return :left_out(@reason_for(conditions)) }
   if @former_members.has(id) { return :not_counted }
+  if @to_reply_again.has(id) { return :to_reply_again }
   if @replies.has(id) { :declined } else { :not_replied }
 }
 

@@ -33,12 +33,21 @@ view DeskScreen(id: Text) at "/outings/{id}/desk" in MemberLayout {
       }
     />
   </section>
-  if @outing.stage is :open and not @desk.yet_to_reply.is_empty() {
-    <section>
-      <h2>"Yet to reply"</h2>
-      <p class="yet-to-reply">{locale.list(@desk.yet_to_reply)}</p>
-    </section>
-  }
+  if @outing.stage is :open and not @desk.yet_to_reply.is_empty() { <YetToReply desk={@desk}/> }
+}
+
+view YetToReply(desk: Desk) {
+  live never_replied = desk.yet_to_reply.filter(name => not desk.to_reply_again.has(name))
+
+  <section>
+    <h2>"Yet to reply"</h2>
+    if not desk.to_reply_again.is_empty() {
+      <h3>"Replied for another day"</h3>
+      <p class="to-reply-again">{locale.list(desk.to_reply_again)}</p>
+      if not @never_replied.is_empty() { <h3>"Never replied"</h3> }
+    }
+    if not @never_replied.is_empty() { <p class="yet-to-reply">{locale.list(@never_replied)}</p> }
+  </section>
 }
 
 view Reasoning(desk: Desk) {

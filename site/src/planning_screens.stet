@@ -47,7 +47,10 @@ view EditOutingScreen(id: Text) at "/outings/{id}/edit" in MemberLayout {
   <hgroup>
     <h1>"Edit the outing"</h1>
     <p>
-      "Everyone's replies will stay. Members are emailed if the destination, day, time, meeting place or cost changes."
+      "A new day means new replies, and any other change keeps them. Members are emailed if the destination, day, time, meeting place or cost changes."
+    </p>
+    <p>
+      "For a different destination, cancel this outing and post it afresh, so that members are asked again."
     </p>
   </hgroup>
   <form
@@ -60,6 +63,11 @@ view EditOutingScreen(id: Text) at "/outings/{id}/edit" in MemberLayout {
     }
   >
     <OutingFields details={edit @draft}/>
+    if @draft.day.value() is some(day) and day != @overview.summary.details.day {
+      <p class="alert warning new-day" role="status">
+        "Only replies for {locale.date(day, :full)} will count. Members who replied for another day will be asked to reply again."
+      </p>
+    }
     <footer>
       <button class="primary">"Save the changes"</button>
       <button type="button" on.click={router.push("/outings/{id}/desk")}>"Go back"</button>

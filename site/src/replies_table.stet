@@ -35,7 +35,7 @@ fn outcome_of(place: Place) -> Outcome {
     :going(_) => :going
     :left_out(_) => :left_out
     :not_counted => :not_counted
-    :declined | :not_replied => :declined
+    :declined | :not_replied | :to_reply_again => :declined
   }
 }
 

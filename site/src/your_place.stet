@@ -1,5 +1,6 @@
 // Tells a member where they stand, in a few words or in full.
 import icons
+import locale
 import ../../share/money { dollars }
 import ../../src/group { Conditions }
 import ../../src/outing { Stage }
@@ -25,6 +26,7 @@ table headline(stage: Stage, place: Place) -> Headline {
   :open      | :left_out(:companion) => Headline("Waiting for your companion", "warning", icons.users)
   :open      | :left_out(:price)     => Headline("Waiting for a lower price", "warning", icons.piggy_bank)
   :open      | :declined             => Headline("You said no", "", icons.circle_x)
+  :open      | :to_reply_again       => Headline("Please reply again", "warning", icons.calendar_days)
   :open      | _                     => Headline("Please reply", "asking", icons.mail)
 }
 
@@ -42,7 +44,7 @@ pub view YourPlace(notice: Notice, clubmates: List<Clubmate>) {
   }
 }
 
-// Returns none for someone who has yet to reply, since the form says all that they need.
+// Returns none for someone who has never replied, since the form says all that they need.
 fn explanation(notice: Notice, clubmates: [Clubmate]) -> Text? {
   conditions = if notice.answer is some(:yes(given)) { given } else { Conditions {} }
   companion = clubmates.first_where(it => it.id == conditions.companion)?.name else "Your companion"
@@ -55,12 +57,15 @@ fn explanation(notice: Notice, clubmates: [Clubmate]) -> Text? {
     (:confirmed, :going(share)) => "Your share is {dollars(share)}. {ask}"
     (:confirmed, :left_out(:companion)) => "{companion} isn't going, so nor are you. {ask}"
     (:confirmed, :left_out(:price)) => "Your share would have been over your limit. {ask}"
+    (:confirmed, :to_reply_again) =>
+      "The day moved after you replied, so your reply didn't count. {ask}"
     (:confirmed, _) => "The list has been confirmed. {ask}"
     (:open, :going(share)) =>
       "Your share would be {dollars(share)}. That can change until the secretary confirms."
     (:open, :left_out(:companion)) => "{companion} isn't on the list at the moment, so nor are you."
     (:open, :left_out(:price)) => why_too_dear(conditions, notice.summary)
     (:open, :declined) => "You can change your mind until the secretary confirms."
+    (:open, :to_reply_again) => "The day has moved since you replied, so your reply doesn't count. It's filled in below. Save it, or change it, for {locale.date(notice.summary.details.day, :full)}."
     (:open, _) => none
   }
 }
