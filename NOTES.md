@@ -45,7 +45,7 @@ The list:
 - When a member is removed from the club, their replies stop counting, and count again if they're welcomed back. A list that's already confirmed stays as it is, but its previews count today's members, since it would have to be reopened for anyone to withdraw.
 - No two members have the same name, since companions are chosen by name. Case, spacing and invisible characters make no difference, and a name that's wholly invisible is refused. An admin who is added by ADMIN_EMAIL starts as "Admin", or "Admin 2" and so on if that's taken.
 - Each member needs an email address of their own, so a couple can't share one. Inviting an address again sends a new link to the same person, and is refused under another name. Once a member has a name, only they can change it.
-- Every member is emailed when an outing is posted or canceled, or its destination, day, time, meeting place or cost changes. Those who said yes are emailed when it's confirmed or reopened. Someone who hasn't accepted their invitation gets none of these.
+- Every member is emailed when an outing is posted or canceled, or its destination, day, time, meeting place or cost changes. A change of plan says whether their own reply stands, and asks again only those whose reply is for another day. Those who said yes for that day are emailed when it's confirmed or reopened. Someone who hasn't accepted their invitation gets none of these.
 - Mail that's held up is worded as it's sent. It's dropped if the bus has left or later news has overtaken it, but a change of plan still goes out after the list is confirmed.
 - A bus costs at most $100,000, and has at most 500 seats. If the seats are left blank, there's no limit on how many go.
 - Admins can demote or remove each other.

@@ -4,7 +4,7 @@ import server/backend { Staff, User }
 import server/private_rows
 import server/store
 import ./outing { Outing }
-import ./promises { are_saved_yeses, is_fullest, saved_answer }
+import ./promises { are_saved_yeses, has_replied, is_fullest, saved_answer, saved_day }
 import ./reply { Reply }
 import ./state { State }
 import ./tally { Standing, Tally, counted_yes }
@@ -56,6 +56,16 @@ pub fn own_reply(db: State, user: User, outing_id: Str) -> Reply? {
 
   stored = try db.replies.get((outing_id, user.id))
   stored.read(private_rows.read_as(user.id))
+}
+
+// Whether a member's reply is for the day that the outing is on, or none if they've never replied.
+// It's for their own mail.
+pub fn reply_stands(db: State, member_id: Str, outing_id: Str) -> Bool? {
+  claim (result == true) == has_replied(db, outing_id, member_id)
+  claim (result is none) == (saved_day(db, outing_id, member_id) is none)
+
+  outing = try db.outings.get(outing_id)
+  saved_reply(db, outing_id, member_id).map(reply => reply.is_for_day_of(outing))
 }
 
 pub fn standing(db: State, user: User, outing_id: Str, saved: Outing) -> Standing {

@@ -8,6 +8,7 @@ import server/backend { Tx }
 import server/jobs
 import server/mail
 import ../share/money { dollars }
+import ./access
 import ./mail_settings { Mailer }
 import ./outing { Outing }
 import ./state { database }
@@ -43,10 +44,12 @@ pub fn send_all() {
 
 // A letter may be held up, so it's written as it's sent, and dropped if it's no longer true.
 fn send(mailer: Mailer, site_url: Href, letter: Letter) {
-  outing = database.state().outings.get(letter.outing_id) else return
+  db = database.state()
+  outing = db.outings.get(letter.outing_id) else return
   member = database.members().get(letter.member_id) else return
   if member.disabled or member.invited or Clock.now() >= outing.leaves_at { return }
-  (subject, opening) = wording(letter, outing) else return
+  reply_stands = access.reply_stands(db, letter.member_id, letter.outing_id)
+  (subject, opening) = wording(letter, outing, reply_stands) else return
 
   address =
     smtp.Address.parse_international(member.name) else fail jobs.give_up(error.other("bad address"))
@@ -62,16 +65,29 @@ fn send(mailer: Mailer, site_url: Href, letter: Letter) {
 }
 
 // Returns the subject and the first paragraph, or none if later news has overtaken this.
-fn wording(letter: Letter, outing: Outing) -> (Text, Text)? {
+// `reply_stands` is none for someone who has never replied.
+fn wording(letter: Letter, outing: Outing, reply_stands: Bool?) -> (Text, Text)? {
+  has_changed = "The destination, day, time, meeting place or cost has changed"
   match (letter.news, outing.status) {
     (:posted, :open) => ("New outing", "Would you like to come? Reply at the link below.")
-    (:changed, :open) => (
+    (:changed, :open) => match reply_stands {
+      some(true) => (
+        "Change of plan",
+        "{has_changed}. Your reply is for the day below, so it stands. Please check it.",
+      )
+      some(false) => (
+        "Please reply again",
+        "The day has moved since you replied, so your reply doesn't count. Please check the plan below, and reply again at the link.",
+      )
+      none => ("Change of plan", "{has_changed}. Would you like to come? Reply at the link below.")
+    }
+    (:changed, :confirmed(_)) if reply_stands == false => (
       "Change of plan",
-      "The destination, day, time, meeting place or cost has changed. Any reply that you gave still stands, so please check it.",
+      "The day moved after you replied, so your reply didn't count, and the list has since been confirmed without you. If you'd like to go, tell the secretary.",
     )
     (:changed, :confirmed(_)) => (
       "Change of plan",
-      "The destination, day, time, meeting place or cost has changed, and the list has since been confirmed. If you'd now reply differently, tell the secretary.",
+      "{has_changed}, and the list has since been confirmed. If you'd now reply differently, tell the secretary.",
     )
     (:reopened, :open) => (
       "Reopened",

@@ -1,12 +1,15 @@
 import calls { Edit, Seen }
+import time
 import server/scenarios { Checkpoint, TestClient, checkpoint, last_as_reply, set_peer, wait }
 import ./account { signed_in }
-import ./club { Member, member, moved, post, reply_call, replying, secretary }
+import ./club {
+  Member, Party, edited, member, moved, party_of_four, post, reply_call, replying, secretary,
+}
 import ./deciding { confirm_now, look_at }
 import ./desk
 import ./group { at_most, plain }
 import ./main { play }
-import ./outing { Details, gardens }
+import ./outing { Confirmation, Details, day, gardens }
 import ./people
 import ./planning
 import ./replies { Offer }
@@ -15,7 +18,7 @@ import ./reply { Answer }
 with scenarios
 
 // Does something, and returns the text of the mail that each of these people then gets, or "".
-fn mail_after(names: [Str], act: fn()) -> List<Text> {
+pub fn mail_after(names: [Str], act: fn()) -> List<Text> {
   wait(1m)
   since = checkpoint()
   act()
@@ -57,20 +60,73 @@ test "everyone who said yes is told their own outcome, and told again if it's un
 test "a change of cost or destination is mailed, but a corrected description isn't" {
   play(() => {
     (_, offer) = (member("ann"), post(gardens()))
-    (edited, is_news) = each(
+    (details, is_news) = each(
       (gardens(cost: 120), true),
       (Details { ..gardens(), title: "Casino" }, true),
       (Details { ..gardens(), description: "Hats!" }, false),
     )
-    editing = Server.planning.update(offer.outing_id, Edit.of(gardens(), edited))
+    editing = Server.planning.update(offer.outing_id, Edit.of(gardens(), details))
     expect mail_after(["ann"], () => _ = secretary().send(editing))[0].contains("has changed")
       == is_news
   })
 }
 
+test "each change of plan asks for a new reply from just those whose reply is for another day" {
+  play(() => {
+    Party { offer: first, cy, .. } = party_of_four()
+    everyone: [Str] = ["ann", "bo", "cy", "di", "admin"]
+    var offer = copy first
+    on_moving = mail_after(everyone, () => offer = moved(offer, "2027-06-08"))
+    expect on_moving.map(gist) == ["again", "again", "again", "again", "invited"]
+    expect on_moving.all(text => text.contains("When: Tuesday, June 8, 2027"))
+
+    cy.reply_again(offer)
+    dearer = Details { ..offer.details, cost: 130 }
+    expect mail_after(everyone, () => offer = edited(offer, dearer)).map(gist)
+      == ["again", "again", "stands", "again", "invited"]
+    expect mail_after(everyone, () => _ = moved(offer, "2027-06-01")).map(gist)
+      == ["stands", "stands", "again", "stands", "invited"]
+  })
+}
+
+// What a letter says about the member's reply.
+fn gist(text: Str) -> Text {
+  phrases: [(Str, Str)] = [
+    ("reply again", "again"),
+    ("stands", "stands"),
+    ("Would you like to come?", "invited"),
+  ]
+  phrases.filter(it => text.contains(it.0)).map(it => it.1).join(" and ")
+}
+
+test "someone whose reply is for another day isn't told that a condition of theirs wasn't met" {
+  play(() => {
+    Party { offer: first, ann, bo, .. } = party_of_four()
+    offer = moved(first, "2027-06-08")
+    for it in [ann, bo] { it.reply_again(offer) }
+    [to_ann, to_cy] = mail_after(["ann", "cy"], () => confirm_now(offer)) else never
+    expect to_ann.contains("Your share of the bus is $60.00.") and to_cy == ""
+  })
+}
+
+test "a change of day that was held up says if the list has been confirmed without them" {
+  outing = Outing {
+    details: gardens(),
+    zone: "UTC",
+    leaves_at: Moment.epoch(),
+    status: :confirmed(Confirmation { shares: Map() }),
+  }
+
+  stands = each(none, some(true), some(false))
+  (_, text) =
+    wording(Letter { outing_id: "1", member_id: "ann", news: :changed }, outing, stands) else never
+  expect text.contains("your reply didn't count") == (stands == false)
+}
+
 test "a confirmation that was held up isn't sent once the list has been reopened" {
   reopened = Outing { details: gardens(), zone: "UTC", leaves_at: Moment.epoch(), status: :open }
-  expect wording(Letter { outing_id: "1", member_id: "ann", news: :confirmed }, reopened) is none
+  expect wording(Letter { outing_id: "1", member_id: "ann", news: :confirmed }, reopened, true)
+    is none
 }
 
 test "someone who was welcomed back is told when the list is reopened" {
@@ -127,13 +183,17 @@ test "someone who has withdrawn isn't told that a condition of theirs wasn't met
 
 // ## Any run of events
 
-// Each happens if it can. A decision confirms an open list, and reopens a confirmed one.
-type Event = new_place | decision | bo_changes_his_mind | bo_leaves_or_returns
+// Each happens if it can. A decision confirms an open list, and reopens a confirmed one. A new
+// day is one of two, so the next moves it back.
+type Event = new_place | new_day | decision | bo_changes_his_mind | bo_leaves_or_returns
 
-// Bo has no conditions. The last three fields are what he has yet to be told.
+// Ann is always going, and Bo has no conditions. The last three fields are what he has yet to be
+// told.
 data Story {
   offer: Offer,
+  ann: Member,
   bo: Member,
+  replied_for: time.Date = gardens().day,
   is_confirmed: Bool = false,
   says_yes: Bool = true,
   is_away: Bool = false,
@@ -142,12 +202,30 @@ data Story {
   unheard_reopenings: Int = 0,
 }
 
+fn Story.reply_stands(self) -> Bool { @replied_for == @offer.details.day }
+
+fn Story.is_going(self) -> Bool { @says_yes and @reply_stands() and not @is_away }
+
 fn Story.go_on(edit self, sue: TestClient, event: Event) {
   match event {
-    :new_place => if not @is_confirmed {
+    :new_place | :new_day => if not @is_confirmed {
       was = copy @offer.details
-      @offer.details.meeting_place = if was == gardens() { "Town square" } else { "Library steps" }
+      if event is :new_day {
+        @offer.details.day = if was.day == gardens().day {
+          day("2027-03-25")
+        } else {
+          gardens().day
+        }
+      } else {
+        @offer.details.meeting_place = if was.meeting_place == "Library steps" {
+          "Town square"
+        } else {
+          "Library steps"
+        }
+      }
+
       _ = sue.send(Server.planning.update(@offer.outing_id, Edit.of(was, @offer.details)))
+      if event is :new_day { @ann.reply_again(@offer) }
       if not @is_away { @unheard_changes += 1 }
     }
     :decision => {
@@ -156,8 +234,8 @@ fn Story.go_on(edit self, sue: TestClient, event: Event) {
         if @is_confirmed { Server.deciding.reopen(seen) } else { Server.deciding.confirm(seen) }
       )
       @is_confirmed = not @is_confirmed
-      @has_unheard_place = @is_confirmed and @says_yes and not @is_away
-      if not @is_confirmed and @says_yes and not @is_away { @unheard_reopenings += 1 }
+      @has_unheard_place = @is_confirmed and @is_going()
+      if not @is_confirmed and @is_going() { @unheard_reopenings += 1 }
     }
     :bo_changes_his_mind => if not @is_confirmed and not @is_away {
       (was, now) = if @says_yes {
@@ -168,6 +246,7 @@ fn Story.go_on(edit self, sue: TestClient, event: Event) {
 
       _ = @bo.client.send(reply_call(@offer, now, was))
       @says_yes = not @says_yes
+      @replied_for = @offer.details.day
     }
     :bo_leaves_or_returns => {
       @is_away = not @is_away
@@ -179,7 +258,13 @@ fn Story.go_on(edit self, sue: TestClient, event: Event) {
 
 fn Story.subjects_due(self) -> List<Text> {
   if @is_away { return [] }
-  List.filled(@unheard_changes, Text("Change of plan"))
+  change: Text = if @is_confirmed or @reply_stands() {
+    "Change of plan"
+  } else {
+    "Please reply again"
+  }
+
+  List.filled(@unheard_changes, change)
     + List.filled(if @is_confirmed { 0 } else { @unheard_reopenings }, Text("Reopened"))
     + List.filled(if @has_unheard_place { 1 } else { 0 }, Text("You're going"))
 }
@@ -192,12 +277,12 @@ fn every_run(length: Int) -> List<List<Event>> {
 test "however long mail is held up, a member hears all that still holds and nothing else" {
   set_time_limit(5m)
   play(() => {
-    (sue, ann) = (secretary(), member("ann").client)
+    (sue, ann) = (secretary(), member("ann"))
     var bo = member("bo")
     for events in every_run(4) {
       id = sue.send(Server.planning.post("UTC", gardens()))
-      var story = Story { offer: Offer { outing_id: id, details: gardens() }, bo }
-      for client in [copy ann, copy bo.client] {
+      var story = Story { offer: Offer { outing_id: id, details: gardens() }, ann, bo }
+      for client in [copy ann.client, copy bo.client] {
         _ = client.send(reply_call(story.offer, :yes(plain())))
       }
 
