@@ -1,0 +1,86 @@
+// Starts the server on data that was saved by the last release whose replies had no day. That
+// release wrote the files in earlier_release/, so don't edit them. They hold two outings, each with
+// a $120 bus:
+// - Gardens is open, and has the replies of `party_of_four`. It was then moved from May 25 to
+//   June 1.
+// - Lighthouse is confirmed for Ann, Cy, Di and Ed, who all said a plain yes. Ed was then removed.
+import server/scenarios { anonymous, checkpoint, kill, start }
+import ./account { mailed_code, signed_in }
+import ./club { Member, edited, going, moved, secretary }
+import ./deciding { confirm_now, look_at }
+import ./desk
+import ./main { play_on }
+import ./outing { Details }
+import ./outings
+import ./people
+import ./replies { Offer }
+import ./reset
+
+with scenarios
+
+const first_file: [u8] = embed "earlier_release/state.0"
+const second_file: [u8] = embed "earlier_release/state.1"
+
+pub fn play_upgraded(scene: fn()) {
+  play_on([("data/state.0", first_file), ("data/state.1", second_file)], () => {
+    choose_password("admin")
+    scene()
+  })
+}
+
+// A scene can't check a real server's password hashes.
+fn choose_password(login: Str) {
+  since = checkpoint()
+  anonymous().send(Server.reset.send_link("{login}@example.com"))
+  anonymous().send(Server.reset.set_password(mailed_code(login, since), "a-password"))
+}
+
+pub fn saved_member(login: Str) -> Member {
+  choose_password(login)
+  Member { client: signed_in(login), id: people.id_of(secretary(), login) }
+}
+
+pub fn saved_outing(title: Str) -> Offer {
+  upcoming = secretary().send(Server.outings.upcoming())
+  found = upcoming.first_where(it => it.details.title == title) else panic("not listed")
+  Offer { outing_id: found.id, details: found.details }
+}
+
+const all_three = "Ann $40.00, Bo $40.00, Cy $40.00"
+
+test "an earlier release's replies are for the day that their outing had at the upgrade" {
+  play_upgraded(() => {
+    var offer = saved_outing("Gardens")
+    expect going(offer) == all_three
+    for date in ["2027-06-08", "2027-05-25", "2027-06-01"] {
+      offer = moved(offer, date)
+      for _ in 0..2 {
+        overview = secretary().send(Server.desk.overview(offer.outing_id))
+        if date == "2027-06-01" {
+          expect going(offer) == all_three and overview.to_reply_again.is_empty()
+        } else {
+          expect overview.to_reply_again == ["Ann", "Bo", "Cy", "Di"]
+          expect confirm_now(offer) fails e and e.message.starts_with("Nobody can go yet")
+        }
+
+        kill()
+        start([])
+      }
+    }
+
+    confirm_now(offer)
+  })
+}
+
+test "saving an earlier release's reply again is a change only on a new day" {
+  play_upgraded(() => {
+    (first, bo) = (saved_outing("Gardens"), saved_member("bo"))
+    revision = look_at(first).value.revision
+    bo.reply_again(first)
+    expect look_at(first).value.revision == revision
+
+    later = moved(edited(first, Details { ..first.details, cost: 140 }), "2027-06-08")
+    bo.reply_again(later)
+    expect going(later) == "Bo $140.00"
+  })
+}
