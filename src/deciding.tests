@@ -20,7 +20,7 @@ pub fn look_at(offer: Offer) -> Seen<Proposal> {
 
 pub fn confirm_now(offer: Offer) { secretary().send(Server.deciding.confirm(look_at(offer))) }
 
-fn stage_of(offer: Offer) -> outing.Stage {
+pub fn stage_of(offer: Offer) -> outing.Stage {
   secretary().send(Server.outings.one(offer.outing_id)).summary.stage
 }
 
