@@ -122,11 +122,22 @@ pub fn shares_are_even(before: State, after: State) -> Bool {
   })
 }
 
-// This is tested as a list is confirmed, so the list stands if a passenger leaves the club later.
+// This is tested as a list is confirmed, and the next as someone leaves. A passenger's companion is
+// on the list too, so the two cover them as well.
 pub fn only_members_confirmed(before: State, after: State) -> Bool {
   after.outings.all_changes(before.outings, (_, _, new_outing) => {
     :confirmed(list) = (new_outing else return true).status else return true
     list.shares.all((member_id, _) => not after.departures.has(member_id))
+  })
+}
+
+pub fn leavers_hold_no_places(before: State, after: State, now: Moment) -> Bool {
+  after.departures.all_changes(before.departures, (member_id, _, left_at) => {
+    left_at is none or after.outings.all().keys().all(id => {
+      outing = after.outings.get(id) else return true
+      :confirmed(list) = outing.status else return true
+      outing.leaves_at <= now or not list.shares.has(member_id)
+    })
   })
 }
 
@@ -176,4 +187,8 @@ pub fn decisions_stand(before: State, after: State) -> Bool {
       :canceled => false
     }
   })
+}
+
+pub fn the_past_stands(before: State, after: State, now: Moment) -> Bool {
+  after.outings.all_old_rows(before.outings, outing => now < outing.leaves_at)
 }

@@ -228,6 +228,12 @@ pub State is saved_state.Stored {
     )
     proved require kept_members
 
+    kept_places = tx.keeps_rule(
+      "someone who leaves the club keeps no place on a bus that hasn't left",
+      rules.leavers_hold_no_places(before, after, tx.now),
+    )
+    proved require kept_places
+
     kept_everyone = tx.keeps_rule(
       "nobody is left out who could have gone",
       rules.nobody_is_left_out(before, after),
@@ -239,5 +245,11 @@ pub State is saved_state.Stored {
       rules.decisions_stand(before, after),
     )
     proved require kept_decisions
+
+    kept_past = tx.keeps_rule(
+      "an outing doesn't change once its time has passed",
+      rules.the_past_stands(before, after, tx.now),
+    )
+    proved require kept_past
   }
 }

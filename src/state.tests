@@ -146,8 +146,8 @@ fn all_four(bo: Money = 25, cy: Money = 25, di: Money = 25, ed: Money = 25) -> S
 
 // Returns the first rule that this edit by Di, who is a secretary, breaks. A bad list often breaks
 // several, so a test that only expected a refusal wouldn't miss one of them.
-fn broken_by(before: State, make_edit: fn(edit State)) -> Text? {
-  var after = copy before, tx = saved_state.fake_tx("di", Moment.epoch(), secretary)
+fn broken_by(before: State, now: Moment = Moment.epoch(), make_edit: fn(edit State)) -> Text? {
+  var after = copy before, tx = saved_state.fake_tx("di", now, secretary)
   make_edit(edit after)
   saved_state.run_rules(before, after, edit tx)
   tx.broken_rule.map(error => Text("{error.text()}"))
@@ -263,6 +263,21 @@ test "leaving or coming back raises the revision of each open outing that's been
   expect broken_by(before, current => _ = current.departures.remove("ed")) == rule
   expect broken_by(before, current => current.set_departure("ed", none)) is none
   expect broken_by(before, current => current.departures.put("stranger", departure)) is none
-  expect broken_by(with_replies(all_four()), current => current.departures.put("bo", departure))
+  expect broken_by(with_replies(all_four()), current => current.departures.put("ann", departure))
     is none
+}
+
+test "someone who leaves the club keeps no place on a bus that hasn't left" {
+  settled = with_replies(all_four())
+  expect broken_by(settled, departure - 1s, current => current.departures.put("cy", departure))
+    == "someone who leaves the club keeps no place on a bus that hasn't left"
+  expect broken_by(settled, departure, current => current.departures.put("cy", departure)) is none
+}
+
+test "an outing doesn't change once its time has passed" {
+  settled = with_replies(all_four())
+  expect broken_by(settled, departure - 1s, current => current.put_outing("1", open_outing()))
+    is none
+  expect broken_by(settled, departure, current => current.put_outing("1", open_outing()))
+    == "an outing doesn't change once its time has passed"
 }
