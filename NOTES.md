@@ -5,7 +5,6 @@ The brief is silent on these. Each has the answer that the app gives today.
 - **What if more people are going than the bus seats?** Nobody is bumped, since the brief gives no order to bump them in. The secretary can't confirm until she hires a larger bus or somebody withdraws.
 - **What if a member drops out after the list is confirmed?** They ask the secretary, who reopens the outing. They change their reply, and she confirms again at the new price. The app doesn't record who has paid.
 - **What about a member who has no email, or won't use the app?** They can't be on a list, because nobody may reply for anyone else.
-- **What if a confirmed passenger is removed from the club?** They stay on the list with their share, and anyone who needs them stays confirmed. The desk still shows them as going. The alternative is to reopen the outing, or to warn her there.
 - **May a member work out another's limit?** Roughly, they can: they say no, see who leaves the list at the higher price, and say yes again. The alternative is to hide who is going until the list is confirmed.
 - **Which currency?** Dollars, since the brief speaks of cents.
 
@@ -28,6 +27,8 @@ The list:
 8. Nobody is confirmed without a seat.
 9. Only a secretary posts or changes an outing.
 10. A preview changes nothing, and shows what a real withdrawal would do.
+11. Until the bus leaves, everyone on a confirmed list is still in the club, and so is their companion. A list that an earlier release left with a removed passenger stays as it was saved.
+12. Nothing that's saved of an outing changes once it's canceled or its time has passed.
 
 ## Other rules that people will notice
 - A reply names at most one companion, who has to be another current member. Three friends can name each other in a ring.
@@ -42,7 +43,8 @@ The list:
 - Any other edit keeps the replies, even a new cost or destination. A reply from a screen that shows the old details is refused.
 - Saving the same answer again isn't a change, unless it's for a new day. Then it's a new reply, so it's refused if its companion has since left the club.
 - Removing or welcoming back a member stops a Confirm from an older desk even if their reply is for another day, by rule 5.
-- When a member is removed from the club, their replies stop counting, and count again if they're welcomed back. A list that's already confirmed stays as it is, but its previews count today's members, since it would have to be reopened for anyone to withdraw.
+- When a member is removed from the club, their replies stop counting, and count again if they're welcomed back. Welcoming them back confirms nothing and reopens nothing.
+- Removing a member reopens every confirmed outing on which they're a passenger and whose bus hasn't left, in the same change and with Reopen's mail, which they don't get. Any other confirmed list stays as it is, but its previews count today's members, since it would have to be reopened for anyone to withdraw.
 - No two members have the same name, since companions are chosen by name. Case, spacing and invisible characters make no difference, and a name that's wholly invisible is refused. An admin who is added by ADMIN_EMAIL starts as "Admin", or "Admin 2" and so on if that's taken.
 - Each member needs an email address of their own, so a couple can't share one. Inviting an address again sends a new link to the same person, and is refused under another name. Once a member has a name, only they can change it.
 - Every member is emailed when an outing is posted or canceled, or its destination, day, time, meeting place or cost changes. A change of plan says whether their own reply stands, and asks again only those whose reply is for another day. Those who said yes for that day are emailed when it's confirmed or reopened. Someone who hasn't accepted their invitation gets none of these.

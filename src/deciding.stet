@@ -75,8 +75,14 @@ export mutation reopen(staff: Staff, edit db: State, edit tx: Tx, seen: Seen<Pro
   outing = as_seen(db, staff, seen, tx.now)
   if outing.status is not :confirmed(_) { fail calls.invalid("This outing is already open.") }
   id = seen.value.outing_id
-  letters.announce(edit tx, id, :reopened, access.tally(db, staff, id, outing).current_yeses.keys())
   db.put_outing(id, Outing { ..outing, status: :open })
+  announce_reopening(staff, db, edit tx, id)
+}
+
+// Mails today's members who said yes.
+pub fn announce_reopening(staff: Staff, db: State, edit tx: Tx, id: Str) {
+  tally = access.tally(db, staff, id, access.outing_to_run(db, staff, id))
+  letters.announce(edit tx, id, :reopened, tally.current_yeses.keys())
 }
 
 export mutation cancel(staff: Staff, edit db: State, edit tx: Tx, seen: Seen<Proposal>) {

@@ -124,7 +124,7 @@ test "when a withdrawal races with confirming, just one of them happens" {
   })
 }
 
-test "when a removal races with confirming, she saves the list that she saw or nothing" {
+test "when a removal races with confirming, nobody who has left stays confirmed" {
   play(() => {
     (sue, offer) = (secretary(), post(gardens()))
     ann = replying("ann", offer, :yes(plain()))
@@ -132,11 +132,9 @@ test "when a removal races with confirming, she saves the list that she saw or n
     seen = look_at(offer)
     rivals = [Server.deciding.confirm(seen), Server.people.set_disabled(ann.id, true)]
     simulate(only: [], () => {
-      [is_confirmed, is_removed] =
-        tasks.map(rivals, call => sue.post_call(call).status() < 300) else never
+      [_, is_removed] = tasks.map(rivals, call => sue.post_call(call).status() < 300) else never
       shown = sue.send(Server.desk.overview(offer.outing_id))
-      expect is_removed and (shown.summary.stage is :confirmed) == is_confirmed
-      expect shown.proposal.shares.size == if is_confirmed { 2 } else { 1 }
+      expect is_removed and shown.summary.stage is :open and shown.proposal.shares.size == 1
     })
   })
 }

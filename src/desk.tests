@@ -9,6 +9,7 @@ import ./outing { gardens }
 import ./people
 import ./replies { Offer }
 import ./reply { Answer }
+import ./upgrade { play_upgraded, saved_member, saved_outing }
 
 with scenarios
 
@@ -172,18 +173,14 @@ test "several withdrawals can be tried at once" with test_tabs {
   })
 }
 
-test "a confirmed list's preview allows for a passenger who has left the club since"
+test "a confirmed list's preview allows for a passenger whom an earlier release removed"
     with test_tabs {
-  play(() => {
-    (sue, offer) = (secretary(), post(gardens(cost: 120)))
-    ann = replying("ann", offer, :yes(plain()))
-    bo = replying("bo", offer, :yes(plain()))
-    for name in ["cy", "di"] { _ = replying(name, offer, :yes(plain())) }
-    confirm_now(offer)
-    sue.send(Server.people.set_disabled(bo.id, true))
+  play_upgraded(() => {
+    (sue, offer, ann) = (secretary(), saved_outing("Lighthouse"), saved_member("ann"))
     tab = open_desk(offer)
-    expect column(tab, 7)[..2] == ["1 more drops out", "Nobody else drops out"]
-    tab.click("What if ann withdraws?")
+    expect column(tab, 7)
+      == ["1 more drops out", "1 more drops out", "1 more drops out", "Nobody else drops out"]
+    tab.click("What if Ann withdraws?")
     expect steps_in(tab, ".what-if") == ["1 person withdraws", "2 people can go, at $60.00 each"]
     expect tab.has_text(css(".what-if"), "left the club or come back")
 

@@ -183,7 +183,8 @@ test "someone who has withdrawn isn't told that a condition of theirs wasn't met
 
 // ## Any run of events
 
-// Each happens if it can. A decision confirms an open list, and reopens a confirmed one. A new
+// Each happens if it can. Bo's leaving reopens a list that he's on.
+// A decision confirms an open list, and reopens a confirmed one. A new
 // day is one of two, so the next moves it back.
 type Event = new_place | new_day | decision | bo_changes_his_mind | bo_leaves_or_returns
 
@@ -249,6 +250,7 @@ fn Story.go_on(edit self, sue: TestClient, event: Event) {
       @replied_for = @offer.details.day
     }
     :bo_leaves_or_returns => {
+      if @is_confirmed and @is_going() { (@is_confirmed, @has_unheard_place) = (false, false) }
       @is_away = not @is_away
       sue.send(Server.people.set_disabled(@bo.id, @is_away))
       if not @is_away { @bo.client = signed_in("bo") }

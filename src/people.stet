@@ -11,6 +11,8 @@ import server/password_reset
 import ./account
 import ./account { UserName }
 import ./account_mail
+import ./deciding
+import ./promises { holds_place, is_reopened_if }
 import ./roles
 import ./roles { Role }
 import ./state { database, State, is_same_name }
@@ -102,7 +104,7 @@ export mutation set_role(staff: Staff, edit _db: State, edit tx: Tx, id: Text, r
 }
 
 // For someone who has left. They're signed out and can't sign in, and their replies stop counting,
-// since nobody else could take one back.
+// since nobody else could take one back. Any list that they have a place on is reopened.
 export mutation set_disabled(
   staff: Staff,
   edit db: State,
@@ -112,9 +114,20 @@ export mutation set_disabled(
 ) {
   claim if succeeds { db.departures.has(id) == is_disabled }
 
+  // Removing someone reopens just the lists that they have a place on, and welcoming them back
+  // none.
+  claim if succeeds {
+    every outing_id: Text {
+      should = is_disabled and holds_place(old db, outing_id, id, (old tx).now)
+      is_reopened_if(should, old db, db, outing_id)
+    }
+  }
+
   if is_disabled {
     members.disable(edit tx, id, members.as_staff(staff), database)
+    reopened = db.places_of(id, tx.now)
     db.set_departure(id, tx.now)
+    for outing_id in reopened { deciding.announce_reopening(staff, db, edit tx, outing_id) }
   } else {
     members.enable(edit tx, id, members.as_staff(staff), database)
     db.set_departure(id, none)

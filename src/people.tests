@@ -126,16 +126,18 @@ test "a former member's yes stops counting, and so does that of someone who need
   })
 }
 
-test "a confirmed list stays as it is when people leave or come back" with scenarios {
+test "a confirmed list stays as it is when people who aren't on it leave or come back"
+    with scenarios {
   play(() => {
     (sue, offer) = (secretary(), post(gardens()))
-    (ann, bo) = (replying("ann", offer, :yes(plain())), replying("bo", offer, :yes(plain())))
+    (ann, _) = (replying("ann", offer, :yes(plain())), replying("bo", offer, :yes(plain())))
+    cy = replying("cy", offer, :yes(only_with(ann.id)))
     sue.send(Server.people.set_disabled(ann.id, true))
     confirm_now(offer)
     sue.send(Server.people.set_disabled(ann.id, false))
-    sue.send(Server.people.set_disabled(bo.id, true))
+    sue.send(Server.people.set_disabled(cy.id, true))
     respondents = sue.send(Server.desk.overview(offer.outing_id)).respondents
-    expect respondents.map(who => who.place) == [:not_counted, :going(100)]
+    expect respondents.map(who => who.place) == [:not_counted, :going(100), :left_out(:companion)]
   })
 }
 

@@ -4,7 +4,7 @@ import time
 import server/private_rows
 import ../share/money { Amount, Money }
 import ./group { Conditions, Group }
-import ./outing { Outing }
+import ./outing { Outing, Status }
 import ./reply { Answer }
 import ./shares { Shares, price_each }
 import ./state { State }
@@ -136,6 +136,19 @@ pub spec fn is_list_of(shares: Shares, db: State, outing_id: Str, outing: Outing
     :confirmed(list) => identical(shares, list.shares)
     :open | :canceled => follows_from_replies(shares, db, outing_id, outing.details.cost)
   }
+}
+
+// The member is a passenger on this outing's confirmed list, and its bus hasn't left.
+pub spec fn holds_place(db: State, outing_id: Str, member_id: Str, now: Moment) -> Bool {
+  outing = db.outings.row(outing_id) else return false
+  outing.status is :confirmed(list) and list.shares.has(member_id) and now < outing.leaves_at
+}
+
+// The outing has been reopened if it `should` be, and is otherwise as it was.
+pub spec fn is_reopened_if(should: Bool, before: State, after: State, outing_id: Str) -> Bool {
+  was = before.outings.row(outing_id) else return after.outings.row(outing_id) is none
+  status = if should { Status.open } else { was.status }
+  identical(after.outings.row(outing_id), some(Outing { ..was, status }))
 }
 
 // ## Lemmas

@@ -6,6 +6,7 @@ import server/private_rows { Private }
 import server/saved_state
 import server/store
 import ./outing { Outing }
+import ./promises { holds_place, is_reopened_if }
 import ./reply { Reply }
 import ./roles { Role }
 import ./rules
@@ -72,39 +73,75 @@ pub fn State.put_outing(edit self, id: Str, take outing: Outing) {
 }
 
 // Records when a member left, or with none that they haven't. That decides whether their replies
-// count, so it's a change to each open outing that they've replied to.
+// count, so it's a change to each open outing that they've replied to. Leaving also reopens each
+// list that they have a place on.
 pub fn State.set_departure(edit self, member_id: Str, left_at: Moment?) {
   if @departures.has(member_id) != (left_at is not none) { @revise_outings_of(member_id) }
 
   if left_at is some(moment) {
     @departures.put(member_id, moment)
+    @reopen_all(@places_of(member_id, moment))
   } else {
     @departures.remove(member_id)
+  }
+}
+
+// The ids of the confirmed outings, still to come, on which this member is a passenger. The soonest
+// is first.
+pub fn State.places_of(self, member_id: Str, now: Moment) -> List<Text> {
+  claim every id: Text { result.has(id) == holds_place(self, id, member_id, now) }
+
+  to_come = @outings.all_by(it => it.leaves_at).after(now).keys()
+  to_come.filter(id => {
+    @outings.get(id)?.status is some(:confirmed(list)) and list.shares.has(member_id)
+  })
+}
+
+fn State.reopen_all(edit self, ids: [Text]) {
+  claim identical(self, State { ..old self, outings: @outings, revisions: @revisions })
+  claim every id: Text { is_reopened_if(ids.has(id), old self, self, id) }
+  claim every id: Text { is_revised_if(ids.has(id), old self, self, id) }
+
+  for done, id in ids {
+    invariant identical(self, State { ..old self, outings: @outings, revisions: @revisions })
+    invariant every other: Text {
+      is_reopened_if(ids[..done].has(other), old self, self, other)
+    }
+
+    invariant every other: Text { is_revised_if(ids[..done].has(other), old self, self, other) }
+
+    outing = @outings.get(id) else panic("its id was just listed")
+    @put_outing(id, Outing { ..outing, status: :open })
   }
 }
 
 fn State.revise_outings_of(edit self, member_id: Str) {
   claim identical(self, State { ..old self, revisions: @revisions })
   claim every id: Text {
-    if @has_open_reply(id, member_id) {
-      @revision(id) > (old self).revision(id)
-    } else {
-      @revisions.row(id) == (old self).revisions.row(id)
-    }
+    is_revised_if(@has_open_reply(id, member_id), old self, self, id)
   }
 
   ids = @outings.all().keys()
   for done, id in ids {
     invariant identical(self, State { ..old self, revisions: @revisions })
     invariant every other: Text {
-      if ids[..done].has(other) and @has_open_reply(other, member_id) {
-        @revision(other) > (old self).revision(other)
-      } else {
-        @revisions.row(other) == (old self).revisions.row(other)
-      }
+      is_revised_if(
+        ids[..done].has(other) and @has_open_reply(other, member_id),
+        old self,
+        self,
+        other,
+      )
     }
 
     if @has_open_reply(id, member_id) { @next_revision(id) }
+  }
+}
+
+spec fn is_revised_if(should: Bool, before: State, after: State, outing_id: Str) -> Bool {
+  if should {
+    after.revision(outing_id) > before.revision(outing_id)
+  } else {
+    after.revisions.row(outing_id) == before.revisions.row(outing_id)
   }
 }
 

@@ -7,7 +7,7 @@
 import server/scenarios { anonymous, checkpoint, kill, start }
 import ./account { mailed_code, signed_in }
 import ./club { Member, edited, going, moved, secretary }
-import ./deciding { confirm_now, look_at }
+import ./deciding { confirm_now, look_at, stage_of }
 import ./desk
 import ./main { play_on }
 import ./outing { Details }
@@ -82,5 +82,17 @@ test "saving an earlier release's reply again is a change only on a new day" {
     later = moved(edited(first, Details { ..first.details, cost: 140 }), "2027-06-08")
     bo.reply_again(later)
     expect going(later) == "Bo $140.00"
+  })
+}
+
+test "a list that an earlier release left with a removed passenger stays, even as they come back" {
+  play_upgraded(() => {
+    (sue, offer) = (secretary(), saved_outing("Lighthouse"))
+    if each(false, true) {
+      sue.send(Server.people.set_disabled(people.id_of(sue, "ed"), false))
+    }
+
+    expect going(offer) == "Ann $30.00, Cy $30.00, Di $30.00, Ed $30.00"
+    expect stage_of(offer) is :confirmed
   })
 }

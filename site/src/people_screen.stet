@@ -75,7 +75,7 @@ view PersonMenu(person: Person, is_admin: Bool) {
   fn remove() {
     is_sure = await dialog.confirm(
       "Remove {person.name} from the club?",
-      detail: "They won't be able to sign in, and their replies will stop counting. Lists that are already confirmed stay as they are until you reopen them.",
+      detail: "They won't be able to sign in, and their replies will stop counting. Any confirmed list that they're on will be reopened, unless its bus has left.",
       accept: "Yes, remove",
       is_destructive: true,
     )
