@@ -44,7 +44,7 @@ The list:
 - Saving the same answer again isn't a change, unless it's for a new day. Then it's a new reply, so it's refused if its companion has since left the club.
 - Removing or welcoming back a member stops a Confirm from an older desk even if their reply is for another day, by rule 5.
 - When a member is removed from the club, their replies stop counting, and count again if they're welcomed back. Welcoming them back confirms nothing and reopens nothing.
-- Removing a member reopens every confirmed outing on which they're a passenger and whose bus hasn't left, in the same change and with Reopen's mail, which they don't get. Any other confirmed list stays as it is, but its previews count today's members, since it would have to be reopened for anyone to withdraw.
+- Removing a member reopens every confirmed outing on which they're a passenger and whose bus hasn't left, in the same change and with Reopen's mail, which they don't get. The secretary is first shown those outings, and the removal is refused if they've changed by the time that she agrees. Any other confirmed list stays as it is, but its previews count today's members, since it would have to be reopened for anyone to withdraw.
 - No two members have the same name, since companions are chosen by name. Case, spacing and invisible characters make no difference, and a name that's wholly invisible is refused. An admin who is added by ADMIN_EMAIL starts as "Admin", or "Admin 2" and so on if that's taken.
 - Each member needs an email address of their own, so a couple can't share one. Inviting an address again sends a new link to the same person, and is refused under another name. Once a member has a name, only they can change it.
 - Every member is emailed when an outing is posted or canceled, or its destination, day, time, meeting place or cost changes. A change of plan says whether their own reply stands, and asks again only those whose reply is for another day. Those who said yes for that day are emailed when it's confirmed or reopened. Someone who hasn't accepted their invitation gets none of these.

@@ -3,7 +3,7 @@ import server/access_test { Customer }
 import server/scenarios { anonymous }
 import server/two_worlds
 import ./account { joined, signed_in }
-import ./club { member, post, reply_call }
+import ./club { member, post, removal_call, reply_call }
 import ./group { Conditions, at_most, only_with, plain }
 import ./main { play }
 import ./outing { Details, gardens }
@@ -98,7 +98,7 @@ test "the reason that a member is given says nothing of their companion's reply"
 // List what a lower role may use after `except`, so that a route that's added later is refused too.
 const only_for_admins = """
   /_calls/people/* except /_calls/people/list /_calls/people/invite /_calls/people/withdraw
-  /_calls/people/set_disabled
+  /_calls/people/removal /_calls/people/remove /_calls/people/welcome_back
   """
 
 // This is called for each of two users, on one server. If the test can't make an export work, it
@@ -114,6 +114,6 @@ fn set_up_users(name: Str) -> Customer {
     staff: [copy admin, copy clerk],  // They may see every user's data.
     staff_only: ["/_calls/people/*", "/_calls/planning/*", "/_calls/desk/*", "/_calls/deciding/*"],
     refused: [(signed_out, "/_calls/account/my_name"), (clerk, only_for_admins)],
-    leavers: [(leaver, admin.new_call(Server.people.set_disabled(leaver_id, true)))],
+    leavers: [(leaver, admin.new_call(removal_call(leaver_id)))],
   }
 }

@@ -62,6 +62,13 @@ pub fn moved(offer: Offer, date: Str) -> Offer {
   edited(offer, Details { ..offer.details, day: day(date) })
 }
 
+// The call that the secretary's page makes, once she has seen what it would reopen.
+pub fn removal_call(id: Str) -> ExportCall<()> {
+  Server.people.remove(Seen.of(secretary().send(Server.people.removal(id))))
+}
+
+pub fn remove_member(id: Str) { secretary().send(removal_call(id)) }
+
 pub data Party { offer: Offer, ann: Member, bo: Member, cy: Member, di: Member }
 
 // Gardens is on June 1, with a $120 bus. Ann goes only with Bo, Cy would pay up to $70, and Di says

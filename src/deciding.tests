@@ -1,7 +1,7 @@
 import tasks
 import test_tabs { css }
 import server/scenarios { anonymous, becomes_true, kill, start, wait }
-import ./club { member, post, reply_call, replying, secretary }
+import ./club { member, post, removal_call, remove_member, reply_call, replying, secretary }
 import ./desk { open_desk }
 import ./group { at_most, only_with, plain }
 import ./main { play }
@@ -63,12 +63,15 @@ test "confirming fails if someone who replied has left or come back, even if the
     (sue, offer) = (secretary(), post(gardens()))
     (ann, bo) = (replying("ann", offer, :yes(plain())), replying("bo", offer, :yes(at_most(5))))
     case = each("left out and removed", "removed and welcomed back", "welcomed back")
-    if case == "welcomed back" { sue.send(Server.people.set_disabled(bo.id, true)) }
+    if case == "welcomed back" { remove_member(bo.id) }
     seen = look_at(offer)
     match case {
-      "left out and removed" => sue.send(Server.people.set_disabled(bo.id, true))
-      "welcomed back" => sue.send(Server.people.set_disabled(bo.id, false))
-      else => for is_out in [true, false] { sue.send(Server.people.set_disabled(ann.id, is_out)) }
+      "left out and removed" => remove_member(bo.id)
+      "welcomed back" => sue.send(Server.people.welcome_back(bo.id))
+      else => {
+        remove_member(ann.id)
+        sue.send(Server.people.welcome_back(ann.id))
+      }
     }
 
     expect look_at(offer).value.shares == seen.value.shares
@@ -82,9 +85,9 @@ test "removing someone who hasn't replied, or who had already left, doesn't stop
     (sue, offer) = (secretary(), post(gardens()))
     _ = replying("ann", offer, :yes(plain()))
     (bo, cy) = (replying("bo", offer, :no), replying("cy", post(gardens()), :no))
-    sue.send(Server.people.set_disabled(bo.id, true))
+    remove_member(bo.id)
     seen = look_at(offer)
-    for leaver in [bo, cy] { sue.send(Server.people.set_disabled(leaver.id, true)) }
+    for leaver in [bo, cy] { remove_member(leaver.id) }
     sue.send(Server.deciding.confirm(seen))
   })
 }
@@ -124,17 +127,19 @@ test "when a withdrawal races with confirming, just one of them happens" {
   })
 }
 
-test "when a removal races with confirming, nobody who has left stays confirmed" {
+test "when a removal races with confirming, just one of them happens" {
   play(() => {
     (sue, offer) = (secretary(), post(gardens()))
     ann = replying("ann", offer, :yes(plain()))
     _ = replying("bo", offer, :yes(plain()))
     seen = look_at(offer)
-    rivals = [Server.deciding.confirm(seen), Server.people.set_disabled(ann.id, true)]
+    rivals = [Server.deciding.confirm(seen), removal_call(ann.id)]
     simulate(only: [], () => {
-      [_, is_removed] = tasks.map(rivals, call => sue.post_call(call).status() < 300) else never
+      [is_confirmed, is_removed] =
+        tasks.map(rivals, call => sue.post_call(call).status() < 300) else never
       shown = sue.send(Server.desk.overview(offer.outing_id))
-      expect is_removed and shown.summary.stage is :open and shown.proposal.shares.size == 1
+      expect is_removed != is_confirmed and (shown.summary.stage is :confirmed) == is_confirmed
+      expect shown.proposal.shares.size == if is_confirmed { 2 } else { 1 }
     })
   })
 }

@@ -1,7 +1,7 @@
 import test_tabs { BrowserTab, css }
 import server/scenarios { becomes_true, wait }
 import ./account { signed_in }
-import ./club { Member, busy_outing, member, post, reply_call, replying, secretary }
+import ./club { Member, busy_outing, member, post, remove_member, reply_call, replying, secretary }
 import ./deciding { confirm_now, look_at }
 import ./group { at_most, only_with, plain }
 import ./main { play }
@@ -200,9 +200,9 @@ test "a confirmed list's preview allows for those who have been welcomed back" w
       replying("ed", offer, :yes(at_most(25))),
     ]
 
-    for it in away { sue.send(Server.people.set_disabled(it.id, true)) }
+    for it in away { remove_member(it.id) }
     confirm_now(offer)
-    for it in away { sue.send(Server.people.set_disabled(it.id, false)) }
+    for it in away { sue.send(Server.people.welcome_back(it.id)) }
     tab = open_desk(offer)
     tab.click("What if ann withdraws?")
     expect steps_in(tab, ".what-if")[2..]

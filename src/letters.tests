@@ -3,7 +3,8 @@ import time
 import server/scenarios { Checkpoint, TestClient, checkpoint, last_as_reply, set_peer, wait }
 import ./account { signed_in }
 import ./club {
-  Member, Party, edited, member, moved, party_of_four, post, reply_call, replying, secretary,
+  Member, Party, edited, member, moved, party_of_four, post, removal_call, remove_member,
+  reply_call, replying, secretary,
 }
 import ./deciding { confirm_now, look_at }
 import ./desk
@@ -33,7 +34,7 @@ pub fn mail_after(names: [Str], act: fn()) -> List<Text> {
 test "a new outing is mailed to members, but not to one who has left" {
   play(() => {
     (_, bo) = (member("ann"), member("bo"))
-    secretary().send(Server.people.set_disabled(bo.id, true))
+    remove_member(bo.id)
     [to_ann, to_bo] = mail_after(["ann", "bo"], () => _ = post(gardens())) else never
     expect to_ann.contains("When: Thursday, March 18, 2027, at 8:30") and to_ann.contains("$100.00")
     expect to_ann.contains("https://app.example/outings/") and to_bo == ""
@@ -133,9 +134,9 @@ test "someone who was welcomed back is told when the list is reopened" {
   play(() => {
     (sue, offer) = (secretary(), post(gardens()))
     (_, bo) = (replying("ann", offer, :yes(plain())), replying("bo", offer, :yes(plain())))
-    sue.send(Server.people.set_disabled(bo.id, true))
+    remove_member(bo.id)
     confirm_now(offer)
-    sue.send(Server.people.set_disabled(bo.id, false))
+    sue.send(Server.people.welcome_back(bo.id))
     expect mail_after(["bo"], () => sue.send(Server.deciding.reopen(look_at(offer))))[0]
       .contains("reopened the list")
   })
@@ -252,7 +253,7 @@ fn Story.go_on(edit self, sue: TestClient, event: Event) {
     :bo_leaves_or_returns => {
       if @is_confirmed and @is_going() { (@is_confirmed, @has_unheard_place) = (false, false) }
       @is_away = not @is_away
-      sue.send(Server.people.set_disabled(@bo.id, @is_away))
+      sue.send(if @is_away { removal_call(@bo.id) } else { Server.people.welcome_back(@bo.id) })
       if not @is_away { @bo.client = signed_in("bo") }
     }
   }

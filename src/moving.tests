@@ -4,14 +4,13 @@ import tasks
 import test_tabs { css }
 import time
 import server/scenarios { becomes_true }
-import ./club { Party, edited, going, moved, party_of_four, reply_call, secretary }
+import ./club { Party, edited, going, moved, party_of_four, remove_member, reply_call, secretary }
 import ./deciding { confirm_now, look_at }
 import ./desk
 import ./desk { column, open_desk }
 import ./group { only_with, plain }
 import ./main { play }
 import ./outing { Details, day }
-import ./people
 import ./planning
 import ./replies { Offer }
 import ./reply { Answer }
@@ -85,7 +84,7 @@ test "an old answer can't be given again if its companion has left the club" {
   play(() => {
     Party { offer: first, ann, bo, .. } = party_of_four()
     offer = moved(first, "2027-06-08")
-    secretary().send(Server.people.set_disabled(bo.id, true))
+    remove_member(bo.id)
     expect ann.reply_again(offer) fails e and e.message == "That companion isn't in the club."
   })
 }
@@ -134,7 +133,7 @@ test "the secretary is warned before she moves the day, and then sees who has to
     expect tab.texts(css(".yet-to-reply")) == ["Admin"]
 
     di.reply_again(Offer { ..offer, details: di.notice(offer).summary.details })
-    secretary().send(Server.people.set_disabled(ann.id, true))
+    remove_member(ann.id)
     tab.reload()
     expect tab.texts(css(".to-reply-again")) == ["Bo and Cy"]
     expect column(tab, 1) == ["Di"] and column(tab, 2) == ["Said no"]

@@ -4,10 +4,12 @@
 //
 // Nothing here sets a password or an address, since whoever can do that can sign in as anyone, and
 // read what's private to them. People choose their own passwords, by a link that's mailed to them.
-import calls
-import server/backend { After, Staff, Tx }
+import calls { Seen }
+import time
+import server/backend { After, Now, Staff, Tx }
 import server/members
 import server/password_reset
+import ./access
 import ./account
 import ./account { UserName }
 import ./account_mail
@@ -103,33 +105,64 @@ export mutation set_role(staff: Staff, edit _db: State, edit tx: Tx, id: Text, r
   members.set_role(edit tx, id, role.rank(), members.as_staff(staff), database)
 }
 
-// For someone who has left. They're signed out and can't sign in, and their replies stop counting,
-// since nobody else could take one back. Any list that they have a place on is reopened.
-export mutation set_disabled(
-  staff: Staff,
-  edit db: State,
-  edit tx: Tx,
-  id: Text,
-  is_disabled: Bool,
-) {
-  claim if succeeds { db.departures.has(id) == is_disabled }
+// What the secretary is shown before she removes someone. The soonest outing is first.
+pub data Removal { member_id: Text, reopens: List<Booking> }
+pub data Booking { outing_id: Text, title: Text, day: time.Date }
 
-  // Removing someone reopens just the lists that they have a place on, and welcoming them back
-  // none.
+export query removal(staff: Staff, db: State, now: Now, id: Text) -> Removal {
   claim if succeeds {
-    every outing_id: Text {
-      should = is_disabled and holds_place(old db, outing_id, id, (old tx).now)
-      is_reopened_if(should, old db, db, outing_id)
+    result.member_id == id and every outing_id: Text {
+      is_named_in(result, outing_id) == holds_place(db, outing_id, id, now)
     }
   }
 
-  if is_disabled {
-    members.disable(edit tx, id, members.as_staff(staff), database)
-    reopened = db.places_of(id, tx.now)
-    db.set_departure(id, tx.now)
-    for outing_id in reopened { deciding.announce_reopening(staff, db, edit tx, outing_id) }
-  } else {
-    members.enable(edit tx, id, members.as_staff(staff), database)
-    db.set_departure(id, none)
+  describe_removal(staff, db, id, now)
+}
+
+fn describe_removal(staff: Staff, db: State, member_id: Str, now: Moment) -> Removal {
+  reopens = db.places_of(member_id, now).map(outing_id => {
+    details = access.outing_to_run(db, staff, outing_id).details
+    Booking { outing_id, title: details.title, day: details.day }
+  })
+
+  Removal { member_id, reopens }
+}
+
+spec fn is_named_in(shown: Removal, outing_id: Str) -> Bool {
+  any booking in shown.reopens { booking.outing_id == outing_id }
+}
+
+// For someone who has left. They're signed out and can't sign in, and their replies stop counting,
+// since nobody else could take one back. Any list that they have a place on is reopened.
+export mutation remove(staff: Staff, edit db: State, edit tx: Tx, seen: Seen<Removal>) {
+  claim if succeeds { db.departures.has(seen.value.member_id) }
+
+  // It reopens just the lists that they have a place on, and those are the ones that she was shown.
+  claim if succeeds {
+    every outing_id: Text {
+      has_place = holds_place(old db, outing_id, seen.value.member_id, (old tx).now)
+      is_reopened_if(has_place, old db, db, outing_id)
+        and has_place == is_named_in(seen.value, outing_id)
+    }
   }
+
+  id = seen.value.member_id
+  members.disable(edit tx, id, members.as_staff(staff), database)
+  seen.check_unchanged(
+    describe_removal(staff, db, id, tx.now),
+    "The outings that this would reopen have changed since you looked, so nobody was removed. Please try again.",
+  )
+
+  db.set_departure(id, tx.now)
+  for booking in seen.value.reopens {
+    deciding.announce_reopening(staff, db, edit tx, booking.outing_id)
+  }
+}
+
+export mutation welcome_back(staff: Staff, edit db: State, edit tx: Tx, id: Text) {
+  claim if succeeds { not db.departures.has(id) }
+  claim identical(db.outings, old db.outings)
+
+  members.enable(edit tx, id, members.as_staff(staff), database)
+  db.set_departure(id, none)
 }

@@ -1,8 +1,8 @@
-import calls { Edit }
+import calls { Edit, Seen }
 import test_tabs { css, open_tab }
 import server/scenarios { TestClient, anonymous, checkpoint, kill, start, wait }
 import ./account { mailed_code, signed_in }
-import ./club { member, post, reply_call, replying, secretary }
+import ./club { member, post, removal_call, remove_member, reply_call, replying, secretary }
 import ./deciding { confirm_now, look_at }
 import ./desk { column, open_desk }
 import ./group { only_with, plain }
@@ -54,7 +54,7 @@ test "staff can't give a role, or change their equals or an admin" with scenario
     inviting = Server.people.invite("cy", "cy@example.com", :secretary)
     expect ann.send(inviting) fails e and e.kind is :forbidden
     for person in ann.send(Server.people.list()) {
-      expect ann.send(Server.people.set_disabled(person.id, true)) fails e and e.kind is :forbidden
+      expect ann.send(removal_call(person.id)) fails e and e.kind is :forbidden
     }
   })
 }
@@ -62,9 +62,10 @@ test "staff can't give a role, or change their equals or an admin" with scenario
 test "an admin can disable another, even the first, but not themselves" with scenarios {
   play(() => {
     ((ann, ann_id), first) = (invited("ann", :admin), signed_in("admin"))
-    ann.send(Server.people.set_disabled(id_of(ann, "admin"), true))
+    ann.send(removal_call(id_of(ann, "admin")))
     expect first.send(Server.people.list()) fails e and e.kind is :signed_out
-    expect ann.send(Server.people.set_disabled(ann_id, true)) fails e and e.kind is :forbidden
+    expect ann.send(Server.people.remove(Seen.of(ann.send(Server.people.removal(ann_id))))) fails e
+      and e.kind is :forbidden
   })
 }
 
@@ -110,7 +111,7 @@ test "a former member's yes stops counting, and so does that of someone who need
     bo = replying("bo", offer, :yes(only_with(ann.id)))
     _ = replying("cy", offer, :yes(plain()))
     seen = look_at(offer)
-    secretary().send(Server.people.set_disabled(ann.id, true))
+    remove_member(ann.id)
     expect secretary().send(Server.deciding.confirm(seen)) fails e and e.code == "changed_elsewhere"
     expect column(open_desk(offer), 2) == ["Going", "Left out", "Left the club"]
 
@@ -121,7 +122,7 @@ test "a former member's yes stops counting, and so does that of someone who need
     tab.click("Save my reply")
     expect look_at(offer).value.shares.size == 2
 
-    secretary().send(Server.people.set_disabled(ann.id, false))
+    secretary().send(Server.people.welcome_back(ann.id))
     expect look_at(offer).value.shares.size == 3
   })
 }
@@ -132,10 +133,10 @@ test "a confirmed list stays as it is when people who aren't on it leave or come
     (sue, offer) = (secretary(), post(gardens()))
     (ann, _) = (replying("ann", offer, :yes(plain())), replying("bo", offer, :yes(plain())))
     cy = replying("cy", offer, :yes(only_with(ann.id)))
-    sue.send(Server.people.set_disabled(ann.id, true))
+    remove_member(ann.id)
     confirm_now(offer)
-    sue.send(Server.people.set_disabled(ann.id, false))
-    sue.send(Server.people.set_disabled(cy.id, true))
+    sue.send(Server.people.welcome_back(ann.id))
+    remove_member(cy.id)
     respondents = sue.send(Server.desk.overview(offer.outing_id)).respondents
     expect respondents.map(who => who.place) == [:not_counted, :going(100), :left_out(:companion)]
   })
@@ -144,7 +145,7 @@ test "a confirmed list stays as it is when people who aren't on it leave or come
 test "a former member isn't waited for, and can't be named as a companion" with scenarios {
   play(() => {
     (ann, bo, offer) = (member("ann"), member("bo"), post(gardens()))
-    secretary().send(Server.people.set_disabled(ann.id, true))
+    remove_member(ann.id)
     expect secretary().send(Server.desk.overview(offer.outing_id)).yet_to_reply == ["Admin", "bo"]
     expect bo.client.send(reply_call(offer, :yes(only_with(ann.id)))) fails e
       and e.message == "That companion isn't in the club."

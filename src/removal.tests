@@ -1,6 +1,9 @@
 // What becomes of a confirmed list when someone is removed from the club.
+import test_tabs { BrowserTab, css }
 import server/scenarios { wait }
-import ./club { Member, Party, going, party_of_four, post, reply_call, secretary }
+import ./club {
+  Member, Party, going, party_of_four, post, removal_call, remove_member, reply_call, secretary,
+}
 import ./deciding { confirm_now, look_at, stage_of }
 import ./group { plain }
 import ./letters { mail_after }
@@ -23,16 +26,20 @@ fn all_four_confirmed() -> Party {
   party
 }
 
+fn named_for(leaver: Member) -> List<Text> {
+  secretary().send(Server.people.removal(leaver.id)).reopens.map(it => it.title)
+}
+
 test "removing a passenger reopens the list, and welcoming them back doesn't confirm it" {
   play(() => {
     Party { offer, ann, bo, .. } = all_four_confirmed()
-    mail = mail_after(everyone, () => secretary().send(Server.people.set_disabled(bo.id, true)))
+    mail = mail_after(everyone, () => remove_member(bo.id))
     expect mail.map(text => text.contains("reopened the list")) == [true, false, true, true]
     expect mail[1] == ""
     expect going(offer) == "Cy $60.00, Di $60.00" and stage_of(offer) is :open
     expect ann.notice(offer).summary.place == :left_out(:companion)
 
-    secretary().send(Server.people.set_disabled(bo.id, false))
+    secretary().send(Server.people.welcome_back(bo.id))
     expect going(offer) == "Ann $30.00, Bo $30.00, Cy $30.00, Di $30.00"
       and stage_of(offer) is :open
   })
@@ -42,7 +49,8 @@ test "removing someone who isn't a passenger leaves the list confirmed, and mail
   play(() => {
     Party { offer, di, .. } = party_of_four()
     confirm_now(offer)
-    mail = mail_after(everyone, () => secretary().send(Server.people.set_disabled(di.id, true)))
+    expect named_for(di).is_empty()
+    mail = mail_after(everyone, () => remove_member(di.id))
     expect mail.all(text => text.is_empty())
     expect going(offer) == "Ann $40.00, Bo $40.00, Cy $40.00" and stage_of(offer) is :confirmed
   })
@@ -65,7 +73,8 @@ test "a removal reopens each of their lists that's to come, and no other" {
     without_him = confirmed_for([cy], "Zoo", "2027-04-03")
     secretary().send(Server.deciding.cancel(look_at(canceled)))
     wait(24h)
-    secretary().send(Server.people.set_disabled(bo.id, true))
+    expect named_for(bo) == ["Lighthouse", "Gardens"]
+    remove_member(bo.id)
     expect [offer, to_come, gone, canceled, without_him].map(stage_of)
       == [:open, :open, :over, :canceled, :confirmed]
     expect going(to_come) == "Cy $100.00" and going(gone) == "Bo $50.00, Cy $50.00"
@@ -77,8 +86,17 @@ test "a removal that's refused reopens nothing" {
     Party { offer, bo, .. } = all_four_confirmed()
     (clerk, _) = invited("Flo", :secretary)
     secretary().send(Server.people.set_role(bo.id, :secretary))
-    expect clerk.send(Server.people.set_disabled(bo.id, true)) fails e and e.kind is :forbidden
+    expect clerk.send(removal_call(bo.id)) fails e and e.kind is :forbidden
     expect stage_of(offer) is :confirmed
+  })
+}
+
+test "a passenger can't be taken out of the club as if they were only invited" {
+  play(() => {
+    Party { offer, bo, .. } = all_four_confirmed()
+    _ = secretary().post_call(Server.people.invite("Bo", "bo@example.com", :member))
+    expect secretary().send(Server.people.withdraw(bo.id)) fails _
+    expect going(offer) == "Ann $30.00, Bo $30.00, Cy $30.00, Di $30.00"
   })
 }
 
@@ -86,9 +104,64 @@ test "whatever fails, a removal and its reopening are saved together or not at a
   set_time_limit(5m)
   play(() => {
     Party { offer, bo, .. } = all_four_confirmed()
-    sue = secretary()
-    simulate(() => _ = sue.post_call(Server.people.set_disabled(bo.id, true)))
+    (sue, removing) = (secretary(), removal_call(bo.id))
+    simulate(() => _ = sue.post_call(removing))
     is_removed = sue.send(Server.people.list()).any(it => it.is_disabled)
     expect stage_of(offer) == if is_removed { :open } else { :confirmed }
+  })
+}
+
+// ## Through the page
+
+fn ask_to_remove(tab: BrowserTab, name: Str) {
+  tab.click("Manage {name}")
+  tab.click("Remove from the club")
+}
+
+test "the secretary is shown what a removal would reopen, and can back out" with test_tabs {
+  play(() => {
+    Party { offer, ann, bo, .. } = party_of_four()
+    confirm_now(offer)
+    _ = confirmed_for([bo], "Lighthouse", "2027-04-01")
+    tab = secretary().open_tab("/people")
+    ask_to_remove(tab, "Di")
+    expect tab.has_text(css("dialog"), "No outing will be reopened.")
+    tab.click("Cancel")
+
+    ask_to_remove(tab, "Bo")
+    expect tab.has_text(
+      css("dialog"),
+      "will reopen Lighthouse (Thursday, April 1, 2027) and Gardens (Tuesday, June 1, 2027).",
+    )
+    tab.click("Cancel")
+    expect not tab.is_visible("left the club") and bo.notice(offer).summary.stage is :confirmed
+
+    ask_to_remove(tab, "Bo")
+    tab.click("Yes, remove")
+    expect tab.is_visible("left the club")
+    anns_tab = ann.open(offer)
+    expect anns_tab.is_visible("Waiting for your companion")
+    expect anns_tab.texts(css(".passengers .name")).is_empty()
+
+    tab.click("Manage Bo")
+    tab.click("Welcome back")
+    expect going(offer) == "Ann $40.00, Bo $40.00, Cy $40.00" and stage_of(offer) is :open
+  })
+}
+
+test "a list that's confirmed while she's being asked isn't reopened unseen" with test_tabs {
+  play(() => {
+    offer = party_of_four().offer
+    tab = secretary().open_tab("/people")
+    ask_to_remove(tab, "Bo")
+    confirm_now(offer)
+    tab.click("Yes, remove")
+    expect tab.has_text(css("body"), "nobody was removed") and not tab.is_visible("left the club")
+    expect stage_of(offer) is :confirmed
+
+    ask_to_remove(tab, "Bo")
+    expect tab.has_text(css("dialog"), "will reopen Gardens (Tuesday, June 1, 2027).")
+    tab.click("Yes, remove")
+    expect stage_of(offer) is :open
   })
 }

@@ -89,7 +89,7 @@ test "a list that an earlier release left with a removed passenger stays, even a
   play_upgraded(() => {
     (sue, offer) = (secretary(), saved_outing("Lighthouse"))
     if each(false, true) {
-      sue.send(Server.people.set_disabled(people.id_of(sue, "ed"), false))
+      sue.send(Server.people.welcome_back(people.id_of(sue, "ed")))
     }
 
     expect going(offer) == "Ann $30.00, Cy $30.00, Di $30.00, Ed $30.00"

@@ -1,12 +1,14 @@
 // The secretary's list of members. For anyone else the query is refused, and they get the error
 // page.
 import avatar { Avatar }
+import calls { Seen }
 import icons { Icon }
+import locale
 import widgets/dialog
 import widgets/menus { Menu, MenuItem }
 import widgets/toasts
 import ../../src/account
-import ../../src/people { Person }
+import ../../src/people { Person, Removal }
 import ../../src/roles { Role }
 import ./layout { Field, MemberLayout }
 
@@ -73,14 +75,16 @@ view PersonRow(person: Person, is_admin: Bool) {
 
 view PersonMenu(person: Person, is_admin: Bool) {
   fn remove() {
+    removal = await Server.people.removal(person.id)
     is_sure = await dialog.confirm(
       "Remove {person.name} from the club?",
-      detail: "They won't be able to sign in, and their replies will stop counting. Any confirmed list that they're on will be reopened, unless its bus has left.",
+      detail: "They won't be able to sign in, and their replies will stop counting. {reopenings(removal)}",
       accept: "Yes, remove",
       is_destructive: true,
     )
 
-    if is_sure { await Server.people.set_disabled(person.id, true) }
+    // allow(unchecked-edit): `removal` is never refreshed, so it's just what she was shown.
+    if is_sure { await Server.people.remove(Seen.of(removal)) }
   }
 
   <Menu aria-label="Manage {person.name}" class="ghost icon">
@@ -91,9 +95,7 @@ view PersonMenu(person: Person, is_admin: Bool) {
       </MenuItem>
     }
     if person.is_disabled {
-      <MenuItem on.click={await Server.people.set_disabled(person.id, false)}>
-        "Welcome back"
-      </MenuItem>
+      <MenuItem on.click={await Server.people.welcome_back(person.id)}>"Welcome back"</MenuItem>
     } else if not person.is_invited {
       <MenuItem on.click={await remove()}>"Remove from the club"</MenuItem>
     }
@@ -103,4 +105,10 @@ view PersonMenu(person: Person, is_admin: Bool) {
       </MenuItem>
     }
   </Menu>
+}
+
+fn reopenings(removal: Removal) -> Text {
+  if removal.reopens.is_empty() { return "No outing will be reopened." }
+  outings = locale.list(removal.reopens.map(it => "{it.title} ({locale.date(it.day, :full)})"))
+  "They have a confirmed place, so this will reopen {outings}. The others who said yes will be emailed, and you'll need to confirm again."
 }
