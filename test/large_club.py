@@ -24,6 +24,12 @@ class Client:
         self.cookie = reply.headers.get("set-cookie", self.cookie).split(";")[0]
         return json.loads(reply.read() or "null")
 
+    def timed(self, export, **arguments):
+        began = time.monotonic()
+        result = self.call(export, **arguments)
+        print(f"{export} took {time.monotonic() - began:.2f} s")
+        return result
+
 
 def signed_in(email):
     client = Client()
@@ -62,13 +68,22 @@ def run_outing():
         member.call("replies/give", seen={"outing_id": outing, "details": details},
                     change={"was": None, "now": answer})
 
-    began = time.monotonic()
-    desk = secretary.call("desk/overview", id=outing)
-    print(f"the desk took {time.monotonic() - began:.2f} s")
+    later = details | {"day": "2099-06-08"}
+    secretary.timed("planning/update", id=outing, change={"was": details, "now": later})
+    assert len(secretary.timed("desk/overview", id=outing)["to_reply_again"]) == SIZE
+    wait_for("The day has moved", SIZE)
+    secretary.call("planning/update", id=outing, change={"was": later, "now": details})
+
+    desk = secretary.timed("desk/overview", id=outing)
     assert [it["others_lost"] for it in desk["knock_ons"].values()] == [SIZE - 1] * SIZE
     assert sum(round(share * 100) for share in desk["proposal"]["shares"].values()) == 9999999
     secretary.call("deciding/confirm", seen=desk["proposal"])
     wait_for("Your place is confirmed", SIZE)
+
+    secretary.timed("people/remove", seen=secretary.timed("people/removal", id=members[0][1]))
+    summary = secretary.call("desk/overview", id=outing)["summary"]
+    assert (summary["stage"], summary["head_count"]) == ("open", 0)
+    wait_for("reopened the list", SIZE - 1)
 
 
 settings = {"ADMIN_EMAIL": "admin@example.com", "ADMIN_PASSWORD": PASSWORD, "SMTP": "log", "DATA": "data"}
