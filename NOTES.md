@@ -1,18 +1,13 @@
 # Notes
 
 ## Open questions
-The brief is silent on these. Each has the answer that the app gives today.
-- **What if more people are going than the bus seats?** Nobody is bumped, since the brief gives no order to bump them in. The secretary can't confirm until she hires a larger bus or somebody withdraws.
-- **What if a member drops out after the list is confirmed?** They ask the secretary, who reopens the outing. They change their reply, and she confirms again at the new price. The app doesn't record who has paid.
-- **What about a member who has no email, or won't use the app?** They can't be on a list, because nobody may reply for anyone else.
-- **May a member work out another's limit?** Roughly, they can: they say no, see who leaves the list at the higher price, and say yes again. The alternative is to hide who is going until the list is confirmed.
-- **Which currency?** Dollars, since the brief speaks of cents.
+- **Should the desk of a canceled or never-confirmed past outing be frozen too?** A removal changes nothing that's saved of one, and members see no list for it. But it has no saved list, so its desk works one out from today's members, and shows someone who has since been removed as "Left the club". Freezing that would mean saving who was in the club when it ended.
 
 ## Rules that always hold
 Who may see and do what:
 - A visitor sees only the sign-in form. People join by invitation.
 - A member sees every outing, who is going and the price. They give and change their own reply.
-- A member's reply is shown only to them and the secretaries. All that a member is told from the others' replies is who is going, their own share, who has named them as a companion, and what their own withdrawal would do. From those they can still guess at a limit, as by watching who leaves the list as the price moves.
+- A member's reply is shown only to them and the secretaries. All that a member is told from the others' replies is who is going, their own share, who has named them as a companion, and what their own withdrawal would do. The list is visible before it's confirmed, even though a limit can be guessed by watching who leaves it as the price moves.
 - A secretary is a member who also sees every reply. She posts, edits, confirms, reopens and cancels outings, and invites and removes members.
 - An admin is a secretary who also gives out roles.
 
@@ -33,6 +28,9 @@ The list:
 ## Other rules that people will notice
 - A reply names at most one companion, who has to be another current member. Three friends can name each other in a ring.
 - A share that equals someone's limit is within it.
+- If more are going than the bus seats, nobody is bumped. The secretary can't confirm until she hires a larger bus or somebody withdraws.
+- To drop out of a confirmed list, a member asks the secretary to reopen it, and changes their reply. She then confirms again at the new price. The app doesn't record who has paid.
+- Money is in dollars.
 - The price that's shown is the largest share. The odd cents go to the longest-standing members whose limits allow it.
 - A member who is going can see how many others their withdrawal would take, and the new price, but not who.
 - Someone who is left out is told why, from just the list and their own conditions. If their companion isn't going, that's the reason, unless the price would be over their limit even with both of them added. The desk may give the other reason, since it shows which came first.
@@ -46,7 +44,7 @@ The list:
 - When a member is removed from the club, their replies stop counting, and count again if they're welcomed back. Welcoming them back confirms nothing and reopens nothing.
 - Removing a member reopens every confirmed outing on which they're a passenger and whose bus hasn't left, in the same change and with Reopen's mail, which they don't get. The secretary is first shown those outings, and the removal is refused if they've changed by the time that she agrees. Any other confirmed list stays as it is, but its previews count today's members, since it would have to be reopened for anyone to withdraw.
 - No two members have the same name, since companions are chosen by name. Case, spacing and invisible characters make no difference, and a name that's wholly invisible is refused. An admin who is added by ADMIN_EMAIL starts as "Admin", or "Admin 2" and so on if that's taken.
-- Each member needs an email address of their own, so a couple can't share one. Inviting an address again sends a new link to the same person, and is refused under another name. Once a member has a name, only they can change it.
+- Each member needs an email address of their own, so a couple can't share one, and someone who has none can't be on a list. Inviting an address again sends a new link to the same person, and is refused under another name. Once a member has a name, only they can change it.
 - Every member is emailed when an outing is posted or canceled, or its destination, day, time, meeting place or cost changes. A change of plan says whether their own reply stands, and asks again only those whose reply is for another day. Those who said yes for that day are emailed when it's confirmed or reopened. Someone who hasn't accepted their invitation gets none of these.
 - Mail that's held up is worded as it's sent. It's dropped if the bus has left or later news has overtaken it, but a change of plan still goes out after the list is confirmed.
 - A bus costs at most $100,000, and has at most 500 seats. If the seats are left blank, there's no limit on how many go.

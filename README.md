@@ -11,44 +11,49 @@ Open http://127.0.0.1:8081 and sign in with those. Put in your name under Your a
 `stet prove` checks the proofs, and `stet test --scripts` runs the tests, which need Node 22.15 or later and Python 3.
 
 ## What's proved
-A list is *right* if everyone on it is a current member who said yes, has their companion on it and pays no more than their limit, the shares add up to the cost and differ by at most a cent, and nobody is left out who is on any other such list. So people who need each other go together.
+A list is *right* if everyone on it is a current member who said yes for the day that the outing is on, has their companion on it and pays no more than their limit, the shares add up to the cost and differ by at most a cent, and nobody is left out who is on any other such list. So people who need each other go together.
 
 What the server sends, whatever replies are saved:
 - The list is the right one or, once it's confirmed, the saved one. That covers the names and the head count, each person's own share, and the shares on the secretary's desk. The price is the largest share.
-- An outing is said to be confirmed, or canceled, just when it is. The desk's replies, from which the passenger list is printed, have everyone who replied and nobody else, each under their own name.
+- An outing is said to be confirmed, or canceled, just when it is. The desk's replies, from which the passenger list is printed, have everyone who replied for that day and nobody else, each under their own name.
 - A preview's figures, and what a passenger is told of their own withdrawal, are those of the right list without the people who withdraw.
 - If just those people do withdraw, the desk then has the head count and the price that the preview gave. On an open outing, those who withdraw, drop out and still go add up to the list.
 - Of the others' replies, a member is sent only who is going, their own share, who has named them, and what their own withdrawal would do. If those are the same, so is every answer or refusal from an outing's screen and the lists of outings. Whether their own reply is taken doesn't depend on the others' at all. The compiler keeps a member's other calls from looking inside anyone else's reply.
 
-Replying and confirming:
-- A reply is saved as it was given, and only if the outing is as the member saw it. A new reply can only name another current member. A reply that meets those rules, in time and from an up-to-date form, is accepted.
+Replying, confirming and removing:
+- A reply is saved as it was given, for the day that the member saw, and only if the outing is as the member saw it. A new reply can only name another current member. A reply that meets those rules, in time and from an up-to-date form, is accepted.
 - Confirm saves the very shares that it was sent, and only if they're right, the revision is current and the bus hasn't left. It accepts the desk's current list if that has someone on it and fits the bus.
+- Editing an outing rewrites nobody's reply.
+- Removing a member reopens just the confirmed lists that they're on whose bus hasn't left, and only if those are the outings that it was sent. They're also the ones that the server names beforehand. Welcoming someone back neither confirms nor reopens anything.
 
 For every mutation, including any that's added later:
-- A list that's confirmed is right at that moment, and everyone has a seat.
+- A list that's confirmed is right at that moment, and everyone has a seat. So nobody is confirmed for a day that they didn't say yes to.
+- Nobody is marked as having left the club while they stay on a confirmed list whose bus hasn't left. A passenger's companion is on the list too, so that covers them.
+- A reply is for the day that its outing has as it's given. Moving the outing doesn't change which day any reply is for, even one that an earlier release saved.
 - Only a member changes their own reply, and only while the outing is open and before the bus leaves.
 - Only a secretary posts or changes an outing, marks a member as having left or come back, or adds or removes someone else's name. Nobody changes someone else's name.
-- A confirmed list isn't edited without being reopened, and a cancellation isn't undone.
+- A confirmed list isn't edited without being reopened, a cancellation isn't undone, and an outing's details and status don't change once its time has passed.
 - Every change to an outing or its replies raises its revision. So does removing or welcoming back someone who has replied, while it's open.
 
 Where the proofs stop:
 - They end at what a query or a mutation returns, and say nothing of a call that panics. They take Stet's store on trust, and its word for who is calling.
-- The rules for every mutation are about changes, so a list that an earlier release confirmed isn't checked again. Its price is only proved to be its largest share if its shares are even and add up.
+- The rules for every mutation are about changes, so a list that an earlier release confirmed isn't checked again, and may have a passenger who had already been removed. Its price is only proved to be its largest share if its shares are even and add up.
 - The privacy proof doesn't cover timing, mail, or what can be guessed from the four things that a member is told. Nor does it cover a later mutation that copies a reply somewhere else, or a new query that only says whether someone has replied, or tests an exact guess at their reply.
 
 ## What's checked as it runs
 No two members have the same name. The store refuses any change that would break that, and the tests try it. It doesn't catch a look-alike letter from another alphabet, or names that an earlier release let through.
 
 ## What's only tested
-- Everything that the page shows, including that it sends the revision and the shares that the secretary saw.
-- The reason that someone is given for being left out, the desk's steps, the conditions and the names of those who are yet to reply that it lists, and who gets the odd cents.
+- Everything that the page shows, including that it sends the revision, the shares and the outings to reopen that the secretary saw.
+- The reason that someone is given for being left out, the desk's steps, the conditions and the names of those who are yet to reply, or to reply again, that it lists, and who gets the odd cents.
 - That, to the other members, a yes that's left out looks just like a no, unless it names them.
 - That the queries answer, since their claims are about the answers that they give.
-- That a member is shown their own saved reply, and that Reopen and Cancel are refused from an out-of-date screen.
+- That a member is shown their own saved reply and told if it's for another day, that an up-to-date removal is accepted, and that Reopen and Cancel are refused from an out-of-date screen.
 - Which outings count as upcoming or past, that an outing is saved as it was posted or edited, and when the bus leaves in each time zone.
-- The mail and accounts, including that a removed member can't sign in, and that only a secretary can tell a member's email address.
-- Confirm racing with a withdrawal or a removal. The gate tries 10 orders of each, and `stet test src/deciding.tests --only races --for 1m` tries some 3,000.
-- Size. With 200 members in one ring of companions, the secretary's desk took under half a second, and that grows with the cube of the size. It took 14 seconds when the bus also cost one cent and nearly everyone's limit was $0, which is the slowest case that's been found.
+- The mail and accounts, including what a change of plan says of someone's reply, that a removed member can't sign in, that withdrawing an invitation can't remove a passenger, and that only a secretary can tell a member's email address.
+- Opening an earlier release's data. src/upgrade.tests starts on files that it saved.
+- Confirm racing with a withdrawal or a removal, and a reply with a change of day. The gate tries 10 orders of each, and `stet test --only races --for 1m` tries many more.
+- Size. With 200 members in one ring of companions, the secretary's desk took under half a second, and that grows with the cube of the size. It took 14 seconds when the bus also cost one cent and nearly everyone's limit was $0, which is the slowest case that's been found. Removing one of the ring from 100 confirmed outings took under half a second.
 
 ## Finding your way
 - src/group.stet works out who goes, and src/shares.stet what they pay. src/promises.stet says what they're proved to do.
@@ -68,5 +73,6 @@ For a hosting service, run `stet release --verify --target x86_64-linux-gnu` and
 - HOST=0.0.0.0 serves other machines, and PORT is 8080 by default. HOSTS lists the names that people call it by, separated by commas, such as notes.example.com or a router's nas.lan or nas.fritz.box. The server refuses any other, apart from an address or a local name such as localhost.
 - STET_BEHIND_PROXY=https says that a proxy in front of it handles TLS. With no proxy, as on a local network, set it to `none`. Passwords and cookies then travel unencrypted.
 - DATA is the folder that it saves in, which has to be on a disk that lasts. After the first start, set DATA_THERE=1, so that it won't start empty if that disk is missing. Back it up with `out/backup --from FOLDER --to NEW_FOLDER`, and never with cp.
+- Back up before upgrading from a release whose replies had no day. That release won't start on the data once someone has replied or a day has been moved.
 - ADMIN_EMAIL and ADMIN_PASSWORD add an admin. Use an address that's yours, since its mail can reset the password. If no admin can sign in, a new address adds another.
 - SMTP is the mail relay's HOST:PORT, and SMTP_LOGIN is user:password@HOST if it needs a login. MAIL_FROM is the sender's address, and SITE_URL is where a mail's links lead.

@@ -33,6 +33,9 @@ export mutation update(
   id: Text,
   change: Edit<Details>,
 ) -> Details {
+  // The store's rules would let it change the secretary's own.
+  claim identical(db.replies, old db.replies)
+
   outing = access.outing_to_run(db, staff, id)
   outing.check_is_open(tx.now)
   details = change.over(outing.details)
