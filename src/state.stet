@@ -103,7 +103,6 @@ fn State.reopen_all(edit self, ids: [Text]) {
   claim every id: Text { is_revised_if(ids.has(id), old self, self, id) }
 
   for done, id in ids {
-    invariant identical(self, State { ..old self, outings: @outings, revisions: @revisions })
     invariant every other: Text {
       is_reopened_if(ids[..done].has(other), old self, self, other)
     }
@@ -123,7 +122,6 @@ fn State.revise_outings_of(edit self, member_id: Str) {
 
   ids = @outings.all().keys()
   for done, id in ids {
-    invariant identical(self, State { ..old self, revisions: @revisions })
     invariant every other: Text {
       is_revised_if(
         ids[..done].has(other) and @has_open_reply(other, member_id),
