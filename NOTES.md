@@ -1,7 +1,7 @@
 # Notes
 
 ## Open questions
-- **Should the desk of a canceled or never-confirmed past outing be frozen too?** A removal changes nothing that's saved of one, and members see no list for it. But it has no saved list, so its desk works one out from today's members, and shows someone who has since been removed as "Left the club". Freezing that would mean saving who was in the club when it ended.
+- **Should the desk of a canceled or never-confirmed past outing be frozen too?** A removal leaves its status and its replies alone, and members see no list for it. But it has no saved list, so its desk works one out from today's members, and shows someone who has since been removed as "Left the club". Freezing that would mean saving who was in the club when it ended.
 
 ## Rules that always hold
 Who may see and do what:
@@ -23,7 +23,7 @@ The list:
 9. Only a secretary posts or changes an outing.
 10. A preview changes nothing, and shows what a real withdrawal would do.
 11. Until the bus leaves, everyone on a confirmed list is still in the club, and so is their companion. A list that an earlier release left with a removed passenger stays as it was saved.
-12. Nothing that's saved of an outing changes once it's canceled or its time has passed.
+12. An outing's details, status, replies and confirmed shares don't change once it's canceled or its time has passed.
 
 ## Other rules that people will notice
 - A reply names at most one companion, who has to be another current member. Three friends can name each other in a ring.
@@ -39,6 +39,7 @@ The list:
 - A reply, yes or no, is for the day that it was given for. While the outing is on another day it counts nowhere, and the member is yet to reply. It counts again if the day is moved back, unless they've replied since, as only their latest is kept.
 - A reply from before days were recorded is for the day that its outing had at the upgrade.
 - Any other edit keeps the replies, even a new cost or destination. A reply from a screen that shows the old details is refused.
+- If an outing changes while a member has it on their screen, even to a new day, their first press only tells them so.
 - Saving the same answer again isn't a change, unless it's for a new day. Then it's a new reply, so it's refused if its companion has since left the club.
 - Removing or welcoming back a member stops a Confirm from an older desk even if their reply is for another day, by rule 5.
 - When a member is removed from the club, their replies stop counting, and count again if they're welcomed back. Welcoming them back confirms nothing and reopens nothing.

@@ -3,7 +3,7 @@ import calls { Edit }
 import tasks
 import test_tabs { css }
 import time
-import server/scenarios { becomes_true }
+import server/scenarios { becomes_true, wait }
 import ./club { Party, edited, going, moved, party_of_four, remove_member, reply_call, secretary }
 import ./deciding { confirm_now, look_at }
 import ./desk
@@ -162,6 +162,13 @@ test "a member is told that the day has moved, and one press gives their old ans
     expect dis_tab.is_visible("Please reply again") and dis_tab.is_checked("No, not this time")
     dis_tab.click("Save my reply")
     expect dis_tab.is_visible("You said no")
+
+    // The day changed while Bo's screen was open, and he may not have noticed.
+    bos_tab.click("Save my reply")
+    expect bos_tab.has_text(css("form"), "changed") and going(offer) == ""
+    wait(2s)
+    bos_tab.click("Save my reply")
+    expect going(offer) == "Ann $60.00, Bo $60.00"
   })
 }
 
