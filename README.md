@@ -52,7 +52,7 @@ No two members have the same name. The store refuses any change that would break
 - Which outings count as upcoming or past, that an outing is saved as it was posted or edited, and when the bus leaves in each time zone.
 - The mail and accounts, including what a change of plan says of someone's reply, that a removed member can't sign in, that withdrawing an invitation can't remove a passenger, and that only a secretary can tell a member's email address.
 - Opening an earlier release's data. src/upgrade.tests starts on files that it saved.
-- Confirm racing with a withdrawal or a removal, and a reply with a change of day. The gate tries 10 orders of each, and `stet test src/deciding.tests --only races --for 1m` tries many more of the first two.
+- Confirm racing with a withdrawal or a removal, and a reply with a change of day. The gate tries 8 to 10 orders of each, and `stet test src/deciding.tests --only races --for 1m` tries many more of the first two.
 - Size. With 200 members in one ring of companions, the secretary's desk took under half a second, and that grows with the cube of the size. It took 14 seconds when the bus also cost one cent and nearly everyone's limit was $0, which is the slowest case that's been found. Removing one of the ring from 100 confirmed outings took under half a second.
 
 ## Finding your way
