@@ -1,39 +1,50 @@
 # Notes
 
 ## Open questions
-- **Should the desk of a canceled or never-confirmed past outing be frozen too?** A removal leaves its status and its replies alone, and members see no list for it. But it has no saved list, so its desk works one out from today's members, and shows someone who has since been removed as "Left the club". Freezing that would mean saving who was in the club when it ended.
+- **Should a change in the number of seats be mailed?** It can now give someone a seat or put them on the waiting list, but it isn't among the changes that are mailed. Nor is moving up. People see both on their screens, and are mailed where they stand when the list is confirmed.
 
 ## Rules that always hold
 Who may see and do what:
 - A visitor sees only the sign-in form. People join by invitation.
 - A member sees every outing, who is going and the price. They give and change their own reply.
-- A member's reply is shown only to them and the secretaries. All that a member is told from the others' replies is who is going, their own share, who has named them as a companion, and what their own withdrawal would do. The list is visible before it's confirmed, even though a limit can be guessed by watching who leaves it as the price moves.
+- A member's reply is shown only to them and the secretaries. All that a member is told from the others' replies is who is going, their own share or their own number on the waiting list, who has named them as a companion, and what their own withdrawal would do. The list is visible before it's confirmed, even though a limit can be guessed by watching who leaves it as the price moves.
 - A secretary is a member who also sees every reply. She posts, edits, confirms, reopens and cancels outings, and invites and removes members.
 - An admin is a secretary who also gives out roles.
 
 The list:
 1. Nobody is confirmed unless they're in the club, they said yes for that day and all their conditions hold: their companion is confirmed too, and their share is no more than their limit.
-2. Nobody is left out who could have gone. So two people who each need the other go together, and so does a longer ring.
+2. If everyone who could go fits the bus, nobody is left out who could have gone. So two people who each need the other go together, and so does a longer ring. If they don't fit, nobody waits who could be in a group that works with all the passengers ahead of them in the queue.
 3. The shares add up to the bus's cost, to the cent, and no two differ by more than a cent.
 4. Only a member can give or change their own reply. Not even an admin can, and moving the day never rewrites it.
 5. Confirming fails if any reply, or the outing itself, has changed since the secretary saw the list. That includes a reply that was changed and changed back, and one whose member was removed or welcomed back.
-6. While an outing is confirmed, its replies, details and shares stay as they are.
+6. While an outing is confirmed, its replies, details, shares and waiting list stay as they are.
 7. Nobody replies once the bus has left or the outing is canceled, and a canceled outing stays canceled.
-8. Nobody is confirmed without a seat.
+8. No list, shown or confirmed, has more people than seats.
 9. Only a secretary posts or changes an outing.
-10. A preview changes nothing, and shows what a real withdrawal would do.
+10. A preview changes nothing, and shows what a real withdrawal would do, including who moves up.
 11. Until the bus leaves, everyone on a confirmed list is still in the club, and so is their companion. A list that an earlier release left with a removed passenger stays as it was saved.
 12. An outing's details, status, replies and confirmed shares don't change once it's canceled or its time has passed.
+
+## The queue, and who goes
+- Yeses queue in the order in which they arrived, even within one instant. Changing a companion or a limit keeps one's place. A yes after a no, or for a new day, joins the back. A yes that counts again, after a move back or a welcome back, has its old place.
+- Confirming moves the passengers to the front, in their order, so that they come first if it's reopened.
+- Yeses from before there was a queue are in order of their time of reply, and then longest-standing member first. The passengers of a list that was confirmed at the upgrade are at the front.
+- The list is worked out in up to three steps:
+  1. Leave out those whose conditions fail, until a group remains. If that fits the bus, or the seats are blank, it's the list.
+  2. Otherwise leave out everyone whose limit is below a full bus's price, and work it out again. If that fits, it's the list.
+  3. Otherwise choose among those who remain. A group *works* if it fits the bus, has each one's companion, and each one's limit covers its price, odd cent included. Of two that work, the better has the earliest person in the queue who is in just one of them. The best goes, or nobody if none works.
+- The rest of those in step 3 are waiting, numbered from 1 in queue order. They pay nothing, and aren't in the head count or among the printed passengers.
+- Confirm accepts a list with people waiting, so long as someone is going. They're mailed their number, and never that a condition failed.
+- Removing someone who is only waiting reopens nothing. A confirmed waiting list keeps them, and everyone's number, until it's reopened.
 
 ## Other rules that people will notice
 - A reply names at most one companion, who has to be another current member. Three friends can name each other in a ring.
 - A share that equals someone's limit is within it.
-- If more are going than the bus seats, nobody is bumped. The secretary can't confirm until she hires a larger bus or somebody withdraws.
 - To drop out of a confirmed list, a member asks the secretary to reopen it, and changes their reply. She then confirms again at the new price. The app doesn't record who has paid.
 - Money is in dollars.
 - The price that's shown is the largest share. The odd cents go to the longest-standing members whose limits allow it.
-- A member who is going can see how many others their withdrawal would take, and the new price, but not who.
-- Someone who is left out is told why, from just the list and their own conditions. If their companion isn't going, that's the reason, unless the price would be over their limit even with both of them added. The desk may give the other reason, since it shows which came first.
+- A member who is going can see how many others their withdrawal would take, how many would get a seat, and the new price, but not who. The secretary's preview names them.
+- Someone who is left out is told why, from just the list and their own conditions. A limit below a full bus's price is always the reason, even while there are seats to spare. Otherwise, if their companion isn't going, that's the reason, unless the price would be over their limit even with both of them added. The desk may give the other reason, since it shows which came first.
 - "Reply by" is a request. Replies are taken until the secretary confirms or the bus leaves.
 - The bus leaves by the clock of the device that the outing was posted from, or by UTC if the server doesn't know that time zone.
 - A reply, yes or no, is for the day that it was given for. While the outing is on another day it counts nowhere, and the member is yet to reply. It counts again if the day is moved back, unless they've replied since, as only their latest is kept.
@@ -44,6 +55,7 @@ The list:
 - Removing or welcoming back a member stops a Confirm from an older desk even if their reply is for another day, by rule 5.
 - When a member is removed from the club, their replies stop counting, and count again if they're welcomed back. Welcoming them back confirms nothing and reopens nothing.
 - Removing a member reopens every confirmed outing on which they're a passenger and whose bus hasn't left, in the same change and with Reopen's mail, which they don't get. The secretary is first shown those outings, and the removal is refused if they've changed by the time that she agrees. Any other confirmed list stays as it is, but its previews count today's members, since it would have to be reopened for anyone to withdraw.
+- The desk of a canceled or never-confirmed outing isn't frozen. It has no saved list, so it works one out from today's members.
 - No two members have the same name, since companions are chosen by name. Case, spacing and invisible characters make no difference, and a name that's wholly invisible is refused. An admin who is added by ADMIN_EMAIL starts as "Admin", or "Admin 2" and so on if that's taken.
 - Each member needs an email address of their own, so a couple can't share one, and someone who has none can't be on a list. Inviting an address again sends a new link to the same person, and is refused under another name. Once a member has a name, only they can change it.
 - Every member is emailed when an outing is posted or canceled, or its destination, day, time, meeting place or cost changes. A change of plan says whether their own reply stands, and asks again only those whose reply is for another day. Those who said yes for that day are emailed when it's confirmed or reopened. Someone who hasn't accepted their invitation gets none of these.
