@@ -80,3 +80,8 @@ pub fn Conditions.most_beside(self, limit: Amount) -> Int {
 pub fn Conditions.would_pay(self, cents: Int) -> Bool {
   @limit is not some(limit) or cents <= limit.units
 }
+
+// Returns whether this person would pay the price for a group of this size, odd cent included.
+pub fn Conditions.can_share(self, cost: Amount, head_count: Int) -> Bool {
+  @limit is not some(limit) or limit.units * head_count >= cost.units
+}
