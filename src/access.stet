@@ -119,6 +119,7 @@ fn whole_tally(db: State, outing_id: Str, saved: Outing) -> Tally {
     replies,
     to_reply_again,
     departed,
+    saved.front,
     if saved.status is :confirmed(list) { list } else { none },
   )
 }

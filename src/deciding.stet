@@ -5,6 +5,7 @@ import ./access
 import ./letters
 import ./outing { Confirmation, Outing, Status }
 import ./promises { follows_from_replies }
+import ./queue { in_order, promote }
 import ./shares { Shares }
 import ./state { State }
 
@@ -41,7 +42,8 @@ export mutation confirm(staff: Staff, edit db: State, edit tx: Tx, seen: Seen<Pr
   }
 
   list = Confirmation { shares, former_members: tally.former_members }
-  db.put_outing(id, Outing { ..outing, status: :confirmed(list) })
+  front = promote(outing.front, in_order(shares.keys(), tally.queue), db.revision(id))
+  db.put_outing(id, Outing { ..outing, status: :confirmed(list), front })
   letters.announce(edit tx, id, :confirmed, tally.yeses.keys())
 }
 
@@ -66,7 +68,7 @@ spec fn is_confirmed_as_seen(proposal: Proposal, before: State, after: State) ->
   now.status is :confirmed(list)
     and list.shares == proposal.shares
     and follows_from_replies(list.shares, before, proposal.outing_id, was.details.cost)
-    and identical(now, Outing { ..was, status: now.status })
+    and identical(now, Outing { ..was, status: now.status, front: now.front })
     and after.outings.differs_only_at(before.outings, proposal.outing_id)
 }
 

@@ -1,7 +1,9 @@
 // An outing, as it's saved. A form shows the message that follows each `where`.
 import calls
 import time
+import server/store
 import ../share/money { Amount }
+import ./queue { Front, Promotion }
 import ./shares { Shares }
 
 pub type Title = Text
@@ -31,14 +33,39 @@ pub data Confirmation { shares: Shares, former_members: List<Text> = [] }
 pub type Status = open | confirmed(Confirmation) | canceled
 
 // `leaves_at` is the moment when the clocks in `zone` show the day and time of departure.
-// `first_moved_from` is set by the first change of day, and never again.
+// `first_moved_from` is set by the first change of day, and never again. `front` has everyone who
+// has ever been confirmed for it.
 pub data Outing {
   details: Details,
   zone: Text,
   leaves_at: Moment,
   status: Status = :open,
   first_moved_from: time.Date? = none,
+  front: Front = Map(),
 }
+
+pub Outing is store.Row {
+  version = 2
+
+  // The passengers all get one position, which leaves them in the order of their replies.
+  fn upgrade(take old: OutingV1) -> Outing {
+    OutingV1 { details, zone, leaves_at, status, first_moved_from } = take old
+    passengers = if status is :confirmed(list) { list.shares.keys() } else { [] }
+    front = Map.of(passengers, id => (copy id, Promotion { revision: 0, position: 0 }))
+    Outing { details, zone, leaves_at, status, first_moved_from, front }
+  }
+}
+
+// An outing as it was saved before there was a queue.
+data OutingV1 {
+  details: Details,
+  zone: Text,
+  leaves_at: Moment,
+  status: Status = :open,
+  first_moved_from: time.Date? = none,
+}
+
+pub OutingV1 is store.Row
 
 // The day that it was posted for or, if an earlier release posted it, that it had at the upgrade.
 pub fn Outing.first_day(self) -> time.Date { @first_moved_from else @details.day }

@@ -5,6 +5,7 @@ import server/private_rows { Private }
 import ./access
 import ./outing { Details }
 import ./promises { has_replied, saved_answer, saved_day }
+import ./queue { Arrival }
 import ./reply { Answer, Reply }
 import ./state { State }
 
@@ -57,9 +58,14 @@ export mutation give(
     check_companion(db, tx.user_id, companion)
   }
 
-  reply = Reply { answer, given_at: tx.now, day: outing.details.day }
-  db.replies.put((outing_id, tx.user_id), Private(tx.user_id, reply))
   db.next_revision(outing_id)
+  joined = match saved {
+    some(last) if last.answer is :yes(_) and last.is_for_day_of(outing) => last.arrival()
+    else => Arrival { revision: db.revision(outing_id), at: tx.now }
+  }
+
+  reply = Reply { answer, given_at: tx.now, day: outing.details.day, joined }
+  db.replies.put((outing_id, tx.user_id), Private(tx.user_id, reply))
   answer
 }
 

@@ -4,6 +4,7 @@ import server/private_rows
 import ../share/money { Amount }
 import ./group { Conditions, Group }
 import ./promises { are_saved_yeses, leaves_nobody_out, saved_yes }
+import ./queue { Front }
 import ./reply { Reply }
 import ./shares { Shares, reckon }
 import ./state { State }
@@ -47,6 +48,32 @@ pub fn first_days_stand(before: State, after: State) -> Bool {
   after.outings.all_changes(before.outings, (_, old_outing, new_outing) => {
     (some(was), some(now)) = (old_outing, new_outing) else return true
     now.first_day() == was.first_day()
+  })
+}
+
+// A revision only rises, so a yes that has the newest is behind all the others.
+pub fn yeses_queue_fairly(before: State, after: State) -> Bool {
+  after.replies.all_changes(before.replies, ((outing_id, member_id), _, _) => {
+    reply = reply_of(after, outing_id, member_id) else return true
+    if reply.answer is :no { return true }
+    outing = before.outings.get(outing_id) else return false
+    match reply_of(before, outing_id, member_id) {
+      some(last) if last.answer is :yes(_) and last.is_for_day_of(outing) =>
+        reply.arrival() == last.arrival()
+      else => reply.arrival().revision == after.revision(outing_id)
+    }
+  })
+}
+
+pub fn only_passengers_move_up(before: State, after: State) -> Bool {
+  after.outings.all_changes(before.outings, (outing_id, old_outing, new_outing) => {
+    outing = new_outing else return true
+    was = old_outing?.front else Front()
+    :confirmed(list) = outing.status else return outing.front == was
+    list.shares.all((id, _) => outing.front.get(id)?.revision == before.revision(outing_id))
+      and (was.keys() + outing.front.keys()).all(id => {
+        list.shares.has(id) or outing.front.get(id) == was.get(id)
+      })
   })
 }
 

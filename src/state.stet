@@ -221,6 +221,12 @@ pub State is saved_state.Stored {
     )
     proved require kept_first_days
 
+    kept_arrivals = tx.keeps_rule(
+      "a changed yes keeps its place in the queue, and any other joins the back",
+      rules.yeses_queue_fairly(before, after),
+    )
+    proved require kept_arrivals
+
     kept_counted = tx.keeps_rule(
       "every change raises the outing's revision",
       rules.revisions_rise(before, after),
@@ -280,6 +286,12 @@ pub State is saved_state.Stored {
       rules.decisions_stand(before, after),
     )
     proved require kept_decisions
+
+    kept_front = tx.keeps_rule(
+      "only the passengers of a list that's being confirmed move to the front",
+      rules.only_passengers_move_up(before, after),
+    )
+    proved require kept_front
 
     kept_past = tx.keeps_rule(
       "an outing doesn't change once its time has passed",

@@ -4,6 +4,7 @@ import time
 import ../share/money { Money }
 import ./group { at_most, only_with, plain }
 import ./outing { Confirmation, Details, Status, day, gardens }
+import ./queue { Arrival, promote }
 import ./reply { Answer }
 
 const secretary = Role.secretary.rank()
@@ -20,10 +21,12 @@ fn put_reply(
   take answer: Answer,
   owner: Str? = none,
   given_for: time.Date? = gardens().day,
+  arrived_as: Int? = none,
 ) {
-  stored = Private(owner else member_id, Reply { answer, given_at: Moment.epoch(), day: given_for })
-  current.replies.put(("1", member_id), stored)
   current.next_revision("1")
+  joined = Arrival { revision: arrived_as else current.revision("1"), at: Moment.epoch() }
+  reply = Reply { answer, given_at: Moment.epoch(), day: given_for, joined }
+  current.replies.put(("1", member_id), Private(owner else member_id, reply))
 }
 
 // Returns whether the rules let `user_id` make this edit, starting from a State with one outing,
@@ -154,7 +157,9 @@ fn broken_by(before: State, now: Moment = Moment.epoch(), make_edit: fn(edit Sta
 }
 
 fn broken_by_move(before: State, to: Status, cost: Money = 100, seats: Int? = none) -> Text? {
-  moved = Outing { ..open_outing(), details: gardens(cost, seats), status: to }
+  passengers = if to is :confirmed(list) { list.shares.keys() } else { [] }
+  front = promote(Map(), passengers, before.revision("1"))
+  moved = Outing { ..open_outing(), details: gardens(cost, seats), status: to, front }
   broken_by(before, current => current.put_outing("1", moved))
 }
 
@@ -185,6 +190,41 @@ test "moving an outing doesn't take an undated reply with it" {
   expect broken_by(with_replies(:open), current => current.put_outing("1", remembering)) is none
   expect broken_by(with_replies(:open), current => current.put_outing("1", later))
     == "moving an outing doesn't take an undated reply with it"
+}
+
+test "a changed yes keeps its place in the queue, and any other joins the back" {
+  rule = "a changed yes keeps its place in the queue, and any other joins the back"
+
+  // Di's yes made revision 5.
+  var before = with_replies(:open)
+  case = each("yes", "no", "yes for another day")
+  if case == "no" { put_reply(edit before, "di", :no, arrived_as: 5) }
+  if case == "yes for another day" {
+    put_reply(edit before, "di", :yes(plain()), given_for: next_week, arrived_as: 5)
+  }
+
+  back = before.revision("1") + 1
+  number = each(1, 5, back)
+  broken = broken_by(
+    before,
+    current => put_reply(edit current, "di", :yes(at_most(90)), arrived_as: number),
+  )
+  is_fair = number == if case == "yes" { 5 } else { back }
+  expect broken == if is_fair { none } else { some(rule) }
+}
+
+test "only the passengers of a list that's being confirmed move to the front" {
+  rule = "only the passengers of a list that's being confirmed move to the front"
+  before = with_replies(:open)
+  (status, moved) =
+    each((Status.open, "ed"), (all_four(), "bo cy di"), (all_four(), "ann bo cy di ed"))
+
+  front = promote(Map(), moved.words().list().map(id => Text(id)), before.revision("1"))
+  expect broken_by(before, current => current.put_outing("1", Outing {
+    ..open_outing(),
+    status,
+    front,
+  })) == rule
 }
 
 test "nobody is confirmed for a day that they didn't say yes to" {

@@ -4,6 +4,7 @@ import ../share/money { Amount, Money }
 import ./group { Conditions, Group, Obstacle }
 import ./outing { Confirmation }
 import ./promises { foretells, is_fullest, is_fullest_without, is_price_of, splits_evenly }
+import ./queue { Front, Queue }
 import ./reply { Reply }
 import ./shares { Reckoning, Shares, price_each, reckon, reckon_without }
 
@@ -13,6 +14,9 @@ pub type Tally {
   // The replies for the day that the outing is on, and the ids of those who replied for another.
   pub readonly replies: Map<Text, Reply>,
   pub readonly to_reply_again: List<Text>,
+
+  // The turn of everyone in `replies`.
+  pub readonly queue: Queue,
 
   // Once a list is confirmed, these three stay as they were then.
   pub readonly former_members: List<Text>,
@@ -53,6 +57,7 @@ pub fn Tally.new(
   take replies: Map<Text, Reply>,
   take to_reply_again: List<Text>,
   take departed: List<Text>,
+  front: Front,
   confirmation: Confirmation?,
 ) -> Tally {
   claim result.cost == cost and identical(result.replies, replies)
@@ -72,6 +77,7 @@ pub fn Tally.new(
       and is_fullest(result.reckoning.shares, result.current_yeses, cost)
   }
 
+  queue = turns_of(replies, front)
   current_yeses = count_yeses(replies, departed)
   former_members = confirmation?.former_members else departed
   yeses = count_yeses(replies, former_members)
@@ -79,7 +85,13 @@ pub fn Tally.new(
 
   // What people were told that they owe stands, even if a later release would split it differently.
   if confirmation is some(list) { reckoning.shares = list.shares }
-  Tally { cost, replies, to_reply_again, former_members, yeses, reckoning, current_yeses }
+  Tally { cost, replies, to_reply_again, queue, former_members, yeses, reckoning, current_yeses }
+}
+
+fn turns_of(replies: Map<Text, Reply>, front: Front) -> Queue {
+  var queue = Queue()
+  for id, reply in replies { queue[id] = reply.turn(id, front) }
+  queue
 }
 
 fn count_yeses(replies: Map<Text, Reply>, former_members: [Text]) -> Group {

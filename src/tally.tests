@@ -3,7 +3,7 @@ import ./reply { Answer }
 
 fn tally_of(cost: Amount, answers: [(Text, Answer)]) -> Tally {
   replies = Map.of(answers, ((id, answer)) => (copy id, Reply { answer, given_at: Moment.epoch() }))
-  Tally(cost, replies, [], [], none)
+  Tally(cost, replies, [], [], Map(), none)
 }
 
 fn both(companion: Str, limit: Amount) -> Answer {

@@ -1,0 +1,40 @@
+// The order in which yeses are offered a seat. It isn't saved as a list, since only a member can
+// change their reply and only a secretary an outing. A reply has its arrival, an outing has those
+// whom it has moved to the front, and the two give each member a turn.
+
+// When a yes joined the queue. `revision` is the one that it gave the outing, so no two are alike.
+// It's 0 for a yes from before there was a queue.
+pub data Arrival { revision: Int, at: Moment }
+
+// A passenger's position on the list that was confirmed at this revision.
+pub data Promotion { revision: Int, position: Int }
+
+// By member id.
+pub type Front = Map<Text, Promotion>
+
+// The lowest comes first.
+pub data Turn { batch: Int, position: Int, at: Moment }
+pub Turn is Ordered
+
+// By member id, which settles a tie in favor of the longest-standing member.
+pub type Queue = Map<Text, Turn>
+
+// Those who were confirmed have a negative batch, with the latest list first. That's lost by
+// joining the queue again.
+pub fn Arrival.turn(self, promotion: Promotion?) -> Turn {
+  if promotion is some(moved) and @revision <= moved.revision {
+    return Turn { batch: -1 - moved.revision, position: moved.position, at: @at }
+  }
+
+  Turn { batch: @revision, position: 0, at: @at }
+}
+
+pub fn in_order(ids: [Text], queue: Queue) -> List<Text> {
+  ids.sorted_by(id => (queue[id], id[..]))
+}
+
+// Puts these passengers, who are in queue order, ahead of everyone else.
+pub fn promote(take front: Front, passengers: [Text], revision: Int) -> Front {
+  for position, id in passengers { front[id] = Promotion { revision, position } }
+  front
+}
