@@ -13,8 +13,9 @@ pub type Group = Map<Text, Conditions>
 
 pub type Obstacle = companion | price
 
-// One pass over a group of `head_count` people, and whom it left out.
-pub data Round { head_count: Size, left_out: Map<Text, Obstacle> }
+// One pass over a group of `head_count` people, and whom it left out. It has `seats` if they were
+// too many for the bus, and so it went by a full bus's price.
+pub data Round { head_count: Size, left_out: Map<Text, Obstacle>, seats: Size? = none }
 
 pub data Settled { group: Group, rounds: List<Round> }
 

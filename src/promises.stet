@@ -3,8 +3,10 @@
 import time
 import server/private_rows
 import ../share/money { Amount, Money }
+import ./allotment { Demand }
 import ./group { Conditions, Group }
 import ./outing { Outing, Status }
+import ./queue { Queue }
 import ./reply { Answer }
 import ./shares { Shares, price_each }
 import ./state { State }
@@ -63,6 +65,115 @@ pub spec fn is_fullest_without(
     and (every id in withdrawing { not shares.has(id) })
     and has_everyone_else
 }
+
+// ## A bus with only so many seats
+
+pub spec fn fits(list: Shares, demand: Demand) -> Bool {
+  demand.seats is not some(seats) or list.size <= seats
+}
+
+pub spec fn everyone_fits(demand: Demand) -> Bool {
+  every list: Shares {
+    if is_acceptable(list, demand.yeses, demand.cost) { fits(list, demand) }
+  }
+}
+
+// This person said yes, and their limit covers the price for this many, odd cent included.
+pub spec fn covers_price(id: Text, head_count: Int, demand: Demand) -> Bool {
+  demand.yeses.get(id) is some(conditions)
+    and (conditions.limit is not some(limit) or limit.units * head_count >= demand.cost.units)
+}
+
+// It's acceptable, and has nobody whose limit is below a full bus's price.
+pub spec fn suits_full_bus(list: Shares, demand: Demand) -> Bool {
+  is_acceptable(list, demand.yeses, demand.cost)
+    and demand.seats is some(seats)
+    and every id, _ in list { covers_price(id, seats, demand) }
+}
+
+// The people on this list are a group that works. What it has them pay doesn't matter.
+pub spec fn works(list: Shares, demand: Demand) -> Bool {
+  fits(list, demand) and every id, _ in list {
+    covers_price(id, list.size, demand)
+      and (demand.yeses.get(id)?.companion is not some(companion) or list.has(companion))
+  }
+}
+
+pub spec fn is_ahead(one: Text, other: Text, queue: Queue) -> Bool {
+  (some(first), some(second)) = (queue.get(one), queue.get(other)) else return false
+  first < second or (first == second and one < other)
+}
+
+// No group that works, among those who go or wait, has this person and every passenger who is ahead
+// of them. If that's true of all who wait, the passengers are the best group.
+pub spec fn has_to_wait(id: Text, shares: Shares, waiting: [Text], demand: Demand) -> Bool {
+  every other: Shares {
+    if works(other, demand)
+        and other.has(id)
+        and (every member, _ in other { shares.has(member) or waiting.has(member) }) {
+      any passenger, _ in shares {
+        is_ahead(passenger, id, demand.queue) and not other.has(passenger)
+      }
+    }
+  }
+}
+
+// Who goes and who waits, if everyone who could go doesn't fit.
+pub spec fn is_fair_on_full_bus(shares: Shares, waiting: [Text], demand: Demand) -> Bool {
+  has_all_who_remain = every id: Text {
+    (shares.has(id) or waiting.has(id))
+      == any list: Shares { suits_full_bus(list, demand) and list.has(id) }
+  }
+
+  they_fit = every list: Shares {
+    if suits_full_bus(list, demand) { fits(list, demand) }
+  }
+
+  is_best = works(shares, demand)
+    and (every id in waiting { not shares.has(id) and has_to_wait(id, shares, waiting, demand) })
+  is_in_order = every later in 0..waiting.size {
+    every earlier in 0..later { is_ahead(waiting[earlier], waiting[later], demand.queue) }
+  }
+
+  has_all_who_remain and if they_fit { waiting.is_empty() } else { is_best and is_in_order }
+}
+
+// The list that the club promises, and the waiting list.
+pub spec fn is_right(shares: Shares, waiting: [Text], demand: Demand) -> Bool {
+  has_the_right_people = if everyone_fits(demand) {
+    leaves_nobody_out(shares, demand.yeses, demand.cost) and waiting.is_empty()
+  } else {
+    is_fair_on_full_bus(shares, waiting, demand)
+  }
+
+  (shares.is_empty() or is_acceptable(shares, demand.yeses, demand.cost))
+    and fits(shares, demand)
+    and has_the_right_people
+}
+
+// `later` is what `demand` becomes if these people say no.
+pub spec fn is_demand_without(withdrawing: [Text], later: Demand, demand: Demand) -> Bool {
+  later.cost == demand.cost and later.seats == demand.seats and every id: Text {
+    later.yeses.get(id) == (if withdrawing.has(id) { none } else { demand.yeses.get(id) })
+      and (not later.yeses.has(id) or later.queue.get(id) == demand.queue.get(id))
+  }
+}
+
+// The lists that there would be if these people said no.
+pub spec fn is_right_without(
+  withdrawing: [Text],
+  shares: Shares,
+  waiting: [Text],
+  demand: Demand,
+) -> Bool {
+  (shares.is_empty() or is_acceptable(shares, demand.yeses, demand.cost))
+    and (every id in withdrawing { not shares.has(id) })
+    and every later: Demand {
+      if is_demand_without(withdrawing, later, demand) { is_right(shares, waiting, later) }
+    }
+}
+
+// ## Figures
 
 // The price that's shown is the largest share, and there's none for an empty list.
 pub spec fn is_price_of(price: Money?, shares: Shares) -> Bool {

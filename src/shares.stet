@@ -21,8 +21,7 @@ pub fn reckon(yeses: Group, cost: Amount) -> Reckoning {
   }
 
   settled = settle(yeses, cost)
-  shares = if settled.group.is_empty() { Shares() } else { split(settled.group, cost) }
-  Reckoning { shares, rounds: settled.rounds }
+  Reckoning { shares: split(settled.group, cost), rounds: settled.rounds }
 }
 
 // Previews a withdrawal. It starts from those who are going now, so that its rounds show only who
@@ -43,15 +42,15 @@ pub fn reckon_without(withdrawing: [Text], yeses: Group, cost: Amount) -> Reckon
 }
 
 // The odd cents go to the first people whose limits allow it.
-fn split(going: Group, cost: Amount) -> Shares {
-  proved require going.size > 0
+pub fn split(going: Group, cost: Amount) -> Shares {
   proved require every _, conditions in going { conditions.obstacle(going, cost) is none }
-  claim result.values().sum(share => share.units) == cost.units
+  claim going.is_empty() or result.values().sum(share => share.units) == cost.units
   claim every id: Text { result.has(id) == going.has(id) }
   claim every id, share in result {
     going[id].would_pay(share.units) and 0 <= share.units - cost.units / going.size <= 1
   }
 
+  if going.is_empty() { return Shares() }
   even = cost.units / going.size
   var odd_cents = cost.units % going.size, shares = Shares()
   proof promises.even_split_fits(going, cost)
