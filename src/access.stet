@@ -4,7 +4,7 @@ import server/backend { Staff, User }
 import server/private_rows
 import server/store
 import ./outing { Outing }
-import ./promises { are_saved_yeses, has_replied, is_fullest, saved_answer, saved_day }
+import ./promises { has_replied, is_right, is_saved_demand, saved_answer, saved_day }
 import ./reply { Reply }
 import ./state { State }
 import ./tally { Standing, Tally, counted_yes }
@@ -77,9 +77,9 @@ pub fn tally(db: State, _staff: Staff, outing_id: Str, saved: Outing) -> Tally {
 }
 
 fn whole_tally(db: State, outing_id: Str, saved: Outing) -> Tally {
-  claim result.cost == saved.details.cost
+  claim result.current.cost == saved.details.cost and result.current.seats == saved.details.seats
   claim if identical(db.outings.row(outing_id), some(saved)) {
-    are_saved_yeses(result.current_yeses, db, outing_id)
+    is_saved_demand(result.current, db, outing_id, saved)
   }
 
   claim every id: Text {
@@ -106,8 +106,9 @@ fn whole_tally(db: State, outing_id: Str, saved: Outing) -> Tally {
   }
 
   claim match saved.status {
-    :confirmed(list) => identical(result.reckoning.shares, list.shares)
-    :open | :canceled => is_fullest(result.reckoning.shares, result.current_yeses, result.cost)
+    :confirmed(list) =>
+      identical(result.reckoning.shares, list.shares) and result.reckoning.waiting == list.waiting
+    :open | :canceled => is_right(result.reckoning.shares, result.reckoning.waiting, result.current)
   }
 
   var replies = all_replies(db, outing_id)
@@ -116,6 +117,7 @@ fn whole_tally(db: State, outing_id: Str, saved: Outing) -> Tally {
   departed = replies.keys().filter(id => db.departures.has(id))
   Tally(
     saved.details.cost,
+    saved.details.seats,
     replies,
     to_reply_again,
     departed,

@@ -6,7 +6,7 @@ import ../share/money { dollars }
 import ./account { signed_in }
 import ./desk
 import ./group { at_most, only_with, plain }
-import ./outing { Details, day, gardens }
+import ./outing { Details, Seats, day, gardens }
 import ./outings { Notice }
 import ./people { invited }
 import ./planning
@@ -81,6 +81,46 @@ pub fn party_of_four() -> Party {
   _ = cy.client.send(reply_call(offer, :yes(at_most(70))))
   _ = di.client.send(reply_call(offer, :no))
   Party { offer, ann, bo, cy, di }
+}
+
+pub data Six {
+  offer: Offer,
+  ann: Member,
+  bo: Member,
+  cy: Member,
+  di: Member,
+  ed: Member,
+  flo: Member,
+}
+
+// Gardens is on June 1, with a 4-seat bus at $120. All six say a plain yes, in the order that they
+// joined.
+pub fn six_for_four_seats() -> Six {
+  offer = post(Details { ..gardens(cost: 120, seats: 4), title: "Gardens", day: day("2027-06-01") })
+  names: [Str] = ["Ann", "Bo", "Cy", "Di", "Ed", "Flo"]
+  [ann, bo, cy, di, ed, flo] = names.map(name => replying(name, offer, :yes(plain()))) else never
+  Six { offer, ann, bo, cy, di, ed, flo }
+}
+
+pub fn Member.change_to(self, offer: Offer, answer: Answer) {
+  _ = @client.send(reply_call(offer, answer, was: @notice(offer).answer))
+}
+
+pub fn with_seats(offer: Offer, seats: Seats) -> Offer {
+  edited(offer, Details { ..offer.details, seats })
+}
+
+// Who the desk says is waiting, as in "1 Flo, 2 Bo".
+pub fn waiting(offer: Offer) -> Text {
+  respondents = secretary().send(Server.desk.overview(offer.outing_id)).respondents
+  respondents
+    .filter_map(who => if who.place is :waiting(number) {
+      Text("{number} {who.name}")
+    } else {
+      none
+    })
+    .sorted()
+    .join(", ")
 }
 
 // Who the desk says is going, as in "Ann $60.00, Bo $60.00".

@@ -37,12 +37,13 @@ export mutation confirm(staff: Staff, edit db: State, edit tx: Tx, seen: Seen<Pr
     fail calls.invalid("Nobody can go yet, so there's no list to confirm.")
   }
 
-  if outing.details.seats is some(seats) and shares.size > seats {
-    fail calls.invalid("More people are going than the bus has seats for.")
+  list = Confirmation {
+    shares,
+    former_members: tally.former_members,
+    waiting: tally.reckoning.waiting,
   }
 
-  list = Confirmation { shares, former_members: tally.former_members }
-  front = promote(outing.front, in_order(shares.keys(), tally.queue), db.revision(id))
+  front = promote(outing.front, in_order(shares.keys(), tally.current.queue), db.revision(id))
   db.put_outing(id, Outing { ..outing, status: :confirmed(list), front })
   letters.announce(edit tx, id, :confirmed, tally.yeses.keys())
 }
@@ -67,7 +68,7 @@ spec fn is_confirmed_as_seen(proposal: Proposal, before: State, after: State) ->
   now = after.outings.row(proposal.outing_id) else return false
   now.status is :confirmed(list)
     and list.shares == proposal.shares
-    and follows_from_replies(list.shares, before, proposal.outing_id, was.details.cost)
+    and follows_from_replies(list.shares, list.waiting, before, proposal.outing_id, was)
     and identical(now, Outing { ..was, status: now.status, front: now.front })
     and after.outings.differs_only_at(before.outings, proposal.outing_id)
 }
@@ -84,7 +85,7 @@ export mutation reopen(staff: Staff, edit db: State, edit tx: Tx, seen: Seen<Pro
 // Mails today's members who said yes.
 pub fn announce_reopening(staff: Staff, db: State, edit tx: Tx, id: Str) {
   tally = access.tally(db, staff, id, access.outing_to_run(db, staff, id))
-  letters.announce(edit tx, id, :reopened, tally.current_yeses.keys())
+  letters.announce(edit tx, id, :reopened, tally.current.yeses.keys())
 }
 
 export mutation cancel(staff: Staff, edit db: State, edit tx: Tx, seen: Seen<Proposal>) {

@@ -150,11 +150,10 @@ test "she can't confirm an empty bus, an overfull one, or shares of her own maki
     expect confirm_now(offer) fails e and e.message.starts_with("Nobody can go yet")
     ann = replying("ann", offer, :yes(plain()))
     bo = replying("bo", offer, :yes(plain()))
-    expect confirm_now(offer) fails e and e.message.starts_with("More people are going")
-    forged = Proposal { ..look_at(offer).value, shares: Map.of_pairs([(copy ann.id, 100)]) }
+    shares: Shares = Map.of_pairs(each([(copy bo.id, 100)], [(copy ann.id, 50), (copy bo.id, 50)]))
+    forged = Proposal { ..look_at(offer).value, shares }
     expect secretary().send(Server.deciding.confirm(Seen.of(forged))) fails e
       and e.message == has_changed
-    _ = bo.client.send(reply_call(offer, :no, was: Answer.yes(plain())))
     confirm_now(offer)
   })
 }
@@ -277,11 +276,7 @@ test "the desk says why a list can't be confirmed" with test_tabs {
     tab = open_desk(offer)
     expect tab.is_disabled("Confirm the list") and tab.is_visible("Nobody can go yet.")
     for name in ["ann", "bo"] { _ = replying(name, offer, :yes(plain())) }
-    expect becomes_true(
-      2s,
-      () => tab.has_text(css(".decision"), "2 people can go, but the bus seats 1."),
-    )
-    expect tab.is_disabled("Confirm the list")
+    expect becomes_true(2s, () => not tab.is_disabled("Confirm the list"))
   })
 }
 

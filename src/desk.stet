@@ -3,13 +3,14 @@ import server/backend { Now, Staff }
 import ../share/money { Money }
 import ./access
 import ./account { name_of }
+import ./allotment { Allotment, Demand }
 import ./deciding { Proposal }
-import ./group { Conditions, Group, Obstacle, Round }
+import ./group { Conditions, Obstacle, Round }
 import ./outings { Summary, is_place_in, sorted_names, summarize, sums_up }
 import ./promises {
-  are_saved_yeses, dropouts, foretells, has_replied, is_fullest_without, is_list_of, is_price_of,
+  dropouts, foretells, has_replied, is_list_of, is_price_of, is_right_without, is_saved_demand,
 }
-import ./shares { Shares, price_each }
+import ./shares { price_each }
 import ./state { State }
 import ./tally { KnockOn, Place, Tally }
 
@@ -45,13 +46,16 @@ export query overview(staff: Staff, db: State, now: Now, id: Text) -> Desk {
     db.outings.row(id) is some(outing)
       and outing_id == id
       and revision == db.revision(id)
-      and is_list_of(shares, db, id, outing)
-      and sums_up(result.summary, outing, shares, staff.id)
-      and (every who in result.respondents { is_place_in(who.place, shares, who.id) })
-      and any yeses: Group {
-        are_saved_yeses(yeses, db, id) and every member_id, _ in shares {
+      and (any list: Allotment {
+        identical(list.shares, shares)
+          and is_list_of(list, db, id, outing)
+          and sums_up(result.summary, outing, list, staff.id)
+          and every who in result.respondents { is_place_in(who.place, list, who.id) }
+      })
+      and any demand: Demand {
+        is_saved_demand(demand, db, id, outing) and every member_id, _ in shares {
           result.knock_ons.get(member_id) is some(figures)
-            and foretells(figures, member_id, shares, yeses, outing.details.cost)
+            and foretells(figures, member_id, shares, demand)
         }
       }
   }
@@ -96,15 +100,15 @@ pub data Preview {
 
 export query preview(staff: Staff, db: State, id: Text, member_ids: List<Text>) -> Preview {
   claim if succeeds {
-    db.outings.row(id) is some(outing) and any shares: Shares {
-      is_list_of(shares, db, id, outing)
-        and result.withdrawing == shares.keys().count(it => member_ids.has(it))
-        and any yeses: Group {
-          are_saved_yeses(yeses, db, id) and any after: Shares {
-            is_fullest_without(member_ids, after, yeses, outing.details.cost)
-              and result.others_lost == dropouts(shares, after, member_ids)
-              and result.head_count == after.size
-              and is_price_of(result.price, after)
+    db.outings.row(id) is some(outing) and any list: Allotment {
+      is_list_of(list, db, id, outing)
+        and result.withdrawing == list.shares.keys().count(it => member_ids.has(it))
+        and any demand: Demand {
+          is_saved_demand(demand, db, id, outing) and any after: Allotment {
+            is_right_without(member_ids, after.shares, after.waiting, demand)
+              and result.others_lost == dropouts(list.shares, after.shares, member_ids)
+              and result.head_count == after.shares.size
+              and is_price_of(result.price, after.shares)
           }
         }
     }
@@ -112,19 +116,19 @@ export query preview(staff: Staff, db: State, id: Text, member_ids: List<Text>) 
 
   tally = access.tally(db, staff, id, access.outing_to_run(db, staff, id))
   after = tally.without(member_ids)
-  proof promises.price_is_largest_share(after.shares, tally.cost)
+  proof promises.price_is_largest_share(after.shares, tally.current.cost)
   Preview {
     withdrawing: tally.reckoning.shares.keys().count(member_id => member_ids.has(member_id)),
     others_lost: tally.others_lost(member_ids, after.shares),
     steps: after.rounds.map(round => step(db, tally, round)),
     head_count: after.shares.size,
-    price: price_each(tally.cost, after.shares.size),
-    has_club_changed: tally.current_yeses != tally.yeses,
+    price: price_each(tally.current.cost, after.shares.size),
+    has_club_changed: tally.current.yeses != tally.yeses,
   }
 }
 
 fn respondent(db: State, tally: Tally, id: Str) -> Respondent {
-  conditions = tally.yeses.get(id) else tally.current_yeses.get(id) else Conditions {}
+  conditions = tally.yeses.get(id) else tally.current.yeses.get(id) else Conditions {}
   Respondent {
     id,
     name: name_of(db, id),
@@ -140,7 +144,7 @@ fn step(db: State, tally: Tally, round: Round) -> Step {
     round.left_out.map((id, obstacle) => Dropout { who: respondent(db, tally, id), obstacle })
   Step {
     head_count: round.head_count,
-    price: price_each(tally.cost, round.head_count),
+    price: price_each(tally.current.cost, round.head_count),
     dropouts: leaving.sorted_by(dropout => dropout.who.name[..]),
   }
 }

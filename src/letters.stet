@@ -93,6 +93,10 @@ fn wording(letter: Letter, outing: Outing, reply_stands: Bool?) -> (Text, Text)?
       "Reopened",
       "The secretary has reopened the list, so places and shares aren't confirmed for now.",
     )
+    (:confirmed, :confirmed(list)) if list.waiting.find(letter.member_id) is some(ahead) => (
+      "You're on the waiting list",
+      "The list has been confirmed, and there weren't seats for everyone. You're number {ahead + 1} on the waiting list, and have nothing to pay. You'll be emailed if the list is reopened.",
+    )
     (:confirmed, :confirmed(list)) => match list.shares.get(letter.member_id) {
       some(share) =>
         ("You're going", "Your place is confirmed. Your share of the bus is {dollars(share)}.")

@@ -28,7 +28,8 @@ pub data Details {
 }
 
 // `former_members` had replied, but weren't counted because they had left the club by then.
-pub data Confirmation { shares: Shares, former_members: List<Text> = [] }
+// `waiting` is ids, in queue order.
+pub data Confirmation { shares: Shares, former_members: List<Text> = [], waiting: List<Text> = [] }
 
 pub type Status = open | confirmed(Confirmation) | canceled
 

@@ -3,11 +3,10 @@ import server/backend { Now, User }
 import ../share/money { Money }
 import ./access
 import ./account { name_of }
-import ./group { Group }
+import ./allotment { Allotment, Demand }
 import ./outing { Details, Outing, Stage }
-import ./promises { are_saved_yeses, foretells, is_list_of, is_price_of, splits_evenly }
+import ./promises { foretells, is_list_of, is_price_of, is_saved_demand, splits_evenly }
 import ./reply { Answer }
-import ./shares { Shares }
 import ./state { State }
 import ./tally { KnockOn, Place, Standing }
 
@@ -55,15 +54,18 @@ export query past(user: User, db: State, now: Now, cursor: Text?) -> PastOutings
 
 export query one(user: User, db: State, now: Now, id: Text) -> Notice {
   claim if succeeds {
-    db.outings.row(id) is some(outing) and any shares: Shares {
-      is_list_of(shares, db, id, outing)
-        and sums_up(result.summary, outing, shares, user.id)
-        and is_permutation(result.going, shares.keys().sorted().map(other => name_of(db, other)))
-        and (result.knock_on is not none) == shares.has(user.id)
-        and any yeses: Group {
-          are_saved_yeses(yeses, db, id)
+    db.outings.row(id) is some(outing) and any list: Allotment {
+      is_list_of(list, db, id, outing)
+        and sums_up(result.summary, outing, list, user.id)
+        and is_permutation(
+          result.going,
+          list.shares.keys().sorted().map(other => name_of(db, other)),
+        )
+        and (result.knock_on is not none) == list.shares.has(user.id)
+        and any demand: Demand {
+          is_saved_demand(demand, db, id, outing)
             and if result.knock_on is some(figures) {
-              foretells(figures, user.id, shares, yeses, outing.details.cost)
+              foretells(figures, user.id, list.shares, demand)
             }
         }
     }
@@ -121,24 +123,31 @@ pub fn summarize(id: Str, outing: Outing, standing: Standing, now: Moment) -> Su
 }
 
 spec fn is_true_of(summary: Summary, db: State, member_id: Str) -> Bool {
-  db.outings.row(summary.id) is some(outing) and any shares: Shares {
-    is_list_of(shares, db, summary.id, outing) and sums_up(summary, outing, shares, member_id)
+  db.outings.row(summary.id) is some(outing) and any list: Allotment {
+    is_list_of(list, db, summary.id, outing) and sums_up(summary, outing, list, member_id)
   }
 }
 
-// `summary` has the figures of the list `shares`, whether it's confirmed, and this member's place
+// `summary` has the figures of `list`, whether it's confirmed, and this member's place
 // on it. The store's rules see that a confirmed list splits the cost evenly, and every other list
 // is proved to.
-pub spec fn sums_up(summary: Summary, outing: Outing, shares: Shares, member_id: Str) -> Bool {
+pub spec fn sums_up(summary: Summary, outing: Outing, list: Allotment, member_id: Str) -> Bool {
+  shares = list.shares
   is_even = shares.is_empty() or splits_evenly(shares, outing.details.cost)
   summary.details == outing.details
     and (summary.stage is :confirmed | :over) == (outing.status is :confirmed(_))
     and (summary.stage is :canceled) == (outing.status is :canceled)
     and summary.head_count == shares.size
-    and is_place_in(summary.place, shares, member_id)
+    and is_place_in(summary.place, list, member_id)
     and (not is_even or is_price_of(summary.price, shares))
 }
 
-pub spec fn is_place_in(place: Place, shares: Shares, member_id: Str) -> Bool {
-  if place is :going(share) { shares.get(member_id) == share } else { not shares.has(member_id) }
+pub spec fn is_place_in(place: Place, list: Allotment, member_id: Str) -> Bool {
+  match place {
+    :going(share) => list.shares.get(member_id) == share
+    :waiting(number) => not list.shares.has(member_id)
+      and 1 <= number <= list.waiting.size
+      and list.waiting[number - 1] == member_id
+    else => not list.shares.has(member_id) and not list.waiting.has(member_id)
+  }
 }

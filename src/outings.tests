@@ -57,11 +57,11 @@ test "the screen shows the figures, the seats and the names of a busy outing" wi
   })
 }
 
-test "the drawing says how many seats are free, or how many are missing" with test_tabs {
+test "the drawing says how many seats are free" with test_tabs {
   (seats, caption) = each(
     (7, "5 of 7 seats free. $14.29 each if it fills."),
     (2, "The bus is full"),
-    (1, "1 seat short"),
+    (1, "The bus is full"),
   )
   play(() => {
     offer = post(gardens(seats: seats))

@@ -24,6 +24,7 @@ spec fn agree_on_what_is_told(one: Tally, other: Tally, viewer: Text) -> Bool {
   (shares, other_shares) = (one.reckoning.shares, other.reckoning.shares)
   who_goes = every id: Text { shares.has(id) == other_shares.has(id) }
   own_share = shares.get(viewer) == other_shares.get(viewer)
+  own_number = one.reckoning.waiting.find(viewer) == other.reckoning.waiting.find(viewer)
   who_named_them = every id: Text {
     (one.yeses.get(id)?.companion == viewer) == (other.yeses.get(id)?.companion == viewer)
   }
@@ -31,7 +32,7 @@ spec fn agree_on_what_is_told(one: Tally, other: Tally, viewer: Text) -> Bool {
   (knock_on, other_knock_on) = (one.knock_on(viewer), other.knock_on(viewer))
   own_knock_on = knock_on?.others_lost == other_knock_on?.others_lost
     and knock_on?.price == other_knock_on?.price
-  who_goes and own_share and who_named_them and own_knock_on
+  who_goes and own_share and own_number and who_named_them and own_knock_on
 }
 
 // `staff` is only there to see the whole tallies.
@@ -169,7 +170,8 @@ proof fn standing_tells_no_more(user: User, one: State, other: State, id: Text, 
 
 proof fn standings_agree(one: Tally, other: Tally, viewer: Text) {
   require agree_on_what_is_told(one, other, viewer)
-  require one.cost == other.cost and identical(one.yeses.get(viewer), other.yeses.get(viewer))
+  require one.current.cost == other.current.cost and one.current.seats == other.current.seats
+  require identical(one.yeses.get(viewer), other.yeses.get(viewer))
   require one.replies.has(viewer) == other.replies.has(viewer)
   require one.to_reply_again.has(viewer) == other.to_reply_again.has(viewer)
   require one.former_members.has(viewer) == other.former_members.has(viewer)

@@ -3,10 +3,10 @@
 import time
 import server/private_rows
 import ../share/money { Amount, Money }
-import ./allotment { Demand }
+import ./allotment { Allotment, Demand }
 import ./group { Conditions, Group }
 import ./outing { Outing, Status }
-import ./queue { Queue }
+import ./queue { Front, Queue, Turn }
 import ./reply { Answer }
 import ./shares { Shares, price_each }
 import ./state { State }
@@ -42,28 +42,10 @@ pub spec fn leaves_nobody_out(shares: Shares, yeses: Group, cost: Amount) -> Boo
   }
 }
 
-// The list that the club promises. It's empty only if no list is acceptable.
+// The list that the club promises if seats are no limit. It's empty only if no list is acceptable.
 pub spec fn is_fullest(shares: Shares, yeses: Group, cost: Amount) -> Bool {
   (shares.is_empty() or is_acceptable(shares, yeses, cost))
     and leaves_nobody_out(shares, yeses, cost)
-}
-
-// The list that there would be if these people said no.
-pub spec fn is_fullest_without(
-  withdrawing: [Text],
-  shares: Shares,
-  yeses: Group,
-  cost: Amount,
-) -> Bool {
-  has_everyone_else = every other: Shares {
-    if is_acceptable(other, yeses, cost) and (every id in withdrawing { not other.has(id) }) {
-      every id, _ in other { shares.has(id) }
-    }
-  }
-
-  (shares.is_empty() or is_acceptable(shares, yeses, cost))
-    and (every id in withdrawing { not shares.has(id) })
-    and has_everyone_else
 }
 
 // ## A bus with only so many seats
@@ -130,7 +112,10 @@ pub spec fn is_fair_on_full_bus(shares: Shares, waiting: [Text], demand: Demand)
   }
 
   is_best = works(shares, demand)
-    and (every id in waiting { not shares.has(id) and has_to_wait(id, shares, waiting, demand) })
+    and (every id in waiting {
+      not shares.has(id) and has_to_wait(id, shares, waiting, demand)
+    })
+
   is_in_order = every later in 0..waiting.size {
     every earlier in 0..later { is_ahead(waiting[earlier], waiting[later], demand.queue) }
   }
@@ -187,17 +172,11 @@ pub spec fn dropouts(before: Shares, after: Shares, withdrawing: [Text]) -> Int 
 }
 
 // `figures` says what would become of the list `shares` if this passenger said no.
-pub spec fn foretells(
-  figures: KnockOn,
-  id: Text,
-  shares: Shares,
-  yeses: Group,
-  cost: Amount,
-) -> Bool {
-  any after: Shares {
-    is_fullest_without([id], after, yeses, cost)
-      and figures.others_lost == dropouts(shares, after, [id])
-      and is_price_of(figures.price, after)
+pub spec fn foretells(figures: KnockOn, id: Text, shares: Shares, demand: Demand) -> Bool {
+  any after: Allotment {
+    is_right_without([id], after.shares, after.waiting, demand)
+      and figures.others_lost == dropouts(shares, after.shares, [id])
+      and is_price_of(figures.price, after.shares)
   }
 }
 
@@ -234,18 +213,39 @@ pub spec fn are_saved_yeses(yeses: Group, db: State, outing_id: Str) -> Bool {
   every id: Text { yeses.get(id) == saved_yes(db, outing_id, id) }
 }
 
-// `shares` is the fullest list that the saved replies of current members allow.
-pub spec fn follows_from_replies(shares: Shares, db: State, outing_id: Str, cost: Amount) -> Bool {
-  any yeses: Group {
-    are_saved_yeses(yeses, db, outing_id) and is_fullest(shares, yeses, cost)
+pub spec fn saved_turn(db: State, outing_id: Str, member_id: Str, front: Front) -> Turn? {
+  stored = try db.replies.row((outing_id, member_id))
+  reply = try stored.read(private_rows.read_as(stored.owner))
+  reply.turn(member_id, front)
+}
+
+// `demand` has this outing's bus, and the saved yeses of current members with their turns.
+pub spec fn is_saved_demand(demand: Demand, db: State, outing_id: Str, outing: Outing) -> Bool {
+  demand.cost == outing.details.cost
+    and demand.seats == outing.details.seats
+    and are_saved_yeses(demand.yeses, db, outing_id)
+    and every id, _ in demand.yeses {
+      demand.queue.get(id) == saved_turn(db, outing_id, id, outing.front)
+    }
+}
+
+pub spec fn follows_from_replies(
+  shares: Shares,
+  waiting: [Text],
+  db: State,
+  outing_id: Str,
+  outing: Outing,
+) -> Bool {
+  any demand: Demand {
+    is_saved_demand(demand, db, outing_id, outing) and is_right(shares, waiting, demand)
   }
 }
 
-// The list that people are to be shown.
-pub spec fn is_list_of(shares: Shares, db: State, outing_id: Str, outing: Outing) -> Bool {
+// The list that people are to be shown, and the waiting list.
+pub spec fn is_list_of(shown: Allotment, db: State, outing_id: Str, outing: Outing) -> Bool {
   match outing.status {
-    :confirmed(list) => identical(shares, list.shares)
-    :open | :canceled => follows_from_replies(shares, db, outing_id, outing.details.cost)
+    :confirmed(list) => identical(shown.shares, list.shares) and shown.waiting == list.waiting
+    :open | :canceled => follows_from_replies(shown.shares, shown.waiting, db, outing_id, outing)
   }
 }
 

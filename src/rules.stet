@@ -1,10 +1,11 @@
 // The tests that `State.rules` puts every change through. Each compares the State before a change
 // with the State after it.
 import server/private_rows
-import ../share/money { Amount }
+import ./allotment { Demand, allot }
 import ./group { Conditions, Group }
-import ./promises { are_saved_yeses, leaves_nobody_out, saved_yes }
-import ./queue { Front }
+import ./outing { Confirmation, Outing }
+import ./promises { are_saved_yeses, everyone_fits, is_saved_demand, leaves_nobody_out }
+import ./queue { Front, Queue }
 import ./reply { Reply }
 import ./shares { Shares, reckon }
 import ./state { State }
@@ -172,18 +173,48 @@ pub fn nobody_is_left_out(before: State, after: State) -> Bool {
   after.outings.all_changes(before.outings, (outing_id, _, new_outing) => {
     outing = new_outing else return true
     :confirmed(list) = outing.status else return true
-    has_everyone(after, outing_id, outing.details.cost, list.shares)
+    has_everyone(current_demand(after, outing_id, outing), list.shares)
   })
 }
 
 // A running server can't try every other list, so this reckons again. The claim says that it comes
 // to the same thing.
-fn has_everyone(db: State, outing_id: Str, cost: Amount, shares: Shares) -> Bool {
-  claim every yeses: Group {
-    if are_saved_yeses(yeses, db, outing_id) { result == leaves_nobody_out(shares, yeses, cost) }
+fn has_everyone(demand: Demand, shares: Shares) -> Bool {
+  claim result
+    == (not everyone_fits(demand) or leaves_nobody_out(shares, demand.yeses, demand.cost))
+
+  everyone = reckon(demand.yeses, demand.cost).shares
+  (demand.seats is some(seats) and everyone.size > seats) or everyone.all((id, _) => shares.has(id))
+}
+
+// This goes by the queue as it was before the passengers moved to the front.
+pub fn seats_go_by_the_queue(before: State, after: State) -> Bool {
+  after.outings.all_changes(before.outings, (outing_id, old_outing, new_outing) => {
+    outing = new_outing else return true
+    :confirmed(list) = outing.status else return true
+    unmoved = Outing { ..outing, front: old_outing?.front else Front() }
+    has_the_right_people(current_demand(after, outing_id, unmoved), list)
+  })
+}
+
+fn has_the_right_people(demand: Demand, list: Confirmation) -> Bool {
+  right = allot(demand)
+  list.waiting == right.waiting
+    and right.shares.all((id, _) => list.shares.has(id))
+    and list.shares.all((id, _) => right.shares.has(id))
+}
+
+fn current_demand(db: State, outing_id: Str, outing: Outing) -> Demand {
+  claim is_saved_demand(result, db, outing_id, outing)
+
+  yeses = current_yeses(db, outing_id)
+  var queue = Queue()
+  for id, _ in yeses {
+    reply = reply_of(db, outing_id, id) else panic("their yes was just read")
+    queue[id] = reply.turn(id, outing.front)
   }
 
-  reckon(current_yeses(db, outing_id), cost).shares.all((member_id, _) => shares.has(member_id))
+  Demand { yeses, queue, cost: outing.details.cost, seats: outing.details.seats }
 }
 
 fn current_yeses(db: State, outing_id: Str) -> Group {

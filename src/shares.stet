@@ -24,23 +24,6 @@ pub fn reckon(yeses: Group, cost: Amount) -> Reckoning {
   Reckoning { shares: split(settled.group, cost), rounds: settled.rounds }
 }
 
-// Previews a withdrawal. It starts from those who are going now, so that its rounds show only who
-// would newly drop out. The claims say that it ends with the same people as a real withdrawal
-// would.
-pub fn reckon_without(withdrawing: [Text], yeses: Group, cost: Amount) -> Reckoning {
-  claim result.shares.is_empty() or is_acceptable(result.shares, yeses, cost)
-  claim every id in withdrawing { not result.shares.has(id) }
-  claim every other: Shares {
-    if is_acceptable(other, yeses, cost) and (every id in withdrawing { not other.has(id) }) {
-      every id, _ in other { result.shares.has(id) }
-    }
-  }
-
-  var staying = settle(yeses, cost).group
-  staying.retain((id, _) => not withdrawing.has(id))
-  reckon(staying, cost)
-}
-
 // The odd cents go to the first people whose limits allow it.
 pub fn split(going: Group, cost: Amount) -> Shares {
   proved require every _, conditions in going { conditions.obstacle(going, cost) is none }

@@ -276,10 +276,16 @@ pub State is saved_state.Stored {
     proved require kept_places
 
     kept_everyone = tx.keeps_rule(
-      "nobody is left out who could have gone",
+      "if everyone fits, nobody is left out who could have gone",
       rules.nobody_is_left_out(before, after),
     )
     proved require kept_everyone
+
+    kept_order = tx.keeps_rule(
+      "seats and numbers on the waiting list go by the queue",
+      rules.seats_go_by_the_queue(before, after),
+    )
+    proved require kept_order
 
     kept_decisions = tx.keeps_rule(
       "a confirmed list isn't edited, and a cancellation isn't undone",

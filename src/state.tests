@@ -265,12 +265,29 @@ test "nobody is confirmed who has left the club, and nobody waits for them" {
   expect broken_by_move(before, confirmed([("di", 100)])) is none
 }
 
-test "nobody is left out who could have gone" {
+test "if everyone fits, nobody is left out who could have gone" {
   two = confirmed([("di", 50), ("ed", 50)])
-  expect broken_by_confirming(two) == "nobody is left out who could have gone"
+  expect broken_by_confirming(two) == "if everyone fits, nobody is left out who could have gone"
 
   // At $26 each, Cy can't go, and so nor can Bo.
   expect broken_by_confirming(confirmed([("di", 52), ("ed", 52)]), cost: 104) is none
+}
+
+test "seats and numbers on the waiting list go by the queue" {
+  // With one seat, Cy's limit is too low, and Bo needs Cy. Di said yes before Ed.
+  (passenger, waiting, is_fair) =
+    each(("di", "ed", true), ("ed", "di", false), ("di", "", false), ("di", "ed bo", false))
+  list = Confirmation {
+    shares: Map.of_pairs([(Text(passenger), 100)]),
+    waiting: waiting.words().list().map(id => Text(id)),
+  }
+
+  expect broken_by_confirming(:confirmed(list), seats: 1)
+    == if is_fair {
+      none
+    } else {
+      some("seats and numbers on the waiting list go by the queue")
+    }
 }
 
 test "a confirmed list isn't edited, and a cancellation isn't undone" {

@@ -1,40 +1,38 @@
 // One outing's replies, and what they come to. This holds everyone's conditions, so only
 // access.stet makes one, and it gives a member just their own `Standing`.
 import ../share/money { Amount, Money }
+import ./allotment { Allotment, Demand, allot, allot_without }
 import ./group { Conditions, Group, Obstacle }
-import ./outing { Confirmation }
-import ./promises { foretells, is_fullest, is_fullest_without, is_price_of, splits_evenly }
+import ./outing { Confirmation, Seats }
+import ./promises { foretells, is_price_of, is_right, is_right_without, splits_evenly }
 import ./queue { Front, Queue }
 import ./reply { Reply }
-import ./shares { Reckoning, Shares, price_each, reckon, reckon_without }
+import ./shares { Shares, price_each }
 
 pub type Tally {
-  pub readonly cost: Amount,
-
   // The replies for the day that the outing is on, and the ids of those who replied for another.
   pub readonly replies: Map<Text, Reply>,
   pub readonly to_reply_again: List<Text>,
 
-  // The turn of everyone in `replies`.
-  pub readonly queue: Queue,
-
   // Once a list is confirmed, these three stay as they were then.
   pub readonly former_members: List<Text>,
   pub readonly yeses: Group,
-  pub readonly reckoning: Reckoning,
+  pub readonly reckoning: Allotment,
 
-  // The yeses of today's members. Previews use these, since nobody can withdraw from a confirmed
-  // list until it's reopened, and then it's these that count.
-  pub readonly current_yeses: Group,
+  // This has the yeses of today's members. Previews use those, since nobody can withdraw from a
+  // confirmed list until it's reopened, and then it's those that count.
+  pub readonly current: Demand,
 }
 
-// Where one member stands. Someone who is going has a share to pay, and the reply of someone
-// who has left the club isn't counted. Someone whose reply is for another day has to reply again.
+// Where one member stands. Someone who is going has a share to pay, and those who are waiting are
+// numbered from 1. The reply of someone who has left the club isn't counted. Someone whose reply is
+// for another day has to reply again.
 pub type Place =
   | not_replied
   | to_reply_again
   | declined
   | going(Money)
+  | waiting(Int)
   | left_out(Obstacle)
   | not_counted
 
@@ -54,16 +52,19 @@ pub data Standing {
 // `departed` is those who have replied and aren't in the club today.
 pub fn Tally.new(
   cost: Amount,
+  seats: Seats?,
   take replies: Map<Text, Reply>,
   take to_reply_again: List<Text>,
   take departed: List<Text>,
   front: Front,
   confirmation: Confirmation?,
 ) -> Tally {
-  claim result.cost == cost and identical(result.replies, replies)
+  claim result.current.cost == cost and result.current.seats == seats
+  claim identical(result.replies, replies)
+  claim every id, reply in replies { result.current.queue.get(id) == reply.turn(id, front) }
   claim result.to_reply_again == to_reply_again
   claim every id: Text {
-    result.current_yeses.get(id) == counted_yes(replies, departed, id)
+    result.current.yeses.get(id) == counted_yes(replies, departed, id)
   }
 
   claim every id: Text {
@@ -71,21 +72,27 @@ pub fn Tally.new(
   }
 
   claim if confirmation is some(list) {
-    result.former_members == list.former_members and identical(result.reckoning.shares, list.shares)
+    result.former_members == list.former_members
+      and identical(result.reckoning.shares, list.shares)
+      and result.reckoning.waiting == list.waiting
   } else {
     result.former_members == departed
-      and is_fullest(result.reckoning.shares, result.current_yeses, cost)
+      and is_right(result.reckoning.shares, result.reckoning.waiting, result.current)
   }
 
   queue = turns_of(replies, front)
-  current_yeses = count_yeses(replies, departed)
+  current = Demand { yeses: count_yeses(replies, departed), queue, cost, seats }
   former_members = confirmation?.former_members else departed
   yeses = count_yeses(replies, former_members)
-  var reckoning = reckon(yeses, cost)
+  var reckoning = allot(if confirmation is none { current } else { Demand { ..current, yeses } })
 
-  // What people were told that they owe stands, even if a later release would split it differently.
-  if confirmation is some(list) { reckoning.shares = list.shares }
-  Tally { cost, replies, to_reply_again, queue, former_members, yeses, reckoning, current_yeses }
+  // What people were told stands, even if a later release would work it out differently.
+  if confirmation is some(list) {
+    reckoning.shares = list.shares
+    reckoning.waiting = list.waiting
+  }
+
+  Tally { replies, to_reply_again, former_members, yeses, reckoning, current }
 }
 
 fn turns_of(replies: Map<Text, Reply>, front: Front) -> Queue {
@@ -124,16 +131,17 @@ pub spec fn counted_yes(
 }
 
 pub fn Tally.price(self) -> Money? {
-  claim if @reckoning.shares.is_empty() or splits_evenly(@reckoning.shares, @cost) {
+  claim if @reckoning.shares.is_empty() or splits_evenly(@reckoning.shares, @current.cost) {
     is_price_of(result, @reckoning.shares)
   }
 
-  proof promises.price_is_largest_share(@reckoning.shares, @cost)
-  price_each(@cost, @reckoning.shares.size)
+  proof promises.price_is_largest_share(@reckoning.shares, @current.cost)
+  price_each(@current.cost, @reckoning.shares.size)
 }
 
 pub fn Tally.place_of(self, id: Str) -> Place {
   if @reckoning.shares.get(id) is some(share) { return :going(share) }
+  if @reckoning.waiting.find(id) is some(ahead) { return :waiting(ahead + 1) }
   if @yeses.get(id) is some(conditions) { return :left_out(@reason_for(conditions)) }
   if @former_members.has(id) { return :not_counted }
   if @to_reply_again.has(id) { return :to_reply_again }
@@ -143,18 +151,22 @@ pub fn Tally.place_of(self, id: Str) -> Place {
 // Says why someone isn't going, from just the list and their own conditions. The round that left
 // them out would give away whether their companion had said yes.
 fn Tally.reason_for(self, conditions: Conditions) -> Obstacle {
+  if @current.seats is some(seats) and not conditions.can_share(@current.cost, seats) {
+    return :price
+  }
+
   limit = conditions.limit else return :companion
   companion = conditions.companion else return :price
   if @reckoning.shares.has(companion) { return :price }
 
   // If the two of them joining wouldn't be enough, say so, or each might wait for the other.
-  if limit.units * (@reckoning.shares.size + 2) < @cost.units { :price } else { :companion }
+  if limit.units * (@reckoning.shares.size + 2) < @current.cost.units { :price } else { :companion }
 }
 
-pub fn Tally.without(self, withdrawing: [Text]) -> Reckoning {
-  claim is_fullest_without(withdrawing, result.shares, @current_yeses, @cost)
+pub fn Tally.without(self, withdrawing: [Text]) -> Allotment {
+  claim is_right_without(withdrawing, result.shares, result.waiting, @current)
 
-  reckon_without(withdrawing, @current_yeses, @cost)
+  allot_without(withdrawing, @current)
 }
 
 // How many of today's passengers would lose their places, though they didn't withdraw.
@@ -165,21 +177,21 @@ pub fn Tally.others_lost(self, withdrawing: [Text], remaining: Shares) -> Int {
 // Returns none for someone who isn't going.
 pub fn Tally.knock_on(self, id: Text) -> KnockOn? {
   claim (result is not none) == @reckoning.shares.has(id)
-  claim if result is some(figures) {
-    foretells(figures, id, @reckoning.shares, @current_yeses, @cost)
-  }
+  claim if result is some(figures) { foretells(figures, id, @reckoning.shares, @current) }
 
   if not @reckoning.shares.has(id) { return none }
   remaining = @without([id]).shares
-  proof promises.price_is_largest_share(remaining, @cost)
-  KnockOn { others_lost: @others_lost([id], remaining), price: price_each(@cost, remaining.size) }
+  proof promises.price_is_largest_share(remaining, @current.cost)
+  KnockOn {
+    others_lost: @others_lost([id], remaining),
+    price: price_each(@current.cost, remaining.size),
+  }
 }
 
 // By each passenger's id.
 pub fn Tally.knock_ons(self) -> Map<Text, KnockOn> {
   claim every id, _ in @reckoning.shares {
-    result.get(id) is some(figures)
-      and foretells(figures, id, @reckoning.shares, @current_yeses, @cost)
+    result.get(id) is some(figures) and foretells(figures, id, @reckoning.shares, @current)
   }
 
   var found = Map<Text, KnockOn>()

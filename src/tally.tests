@@ -1,9 +1,9 @@
 import ./group { at_most, only_with, plain }
 import ./reply { Answer }
 
-fn tally_of(cost: Amount, answers: [(Text, Answer)]) -> Tally {
+fn tally_of(cost: Amount, answers: [(Text, Answer)], seats: Seats? = none) -> Tally {
   replies = Map.of(answers, ((id, answer)) => (copy id, Reply { answer, given_at: Moment.epoch() }))
-  Tally(cost, replies, [], [], Map(), none)
+  Tally(cost, seats, replies, [], [], Map(), none)
 }
 
 fn both(companion: Str, limit: Amount) -> Answer {
@@ -22,6 +22,13 @@ test "someone with two conditions is told of the price, unless their companion i
 test "two who need each other aren't both told to wait for the other, if it's the price" {
   tally = tally_of(100, [("ann", both("bo", 10)), ("bo", :yes(only_with("ann")))])
   expect [tally.place_of("ann"), tally.place_of("bo")] == [:left_out(:price), :left_out(:companion)]
+}
+
+test "a limit below a full bus's price is always the reason" {
+  // With no limit on seats, Bo is told that it's for want of Ann.
+  (seats, reason) = each((Seats(3), Obstacle.companion), (Seats(2), Obstacle.price))
+  tally = tally_of(120, [("ann", :no), ("bo", both("ann", 40)), ("cy", :yes(plain()))], seats)
+  expect tally.place_of("bo") == :left_out(reason)
 }
 
 // Few people and small sums make chains, ties and odd cents common.

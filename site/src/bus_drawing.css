@@ -7,6 +7,3 @@ figcaption { color: var(--muted-foreground) }
 .windshield { fill: color-mix(in oklab, var(--primary) 25%, var(--card)) }
 .seat { fill: var(--muted); stroke: var(--border) }
 .taken { fill: var(--primary); stroke: none }
-
-.too-full .taken { fill: var(--destructive) }
-.too-full figcaption { color: var(--destructive); font-weight: 600 }

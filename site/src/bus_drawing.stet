@@ -7,7 +7,7 @@ const seat_pitch = 28
 pub view BusDrawing(seats: Int, head_count: Int, cost: Money) {
   live length = seats.ceil_div(seats_across) * seat_pitch + 60
 
-  <figure class="bus" class.too-full={head_count > seats}>
+  <figure class="bus">
     <svg viewBox="0 0 {@length} 116" aria-hidden="true">
       for x in [26, @length - 70] {
         <rect class="wheel" x={x} y="0" width="26" height="116" rx="4"/>
@@ -36,10 +36,6 @@ pub view BusDrawing(seats: Int, head_count: Int, cost: Money) {
 }
 
 fn caption(seats: Int, head_count: Int) -> Text {
-  if head_count > seats {
-    return "{(head_count - seats).with_noun("seat", "seats")} short"
-  }
-
   if head_count == seats { return "The bus is full" }
   "{seats - head_count} of {seats.with_noun("seat", "seats")} free"
 }

@@ -97,10 +97,5 @@ view Advice(outing: Summary) {
 
 // Says why the server would refuse to confirm.
 fn hold_up(outing: Summary) -> Text? {
-  if outing.head_count == 0 { return "Nobody can go yet." }
-  if outing.details.seats is some(seats) and outing.head_count > seats {
-    return "{people(outing.head_count)} can go, but the bus seats {seats}. Hire a larger one, or ask someone to withdraw."
-  }
-
-  none
+  if outing.head_count == 0 { "Nobody can go yet." } else { none }
 }

@@ -10,6 +10,7 @@ import ./outing_parts { price_text }
 // The table sorts by the order of these.
 table Outcome | label: Str      | tone: Literal {
   going       | "Going"         | "success"
+  waiting     | "Waiting"       | "primary"
   left_out    | "Left out"      | "warning"
   not_counted | "Left the club" | ""
   declined    | "Said no"       | ""
@@ -33,6 +34,7 @@ Line is fields.Fields
 fn outcome_of(place: Place) -> Outcome {
   match place {
     :going(_) => :going
+    :waiting(_) => :waiting
     :left_out(_) => :left_out
     :not_counted => :not_counted
     :declined | :not_replied | :to_reply_again => :declined

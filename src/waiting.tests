@@ -1,0 +1,176 @@
+// Who goes and who waits when more say yes than the bus seats.
+import tasks
+import server/scenarios { kill, start }
+import ./club {
+  Six, going, member, post, remove_member, reply_call, secretary, six_for_four_seats, waiting,
+  with_seats,
+}
+import ./deciding { confirm_now, look_at, stage_of }
+import ./group { Conditions, at_most, only_with, plain }
+import ./letters { mail_after }
+import ./main { play }
+import ./outing { Details, gardens }
+import ./people
+import ./replies { Offer }
+
+with scenarios
+
+pub fn at_30(names: Str) -> Text { names.words().list().map(name => "{name} $30.00").join(", ") }
+
+const all_six = "Ann $20.00, Bo $20.00, Cy $20.00, Di $20.00, Ed $20.00, Flo $20.00"
+
+fn reopen(offer: Offer) { secretary().send(Server.deciding.reopen(look_at(offer))) }
+
+// Di and Ed each go only with the other.
+pub fn with_a_couple() -> Six {
+  six = six_for_four_seats()
+  six.di.change_to(six.offer, :yes(only_with(six.ed.id)))
+  six.ed.change_to(six.offer, :yes(only_with(six.di.id)))
+  six
+}
+
+test "the first to say yes have the seats, however many there are" {
+  play(() => {
+    offer = six_for_four_seats().offer
+    expect going(offer) == at_30("Ann Bo Cy Di") and waiting(offer) == "1 Ed, 2 Flo"
+    smaller = with_seats(offer, 3)
+    expect going(offer) == "Ann $40.00, Bo $40.00, Cy $40.00"
+    expect waiting(offer) == "1 Di, 2 Ed, 3 Flo"
+    _ = with_seats(smaller, 6)
+    expect going(offer) == all_six and waiting(offer) == ""
+  })
+}
+
+test "those who wait are mailed their numbers, which stand even if one of them is removed" {
+  play(() => {
+    Six { offer, ed, flo, .. } = six_for_four_seats()
+    [to_di, to_ed, to_flo] = mail_after(["di", "ed", "flo"], () => confirm_now(offer)) else never
+    expect to_di.contains("Your share of the bus is $30.00.")
+    expect to_ed.contains("number 1 on the waiting") and to_flo.contains("number 2 on the waiting")
+    expect not (to_ed + to_flo).contains("condition")
+
+    expect mail_after(["ann", "flo"], () => remove_member(ed.id)) == ["", ""]
+    expect stage_of(offer) is :confirmed and going(offer) == at_30("Ann Bo Cy Di")
+    expect waiting(offer) == "1 Ed, 2 Flo" and flo.notice(offer).summary.place == :waiting(2)
+    reopen(offer)
+    expect waiting(offer) == "1 Flo"
+  })
+}
+
+test "a new limit or a welcome back keeps one's place, and a yes after a no joins the back" {
+  play(() => {
+    Six { offer, ann, bo, .. } = six_for_four_seats()
+    ann.change_to(offer, :yes(at_most(50)))
+    expect going(offer) == at_30("Ann Bo Cy Di")
+    bo.change_to(offer, :no)
+    bo.change_to(offer, :yes(plain()))
+    for _ in 0..2 {
+      expect going(offer) == at_30("Ann Cy Di Ed") and waiting(offer) == "1 Flo, 2 Bo"
+      kill()
+      start([])
+    }
+
+    remove_member(ann.id)
+    expect going(offer) == at_30("Cy Di Ed Flo") and waiting(offer) == "1 Bo"
+    secretary().send(Server.people.welcome_back(ann.id))
+    expect going(offer) == at_30("Ann Cy Di Ed") and waiting(offer) == "1 Flo, 2 Bo"
+  })
+}
+
+test "a couple wait for two seats, and then take one from someone behind them" {
+  play(() => {
+    Six { offer, ann, .. } = with_a_couple()
+    expect going(offer) == at_30("Ann Bo Cy Flo") and waiting(offer) == "1 Di, 2 Ed"
+    ann.change_to(offer, :no)
+    expect going(offer) == at_30("Bo Cy Di Ed") and waiting(offer) == "1 Flo"
+  })
+}
+
+test "confirmed passengers come first once the list is reopened" {
+  play(() => {
+    Six { offer, ann, bo, .. } = with_a_couple()
+    confirm_now(offer)
+    reopen(offer)
+    ann.change_to(offer, :no)
+    expect going(offer) == "Bo $40.00, Cy $40.00, Flo $40.00" and waiting(offer) == "1 Di, 2 Ed"
+    bo.change_to(offer, :no)
+    expect going(offer) == at_30("Cy Di Ed Flo") and waiting(offer) == ""
+  })
+}
+
+test "a passenger keeps their place at the front through a new limit, but not through a no" {
+  play(() => {
+    Six { offer, ann, flo, .. } = with_a_couple()
+    confirm_now(offer)
+    reopen(offer)
+    flo.change_to(offer, :yes(at_most(120)))
+    ann.change_to(offer, :no)
+    ann.change_to(offer, :yes(plain()))
+    _ = with_seats(offer, 1)
+    expect going(offer) == "Bo $120.00" and waiting(offer) == "1 Cy, 2 Flo, 3 Di, 4 Ed, 5 Ann"
+  })
+}
+
+test "a companion is seated ahead of their turn, and a limit below a full bus's price is left out" {
+  play(() => {
+    Six { offer, ann, bo, flo, .. } = six_for_four_seats()
+    ann.change_to(offer, :yes(only_with(flo.id)))
+    bo.change_to(offer, :yes(at_most(25)))
+    expect going(offer) == at_30("Ann Cy Di Flo") and waiting(offer) == "1 Ed"
+    expect bo.notice(offer).summary.place == :left_out(:price)
+    _ = with_seats(offer, 6)
+    expect going(offer) == all_six
+  })
+}
+
+test "the first in the queue waits if no group that has her works" {
+  play(() => {
+    Six { offer, ann, bo, cy, di, ed, flo } = six_for_four_seats()
+    flo.change_to(offer, :no)
+    ann.change_to(offer, :yes(at_most(30)))
+    for (one, other) in [(bo, cy), (cy, bo), (di, ed), (ed, di)] {
+      one.change_to(offer, :yes(Conditions { companion: other.id, limit: 30 }))
+    }
+
+    expect going(offer) == at_30("Bo Cy Di Ed") and waiting(offer) == "1 Ann"
+  })
+}
+
+test "a limit has to cover the odd cent only if there aren't seats for everyone" {
+  play(() => {
+    Six { offer: first, ann, di, ed, flo, .. } = six_for_four_seats()
+    offer = club.edited(first, Details { ..first.details, cost: 100, seats: 3 })
+    ann.change_to(offer, :yes(at_most(33.33)))
+    expect going(offer) == "Bo $33.34, Cy $33.33, Di $33.33" and waiting(offer) == "1 Ed, 2 Flo"
+    expect ann.notice(offer).summary.place == :left_out(:price)
+    for it in [di, ed, flo] { it.change_to(offer, :no) }
+    expect going(offer) == "Ann $33.33, Bo $33.34, Cy $33.33"
+  })
+}
+
+test "yeses that arrive one after another queue in that order, and not by standing" {
+  play(() => {
+    offer = post(gardens(seats: 1))
+    for it in [member("Ann"), member("Bo"), member("Cy")].reversed() {
+      _ = it.client.send(reply_call(offer, :yes(plain())))
+    }
+
+    expect going(offer) == "Cy $100.00" and waiting(offer) == "1 Bo, 2 Ann"
+  })
+}
+
+test "when yeses race for the last seat, nobody is overtaken once they've been told their place" {
+  play(() => {
+    offer = post(gardens(seats: 1))
+    rivals = [member("Ann"), member("Bo"), member("Cy")]
+    simulate(only: [], () => {
+      told = tasks.map(rivals, it => {
+        expect it.client.post_call(reply_call(offer, :yes(plain()))).status() < 300
+        it.notice(offer).summary.place
+      })
+
+      expect told == rivals.map(it => it.notice(offer).summary.place)
+      expect told.has(:going(100)) and told.has(:waiting(1)) and told.has(:waiting(2))
+    })
+  })
+}
