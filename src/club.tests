@@ -102,6 +102,14 @@ pub fn six_for_four_seats() -> Six {
   Six { offer, ann, bo, cy, di, ed, flo }
 }
 
+// Di and Ed each go only with the other.
+pub fn with_a_couple() -> Six {
+  six = six_for_four_seats()
+  six.di.change_to(six.offer, :yes(only_with(six.ed.id)))
+  six.ed.change_to(six.offer, :yes(only_with(six.di.id)))
+  six
+}
+
 pub fn Member.change_to(self, offer: Offer, answer: Answer) {
   _ = @client.send(reply_call(offer, answer, was: @notice(offer).answer))
 }
@@ -109,6 +117,9 @@ pub fn Member.change_to(self, offer: Offer, answer: Answer) {
 pub fn with_seats(offer: Offer, seats: Seats) -> Offer {
   edited(offer, Details { ..offer.details, seats })
 }
+
+// What `going` says if these people pay $30 each.
+pub fn at_30(names: Str) -> Text { names.words().list().map(name => "{name} $30.00").join(", ") }
 
 // Who the desk says is waiting, as in "1 Flo, 2 Bo".
 pub fn waiting(offer: Offer) -> Text {

@@ -6,9 +6,10 @@
 // - Lighthouse is confirmed for Ann, Cy, Di and Ed, who all said a plain yes. Ed was then removed.
 import server/scenarios { anonymous, checkpoint, kill, start }
 import ./account { mailed_code, signed_in }
-import ./club { Member, edited, going, moved, secretary }
+import ./club { Member, at_30, edited, going, moved, secretary, waiting, with_seats }
 import ./deciding { confirm_now, look_at, stage_of }
 import ./desk
+import ./group { at_most, plain }
 import ./main { play_on }
 import ./outing { Details }
 import ./outings
@@ -94,5 +95,51 @@ test "a list that an earlier release left with a removed passenger stays, even a
 
     expect going(offer) == "Ann $30.00, Cy $30.00, Di $30.00, Ed $30.00"
     expect stage_of(offer) is :confirmed
+  })
+}
+
+// ## From before there was a queue
+// The release before it wrote the files in before_the_queue/. Ann, Bo, Cy, Di, Ed and Flo joined in
+// that order, and there are two outings, each with a $120 bus:
+// - Gardens is open on June 1, with 4 seats. All six said a plain yes in order, a minute apart.
+// - Lighthouse has 3 seats. Flo said yes only with Ed, who hasn't replied. Then Di, Cy and Bo said
+//   a plain yes in that order, and were confirmed.
+
+const first_unqueued_file: [u8] = embed "before_the_queue/state.0"
+const second_unqueued_file: [u8] = embed "before_the_queue/state.1"
+
+fn play_unqueued(scene: fn()) {
+  play_on([("data/state.0", first_unqueued_file), ("data/state.1", second_unqueued_file)], () => {
+    choose_password("admin")
+    scene()
+  })
+}
+
+test "yeses from before the queue keep their places through a new limit and a move back" {
+  play_unqueued(() => {
+    (first, bo) = (saved_outing("Gardens"), saved_member("bo"))
+    if each(false, true) { saved_member("ann").change_to(first, :yes(at_most(50))) }
+    expect going(first) == at_30("Ann Bo Cy Di") and waiting(first) == "1 Ed, 2 Flo"
+
+    later = moved(first, "2027-06-08")
+    bo.reply_again(later)
+    offer = moved(later, "2027-06-01")
+    expect going(offer) == at_30("Ann Cy Di Ed") and waiting(offer) == "1 Flo"
+    expect bo.notice(offer).summary.place == :to_reply_again
+    bo.reply_again(offer)
+    expect going(offer) == at_30("Ann Cy Di Ed") and waiting(offer) == "1 Flo, 2 Bo"
+  })
+}
+
+test "passengers who were confirmed before the queue are at its front, by time of reply" {
+  play_unqueued(() => {
+    offer = saved_outing("Lighthouse")
+    secretary().send(Server.deciding.reopen(look_at(offer)))
+    kill()
+    start([])
+    saved_member("ed").change_to(offer, :yes(plain()))
+    expect going(offer) == "Bo $40.00, Cy $40.00, Di $40.00" and waiting(offer) == "1 Flo, 2 Ed"
+    _ = with_seats(offer, 1)
+    expect going(offer) == "Di $120.00" and waiting(offer) == "1 Cy, 2 Bo, 3 Flo, 4 Ed"
   })
 }

@@ -2,8 +2,8 @@
 import tasks
 import server/scenarios { kill, start }
 import ./club {
-  Six, going, member, post, remove_member, reply_call, secretary, six_for_four_seats, waiting,
-  with_seats,
+  Six, at_30, going, member, post, remove_member, reply_call, secretary, six_for_four_seats,
+  waiting, with_a_couple, with_seats,
 }
 import ./deciding { confirm_now, look_at, stage_of }
 import ./group { Conditions, at_most, only_with, plain }
@@ -15,19 +15,9 @@ import ./replies { Offer }
 
 with scenarios
 
-pub fn at_30(names: Str) -> Text { names.words().list().map(name => "{name} $30.00").join(", ") }
-
 const all_six = "Ann $20.00, Bo $20.00, Cy $20.00, Di $20.00, Ed $20.00, Flo $20.00"
 
 fn reopen(offer: Offer) { secretary().send(Server.deciding.reopen(look_at(offer))) }
-
-// Di and Ed each go only with the other.
-pub fn with_a_couple() -> Six {
-  six = six_for_four_seats()
-  six.di.change_to(six.offer, :yes(only_with(six.ed.id)))
-  six.ed.change_to(six.offer, :yes(only_with(six.di.id)))
-  six
-}
 
 test "the first to say yes have the seats, however many there are" {
   play(() => {
