@@ -3,7 +3,7 @@ import server/access_test { Customer }
 import server/scenarios { anonymous }
 import server/two_worlds
 import ./account { joined, signed_in }
-import ./club { member, post, removal_call, reply_call }
+import ./club { member, post, removal_call, reply_call, secretary }
 import ./group { Conditions, at_most, only_with, plain }
 import ./main { play }
 import ./outing { Details, gardens }
@@ -92,6 +92,24 @@ test "the reason that a member is given says nothing of their companion's reply"
     )
 
     _ = bo.client.send(reply_call(offer, :yes(Conditions { companion: copy ann.id, limit: 20 })))
+  })
+}
+
+test "a member can't tell who else is waiting" with scenarios {
+  set_time_limit(5m)
+  two_worlds.run(play, worlds => {
+    (ann, bo, cy, di) = (member("ann"), member("bo"), member("cy"), member("di"))
+    offer = post(gardens(seats: 1))
+    _ = ann.client.send(reply_call(offer, :yes(plain())))
+    _ = worlds.secretly_either(
+      owner: secretary(),
+      outsiders: [copy di.client],
+      () => bo.client.post_call(reply_call(offer, :yes(plain()))),
+      () => cy.client.post_call(reply_call(offer, :yes(plain()))),
+    )
+
+    _ = di.client.send(reply_call(offer, :yes(plain())))
+    expect di.notice(offer).summary.place == :waiting(2)
   })
 }
 

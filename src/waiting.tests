@@ -1,5 +1,6 @@
 // Who goes and who waits when more say yes than the bus seats.
 import tasks
+import test_tabs { css }
 import server/scenarios { kill, start }
 import ./club {
   Six, at_30, going, member, post, remove_member, reply_call, secretary, six_for_four_seats,
@@ -162,5 +163,33 @@ test "when yeses race for the last seat, nobody is overtaken once they've been t
       expect told == rivals.map(it => it.notice(offer).summary.place)
       expect told.has(:going(100)) and told.has(:waiting(1)) and told.has(:waiting(2))
     })
+  })
+}
+
+// ## Through the page
+
+test "someone who is waiting sees their number, on the outing and in the list" with test_tabs {
+  play(() => {
+    Six { offer, ed, flo, .. } = six_for_four_seats()
+    if each(false, true) { confirm_now(offer) }
+    for (who, number) in [(ed, 1), (flo, 2)] {
+      tab = who.client.open_tab("/")
+      expect tab.texts(css(".outing-card .badge")) == ["Number {number} on the waiting list"]
+      tab.click("Gardens")
+      expect tab.texts(css(".your-place h2")) == ["Number {number} on the waiting list"]
+      expect tab.has_text(css(".your-place"), "seated first, as a companion or to fill a seat")
+      expect tab.texts(css(".stats dd")) == ["4", "$30.00", "$120.00"]
+      expect tab.texts(css(".passengers .name")) == ["Ann", "Bo", "Cy", "Di"]
+    }
+  })
+}
+
+test "someone whose limit is below a full bus's price isn't told to wait for more people"
+    with test_tabs {
+  play(() => {
+    Six { offer, bo, .. } = six_for_four_seats()
+    bo.change_to(offer, :yes(at_most(25)))
+    expect bo.open(offer).texts(css(".your-place p"))
+      == ["Your share would be over your limit of $25.00. Even a full bus is $30.00 each."]
   })
 }
