@@ -25,16 +25,19 @@ pub data Respondent {
 }
 
 // A round of the reckoning: how many were still in, what each would have paid, and who dropped out.
-pub data Step { head_count: Int, price: Money?, dropouts: List<Dropout> }
+// It has `seats` if they were too many for the bus, and then its price is a full bus's.
+pub data Step { head_count: Int, seats: Int?, price: Money?, dropouts: List<Dropout> }
 pub data Dropout { who: Respondent, obstacle: Obstacle }
 
 // `respondents` is in order of name, and `knock_ons` has each passenger's, by their id.
 // `yet_to_reply` is names, and `to_reply_again` is those of them who replied for another day.
+// `could_go` is the head count if seats were no limit.
 pub data Desk {
   summary: Summary,
   proposal: Proposal,
   respondents: List<Respondent>,
   steps: List<Step>,
+  could_go: Int,
   yet_to_reply: List<Text>,
   to_reply_again: List<Text>,
   knock_ons: Map<Text, KnockOn>,
@@ -78,6 +81,7 @@ export query overview(staff: Staff, db: State, now: Now, id: Text) -> Desk {
     proposal: Proposal { outing_id: id, revision: db.revision(id), shares: tally.reckoning.shares },
     respondents: respondents.sorted_by(who => who.name.lower_ascii()),
     steps: tally.reckoning.rounds.map(round => step(db, tally, round)),
+    could_go: tally.reckoning.could_go,
     yet_to_reply: sorted_names(db, silent),
     to_reply_again: sorted_names(
       db,
@@ -144,7 +148,8 @@ fn step(db: State, tally: Tally, round: Round) -> Step {
     round.left_out.map((id, obstacle) => Dropout { who: respondent(db, tally, id), obstacle })
   Step {
     head_count: round.head_count,
-    price: price_each(tally.current.cost, round.head_count),
+    seats: round.seats,
+    price: price_each(tally.current.cost, round.seats else round.head_count),
     dropouts: leaving.sorted_by(dropout => dropout.who.name[..]),
   }
 }

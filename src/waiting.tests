@@ -7,6 +7,7 @@ import ./club {
   waiting, with_a_couple, with_seats,
 }
 import ./deciding { confirm_now, look_at, stage_of }
+import ./desk { column, open_desk, steps_in }
 import ./group { Conditions, at_most, only_with, plain }
 import ./letters { mail_after }
 import ./main { play }
@@ -191,5 +192,64 @@ test "someone whose limit is below a full bus's price isn't told to wait for mor
     bo.change_to(offer, :yes(at_most(25)))
     expect bo.open(offer).texts(css(".your-place p"))
       == ["Your share would be over your limit of $25.00. Even a full bus is $30.00 each."]
+  })
+}
+
+test "the desk shows the waiting list in order, and the printed list has only the passengers"
+    with test_tabs {
+  play(() => {
+    Six { offer, bo, .. } = six_for_four_seats()
+    bo.change_to(offer, :no)
+    bo.change_to(offer, :yes(plain()))
+    tab = open_desk(offer)
+    for is_confirmed in [false, true] {
+      expect tab.texts(css(".waiting-list li")) == ["1. Flo", "2. Bo"]
+      expect tab.is_visible("6 people could go if seats were no limit.")
+      expect column(tab, 2)[3..] == ["Going", "Waiting", "Waiting"]
+      expect column(tab, 5)[3..] == ["$30.00", "—", "—"]
+      if is_confirmed { break }
+      tab.click("Confirm the list")
+      expect tab.is_visible("Confirm 4 people at $30.00 each?")
+      tab.click("Yes, confirm")
+    }
+
+    tab.click("Passenger list")
+    expect tab.texts(css("li .name")) == ["1. Ann", "2. Cy", "3. Di", "4. Ed"]
+  })
+}
+
+test "the desk's steps account for every yes" with test_tabs {
+  play(() => {
+    Six { offer: first, ann, bo, cy, .. } = six_for_four_seats()
+    offer = with_seats(first, 2)
+    ann.change_to(offer, :yes(at_most(1)))
+    bo.change_to(offer, :yes(at_most(25)))
+    cy.change_to(offer, :yes(only_with(bo.id)))
+    tab = open_desk(offer)
+    expect steps_in(tab, ".reasoning") == [
+      "6 people said yes",
+      "With 6 people, it's $20.00 each",
+      "Ann won't pay more than $1.00.",
+      "5 people could go, but the bus seats 2. Full, it's $60.00 each",
+      "Bo won't pay more than $25.00.",
+      "With 4 people, it's $30.00 each",
+      "Cy won't go without Bo.",
+      "1 person waits for a seat",
+      "2 people can go, at $60.00 each",
+    ]
+    expect tab.is_visible("5 people could go if seats were no limit.")
+  })
+}
+
+test "if no group works, everyone waits and there's nothing to confirm" with test_tabs {
+  play(() => {
+    (offer, ann, bo) = (post(gardens(seats: 1)), member("Ann"), member("Bo"))
+    for (one, other) in [(bo, ann), (ann, bo)] { one.change_to(offer, :yes(only_with(other.id))) }
+    tab = open_desk(offer)
+    expect tab.texts(css(".waiting-list li")) == ["1. Bo, only with Ann", "2. Ann, only with Bo"]
+    expect steps_in(tab, ".reasoning")[2..]
+      == ["2 people wait for a seat", "No group that fits the bus has its conditions met"]
+    expect tab.is_disabled("Confirm the list")
+    expect confirm_now(offer) fails e and e.message.starts_with("Nobody can go yet")
   })
 }

@@ -1,6 +1,6 @@
 // The secretary's screen for one outing. For anyone else the query is refused.
 import locale
-import ../../src/desk { Desk }
+import ../../src/desk { Desk, Respondent }
 import ./decision { Decision }
 import ./layout { MemberLayout }
 import ./outing_parts { Figures, OutingHeader, OutingTabs, people }
@@ -11,6 +11,7 @@ import ./what_if { WhatIf }
 view DeskScreen(id: Text) at "/outings/{id}/desk" in MemberLayout {
   live desk = await Server.desk.overview(id)
   live outing = @desk.summary
+  live waiting = waiting_list(@desk)
   var withdrawing = List<Text>()
 
   <OutingHeader outing={@outing}/>
@@ -18,11 +19,14 @@ view DeskScreen(id: Text) at "/outings/{id}/desk" in MemberLayout {
   <Figures outing={@outing}/>
   <Decision desk={@desk}/>
   <div class="halves">
-    <Reasoning desk={@desk}/>
+    <Reasoning desk={@desk} waiting={@waiting.size}/>
     if @outing.head_count > 0 and @outing.stage is :open | :confirmed {
       <WhatIf desk={@desk} withdrawing={edit @withdrawing}/>
     }
   </div>
+  if not @waiting.is_empty() {
+    <WaitingList waiting={@waiting} could_go={@desk.could_go}/>
+  }
   <section>
     <h2>"Replies"</h2>
     <RepliesTable
@@ -34,6 +38,32 @@ view DeskScreen(id: Text) at "/outings/{id}/desk" in MemberLayout {
     />
   </section>
   if @outing.stage is :open and not @desk.yet_to_reply.is_empty() { <YetToReply desk={@desk}/> }
+}
+
+// Those who are waiting, each with their number, in order.
+fn waiting_list(desk: Desk) -> List<(Int, Respondent)> {
+  desk.respondents
+    .filter_map(who => if who.place is :waiting(number) { (number, copy who) } else { none })
+    .sorted_by(((number, _)) => number)
+}
+
+view WaitingList(waiting: List<(Int, Respondent)>, could_go: Int) {
+  <section class="waiting-list">
+    <hgroup>
+      <h2>"Waiting list"</h2>
+      <p>"{people(could_go)} could go if seats were no limit."</p>
+    </hgroup>
+    <ol>
+      for (number, who) in waiting key who.id {
+        <li>
+          "{number}. {who.name}"
+          if who.companion is some(companion) {
+            <span class="muted">", only with {companion}"</span>
+          }
+        </li>
+      }
+    </ol>
+  </section>
 }
 
 view YetToReply(desk: Desk) {
@@ -50,7 +80,7 @@ view YetToReply(desk: Desk) {
   </section>
 }
 
-view Reasoning(desk: Desk) {
+view Reasoning(desk: Desk, waiting: Int) {
   live yes_count = desk.steps.first()?.head_count else desk.summary.head_count
 
   <div class="card stack reasoning">
@@ -58,7 +88,12 @@ view Reasoning(desk: Desk) {
     if @yes_count == 0 {
       <p class="muted">"Nobody has said yes yet."</p>
     } else {
-      <Steps steps={desk.steps} head_count={desk.summary.head_count} price={desk.summary.price}>
+      <Steps
+        steps={desk.steps}
+        head_count={desk.summary.head_count}
+        price={desk.summary.price}
+        waiting={waiting}
+      >
         "{people(@yes_count)} said yes"
       </Steps>
     }

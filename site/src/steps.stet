@@ -4,20 +4,33 @@ import ../../src/desk { Dropout, Step }
 import ./outing_parts { people, price_text }
 
 // `children` says where it all starts.
-pub view Steps(steps: List<Step>, head_count: Int, price: Money?, children: view()) {
+pub view Steps(
+  steps: List<Step>,
+  head_count: Int,
+  price: Money?,
+  waiting: Int = 0,
+  children: view(),
+) {
   <ol class="steps">
     <li><h3>children()</h3></li>
     for i, step in steps key i {
       <li class="round">
-        <h3>"With {people(step.head_count)}, it's {price_text(step.price)} each"</h3>
+        <h3>{heading(step)}</h3>
         for dropout in step.dropouts key dropout.who.id {
           <p><strong>{dropout.who.name}</strong>" {reason(dropout)}."</p>
         }
       </li>
     }
+    if waiting > 0 {
+      <li class="round">
+        <h3>"{waiting.with_noun("person waits", "people wait")} for a seat"</h3>
+      </li>
+    }
     <li class="outcome" class.nobody={head_count == 0}>
       <h3>
-        if head_count == 0 {
+        if head_count == 0 and waiting > 0 {
+          "No group that fits the bus has its conditions met"
+        } else if head_count == 0 {
           "Nobody is left to go"
         } else {
           "{people(head_count)} can go, at {price_text(price)} each"
@@ -25,6 +38,12 @@ pub view Steps(steps: List<Step>, head_count: Int, price: Money?, children: view
       </h3>
     </li>
   </ol>
+}
+
+fn heading(step: Step) -> Text {
+  (count, price) = (people(step.head_count), price_text(step.price))
+  seats = step.seats else return "With {count}, it's {price} each"
+  "{count} could go, but the bus seats {seats}. Full, it's {price} each"
 }
 
 fn reason(dropout: Dropout) -> Text {
