@@ -9,8 +9,9 @@ import ./group { Conditions, Obstacle, Round }
 import ./outings { Summary, is_place_in, sorted_names, summarize, sums_up }
 import ./promises {
   dropouts, foretells, has_replied, is_list_of, is_price_of, is_right_without, is_saved_demand,
+  newcomers,
 }
-import ./shares { price_each }
+import ./shares { Shares, price_each }
 import ./state { State }
 import ./tally { KnockOn, Place, Tally }
 
@@ -91,12 +92,15 @@ export query overview(staff: Staff, db: State, now: Now, id: Text) -> Desk {
   }
 }
 
-// `withdrawing` counts only those who are on the list now. `has_club_changed` says that someone who
-// said yes has left or come back since the list was confirmed.
+// `withdrawing` counts only those who are on the list now. `losing` and `gaining` are the ids of
+// the others who would lose a seat or get one. `has_club_changed` says that someone who said yes
+// has left or come back since the list was confirmed.
 pub data Preview {
   withdrawing: Int,
-  others_lost: Int,
+  losing: List<Text>,
+  gaining: List<Text>,
   steps: List<Step>,
+  waiting: Int,
   head_count: Int,
   price: Money?,
   has_club_changed: Bool,
@@ -110,7 +114,10 @@ export query preview(staff: Staff, db: State, id: Text, member_ids: List<Text>) 
         and any demand: Demand {
           is_saved_demand(demand, db, id, outing) and any after: Allotment {
             is_right_without(member_ids, after.shares, after.waiting, demand)
-              and result.others_lost == dropouts(list.shares, after.shares, member_ids)
+              and result.losing.size == dropouts(list.shares, after.shares, member_ids)
+              and result.gaining.size == newcomers(list.shares, after.shares)
+              and names_who_moves(result, member_ids, list.shares, after.shares)
+              and result.waiting == after.waiting.size
               and result.head_count == after.shares.size
               and is_price_of(result.price, after.shares)
           }
@@ -123,12 +130,40 @@ export query preview(staff: Staff, db: State, id: Text, member_ids: List<Text>) 
   proof promises.price_is_largest_share(after.shares, tally.current.cost)
   Preview {
     withdrawing: tally.reckoning.shares.keys().count(member_id => member_ids.has(member_id)),
-    others_lost: tally.others_lost(member_ids, after.shares),
-    steps: after.rounds.map(round => step(db, tally, round)),
+    losing: tally.losing(member_ids, after.shares),
+    gaining: tally.gaining(after.shares),
+    steps: preview_steps(db, tally, after.rounds),
+    waiting: after.waiting.size,
     head_count: after.shares.size,
     price: price_each(tally.current.cost, after.shares.size),
     has_club_changed: tally.current.yeses != tally.yeses,
   }
+}
+
+spec fn names_who_moves(
+  shown: Preview,
+  withdrawing: [Text],
+  before: Shares,
+  after: Shares,
+) -> Bool {
+  every id: Text {
+    shown.gaining.has(id) == (after.has(id) and not before.has(id))
+      and shown.losing.has(id) == (before.has(id) and not after.has(id) and not withdrawing.has(id))
+  }
+}
+
+// If the bus is full, the rounds go over those whom it has left out already, which isn't news.
+fn preview_steps(db: State, tally: Tally, rounds: [Round]) -> List<Step> {
+  var steps = rounds.map(round => step(db, tally, round))
+  if tally.reckoning.could_go > tally.reckoning.shares.size {
+    for edit it in steps {
+      it.dropouts.retain(dropout => dropout.who.place is not :left_out(_))
+    }
+
+    steps.retain(it => it.seats is not none or not it.dropouts.is_empty())
+  }
+
+  steps
 }
 
 fn respondent(db: State, tally: Tally, id: Str) -> Respondent {

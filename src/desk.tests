@@ -229,7 +229,7 @@ test "the desk and each passenger agree on what their withdrawal would do" with 
   })
 }
 
-fn warning_for(passenger: Member, offer: Offer) -> Text {
+pub fn warning_for(passenger: Member, offer: Offer) -> Text {
   tab = passenger.open(offer)
   tab.click("No, not this time")
   warning = tab.texts(css(".knock-on")).join("")

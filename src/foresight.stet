@@ -51,7 +51,8 @@ pub proof fn preview_accounts_for_everyone(
   require db.outings.row(id) is some(outing) and outing.status is :open
   claim if desk.preview(staff, db, id, withdrawing) returns foreseen
       and desk.overview(staff, db, now, id) returns shown {
-    foreseen.withdrawing + foreseen.others_lost + foreseen.head_count == shown.summary.head_count
+    foreseen.withdrawing + foreseen.losing.size + foreseen.head_count
+      == shown.summary.head_count + foreseen.gaining.size
   }
 
   if db.outings.row(id) is some(outing) {

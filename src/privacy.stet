@@ -31,6 +31,7 @@ spec fn agree_on_what_is_told(one: Tally, other: Tally, viewer: Text) -> Bool {
 
   (knock_on, other_knock_on) = (one.knock_on(viewer), other.knock_on(viewer))
   own_knock_on = knock_on?.others_lost == other_knock_on?.others_lost
+    and knock_on?.newly_seated == other_knock_on?.newly_seated
     and knock_on?.price == other_knock_on?.price
   who_goes and own_share and own_number and who_named_them and own_knock_on
 }

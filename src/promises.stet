@@ -171,11 +171,17 @@ pub spec fn dropouts(before: Shares, after: Shares, withdrawing: [Text]) -> Int 
   before.keys().count(id => not after.has(id) and not withdrawing.has(id))
 }
 
+// How many people are on the next list and not the one before.
+pub spec fn newcomers(before: Shares, after: Shares) -> Int {
+  after.keys().count(id => not before.has(id))
+}
+
 // `figures` says what would become of the list `shares` if this passenger said no.
 pub spec fn foretells(figures: KnockOn, id: Text, shares: Shares, demand: Demand) -> Bool {
   any after: Allotment {
     is_right_without([id], after.shares, after.waiting, demand)
       and figures.others_lost == dropouts(shares, after.shares, [id])
+      and figures.newly_seated == newcomers(shares, after.shares)
       and is_price_of(figures.price, after.shares)
   }
 }

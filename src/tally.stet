@@ -37,7 +37,7 @@ pub type Place =
   | not_counted
 
 // What one person's withdrawal would do. There's no price if nobody would be left.
-pub data KnockOn { others_lost: Int, price: Money? }
+pub data KnockOn { others_lost: Int, newly_seated: Int, price: Money? }
 
 // All that one member may know of a tally. `going` and `named_by` are ids, which are sorted so that
 // their order tells nothing.
@@ -169,9 +169,14 @@ pub fn Tally.without(self, withdrawing: [Text]) -> Allotment {
   allot_without(withdrawing, @current)
 }
 
-// How many of today's passengers would lose their places, though they didn't withdraw.
-pub fn Tally.others_lost(self, withdrawing: [Text], remaining: Shares) -> Int {
-  @reckoning.shares.keys().count(id => not remaining.has(id) and not withdrawing.has(id))
+// Today's passengers who would lose their places, though they didn't withdraw.
+pub fn Tally.losing(self, withdrawing: [Text], after: Shares) -> List<Text> {
+  @reckoning.shares.keys().filter(id => not after.has(id) and not withdrawing.has(id))
+}
+
+// Those who would get a seat that they don't have today.
+pub fn Tally.gaining(self, after: Shares) -> List<Text> {
+  after.keys().filter(id => not @reckoning.shares.has(id))
 }
 
 // Returns none for someone who isn't going.
@@ -180,11 +185,12 @@ pub fn Tally.knock_on(self, id: Text) -> KnockOn? {
   claim if result is some(figures) { foretells(figures, id, @reckoning.shares, @current) }
 
   if not @reckoning.shares.has(id) { return none }
-  remaining = @without([id]).shares
-  proof promises.price_is_largest_share(remaining, @current.cost)
+  after = @without([id]).shares
+  proof promises.price_is_largest_share(after, @current.cost)
   KnockOn {
-    others_lost: @others_lost([id], remaining),
-    price: price_each(@current.cost, remaining.size),
+    others_lost: @losing([id], after).size,
+    newly_seated: @gaining(after).size,
+    price: price_each(@current.cost, after.size),
   }
 }
 

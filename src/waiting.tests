@@ -7,7 +7,7 @@ import ./club {
   waiting, with_a_couple, with_seats,
 }
 import ./deciding { confirm_now, look_at, stage_of }
-import ./desk { column, open_desk, steps_in }
+import ./desk { column, open_desk, steps_in, warning_for }
 import ./group { Conditions, at_most, only_with, plain }
 import ./letters { mail_after }
 import ./main { play }
@@ -251,5 +251,66 @@ test "if no group works, everyone waits and there's nothing to confirm" with tes
       == ["2 people wait for a seat", "No group that fits the bus has its conditions met"]
     expect tab.is_disabled("Confirm the list")
     expect confirm_now(offer) fails e and e.message.starts_with("Nobody can go yet")
+  })
+}
+
+// Who the desk's preview says would get or lose a seat, and then its verdict.
+fn preview_of(name: Str, offer: Offer) -> List<Text> {
+  tab = open_desk(offer)
+  tab.click("What if {name} withdraws?")
+  tab.texts(css(".what-if .moves, .what-if .alert"))
+}
+
+test "a preview names who would move up, and the passenger is told only how many" with test_tabs {
+  play(() => {
+    Six { offer, bo, .. } = six_for_four_seats()
+    expect preview_of("Bo", offer)
+      == ["Ed would get a seat.", "Nobody else would drop out, and the price would stay at $30.00."]
+    expect warning_for(bo, offer)
+      == "If you withdraw, the others will pay $30.00 each. 1 person will get a seat."
+  })
+}
+
+test "a preview names who would lose their seat to a couple ahead of them" with test_tabs {
+  play(() => {
+    Six { offer, ann, .. } = with_a_couple()
+    expect preview_of("Ann", offer) == [
+      "Di and Ed would get a seat.",
+      "Flo would lose a seat.",
+      "Another 1 person would drop out, and the price would stay at $30.00.",
+    ]
+    expect warning_for(ann, offer)
+      == "If you withdraw, 1 other person loses their place, and the rest will pay $30.00 each. 2 people will get a seat."
+  })
+}
+
+test "a preview knows that confirmed passengers come first" with test_tabs {
+  play(() => {
+    Six { offer, ann, .. } = with_a_couple()
+    confirm_now(offer)
+    expect preview_of("Ann", offer)
+      == ["Nobody else would drop out, and the rest would each pay $10.00 more."]
+    reopen(offer)
+    expect warning_for(ann, offer)
+      == "If you withdraw, the others will pay $40.00 each. Nobody will get your seat."
+  })
+}
+
+test "a preview's steps don't go over those who are left out already" with test_tabs {
+  play(() => {
+    Six { offer: first, ann, bo, ed, .. } = six_for_four_seats()
+    offer = with_seats(first, 2)
+    bo.change_to(offer, :yes(at_most(40)))
+    ed.change_to(offer, :yes(only_with(ann.id)))
+    tab = open_desk(offer)
+    tab.click("What if Ann withdraws?")
+    expect steps_in(tab, ".what-if") == [
+      "1 person withdraws",
+      "With 5 people, it's $24.00 each",
+      "Ed won't go without Ann.",
+      "4 people could go, but the bus seats 2. Full, it's $60.00 each",
+      "1 person waits for a seat",
+      "2 people can go, at $60.00 each",
+    ]
   })
 }

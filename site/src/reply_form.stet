@@ -4,10 +4,11 @@ import editing { Draft }
 import locale
 import widgets/toasts
 import ../../share/money { dollars }
-import ../../src/outings { Clubmate, Notice }
+import ../../src/outings { Clubmate, Notice, Summary }
 import ../../src/replies { Offer }
 import ../../src/tally { KnockOn }
 import ./layout { MoneyField }
+import ./outing_parts { people }
 
 pub view ReplyForm(notice: Notice, clubmates: List<Clubmate>) {
   live outing = notice.summary
@@ -58,7 +59,9 @@ pub view ReplyForm(notice: Notice, clubmates: List<Clubmate>) {
       />
     }
     if @draft.text() == "no" and notice.knock_on is some(knock_on) {
-      <p class="alert warning knock-on" role="status">{consequences(knock_on)}</p>
+      <p class="alert warning knock-on" role="status">
+        {consequences(knock_on)}{moving_up(knock_on, @outing)}
+      </p>
     }
     <footer><button class="primary">"Save my reply"</button></footer>
   </form>
@@ -73,4 +76,10 @@ fn consequences(knock_on: KnockOn) -> Text {
   others =
     knock_on.others_lost.with_noun("other person loses their place", "others lose their places")
   "If you withdraw, {others}, and the rest will pay {dollars(price)} each."
+}
+
+// On a bus with seats to spare, it goes without saying that nobody moves up.
+fn moving_up(knock_on: KnockOn, outing: Summary) -> Text {
+  if knock_on.newly_seated > 0 { return " {people(knock_on.newly_seated)} will get a seat." }
+  if outing.details.seats == outing.head_count { " Nobody will get your seat." } else { "" }
 }

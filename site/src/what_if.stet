@@ -1,4 +1,5 @@
 // Shows the secretary what would unravel if some people withdrew. It changes nothing.
+import locale
 import text_search
 import widgets/combobox { Option }
 import ../../share/money { dollars }
@@ -42,10 +43,21 @@ pub view WhatIf(desk: Desk, edit withdrawing: List<Text>) {
           "Someone has left the club or come back since the list was confirmed. These figures allow for that, as reopening would."
         </p>
       }
-      <Steps steps={shown.steps} head_count={shown.head_count} price={shown.price}>
+      <Steps
+        steps={shown.steps}
+        head_count={shown.head_count}
+        price={shown.price}
+        waiting={shown.waiting}
+      >
         "{shown.withdrawing.with_noun("person withdraws", "people withdraw")}"
       </Steps>
-      <p class="alert" class.warning={shown.others_lost > 0} role="status">
+      if not shown.gaining.is_empty() {
+        <p class="moves"><strong>{names(shown.gaining, desk)}</strong>" would get a seat."</p>
+      }
+      if not shown.losing.is_empty() {
+        <p class="moves"><strong>{names(shown.losing, desk)}</strong>" would lose a seat."</p>
+      }
+      <p class="alert" class.warning={not shown.losing.is_empty()} role="status">
         {verdict(shown, desk)}
       </p>
     }
@@ -59,14 +71,22 @@ fn linchpin(desk: Desk) -> (Respondent, Int)? {
   ranked.filter(((_, lost)) => lost > 0).min_by(((_, lost)) => -lost)
 }
 
+fn names(ids: [Text], desk: Desk) -> Text {
+  locale.list(desk.respondents.filter(who => ids.has(who.id)).map(who => copy who.name))
+}
+
 fn verdict(preview: Preview, desk: Desk) -> Text {
   (some(now), some(then)) =
     (desk.summary.price, preview.price) else return "The whole outing would fall through."
 
-  others = if preview.others_lost == 0 {
+  others = if preview.losing.is_empty() {
     "Nobody else"
   } else {
-    "Another {people(preview.others_lost)}"
+    "Another {people(preview.losing.size)}"
+  }
+
+  if then == now {
+    return "{others} would drop out, and the price would stay at {dollars(now)}."
   }
 
   change = if then < now { "{dollars(now - then)} less" } else { "{dollars(then - now)} more" }
