@@ -2,10 +2,13 @@
 import ../share/money { Amount }
 import ./group { Group, Obstacle, Round, settle }
 import ./outing { Seats }
-import ./promises { is_right, is_right_without }
+import ./promises {
+  covers_price, is_best, leaves_nobody_out, is_fullest, rest_fit, has_to_wait, is_acceptable,
+  is_demand_without, is_in_order, is_right, is_right_without, suits_full_bus, works,
+}
 import ./queue { Queue, in_order }
-import ./seating { choose }
-import ./shares { Shares, reckon }
+import ./seating { choose, is_closed_part, lines_up, passes_nobody_over, works_among }
+import ./shares { Reckoning, Shares, reckon, split }
 
 // All that a list depends on. `queue` has a turn for each of the yeses.
 pub data Demand { yeses: Group, queue: Queue, cost: Amount, seats: Seats? }
@@ -17,28 +20,84 @@ pub data Allotment { shares: Shares, waiting: List<Text> = [], could_go: Size, r
 pub fn allot(demand: Demand) -> Allotment {
   claim is_right(result.shares, result.waiting, demand)
 
-  Demand { yeses, queue, cost, .. } = demand
-  everyone = reckon(yeses, cost)
-  could_go = everyone.shares.size
+  Reckoning { shares: everyone, rounds: first_rounds } = reckon(demand.yeses, demand.cost)
+  could_go = everyone.size
+  proof promises.fullest_decides_fit(everyone, demand)
   seats = match demand.seats {
     some(count) if count < could_go => count
-    else => return Allotment { shares: everyone.shares, could_go, rounds: everyone.rounds }
+    else => return Allotment { shares: everyone, could_go, rounds: first_rounds }
   }
 
-  able = yeses.filter((id, _) => everyone.shares.has(id))
-  affording = able.filter((_, conditions) => conditions.can_share(cost, seats))
-  fewer = reckon(affording, cost)
-  rounds = everyone.rounds + [full_bus_round(able, affording, seats)] + fewer.rounds
-  if fewer.shares.size <= seats { return Allotment { shares: fewer.shares, could_go, rounds } }
+  affording = who_can_afford_full_bus(everyone, demand, seats)
+  Reckoning { shares: remaining, rounds: later_rounds } = reckon(affording, demand.cost)
+  proof are_those_who_remain(remaining, affording, demand)
+  rounds = first_rounds + [full_bus_round(everyone, affording, seats)] + later_rounds
+  if remaining.size <= seats { return Allotment { shares: remaining, could_go, rounds } }
 
-  hopefuls = affording.filter((id, _) => fewer.shares.has(id))
-  line = in_order(hopefuls.keys(), queue)
-  going = choose(line, hopefuls, cost, seats)
-  waiting = line.filter(id => not going.has(id))
-  Allotment { shares: shares.split(going, cost), waiting, could_go, rounds }
+  (shares, waiting) = seat_by_queue(remaining, demand, seats)
+  Allotment { shares, waiting, could_go, rounds }
 }
 
-fn full_bus_round(able: Group, affording: Group, seats: Seats) -> Round {
+fn who_can_afford_full_bus(everyone: Shares, demand: Demand, seats: Seats) -> Group {
+  proved require demand.seats == seats and leaves_nobody_out(everyone, demand.yeses, demand.cost)
+  claim every list: Shares {
+    suits_full_bus(list, demand) == is_acceptable(list, result, demand.cost)
+  }
+
+  affording = demand.yeses.filter((id, it) => everyone.has(id) and it.can_share(demand.cost, seats))
+  prove every id: Text {
+    affording.get(id)
+      == if everyone.has(id) and covers_price(id, seats, demand) {
+        demand.yeses.get(id)
+      } else {
+        none
+      }
+  }
+
+  affording
+}
+
+// Returns the shares of the best group among those who remain, and the rest in queue order.
+fn seat_by_queue(remaining: Shares, demand: Demand, seats: Seats) -> (Shares, List<Text>) {
+  proved require demand.seats == seats and is_acceptable(remaining, demand.yeses, demand.cost)
+  claim result.0.is_empty() or is_acceptable(result.0, demand.yeses, demand.cost)
+  claim every id: Text { (result.0.has(id) or result.1.has(id)) == remaining.has(id) }
+  claim is_best(result.0, result.1, demand)
+
+  hopefuls = demand.yeses.filter((id, _) => remaining.has(id))
+  prove every id: Text {
+    hopefuls.get(id) == if remaining.has(id) { demand.yeses.get(id) } else { none }
+  }
+
+  line = in_order(hopefuls.keys(), demand.queue)
+  prove every id: Text { line.has(id) == remaining.has(id) }
+  going = choose(line, hopefuls, demand.cost, seats)
+  prove every id, conditions in going { demand.yeses.get(id) == conditions }
+  waiting = line.filter(id => not going.has(id))
+  prove every id: Text { waiting.has(id) == (remaining.has(id) and not going.has(id)) }
+  prove is_in_order(waiting, demand.queue)
+  shares = split_among(going, demand)
+  prove every id in waiting { has_to_wait(id, shares, waiting, demand) } by {
+    waits_fairly(id, shares, waiting, going, line, hopefuls, demand, seats)
+  }
+
+  (shares, waiting)
+}
+
+fn split_among(going: Group, demand: Demand) -> Shares {
+  proved require is_closed_part(going, demand.yeses)
+  proved require demand.seats is not some(seats) or going.size <= seats
+  proved require every _, conditions in going { conditions.can_share(demand.cost, going.size) }
+  claim every id: Text { result.has(id) == going.has(id) }
+  claim result.is_empty() or is_acceptable(result, demand.yeses, demand.cost)
+  claim works(result, demand)
+
+  shares = split(going, demand.cost)
+  prove shares.size == going.size
+  shares
+}
+
+fn full_bus_round(able: Shares, affording: Group, seats: Seats) -> Round {
   priced_out = able.keys().filter(id => not affording.has(id))
   left_out = Map.of(priced_out, id => (copy id, Obstacle.price))
   Round { head_count: able.size, left_out, seats }
@@ -51,5 +110,71 @@ pub fn allot_without(withdrawing: [Text], demand: Demand) -> Allotment {
 
   var staying = settle(demand.yeses, demand.cost).group
   staying.retain((id, _) => not withdrawing.has(id))
-  allot(Demand { ..demand, yeses: staying })
+  fewer = Demand { ..demand, yeses: staying }
+  after = allot(fewer)
+  prove every later: Demand {
+    if is_demand_without(withdrawing, later, demand) {
+      is_right(after.shares, after.waiting, later)
+    }
+  } by {
+    promises.right_carries_over(after.shares, after.waiting, fewer, later)
+  }
+
+  after
+}
+
+// ## Lemmas
+
+proof fn are_those_who_remain(remaining: Shares, affording: Group, demand: Demand) {
+  require is_fullest(remaining, affording, demand.cost)
+  require every list: Shares {
+    suits_full_bus(list, demand) == is_acceptable(list, affording, demand.cost)
+  }
+
+  claim remaining.is_empty() or suits_full_bus(remaining, demand)
+  claim every id: Text {
+    remaining.has(id) == any list: Shares { suits_full_bus(list, demand) and list.has(id) }
+  }
+
+  claim rest_fit(demand) == (demand.seats is not some(seats) or remaining.size <= seats)
+
+  prove every list: Shares {
+    if suits_full_bus(list, demand) { list.size <= remaining.size }
+  } by {
+    pigeonhole(list.keys(), id => id, remaining.keys())
+  }
+}
+
+proof fn waits_fairly(
+  id: Text,
+  shares: Shares,
+  waiting: [Text],
+  going: Group,
+  line: [Text],
+  hopefuls: Group,
+  demand: Demand,
+  seats: Seats,
+) {
+  require demand.seats == seats and is_in_order(line, demand.queue) and lines_up(line, hopefuls)
+  require passes_nobody_over(going, line, hopefuls, demand.cost, seats)
+  require every member, conditions in hopefuls { demand.yeses.get(member) == conditions }
+  require every member: Text {
+    shares.has(member) == going.has(member)
+      and (shares.has(member) or waiting.has(member)) == hopefuls.has(member)
+  }
+
+  require line.has(id) and not going.has(id)
+  claim has_to_wait(id, shares, waiting, demand)
+
+  if line.find(id) is some(at) {
+    prove every other: Shares {
+      if works(other, demand)
+          and other.has(id)
+          and (every member, _ in other { hopefuls.has(member) }) {
+        any j in 0..at { going.has(line[j]) and not other.has(line[j]) }
+      }
+    } by {
+      prove works_among(other, hopefuls, demand.cost, seats)
+    }
+  }
 }

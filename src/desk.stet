@@ -140,7 +140,7 @@ export query preview(staff: Staff, db: State, id: Text, member_ids: List<Text>) 
   }
 }
 
-spec fn names_who_moves(
+pub spec fn names_who_moves(
   shown: Preview,
   withdrawing: [Text],
   before: Shares,

@@ -3,7 +3,7 @@
 import server/backend { Now, Staff }
 import ./access
 import ./desk
-import ./promises { saved_turn, saved_yes }
+import ./promises { is_demand_without, saved_turn, saved_yes }
 import ./shares { Shares }
 import ./state { State }
 
@@ -38,9 +38,28 @@ pub proof fn preview_comes_true(
       and desk.overview(staff, later, now, id) returns real {
     foreseen.head_count == real.summary.head_count and foreseen.price == real.summary.price
   }
+
+  // Those who really gain or lose a seat are the ones that it named.
+  claim if desk.preview(staff, db, id, withdrawing) returns foreseen
+      and desk.overview(staff, db, now, id) returns shown
+      and desk.overview(staff, later, now, id) returns real {
+    desk.names_who_moves(foreseen, withdrawing, shown.proposal.shares, real.proposal.shares)
+  }
+
+  if db.outings.row(id) is some(was) and later.outings.row(id) is some(outing) {
+    before = access.tally(db, staff, id, was)
+    after = access.tally(later, staff, id, outing)
+    foreseen = before.without(withdrawing)
+    prove is_demand_without(withdrawing, after.current, before.current)
+    promises.only_one_is_right(
+      foreseen.shares, foreseen.waiting, after.reckoning.shares, after.reckoning.waiting,
+      after.current,
+    )
+  }
 }
 
-// On an open outing, everyone on the list either withdraws, drops out or still goes.
+// On an open outing, everyone on the list either withdraws, drops out or still goes, and anyone
+// else who would go is among those who gain a seat.
 pub proof fn preview_accounts_for_everyone(
   staff: Staff,
   db: State,
@@ -62,13 +81,14 @@ pub proof fn preview_accounts_for_everyone(
 }
 
 proof fn counts_add_up(withdrawing: [Text], before: Shares, after: Shares) {
-  require every id, _ in after { before.has(id) and not withdrawing.has(id) }
+  require every id, _ in after { not withdrawing.has(id) }
   claim before.keys().count(id => withdrawing.has(id))
       + promises.dropouts(before, after, withdrawing)
       + after.size
-    == before.size
+    == before.size + promises.newcomers(before, after)
 
   staying = before.keys().filter(id => after.has(id))
-  pigeonhole(staying, id => id, after.keys())
-  pigeonhole(after.keys(), id => id, staying)
+  stayed = after.keys().filter(id => before.has(id))
+  pigeonhole(staying, id => id, stayed)
+  pigeonhole(stayed, id => id, staying)
 }

@@ -3,11 +3,12 @@
 // run.
 import calls { Edit, Seen }
 import server/backend { Now, Staff, Tx, User }
+import server/private_rows
 import ./access
 import ./outing { Outing }
 import ./outings
 import ./replies { Offer }
-import ./reply { Answer }
+import ./reply { Answer, Reply }
 import ./state { State }
 import ./tally { Tally }
 
@@ -15,8 +16,15 @@ import ./tally { Tally }
 spec fn differ_in_others_replies(one: State, other: State, viewer: Str) -> Bool {
   identical(other, State { ..one, replies: other.replies, revisions: other.revisions })
     and every id: Text {
-      identical(one.replies.row((id, viewer)), other.replies.row((id, viewer)))
+      identical(own_words(one, id, viewer), own_words(other, id, viewer))
     }
+}
+
+// A member's reply and its owner, without its arrival, which counts the replies that came before.
+spec fn own_words(db: State, id: Text, viewer: Str) -> (Text, Reply)? {
+  stored = try db.replies.row((id, viewer))
+  reply = try stored.read(private_rows.read_as(stored.owner))
+  (stored.owner, Reply { ..reply, joined: none })
 }
 
 // All that a member may learn from the others' replies to an outing.
@@ -72,7 +80,10 @@ pub fn notice_tells_no_more(
     proof names_agree(one, other, standing.named_by)
   }
 
-  prove identical(access.own_reply(one, user, id), access.own_reply(other, user, id))
+  prove identical(
+    access.own_reply(one, user, id)?.answer,
+    access.own_reply(other, user, id)?.answer,
+  )
   first = outcome(() => outings.one(user, one, now, id))
   second = outcome(() => outings.one(user, other, now, id))
   proof_only(identical(first, second))
@@ -138,16 +149,16 @@ proof fn summaries_agree(
   require differ_in_others_replies(one, other, user.id)
   require every id: Text { look_alike(one, other, user.id, id, staff) }
   require every (id, outing) in listed { identical(one.outings.row(id), some(outing)) }
-  claim identical(
-    outings.summarize_all(one, user, listed, now),
-    outings.summarize_all(other, user, listed, now),
-  )
+  claim if outings.summarize_all(one, user, listed, now) returns first
+      and outings.summarize_all(other, user, listed, now) returns second {
+    identical(first, second)
+  }
 
   prove every (id, outing) in listed {
-    identical(
-      outings.summary_for(one, user, id, outing, now),
-      outings.summary_for(other, user, id, outing, now),
-    )
+    if outings.summary_for(one, user, id, outing, now) returns first
+        and outings.summary_for(other, user, id, outing, now) returns second {
+      identical(first, second)
+    }
   } by {
     standing_tells_no_more(user, one, other, id, staff)
   }
@@ -156,8 +167,10 @@ proof fn summaries_agree(
 proof fn standing_tells_no_more(user: User, one: State, other: State, id: Text, staff: Staff) {
   require differ_in_others_replies(one, other, user.id)
   require look_alike(one, other, user.id, id, staff)
-  claim if one.outings.row(id) is some(outing) {
-    identical(access.standing(one, user, id, outing), access.standing(other, user, id, outing))
+  claim if one.outings.row(id) is some(outing)
+      and access.standing(one, user, id, outing) returns first
+      and access.standing(other, user, id, outing) returns second {
+    identical(first, second)
   }
 
   if one.outings.row(id) is some(outing) {
@@ -176,7 +189,9 @@ proof fn standings_agree(one: Tally, other: Tally, viewer: Text) {
   require one.replies.has(viewer) == other.replies.has(viewer)
   require one.to_reply_again.has(viewer) == other.to_reply_again.has(viewer)
   require one.former_members.has(viewer) == other.former_members.has(viewer)
-  claim identical(one.standing_of(viewer), other.standing_of(viewer))
+  claim if one.standing_of(viewer) returns first and other.standing_of(viewer) returns second {
+    identical(first, second)
+  }
 
   sorts_agree(one.reckoning.shares.keys(), other.reckoning.shares.keys())
   sorts_agree(one.named_by(viewer), other.named_by(viewer))

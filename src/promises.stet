@@ -73,6 +73,13 @@ pub spec fn suits_full_bus(list: Shares, demand: Demand) -> Bool {
     and every id, _ in list { covers_price(id, seats, demand) }
 }
 
+// Everyone fits once those whose limit is below a full bus's price are left out.
+pub spec fn rest_fit(demand: Demand) -> Bool {
+  every list: Shares {
+    if suits_full_bus(list, demand) { fits(list, demand) }
+  }
+}
+
 // The people on this list are a group that works. What it has them pay doesn't matter.
 pub spec fn works(list: Shares, demand: Demand) -> Bool {
   fits(list, demand) and every id, _ in list {
@@ -84,6 +91,12 @@ pub spec fn works(list: Shares, demand: Demand) -> Bool {
 pub spec fn is_ahead(one: Text, other: Text, queue: Queue) -> Bool {
   (some(first), some(second)) = (queue.get(one), queue.get(other)) else return false
   first < second or (first == second and one < other)
+}
+
+pub spec fn is_in_order(ids: [Text], queue: Queue) -> Bool {
+  every later in 0..ids.size {
+    every earlier in 0..later { is_ahead(ids[earlier], ids[later], queue) }
+  }
 }
 
 // No group that works, among those who go or wait, has this person and every passenger who is ahead
@@ -100,27 +113,23 @@ pub spec fn has_to_wait(id: Text, shares: Shares, waiting: [Text], demand: Deman
   }
 }
 
+pub spec fn is_best(shares: Shares, waiting: [Text], demand: Demand) -> Bool {
+  works(shares, demand) and is_in_order(waiting, demand.queue) and every id in waiting {
+    not shares.has(id) and has_to_wait(id, shares, waiting, demand)
+  }
+}
+
 // Who goes and who waits, if everyone who could go doesn't fit.
 pub spec fn is_fair_on_full_bus(shares: Shares, waiting: [Text], demand: Demand) -> Bool {
+  opaque
+
   has_all_who_remain = every id: Text {
     (shares.has(id) or waiting.has(id))
       == any list: Shares { suits_full_bus(list, demand) and list.has(id) }
   }
 
-  they_fit = every list: Shares {
-    if suits_full_bus(list, demand) { fits(list, demand) }
-  }
-
-  is_best = works(shares, demand)
-    and (every id in waiting {
-      not shares.has(id) and has_to_wait(id, shares, waiting, demand)
-    })
-
-  is_in_order = every later in 0..waiting.size {
-    every earlier in 0..later { is_ahead(waiting[earlier], waiting[later], demand.queue) }
-  }
-
-  has_all_who_remain and if they_fit { waiting.is_empty() } else { is_best and is_in_order }
+  has_all_who_remain
+    and if rest_fit(demand) { waiting.is_empty() } else { is_best(shares, waiting, demand) }
 }
 
 // The list that the club promises, and the waiting list.
@@ -330,4 +339,98 @@ pub proof fn price_is_largest_share(shares: Shares, cost: Amount) {
   claim if shares.is_empty() or splits_evenly(shares, cost) {
     is_price_of(price_each(cost, shares.size), shares)
   }
+}
+
+pub proof fn fullest_decides_fit(fullest: Shares, demand: Demand) {
+  require is_fullest(fullest, demand.yeses, demand.cost)
+  claim everyone_fits(demand) == fits(fullest, demand)
+
+  prove every list: Shares {
+    if is_acceptable(list, demand.yeses, demand.cost) { list.size <= fullest.size }
+  } by {
+    pigeonhole(list.keys(), id => id, fullest.keys())
+  }
+}
+
+// What's right depends only on the bus, on which lists are acceptable, and on those who are on one.
+pub proof fn right_carries_over(shares: Shares, waiting: [Text], one: Demand, other: Demand) {
+  require is_right(shares, waiting, one) and one.cost == other.cost and one.seats == other.seats
+  require every list: Shares {
+    is_acceptable(list, one.yeses, one.cost) == is_acceptable(list, other.yeses, other.cost)
+  }
+
+  require every id: Text {
+    if one.yeses.has(id) and other.yeses.has(id) {
+      one.yeses.get(id) == other.yeses.get(id) and one.queue.get(id) == other.queue.get(id)
+    }
+  }
+
+  claim is_right(shares, waiting, other)
+
+  prove everyone_fits(one) == everyone_fits(other)
+  prove every list: Shares { suits_full_bus(list, one) == suits_full_bus(list, other) }
+
+  if not everyone_fits(one) {
+    prove every id: Text {
+      if shares.has(id) or waiting.has(id) { one.yeses.has(id) and other.yeses.has(id) }
+    }
+
+    prove every list: Shares {
+      if (every id, _ in list { shares.has(id) or waiting.has(id) }) {
+        works(list, one) == works(list, other)
+      }
+    }
+
+    prove every id in waiting {
+      if has_to_wait(id, shares, waiting, one) { has_to_wait(id, shares, waiting, other) }
+    }
+
+    prove if is_in_order(waiting, one.queue) { is_in_order(waiting, other.queue) }
+  }
+}
+
+// The rules leave no choice of who goes or who waits.
+pub proof fn only_one_is_right(
+  shares: Shares,
+  waiting: [Text],
+  other: Shares,
+  other_waiting: [Text],
+  demand: Demand,
+) {
+  require is_right(shares, waiting, demand) and is_right(other, other_waiting, demand)
+  claim every id: Text { shares.has(id) == other.has(id) }
+  claim shares.size == other.size and waiting == other_waiting
+
+  if not everyone_fits(demand) and not rest_fit(demand) {
+    prove every id: Text {
+      (shares.has(id) or waiting.has(id)) == (other.has(id) or other_waiting.has(id))
+    }
+
+    disputed =
+      shares.keys().filter(id => not other.has(id)) + other.keys().filter(id => not shares.has(id))
+    if disputed.size > 0 {
+      first = earliest(disputed, demand.queue)
+      prove not (shares.has(first) and not other.has(first)) by {
+        prove if not other.has(first) { has_to_wait(first, other, other_waiting, demand) }
+      }
+
+      prove not (other.has(first) and not shares.has(first)) by {
+        prove if not shares.has(first) { has_to_wait(first, shares, waiting, demand) }
+      }
+    }
+
+    prove every id: Text { shares.has(id) == other.has(id) }
+    prove every id: Text { waiting.has(id) == other_waiting.has(id) }
+    same_members_sorted(waiting, other_waiting, (a, b) => is_ahead(a, b, demand.queue))
+  }
+}
+
+spec fn earliest(ids: [Text], queue: Queue) -> Text {
+  require ids.size > 0
+  claim ids.has(result) and every id in ids { not is_ahead(id, result, queue) }
+
+  last = ids[ids.size - 1]
+  if ids.size == 1 { return last }
+  found = earliest(ids[..ids.size - 1], queue)
+  if is_ahead(last, found, queue) { last } else { found }
 }

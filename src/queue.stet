@@ -1,6 +1,7 @@
 // The order in which yeses are offered a seat. It isn't saved as a list, since only a member can
 // change their reply and only a secretary an outing. A reply has its arrival, an outing has those
 // whom it has moved to the front, and the two give each member a turn.
+import ./promises { is_in_order }
 
 // When a yes joined the queue. `revision` is the one that it gave the outing, so no two are alike.
 // It's 0 for a yes from before there was a queue.
@@ -30,11 +31,38 @@ pub fn Arrival.turn(self, promotion: Promotion?) -> Turn {
 }
 
 pub fn in_order(ids: [Text], queue: Queue) -> List<Text> {
+  require ids.all(id => queue.has(id))
+  claim is_permutation(result, ids)
+  claim if ids.all_distinct(id => id) { is_in_order(result, queue) }
+
   ids.sorted_by(id => (queue[id], id[..]))
 }
 
 // Puts these passengers, who are in queue order, ahead of everyone else.
 pub fn promote(take front: Front, passengers: [Text], revision: Int) -> Front {
-  for position, id in passengers { front[id] = Promotion { revision, position } }
+  claim every id: Text {
+    if passengers.has(id) {
+      result.get(id) is some(moved)
+        and moved.revision == revision
+        and passengers.get(moved.position) == id
+    } else {
+      result.get(id) == (old front).get(id)
+    }
+  }
+
+  for position, id in passengers {
+    invariant every other: Text {
+      if passengers[..position].has(other) {
+        front.get(other) is some(moved)
+          and moved.revision == revision
+          and passengers.get(moved.position) == other
+      } else {
+        front.get(other) == (old front).get(other)
+      }
+    }
+
+    front[id] = Promotion { revision, position }
+  }
+
   front
 }

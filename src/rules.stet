@@ -4,7 +4,10 @@ import server/private_rows
 import ./allotment { Demand, allot }
 import ./group { Conditions, Group }
 import ./outing { Confirmation, Outing }
-import ./promises { are_saved_yeses, everyone_fits, is_saved_demand, leaves_nobody_out }
+import ./promises {
+  are_saved_yeses, everyone_fits, fits, is_demand_without, is_fullest, is_right, is_saved_demand,
+  leaves_nobody_out,
+}
 import ./queue { Front, Queue }
 import ./reply { Reply }
 import ./shares { Shares, reckon }
@@ -58,8 +61,9 @@ pub fn yeses_queue_fairly(before: State, after: State) -> Bool {
     reply = reply_of(after, outing_id, member_id) else return true
     if reply.answer is :no { return true }
     outing = before.outings.get(outing_id) else return false
+    was_own = before.replies.get((outing_id, member_id))?.owner == member_id
     match reply_of(before, outing_id, member_id) {
-      some(last) if last.answer is :yes(_) and last.is_for_day_of(outing) =>
+      some(last) if was_own and last.answer is :yes(_) and last.is_for_day_of(outing) =>
         reply.arrival() == last.arrival()
       else => reply.arrival().revision == after.revision(outing_id)
     }
@@ -173,18 +177,33 @@ pub fn nobody_is_left_out(before: State, after: State) -> Bool {
   after.outings.all_changes(before.outings, (outing_id, _, new_outing) => {
     outing = new_outing else return true
     :confirmed(list) = outing.status else return true
-    has_everyone(current_demand(after, outing_id, outing), list.shares)
+    has_everyone(after, outing_id, outing, list.shares)
   })
 }
 
 // A running server can't try every other list, so this reckons again. The claim says that it comes
 // to the same thing.
-fn has_everyone(demand: Demand, shares: Shares) -> Bool {
-  claim result
-    == (not everyone_fits(demand) or leaves_nobody_out(shares, demand.yeses, demand.cost))
+fn has_everyone(db: State, outing_id: Str, outing: Outing, shares: Shares) -> Bool {
+  claim every demand: Demand {
+    if demand.cost == outing.details.cost
+        and demand.seats == outing.details.seats
+        and are_saved_yeses(demand.yeses, db, outing_id) {
+      result == (not everyone_fits(demand) or leaves_nobody_out(shares, demand.yeses, demand.cost))
+    }
+  }
 
-  everyone = reckon(demand.yeses, demand.cost).shares
-  (demand.seats is some(seats) and everyone.size > seats) or everyone.all((id, _) => shares.has(id))
+  everyone = reckon(current_yeses(db, outing_id), outing.details.cost).shares
+  prove every demand: Demand {
+    if demand.cost == outing.details.cost and are_saved_yeses(demand.yeses, db, outing_id) {
+      is_fullest(everyone, demand.yeses, demand.cost)
+        and everyone_fits(demand) == fits(everyone, demand)
+    }
+  } by {
+    promises.fullest_decides_fit(everyone, demand)
+  }
+
+  is_too_many = outing.details.seats is some(seats) and everyone.size > seats
+  is_too_many or everyone.all((member_id, _) => shares.has(member_id))
 }
 
 // This goes by the queue as it was before the passengers moved to the front.
@@ -198,7 +217,31 @@ pub fn seats_go_by_the_queue(before: State, after: State) -> Bool {
 }
 
 fn has_the_right_people(demand: Demand, list: Confirmation) -> Bool {
+  claim every saved: Demand {
+    if is_demand_without([], demand, saved) and is_right(list.shares, list.waiting, saved) {
+      result
+    }
+  }
+
+  // With the other rules, which see to the shares, this makes the list the right one.
+  claim if result {
+    any right: Shares {
+      is_right(right, list.waiting, demand)
+        and every id: Text { right.has(id) == list.shares.has(id) }
+    }
+  }
+
   right = allot(demand)
+  prove every saved: Demand {
+    if is_demand_without([], demand, saved) and is_right(list.shares, list.waiting, saved) {
+      list.waiting == right.waiting
+        and every id: Text { list.shares.has(id) == right.shares.has(id) }
+    }
+  } by {
+    promises.right_carries_over(list.shares, list.waiting, saved, demand)
+    promises.only_one_is_right(list.shares, list.waiting, right.shares, right.waiting, demand)
+  }
+
   list.waiting == right.waiting
     and right.shares.all((id, _) => list.shares.has(id))
     and list.shares.all((id, _) => right.shares.has(id))

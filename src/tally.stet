@@ -4,7 +4,9 @@ import ../share/money { Amount, Money }
 import ./allotment { Allotment, Demand, allot, allot_without }
 import ./group { Conditions, Group, Obstacle }
 import ./outing { Confirmation, Seats }
-import ./promises { foretells, is_price_of, is_right, is_right_without, splits_evenly }
+import ./promises {
+  dropouts, newcomers, foretells, is_price_of, is_right, is_right_without, splits_evenly,
+}
 import ./queue { Front, Queue }
 import ./reply { Reply }
 import ./shares { Shares, price_each }
@@ -96,8 +98,17 @@ pub fn Tally.new(
 }
 
 fn turns_of(replies: Map<Text, Reply>, front: Front) -> Queue {
+  claim every id, reply in replies { result.get(id) == reply.turn(id, front) }
+
   var queue = Queue()
-  for id, reply in replies { queue[id] = reply.turn(id, front) }
+  for id, reply in replies {
+    invariant every other, it in replies {
+      _rest.has(other) or queue.get(other) == it.turn(other, front)
+    }
+
+    queue[id] = reply.turn(id, front)
+  }
+
   queue
 }
 
@@ -171,11 +182,21 @@ pub fn Tally.without(self, withdrawing: [Text]) -> Allotment {
 
 // Today's passengers who would lose their places, though they didn't withdraw.
 pub fn Tally.losing(self, withdrawing: [Text], after: Shares) -> List<Text> {
+  claim result.size == dropouts(@reckoning.shares, after, withdrawing)
+  claim every id: Text {
+    result.has(id) == (@reckoning.shares.has(id) and not after.has(id) and not withdrawing.has(id))
+  }
+
   @reckoning.shares.keys().filter(id => not after.has(id) and not withdrawing.has(id))
 }
 
 // Those who would get a seat that they don't have today.
 pub fn Tally.gaining(self, after: Shares) -> List<Text> {
+  claim result.size == newcomers(@reckoning.shares, after)
+  claim every id: Text {
+    result.has(id) == (after.has(id) and not @reckoning.shares.has(id))
+  }
+
   after.keys().filter(id => not @reckoning.shares.has(id))
 }
 
