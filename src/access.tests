@@ -4,6 +4,7 @@ import server/scenarios { anonymous }
 import server/two_worlds
 import ./account { joined, signed_in }
 import ./club { member, post, removal_call, reply_call, secretary }
+import ./deciding { confirm_now }
 import ./group { Conditions, at_most, only_with, plain }
 import ./main { play }
 import ./outing { Details, gardens }
@@ -97,6 +98,7 @@ test "the reason that a member is given says nothing of their companion's reply"
 
 test "a member can't tell who else is waiting" with scenarios {
   set_time_limit(5m)
+  is_confirmed = each(false, true)
   two_worlds.run(play, worlds => {
     (ann, bo, cy, di) = (member("ann"), member("bo"), member("cy"), member("di"))
     offer = post(gardens(seats: 1))
@@ -109,6 +111,7 @@ test "a member can't tell who else is waiting" with scenarios {
     )
 
     _ = di.client.send(reply_call(offer, :yes(plain())))
+    if is_confirmed { confirm_now(offer) }
     expect di.notice(offer).summary.place == :waiting(2)
   })
 }

@@ -2,10 +2,11 @@
 import calls { Seen }
 import server/backend { Staff, Tx }
 import ./access
+import ./allotment { Demand }
 import ./letters
 import ./outing { Confirmation, Outing, Status }
-import ./promises { follows_from_replies }
-import ./queue { in_order, promote }
+import ./promises { follows_from_replies, is_ahead, is_saved_demand }
+import ./queue { Front, Queue, in_order, promote }
 import ./shares { Shares }
 import ./state { State }
 
@@ -43,9 +44,35 @@ export mutation confirm(staff: Staff, edit db: State, edit tx: Tx, seen: Seen<Pr
     waiting: tally.reckoning.waiting,
   }
 
-  front = promote(outing.front, in_order(shares.keys(), tally.current.queue), db.revision(id))
+  front = move_to_front(outing.front, shares, tally.current.queue, db.revision(id))
   db.put_outing(id, Outing { ..outing, status: :confirmed(list), front })
   letters.announce(edit tx, id, :confirmed, tally.yeses.keys())
+}
+
+fn move_to_front(front: Front, passengers: Shares, queue: Queue, revision: Int) -> Front {
+  claim every id: Text {
+    if passengers.has(id) {
+      result.get(id)?.revision == revision
+    } else {
+      result.get(id) == front.get(id)
+    }
+  }
+
+  claim keeps_their_order(result, passengers, queue)
+
+  line = in_order(passengers.keys(), queue)
+  prove every id: Text { line.has(id) == passengers.has(id) }
+  promote(front, line, revision)
+}
+
+spec fn keeps_their_order(front: Front, passengers: Shares, queue: Queue) -> Bool {
+  every one, _ in passengers {
+    every other, _ in passengers {
+      front.get(one) is some(first)
+        and front.get(other) is some(second)
+        and (first.position < second.position) == is_ahead(one, other, queue)
+    }
+  }
 }
 
 spec fn is_ready(proposal: Proposal, db: State, now: Moment) -> Bool {
@@ -69,6 +96,10 @@ spec fn is_confirmed_as_seen(proposal: Proposal, before: State, after: State) ->
   now.status is :confirmed(list)
     and list.shares == proposal.shares
     and follows_from_replies(list.shares, list.waiting, before, proposal.outing_id, was)
+    and (any demand: Demand {
+      is_saved_demand(demand, before, proposal.outing_id, was)
+        and keeps_their_order(now.front, list.shares, demand.queue)
+    })
     and identical(now, Outing { ..was, status: now.status, front: now.front })
     and after.outings.differs_only_at(before.outings, proposal.outing_id)
 }

@@ -3,7 +3,7 @@
 import server/backend { Now, Staff }
 import ./access
 import ./desk
-import ./promises { is_demand_without, saved_turn, saved_yes }
+import ./promises { everyone_fits, is_demand_without, saved_turn, saved_yes }
 import ./shares { Shares }
 import ./state { State }
 
@@ -72,6 +72,13 @@ pub proof fn preview_accounts_for_everyone(
       and desk.overview(staff, db, now, id) returns shown {
     foreseen.withdrawing + foreseen.losing.size + foreseen.head_count
       == shown.summary.head_count + foreseen.gaining.size
+  }
+
+  // If everyone fits, nobody gains by another's withdrawal.
+  claim if db.outings.row(id) is some(outing)
+      and desk.preview(staff, db, id, withdrawing) returns foreseen
+      and everyone_fits(access.tally(db, staff, id, outing).current) {
+    foreseen.gaining.is_empty()
   }
 
   if db.outings.row(id) is some(outing) {

@@ -341,6 +341,26 @@ pub proof fn price_is_largest_share(shares: Shares, cost: Amount) {
   }
 }
 
+// No seat stays empty while someone waits who could simply take it. `more` is the list with them.
+pub proof fn no_seat_is_wasted(
+  shares: Shares,
+  waiting: [Text],
+  demand: Demand,
+  id: Text,
+  more: Shares,
+) {
+  require is_right(shares, waiting, demand) and waiting.has(id)
+  require every member: Text { more.has(member) == (shares.has(member) or member == id) }
+  require demand.yeses.get(id)?.companion is not some(companion) or more.has(companion)
+  require covers_price(id, more.size, demand)
+  claim not fits(more, demand)
+
+  prove is_best(shares, waiting, demand)
+  prove more.size >= shares.size
+  prove every member, _ in shares { covers_price(member, more.size, demand) }
+  prove not works(more, demand)
+}
+
 pub proof fn fullest_decides_fit(fullest: Shares, demand: Demand) {
   require is_fullest(fullest, demand.yeses, demand.cost)
   claim everyone_fits(demand) == fits(fullest, demand)

@@ -66,3 +66,30 @@ pub fn promote(take front: Front, passengers: [Text], revision: Int) -> Front {
 
   front
 }
+
+// A yes that has just joined is behind every earlier one, whoever has been confirmed before.
+pub proof fn nobody_overtakes_by_replying(
+  earlier: Arrival,
+  earlier_promotion: Promotion?,
+  latest: Arrival,
+  old_promotion: Promotion?,
+) {
+  require 0 <= earlier.revision < latest.revision
+  require old_promotion is not some(moved) or moved.revision < latest.revision
+  claim earlier.turn(earlier_promotion) < latest.turn(old_promotion)
+}
+
+// A passenger is ahead of anyone who was confirmed before or never, and of those further down the
+// same list.
+pub proof fn passengers_come_first(
+  passenger: Arrival,
+  promotion: Promotion,
+  other: Arrival,
+  other_promotion: Promotion?,
+) {
+  require 0 <= passenger.revision <= promotion.revision and 0 <= other.revision
+  require other_promotion is not some(moved)
+    or moved.revision < promotion.revision
+    or (moved.revision == promotion.revision and moved.position > promotion.position)
+  claim passenger.turn(promotion) < other.turn(other_promotion)
+}
