@@ -10,7 +10,7 @@ import ./outing_parts { price_text }
 // The table sorts by the order of these.
 table Outcome | label: Str      | tone: Literal {
   going       | "Going"         | "success"
-  waiting     | "Waiting"       | "primary"
+  waiting     | "Waiting"       | "hue-1"
   left_out    | "Left out"      | "warning"
   not_counted | "Left the club" | ""
   declined    | "Said no"       | ""
