@@ -45,6 +45,7 @@ The list:
 - The price that's shown is the largest share. The odd cents go to the longest-standing members whose limits allow it.
 - A member who is going can see how many others their withdrawal would take, how many would get a seat, and the new price, but not who. The secretary's preview names them.
 - Someone who is left out is told why, from just the list and their own conditions. A limit below a full bus's price is always the reason, even while there are seats to spare. Otherwise, if their companion isn't going, that's the reason, unless the price would be over their limit even with both of them added. The desk may give the other reason, since it shows which came first.
+- On a full bus, a preview's steps skip those who are left out already. The desk's own steps have everyone.
 - "Reply by" is a request. Replies are taken until the secretary confirms or the bus leaves.
 - The bus leaves by the clock of the device that the outing was posted from, or by UTC if the server doesn't know that time zone.
 - A reply, yes or no, is for the day that it was given for. While the outing is on another day it counts nowhere, and the member is yet to reply. It counts again if the day is moved back, unless they've replied since, as only their latest is kept.
