@@ -1,23 +1,24 @@
 # Notes
 
 ## Open questions
-- **Should a change in the number of seats be mailed?** It can now give someone a seat or put them on the waiting list, but it isn't among the changes that are mailed. Nor is moving up. People see both on their screens, and are mailed where they stand when the list is confirmed.
+- **Should a correction be able to take a passenger over their limit?** The ticket doesn't mention limits, and rule 1 says that they hold, so it's refused and the secretary is told whose. To charge that cost, she has to reopen, edit and confirm again.
+- **Should a lower cost let in someone who was left out over the price?** A correction never changes who is going, so they stay out, and aren't mailed, until the list is reopened. Rule 2 is therefore about a list as it's confirmed.
 
 ## Rules that always hold
 Who may see and do what:
 - A visitor sees only the sign-in form. People join by invitation.
 - A member sees every outing, who is going and the price. They give and change their own reply.
-- A member's reply is shown only to them and the secretaries. All that a member is told from the others' replies is who is going, their own share or their own number on the waiting list, who has named them as a companion, and what their own withdrawal would do. The list is visible before it's confirmed, even though a limit can be guessed by watching who leaves it as the price moves.
-- A secretary is a member who also sees every reply. She posts, edits, confirms, reopens and cancels outings, and invites and removes members.
+- A member's reply is shown only to them and the secretaries. All that a member is told from the others' replies is who is going, their own share or their own number on the waiting list, confirmed or not, who has named them as a companion, and what their own withdrawal would do. The list is visible before it's confirmed, even though a limit can be guessed by watching who leaves it as the price moves.
+- A secretary is a member who also sees every reply. She posts, edits, confirms, reopens and cancels outings, corrects their cost, and invites and removes members.
 - An admin is a secretary who also gives out roles.
 
 The list:
 1. Nobody is confirmed unless they're in the club, they said yes for that day and all their conditions hold: their companion is confirmed too, and their share is no more than their limit.
-2. If everyone who could go fits the bus, nobody is left out who could have gone. So two people who each need the other go together, and so does a longer ring. If they don't fit, nobody waits who could be in a group that works with all the passengers ahead of them in the queue.
+2. If everyone who could go fits the bus, nobody is left out who could have gone. So two people who each need the other go together, and so does a longer ring. If they don't fit, nobody waits who could be in a group that works with all the passengers ahead of them in the queue. For a confirmed list, that's as things were when it was confirmed.
 3. The shares add up to the bus's cost, to the cent, and no two differ by more than a cent.
 4. Only a member can give or change their own reply. Not even an admin can, and moving the day never rewrites it.
 5. Confirming fails if any reply, or the outing itself, has changed since the secretary saw the list. That includes a reply that was changed and changed back, and one whose member was removed or welcomed back.
-6. While an outing is confirmed, its replies, details, shares and waiting list stay as they are.
+6. While an outing is confirmed, its replies, details, shares and waiting list stay as they are. The one exception is a correction, which changes just the cost and the shares. It never changes who is going, who is waiting or anyone's reply, and rules 1 and 3 still hold after it.
 7. Nobody replies once the bus has left or the outing is canceled, and a canceled outing stays canceled.
 8. No list, shown or confirmed, has more people than seats.
 9. Only a secretary posts or changes an outing.
@@ -36,6 +37,14 @@ The list:
 - The rest of those in step 3 are waiting, numbered from 1 in queue order. They pay nothing, and aren't in the head count or among the printed passengers.
 - Confirm accepts a list with people waiting, so long as someone is going. They're mailed their number, and never that a condition failed.
 - Removing someone who is only waiting reopens nothing. A confirmed waiting list keeps them, and everyone's number, until it's reopened.
+
+## Correcting the cost
+- A secretary can correct a confirmed outing's cost until the bus leaves. She sees the new price each before she agrees. The passengers split the new cost, with the odd cents as on any list, and reopening keeps it.
+- Entering the same cost changes nothing.
+- It's refused if the outing has changed since she saw it, or if the passengers can't split the cost within their limits. By rule 11, it's also refused on a list that an earlier release left with a removed passenger. A refusal says why, changes nothing and mails nobody.
+- Each passenger whose share changed is mailed once, with what they now pay and that their place stands. Nobody else is. If that mail is held up, a later correction of their share replaces it, and reopening or canceling drops it.
+- Someone who was left out keeps the reason that they were given. If it was the price, they're told which cost that was at.
+- The desk's steps, and its count of who could go, use the corrected cost if that leads to the same list. Otherwise they use the cost that was confirmed, and the steps end with the correction. Previews always use the corrected cost, as reopening would.
 
 ## Other rules that people will notice
 - A reply names at most one companion, who has to be another current member. Three friends can name each other in a ring.
@@ -59,7 +68,8 @@ The list:
 - The desk of a canceled or never-confirmed outing isn't frozen. It has no saved list, so it works one out from today's members.
 - No two members have the same name, since companions are chosen by name. Case, spacing and invisible characters make no difference, and a name that's wholly invisible is refused. An admin who is added by ADMIN_EMAIL starts as "Admin", or "Admin 2" and so on if that's taken.
 - Each member needs an email address of their own, so a couple can't share one, and someone who has none can't be on a list. Inviting an address again sends a new link to the same person, and is refused under another name. Once a member has a name, only they can change it.
-- Every member is emailed when an outing is posted or canceled, or its destination, day, time, meeting place or cost changes. A change of plan says whether their own reply stands, and asks again only those whose reply is for another day. Those who said yes for that day are emailed when it's confirmed or reopened. Someone who hasn't accepted their invitation gets none of these.
+- Every member is emailed when an outing is posted or canceled, or its destination, day, time, meeting place or cost is edited. A change of plan says whether their own reply stands, and asks again only those whose reply is for another day. Those who said yes for that day are emailed when it's confirmed or reopened. Someone who hasn't accepted their invitation gets none of these.
+- A change of seats isn't mailed, and nor is moving up, since people are told where they stand on confirming.
 - Mail that's held up is worded as it's sent. It's dropped if the bus has left or later news has overtaken it, but a change of plan still goes out after the list is confirmed.
 - A bus costs at most $100,000, and has at most 500 seats. If the seats are left blank, there's no limit on how many go.
 - Admins can demote or remove each other.
