@@ -4,7 +4,7 @@ import server/scenarios { anonymous }
 import server/two_worlds
 import ./account { joined, signed_in }
 import ./club { member, post, removal_call, reply_call, secretary }
-import ./deciding { confirm_now }
+import ./deciding { confirm_now, look_at }
 import ./group { Conditions, at_most, only_with, plain }
 import ./main { play }
 import ./outing { Details, gardens }
@@ -42,6 +42,7 @@ test "only staff can tell what a member's email address is" with scenarios {
     // two_worlds can't make up these calls. They name Ann by her id, and by a guess at her address.
     ann = bo.send(Server.outings.clubmates()).first_where(it => it.name == "Ann") else never
     for outsider in [copy bo, anonymous()] {
+      _ = outsider.post_call(Server.deciding.correct_cost(look_at(offer), 130))
       for guess in [Text("ann@example.com"), copy ann.id] {
         details = Details { ..gardens(), title: guess, meeting_place: guess }
         _ = outsider.post_call(Server.planning.post("UTC", details))

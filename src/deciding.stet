@@ -1,13 +1,16 @@
-// The secretary confirms an outing, reopens it or cancels it.
+// The secretary confirms an outing, corrects its cost, reopens it or cancels it.
 import calls { Seen }
 import server/backend { Staff, Tx }
+import ../share/money { Amount, dollars }
 import ./access
+import ./account { name_of }
 import ./allotment { Demand }
+import ./group { Group }
 import ./letters
-import ./outing { Confirmation, Outing, Status }
+import ./outing { Confirmation, Details, Outing, Status }
 import ./promises { follows_from_replies, is_ahead, is_saved_demand }
 import ./queue { Front, Queue, in_order, promote }
-import ./shares { Shares }
+import ./shares { Shares, split }
 import ./state { State }
 
 // What the secretary was looking at when she decided.
@@ -102,6 +105,51 @@ spec fn is_confirmed_as_seen(proposal: Proposal, before: State, after: State) ->
     })
     and identical(now, Outing { ..was, status: now.status, front: now.front })
     and after.outings.differs_only_at(before.outings, proposal.outing_id)
+}
+
+// Splits a new cost among the same passengers. The outing stays confirmed.
+export mutation correct_cost(
+  staff: Staff,
+  edit db: State,
+  edit tx: Tx,
+  seen: Seen<Proposal>,
+  cost: Amount,
+) {
+  outing = as_seen(db, staff, seen, tx.now)
+  :confirmed(list) = outing.status
+    else fail calls.invalid("This outing isn't confirmed, so change its cost with Edit.")
+
+  if cost == outing.details.cost { return }
+  id = seen.value.outing_id
+  yeses = access.tally(db, staff, id, outing).current.yeses
+  shares = split_again(db, list.shares, yeses, cost)
+  db.put_outing(id, Outing {
+    ..outing,
+    details: Details { ..outing.details, cost },
+    status: :confirmed(Confirmation { ..list, shares }),
+  })
+}
+
+// Nobody can be dropped, so this refuses unless every passenger's conditions hold at the new cost.
+// `yeses` are those of today's members.
+fn split_again(db: State, passengers: Shares, yeses: Group, cost: Amount) -> Shares {
+  // Only an earlier release could have left someone on the list as they were removed.
+  if passengers.keys().first_where(id => not yeses.has(id)) is some(leaver) {
+    fail calls.invalid(
+      "{name_of(db, leaver)} has left the club, so reopen the list to change its cost."
+    )
+  }
+
+  going = yeses.filter((id, _) => passengers.has(id))
+  unwilling = going.filter((_, conditions) => conditions.obstacle(going, cost) is not none)
+  if not unwilling.is_empty() {
+    names = unwilling.keys().map(id => name_of(db, id)).sorted().join(", ")
+    fail calls.invalid(
+      "At {dollars(cost)}, a share would be over the limit set by {names}. To charge that much, reopen the list and edit the cost."
+    )
+  }
+
+  split(going, cost)
 }
 
 // Lets members change their replies again. The old shares no longer stand.

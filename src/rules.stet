@@ -3,7 +3,7 @@
 import server/private_rows
 import ./allotment { Demand, allot }
 import ./group { Conditions, Group }
-import ./outing { Confirmation, Outing }
+import ./outing { Confirmation, Details, Outing }
 import ./promises {
   are_saved_yeses, everyone_fits, fits, is_demand_without, is_fullest, is_right, is_saved_demand,
   leaves_nobody_out,
@@ -75,12 +75,17 @@ pub fn only_passengers_move_up(before: State, after: State) -> Bool {
     outing = new_outing else return true
     was = old_outing?.front else Front()
     :confirmed(list) = outing.status else return outing.front == was
+    if is_confirmed(old_outing) { return outing.front == was }
     list.shares.all((id, _) => outing.front.get(id)?.revision == before.revision(outing_id))
       and (was.keys() + outing.front.keys()).all(id => {
         list.shares.has(id) or outing.front.get(id) == was.get(id)
       })
   })
 }
+
+// If it was confirmed before a change and still is, `decisions_stand` sees that it has the same
+// people.
+fn is_confirmed(outing: Outing?) -> Bool { outing?.status is some(:confirmed(_)) }
 
 pub fn revisions_rise(before: State, after: State) -> Bool {
   after.replies.all_changes(before.replies, ((id, _), _, _) => has_risen(before, after, id))
@@ -174,10 +179,10 @@ pub fn leavers_hold_no_places(before: State, after: State, now: Moment) -> Bool 
 }
 
 pub fn nobody_is_left_out(before: State, after: State) -> Bool {
-  after.outings.all_changes(before.outings, (outing_id, _, new_outing) => {
+  after.outings.all_changes(before.outings, (outing_id, old_outing, new_outing) => {
     outing = new_outing else return true
     :confirmed(list) = outing.status else return true
-    has_everyone(after, outing_id, outing, list.shares)
+    is_confirmed(old_outing) or has_everyone(after, outing_id, outing, list.shares)
   })
 }
 
@@ -211,6 +216,7 @@ pub fn seats_go_by_the_queue(before: State, after: State) -> Bool {
   after.outings.all_changes(before.outings, (outing_id, old_outing, new_outing) => {
     outing = new_outing else return true
     :confirmed(list) = outing.status else return true
+    if is_confirmed(old_outing) { return true }
     unmoved = Outing { ..outing, front: old_outing?.front else Front() }
     has_the_right_people(current_demand(after, outing_id, unmoved), list)
   })
@@ -277,17 +283,33 @@ fn current_yeses(db: State, outing_id: Str) -> Group {
   yeses
 }
 
-// All that can happen to a confirmed outing is that it stops being confirmed.
+// All that can happen to a confirmed outing is that its cost is corrected, or that it stops being
+// confirmed.
 pub fn decisions_stand(before: State, after: State) -> Bool {
   after.outings.all_changes(before.outings, (_, old_outing, new_outing) => {
     was = old_outing else return true
     now = new_outing else return false
     match was.status {
       :open => true
-      :confirmed(_) => now.status is not :confirmed(_) and now.details == was.details
+      :confirmed(list) => match now.status {
+        :confirmed(corrected) => has_only_a_new_cost(was, now) and has_same_people(list, corrected)
+        :open | :canceled => now.details == was.details
+      }
       :canceled => false
     }
   })
+}
+
+fn has_only_a_new_cost(was: Outing, now: Outing) -> Bool {
+  details = Details { ..was.details, cost: now.details.cost }
+  details != was.details and now == Outing { ..was, details, status: now.status }
+}
+
+fn has_same_people(was: Confirmation, now: Confirmation) -> Bool {
+  now.waiting == was.waiting
+    and now.former_members == was.former_members
+    and was.shares.all((id, _) => now.shares.has(id))
+    and now.shares.all((id, _) => was.shares.has(id))
 }
 
 pub fn the_past_stands(before: State, after: State, now: Moment) -> Bool {

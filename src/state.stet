@@ -288,7 +288,7 @@ pub State is saved_state.Stored {
     proved require kept_order
 
     kept_decisions = tx.keeps_rule(
-      "a confirmed list isn't edited, and a cancellation isn't undone",
+      "a confirmed list changes only by a new cost, and a cancellation isn't undone",
       rules.decisions_stand(before, after),
     )
     proved require kept_decisions

@@ -290,14 +290,54 @@ test "seats and numbers on the waiting list go by the queue" {
     }
 }
 
-test "a confirmed list isn't edited, and a cancellation isn't undone" {
-  rule = "a confirmed list isn't edited, and a cancellation isn't undone"
+test "a confirmed list changes only by a new cost, and a cancellation isn't undone" {
+  rule = "a confirmed list changes only by a new cost, and a cancellation isn't undone"
   settled = with_replies(all_four())
   expect broken_by_move(settled, each(:open, :canceled)) is none
   expect broken_by_move(settled, all_four(ed: 25.01), cost: 100.01) == rule
   expect broken_by_move(with_replies(confirmed([("di", 100)])), all_four()) == rule
   expect broken_by_move(settled, :open, cost: 90) == rule
   expect broken_by_move(with_replies(:canceled), :open) == rule
+}
+
+// All four were confirmed at $100. This corrects that to $80, and then makes one more edit.
+fn broken_by_correction(slip: fn(edit Outing)) -> Text? {
+  var corrected = Outing { ..open_outing(), details: gardens(80), status: all_four(20, 20, 20, 20) }
+  slip(edit corrected)
+  broken_by(with_replies(all_four()), current => current.put_outing("1", corrected))
+}
+
+test "a correction changes nothing but the cost and the shares" {
+  rule = "a confirmed list changes only by a new cost, and a cancellation isn't undone"
+  expect broken_by_correction(_ => {}) is none
+  expect broken_by_correction(it => { it.details.title = "Casino" }) == rule
+  expect broken_by_correction(it => { it.leaves_at = departure + 1h }) == rule
+  expect broken_by_correction(it => { it.status = confirmed([("di", 40), ("ed", 40)]) }) == rule
+  expect broken_by_correction(it => {
+    if edit it.status is :confirmed(list) { list.waiting = ["ann"] }
+  }) == rule
+
+  expect broken_by_correction(it => { it.front = promote(Map(), ["di"], 6) }) == rule
+}
+
+test "the odd cents can't be moved without a new cost" {
+  var before = with_replies(:open)
+  settled = Outing { ..open_outing(), details: gardens(100.01), status: all_four(di: 25.01) }
+  before.put_outing("1", settled)
+  shuffled = Outing { ..settled, status: all_four(ed: 25.01) }
+  expect broken_by(before, current => current.put_outing("1", shuffled))
+    == "a confirmed list changes only by a new cost, and a cancellation isn't undone"
+}
+
+test "a correction has to keep within limits, add up and be even" {
+  expect broken_by_correction(it => {
+    (it.details.cost, it.status) = (104, all_four(26, 26, 26, 26))
+  }) == "nobody is confirmed unless their conditions hold"
+
+  expect broken_by_correction(it => { it.details.cost = 80.01 })
+    == "the shares add up, and everyone has a seat"
+  expect broken_by_correction(it => { it.status = all_four(19.99, 20, 20, 20.01) })
+    == "no two shares differ by more than a cent"
 }
 
 test "a confirmed or canceled outing takes no replies" {

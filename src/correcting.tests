@@ -1,0 +1,243 @@
+// Correcting the cost of a confirmed outing.
+import calls { ExportCall, Seen }
+import tasks
+import server/scenarios { anonymous, kill, start, wait }
+import ../share/money { Amount }
+import ./club {
+  Six, at_30, going, remove_member, secretary, six_for_four_seats, waiting, with_a_couple,
+}
+import ./deciding { confirm_now, look_at, stage_of }
+import ./desk
+import ./group { at_most }
+import ./main { play }
+import ./people { invited }
+import ./replies { Offer }
+import ./upgrade { play_upgraded, saved_outing }
+
+with scenarios
+
+// Ann, Bo, Cy and Di are confirmed at $30. Ed is waiting as 1, and Flo as 2.
+pub fn confirmed_six() -> Six {
+  six = six_for_four_seats()
+  confirm_now(six.offer)
+  six
+}
+
+fn correction(offer: Offer, cost: Amount) -> ExportCall<()> {
+  Server.deciding.correct_cost(look_at(offer), cost)
+}
+
+pub fn correct(offer: Offer, cost: Amount) { secretary().send(correction(offer, cost)) }
+
+fn reopen(offer: Offer) { secretary().send(Server.deciding.reopen(look_at(offer))) }
+
+fn desk_of(offer: Offer) -> desk.Desk { secretary().send(Server.desk.overview(offer.outing_id)) }
+
+fn all_at(names: Str, share: Str) -> Text { at_30(names).replace("$30.00", share) }
+
+test "the same passengers split the new cost and the rest still wait, even after a restart" {
+  play(() => {
+    Six { offer, ann, flo, .. } = confirmed_six()
+    correct(offer, 130)
+    for _ in 0..2 {
+      expect stage_of(offer) is :confirmed and waiting(offer) == "1 Ed, 2 Flo"
+      expect going(offer) == all_at("Ann Bo Cy Di", "$32.50")
+      summary = ann.notice(offer).summary
+      expect summary.place == :going(32.5) and summary.price == 32.5 and summary.details.cost == 130
+      expect flo.notice(offer).summary.place == :waiting(2)
+      kill()
+      start([])
+    }
+  })
+}
+
+test "the odd cents go to the longest-standing passengers" {
+  play(() => {
+    offer = confirmed_six().offer
+    correct(offer, 100.02)
+    expect going(offer) == "Ann $25.01, Bo $25.01, Cy $25.00, Di $25.00"
+    expect desk_of(offer).summary.price == 25.01
+  })
+}
+
+test "entering the same cost changes nothing" {
+  play(() => {
+    offer = confirmed_six().offer
+    correct(offer, 120.01)
+    expect going(offer) == "Ann $30.01, {at_30("Bo Cy Di")}"
+    before = desk_of(offer)
+    correct(offer, 120.01)
+    expect desk_of(offer) == before
+  })
+}
+
+test "a couple who were passed over still wait, and reopening keeps the new cost" {
+  play(() => {
+    offer = with_a_couple().offer
+    confirm_now(offer)
+    correct(offer, 140)
+    expect going(offer) == all_at("Ann Bo Cy Flo", "$35.00") and waiting(offer) == "1 Di, 2 Ed"
+    reopen(offer)
+    expect stage_of(offer) is :open and desk_of(offer).summary.details.cost == 140
+    expect going(offer) == all_at("Ann Bo Cy Flo", "$35.00")
+  })
+}
+
+test "nobody's number moves, though someone ahead of them has left the club" {
+  play(() => {
+    Six { offer, ed, flo, .. } = confirmed_six()
+    remove_member(ed.id)
+    correct(offer, 130)
+    expect going(offer) == all_at("Ann Bo Cy Di", "$32.50")
+    expect flo.notice(offer).summary.place == :waiting(2)
+  })
+}
+
+test "someone who was welcomed back doesn't get a seat by a correction" {
+  play(() => {
+    Six { offer, ann, .. } = six_for_four_seats()
+    remove_member(ann.id)
+    confirm_now(offer)
+    secretary().send(Server.people.welcome_back(ann.id))
+    correct(offer, 130)
+    expect going(offer) == all_at("Bo Cy Di Ed", "$32.50") and waiting(offer) == "1 Flo"
+  })
+}
+
+test "a correction stops another, or a Reopen, from the desk as it was" {
+  play(() => {
+    (offer, (other, _)) = (confirmed_six().offer, invited("Sue", :secretary))
+    seen = look_at(offer)
+    correct(offer, 130)
+    for call in [
+      Server.deciding.correct_cost(seen, 140),
+      Server.deciding.correct_cost(seen, 130),
+      Server.deciding.reopen(seen),
+    ] {
+      expect other.send(call) fails e and e.message.contains("changed since you looked")
+    }
+
+    expect stage_of(offer) is :confirmed and desk_of(offer).summary.details.cost == 130
+  })
+}
+
+test "when corrections race with each other and with Reopen, just one of them happens" {
+  play(() => {
+    (offer, sue) = (confirmed_six().offer, secretary())
+    rivals = [
+      correction(offer, 130),
+      correction(offer, 140),
+      Server.deciding.reopen(look_at(offer)),
+    ]
+    simulate(only: [], () => {
+      saved = tasks.map(rivals, call => sue.post_call(call).status() < 300)
+      expect saved.count(it => it) == 1
+      shown = sue.send(Server.desk.overview(offer.outing_id))
+      cost = if saved[0] { 130 } else if saved[1] { 140 } else { 120 }
+      expect shown.summary.details.cost.units == cost * 100
+      expect shown.proposal.shares.values().sum().units == cost * 100
+      expect (shown.summary.stage is :open) == saved[2]
+    })
+  })
+}
+
+// ## Limits
+
+// The same, but the first few of the passengers would pay no more than $30.
+fn confirmed_with_limits(count: Int) -> Offer {
+  Six { offer, ann, bo, cy, di, .. } = six_for_four_seats()
+  for it in [ann, bo, cy, di][..count] { it.change_to(offer, :yes(at_most(30))) }
+  confirm_now(offer)
+  offer
+}
+
+test "the odd cents pass over someone at their limit, and one cent more is refused" {
+  play(() => {
+    offer = confirmed_with_limits(2)
+    correct(offer, 120.02)
+    expect going(offer) == "Ann $30.00, Bo $30.00, Cy $30.01, Di $30.01"
+    expect_refusal(offer, () => {
+      expect correct(offer, 120.03) fails e
+        and e.message.starts_with("At $120.03, a share would be over the limit set by Ann, Bo.")
+    })
+  })
+}
+
+test "the limits of those who aren't going don't matter, and a lower cost lets nobody in" {
+  play(() => {
+    Six { offer, bo, flo, .. } = six_for_four_seats()
+    bo.change_to(offer, :yes(at_most(25)))
+    flo.change_to(offer, :yes(at_most(30)))
+    confirm_now(offer)
+    (cost, share) = each((Amount(130), "$32.50"), (Amount(100), "$25.00"))
+    correct(offer, cost)
+    expect going(offer) == all_at("Ann Cy Di Ed", share) and waiting(offer) == "1 Flo"
+  })
+}
+
+// ## Refusals
+
+fn expect_refusal(offer: Offer, attempt: fn()) {
+  before = desk_of(offer)
+  attempt()
+  expect desk_of(offer) == before
+}
+
+test "only a secretary corrects a cost" {
+  play(() => {
+    Six { offer, ann, .. } = confirmed_six()
+    expect_refusal(offer, () => {
+      expect ann.client.send(correction(offer, 130)) fails e and e.kind is :forbidden
+      expect anonymous().send(correction(offer, 130)) fails e and e.kind is :signed_out
+    })
+  })
+}
+
+test "a cost is from $0 to $100,000" {
+  play(() => {
+    offer = confirmed_six().offer
+    call = secretary().new_call(correction(offer, 777))
+    expect_refusal(offer, () => {
+      for cost in ["-1", "-0.01", "100000.01"] {
+        refusal = scenarios.Call { ..call, body: call.body.replace("777.00", cost) }.send()
+        expect refusal.body.contains("Enter an amount from $0 to $100,000.")
+      }
+    })
+
+    correct(offer, 0)
+    expect going(offer) == all_at("Ann Bo Cy Di", "$0.00")
+    correct(offer, 100_000)
+    expect going(offer) == all_at("Ann Bo Cy Di", "$25,000.00")
+  })
+}
+
+test "an outing that's open, is canceled or has left isn't corrected" {
+  play(() => {
+    offer = confirmed_six().offer
+    why = each("isn't confirmed", "has been canceled", "has passed")
+    match why {
+      "isn't confirmed" => reopen(offer)
+      "has been canceled" => secretary().send(Server.deciding.cancel(look_at(offer)))
+      else => wait(24h * 92)
+    }
+
+    expect_refusal(offer, () => {
+      for cost in [Amount(130), Amount(120)] {
+        expect correct(offer, cost) fails e and e.message.contains(why)
+      }
+    })
+  })
+}
+
+test "a list that an earlier release left with a removed passenger is corrected once they're back" {
+  play_upgraded(() => {
+    (sue, offer) = (secretary(), saved_outing("Lighthouse"))
+    expect_refusal(offer, () => {
+      expect correct(offer, 130) fails e and e.message.starts_with("Ed has left the club")
+    })
+
+    sue.send(Server.people.welcome_back(people.id_of(sue, "ed")))
+    correct(offer, 130)
+    expect going(offer) == all_at("Ann Cy Di Ed", "$32.50")
+  })
+}
