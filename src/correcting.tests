@@ -9,6 +9,7 @@ import ./club {
 import ./deciding { confirm_now, look_at, stage_of }
 import ./desk
 import ./group { at_most }
+import ./letters { mail_after }
 import ./main { play }
 import ./people { invited }
 import ./replies { Offer }
@@ -35,6 +36,14 @@ fn desk_of(offer: Offer) -> desk.Desk { secretary().send(Server.desk.overview(of
 
 fn all_at(names: Str, share: Str) -> Text { at_30(names).replace("$30.00", share) }
 
+const everyone: [Str] = ["ann", "bo", "cy", "di", "ed", "flo", "admin"]
+
+fn expect_no_effect(offer: Offer, attempt: fn()) {
+  before = desk_of(offer)
+  expect mail_after(everyone, attempt).all(text => text == "")
+  expect desk_of(offer) == before
+}
+
 test "the same passengers split the new cost and the rest still wait, even after a restart" {
   play(() => {
     Six { offer, ann, flo, .. } = confirmed_six()
@@ -60,14 +69,26 @@ test "the odd cents go to the longest-standing passengers" {
   })
 }
 
-test "entering the same cost changes nothing" {
+test "each passenger is mailed once, with their new share, and nobody else is" {
   play(() => {
     offer = confirmed_six().offer
-    correct(offer, 120.01)
+    mail = mail_after(everyone, () => correct(offer, 130))
+    for text in mail[..4] {
+      expect text.contains("has been corrected. Your place stands, and your share is now $32.50.")
+      expect text.contains("The bus costs $130.00")
+    }
+
+    expect mail[4..] == ["", "", ""]
+  })
+}
+
+test "a share that's the same isn't mailed, and entering the same cost changes nothing" {
+  play(() => {
+    offer = confirmed_six().offer
+    mail = mail_after(everyone, () => correct(offer, 120.01))
+    expect mail[0].contains("your share is now $30.01.") and mail[1..].all(text => text == "")
     expect going(offer) == "Ann $30.01, {at_30("Bo Cy Di")}"
-    before = desk_of(offer)
-    correct(offer, 120.01)
-    expect desk_of(offer) == before
+    expect_no_effect(offer, () => correct(offer, 120.01))
   })
 }
 
@@ -114,7 +135,9 @@ test "a correction stops another, or a Reopen, from the desk as it was" {
       Server.deciding.correct_cost(seen, 130),
       Server.deciding.reopen(seen),
     ] {
-      expect other.send(call) fails e and e.message.contains("changed since you looked")
+      expect_no_effect(offer, () => {
+        expect other.send(call) fails e and e.message.contains("changed since you looked")
+      })
     }
 
     expect stage_of(offer) is :confirmed and desk_of(offer).summary.details.cost == 130
@@ -156,7 +179,7 @@ test "the odd cents pass over someone at their limit, and one cent more is refus
     offer = confirmed_with_limits(2)
     correct(offer, 120.02)
     expect going(offer) == "Ann $30.00, Bo $30.00, Cy $30.01, Di $30.01"
-    expect_refusal(offer, () => {
+    expect_no_effect(offer, () => {
       expect correct(offer, 120.03) fails e
         and e.message.starts_with("At $120.03, a share would be over the limit set by Ann, Bo.")
     })
@@ -177,16 +200,10 @@ test "the limits of those who aren't going don't matter, and a lower cost lets n
 
 // ## Refusals
 
-fn expect_refusal(offer: Offer, attempt: fn()) {
-  before = desk_of(offer)
-  attempt()
-  expect desk_of(offer) == before
-}
-
 test "only a secretary corrects a cost" {
   play(() => {
     Six { offer, ann, .. } = confirmed_six()
-    expect_refusal(offer, () => {
+    expect_no_effect(offer, () => {
       expect ann.client.send(correction(offer, 130)) fails e and e.kind is :forbidden
       expect anonymous().send(correction(offer, 130)) fails e and e.kind is :signed_out
     })
@@ -197,7 +214,7 @@ test "a cost is from $0 to $100,000" {
   play(() => {
     offer = confirmed_six().offer
     call = secretary().new_call(correction(offer, 777))
-    expect_refusal(offer, () => {
+    expect_no_effect(offer, () => {
       for cost in ["-1", "-0.01", "100000.01"] {
         refusal = scenarios.Call { ..call, body: call.body.replace("777.00", cost) }.send()
         expect refusal.body.contains("Enter an amount from $0 to $100,000.")
@@ -221,7 +238,7 @@ test "an outing that's open, is canceled or has left isn't corrected" {
       else => wait(24h * 92)
     }
 
-    expect_refusal(offer, () => {
+    expect_no_effect(offer, () => {
       for cost in [Amount(130), Amount(120)] {
         expect correct(offer, cost) fails e and e.message.contains(why)
       }
@@ -232,7 +249,7 @@ test "an outing that's open, is canceled or has left isn't corrected" {
 test "a list that an earlier release left with a removed passenger is corrected once they're back" {
   play_upgraded(() => {
     (sue, offer) = (secretary(), saved_outing("Lighthouse"))
-    expect_refusal(offer, () => {
+    expect_no_effect(offer, () => {
       expect correct(offer, 130) fails e and e.message.starts_with("Ed has left the club")
     })
 

@@ -128,6 +128,9 @@ export mutation correct_cost(
     details: Details { ..outing.details, cost },
     status: :confirmed(Confirmation { ..list, shares }),
   })
+
+  affected = shares.keys().filter(member_id => shares.get(member_id) != list.shares.get(member_id))
+  letters.announce(edit tx, id, :corrected, affected)
 }
 
 // Nobody can be dropped, so this refuses unless every passenger's conditions hold at the new cost.

@@ -13,7 +13,7 @@ import ./mail_settings { Mailer }
 import ./outing { Outing }
 import ./state { database }
 
-pub type News = posted | changed | confirmed | reopened | canceled
+pub type News = posted | changed | confirmed | corrected | reopened | canceled
 pub News is Json
 
 data Letter { outing_id: Text, member_id: Text, news: News }
@@ -32,7 +32,11 @@ pub fn announce(edit tx: Tx, outing_id: Str, news: News, member_ids: [Text]) {
   batch = if news is :confirmed { "{outing_id}/confirmed" } else { Text(outing_id) }
   if news is :confirmed { Letters {}.remove_for(edit tx, batch) }
   for member_id in member_ids {
-    Letters {}.add(edit tx, batch, Letter { outing_id, member_id, news })
+    // A correction needn't change every share, so its letters are replaced one at a time.
+    own_batch = "{outing_id}/corrected/{member_id}"
+    if news is :confirmed | :corrected { Letters {}.remove_for(edit tx, own_batch) }
+    letter = Letter { outing_id, member_id, news }
+    Letters {}.add(edit tx, if news is :corrected { own_batch } else { batch }, letter)
   }
 }
 
@@ -105,6 +109,10 @@ fn wording(letter: Letter, outing: Outing, reply_stands: Bool?) -> (Text, Text)?
         "The list has been confirmed without you, because a condition of yours wasn't met.",
       )
     }
+    (:corrected, :confirmed(list)) if list.shares.get(letter.member_id) is some(share) => (
+      "Cost corrected",
+      "The cost of the bus has been corrected. Your place stands, and your share is now {dollars(share)}.",
+    )
     (:canceled, :canceled) => ("Canceled", "The secretary has called this outing off.")
     else => none
   }

@@ -6,6 +6,7 @@ import ./club {
   Member, Party, edited, member, moved, party_of_four, post, removal_call, remove_member,
   reply_call, replying, secretary,
 }
+import ./correcting { confirmed_six, correct }
 import ./deciding { confirm_now, look_at }
 import ./desk
 import ./group { at_most, plain }
@@ -182,14 +183,35 @@ test "someone who has withdrawn isn't told that a condition of theirs wasn't met
   })
 }
 
+test "a held-up correction gives way to a later one only for those whose share changes again" {
+  play(() => {
+    offer = confirmed_six().offer
+    [to_ann, to_bo] = mail_after(["ann", "bo"], () => {
+      set_peer("smtp", :down, optional: true)
+      correct(offer, 130)
+      correct(offer, 130.01)
+      set_peer("smtp", :ok)
+      wait(2m)
+    }) else never
+
+    expect to_ann.contains("is now $32.51.") and to_bo.contains("is now $32.50.")
+  })
+}
+
 // ## Any run of events
 
 // Each happens if it can. Bo's leaving reopens a list that he's on.
 // A decision confirms an open list, and reopens a confirmed one. A new
-// day is one of two, so the next moves it back.
-type Event = new_place | new_day | decision | bo_changes_his_mind | bo_leaves_or_returns
+// day is one of two, so the next moves it back. A correction changes every share.
+type Event =
+  | new_place
+  | new_day
+  | decision
+  | correction
+  | bo_changes_his_mind
+  | bo_leaves_or_returns
 
-// Ann is always going, and Bo has no conditions. The last three fields are what he has yet to be
+// Ann is always going, and Bo has no conditions. The last four fields are what he has yet to be
 // told.
 data Story {
   offer: Offer,
@@ -201,6 +223,7 @@ data Story {
   is_away: Bool = false,
   unheard_changes: Int = 0,
   has_unheard_place: Bool = false,
+  has_unheard_share: Bool = false,
   unheard_reopenings: Int = 0,
 }
 
@@ -237,7 +260,14 @@ fn Story.go_on(edit self, sue: TestClient, event: Event) {
       )
       @is_confirmed = not @is_confirmed
       @has_unheard_place = @is_confirmed and @is_going()
+      @has_unheard_share = false
       if not @is_confirmed and @is_going() { @unheard_reopenings += 1 }
+    }
+    :correction => if @is_confirmed {
+      @offer.details.cost = if @offer.details.cost == 100 { 130 } else { 100 }
+      seen = Seen.of(sue.send(Server.desk.overview(@offer.outing_id)).proposal)
+      sue.send(Server.deciding.correct_cost(seen, @offer.details.cost))
+      @has_unheard_share = @has_unheard_place
     }
     :bo_changes_his_mind => if not @is_confirmed and not @is_away {
       (was, now) = if @says_yes {
@@ -251,7 +281,10 @@ fn Story.go_on(edit self, sue: TestClient, event: Event) {
       @replied_for = @offer.details.day
     }
     :bo_leaves_or_returns => {
-      if @is_confirmed and @is_going() { (@is_confirmed, @has_unheard_place) = (false, false) }
+      if @is_confirmed and @is_going() {
+        (@is_confirmed, @has_unheard_place, @has_unheard_share) = (false, false, false)
+      }
+
       @is_away = not @is_away
       sue.send(if @is_away { removal_call(@bo.id) } else { Server.people.welcome_back(@bo.id) })
       if not @is_away { @bo.client = signed_in("bo") }
@@ -268,6 +301,7 @@ fn Story.subjects_due(self) -> List<Text> {
   }
 
   List.filled(@unheard_changes, change)
+    + List.filled(if @has_unheard_share { 1 } else { 0 }, Text("Cost corrected"))
     + List.filled(if @is_confirmed { 0 } else { @unheard_reopenings }, Text("Reopened"))
     + List.filled(if @has_unheard_place { 1 } else { 0 }, Text("You're going"))
 }
@@ -279,10 +313,11 @@ fn every_run(length: Int) -> List<List<Event>> {
 
 test "however long mail is held up, a member hears all that still holds and nothing else" {
   set_time_limit(5m)
+  first = Event.all[each(0..Event.all.size)]
   play(() => {
     (sue, ann) = (secretary(), member("ann"))
     var bo = member("bo")
-    for events in every_run(4) {
+    for events in every_run(3).map(rest => [first] + rest) {
       id = sue.send(Server.planning.post("UTC", gardens()))
       var story = Story { offer: Offer { outing_id: id, details: gardens() }, ann, bo }
       for client in [copy ann.client, copy bo.client] {
