@@ -1,13 +1,14 @@
 // Correcting the cost of a confirmed outing.
 import calls { ExportCall, Seen }
 import tasks
-import server/scenarios { anonymous, kill, start, wait }
+import test_tabs { BrowserTab, css }
+import server/scenarios { anonymous, becomes_true, kill, start, wait }
 import ../share/money { Amount }
 import ./club {
   Six, at_30, going, remove_member, secretary, six_for_four_seats, waiting, with_a_couple,
 }
 import ./deciding { confirm_now, look_at, stage_of }
-import ./desk
+import ./desk { column, open_desk, steps_in }
 import ./group { at_most }
 import ./letters { mail_after }
 import ./main { play }
@@ -256,5 +257,116 @@ test "a list that an earlier release left with a removed passenger is corrected 
     sue.send(Server.people.welcome_back(people.id_of(sue, "ed")))
     correct(offer, 130)
     expect going(offer) == all_at("Ann Cy Di Ed", "$32.50")
+  })
+}
+
+// ## Through the page
+
+fn enter_cost(tab: BrowserTab, cost: Str) {
+  tab.click("Correct the cost")
+  tab.type("New cost of the bus", cost)
+}
+
+test "she sees the new price and agrees, and every screen has the new figures" with test_tabs {
+  play(() => {
+    Six { offer, di, ed, .. } = confirmed_six()
+    (tab, dis_tab) = (open_desk(offer), di.open(offer))
+    enter_cost(tab, "100.02")
+    expect tab.is_visible("That's $25.01 each, for 4 people. Some pay a cent less.")
+    tab.type("New cost of the bus", "130")
+    expect tab.is_visible("That's $32.50 each, for 4 people.")
+    expect going(offer) == at_30("Ann Bo Cy Di")
+    tab.click("Yes, correct it")
+
+    expect tab.count(css("dialog[open]")) == 0
+    expect tab.is_visible("The shares add up to $130.00, and replies are closed.")
+    expect column(tab, 5) == ["$32.50", "$32.50", "$32.50", "$32.50", "—", "—"]
+    expect tab.texts(css(".waiting-list li")) == ["1. Ed", "2. Flo"]
+    expect steps_in(tab, ".reasoning") == [
+      "6 people said yes",
+      "6 people could go, but the bus seats 4. Full, it's $32.50 each",
+      "2 people wait for a seat",
+      "4 people can go, at $32.50 each",
+    ]
+
+    expect becomes_true(2s, () => dis_tab.has_text(css(".your-place"), "Your share is $32.50."))
+    for it in [tab, dis_tab, ed.open(offer)] {
+      expect it.texts(css(".stats dd")) == ["4", "$32.50", "$130.00"]
+    }
+
+    expect di.client.open_tab("/").has_text(css(".outing-card"), "$32.50")
+    tab.click("Passenger list")
+    expect tab.texts(css(".share")) == ["$32.50", "$32.50", "$32.50", "$32.50", "$130.00"]
+  })
+}
+
+test "her own correction doesn't stop her next one, and a cost of $0 can be entered"
+    with test_tabs {
+  play(() => {
+    offer = confirmed_six().offer
+    tab = open_desk(offer)
+    for cost in ["130", "0"] {
+      enter_cost(tab, cost)
+      tab.click("Yes, correct it")
+    }
+
+    expect going(offer) == all_at("Ann Bo Cy Di", "$0.00")
+  })
+}
+
+test "the page says why a cost is refused, and never sends the one typed before it" with test_tabs {
+  play(() => {
+    offer = confirmed_with_limits(1)
+    (cost, why) = each(
+      ("-1", "Enter an amount from $0 to $100,000."),
+      ("100000.01", "Enter an amount from $0 to $100,000."),
+      ("130", "over the limit set by Ann."),
+    )
+
+    expect_no_effect(offer, () => {
+      tab = open_desk(offer)
+      enter_cost(tab, "100")
+      tab.type("New cost of the bus", cost)
+      expect not tab.is_visible("That's $25.00 each, for 4 people.")
+      tab.click("Yes, correct it")
+      expect tab.has_text(css("dialog[open]"), why)
+      tab.click("Leave it")
+      expect tab.count(css("dialog[open]")) == 0
+    })
+  })
+}
+
+test "another secretary's change stops the correction that she's entering" with test_tabs {
+  play(() => {
+    offer = confirmed_six().offer
+    tab = invited("Sue", :secretary).0.open_tab("/outings/{offer.outing_id}/desk")
+    enter_cost(tab, "140")
+
+    // Her page either hears of it before she presses, or sends its request too late.
+    is_overtaken = each(false, true)
+    if is_overtaken {
+      tab.set_network(:late_request(2s))
+      tab.click("Yes, correct it")
+    }
+
+    correct(offer, 130)
+    wait(5s)
+    if not is_overtaken { tab.click("Yes, correct it") }
+    expect tab.has_text(css("dialog[open]"), "changed since")
+    expect desk_of(offer).summary.details.cost == 130
+  })
+}
+
+test "only a confirmed outing that hasn't left offers a correction" with test_tabs {
+  play(() => {
+    offer = confirmed_six().offer
+    match each("open", "canceled", "over") {
+      "open" => reopen(offer)
+      "canceled" => secretary().send(Server.deciding.cancel(look_at(offer)))
+      else => wait(24h * 92)
+    }
+
+    tab = open_desk(offer)
+    expect tab.is_visible("Replies") and not tab.is_visible("Correct the cost")
   })
 }

@@ -1,4 +1,4 @@
-// The buttons with which the secretary confirms, reopens or cancels an outing.
+// The buttons with which the secretary confirms, corrects, reopens or cancels an outing.
 import calls
 import icons { Icon }
 import widgets/dialog
@@ -6,6 +6,7 @@ import ../../share/money { dollars }
 import ../../src/deciding
 import ../../src/desk { Desk }
 import ../../src/outings { Summary }
+import ./correction { CorrectionDialog }
 import ./outing_parts { Banner, people, price_text }
 
 pub view Decision(desk: Desk) {
@@ -13,6 +14,7 @@ pub view Decision(desk: Desk) {
 
   // If a reply arrives while she's reading, this stops her next press and tells her so.
   live decision = calls.deciding_on(desk.proposal)
+  var is_correcting = false
 
   fn confirm() {
     is_sure = await dialog.confirm(
@@ -62,12 +64,25 @@ pub view Decision(desk: Desk) {
           <Icon name={icons.clipboard_list}/>"Passenger list"
         </a>
       }
-      if @outing.stage is :confirmed { <button on.click={await reopen()}>"Reopen"</button> }
+      if @outing.stage is :confirmed {
+        <button on.click={@is_correcting = true}>"Correct the cost"</button>
+        <button on.click={await reopen()}>"Reopen"</button>
+      }
       if @outing.stage is :open | :confirmed {
         <button class="ghost" on.click={await cancel()}>"Cancel the outing"</button>
       }
     </div>
   </div>
+  if @is_correcting {
+    <CorrectionDialog
+      outing={@outing}
+      on.agree={
+        await Server.deciding.correct_cost(@decision.seen, value)
+        @is_correcting = false
+      }
+      on.close={@is_correcting = false}
+    />
+  }
 }
 
 view Advice(outing: Summary) {
