@@ -78,6 +78,7 @@ pub fn tally(db: State, _staff: Staff, outing_id: Str, saved: Outing) -> Tally {
 
 fn whole_tally(db: State, outing_id: Str, saved: Outing) -> Tally {
   claim result.current.cost == saved.details.cost and result.current.seats == saved.details.seats
+  claim result.first_cost == saved.first_cost()
   claim if identical(db.outings.row(outing_id), some(saved)) {
     is_saved_demand(result.current, db, outing_id, saved)
   }

@@ -9,7 +9,7 @@ import ./club {
 }
 import ./deciding { confirm_now, look_at, stage_of }
 import ./desk { column, open_desk, steps_in }
-import ./group { at_most }
+import ./group { Conditions, at_most, only_with }
 import ./letters { mail_after }
 import ./main { play }
 import ./people { invited }
@@ -368,5 +368,71 @@ test "only a confirmed outing that hasn't left offers a correction" with test_ta
 
     tab = open_desk(offer)
     expect tab.is_visible("Replies") and not tab.is_visible("Correct the cost")
+  })
+}
+
+// ## When the new cost would have led to another list
+
+test "the desk's steps still account for every yes, and a preview goes by the new cost"
+    with test_tabs {
+  play(() => {
+    Six { offer, ed, .. } = six_for_four_seats()
+    ed.change_to(offer, :yes(at_most(30)))
+    confirm_now(offer)
+    for cost in [Amount(140), Amount(130)] { correct(offer, cost) }
+    kill()
+    start([])
+    tab = open_desk(offer)
+    expect steps_in(tab, ".reasoning") == [
+      "6 people said yes",
+      "6 people could go, but the bus seats 4. Full, it's $30.00 each",
+      "2 people wait for a seat",
+      "The cost was then corrected from $120.00 to $130.00",
+      "The list stands, though it would be worked out differently at that cost.",
+      "4 people can go, at $32.50 each",
+    ]
+
+    tab.click("What if Ann withdraws?")
+    expect steps_in(tab, ".what-if") == [
+      "1 person withdraws",
+      "5 people could go, but the bus seats 4. Full, it's $32.50 each",
+      "Ed won't pay more than $30.00.",
+      "4 people can go, at $32.50 each",
+    ]
+
+    expect tab.texts(css(".what-if .moves")) == ["Flo would get a seat."]
+  })
+}
+
+test "those who were left out keep their reasons at a lower cost, until it's reopened"
+    with test_tabs {
+  play(() => {
+    Six { offer: first, ed, flo, .. } = six_for_four_seats()
+    offer = club.with_seats(first, 6)
+    ed.change_to(offer, :yes(Conditions { companion: copy flo.id, limit: 15 }))
+    flo.change_to(offer, :yes(only_with(ed.id)))
+    confirm_now(offer)
+    correct(offer, 90)
+    expect ed.open(offer).has_text(
+      css(".your-place"),
+      "Your share would have been over your limit at $120.00, the cost when the list was confirmed.",
+    )
+
+    expect flo.notice(offer).summary.place == :left_out(:companion)
+    expect steps_in(open_desk(offer), ".reasoning") == [
+      "6 people said yes",
+      "With 6 people, it's $20.00 each",
+      "Ed won't pay more than $15.00.",
+      "With 5 people, it's $24.00 each",
+      "Flo won't go without Ed.",
+      "The cost was then corrected from $120.00 to $90.00",
+      "The list stands, though it would be worked out differently at that cost.",
+      "4 people can go, at $22.50 each",
+    ]
+
+    reopen(offer)
+    confirm_now(offer)
+    expect going(offer) == all_at("Ann Bo Cy Di Ed Flo", "$15.00")
+    expect ed.notice(offer).first_cost == 90
   })
 }

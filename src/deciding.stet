@@ -126,7 +126,7 @@ export mutation correct_cost(
   db.put_outing(id, Outing {
     ..outing,
     details: Details { ..outing.details, cost },
-    status: :confirmed(Confirmation { ..list, shares }),
+    status: :confirmed(Confirmation { ..list, shares, first_cost: outing.first_cost() }),
   })
 
   affected = shares.keys().filter(member_id => shares.get(member_id) != list.shares.get(member_id))

@@ -1,6 +1,6 @@
 // The secretary's view of an outing: every reply, and how the list was worked out.
 import server/backend { Now, Staff }
-import ../share/money { Money }
+import ../share/money { Amount, Money }
 import ./access
 import ./account { name_of }
 import ./allotment { Allotment, Demand }
@@ -32,12 +32,14 @@ pub data Dropout { who: Respondent, obstacle: Obstacle }
 
 // `respondents` is in order of name, and `knock_ons` has each passenger's, by their id.
 // `yet_to_reply` is names, and `to_reply_again` is those of them who replied for another day.
-// `could_go` is the head count if seats were no limit.
+// `could_go` is the head count if seats were no limit. That and `steps` go by `steps_cost`, which
+// is today's cost unless that's a correction that would lead to another list.
 pub data Desk {
   summary: Summary,
   proposal: Proposal,
   respondents: List<Respondent>,
   steps: List<Step>,
+  steps_cost: Money,
   could_go: Int,
   yet_to_reply: List<Text>,
   to_reply_again: List<Text>,
@@ -81,7 +83,8 @@ export query overview(staff: Staff, db: State, now: Now, id: Text) -> Desk {
     summary: summarize(id, outing, tally.standing_of(staff.id), now),
     proposal: Proposal { outing_id: id, revision: db.revision(id), shares: tally.reckoning.shares },
     respondents: respondents.sorted_by(who => who.name.lower_ascii()),
-    steps: tally.reckoning.rounds.map(round => step(db, tally, round)),
+    steps: tally.reckoning.rounds.map(round => step(db, tally, round, tally.rounds_cost)),
+    steps_cost: tally.rounds_cost,
     could_go: tally.reckoning.could_go,
     yet_to_reply: sorted_names(db, silent),
     to_reply_again: sorted_names(
@@ -154,7 +157,7 @@ pub spec fn names_who_moves(
 
 // If the bus is full, the rounds go over those whom it has left out already, which isn't news.
 fn preview_steps(db: State, tally: Tally, rounds: [Round]) -> List<Step> {
-  var steps = rounds.map(round => step(db, tally, round))
+  var steps = rounds.map(round => step(db, tally, round, tally.current.cost))
   if tally.reckoning.could_go > tally.reckoning.shares.size {
     for edit it in steps {
       it.dropouts.retain(dropout => dropout.who.place is not :left_out(_))
@@ -178,13 +181,13 @@ fn respondent(db: State, tally: Tally, id: Str) -> Respondent {
   }
 }
 
-fn step(db: State, tally: Tally, round: Round) -> Step {
+fn step(db: State, tally: Tally, round: Round, cost: Amount) -> Step {
   leaving =
     round.left_out.map((id, obstacle) => Dropout { who: respondent(db, tally, id), obstacle })
   Step {
     head_count: round.head_count,
     seats: round.seats,
-    price: price_each(tally.current.cost, round.seats else round.head_count),
+    price: price_each(cost, round.seats else round.head_count),
     dropouts: leaving.sorted_by(dropout => dropout.who.name[..]),
   }
 }

@@ -28,8 +28,14 @@ pub data Details {
 }
 
 // `former_members` had replied, but weren't counted because they had left the club by then.
-// `waiting` is ids, in queue order.
-pub data Confirmation { shares: Shares, former_members: List<Text> = [], waiting: List<Text> = [] }
+// `waiting` is ids, in queue order. `first_cost` is the cost that the list was confirmed at. It's
+// set by the first correction, and never again.
+pub data Confirmation {
+  shares: Shares,
+  former_members: List<Text> = [],
+  waiting: List<Text> = [],
+  first_cost: Amount? = none,
+}
 
 pub type Status = open | confirmed(Confirmation) | canceled
 
@@ -70,6 +76,11 @@ pub OutingV1 is store.Row
 
 // The day that it was posted for or, if an earlier release posted it, that it had at the upgrade.
 pub fn Outing.first_day(self) -> time.Date { @first_moved_from else @details.day }
+
+// The cost that decided who goes. That's today's, unless it has been corrected.
+pub fn Outing.first_cost(self) -> Amount {
+  if @status is :confirmed(list) { list.first_cost else @details.cost } else { @details.cost }
+}
 
 // The status as people are shown it. An outing has lapsed if it was still open when its time came,
 // and is over if it was confirmed.

@@ -21,13 +21,15 @@ pub data Summary {
 }
 
 // `answer` is the latest from the member who asked, even if it's for another day. `going` is
-// everyone's names, and `named_by` those who won't go without that member.
+// everyone's names, and `named_by` those who won't go without that member. `first_cost` is the
+// cost that decided who goes, which may have been corrected since.
 pub data Notice {
   summary: Summary,
   answer: Answer?,
   going: List<Text>,
   named_by: List<Text>,
   knock_on: KnockOn?,
+  first_cost: Money,
 }
 
 pub data Clubmate { key id: Text, name: Text }
@@ -79,6 +81,7 @@ export query one(user: User, db: State, now: Now, id: Text) -> Notice {
     going: sorted_names(db, standing.going),
     named_by: sorted_names(db, standing.named_by),
     knock_on: standing.knock_on,
+    first_cost: outing.first_cost(),
   }
 }
 

@@ -302,7 +302,9 @@ pub fn decisions_stand(before: State, after: State) -> Bool {
 
 fn has_only_a_new_cost(was: Outing, now: Outing) -> Bool {
   details = Details { ..was.details, cost: now.details.cost }
-  details != was.details and now == Outing { ..was, details, status: now.status }
+  details != was.details
+    and now == Outing { ..was, details, status: now.status }
+    and now.first_cost() == was.first_cost()
 }
 
 fn has_same_people(was: Confirmation, now: Confirmation) -> Bool {

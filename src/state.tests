@@ -304,6 +304,7 @@ test "a confirmed list changes only by a new cost, and a cancellation isn't undo
 fn broken_by_correction(slip: fn(edit Outing)) -> Text? {
   var corrected = Outing { ..open_outing(), details: gardens(80), status: all_four(20, 20, 20, 20) }
   slip(edit corrected)
+  if edit corrected.status is :confirmed(list) { list.first_cost = list.first_cost else 100 }
   broken_by(with_replies(all_four()), current => current.put_outing("1", corrected))
 }
 
@@ -315,6 +316,10 @@ test "a correction changes nothing but the cost and the shares" {
   expect broken_by_correction(it => { it.status = confirmed([("di", 40), ("ed", 40)]) }) == rule
   expect broken_by_correction(it => {
     if edit it.status is :confirmed(list) { list.waiting = ["ann"] }
+  }) == rule
+
+  expect broken_by_correction(it => {
+    if edit it.status is :confirmed(list) { list.first_cost = 80 }
   }) == rule
 
   expect broken_by_correction(it => { it.front = promote(Map(), ["di"], 6) }) == rule

@@ -21,6 +21,11 @@ pub type Tally {
   pub readonly yeses: Group,
   pub readonly reckoning: Allotment,
 
+  // The cost that decided who goes, and the one that the reckoning's rounds go by. Both are today's
+  // unless it has been corrected.
+  pub readonly first_cost: Amount,
+  pub readonly rounds_cost: Amount,
+
   // This has the yeses of today's members. Previews use those, since nobody can withdraw from a
   // confirmed list until it's reopened, and then it's those that count.
   pub readonly current: Demand,
@@ -62,6 +67,7 @@ pub fn Tally.new(
   confirmation: Confirmation?,
 ) -> Tally {
   claim result.current.cost == cost and result.current.seats == seats
+  claim result.first_cost == (confirmation?.first_cost else cost)
   claim identical(result.replies, replies)
   claim every id, reply in replies { result.current.queue.get(id) == reply.turn(id, front) }
   claim result.to_reply_again == to_reply_again
@@ -87,14 +93,36 @@ pub fn Tally.new(
   former_members = confirmation?.former_members else departed
   yeses = count_yeses(replies, former_members)
   var reckoning = allot(if confirmation is none { current } else { Demand { ..current, yeses } })
+  first_cost = confirmation?.first_cost else cost
+  var rounds_cost = cost
 
-  // What people were told stands, even if a later release would work it out differently.
   if confirmation is some(list) {
+    // The rounds have to explain this list, and a corrected cost may lead to another.
+    if first_cost != cost and not has_same_people(reckoning, list) {
+      rounds_cost = first_cost
+      reckoning = allot(Demand { ..current, yeses, cost: first_cost })
+    }
+
+    // What people were told stands, even if a later release would work it out differently.
     reckoning.shares = list.shares
     reckoning.waiting = list.waiting
   }
 
-  Tally { replies, to_reply_again, former_members, yeses, reckoning, current }
+  Tally {
+    replies,
+    to_reply_again,
+    former_members,
+    yeses,
+    reckoning,
+    first_cost,
+    rounds_cost,
+    current,
+  }
+}
+
+fn has_same_people(reckoning: Allotment, list: Confirmation) -> Bool {
+  reckoning.shares.keys().sorted() == list.shares.keys().sorted()
+    and reckoning.waiting == list.waiting
 }
 
 fn turns_of(replies: Map<Text, Reply>, front: Front) -> Queue {
@@ -162,7 +190,7 @@ pub fn Tally.place_of(self, id: Str) -> Place {
 // Says why someone isn't going, from just the list and their own conditions. The round that left
 // them out would give away whether their companion had said yes.
 fn Tally.reason_for(self, conditions: Conditions) -> Obstacle {
-  if @current.seats is some(seats) and not conditions.can_share(@current.cost, seats) {
+  if @current.seats is some(seats) and not conditions.can_share(@first_cost, seats) {
     return :price
   }
 
@@ -171,7 +199,7 @@ fn Tally.reason_for(self, conditions: Conditions) -> Obstacle {
   if @reckoning.shares.has(companion) { return :price }
 
   // If the two of them joining wouldn't be enough, say so, or each might wait for the other.
-  if limit.units * (@reckoning.shares.size + 2) < @current.cost.units { :price } else { :companion }
+  if limit.units * (@reckoning.shares.size + 2) < @first_cost.units { :price } else { :companion }
 }
 
 pub fn Tally.without(self, withdrawing: [Text]) -> Allotment {

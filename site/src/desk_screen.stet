@@ -82,6 +82,7 @@ view YetToReply(desk: Desk) {
 
 view Reasoning(desk: Desk, waiting: Int) {
   live yes_count = desk.steps.first()?.head_count else desk.summary.head_count
+  live cost = desk.summary.details.cost
 
   <div class="card stack reasoning">
     <h2>"How the list was worked out"</h2>
@@ -93,6 +94,7 @@ view Reasoning(desk: Desk, waiting: Int) {
         head_count={desk.summary.head_count}
         price={desk.summary.price}
         waiting={waiting}
+        correction={if desk.steps_cost != @cost { (desk.steps_cost, @cost) } else { none }}
       >
         "{people(@yes_count)} said yes"
       </Steps>

@@ -1,14 +1,16 @@
 // Shows a group unraveling, a round at a time, down to the people who remain.
-import ../../share/money { Money }
+import ../../share/money { Money, dollars }
 import ../../src/desk { Dropout, Step }
 import ./outing_parts { people, price_text }
 
-// `children` says where it all starts.
+// `children` says where it all starts. `correction` is the cost that the steps go by and today's,
+// if they differ.
 pub view Steps(
   steps: List<Step>,
   head_count: Int,
   price: Money?,
   waiting: Int = 0,
+  correction: (Money, Money)? = none,
   children: view(),
 ) {
   <ol class="steps">
@@ -24,6 +26,12 @@ pub view Steps(
     if waiting > 0 {
       <li class="round">
         <h3>"{waiting.with_noun("person waits", "people wait")} for a seat"</h3>
+      </li>
+    }
+    if correction is some((was, now)) {
+      <li class="round">
+        <h3>"The cost was then corrected from {dollars(was)} to {dollars(now)}"</h3>
+        <p>"The list stands, though it would be worked out differently at that cost."</p>
       </li>
     }
     <li class="outcome" class.nobody={head_count == 0}>
