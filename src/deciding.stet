@@ -1,14 +1,16 @@
 // The secretary confirms an outing, corrects its cost, reopens it or cancels it.
 import calls { Seen }
 import server/backend { Staff, Tx }
-import ../share/money { Amount, dollars }
+import ../share/money { Amount, Money, dollars }
 import ./access
 import ./account { name_of }
 import ./allotment { Demand }
 import ./group { Group }
 import ./letters
 import ./outing { Confirmation, Details, Outing, Status }
-import ./promises { follows_from_replies, is_ahead, is_saved_demand }
+import ./promises {
+  are_saved_yeses, follows_from_replies, is_acceptable, is_ahead, is_saved_demand,
+}
 import ./queue { Front, Queue, in_order, promote }
 import ./shares { Shares, split }
 import ./state { State }
@@ -115,12 +117,40 @@ export mutation correct_cost(
   seen: Seen<Proposal>,
   cost: Amount,
 ) {
+  spec outing_id = seen.value.outing_id
+  spec is_in_time = is_correctable(seen.value, old db, (old tx).now)
+  spec is_same_cost = (old db).outings.row(outing_id)?.details.cost == cost
+
+  // Nobody's reply or place changes, and nobody pays more than they said that they would.
+  claim identical(db, State { ..old db, outings: db.outings, revisions: db.revisions })
+  claim if succeeds {
+    is_in_time and (is_same_cost or is_corrected(outing_id, cost, old db, db))
+  }
+
+  // A refusal, or the same cost, saves nothing and mails nobody.
+  claim if fails or is_same_cost { identical(db, old db) and letters.announce never called }
+
+  // The letters are for just those whose share changed.
+  claim every letters.announce(_, _, _, member_ids) returned _ {
+    every member_id: Text {
+      member_ids.has(member_id)
+        == (saved_share(db, outing_id, member_id) != saved_share(old db, outing_id, member_id))
+    }
+  }
+
+  // It's accepted if there's any way for the same passengers to split the cost.
+  claim if is_in_time and (is_same_cost or can_be_split(outing_id, cost, old db)) { succeeds }
+
   outing = as_seen(db, staff, seen, tx.now)
   :confirmed(list) = outing.status
     else fail calls.invalid("This outing isn't confirmed, so change its cost with Edit.")
 
   if cost == outing.details.cost { return }
   id = seen.value.outing_id
+  if list.shares.is_empty() or (outing.details.seats is some(seats) and list.shares.size > seats) {
+    panic("no release has confirmed an empty or an overfull bus")
+  }
+
   yeses = access.tally(db, staff, id, outing).current.yeses
   shares = split_again(db, list.shares, yeses, cost)
   db.put_outing(id, Outing {
@@ -136,6 +166,17 @@ export mutation correct_cost(
 // Nobody can be dropped, so this refuses unless every passenger's conditions hold at the new cost.
 // `yeses` are those of today's members.
 fn split_again(db: State, passengers: Shares, yeses: Group, cost: Amount) -> Shares {
+  proved require not passengers.is_empty()
+  claim if succeeds {
+    are_same_people(result, passengers)
+      and result.size == passengers.size
+      and is_acceptable(result, yeses, cost)
+  }
+
+  claim every other: Shares {
+    if are_same_people(other, passengers) and is_acceptable(other, yeses, cost) { succeeds }
+  }
+
   // Only an earlier release could have left someone on the list as they were removed.
   if passengers.keys().first_where(id => not yeses.has(id)) is some(leaver) {
     fail calls.invalid(
@@ -144,6 +185,18 @@ fn split_again(db: State, passengers: Shares, yeses: Group, cost: Amount) -> Sha
   }
 
   going = yeses.filter((id, _) => passengers.has(id))
+  prove every id: Text {
+    going.get(id) == if passengers.has(id) { yeses.get(id) } else { none }
+  }
+
+  prove every other: Shares {
+    if are_same_people(other, passengers) and is_acceptable(other, yeses, cost) {
+      every _, conditions in going { conditions.obstacle(going, cost) is none }
+    }
+  } by {
+    promises.nobody_is_lost(other, going, yeses, cost)
+  }
+
   unwilling = going.filter((_, conditions) => conditions.obstacle(going, cost) is not none)
   if not unwilling.is_empty() {
     names = unwilling.keys().map(id => name_of(db, id)).sorted().join(", ")
@@ -153,6 +206,43 @@ fn split_again(db: State, passengers: Shares, yeses: Group, cost: Amount) -> Sha
   }
 
   split(going, cost)
+}
+
+spec fn are_same_people(one: Shares, other: Shares) -> Bool {
+  every id: Text { one.has(id) == other.has(id) }
+}
+
+spec fn saved_share(db: State, outing_id: Text, member_id: Text) -> Money? {
+  :confirmed(list) = (try db.outings.row(outing_id)).status else return none
+  list.shares.get(member_id)
+}
+
+spec fn is_correctable(proposal: Proposal, db: State, now: Moment) -> Bool {
+  outing = db.outings.row(proposal.outing_id) else return false
+  outing.status is :confirmed(_)
+    and now < outing.leaves_at
+    and proposal.revision == db.revision(proposal.outing_id)
+}
+
+spec fn can_be_split(id: Text, cost: Amount, db: State) -> Bool {
+  db.outings.row(id)?.status is some(:confirmed(list)) and any yeses: Group {
+    are_saved_yeses(yeses, db, id) and any shares: Shares {
+      are_same_people(shares, list.shares) and is_acceptable(shares, yeses, cost)
+    }
+  }
+}
+
+spec fn is_corrected(id: Text, cost: Amount, before: State, after: State) -> Bool {
+  was = before.outings.row(id) else return false
+  now = after.outings.row(id) else return false
+  (:confirmed(first), :confirmed(list)) = (was.status, now.status) else return false
+  identical(now, Outing { ..was, details: Details { ..was.details, cost }, status: now.status })
+    and are_same_people(list.shares, first.shares)
+    and list.waiting == first.waiting
+    and (any yeses: Group {
+      are_saved_yeses(yeses, before, id) and is_acceptable(list.shares, yeses, cost)
+    })
+    and after.outings.differs_only_at(before.outings, id)
 }
 
 // Lets members change their replies again. The old shares no longer stand.

@@ -185,6 +185,7 @@ proof fn standing_tells_no_more(user: User, one: State, other: State, id: Text, 
 proof fn standings_agree(one: Tally, other: Tally, viewer: Text) {
   require agree_on_what_is_told(one, other, viewer)
   require one.current.cost == other.current.cost and one.current.seats == other.current.seats
+  require one.first_cost == other.first_cost
   require identical(one.yeses.get(viewer), other.yeses.get(viewer))
   require one.replies.has(viewer) == other.replies.has(viewer)
   require one.to_reply_again.has(viewer) == other.to_reply_again.has(viewer)
