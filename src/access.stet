@@ -4,7 +4,7 @@ import server/backend { Staff, User }
 import server/private_rows
 import server/store
 import ./outing { Outing }
-import ./promises { has_replied, is_right, is_saved_demand, saved_answer, saved_day }
+import ./promises { has_replied, is_right, is_saved_demand, leaves_before, saved_answer, saved_day }
 import ./reply { Reply }
 import ./state { State }
 import ./tally { Standing, Tally, counted_yes }
@@ -25,21 +25,70 @@ fn find_outing(db: State, id: Str) -> Outing {
 pub fn upcoming_outings(db: State, _user: User, now: Moment) -> List<(Text, Outing)> {
   claim every (id, saved) in result { identical(db.outings.row(id), some(saved)) }
 
-  db.outings.all_by(it => it.leaves_at).after(now).map(row => (row.key(), row.value()))
+  with_outings(db, upcoming_ids(db, now))
 }
 
-// These have the latest first.
+// These have the latest first. `cursor` is the last id on the page before, and anything else gets
+// the first page. The store's own `page` would do, but privacy.stet couldn't tell what's on it.
 pub fn past_outings(
   db: State,
   _user: User,
   now: Moment,
   cursor: Str,
 ) -> store.Page<(Text, Outing)> {
-  latest_first = db.outings.all_by(it => it.leaves_at).through(now).reversed()
-  latest_first.page(cursor, page_size, (id, saved) => some((copy id, copy saved)))
+  claim every (id, saved) in result.items { identical(db.outings.row(id), some(saved)) }
+
+  page = page_after(cursor, past_ids(db, now).reversed())
+  store.Page { items: with_outings(db, page.items), next: page.next }
 }
 
 const page_size = 20
+
+pub fn page_after(cursor: Str, ids: [Text]) -> store.Page<Text> {
+  rest = if ids.find(cursor) is some(last) { ids[last + 1..] } else { ids }
+  if rest.size <= page_size { return store.Page { items: rest } }
+  store.Page { items: rest[..page_size], next: rest[page_size - 1] }
+}
+
+pub fn upcoming_ids(db: State, now: Moment) -> List<Text> {
+  claim every id: Text {
+    result.has(id) == (db.outings.row(id) is some(saved) and saved.leaves_at > now)
+  }
+
+  claim result.strictly_sorted((one, other) => leaves_before(db, one, other))
+
+  soonest_first(db, db.outings.all_by(it => it.leaves_at).after(now).keys())
+}
+
+pub fn past_ids(db: State, now: Moment) -> List<Text> {
+  claim every id: Text {
+    result.has(id) == (db.outings.row(id) is some(saved) and saved.leaves_at <= now)
+  }
+
+  claim result.strictly_sorted((one, other) => leaves_before(db, one, other))
+
+  soonest_first(db, db.outings.all_by(it => it.leaves_at).through(now).keys())
+}
+
+// The index gives this order already, but its claims leave out how it settles a tie.
+fn soonest_first(db: State, ids: [Text]) -> List<Text> {
+  claim every id: Text { result.has(id) == ids.has(id) }
+  claim result.strictly_sorted((one, other) => leaves_before(db, one, other))
+
+  var times = Map<Text, Moment>()
+  for done, id in ids {
+    invariant every other: Text { times.has(other) == ids[..done].has(other) }
+    invariant every other, time in times { db.outings.row(other)?.leaves_at == time }
+
+    times[id] = db.outings.read(id, it => it.leaves_at) else panic("its id was just listed")
+  }
+
+  times.keys().sorted_by(id => (times[id], id[..]))
+}
+
+fn with_outings(db: State, ids: [Text]) -> List<(Text, Outing)> {
+  ids.map(id => (copy id, db.outings.get(id) else panic("its id was just listed")))
+}
 
 // ## Replies
 // What someone can afford is their own business, so replies are private rows. main.stet lists the

@@ -10,7 +10,8 @@ import server/mail
 import ../share/money { dollars }
 import ./access
 import ./mail_settings { Mailer }
-import ./outing { Outing }
+import ./outing { Details, Outing }
+import ./privacy { are_same_outing }
 import ./state { database }
 
 pub type News = posted | changed | confirmed | corrected | reopened | canceled
@@ -62,7 +63,7 @@ fn send(mailer: Mailer, site_url: Href, letter: Letter) {
     sender: smtp.Mailbox { name: "Club Outings", address: mailer.sender },
     to: [smtp.Mailbox { name: "", address }],
     subject: "{subject}: {outing.details.title}",
-    text: "{opening}\n\n{particulars(outing)}\n\n{link}\n",
+    text: "{opening}\n\n{particulars(outing.details)}\n\n{link}\n",
   }
 
   with mail.Transport = mailer.relay { jobs.require_sent(mail.try_send("", message)) }
@@ -118,8 +119,26 @@ fn wording(letter: Letter, outing: Outing, reply_stands: Bool?) -> (Text, Text)?
   }
 }
 
-fn particulars(outing: Outing) -> Text {
-  details = outing.details
+// A letter's wording has only the member's own share or number from a confirmed list.
+pub proof fn wording_tells_no_more(
+  outing_id: Text,
+  member_id: Text,
+  news: News,
+  one: Outing,
+  other: Outing,
+  reply_stands: Bool?,
+) {
+  require are_same_outing(one, other, member_id)
+  require if (one.status, other.status) is (:confirmed(first), :confirmed(second)) {
+    first.shares.get(member_id) == second.shares.get(member_id)
+      and first.waiting.find(member_id) == second.waiting.find(member_id)
+  }
+
+  letter = Letter { outing_id, member_id, news }
+  claim wording(letter, one, reply_stands) == wording(letter, other, reply_stands)
+}
+
+fn particulars(details: Details) -> Text {
   with Intl = messages.English {} {
     """
       {details.title}

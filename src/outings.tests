@@ -90,6 +90,15 @@ test "past outings say what became of them, with the latest first" with test_tab
   })
 }
 
+test "a page of past outings has a next one only if some are left, and a strange cursor is the first" {
+  ids = List.filled_by(40, n => Text("{n}"))
+  first = access.page_after(each("", "unknown"), ids)
+  expect first.items == ids[..20] and first.next == "19"
+  last = access.page_after("19", ids)
+  expect last.items == ids[20..] and last.next is none
+  expect access.page_after("39", ids).items.is_empty()
+}
+
 test "the second page of past outings starts where the first one ends" with test_tabs {
   play(() => {
     sue = signed_in("admin")

@@ -5,18 +5,37 @@ import calls { Edit, Seen }
 import server/backend { Now, Staff, Tx, User }
 import server/private_rows
 import ./access
-import ./outing { Outing }
+import ./outing { Confirmation, Outing, Status }
 import ./outings
+import ./promises { leaves_before }
 import ./replies { Offer }
 import ./reply { Answer, Reply }
 import ./state { State }
 import ./tally { Tally }
 
-// The others' replies may be anything, or missing, and may have changed any number of times.
-spec fn differ_in_others_replies(one: State, other: State, viewer: Str) -> Bool {
-  identical(other, State { ..one, replies: other.replies, revisions: other.revisions })
+// The others' replies may be anything, or missing, and may have changed any number of times. So may
+// all that Confirm saved from them, such as the waiting list.
+spec fn differ_in_others_replies(one: State, other: State, viewer: Text) -> Bool {
+  State { outings: saved, replies: answers, revisions, .. } = other
+  identical(other, State { ..one, outings: saved, replies: answers, revisions })
     and every id: Text {
       identical(own_words(one, id, viewer), own_words(other, id, viewer))
+        and match (one.outings.row(id), other.outings.row(id)) {
+          (some(first), some(second)) => are_same_outing(first, second, viewer)
+          (none, none) => true
+          else => false
+        }
+    }
+}
+
+// Their shares, their waiting lists, their fronts and who else had left the club may all differ.
+pub spec fn are_same_outing(one: Outing, other: Outing, viewer: Text) -> Bool {
+  identical(other, Outing { ..one, status: other.status, front: other.front })
+    and match (one.status, other.status) {
+      (:confirmed(first), :confirmed(second)) => first.first_cost == second.first_cost
+        and first.former_members.has(viewer) == second.former_members.has(viewer)
+      (:open, :open) | (:canceled, :canceled) => true
+      else => false
     }
 }
 
@@ -46,10 +65,10 @@ spec fn agree_on_what_is_told(one: Tally, other: Tally, viewer: Text) -> Bool {
 
 // `staff` is only there to see the whole tallies.
 spec fn look_alike(one: State, other: State, viewer: Text, id: Text, staff: Staff) -> Bool {
-  outing = one.outings.row(id) else return true
+  (some(first), some(second)) = (one.outings.row(id), other.outings.row(id)) else return true
   agree_on_what_is_told(
-    access.tally(one, staff, id, outing),
-    access.tally(other, staff, id, outing),
+    access.tally(one, staff, id, first),
+    access.tally(other, staff, id, second),
     viewer,
   )
 }
@@ -102,15 +121,28 @@ pub fn lists_tell_no_more(
   proved require every id: Text { look_alike(one, other, user.id, id, staff) }
   claim result
 
-  to_come = access.upcoming_outings(one, user, now)
-  gone = access.past_outings(one, user, now, cursor else "").items
-  prove identical(to_come, access.upcoming_outings(other, user, now))
-  prove identical(
-    access.past_outings(one, user, now, cursor else ""),
-    access.past_outings(other, user, now, cursor else ""),
+  to_come = access.upcoming_ids(one, now)
+  gone = access.past_ids(one, now)
+  proof orders_agree(one, other, user.id, to_come, access.upcoming_ids(other, now))
+  proof orders_agree(one, other, user.id, gone, access.past_ids(other, now))
+  proof summaries_agree(
+    user,
+    one,
+    other,
+    access.upcoming_outings(one, user, now),
+    access.upcoming_outings(other, user, now),
+    now,
+    staff,
   )
-  proof summaries_agree(user, one, other, to_come, now, staff)
-  proof summaries_agree(user, one, other, gone, now, staff)
+  proof summaries_agree(
+    user,
+    one,
+    other,
+    access.past_outings(one, user, now, cursor else "").items,
+    access.past_outings(other, user, now, cursor else "").items,
+    now,
+    staff,
+  )
   upcoming = outcome(() => outings.upcoming(user, one, now))
   other_upcoming = outcome(() => outings.upcoming(user, other, now))
   past = outcome(() => outings.past(user, one, now, cursor))
@@ -138,29 +170,43 @@ pub fn replying_tells_nothing(
 
 // ## Lemmas
 
+proof fn orders_agree(one: State, other: State, viewer: Text, ids: [Text], other_ids: [Text]) {
+  require differ_in_others_replies(one, other, viewer)
+  require every id: Text { ids.has(id) == other_ids.has(id) }
+  require ids.strictly_sorted((a, b) => leaves_before(one, a, b))
+  require other_ids.strictly_sorted((a, b) => leaves_before(other, a, b))
+  claim identical(ids, other_ids)
+
+  same_members_sorted(ids, other_ids, (a, b) => leaves_before(one, a, b))
+}
+
 proof fn summaries_agree(
   user: User,
   one: State,
   other: State,
   listed: [(Text, Outing)],
+  other_listed: [(Text, Outing)],
   now: Moment,
   staff: Staff,
 ) {
   require differ_in_others_replies(one, other, user.id)
   require every id: Text { look_alike(one, other, user.id, id, staff) }
   require every (id, outing) in listed { identical(one.outings.row(id), some(outing)) }
+  require every (id, outing) in other_listed { identical(other.outings.row(id), some(outing)) }
+  require listed.size == other_listed.size
+  require every i in 0..listed.size { listed[i].0 == other_listed[i].0 }
   claim if outings.summarize_all(one, user, listed, now) returns first
-      and outings.summarize_all(other, user, listed, now) returns second {
+      and outings.summarize_all(other, user, other_listed, now) returns second {
     identical(first, second)
   }
 
-  prove every (id, outing) in listed {
-    if outings.summary_for(one, user, id, outing, now) returns first
-        and outings.summary_for(other, user, id, outing, now) returns second {
+  prove every i in 0..listed.size {
+    if outings.summary_for(one, user, listed[i].0, listed[i].1, now) returns first
+        and outings.summary_for(other, user, listed[i].0, other_listed[i].1, now) returns second {
       identical(first, second)
     }
   } by {
-    standing_tells_no_more(user, one, other, id, staff)
+    standing_tells_no_more(user, one, other, listed[i].0, staff)
   }
 }
 
@@ -168,15 +214,16 @@ proof fn standing_tells_no_more(user: User, one: State, other: State, id: Text, 
   require differ_in_others_replies(one, other, user.id)
   require look_alike(one, other, user.id, id, staff)
   claim if one.outings.row(id) is some(outing)
+      and other.outings.row(id) is some(other_outing)
       and access.standing(one, user, id, outing) returns first
-      and access.standing(other, user, id, outing) returns second {
+      and access.standing(other, user, id, other_outing) returns second {
     identical(first, second)
   }
 
-  if one.outings.row(id) is some(outing) {
+  if one.outings.row(id) is some(outing) and other.outings.row(id) is some(other_outing) {
     standings_agree(
       access.tally(one, staff, id, outing),
-      access.tally(other, staff, id, outing),
+      access.tally(other, staff, id, other_outing),
       user.id,
     )
   }

@@ -264,6 +264,12 @@ pub spec fn is_list_of(shown: Allotment, db: State, outing_id: Str, outing: Outi
   }
 }
 
+// The order in which outings are listed. Their ids settle a tie.
+pub spec fn leaves_before(db: State, one: Text, other: Text) -> Bool {
+  (some(first), some(second)) = (db.outings.row(one), db.outings.row(other)) else return false
+  first.leaves_at < second.leaves_at or (first.leaves_at == second.leaves_at and one < other)
+}
+
 // The member is a passenger on this outing's confirmed list, and its bus hasn't left.
 pub spec fn holds_place(db: State, outing_id: Str, member_id: Str, now: Moment) -> Bool {
   outing = db.outings.row(outing_id) else return false
