@@ -2,7 +2,8 @@
 """Runs the built server for a club of 500, in cases that take it long to work out.
 
 First, 200 each need the next in one long ring, so each withdrawal unravels it a person at a time.
-Then everyone says yes to a bus that has too few seats.
+Then everyone says yes to a bus that has too few seats, and last to one that seats them all.
+Each confirmed list has its cost corrected.
 """
 import json, os, re, subprocess, time, urllib.error, urllib.request, uuid
 
@@ -73,7 +74,20 @@ def run_full_bus(secretary, members, title, seats, conditions_of):
     secretary.timed("desk/preview", id=outing, member_ids=[members[going[0]][1]])
     members[going[0]][0].timed("outings/one", id=outing)
     secretary.timed("deciding/confirm", seen=desk["proposal"])
+    correct_cost(secretary, outing, 25 * len(going) - 0.01)
     return going, desk
+
+
+def correct_cost(secretary, outing, cost):
+    def waiting(desk):
+        return [(who["id"], who["place"]) for who in desk["respondents"] if "waiting" in who["place"]]
+
+    before = secretary.call("desk/overview", id=outing)
+    secretary.timed("deciding/correct_cost", seen=before["proposal"], cost=round(cost, 2))
+    after = secretary.timed("desk/overview", id=outing)
+    shares = after["proposal"]["shares"]
+    assert list(shares) == list(before["proposal"]["shares"]) and waiting(after) == waiting(before)
+    assert sum(round(share * 100) for share in shares.values()) == round(cost * 100)
 
 
 def run_full_buses(secretary, members):
@@ -96,6 +110,10 @@ def run_full_buses(secretary, members):
     going, _ = run_full_bus(secretary, members, "Couples with tight limits", 49, couples)
     assert going == list(range(400, 448))
 
+    going, _ = run_full_bus(secretary, members, "A seat for everyone", CLUB, lambda n: {"limit": 40})
+    assert len(going) == CLUB
+    wait_for("The bus costs \\$12,499.99", CLUB)
+
 
 def run_ring(secretary, members):
     details = {"title": "Everyone", "day": "2099-06-01", "departure": "08:00",
@@ -117,6 +135,8 @@ def run_ring(secretary, members):
     assert sum(round(share * 100) for share in desk["proposal"]["shares"].values()) == 9999999
     secretary.call("deciding/confirm", seen=desk["proposal"])
     wait_for("Your place is confirmed", RING)
+    correct_cost(secretary, outing, 50000)
+    wait_for("your share is now", RING)
 
     secretary.timed("people/remove", seen=secretary.timed("people/removal", id=members[0][1]))
     summary = secretary.call("desk/overview", id=outing)["summary"]
