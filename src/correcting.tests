@@ -415,7 +415,7 @@ test "those who were left out keep their reasons at a lower cost, until it's reo
     correct(offer, 90)
     expect ed.open(offer).has_text(
       css(".your-place"),
-      "Your share would have been over your limit at $120.00, the cost when the list was confirmed.",
+      "When the list was confirmed, the bus cost $120.00, and your share would have been over your limit.",
     )
 
     expect flo.notice(offer).summary.place == :left_out(:companion)

@@ -64,7 +64,7 @@ fn explanation(notice: Notice, clubmates: [Clubmate]) -> Text? {
     (:confirmed, :going(share)) => "Your share is {dollars(share)}. {ask}"
     (:confirmed, :waiting(_)) => "The list has been confirmed without a seat for you, so you pay nothing. You may get one if it's reopened. {queuing}"
     (:confirmed, :left_out(:companion)) => "{companion} isn't going, so nor are you. {ask}"
-    (:confirmed, :left_out(:price)) if notice.first_cost != notice.summary.details.cost => "Your share would have been over your limit at {dollars(notice.first_cost)}, the cost when the list was confirmed. That has since been corrected, but the list stands. {ask}"
+    (:confirmed, :left_out(:price)) if notice.first_cost != notice.summary.details.cost => "When the list was confirmed, the bus cost {dollars(notice.first_cost)}, and your share would have been over your limit. The cost has since been corrected, but the list stands. {ask}"
     (:confirmed, :left_out(:price)) => "Your share would have been over your limit. {ask}"
     (:confirmed, :to_reply_again) =>
       "The day moved after you replied, so your reply didn't count. {ask}"
