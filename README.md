@@ -64,7 +64,7 @@ That the group chosen for a full bus can afford it is checked on every call, and
 - Which outings count as upcoming or past, that an outing is saved as it was posted or edited, and when the bus leaves in each time zone.
 - The mail and accounts, including that a correction's letters go out and what they say, the number that someone who is waiting is sent, what a change of plan says of someone's reply, that a removed member can't sign in, that withdrawing an invitation can't remove a passenger, and that only a secretary can tell a member's email address.
 - Opening an earlier release's data. src/upgrade.tests starts on files that two of them saved.
-- Confirm racing with a withdrawal or a removal, a reply with a change of day, yeses for the last seat, and corrections with each other and with Reopen. The gate tries 8 to 10 orders of each, and `stet test src/deciding.tests --only races --for 1m` tries many more of the first two.
+- Confirm racing with a withdrawal or a removal, a reply with a change of day, yeses for the last seat, and corrections with each other and with Reopen. The gate tries 6 to 10 orders of each, and `stet test src/deciding.tests --only races --for 1m` tries many more of the first two.
 - Size. With 500 ordinary replies for 50 seats, the server answered for the desk in 0.01 seconds, and in about half a second for the slowest replies that were tried. It searches harder when tight limits meet a bus that can't be filled, and 500 couples for 499 seats took 17 seconds. With 200 members in one ring of companions, the secretary's desk took under half a second, and that grows with the cube of the size. It took 14 seconds when the bus also cost one cent and nearly everyone's limit was $0, which is the slowest case that's been found. Removing one of the ring from 100 confirmed outings took under half a second. Correcting the cost for 500 passengers took 0.01 seconds. Their desk took 4 seconds while every limit was exactly the price. A page of past outings sorts them all, which took 0.005 seconds for 5,000.
 
 ## Finding your way
