@@ -11,52 +11,61 @@ Open http://127.0.0.1:8081 and sign in with those. Put in your name under Your a
 `stet prove` checks the proofs, and `stet test --scripts` runs the tests, which need Node 22.15 or later and Python 3.
 
 ## What's proved
-A list is *right* if it has no more people than seats, everyone on it is a current member who said yes for the day that the outing is on, has their companion on it and pays no more than their limit, and the shares add up to the cost and differ by at most a cent. It also has to have the right people:
-- If everyone who could go fits, nobody is left out who is on any other such list, and nobody waits. So people who need each other go together.
-- If not, those who go or wait are just those who could go once every limit below a full bus's price is left out. If they fit, they all go.
-- Otherwise the passengers are a group that works, the rest wait in queue order, and nobody waits who could be in a group of them that works with all the passengers ahead of them. So no seat stays empty while someone waits who could simply take it.
+A list is *sound* if:
+- It has no more people than seats.
+- Everyone on it is a current member who said yes for the outing's day, has their companion on it and pays no more than their limit.
+- The shares add up to the cost, and differ by at most a cent.
 
-It's proved that this leaves only one choice of who goes and who waits.
+A list is *right* if it's sound, or empty, and has the people that these steps choose. It's proved that they leave only one choice of who goes and who waits.
+1. If everyone who could go fits the bus, they all go. So people who need each other go together.
+2. If not, anyone whose limit is below a full bus's price is left out. If those who could still go now fit, they all go.
+3. Otherwise they get seats by the queue, and the rest wait in its order. A group *works* if it fits the bus, has each one's companion, and each one's limit covers its price. The passengers are such a group, and nobody waits who could be in one with all the passengers ahead of them. So no seat stays empty while someone waits who could simply take it.
 
 What the server sends, whatever replies are saved:
 - The list is the right one or, once it's confirmed, the saved one. That covers the names and the head count, each person's own share or number on the waiting list, and the shares and numbers on the secretary's desk. The price is the largest share.
-- An outing is said to be confirmed, or canceled, just when it is. The desk's replies, from which the passenger list is printed, have everyone who replied for that day and nobody else, each under their own name.
-- A preview's figures, who it says would get or lose a seat, and what a passenger is told of their own withdrawal, are those of the right list without the people who withdraw.
-- If just those people do withdraw, the desk then has the head count and the price that the preview gave, and just those whom it named have got or lost a seat. On an open outing, those who withdraw, drop out and would go add up to the list and those who'd move up. Nobody moves up if everyone fits.
-- Of the others' replies, a member is sent only who is going, their own share or number, who has named them, and what their own withdrawal would do. If those are the same, so is every answer or refusal from an outing's screen and the lists of outings. Whether their own reply is taken doesn't depend on the others' at all. The compiler keeps a member's other calls from looking inside anyone else's reply.
-- That goes for a confirmed outing too. Whoever else is on its saved waiting list, and however many, a member is sent only their own number. The same is proved of the wording of their mail.
+- An outing is shown as confirmed, or as canceled, exactly when it is.
+- The desk has everyone who replied for that day and nobody else, each under their own name. The passenger list is printed from that.
+- A preview of a withdrawal gives the head count, the price and who gets or loses a seat, all from the right list without those people. So does the warning that a passenger gets before withdrawing, though it has counts and no names.
+- If those people do withdraw, and nothing else changes, the desk shows what the preview said. On an open outing, a preview accounts for every passenger, and nobody moves up if everyone fits.
+
+What a member can see:
+- Of the others' replies, an outing's screen and the lists of outings tell a member only four things: who is going, their own share or number, who has named them, and what their own withdrawal would do. A member's other calls can't look inside anyone else's reply.
+- From a confirmed waiting list, a member is sent only their own number. That goes for the wording of their mail too.
+- Whether a member's reply is accepted doesn't depend on the others' replies.
 
 Replying, confirming, correcting and removing:
 - A reply is saved as it was given, for the day that the member saw, and only if the outing is as the member saw it. A new reply can only name another current member. A reply that meets those rules, in time and from an up-to-date form, is accepted.
-- Confirm saves the very shares that it was sent, and only if they're right, the revision is current and the bus hasn't left. It saves the right waiting list with them, and keeps the passengers in their order as it moves them to the front. It accepts the desk's current list if that has someone on it.
-- A correction changes nobody's reply, and leaves the same people going and the same people waiting, in the same order. The shares then add up to the new cost, differ by at most a cent, and are within each passenger's limit.
-- It's accepted only if the outing is confirmed, the revision is current and the bus hasn't left. Given those, it's accepted if the passengers are all in the club and there's any way for them to split the cost that meets their conditions. A refusal, or the same cost, saves nothing and asks for no mail, and any mail that a correction asks for is to just those whose share changed.
+- Confirm and a correction are refused once the bus has left, or if the outing or any reply has changed since the secretary saw the desk.
+- Confirm saves the very shares that the desk sent, and only if they're right. It saves the right waiting list with them, and keeps the passengers in their order. It accepts an up-to-date list that has someone on it.
+- Only a confirmed outing can be corrected. A correction changes nobody's reply, and leaves the same people going and the same people waiting, in the same order. The list is sound at the new cost.
+- An up-to-date correction is accepted if the passengers are all in the club and can split the new cost within their limits. A refusal, or the same cost, saves nothing and mails nobody.
+- A correction picks nobody to mail but those whose share changed. That each of them gets one letter is only tested.
 - Editing an outing rewrites nobody's reply.
-- Removing a member reopens just the confirmed lists that they're on whose bus hasn't left, and only if those are the outings that it was sent. They're also the ones that the server names beforehand. Welcoming someone back neither confirms nor reopens anything.
+- Removing a member reopens just the confirmed outings, still to come, on which they're a passenger. The server names those beforehand, and refuses the removal if they've changed. Welcoming someone back neither confirms nor reopens anything.
 
-For every mutation, including any that's added later:
-- A list is right at the moment that it's confirmed, and everyone has a seat. So nobody is confirmed for a day that they didn't say yes to. After a correction all of that still holds, except that the new cost might have picked other people.
-- A changed yes keeps its arrival in the queue, and any other yes is given the newest. Only confirming moves anyone to the front, and it moves just the passengers.
-- Nobody is marked as having left the club while they stay on a confirmed list whose bus hasn't left. A passenger's companion is on the list too, so that covers them.
+For every change to the saved data, including by code that's added later:
+- A list is right at the moment that it's confirmed, and still sound after a correction. Who should go isn't judged again then, so a new cost, or a member who has left or come back, might have led to another list.
+- A changed yes keeps its recorded place in line, and any other yes is recorded as the newest. Only confirming marks anyone for the front of the queue, and it marks just the passengers.
+- Nobody is removed from the club while they stay a confirmed passenger on a bus that hasn't left. That covers a passenger's companion too, but not someone who is only waiting.
 - A reply is for the day that its outing has as it's given. Moving the outing doesn't change which day any reply is for, even one that an earlier release saved.
 - Only a member changes their own reply, and only while the outing is open and before the bus leaves.
 - Only a secretary posts or changes an outing, marks a member as having left or come back, or adds or removes someone else's name. Nobody changes someone else's name.
 - While an outing stays confirmed, its passengers and its waiting list stay the same, and so do its details, apart from the cost. Its shares change only with the cost. A cancellation isn't undone, and an outing's details and status don't change once its time has passed.
-- Every change to an outing or its replies raises its revision. So does removing or welcoming back someone who has replied, while it's open.
+- Any change to an outing or its replies makes an older desk out of date, even if it's undone. So does removing or welcoming back someone who has replied, while the outing is open.
 
 Where the proofs stop:
-- They end at what a query or a mutation returns, and say nothing of a call that panics. They take Stet's store on trust, and its word for who is calling.
-- The rules for every mutation are about changes, so a list that an earlier release confirmed isn't checked again unless it's corrected, and may have a passenger who had already been removed. Its price is only proved to be its largest share if its shares are even and add up.
-- The queue's order is worked out from those arrivals and moves by `Reply.turn`, which the claims share with the code. It's proved to put the newest yes last and the latest passengers first, given that nothing saved has a later revision than its outing. The order of yeses from before the queue is only tested.
-- The privacy proof doesn't cover timing, who is mailed, how a letter is put together from its wording, or what can be guessed from the four things that a member is told. Nor does it cover a later mutation that copies a reply somewhere else, or a new query that reads a saved waiting list, says whether someone has replied, or tests an exact guess at their reply.
+- They cover the server's answers, and not the page, the delivery of mail or a call that panics. They take Stet's store on trust, and its word for who is calling.
+- That the queue is first come, first served, with confirmed passengers in front, is only partly proved. The rule for ordering it is proved to put the newest yes last and the latest passengers first. Applying that rule to the saved replies (`Reply.turn`) is only tested, and so is the order of yeses from before there was a queue. Every proof above takes the resulting order as given.
+- A list that an earlier release confirmed isn't checked again unless it's corrected, and may have a passenger who had already been removed. Its price is only proved to be its largest share if its shares are even and add up.
+- The privacy proof doesn't cover timing, who is mailed, how a letter is put together from its wording, or what can be guessed from the four things that a member is told. Nor does it cover later code that copies a reply somewhere else, reads a saved waiting list, says whether someone has replied, or tests an exact guess at their reply.
 
 ## What's checked as it runs
-No two members have the same name. The store refuses any change that would break that, and the tests try it. It doesn't catch a look-alike letter from another alphabet, or names that an earlier release let through.
+No two members have the same name. The store refuses any change that would break that, and the tests try it. It doesn't catch a look-alike letter or apostrophe, a blank Braille character, or names that an earlier release let through.
 
 That the group chosen for a full bus can afford it is checked on every call, and the call panics if it can't. That this never happens is only tested, against trying every group in about 48,000 small clubs.
 
 ## What's only tested
-- Everything that the page shows, including that it sends the revision, the shares and the outings to reopen that the secretary saw, and the price that she's shown before a correction.
+- Everything that the page shows, including that it sends back the desk and the outings to reopen as the secretary saw them, and the price that she's shown before a correction.
 - The reason that someone is given for being left out, the desk's steps, how many could go if seats were no limit, the conditions and the names of those who are yet to reply, or to reply again, that it lists, and who gets the odd cents. That includes the reasons and the steps after a correction.
 - That, to the other members, a yes that's left out looks just like a no, unless it names them. That's with the seats blank. On a full bus, it may be counted among those who'd get a seat.
 - That the queries answer, since their claims are about the answers that they give.
