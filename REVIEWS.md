@@ -31,3 +31,29 @@ Each of these was tried, and looks deliberate or is named in NOTES.md or README.
 - **A limit can be guessed.** Ann's is $35. Bo changes his yes to a no, which would make it $40 each, and sees her leave the list.
 - **Look-alike names pass,** such as "Ann" with a Cyrillic A, or "Pat O'Neil" with a straight and a curly apostrophe. A phone can type the curly one unasked.
 - **An unknown time zone is accepted with no warning.** NOTES.md says that it becomes UTC, so replies could close hours early or late. Ten real zones, most under their old names, were all right.
+
+## 2027-01-09, at d5fd957
+A second review, of what the first left out. One more bug, again in the mail. The program hasn't changed, so the two above stand.
+
+### What was tried
+- A mail relay that was slow, stalled on one letter, or put off ten addresses out of 41.
+- Accounts: invitations sent twice, old links after a removal or a new password, a secretary acting on an invited admin, and ADMIN_EMAIL set to a member, an invitee or a removed admin.
+- The data folder: each of the store's files cut short, emptied, altered or deleted, a second server on it, and no room to write. It either kept everything or refused to start or save.
+- Upgrades from real builds of 6afdb2e and 6f20f6a, with mail held up and pages open, and then a correction.
+- In Chromium: two members sharing a browser, two secretaries editing, Back and Forward over forms and dialogs, and a companion renamed or removed under an open form. Also four other languages, a slow first load, the bus leaving under an open page, and 34 runs of random clicks in three tabs.
+- Sorting and paging 130 replies, and printing three pages in dark mode.
+- 500 members in couples with tight limits, for 49 to 165 seats. The slowest of those desks took 0.8 seconds.
+
+### Bugs
+**1. A slow letter arrives after the one that replaces it, so a member's last mail is wrong.** It takes two changes while the relay is still busy with a letter about the first.
+- Input: Ann, Bo, Cy and Di are confirmed for Gardens at $120. The secretary corrects the cost to $1,300 by mistake, and to $130 ten seconds later. The relay takes 20 seconds to answer `RCPT TO` for Ann's first letter, and answers everything else at once. This was on the built server.
+- Right answer: Ann's last mail says $32.50. NOTES.md says that a later correction replaces one that's held up, and that held-up mail is dropped once later news has overtaken it.
+- What it did: Ann got "your share is now $32.50", and ten seconds later "your share is now $325.00". Nothing followed. Neither letter mentions the other, and only their Date headers have the true order.
+- The same stall gave her "Canceled" and then "You're going" for a canceled outing, and "You're going" and then "Reopened" for a confirmed one.
+- It needs no long stall if the changes are close. With 40 passengers, a relay that took up to 3 seconds a letter, and Confirm a second after Reopen, two were left with "Reopened" as their last mail.
+
+### For the owner to decide
+Each of these was tried, and follows from NOTES.md or a gap that README.md names.
+- **A member can find out who is waiting.** Four seats are full and Ed is waiting. Gus replies "only with Ed", and is shown number 2 on the waiting list. With Flo, who said no, he's left out instead. So he can try anyone, though a confirmed waiting list is proved private.
+- **A member can't move to a new email address.** Nobody can change one, and a removed member keeps their name. So inviting Gus again at his new address is refused with "Another member has that name". He has to take another name, or give up his own before he's removed.
+- **A reopened list can be forgotten.** Four are confirmed, and Di is removed the day before, which reopens the list. The secretary doesn't confirm again, and nothing reminds her. Once the bus has left, the desk says "This outing was never confirmed", there's no passenger list, and members no longer see their shares.
