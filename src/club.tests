@@ -83,6 +83,16 @@ pub fn party_of_four() -> Party {
   Party { offer, ann, bo, cy, di }
 }
 
+pub data Five { offer: Offer, ann: Member, bo: Member, cy: Member, di: Member, ed: Member }
+
+// Gardens is on June 1, with a $120 bus. The first four say a plain yes, and Ed hasn't replied.
+pub fn four_of_five(seats: Int? = none) -> Five {
+  offer = post(Details { ..gardens(120, seats), title: "Gardens", day: day("2027-06-01") })
+  names: [Str] = ["Ann", "Bo", "Cy", "Di"]
+  [ann, bo, cy, di] = names.map(name => replying(name, offer, :yes(plain()))) else never
+  Five { offer, ann, bo, cy, di, ed: member("Ed") }
+}
+
 pub data Six {
   offer: Offer,
   ann: Member,

@@ -20,6 +20,10 @@ pub fn look_at(offer: Offer) -> Seen<Proposal> {
 
 pub fn confirm_now(offer: Offer) { secretary().send(Server.deciding.confirm(look_at(offer))) }
 
+pub fn reopen_now(offer: Offer) { secretary().send(Server.deciding.reopen(look_at(offer))) }
+
+pub fn cancel_now(offer: Offer) { secretary().send(Server.deciding.cancel(look_at(offer))) }
+
 pub fn stage_of(offer: Offer) -> outing.Stage {
   secretary().send(Server.outings.one(offer.outing_id)).summary.stage
 }

@@ -5,8 +5,8 @@ import ./account { signed_in }  // so that stet eval has it
 // Starts the server and runs a scene. Put any settings that the server needs here, as in "LIMIT=5".
 pub fn play(scene: fn()) { play_on([], scene) }
 
-// The same, on a disk that starts with these files.
-pub fn play_on(files: [(Str, [u8])], scene: fn()) {
+// The same, on a disk that starts with these files. `beside` is a fake service.
+pub fn play_on(files: [(Str, [u8])], beside: concurrent fn() = scenarios.no_service, scene: fn()) {
   settings: [Str] = [
     "ADMIN_EMAIL=admin@example.com",
     "ADMIN_PASSWORD=a-password",
@@ -15,5 +15,5 @@ pub fn play_on(files: [(Str, [u8])], scene: fn()) {
     "SITE_URL=https://app.example",
   ]
 
-  scenarios.run(main, settings: settings, files: files, scene)
+  scenarios.run(main, settings: settings, files: files, beside: beside, scene)
 }
