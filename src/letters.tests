@@ -203,7 +203,7 @@ test "a held-up correction gives way to a later one only for those whose share c
 // Each happens if it can. Bo's leaving reopens a list that he's on.
 // A decision confirms an open list, and reopens a confirmed one. A new
 // day is one of two, so the next moves it back. A correction changes every share.
-type Event =
+pub type Event =
   | new_place
   | new_day
   | decision
@@ -211,9 +211,9 @@ type Event =
   | bo_changes_his_mind
   | bo_leaves_or_returns
 
-// Ann is always going, and Bo has no conditions. The last four fields are what he has yet to be
-// told.
-data Story {
+// Ann is always going, and Bo has no conditions. `news` is all that there has been for him, in
+// order, and the last four fields are what he has yet to be told.
+pub data Story {
   offer: Offer,
   ann: Member,
   bo: Member,
@@ -221,17 +221,25 @@ data Story {
   is_confirmed: Bool = false,
   says_yes: Bool = true,
   is_away: Bool = false,
+  news: List<News> = [],
   unheard_changes: Int = 0,
   has_unheard_place: Bool = false,
   has_unheard_share: Bool = false,
   unheard_reopenings: Int = 0,
 }
 
+// Posts an outing, to which both say a plain yes.
+pub fn Story.new(sue: TestClient, ann: Member, bo: Member) -> Story {
+  offer = Offer { outing_id: sue.send(Server.planning.post("UTC", gardens())), details: gardens() }
+  for it in [ann, bo] { _ = it.client.send(reply_call(offer, :yes(plain()))) }
+  Story { offer, ann, bo }
+}
+
 fn Story.reply_stands(self) -> Bool { @replied_for == @offer.details.day }
 
 fn Story.is_going(self) -> Bool { @says_yes and @reply_stands() and not @is_away }
 
-fn Story.go_on(edit self, sue: TestClient, event: Event) {
+pub fn Story.go_on(edit self, sue: TestClient, event: Event) {
   match event {
     :new_place | :new_day => if not @is_confirmed {
       was = copy @offer.details
@@ -251,7 +259,10 @@ fn Story.go_on(edit self, sue: TestClient, event: Event) {
 
       _ = sue.send(Server.planning.update(@offer.outing_id, Edit.of(was, @offer.details)))
       if event is :new_day { @ann.reply_again(@offer) }
-      if not @is_away { @unheard_changes += 1 }
+      if not @is_away {
+        @unheard_changes += 1
+        @news.push(:changed)
+      }
     }
     :decision => {
       seen = Seen.of(sue.send(Server.desk.overview(@offer.outing_id)).proposal)
@@ -262,12 +273,14 @@ fn Story.go_on(edit self, sue: TestClient, event: Event) {
       @has_unheard_place = @is_confirmed and @is_going()
       @has_unheard_share = false
       if not @is_confirmed and @is_going() { @unheard_reopenings += 1 }
+      if @is_going() { @news.push(if @is_confirmed { :confirmed } else { :reopened }) }
     }
     :correction => if @is_confirmed {
       @offer.details.cost = if @offer.details.cost == 100 { 130 } else { 100 }
       seen = Seen.of(sue.send(Server.desk.overview(@offer.outing_id)).proposal)
       sue.send(Server.deciding.correct_cost(seen, @offer.details.cost))
       @has_unheard_share = @has_unheard_place
+      if @has_unheard_place { @news.push(:corrected) }
     }
     :bo_changes_his_mind => if not @is_confirmed and not @is_away {
       (was, now) = if @says_yes {
@@ -318,12 +331,7 @@ test "however long mail is held up, a member hears all that still holds and noth
     (sue, ann) = (secretary(), member("ann"))
     var bo = member("bo")
     for events in every_run(3).map(rest => [first] + rest) {
-      id = sue.send(Server.planning.post("UTC", gardens()))
-      var story = Story { offer: Offer { outing_id: id, details: gardens() }, ann, bo }
-      for client in [copy ann.client, copy bo.client] {
-        _ = client.send(reply_call(story.offer, :yes(plain())))
-      }
-
+      var story = Story(sue, ann, bo)
       subjects = held_up_for_bo(() => for event in events { story.go_on(sue, event) })
       expect (events, subjects) == (events, story.subjects_due())
       if story.is_away { story.go_on(sue, :bo_leaves_or_returns) }

@@ -13,7 +13,7 @@ pub data Received { subject: Text, text: Text }
 // Both are by the part of the address before its @.
 pub type Mailroom { troubles: Map<Text, Trouble> = Map(), inboxes: Map<Text, List<Received>> = Map() }
 
-pub shared port Relay = Mailroom { set_trouble, next_trouble, accept, inbox }
+pub shared port Relay = Mailroom { set_trouble, next_trouble, accept, inbox, empty_inboxes }
 
 pub fn Mailroom.new() -> Mailroom { Mailroom {} }
 
@@ -31,6 +31,8 @@ pub fn Mailroom.accept(edit self, name: Str, letter: Received) {
 
 // In the order that the relay was handed them.
 pub fn Mailroom.inbox(self, name: Str) -> List<Received> { @inboxes.get(name) else [] }
+
+pub fn Mailroom.empty_inboxes(edit self) { @inboxes = Map() }
 
 // These leave out the outing's title.
 pub fn subjects(name: Str) -> List<Text> { Relay.inbox(name).map(it => Text(it.subject.cut(':').0)) }
