@@ -1,6 +1,7 @@
 # Notes
 
 ## Open questions
+- **Should someone who is welcomed back be mailed what they missed?** Nobody is mailed while they're out of the club, and welcoming them back sends nothing. So a passenger who was removed and has come back may still have "You're going" as their last letter. That's read as outside the rule on last letters, since the later news wasn't for them.
 - **Should a correction be able to take a passenger over their limit?** The ticket doesn't mention limits, and rule 1 says that they hold, so it's refused and the secretary is told whose. To charge that cost, she has to reopen, edit and confirm again.
 - **Should a lower cost let in someone who was left out over the price?** A correction never changes who is going, so they stay out, and aren't mailed, until the list is reopened. Rule 2 is therefore about a list as it's confirmed.
 
@@ -25,6 +26,10 @@ The list:
 10. A preview changes nothing, and shows what a real withdrawal would do, including who moves up.
 11. Until the bus leaves, everyone on a confirmed list is still in the club, and so is their companion. A list that an earlier release left with a removed passenger stays as it was saved.
 12. An outing's details, status, replies and confirmed shares don't change once it's canceled or its time has passed.
+
+The mail:
+- The relay is never handed a member's older news of an outing after the newer. So once the mail has gone, their last letter about a coming outing isn't one that later news replaced.
+- One member's slow or refused mail holds up nobody else's.
 
 ## The queue, and who goes
 - Yeses queue in the order in which they arrived, even within one instant. Changing a companion or a limit keeps one's place. A yes after a no, or for a new day, joins the back. A yes that counts again, after a move back or a welcome back, has its old place.
@@ -70,6 +75,7 @@ The list:
 - Each member needs an email address of their own, so a couple can't share one, and someone who has none can't be on a list. Inviting an address again sends a new link to the same person, and is refused under another name. Once a member has a name, only they can change it.
 - Every member is emailed when an outing is posted or canceled, or its destination, day, time, meeting place or cost is edited. A change of plan says whether their own reply stands, and asks again only those whose reply is for another day. Those who said yes for that day are emailed when it's confirmed or reopened. Someone who hasn't accepted their invitation gets none of these.
 - A change of seats isn't mailed, and nor is moving up, since people are told where they stand on confirming.
-- Mail that's held up is worded as it's sent. It's dropped if the bus has left or later news has overtaken it, but a change of plan still goes out after the list is confirmed.
+- Mail that's held up is worded as it's sent. It's dropped if the bus has left, the member is out of the club or later news has overtaken it, but a change of plan still goes out after the list is confirmed.
+- A held-up reopening is dropped once the list is confirmed again, except for someone who was sent the first confirmation and isn't sent the second, as when they've withdrawn. They're told that it was confirmed without them.
 - A bus costs at most $100,000, and has at most 500 seats. If the seats are left blank, there's no limit on how many go.
 - Admins can demote or remove each other.

@@ -51,7 +51,7 @@ export mutation confirm(staff: Staff, edit db: State, edit tx: Tx, seen: Seen<Pr
 
   front = move_to_front(outing.front, shares, tally.current.queue, db.revision(id))
   db.put_outing(id, Outing { ..outing, status: :confirmed(list), front })
-  letters.announce(edit tx, id, :confirmed, tally.yeses.keys())
+  letters.announce(edit db, edit tx, id, :confirmed, tally.yeses.keys())
 }
 
 fn move_to_front(front: Front, passengers: Shares, queue: Queue, revision: Int) -> Front {
@@ -122,7 +122,13 @@ export mutation correct_cost(
   spec is_same_cost = (old db).outings.row(outing_id)?.details.cost == cost
 
   // Nobody's reply or place changes, and nobody pays more than they said that they would.
-  claim identical(db, State { ..old db, outings: db.outings, revisions: db.revisions })
+  claim identical(db, State {
+    ..old db,
+    outings: db.outings,
+    revisions: db.revisions,
+    backlogs: db.backlogs,
+  })
+
   claim if succeeds {
     is_in_time and (is_same_cost or is_corrected(outing_id, cost, old db, db))
   }
@@ -131,7 +137,7 @@ export mutation correct_cost(
   claim if fails or is_same_cost { identical(db, old db) and letters.announce never called }
 
   // The letters are for just those whose share changed.
-  claim every letters.announce(_, _, _, member_ids) returned _ {
+  claim every letters.announce(_, _, _, _, member_ids) returned _ {
     every member_id: Text {
       member_ids.has(member_id)
         == (saved_share(db, outing_id, member_id) != saved_share(old db, outing_id, member_id))
@@ -160,7 +166,7 @@ export mutation correct_cost(
   })
 
   affected = shares.keys().filter(member_id => shares.get(member_id) != list.shares.get(member_id))
-  letters.announce(edit tx, id, :corrected, affected)
+  letters.announce(edit db, edit tx, id, :corrected, affected)
 }
 
 // Nobody can be dropped, so this refuses unless every passenger's conditions hold at the new cost.
@@ -251,19 +257,19 @@ export mutation reopen(staff: Staff, edit db: State, edit tx: Tx, seen: Seen<Pro
   if outing.status is not :confirmed(_) { fail calls.invalid("This outing is already open.") }
   id = seen.value.outing_id
   db.put_outing(id, Outing { ..outing, status: :open })
-  announce_reopening(staff, db, edit tx, id)
+  announce_reopening(staff, edit db, edit tx, id)
 }
 
 // Mails today's members who said yes.
-pub fn announce_reopening(staff: Staff, db: State, edit tx: Tx, id: Str) {
+pub fn announce_reopening(staff: Staff, edit db: State, edit tx: Tx, id: Str) {
   tally = access.tally(db, staff, id, access.outing_to_run(db, staff, id))
-  letters.announce(edit tx, id, :reopened, tally.current.yeses.keys())
+  letters.announce(edit db, edit tx, id, :reopened, tally.current.yeses.keys())
 }
 
 export mutation cancel(staff: Staff, edit db: State, edit tx: Tx, seen: Seen<Proposal>) {
   outing = as_seen(db, staff, seen, tx.now)
   db.put_outing(seen.value.outing_id, Outing { ..outing, status: :canceled })
-  letters.announce(edit tx, seen.value.outing_id, :canceled, db.member_ids())
+  letters.announce(edit db, edit tx, seen.value.outing_id, :canceled, db.member_ids())
 }
 
 // Returns the outing, if it's still to come and is as the secretary saw it.

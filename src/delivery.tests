@@ -2,10 +2,11 @@
 import random
 import server/scenarios { becomes_true, wait }
 import ../share/money { dollars }
+import ./backlog { News }
 import ./club { Five, four_of_five, member, moved, secretary }
 import ./correcting { correct }
 import ./deciding { cancel_now, confirm_now, reopen_now }
-import ./letters { Event, News, Story }
+import ./letters { Event, Story }
 import ./main { play_on }
 import ./relay { Mailroom, Relay, Trouble, subjects, switch_relay }
 

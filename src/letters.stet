@@ -9,65 +9,116 @@ import server/jobs
 import server/mail
 import ../share/money { dollars }
 import ./access
+import ./backlog { Backlog, News }
 import ./mail_settings { Mailer }
 import ./outing { Details, Outing }
 import ./privacy { are_same_outing }
-import ./state { database }
+import ./state { database, State }
 
-pub type News = posted | changed | confirmed | corrected | reopened | canceled
-pub News is Json
+// Each backlog has exactly one of these jobs, which sends its next letter.
+data Delivery { outing_id: Text, member_id: Text }
+Delivery is Json { is_saved = true }
 
-data Letter { outing_id: Text, member_id: Text, news: News }
-Letter is Json { is_saved = true }
+data Deliveries {}
 
-data Letters {}
-
-Letters is jobs.Queue {
-  name = "letters"
-  Value = Letter
+Deliveries is jobs.Queue {
+  name = "deliveries"
+  Value = Delivery
 }
 
 // Call this in the change that makes the news, so that a crash can't lose the letters.
-pub fn announce(edit tx: Tx, outing_id: Str, news: News, member_ids: [Text]) {
+pub fn announce(edit db: State, edit tx: Tx, outing_id: Str, news: News, member_ids: [Text]) {
+  claim identical(db, State { ..old db, backlogs: db.backlogs })
+
   // Letters about an earlier list would be worded from this one, which may be for other people.
-  batch = if news is :confirmed { "{outing_id}/confirmed" } else { Text(outing_id) }
-  if news is :confirmed { Letters {}.remove_for(edit tx, batch) }
-  for member_id in member_ids {
-    // A correction needn't change every share, so its letters are replaced one at a time.
-    own_batch = "{outing_id}/corrected/{member_id}"
-    if news is :confirmed | :corrected { Letters {}.remove_for(edit tx, own_batch) }
-    letter = Letter { outing_id, member_id, news }
-    Letters {}.add(edit tx, if news is :corrected { own_batch } else { batch }, letter)
+  if news is :confirmed {
+    for key in db.backlogs.all().under(outing_id).keys() {
+      _ = db.backlogs.update(key, unsent => unsent.mark_replaced(:confirmed))
+    }
   }
+
+  for member_id in member_ids { enqueue(edit db, edit tx, outing_id, member_id, news) }
+}
+
+pub fn enqueue(edit db: State, edit tx: Tx, outing_id: Str, member_id: Str, news: News) {
+  if db.backlogs.has((outing_id, member_id)) {
+    // The relay may be back, and then this news shouldn't have to wait for the next try.
+    Deliveries {}.retry_now_for(edit tx, member_id)
+  } else {
+    Deliveries {}.add(edit tx, member_id, Delivery { outing_id, member_id })
+  }
+
+  var unsent = db.backlogs.get((outing_id, member_id)) else Backlog {}
+  unsent.add(news)
+  db.backlogs.put((outing_id, member_id), unsent)
 }
 
 // Sends letters until the server stops. If mail isn't set up, account_mail logs that.
 pub fn send_all() {
   (mailer, site_url) = (mail_settings.mailer(), mail_settings.site_url()) catch _ { return }
-  Letters {}.run_calls(database, :one_peer, job => send(mailer, site_url, job.value))
+
+  // One member can't take all the connections, and with `:exact` their failures slow nobody else.
+  options = jobs.Options { max_concurrent: 16, max_concurrent_per_owner: 1 }
+  Deliveries {}.run(
+    database,
+    :exact,
+    job => send_next(mailer, site_url, job.value),
+    strike_off,
+    options: options,
+  )
 }
 
-// A letter may be held up, so it's written as it's sent, and dropped if it's no longer true.
-fn send(mailer: Mailer, site_url: Href, letter: Letter) {
+// Sends the oldest news that's still true, and returns how many items that deals with. A letter may
+// be held up, so it's written as it's sent.
+fn send_next(mailer: Mailer, site_url: Href, delivery: Delivery) -> Size {
+  Delivery { outing_id, member_id } = delivery
   db = database.state()
-  outing = db.outings.get(letter.outing_id) else return
-  member = database.members().get(letter.member_id) else return
-  if member.disabled or member.invited or Clock.now() >= outing.leaves_at { return }
-  reply_stands = access.reply_stands(db, letter.member_id, letter.outing_id)
-  (subject, opening) = wording(letter, outing, reply_stands) else return
+  unsent = db.backlogs.get((outing_id, member_id)) else panic("a backlog lasts as long as its job")
+  outing = db.outings.get(outing_id) else return unsent.items.size
+  member = database.members().get(member_id) else return unsent.items.size
+  if member.disabled or member.invited or Clock.now() >= outing.leaves_at {
+    return unsent.items.size
+  }
 
-  address =
-    smtp.Address.parse_international(member.name) else fail jobs.give_up(error.other("bad address"))
-  link: Href = "{site_url}/outings/{letter.outing_id}"
+  reply_stands = access.reply_stands(db, member_id, outing_id)
+  for dropped, item in unsent.items {
+    if item.is_replaced { continue }
+    letter = Letter { member_id, news: item.news, is_owed_reopening: unsent.owes_reopening() }
+    (subject, opening) = wording(letter, outing, reply_stands) else continue
+    link: Href = "{site_url}/outings/{outing_id}"
+    text: Text = "{opening}\n\n{particulars(outing.details)}\n\n{link}\n"
+    send(mailer, member.name, "{subject}: {outing.details.title}", text)
+    return dropped + 1
+  }
+
+  unsent.items.size
+}
+
+// Any news that came while the letter was on its way is behind these items, so it's kept.
+fn strike_off(edit db: State, edit tx: Tx, delivery: Delivery, count: Size) {
+  key = (copy delivery.outing_id, copy delivery.member_id)
+  unsent = db.backlogs.get(key) else panic("a backlog lasts as long as its job")
+  if count == unsent.items.size {
+    db.backlogs.remove(key)
+  } else {
+    db.backlogs.put(key, Backlog { items: unsent.items[count..] })
+    Deliveries {}.add(edit tx, delivery.member_id, delivery)
+  }
+}
+
+fn send(mailer: Mailer, to: Str, subject: Str, text: Str) {
+  address = smtp.Address.parse_international(to) else fail jobs.give_up(error.other("bad address"))
   message = smtp.Mail {
     sender: smtp.Mailbox { name: "Club Outings", address: mailer.sender },
     to: [smtp.Mailbox { name: "", address }],
-    subject: "{subject}: {outing.details.title}",
-    text: "{opening}\n\n{particulars(outing.details)}\n\n{link}\n",
+    subject,
+    text,
   }
 
   with mail.Transport = mailer.relay { jobs.require_sent(mail.try_send("", message)) }
 }
+
+data Letter { member_id: Text, news: News, is_owed_reopening: Bool = false }
 
 // Returns the subject and the first paragraph, or none if later news has overtaken this.
 // `reply_stands` is none for someone who has never replied.
@@ -98,6 +149,13 @@ fn wording(letter: Letter, outing: Outing, reply_stands: Bool?) -> (Text, Text)?
       "Reopened",
       "The secretary has reopened the list, so places and shares aren't confirmed for now.",
     )
+    (:reopened, :confirmed(list))
+      if letter.is_owed_reopening
+        and not list.shares.has(letter.member_id)
+        and not list.waiting.has(letter.member_id) => (
+          "Reopened",
+          "The list was reopened, and has since been confirmed without you. If you'd like to go, tell the secretary.",
+        )
     (:confirmed, :confirmed(list)) if list.waiting.find(letter.member_id) is some(ahead) => (
       "You're on the waiting list",
       "The list has been confirmed, and there weren't seats for everyone. You're number {ahead + 1} on the waiting list, and have nothing to pay. You'll be emailed if the list is reopened.",
@@ -121,9 +179,9 @@ fn wording(letter: Letter, outing: Outing, reply_stands: Bool?) -> (Text, Text)?
 
 // A letter's wording has only the member's own share or number from a confirmed list.
 pub proof fn wording_tells_no_more(
-  outing_id: Text,
   member_id: Text,
   news: News,
+  is_owed_reopening: Bool,
   one: Outing,
   other: Outing,
   reply_stands: Bool?,
@@ -134,7 +192,7 @@ pub proof fn wording_tells_no_more(
       and first.waiting.find(member_id) == second.waiting.find(member_id)
   }
 
-  letter = Letter { outing_id, member_id, news }
+  letter = Letter { member_id, news, is_owed_reopening }
   claim wording(letter, one, reply_stands) == wording(letter, other, reply_stands)
 }
 

@@ -120,15 +120,13 @@ test "a change of day that was held up says if the list has been confirmed witho
   }
 
   stands = each(none, some(true), some(false))
-  (_, text) =
-    wording(Letter { outing_id: "1", member_id: "ann", news: :changed }, outing, stands) else never
+  (_, text) = wording(Letter { member_id: "ann", news: :changed }, outing, stands) else never
   expect text.contains("your reply didn't count") == (stands == false)
 }
 
 test "a confirmation that was held up isn't sent once the list has been reopened" {
   reopened = Outing { details: gardens(), zone: "UTC", leaves_at: Moment.epoch(), status: :open }
-  expect wording(Letter { outing_id: "1", member_id: "ann", news: :confirmed }, reopened, true)
-    is none
+  expect wording(Letter { member_id: "ann", news: :confirmed }, reopened, true) is none
 }
 
 test "someone who was welcomed back is told when the list is reopened" {
@@ -273,7 +271,9 @@ pub fn Story.go_on(edit self, sue: TestClient, event: Event) {
       @has_unheard_place = @is_confirmed and @is_going()
       @has_unheard_share = false
       if not @is_confirmed and @is_going() { @unheard_reopenings += 1 }
-      if @is_going() { @news.push(if @is_confirmed { :confirmed } else { :reopened }) }
+      if @is_going() {
+        @news.push(if @is_confirmed { :confirmed } else { :reopened })
+      }
     }
     :correction => if @is_confirmed {
       @offer.details.cost = if @offer.details.cost == 100 { 130 } else { 100 }
@@ -294,7 +294,7 @@ pub fn Story.go_on(edit self, sue: TestClient, event: Event) {
       @replied_for = @offer.details.day
     }
     :bo_leaves_or_returns => {
-      if @is_confirmed and @is_going() {
+      if @has_unheard_place {
         (@is_confirmed, @has_unheard_place, @has_unheard_share) = (false, false, false)
       }
 

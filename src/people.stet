@@ -155,7 +155,7 @@ export mutation remove(staff: Staff, edit db: State, edit tx: Tx, seen: Seen<Rem
 
   db.set_departure(id, tx.now)
   for booking in seen.value.reopens {
-    deciding.announce_reopening(staff, db, edit tx, booking.outing_id)
+    deciding.announce_reopening(staff, edit db, edit tx, booking.outing_id)
   }
 }
 

@@ -21,7 +21,7 @@ export mutation post(
   id = tx.new_id()
   db.outings.insert(id, Outing { details, zone: known_zone, leaves_at })
   db.next_revision(id)
-  letters.announce(edit tx, id, :posted, db.member_ids())
+  letters.announce(edit db, edit tx, id, :posted, db.member_ids())
   id
 }
 
@@ -47,7 +47,7 @@ export mutation update(
   }
 
   if affects_plans(outing.details, details) {
-    letters.announce(edit tx, id, :changed, db.member_ids())
+    letters.announce(edit db, edit tx, id, :changed, db.member_ids())
   }
 
   details

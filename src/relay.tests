@@ -11,7 +11,10 @@ pub type Trouble = slow(Duration) | never_answers | mailbox_full
 pub data Received { subject: Text, text: Text }
 
 // Both are by the part of the address before its @.
-pub type Mailroom { troubles: Map<Text, Trouble> = Map(), inboxes: Map<Text, List<Received>> = Map() }
+pub type Mailroom {
+  troubles: Map<Text, Trouble> = Map(),
+  inboxes: Map<Text, List<Received>> = Map(),
+}
 
 pub shared port Relay = Mailroom { set_trouble, next_trouble, accept, inbox, empty_inboxes }
 
@@ -22,7 +25,11 @@ pub fn Mailroom.set_trouble(edit self, name: Str, trouble: Trouble?) {
 }
 
 pub fn Mailroom.next_trouble(edit self, name: Str) -> Trouble? {
-  if @troubles.get(name) is some(:slow(_)) { @troubles.swap_remove(name) } else { @troubles.get(name) }
+  if @troubles.get(name) is some(:slow(_)) {
+    @troubles.swap_remove(name)
+  } else {
+    @troubles.get(name)
+  }
 }
 
 pub fn Mailroom.accept(edit self, name: Str, letter: Received) {
@@ -35,7 +42,9 @@ pub fn Mailroom.inbox(self, name: Str) -> List<Received> { @inboxes.get(name) el
 pub fn Mailroom.empty_inboxes(edit self) { @inboxes = Map() }
 
 // These leave out the outing's title.
-pub fn subjects(name: Str) -> List<Text> { Relay.inbox(name).map(it => Text(it.subject.cut(':').0)) }
+pub fn subjects(name: Str) -> List<Text> {
+  Relay.inbox(name).map(it => Text(it.subject.cut(':').0))
+}
 
 const port: net.Port = 2525
 

@@ -317,3 +317,11 @@ fn has_same_people(was: Confirmation, now: Confirmation) -> Bool {
 pub fn the_past_stands(before: State, after: State, now: Moment) -> Bool {
   after.outings.all_old_rows(before.outings, outing => now < outing.leaves_at)
 }
+
+pub fn news_keeps_its_order(before: State, after: State) -> Bool {
+  after.backlogs.all_changes(before.backlogs, (_, old_backlog, new_backlog) => {
+    (some(earlier), some(later)) = (old_backlog, new_backlog) else return true
+    (was, now) = (earlier.items.map(it => it.news), later.items.map(it => it.news))
+    if now.size >= was.size { now[..was.size] == was } else { was[was.size - now.size..] == now }
+  })
+}

@@ -5,6 +5,7 @@ import server/members
 import server/private_rows { Private }
 import server/saved_state
 import server/store
+import ./backlog { Backlog }
 import ./outing { Outing }
 import ./promises { holds_place, is_reopened_if }
 import ./reply { Reply }
@@ -36,6 +37,9 @@ pub type State {
   // How many times each outing has changed, or its replies, or which of them count. This catches
   // even a change that was undone.
   pub revisions: store.Table<Text, Int> = store.Table(),
+
+  // The mail that has yet to go, by the outing's id and the member's.
+  pub backlogs: store.Table<(Text, Text), Backlog> = store.Table(),
 }
 
 pub State is store.Tables
@@ -168,7 +172,7 @@ pub State is saved_state.Stored {
   // nothing is saved. state.tests breaks each rule on purpose.
   fn rules(before: State, after: State, edit tx: saved_state.Tx) {
     // A new table won't compile until it's listed here. Give it a rule in rules.stet.
-    State { names, departures, outings, replies: _, revisions: _ } = after
+    State { names, departures, outings, replies: _, revisions: _, backlogs: _ } = after
 
     only_own_name = names.all_changes(before.names, (member_id, _, _) => member_id == tx.user_id)
     kept_names = tx.keeps_rule(
@@ -304,5 +308,10 @@ pub State is saved_state.Stored {
       rules.the_past_stands(before, after, tx.now),
     )
     proved require kept_past
+
+    tx.guard_rule(
+      "news joins the back of a backlog, and leaves from the front",
+      rules.news_keeps_its_order(before, after),
+    )
   }
 }

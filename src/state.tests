@@ -2,6 +2,7 @@
 // would notice if a rule were weakened or removed.
 import time
 import ../share/money { Money }
+import ./backlog { News, Unsent }
 import ./group { at_most, only_with, plain }
 import ./outing { Confirmation, Details, Status, day, gardens }
 import ./queue { Arrival, promote }
@@ -382,4 +383,18 @@ test "an outing doesn't change once its time has passed" {
     is none
   expect broken_by(settled, departure, current => current.put_outing("1", open_outing()))
     == "an outing doesn't change once its time has passed"
+}
+
+fn put_backlog(edit current: State, all_news: [News]) {
+  current.backlogs.put(("1", "ann"), Backlog { items: all_news.map(news => Unsent { news }) })
+}
+
+test "news joins the back of a backlog, and leaves from the front" {
+  rule = "news joins the back of a backlog, and leaves from the front"
+  var before = State {}
+  put_backlog(edit before, [:posted, :changed])
+  expect broken_by(before, it => put_backlog(edit it, [:posted, :changed, :canceled])) is none
+  expect broken_by(before, it => put_backlog(edit it, [:changed])) is none
+  expect broken_by(before, it => put_backlog(edit it, [:canceled, :posted, :changed])) == rule
+  expect broken_by(before, it => put_backlog(edit it, [:posted])) == rule
 }

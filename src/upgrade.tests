@@ -4,7 +4,7 @@
 // - Gardens is open, and has the replies of `party_of_four`. It was then moved from May 25 to
 //   June 1.
 // - Lighthouse is confirmed for Ann, Cy, Di and Ed, who all said a plain yes. Ed was then removed.
-import server/scenarios { anonymous, checkpoint, kill, start }
+import server/scenarios { Checkpoint, anonymous, checkpoint, kill, start, wait }
 import ./account { mailed_code, signed_in }
 import ./club { Member, at_30, edited, going, moved, secretary, waiting, with_seats }
 import ./deciding { confirm_now, look_at, stage_of }
@@ -141,5 +141,41 @@ test "passengers who were confirmed before the queue are at its front, by time o
     expect going(offer) == "Bo $40.00, Cy $40.00, Di $40.00" and waiting(offer) == "1 Flo, 2 Ed"
     _ = with_seats(offer, 1)
     expect going(offer) == "Di $120.00" and waiting(offer) == "1 Cy, 2 Bo, 3 Flo, 4 Ed"
+  })
+}
+
+// ## From before mail was kept in order
+// The release before that wrote the files in before_backlogs/. The members are Ann, Bo, Pat O'Neil
+// (pat), Pat O’Neil (patsy) and someone whose name is U+2800 alone (cy).
+// - Lighthouse is canceled. The relay refused Ann's letter, which was given up.
+// - Gardens has a $120 bus. Ann and Bo said a plain yes, and the first Pat would pay $20. With the
+//   relay down, it was confirmed, reopened, given a new meeting place, confirmed again and
+//   corrected to $60.
+
+const first_unordered_file: [u8] = embed "before_backlogs/state.0"
+const second_unordered_file: [u8] = embed "before_backlogs/state.1"
+
+fn play_unordered(scene: fn()) {
+  play_on([("data/state.0", first_unordered_file), ("data/state.1", second_unordered_file)], () => {
+    choose_password("admin")
+    scene()
+  })
+}
+
+// The subjects of all that this person has been sent about an outing, in order.
+fn news_of(title: Str, login: Str) -> List<Text> {
+  sent = Checkpoint {}.outgoing_calls("MAIL {login}@example.com")
+  sent.filter_map(it => it.header("Subject").strip_suffix(": {title}").map(news => Text(news)))
+}
+
+test "mail that an earlier release held up goes once, and in order" {
+  play_unordered(() => {
+    for _ in 0..2 {
+      wait(1m)
+      expect news_of("Gardens", "ann") == ["Change of plan", "You're going", "Cost corrected"]
+      expect news_of("Gardens", "pat") == ["Change of plan", "Not this time"]
+      kill()
+      start([])
+    }
   })
 }
