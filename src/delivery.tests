@@ -1,13 +1,13 @@
 // What members are sent when the mail relay is slow, is down or refuses a letter.
 import random
-import server/scenarios { becomes_true, wait }
+import server/scenarios { becomes_true, checkpoint, kill, set_peer, start, wait }
 import ../share/money { dollars }
 import ./backlog { News }
 import ./club { Five, four_of_five, member, moved, secretary }
 import ./correcting { correct }
 import ./deciding { cancel_now, confirm_now, reopen_now }
 import ./letters { Event, Story }
-import ./main { play_on }
+import ./main { play, play_on }
 import ./relay { Mailroom, Relay, Trouble, subjects, switch_relay }
 
 with scenarios, Relay = Mailroom()
@@ -80,6 +80,57 @@ test "a passenger who has since withdrawn isn't left with a letter that says the
     wait(1m)
     expect subjects("ann") == ["You're going", "Reopened"]
     expect last_text("ann").contains("has since been confirmed without you")
+  })
+}
+
+// ## Trying again
+
+// Returns the subjects of what Ann gets within an hour of the relay's coming back.
+fn after_canceling_in(outage: fn()) -> List<Text> {
+  offer = four_of_five().offer
+  confirm_now(offer)
+  wait(1m)
+  since = checkpoint()
+  set_peer("smtp", :down)
+  cancel_now(offer)
+  outage()
+  set_peer("smtp", :ok, optional: true)
+  wait(1h)
+  since.outgoing_calls("MAIL ann@").map(sent => sent.header("Subject"))
+}
+
+test "a cancellation outlasts an outage of over three days" {
+  play(() => {
+    expect after_canceling_in(() => wait(73h)) == ["Canceled: Gardens"]
+  })
+}
+
+test "a cancellation outlasts a month's outage and a restart" {
+  play(() => {
+    expect after_canceling_in(() => {
+      wait(24h * 15)
+      kill()
+      start([])
+      wait(24h * 15)
+    }) == ["Canceled: Gardens"]
+  })
+}
+
+test "a cancellation is dropped once the bus would have left" {
+  play(() => { expect after_canceling_in(() => wait(24h * 92)).is_empty() })
+}
+
+test "a full mailbox gets its letter once there's room, and holds up nobody else's" {
+  play_with_relay(five => {
+    Relay.set_trouble("ann", :mailbox_full)
+    cancel_now(five.offer)
+    wait(1s)
+    for name in ["bo", "cy", "di", "ed"] { expect subjects(name) == ["Canceled"] }
+    wait(48h)
+    expect subjects("ann").is_empty()
+    Relay.set_trouble("ann", none)
+    wait(1h)
+    expect subjects("ann") == ["Canceled"]
   })
 }
 

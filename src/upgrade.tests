@@ -4,7 +4,7 @@
 // - Gardens is open, and has the replies of `party_of_four`. It was then moved from May 25 to
 //   June 1.
 // - Lighthouse is confirmed for Ann, Cy, Di and Ed, who all said a plain yes. Ed was then removed.
-import server/scenarios { Checkpoint, anonymous, checkpoint, kill, start, wait }
+import server/scenarios { Checkpoint, anonymous, checkpoint, kill, move_clock, start, wait }
 import ./account { mailed_code, signed_in }
 import ./club { Member, at_30, edited, going, moved, secretary, waiting, with_seats }
 import ./deciding { confirm_now, look_at, stage_of }
@@ -145,8 +145,8 @@ test "passengers who were confirmed before the queue are at its front, by time o
 }
 
 // ## From before mail was kept in order
-// The release before that wrote the files in before_backlogs/. The members are Ann, Bo, Pat O'Neil
-// (pat), Pat O’Neil (patsy) and someone whose name is U+2800 alone (cy).
+// The release before that wrote the files in before_backlogs/ on January 9. The members are Ann,
+// Bo, Pat O'Neil (pat), Pat O’Neil (patsy) and someone whose name is U+2800 alone (cy).
 // - Lighthouse is canceled. The relay refused Ann's letter, which was given up.
 // - Gardens has a $120 bus. Ann and Bo said a plain yes, and the first Pat would pay $20. With the
 //   relay down, it was confirmed, reopened, given a new meeting place, confirmed again and
@@ -155,8 +155,13 @@ test "passengers who were confirmed before the queue are at its front, by time o
 const first_unordered_file: [u8] = embed "before_backlogs/state.0"
 const second_unordered_file: [u8] = embed "before_backlogs/state.1"
 
+const unordered_files: [(Str, [u8])] = [
+  ("data/state.0", first_unordered_file),
+  ("data/state.1", second_unordered_file),
+]
+
 fn play_unordered(scene: fn()) {
-  play_on([("data/state.0", first_unordered_file), ("data/state.1", second_unordered_file)], () => {
+  play_on(unordered_files, () => {
     choose_password("admin")
     scene()
   })
@@ -177,5 +182,14 @@ test "mail that an earlier release held up goes once, and in order" {
       kill()
       start([])
     }
+  })
+}
+
+test "a letter that an earlier release gave up on a week ago is sent after all" {
+  play_on(unordered_files, autostart: false, () => {
+    move_clock(24h * -44)
+    start([])
+    wait(1m)
+    expect news_of("Lighthouse", "ann") == ["Canceled"] and news_of("Lighthouse", "bo").is_empty()
   })
 }
