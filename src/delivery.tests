@@ -9,6 +9,7 @@ import ./deciding { cancel_now, confirm_now, reopen_now }
 import ./letters { Event, Story }
 import ./main { play, play_on }
 import ./relay { Mailroom, Relay, Trouble, subjects, switch_relay }
+import ./planning
 
 with scenarios, Relay = Mailroom()
 
@@ -85,6 +86,8 @@ test "a passenger who has since withdrawn isn't left with a letter that says the
 
 // ## Trying again
 
+const mailbox_full = Trouble.refuses("552 5.2.2 Mailbox full")
+
 // Returns the subjects of what Ann gets within an hour of the relay's coming back.
 fn after_canceling_in(outage: fn()) -> List<Text> {
   offer = four_of_five().offer
@@ -122,7 +125,7 @@ test "a cancellation is dropped once the bus would have left" {
 
 test "a full mailbox gets its letter once there's room, and holds up nobody else's" {
   play_with_relay(five => {
-    Relay.set_trouble("ann", :mailbox_full)
+    Relay.set_trouble("ann", mailbox_full)
     cancel_now(five.offer)
     wait(1s)
     for name in ["bo", "cy", "di", "ed"] { expect subjects(name) == ["Canceled"] }
@@ -134,9 +137,54 @@ test "a full mailbox gets its letter once there's room, and holds up nobody else
   })
 }
 
+test "no trouble loses a letter, however long it lasts" {
+  trouble = each(
+    Trouble.never_answers,
+    Trouble.refuses("421 4.3.2 Closing down"),
+    Trouble.refuses("450 4.7.1 Try later"),
+    Trouble.refuses("530 5.7.0 Sign in first"),
+    Trouble.refuses("550 5.1.1 No such user"),
+    Trouble.refuses("554 5.7.1 Looks like spam"),
+    Trouble.refuses("nonsense"),
+  )
+
+  play_with_relay(five => {
+    Relay.set_trouble("ann", trouble)
+    cancel_now(five.offer)
+    wait(24h * 80, jumps: 40)
+    Relay.set_trouble("ann", none)
+    wait(1h, jumps: 20)
+    expect subjects("ann") == ["Canceled"]
+  })
+}
+
+test "a relay that always takes minutes over an address is waited for" {
+  play_with_relay(five => {
+    Relay.set_trouble("ann", :always_slow(4m))
+    cancel_now(five.offer)
+    wait(1h)
+    expect subjects("ann") == ["Canceled"]
+  })
+}
+
+test "someone whose letters about many outings are all stuck holds up nobody else" {
+  play_with_relay(five => {
+    Relay.set_trouble("ann", :never_answers)
+    sue = secretary()
+    for _ in 0..40 {
+      _ = sue.send(Server.planning.post("UTC", five.offer.details))
+    }
+
+    wait(each(0s, 6m))
+    cancel_now(five.offer)
+    wait(1s)
+    expect subjects("bo").size == 41
+  })
+}
+
 // ## Any run of events, with any trouble at the relay
 
-const troubles: [Trouble?] = [none, some(:slow(20s)), some(:never_answers)]
+const troubles: [Trouble?] = [none, some(:slow(20s)), some(:never_answers), some(mailbox_full)]
 const pauses: [Duration] = [0s, 10s, 70s]
 
 table news_in(subject: Str) -> News {

@@ -6,7 +6,7 @@ import tasks
 import server/scenarios { kill, start, wait }
 
 // What the relay does when it's given an address. `:slow` is for the next letter only.
-pub type Trouble = slow(Duration) | never_answers | mailbox_full
+pub type Trouble = slow(Duration) | always_slow(Duration) | never_answers | refuses(Text)
 
 pub data Received { subject: Text, text: Text }
 
@@ -69,10 +69,10 @@ fn converse(client: net.Conn) {
     if command.strip_prefix("RCPT TO:<") is some(address) {
       name = address.cut('@').0
       match Relay.next_trouble(name) {
-        some(:slow(delay)) => _ = tasks.sleep(delay)
+        some(:slow(delay)) | some(:always_slow(delay)) => _ = tasks.sleep(delay)
         some(:never_answers) => continue
-        some(:mailbox_full) => {
-          client.add("552 5.2.2 Mailbox full\r\n")
+        some(:refuses(answer)) => {
+          client.add("{answer}\r\n")
           continue
         }
         none => {}
