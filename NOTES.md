@@ -29,6 +29,7 @@ The list:
 
 The mail:
 - The relay is never handed a member's older news of an outing after the newer. So once the mail has gone, their last letter about a coming outing isn't one that later news replaced.
+- A letter about an outing is tried until it's sent or dropped, even if the relay refuses it, and goes within an hour once the relay will take it.
 - One member's slow or refused mail holds up nobody else's.
 
 ## The queue, and who goes
@@ -77,5 +78,6 @@ The mail:
 - A change of seats isn't mailed, and nor is moving up, since people are told where they stand on confirming.
 - Mail that's held up is worded as it's sent. It's dropped if the bus has left, the member is out of the club or later news has overtaken it, but a change of plan still goes out after the list is confirmed.
 - A held-up reopening is dropped once the list is confirmed again, except for someone who was sent the first confirmation and isn't sent the second, as when they've withdrawn. They're told that it was confirmed without them.
+- Letters about an outing that an earlier release gave up on in the 30 days before the upgrade are tried again.
 - A bus costs at most $100,000, and has at most 500 seats. If the seats are left blank, there's no limit on how many go.
 - Admins can demote or remove each other.

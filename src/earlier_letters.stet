@@ -20,8 +20,10 @@ Letters is jobs.Queue {
 
 // Call this before serving, so that they're ahead of any new news.
 pub fn adopt() {
-  if database.jobs().count(Letters {}) == 0 { return }
+  queues = database.jobs()
+  if queues.count(Letters {}) + queues.count_given_up(Letters {}) == 0 { return }
   database.change(no_caller(), (db, tx) => {
+    Letters {}.retry_all_now(edit tx)  // This brings back those that were given up.
     for job in take_all(db, edit tx).sorted_by(it => it.added_at) {
       letters.enqueue(edit db, edit tx, job.value.outing_id, job.value.member_id, job.value.news)
     }

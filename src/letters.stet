@@ -58,7 +58,13 @@ pub fn send_all() {
   (mailer, site_url) = (mail_settings.mailer(), mail_settings.site_url()) catch _ { return }
 
   // One member can't take all the connections, and with `:exact` their failures slow nobody else.
-  options = jobs.Options { max_concurrent: 16, max_concurrent_per_owner: 1 }
+  options = jobs.Options {
+    max_concurrent: 16,
+    max_concurrent_per_owner: 1,
+    give_up: :not_ever,
+    try_timeout: mail.try_timeout,
+  }
+
   Deliveries {}.run(
     database,
     :exact,
@@ -106,8 +112,9 @@ fn strike_off(edit db: State, edit tx: Tx, delivery: Delivery, count: Size) {
   }
 }
 
+// No failure here gives up the job, since that would strand its backlog.
 fn send(mailer: Mailer, to: Str, subject: Str, text: Str) {
-  address = smtp.Address.parse_international(to) else fail jobs.give_up(error.other("bad address"))
+  address = smtp.Address.parse_international(to) else fail error.other("bad address")
   message = smtp.Mail {
     sender: smtp.Mailbox { name: "Club Outings", address: mailer.sender },
     to: [smtp.Mailbox { name: "", address }],
@@ -115,7 +122,9 @@ fn send(mailer: Mailer, to: Str, subject: Str, text: Str) {
     text,
   }
 
-  with mail.Transport = mailer.relay { jobs.require_sent(mail.try_send("", message)) }
+  verdict = mail.try_send_smtp(mailer.relay, "", message)
+  if verdict is :give_up(refusal, _) { fail refusal }
+  jobs.require_sent(verdict)
 }
 
 data Letter { member_id: Text, news: News, is_owed_reopening: Bool = false }
