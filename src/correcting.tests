@@ -5,16 +5,18 @@ import test_tabs { BrowserTab, css }
 import server/scenarios { anonymous, becomes_true, kill, start, wait }
 import ../share/money { Amount }
 import ./club {
-  Six, at_30, going, remove_member, secretary, six_for_four_seats, waiting, with_a_couple,
+  Five, Six, at_30, four_of_five, going, remove_member, secretary, six_for_four_seats, waiting,
+  with_a_couple,
 }
-import ./deciding { confirm_now, look_at, stage_of }
+import ./deciding { cancel_now, confirm_now, look_at, reopen_now, stage_of }
 import ./desk { column, open_desk, steps_in }
-import ./group { Conditions, at_most, only_with }
+import ./group { Conditions, at_most, only_with, plain }
 import ./letters { mail_after }
 import ./main { play }
 import ./people { invited }
 import ./replies { Offer }
 import ./upgrade { play_upgraded, saved_outing }
+import ./outing
 
 with scenarios
 
@@ -30,8 +32,6 @@ fn correction(offer: Offer, cost: Amount) -> ExportCall<()> {
 }
 
 pub fn correct(offer: Offer, cost: Amount) { secretary().send(correction(offer, cost)) }
-
-fn reopen(offer: Offer) { secretary().send(Server.deciding.reopen(look_at(offer))) }
 
 fn desk_of(offer: Offer) -> desk.Desk { secretary().send(Server.desk.overview(offer.outing_id)) }
 
@@ -99,7 +99,7 @@ test "a couple who were passed over still wait, and reopening keeps the new cost
     confirm_now(offer)
     correct(offer, 140)
     expect going(offer) == all_at("Ann Bo Cy Flo", "$35.00") and waiting(offer) == "1 Di, 2 Ed"
-    reopen(offer)
+    reopen_now(offer)
     expect stage_of(offer) is :open and desk_of(offer).summary.details.cost == 140
     expect going(offer) == all_at("Ann Bo Cy Flo", "$35.00")
   })
@@ -199,6 +199,72 @@ test "the limits of those who aren't going don't matter, and a lower cost lets n
   })
 }
 
+// ## Someone else could go
+
+// Four are confirmed at $30, and Ed is left out by his limit of $20.
+fn confirmed_without_ed() -> Five {
+  five = four_of_five()
+  five.ed.change_to(five.offer, :yes(at_most(20)))
+  confirm_now(five.offer)
+  five
+}
+
+fn expect_refusal_for(names: Str, offer: Offer, cost: Amount) {
+  expect_no_effect(offer, () => {
+    expect correct(offer, cost) fails e
+      and e.message.contains(", {names} would get a seat.")
+      and e.message.contains("Reopen")
+  })
+}
+
+test "a cost at which someone else could go is refused, to the cent" {
+  play(() => {
+    offer = confirmed_without_ed().offer
+    for cost in [Amount(80), Amount(100.04)] { expect_refusal_for("Ed", offer, cost) }
+    expect going(offer) == at_30("Ann Bo Cy Di")
+    correct(offer, 100.05)
+    expect going(offer) == "Ann $25.02, {all_at("Bo Cy Di", "$25.01")}"
+  })
+}
+
+test "someone who is out of the club, or was at the confirmation, doesn't stop a correction" {
+  play(() => {
+    Five { offer, ed, .. } = confirmed_without_ed()
+    remove_member(ed.id)
+    if each(false, true) {
+      reopen_now(offer)
+      confirm_now(offer)
+      secretary().send(Server.people.welcome_back(ed.id))
+    }
+
+    correct(offer, 80)
+    expect going(offer) == all_at("Ann Bo Cy Di", "$20.00")
+  })
+}
+
+test "a cost that would fill an empty seat takes reopening" {
+  play(() => {
+    Five { offer, di, .. } = four_of_five(seats: 4)
+    di.change_to(offer, :yes(at_most(25)))
+    confirm_now(offer)
+    expect_refusal_for("Di", offer, 100)
+    reopen_now(offer)
+    confirm_now(club.edited(offer, outing.Details { ..offer.details, cost: 100 }))
+    expect going(offer) == all_at("Ann Bo Cy Di", "$25.00")
+  })
+}
+
+test "someone who would only wait doesn't stop a correction, and doesn't join the waiting list" {
+  play(() => {
+    Five { offer, ann, ed, .. } = four_of_five(seats: 4)
+    ann.change_to(offer, :yes(at_most(25)))
+    ed.change_to(offer, :yes(plain()))
+    confirm_now(offer)
+    expect mail_after(["ann"], () => correct(offer, 100)) == [""]
+    expect going(offer) == all_at("Bo Cy Di Ed", "$25.00") and waiting(offer) == ""
+  })
+}
+
 // ## Refusals
 
 test "only a secretary corrects a cost" {
@@ -234,8 +300,8 @@ test "an outing that's open, is canceled or has left isn't corrected" {
     offer = confirmed_six().offer
     why = each("isn't confirmed", "has been canceled", "has passed")
     match why {
-      "isn't confirmed" => reopen(offer)
-      "has been canceled" => secretary().send(Server.deciding.cancel(look_at(offer)))
+      "isn't confirmed" => reopen_now(offer)
+      "has been canceled" => cancel_now(offer)
       else => wait(24h * 92)
     }
 
@@ -361,8 +427,8 @@ test "only a confirmed outing that hasn't left offers a correction" with test_ta
   play(() => {
     offer = confirmed_six().offer
     match each("open", "canceled", "over") {
-      "open" => reopen(offer)
-      "canceled" => secretary().send(Server.deciding.cancel(look_at(offer)))
+      "open" => reopen_now(offer)
+      "canceled" => cancel_now(offer)
       else => wait(24h * 92)
     }
 
@@ -430,7 +496,7 @@ test "those who were left out keep their reasons at a lower cost, until it's reo
       "4 people can go, at $22.50 each",
     ]
 
-    reopen(offer)
+    reopen_now(offer)
     confirm_now(offer)
     expect going(offer) == all_at("Ann Bo Cy Di Ed Flo", "$15.00")
     expect ed.notice(offer).first_cost == 90
