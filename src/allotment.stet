@@ -1,10 +1,10 @@
 // Works out who goes and who waits, in the three steps that NOTES.md gives.
 import ../share/money { Amount }
 import ./group { Group, Obstacle, Round, settle }
-import ./outing { Seats }
+import ./outing { Confirmation, Seats }
 import ./promises {
-  covers_price, is_best, leaves_nobody_out, is_fullest, rest_fit, has_to_wait, is_acceptable,
-  is_demand_without, is_in_order, is_right, is_right_without, suits_full_bus, works,
+  covers_price, has_all_who_could_go, is_best, leaves_nobody_out, is_fullest, rest_fit, has_to_wait,
+  is_acceptable, is_demand_without, is_in_order, is_right, is_right_without, suits_full_bus, works,
 }
 import ./queue { Queue, in_order }
 import ./seating { choose, is_closed_part, lines_up, passes_nobody_over, works_among }
@@ -123,7 +123,48 @@ pub fn allot_without(withdrawing: [Text], demand: Demand) -> Allotment {
   after
 }
 
+// Those who aren't on a confirmed list, but would get a seat if it were worked out again. Anyone
+// who was out of the club when it was confirmed isn't counted.
+pub fn kept_out(list: Confirmation, demand: Demand) -> List<Text> {
+  claim any counted: Demand { is_demand_without(list.former_members, counted, demand) }
+  claim every counted: Demand {
+    if is_demand_without(list.former_members, counted, demand) {
+      result.is_empty() == has_all_who_could_go(list.shares, counted)
+    }
+  }
+
+  yeses = demand.yeses.filter((id, _) => not list.former_members.has(id))
+  fewer = Demand { ..demand, yeses }
+  prove is_demand_without(list.former_members, fewer, demand)
+  again = allot(fewer)
+  missing = again.shares.keys().filter(id => not list.shares.has(id))
+  prove missing.is_empty() == every id, _ in again.shares { list.shares.has(id) }
+  prove every counted: Demand {
+    if is_demand_without(list.former_members, counted, demand) {
+      missing.is_empty() == has_all_who_could_go(list.shares, counted)
+    }
+  } by {
+    promises.right_carries_over(again.shares, again.waiting, fewer, counted)
+    right_list_has_all(again, list.shares, counted)
+  }
+
+  missing
+}
+
 // ## Lemmas
+
+proof fn right_list_has_all(right: Allotment, shares: Shares, demand: Demand) {
+  require is_right(right.shares, right.waiting, demand)
+  claim has_all_who_could_go(shares, demand) == every id, _ in right.shares { shares.has(id) }
+
+  prove every other: Allotment {
+    if is_right(other.shares, other.waiting, demand) {
+      every id: Text { other.shares.has(id) == right.shares.has(id) }
+    }
+  } by {
+    promises.only_one_is_right(other.shares, other.waiting, right.shares, right.waiting, demand)
+  }
+}
 
 proof fn are_those_who_remain(remaining: Shares, affording: Group, demand: Demand) {
   require is_fullest(remaining, affording, demand.cost)

@@ -9,7 +9,7 @@ import ./group { Group }
 import ./letters
 import ./outing { Confirmation, Details, Outing, Status }
 import ./promises {
-  are_saved_yeses, follows_from_replies, is_acceptable, is_ahead, is_saved_demand,
+  are_saved_yeses, follows_from_replies, is_acceptable, is_ahead, is_saved_demand, keeps_nobody_out,
 }
 import ./queue { Front, Queue, in_order, promote }
 import ./shares { Shares, split }
@@ -132,6 +132,9 @@ export mutation correct_cost(
   claim if succeeds {
     is_in_time and (is_same_cost or is_corrected(outing_id, cost, old db, db))
   }
+
+  // The new price keeps out nobody who could have had a seat.
+  claim if succeeds and not is_same_cost { keeps_nobody_out(cost, db, outing_id) }
 
   // A refusal, or the same cost, saves nothing and mails nobody.
   claim if fails or is_same_cost { identical(db, old db) and letters.announce never called }

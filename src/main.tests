@@ -6,7 +6,12 @@ import ./account { signed_in }  // so that stet eval has it
 pub fn play(scene: fn()) { play_on([], scene) }
 
 // The same, on a disk that starts with these files. `beside` is a fake service.
-pub fn play_on(files: [(Str, [u8])], beside: concurrent fn() = scenarios.no_service, autostart: Bool = true, scene: fn()) {
+pub fn play_on(
+  files: [(Str, [u8])],
+  beside: concurrent fn() = scenarios.no_service,
+  autostart: Bool = true,
+  scene: fn(),
+) {
   settings: [Str] = [
     "ADMIN_EMAIL=admin@example.com",
     "ADMIN_PASSWORD=a-password",

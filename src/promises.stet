@@ -167,6 +167,19 @@ pub spec fn is_right_without(
     }
 }
 
+// Nobody who would get a seat is missing from this list. So if everyone fits, nobody is missing who
+// is on any acceptable list.
+pub spec fn has_all_who_could_go(shares: Shares, demand: Demand) -> Bool {
+  has_all_who_would_be_seated = every right: Allotment {
+    if is_right(right.shares, right.waiting, demand) {
+      every id, _ in right.shares { shares.has(id) }
+    }
+  }
+
+  has_all_who_would_be_seated
+    and (not everyone_fits(demand) or leaves_nobody_out(shares, demand.yeses, demand.cost))
+}
+
 // ## Figures
 
 // The price that's shown is the largest share, and there's none for an empty list.
@@ -253,6 +266,32 @@ pub spec fn follows_from_replies(
 ) -> Bool {
   any demand: Demand {
     is_saved_demand(demand, db, outing_id, outing) and is_right(shares, waiting, demand)
+  }
+}
+
+// `demand` is what reopening this outing at `cost` would go by, without those in `absent`.
+pub spec fn is_demand_on_reopening(
+  demand: Demand,
+  db: State,
+  outing_id: Str,
+  cost: Amount,
+  absent: [Text],
+) -> Bool {
+  outing = db.outings.row(outing_id) else return false
+  demand.cost == cost and demand.seats == outing.details.seats and every id: Text {
+    demand.yeses.get(id) == (if absent.has(id) { none } else { saved_yes(db, outing_id, id) })
+      and (not demand.yeses.has(id)
+        or demand.queue.get(id) == saved_turn(db, outing_id, id, outing.front))
+  }
+}
+
+// At this cost, the confirmed list has everyone who could go. That doesn't count anyone who is out
+// of the club, or was when it was confirmed.
+pub spec fn keeps_nobody_out(cost: Amount, db: State, outing_id: Str) -> Bool {
+  db.outings.row(outing_id)?.status is some(:confirmed(list)) and every demand: Demand {
+    if is_demand_on_reopening(demand, db, outing_id, cost, list.former_members) {
+      has_all_who_could_go(list.shares, demand)
+    }
   }
 }
 

@@ -1,12 +1,12 @@
 // The tests that `State.rules` puts every change through. Each compares the State before a change
 // with the State after it.
 import server/private_rows
-import ./allotment { Demand, allot }
+import ./allotment { Demand, allot, kept_out }
 import ./group { Conditions, Group }
 import ./outing { Confirmation, Details, Outing }
 import ./promises {
   are_saved_yeses, everyone_fits, fits, is_demand_without, is_fullest, is_right, is_saved_demand,
-  leaves_nobody_out,
+  keeps_nobody_out, leaves_nobody_out,
 }
 import ./queue { Front, Queue }
 import ./reply { Reply }
@@ -251,6 +251,24 @@ fn has_the_right_people(demand: Demand, list: Confirmation) -> Bool {
   list.waiting == right.waiting
     and right.shares.all((id, _) => list.shares.has(id))
     and list.shares.all((id, _) => right.shares.has(id))
+}
+
+// The two rules above judge a list as it's confirmed, and this one judges it at each new cost.
+pub fn corrections_keep_nobody_out(before: State, after: State) -> Bool {
+  after.outings.all_changes(before.outings, (outing_id, old_outing, new_outing) => {
+    not (is_confirmed(old_outing) and is_confirmed(new_outing))
+      or is_still_complete(after, outing_id)
+  })
+}
+
+fn is_still_complete(db: State, outing_id: Str) -> Bool {
+  claim result
+    == (db.outings.row(outing_id) is some(saved)
+      and keeps_nobody_out(saved.details.cost, db, outing_id))
+
+  outing = db.outings.get(outing_id) else return false
+  :confirmed(list) = outing.status else return false
+  kept_out(list, current_demand(db, outing_id, outing)).is_empty()
 }
 
 fn current_demand(db: State, outing_id: Str, outing: Outing) -> Demand {

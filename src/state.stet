@@ -297,6 +297,12 @@ pub State is saved_state.Stored {
     )
     proved require kept_decisions
 
+    kept_corrections = tx.keeps_rule(
+      "a corrected cost keeps out nobody who could have had a seat",
+      rules.corrections_keep_nobody_out(before, after),
+    )
+    proved require kept_corrections
+
     kept_front = tx.keeps_rule(
       "only the passengers of a list that's being confirmed move to the front",
       rules.only_passengers_move_up(before, after),

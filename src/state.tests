@@ -346,6 +346,45 @@ test "a correction has to keep within limits, add up and be even" {
     == "no two shares differ by more than a cent"
 }
 
+test "a corrected cost keeps out nobody who could have had a seat" {
+  // At $104, Cy couldn't go, and so nor could Bo. At $100 they both could, if there are seats.
+  (cost, seats, is_fair) = each((Money(102), 4, true), (Money(100), 4, false), (Money(50), 2, true))
+  absence = each("never", "now", "then")
+  former_members: List<Text> = if absence == "then" { ["cy"] } else { [] }
+  first = Confirmation { shares: Map.of_pairs([("di", 52), ("ed", 52)]), former_members }
+  front = promote(Map(), ["di", "ed"], 6)
+  var before = with_replies(:open)
+  before.put_outing("1", Outing {
+    ..open_outing(),
+    details: gardens(104, seats),
+    status: :confirmed(first),
+    front,
+  })
+
+  if absence == "now" { before.departures.put("cy", Moment.epoch()) }
+
+  half = Money.units(cost.units / 2)
+  list = Confirmation {
+    ..first,
+    shares: Map.of_pairs([("di", half), ("ed", half)]),
+    first_cost: 104,
+  }
+
+  corrected = Outing {
+    ..open_outing(),
+    details: gardens(cost, seats),
+    status: :confirmed(list),
+    front,
+  }
+
+  expect broken_by(before, current => current.put_outing("1", corrected))
+    == if is_fair or absence != "never" {
+      none
+    } else {
+      some("a corrected cost keeps out nobody who could have had a seat")
+    }
+}
+
 test "a confirmed or canceled outing takes no replies" {
   expect broken_by(with_replies(:open), current => put_reply(edit current, "di", :no)) is none
   closed = with_replies(each(all_four(), :canceled))
