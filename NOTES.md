@@ -2,8 +2,7 @@
 
 ## Open questions
 - **Should someone who is welcomed back be mailed what they missed?** Nobody is mailed while they're out of the club, and welcoming them back sends nothing. So a passenger who was removed and has come back may still have "You're going" as their last letter. That's read as outside the rule on last letters, since the later news wasn't for them.
-- **Should a correction be able to take a passenger over their limit?** The ticket doesn't mention limits, and rule 1 says that they hold, so it's refused and the secretary is told whose. To charge that cost, she has to reopen, edit and confirm again.
-- **Should a lower cost let in someone who was left out over the price?** A correction never changes who is going, so they stay out, and aren't mailed, until the list is reopened. Rule 2 is therefore about a list as it's confirmed.
+- **Should a rise of a few cents be refused for the sake of the waiting list?** Four seats are full at $30, which is Ann's limit, and Ed is waiting. At $120.01, another passenger could pay the odd cent, but reopening would give Ann's seat to Ed. The rule for corrections doesn't ask whether the cost fell, so that's refused too.
 
 ## Rules that always hold
 Who may see and do what:
@@ -15,7 +14,7 @@ Who may see and do what:
 
 The list:
 1. Nobody is confirmed unless they're in the club, they said yes for that day and all their conditions hold: their companion is confirmed too, and their share is no more than their limit.
-2. If everyone who could go fits the bus, nobody is left out who could have gone. So two people who each need the other go together, and so does a longer ring. If they don't fit, nobody waits who could be in a group that works with all the passengers ahead of them in the queue. For a confirmed list, that's as things were when it was confirmed.
+2. If everyone who could go fits the bus, nobody is left out who could have gone. So two people who each need the other go together, and so does a longer ring. If they don't fit, nobody waits who could be in a group that works with all the passengers ahead of them in the queue. A list is held to that as it's confirmed. After a correction, the price keeps out nobody who could have had a seat.
 3. The shares add up to the bus's cost, to the cent, and no two differ by more than a cent.
 4. Only a member can give or change their own reply. Not even an admin can, and moving the day never rewrites it.
 5. Confirming fails if any reply, or the outing itself, has changed since the secretary saw the list. That includes a reply that was changed and changed back, and one whose member was removed or welcomed back.
@@ -48,6 +47,8 @@ The mail:
 - A secretary can correct a confirmed outing's cost until the bus leaves. She sees the new price each before she agrees. The passengers split the new cost, with the odd cents as on any list, and reopening keeps it.
 - Entering the same cost changes nothing.
 - It's refused if the outing has changed since she saw it, or if the passengers can't split the cost within their limits. By rule 11, it's also refused on a list that an earlier release left with a removed passenger. A refusal says why, changes nothing and mails nobody.
+- It's refused if reopening at that cost would seat someone who isn't a passenger, and the refusal names them and points to Reopen. That's worked out without anyone who is out of the club, or was when the list was confirmed, so they neither take a seat nor lower the price for another. Someone who would only wait doesn't stop it, and isn't added to the waiting list.
+- Who could go isn't judged again when someone leaves or comes back, or at an upgrade. It is at the next correction.
 - Each passenger whose share changed is mailed once, with what they now pay and that their place stands. Nobody else is. If that mail is held up, a later correction of their share replaces it, and reopening or canceling drops it.
 - Someone who was left out keeps the reason that they were given. If it was the price, they're told which cost that was at.
 - The desk's steps, and its count of who could go, use the corrected cost if that leads to the same list. Otherwise they use the cost that was confirmed, and the steps end with the correction. Previews always use the corrected cost, as reopening would.

@@ -17,6 +17,8 @@ import ./people { invited }
 import ./replies { Offer }
 import ./upgrade { play_upgraded, saved_outing }
 import ./outing
+import ./account
+import ./outings
 
 with scenarios
 
@@ -167,9 +169,9 @@ test "when corrections race with each other and with Reopen, just one of them ha
 
 // ## Limits
 
-// The same, but the first few of the passengers would pay no more than $30.
+// Four are confirmed with nobody waiting, and the first few would pay no more than $30.
 fn confirmed_with_limits(count: Int) -> Offer {
-  Six { offer, ann, bo, cy, di, .. } = six_for_four_seats()
+  Five { offer, ann, bo, cy, di, .. } = four_of_five(seats: 4)
   for it in [ann, bo, cy, di][..count] { it.change_to(offer, :yes(at_most(30))) }
   confirm_now(offer)
   offer
@@ -262,6 +264,42 @@ test "someone who would only wait doesn't stop a correction, and doesn't join th
     confirm_now(offer)
     expect mail_after(["ann"], () => correct(offer, 100)) == [""]
     expect going(offer) == all_at("Bo Cy Di Ed", "$25.00") and waiting(offer) == ""
+  })
+}
+
+test "someone who came back after the confirmation doesn't lower the price for another" {
+  play(() => {
+    Five { offer, di, ed, .. } = four_of_five()
+    ed.change_to(offer, :yes(at_most(20)))
+    remove_member(di.id)
+    confirm_now(offer)
+    secretary().send(Server.people.welcome_back(di.id))
+    correct(offer, 90)
+    expect going(offer) == at_30("Ann Bo Cy")
+    expect_refusal_for("Ed", offer, 80)
+  })
+}
+
+// With others waiting, a passenger's limit has to cover the odd cent too.
+test "even a higher cost is refused if reopening would give someone a passenger's seat" {
+  play(() => {
+    Six { offer, ann, bo, .. } = six_for_four_seats()
+    for it in [ann, bo] { it.change_to(offer, :yes(at_most(30))) }
+    confirm_now(offer)
+    expect_refusal_for("Ed, Flo", offer, 120.02)
+    expect correct(offer, 120.03) fails e and e.message.contains("over the limit set by Ann, Bo.")
+  })
+}
+
+test "the page says who would get a seat" with test_tabs {
+  play(() => {
+    tab = open_desk(confirmed_without_ed().offer)
+    enter_cost(tab, "80")
+    tab.click("Yes, correct it")
+    expect tab.has_text(
+      css("dialog[open]"),
+      "At $80.00, Ed would get a seat. To use that cost, press Reopen, edit the cost and confirm again.",
+    )
   })
 }
 
@@ -478,13 +516,17 @@ test "those who were left out keep their reasons at a lower cost, until it's reo
     ed.change_to(offer, :yes(Conditions { companion: copy flo.id, limit: 15 }))
     flo.change_to(offer, :yes(only_with(ed.id)))
     confirm_now(offer)
+    expect_refusal_for("Ed, Flo", offer, 90)
+    remove_member(flo.id)
     correct(offer, 90)
+    secretary().send(Server.people.welcome_back(flo.id))
     expect ed.open(offer).has_text(
       css(".your-place"),
       "When the list was confirmed, the bus cost $120.00, and your share would have been over your limit.",
     )
 
-    expect flo.notice(offer).summary.place == :left_out(:companion)
+    expect account.signed_in("flo").send(Server.outings.one(offer.outing_id)).summary.place
+      == :left_out(:companion)
     expect steps_in(open_desk(offer), ".reasoning") == [
       "6 people said yes",
       "With 6 people, it's $20.00 each",

@@ -4,7 +4,7 @@ import server/backend { Staff, Tx }
 import ../share/money { Amount, Money, dollars }
 import ./access
 import ./account { name_of }
-import ./allotment { Demand }
+import ./allotment { Demand, kept_out }
 import ./group { Group }
 import ./letters
 import ./outing { Confirmation, Details, Outing, Status }
@@ -147,8 +147,10 @@ export mutation correct_cost(
     }
   }
 
-  // It's accepted if there's any way for the same passengers to split the cost.
-  claim if is_in_time and (is_same_cost or can_be_split(outing_id, cost, old db)) { succeeds }
+  // It's accepted if there's any way for the same passengers to split the cost, and nobody else
+  // could go.
+  spec is_fair = can_be_split(outing_id, cost, old db) and keeps_nobody_out(cost, old db, outing_id)
+  claim if is_in_time and (is_same_cost or is_fair) { succeeds }
 
   outing = as_seen(db, staff, seen, tx.now)
   :confirmed(list) = outing.status
@@ -160,8 +162,15 @@ export mutation correct_cost(
     panic("no release has confirmed an empty or an overfull bus")
   }
 
-  yeses = access.tally(db, staff, id, outing).current.yeses
-  shares = split_again(db, list.shares, yeses, cost)
+  demand = Demand { ..access.tally(db, staff, id, outing).current, cost }
+  shares = split_again(db, list.shares, demand.yeses, cost)
+  missing = kept_out(list, demand)
+  if not missing.is_empty() {
+    fail calls.invalid(
+      "At {dollars(cost)}, {names_of(db, missing)} would get a seat. To use that cost, press Reopen, edit the cost and confirm again."
+    )
+  }
+
   db.put_outing(id, Outing {
     ..outing,
     details: Details { ..outing.details, cost },
@@ -208,7 +217,7 @@ fn split_again(db: State, passengers: Shares, yeses: Group, cost: Amount) -> Sha
 
   unwilling = going.filter((_, conditions) => conditions.obstacle(going, cost) is not none)
   if not unwilling.is_empty() {
-    names = unwilling.keys().map(id => name_of(db, id)).sorted().join(", ")
+    names = names_of(db, unwilling.keys())
     fail calls.invalid(
       "At {dollars(cost)}, a share would be over the limit set by {names}. To charge that much, reopen the list and edit the cost."
     )
@@ -216,6 +225,8 @@ fn split_again(db: State, passengers: Shares, yeses: Group, cost: Amount) -> Sha
 
   split(going, cost)
 }
+
+fn names_of(db: State, ids: [Text]) -> Text { ids.map(id => name_of(db, id)).sorted().join(", ") }
 
 spec fn are_same_people(one: Shares, other: Shares) -> Bool {
   every id: Text { one.has(id) == other.has(id) }

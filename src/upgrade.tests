@@ -7,6 +7,7 @@
 import server/scenarios { Checkpoint, anonymous, checkpoint, kill, move_clock, start, wait }
 import ./account { mailed_code, signed_in }
 import ./club { Member, at_30, edited, going, moved, secretary, waiting, with_seats }
+import ./correcting { correct }
 import ./deciding { confirm_now, look_at, stage_of }
 import ./desk
 import ./group { at_most, plain }
@@ -191,5 +192,15 @@ test "a letter that an earlier release gave up on a week ago is sent after all" 
     start([])
     wait(1m)
     expect news_of("Lighthouse", "ann") == ["Canceled"] and news_of("Lighthouse", "bo").is_empty()
+  })
+}
+
+test "a list that an earlier release corrected to leave someone out stays, until its next change" {
+  play_unordered(() => {
+    offer = saved_outing("Gardens")
+    expect correct(offer, 59) fails e and e.message.contains("Pat O'Neil would get a seat.")
+    expect going(offer) == at_30("Ann Bo")
+    correct(offer, 80)
+    expect going(offer) == "Ann $40.00, Bo $40.00"
   })
 }
