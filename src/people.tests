@@ -2,7 +2,10 @@ import calls { Edit, Seen }
 import test_tabs { css, open_tab }
 import server/scenarios { TestClient, anonymous, checkpoint, kill, start, wait }
 import ./account { mailed_code, signed_in }
-import ./club { member, post, removal_call, remove_member, reply_call, replying, secretary }
+import ./club {
+  Five, Member, four_of_five, going, member, post, removal_call, remove_member, reply_call,
+  replying, secretary,
+}
 import ./deciding { confirm_now, look_at }
 import ./desk { column, open_desk }
 import ./group { only_with, plain }
@@ -98,6 +101,37 @@ test "inviting the same person again sends a link that works" with scenarios {
     wait(24h * 8)
     (ann, _) = invited(each("Ann Lee", "ann  lee"))
     expect ann.send(Server.account.my_name()) == "Ann Lee"
+  })
+}
+
+// ## A mistyped address
+
+test "a companion whose address is corrected is still the one who was named"
+    with scenarios, test_tabs {
+  play(() => {
+    (Five { offer, ann, .. }, sue, since) = (four_of_five(), secretary(), checkpoint())
+    sue.send(Server.people.invite("Harold", "harlod@example.com", :member))
+    (id, first_code) = (id_of(sue, "harlod"), mailed_code("harlod", since))
+    ann.change_to(offer, :yes(only_with(id)))
+
+    tab = sue.open_tab("/people")
+    tab.click("Manage Harold")
+    tab.click("Correct the address")
+    tab.type("Email for Harold", "bo@example.com")
+    tab.click("Send a new link")
+    expect tab.has_text(css("dialog[open]"), "Someone else has that address.")
+    tab.type("Email for Harold", "harold@example.com")
+    tab.click("Send a new link")
+    expect tab.count(css("dialog[open]")) == 0 and tab.is_visible("harold@example.com")
+
+    expect anonymous().send(Server.reset.set_password(first_code, "a-password")) fails e
+      and e.code == "bad_code"
+    anonymous().send(Server.reset.set_password(mailed_code("harold", since), "a-password"))
+    Member { client: signed_in("harold"), id }.change_to(offer, :yes(plain()))
+    expect going(offer) == "Ann $24.00, Bo $24.00, Cy $24.00, Di $24.00, Harold $24.00"
+    tab.reload()
+    tab.click("Manage Harold")
+    expect tab.is_visible("Remove from the club") and not tab.is_visible("Correct the address")
   })
 }
 
