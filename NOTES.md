@@ -11,6 +11,7 @@ Who may see and do what:
 - A member's reply is shown only to them and the secretaries. All that a member is told from the others' replies is who is going, their own share or their own number on the waiting list, confirmed or not, who has named them as a companion, and what their own withdrawal would do. The list is visible before it's confirmed, even though a limit can be guessed by watching who leaves it as the price moves.
 - A secretary is a member who also sees every reply. She posts, edits, confirms, reopens and cancels outings, corrects their cost, and invites and removes members.
 - An admin is a secretary who also gives out roles.
+- Nobody else can change the address of someone who has accepted their invitation, not even an admin.
 
 The list:
 1. Nobody is confirmed unless they're in the club, they said yes for that day and all their conditions hold: their companion is confirmed too, and their share is no more than their limit.
@@ -75,6 +76,7 @@ The mail:
 - The desk of a canceled or never-confirmed outing isn't frozen. It has no saved list, so it works one out from today's members.
 - No two members have the same name, since companions are chosen by name. Case, spacing and invisible characters make no difference, and a name that's wholly invisible is refused. An admin who is added by ADMIN_EMAIL starts as "Admin", or "Admin 2" and so on if that's taken.
 - Each member needs an email address of their own, so a couple can't share one, and someone who has none can't be on a list. Inviting an address again sends a new link to the same person, and is refused under another name. Once a member has a name, only they can change it.
+- Whoever may withdraw an invitation may correct its address, under Members: a secretary for an invited member, and an admin for anyone. It stays the same person, with the same name, role and standing, so whoever named them still has. The old link stops working, and a new one is sent, even if the address is the same. An address that's invalid is refused, and so is one that belongs to another member, a former member or another invitation.
 - Every member is emailed when an outing is posted or canceled, or its destination, day, time, meeting place or cost is edited. A change of plan says whether their own reply stands, and asks again only those whose reply is for another day. Those who said yes for that day are emailed when it's confirmed or reopened. Someone who hasn't accepted their invitation gets none of these.
 - A change of seats isn't mailed, and nor is moving up, since people are told where they stand on confirming.
 - Mail that's held up is worded as it's sent. It's dropped if the bus has left, the member is out of the club or later news has overtaken it, but a change of plan still goes out after the list is confirmed.

@@ -121,6 +121,7 @@ test "a member can't tell who else is waiting" with scenarios {
 const only_for_admins = """
   /_calls/people/* except /_calls/people/list /_calls/people/invite /_calls/people/withdraw
   /_calls/people/removal /_calls/people/remove /_calls/people/welcome_back
+  /_calls/people/correct_address
   """
 
 // This is called for each of two users, on one server. If the test can't make an export work, it

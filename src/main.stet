@@ -10,6 +10,7 @@ import server/compression
 import server/config
 import server/earlier_pages
 import server/http
+import server/members
 import server/private_rows
 import server/saved_state
 import ./access
@@ -36,6 +37,9 @@ claim never uses access.reply_stands except [letters.send_all]
 
 // Only these tell a member what the others' replies come to, and privacy.stet has a proof for each.
 claim never uses access.standing except [outings.one, outings.upcoming, outings.past]
+
+// This changes an email address, and is proved to be used only on an invitation that's unaccepted.
+claim never uses members.set_name except [people.readdress]
 
 fn main() {
   system.private_file_modes()  // so that this machine's other users can't read what it saves

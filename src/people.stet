@@ -2,9 +2,10 @@
 // admins can also demote or disable each other. Nobody can change their own, so an admin is always
 // left.
 //
-// Nothing here sets a password or an address, since whoever can do that can sign in as anyone, and
-// read what's private to them. People choose their own passwords, by a link that's mailed to them.
-import calls { Seen }
+// Nothing here sets a password, or the address of someone who has joined, since whoever can do that
+// can sign in as them, and read what's private to them. People choose their own passwords, by a
+// link that's mailed to them.
+import calls { Edit, Seen }
 import time
 import server/backend { After, Now, Staff, Tx }
 import server/members
@@ -91,6 +92,53 @@ Invitation is backend.Change {
       )
     }
   }
+}
+
+// Moves an invitation to another address. It keeps its id, so whoever named that person still has.
+export mutation correct_address(_: Staff, id: Text, change: Edit<Text>) -> After<NewAddress, Text> {
+  account_mail.check_can_send()
+  After(NewAddress { id, change })
+}
+
+data NewAddress { id: Text, change: Edit<Text> }
+
+NewAddress is backend.Change {
+  fn save(self, staff: Staff, edit _db: State, edit tx: Tx) -> Text {
+    readdress(edit tx, staff, @id, @change)
+  }
+}
+
+pub fn readdress(edit tx: Tx, staff: Staff, id: Str, change: Edit<Text>) -> Text {
+  claim before members.set_name(_, member_id, _, _, _) {
+    (old tx).members.get(member_id)?.invited == true
+  }
+
+  invitee = tx.members.get(id) else fail calls.not_found("There's no such invitation.")
+  if not invitee.invited {
+    fail calls.invalid("They've accepted their invitation, so their address can't be changed.")
+  }
+
+  email = change.over(invitee.name)
+
+  // One admin may demote another, but can only change the address of someone of a lower rank.
+  permission = members.as_staff(staff)
+  is_admin = invitee.role == Role.admin.rank()
+  if is_admin {
+    members.set_role(edit tx, id, Role.member.rank(), permission, database)
+  }
+
+  members.set_name(edit tx, id, email, permission, database) catch e {
+    if e.client_code() == "taken" { fail calls.invalid("Someone else has that address.") }
+    if e.client_code() == "bad_name" { fail calls.invalid("Enter an email address.") }
+    fail e
+  }
+
+  if is_admin {
+    members.set_role(edit tx, id, invitee.role, permission, database)
+  }
+
+  password_reset.queue_code(edit tx, id, database)
+  email
 }
 
 // Removes someone who hasn't accepted, which ends their link and frees their address.

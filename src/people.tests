@@ -1,6 +1,7 @@
-import calls { Edit, Seen }
+import calls { Edit, ExportCall, Seen }
+import tasks
 import test_tabs { css, open_tab }
-import server/scenarios { TestClient, anonymous, checkpoint, kill, start, wait }
+import server/scenarios { TestClient, anonymous, checkpoint, kill, set_peer, start, wait }
 import ./account { mailed_code, signed_in }
 import ./club {
   Five, Member, four_of_five, going, member, post, removal_call, remove_member, reply_call,
@@ -124,14 +125,162 @@ test "a companion whose address is corrected is still the one who was named"
     tab.click("Send a new link")
     expect tab.count(css("dialog[open]")) == 0 and tab.is_visible("harold@example.com")
 
-    expect anonymous().send(Server.reset.set_password(first_code, "a-password")) fails e
-      and e.code == "bad_code"
-    anonymous().send(Server.reset.set_password(mailed_code("harold", since), "a-password"))
+    expect accept(first_code) fails e and e.code == "bad-link"
+    accept(mailed_code("harold", since))
     Member { client: signed_in("harold"), id }.change_to(offer, :yes(plain()))
     expect going(offer) == "Ann $24.00, Bo $24.00, Cy $24.00, Di $24.00, Harold $24.00"
     tab.reload()
     tab.click("Manage Harold")
     expect tab.is_visible("Remove from the club") and not tab.is_visible("Correct the address")
+  })
+}
+
+// Returns Harold's id, and the code that went to the wrong address.
+fn mistyped(role: Role = :member) -> (Text, Text) {
+  (sue, since) = (secretary(), checkpoint())
+  sue.send(Server.people.invite("Harold", "harlod@example.com", role))
+  (id_of(sue, "harlod"), mailed_code("harlod", since))
+}
+
+fn correction(
+  id: Str,
+  email: Str = "harold@example.com",
+  was: Str = "harlod@example.com",
+) -> ExportCall<Text> {
+  Server.people.correct_address(id, Edit<Text>.of(was, email))
+}
+
+fn accept(code: Str) {
+  anonymous().send(Server.reset.set_password(code, "a-password"))
+}
+
+fn listed(id: Str) -> Person {
+  secretary().send(Server.people.list()).first_where(it => it.id == id) else panic("not listed")
+}
+
+test "just those who may withdraw an invitation may correct it, and only its address changes"
+    with scenarios {
+  play(() => {
+    (own_role, role) =
+      (each(Role.member, Role.secretary, Role.admin), each(Role.member, Role.secretary, Role.admin))
+    ((caller, _), (id, _)) = (invited("Sue", own_role), mistyped(role))
+    before = listed(id)
+    if own_role is :admin or (own_role is :secretary and role is :member) {
+      expect caller.send(correction(id)) == "harold@example.com"
+      expect listed(id) == Person { ..before, email: "harold@example.com" }
+      caller.send(Server.people.withdraw(id))
+    } else {
+      expect caller.send(correction(id)) fails e and e.kind is :forbidden
+      expect caller.send(Server.people.withdraw(id)) fails e and e.kind is :forbidden
+      expect listed(id) == before
+    }
+  })
+}
+
+test "an address that's invalid or someone else's is refused, and the first link still works"
+    with scenarios {
+  play(() => {
+    ((id, code), sue) = (mistyped(), secretary())
+    remove_member(member("bo").id)
+    sue.send(Server.people.invite("Cy", "cy@example.com", :member))
+    for email in ["", "harold", "a b@example.com", "a@example.com\r\nBcc: b@example.com"] {
+      expect sue.send(correction(id, email)) fails e and e.message == "Enter an email address."
+    }
+
+    for email in ["ADMIN@example.com", "bo@example.com", "cy@example.com"] {
+      expect sue.send(correction(id, email)) fails e
+        and e.message == "Someone else has that address."
+    }
+
+    accept(code)
+  })
+}
+
+test "nobody corrects the address of someone who has accepted, even once they've left"
+    with scenarios {
+  play(() => {
+    ((id, code), admin) = (mistyped(), secretary())
+    accept(code)
+    if each(false, true) { remove_member(id) }
+    expect admin.send(correction(id)) fails e and e.message.starts_with("They've accepted")
+    expect listed(id).email == "harlod@example.com"
+  })
+}
+
+test "when accepting races with a correction, just one of them happens" with scenarios {
+  play(() => {
+    ((id, code), sue) = (mistyped(), secretary())
+    rivals = [
+      sue.new_call(correction(id)),
+      anonymous().new_call(Server.reset.set_password(code, "a-password")),
+    ]
+    simulate(only: [], () => {
+      [is_corrected, has_accepted] =
+        tasks.map(rivals, call => call.send().status() < 300) else never
+      harold = listed(id)
+      expect is_corrected != has_accepted and harold.is_invited == is_corrected
+      expect (harold.email == "harold@example.com") == is_corrected
+    })
+  })
+}
+
+test "a correction from a screen that shows an older address is refused" with scenarios {
+  play(() => {
+    (id, _) = mistyped()
+    _ = secretary().send(correction(id))
+    expect secretary().send(correction(id, "hal@example.com")) fails e
+      and e.code == "changed_elsewhere"
+  })
+}
+
+test "a corrected invitation can be sent again, and its first address is free" with scenarios {
+  play(() => {
+    (id, _) = mistyped()
+    wait(24h * 8)
+    _ = secretary().send(correction(id))
+    wait(1h)
+    since = checkpoint()
+    if each(false, true) {
+      anonymous().send(Server.reset.send_link("harold@example.com"))
+    } else {
+      secretary().send(Server.people.invite("Harold", "harold@example.com", :member))
+    }
+
+    accept(mailed_code("harold", since))
+    expect not listed(id).is_invited and invited("Harlod").1 != id
+  })
+}
+
+test "an invitation that was held up goes only to the corrected address" with scenarios {
+  play(() => {
+    (sue, since) = (secretary(), checkpoint())
+    set_peer("smtp", :down, optional: true)
+    sue.send(Server.people.invite("Harold", "harlod@example.com", :member))
+    _ = sue.send(correction(id_of(sue, "harlod")))
+    set_peer("smtp", :ok)
+    wait(1h)
+    expect since.outgoing_calls("MAIL").size == 1
+    accept(mailed_code("harold", since))
+  })
+}
+
+test "leaving the address as it is sends a new link too" with scenarios, test_tabs {
+  play(() => {
+    ((_, code), since) = (mistyped(), checkpoint())
+    tab = secretary().open_tab("/people")
+    for button in ["Manage Harold", "Correct the address", "Send a new link"] { tab.click(button) }
+    expect accept(code) fails e and e.code == "bad-link"
+    accept(mailed_code("harlod", since))
+  })
+}
+
+test "a correction doesn't bring back someone who was removed before they accepted" with scenarios {
+  play(() => {
+    (id, _) = mistyped()
+    remove_member(id)
+    before = listed(id)
+    _ = secretary().send(correction(id))
+    expect listed(id) == Person { ..before, email: "harold@example.com" }
   })
 }
 

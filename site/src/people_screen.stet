@@ -2,6 +2,7 @@
 // page.
 import avatar { Avatar }
 import calls { Seen }
+import editing { Draft }
 import icons { Icon }
 import locale
 import widgets/dialog
@@ -74,6 +75,8 @@ view PersonRow(person: Person, is_admin: Bool) {
 }
 
 view PersonMenu(person: Person, is_admin: Bool) {
+  var is_correcting = false
+
   fn remove() {
     removal = await Server.people.removal(person.id)
     is_sure = await dialog.confirm(
@@ -100,11 +103,49 @@ view PersonMenu(person: Person, is_admin: Bool) {
       <MenuItem on.click={await remove()}>"Remove from the club"</MenuItem>
     }
     if person.is_invited {
+      <MenuItem on.click={@is_correcting = true}>"Correct the address"</MenuItem>
       <MenuItem on.click={await Server.people.withdraw(person.id)}>
         "Withdraw the invitation"
       </MenuItem>
     }
   </Menu>
+  if @is_correcting {
+    <AddressDialog person={person} on.close={@is_correcting = false}/>
+  }
+}
+
+view AddressDialog(person: Person, on.close) {
+  var draft = Draft.of(person.email)
+
+  <dialog.Dialog aria-label="Correct the address" on.close={on.close()}>
+    <form
+      edits={edit @draft}
+      key={person.id}
+      on.submit={
+        await Server.people.correct_address(person.id, form)
+        toasts.show("The invitation is on its way.", kind: :success)
+        await on.close()
+      }
+    >
+      <hgroup>
+        <h2>"Correct the address"</h2>
+        <p>
+          "The old link will stop working. Anyone who has named {person.name} as a companion needn't reply again."
+        </p>
+      </hgroup>
+      <Field
+        label="Email for {person.name}"
+        value={edit @draft}
+        type="email"
+        required
+        autocomplete="off"
+      />
+      <footer>
+        <button class="primary">"Send a new link"</button>
+        <button type="button" on.click={on.close()}>"Leave it"</button>
+      </footer>
+    </form>
+  </dialog.Dialog>
 }
 
 fn reopenings(removal: Removal) -> Text {
