@@ -111,3 +111,28 @@ test "a name that shows as nothing is refused" with scenarios {
       and e.message == "Enter a name that can be read."
   })
 }
+
+test "a blank Braille pattern or a control character doesn't make a name" with scenarios {
+  play(() => {
+    (_, bo) = (joined("Ann"), joined("Bo"))
+    for twin in [UserName("Ann\u{2800}"), UserName("Ann\u{1}")] {
+      expect bo.send(Server.account.rename(Edit.of("Bo", twin))) fails e
+        and e.message == name_is_taken
+    }
+
+    expect bo.send(Server.account.rename(Edit.of("Bo", "\u{2800}"))) fails e
+      and e.message == "Enter a name that can be read."
+  })
+}
+
+test "another apostrophe doesn't make another name, but another alphabet does" with scenarios {
+  play(() => {
+    (_, _, bo) = (joined("Anna"), joined("Pat O'Neil"), joined("Bo"))
+    expect bo.send(Server.account.rename(Edit.of("Bo", "Pat O’Neil"))) fails e
+      and e.message == name_is_taken
+    inviting = Server.people.invite("Pat O’Neil", "patsy@example.com", :member)
+    expect signed_in("admin").send(inviting) fails e and e.message == name_is_taken
+    expect bo.send(Server.account.rename(Edit.of("Bo", "Zoë"))) == "Zoë"
+    expect bo.send(Server.account.rename(Edit.of("Zoë", "Анна"))) == "Анна"
+  })
+}
