@@ -74,7 +74,7 @@ The mail:
 - When a member is removed from the club, their replies stop counting, and count again if they're welcomed back. Welcoming them back confirms nothing and reopens nothing.
 - Removing a member reopens every confirmed outing on which they're a passenger and whose bus hasn't left, in the same change and with Reopen's mail, which they don't get. The secretary is first shown those outings, and the removal is refused if they've changed by the time that she agrees. Any other confirmed list stays as it is, but its previews count today's members, since it would have to be reopened for anyone to withdraw.
 - The desk of a canceled or never-confirmed outing isn't frozen. It has no saved list, so it works one out from today's members.
-- No two members have the same name, since companions are chosen by name. Case, spacing and invisible characters make no difference, and a name that's wholly invisible is refused. An admin who is added by ADMIN_EMAIL starts as "Admin", or "Admin 2" and so on if that's taken.
+- No two members have the same name, since companions are chosen by name. Case, spacing and invisible characters make no difference, and a name that's wholly invisible is refused. The blank Braille pattern, U+2800, counts as a space, a control character that isn't a space is invisible, and ', ‘, ’ and ʼ are one apostrophe. A name that's already saved keeps working, even if it would be refused today. An admin who is added by ADMIN_EMAIL starts as "Admin", or "Admin 2" and so on if that's taken.
 - Each member needs an email address of their own, so a couple can't share one, and someone who has none can't be on a list. Inviting an address again sends a new link to the same person, and is refused under another name. Once a member has a name, only they can change it.
 - Whoever may withdraw an invitation may correct its address, under Members: a secretary for an invited member, and an admin for anyone. It stays the same person, with the same name, role and standing, so whoever named them still has. The old link stops working, and a new one is sent, even if the address is the same. An address that's invalid is refused, and so is one that belongs to another member, a former member or another invitation.
 - Every member is emailed when an outing is posted or canceled, or its destination, day, time, meeting place or cost is edited. A change of plan says whether their own reply stands, and asks again only those whose reply is for another day. Those who said yes for that day are emailed when it's confirmed or reopened. Someone who hasn't accepted their invitation gets none of these.

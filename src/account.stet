@@ -23,6 +23,8 @@ const name_is_taken = "Another member has that name. Add an initial or a nicknam
 
 // Companions are chosen by name, so no two members may share one.
 pub fn set_name(edit db: State, user_id: Str, name: UserName) {
+  // An earlier release may have saved a name that would be refused today.
+  if db.names.get(user_id) == name { return }
   if is_same_name(name, "") { fail calls.invalid("Enter a name that can be read.") }
   if db.is_anothers_name(user_id, name) { fail calls.invalid(name_is_taken) }
   db.names.put(user_id, name)

@@ -4,6 +4,7 @@
 // - Gardens is open, and has the replies of `party_of_four`. It was then moved from May 25 to
 //   June 1.
 // - Lighthouse is confirmed for Ann, Cy, Di and Ed, who all said a plain yes. Ed was then removed.
+import calls { Edit }
 import server/scenarios { Checkpoint, anonymous, checkpoint, kill, move_clock, start, wait }
 import ./account { mailed_code, signed_in }
 import ./club { Member, at_30, edited, going, moved, secretary, waiting, with_seats }
@@ -202,5 +203,24 @@ test "a list that an earlier release corrected to leave someone out stays, until
     expect going(offer) == at_30("Ann Bo")
     correct(offer, 80)
     expect going(offer) == "Ann $40.00, Bo $40.00"
+  })
+}
+
+test "members whose saved names would be refused today can reply, keep them or take others" {
+  play_unordered(() => {
+    offer = club.post(outing.gardens(cost: 90))
+    members = [saved_member("pat"), saved_member("patsy"), saved_member("cy")]
+    for it in members { it.change_to(offer, :yes(plain())) }
+    expect going(offer) == "Pat O'Neil $30.00, Pat O’Neil $30.00, \u{2800} $30.00"
+
+    saved: [account.UserName] = ["Pat O'Neil", "Pat O’Neil", "\u{2800}"]
+    others: [account.UserName] = ["Pat", "Patsy", "Cy"]
+    for names in [saved, others] {
+      for index, it in members {
+        _ = it.client.send(Server.account.rename(Edit.of(saved[index], names[index])))
+      }
+    }
+
+    expect going(offer) == at_30("Cy Pat Patsy")
   })
 }
