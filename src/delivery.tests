@@ -137,7 +137,7 @@ test "a full mailbox gets its letter once there's room, and holds up nobody else
   })
 }
 
-test "no trouble loses a letter, however long it lasts" {
+test "no trouble loses a letter, however long it lasts, or holds up another member's" {
   trouble = each(
     Trouble.never_answers,
     Trouble.refuses("421 4.3.2 Closing down"),
@@ -151,10 +151,17 @@ test "no trouble loses a letter, however long it lasts" {
   play_with_relay(five => {
     Relay.set_trouble("ann", trouble)
     cancel_now(five.offer)
-    wait(24h * 80, jumps: 40)
+    for pause in [10s, 5m, 20m, 24h * 80] {
+      wait(pause, jumps: 40)
+      Relay.empty_inboxes()
+      _ = club.post(five.offer.details)
+      wait(1s)
+      expect subjects("ed") == ["New outing"]
+    }
+
     Relay.set_trouble("ann", none)
     wait(1h, jumps: 20)
-    expect subjects("ann") == ["Canceled"]
+    expect subjects("ann").sorted() == [Text("Canceled")] + List.filled(4, Text("New outing"))
   })
 }
 
@@ -179,6 +186,39 @@ test "someone whose letters about many outings are all stuck holds up nobody els
     cancel_now(five.offer)
     wait(1s)
     expect subjects("bo").size == 41
+    wait(24h)
+    Relay.set_trouble("ann", none)
+    wait(1h)
+    expect subjects("ann").size == 41
+  })
+}
+
+test "after an outage, one member's stall doesn't hold up the rest" {
+  (names, stalled) = (["admin", "ann", "bo", "cy", "di", "ed"], each(0..6))
+  play_with_relay(five => {
+    Relay.limit_connections(0)
+    cancel_now(five.offer)
+    wait(each(10s, 24h))
+    Relay.set_trouble(names[stalled], :never_answers)
+    Relay.limit_connections(none)
+    _ = club.post(five.offer.details)
+    wait(5s)
+    expect names.count(name => subjects(name).has("New outing")) == 5
+  })
+}
+
+test "a relay that takes one connection at a time is kept busy" {
+  play_with_relay(five => {
+    names = ["admin", "ann", "bo", "cy", "di", "ed"]
+    Relay.limit_connections(1)
+    for name in names { Relay.set_trouble(name, :always_slow(1s)) }
+    sue = secretary()
+    for _ in 0..40 {
+      _ = sue.send(Server.planning.post("UTC", five.offer.details))
+    }
+
+    wait(10m)  // It has four minutes' work.
+    expect names.map(name => subjects(name).size) == List.filled(6, 40)
   })
 }
 

@@ -57,7 +57,7 @@ pub fn enqueue(edit db: State, edit tx: Tx, outing_id: Str, member_id: Str, news
 pub fn send_all() {
   (mailer, site_url) = (mail_settings.mailer(), mail_settings.site_url()) catch _ { return }
 
-  // One member can't take all the connections, and with `:exact` their failures slow nobody else.
+  // Each member is paced on their own, so one who stalls or is refused slows nobody else.
   options = jobs.Options {
     max_concurrent: 16,
     max_concurrent_per_owner: 1,
@@ -67,7 +67,7 @@ pub fn send_all() {
 
   Deliveries {}.run(
     database,
-    :exact,
+    :peer_per_owner,
     job => send_next(mailer, site_url, job.value),
     strike_off,
     options: options,

@@ -10,13 +10,15 @@ pub type Trouble = slow(Duration) | always_slow(Duration) | never_answers | refu
 
 pub data Received { subject: Text, text: Text }
 
-// Both are by the part of the address before its @.
+// The maps are by the part of the address before its @.
 pub type Mailroom {
   troubles: Map<Text, Trouble> = Map(),
   inboxes: Map<Text, List<Received>> = Map(),
+  connections: Int = 0,
+  max_connections: Int? = none,
 }
 
-pub shared port Relay = Mailroom { set_trouble, next_trouble, accept, inbox, empty_inboxes }
+pub shared port Relay = Mailroom { set_trouble, next_trouble, accept, inbox, empty_inboxes, limit_connections, connect, disconnect }
 
 pub fn Mailroom.new() -> Mailroom { Mailroom {} }
 
@@ -41,6 +43,17 @@ pub fn Mailroom.inbox(self, name: Str) -> List<Received> { @inboxes.get(name) el
 
 pub fn Mailroom.empty_inboxes(edit self) { @inboxes = Map() }
 
+pub fn Mailroom.limit_connections(edit self, most: Int?) { @max_connections = most }
+
+// Returns whether there's room for it.
+pub fn Mailroom.connect(edit self) -> Bool {
+  if @max_connections is some(most) and @connections >= most { return false }
+  @connections += 1
+  true
+}
+
+pub fn Mailroom.disconnect(edit self) { @connections -= 1 }
+
 // These leave out the outing's title.
 pub fn subjects(name: Str) -> List<Text> {
   Relay.inbox(name).map(it => Text(it.subject.cut(':').0))
@@ -57,7 +70,11 @@ pub fn switch_relay() {
 
 pub fn serve() {
   listener = net.listen("127.0.0.1", port) catch e { panic("{e}") }
-  tasks.workers(() => listener.next_client(), client => converse(client) catch _ {})
+  tasks.workers(() => listener.next_client(), client => {
+    if not Relay.connect() { return client.add("421 4.7.0 Too many connections\r\n") catch _ {} }
+    converse(client) catch _ {}
+    Relay.disconnect()
+  })
 }
 
 // This fails if the server hangs up, as it does when it's killed or tired of waiting.
