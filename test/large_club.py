@@ -3,7 +3,7 @@
 
 First, 200 each need the next in one long ring, so each withdrawal unravels it a person at a time.
 Then everyone says yes to a bus that has too few seats, and last to one that seats them all.
-Each confirmed list has its cost corrected.
+Each confirmed list has its cost corrected, and one correction would have left out half the club.
 """
 import json, os, re, subprocess, time, urllib.error, urllib.request, uuid
 
@@ -15,7 +15,7 @@ PASSWORD = "a-long-password"
 class Client:
     cookie = ""
 
-    def call(self, export, **arguments):
+    def call(self, export, is_refused=False, **arguments):
         headers = {"content-type": "application/json", "cookie": self.cookie,
                    "origin": os.environ["URL"], "idempotency-key": str(uuid.uuid4())}
         address = f"{os.environ['URL']}/_calls/{export}"
@@ -23,7 +23,10 @@ class Client:
             reply = urllib.request.urlopen(
                 urllib.request.Request(address, json.dumps(arguments).encode(), headers), timeout=60)
         except urllib.error.HTTPError as refusal:
+            if is_refused:
+                return json.loads(refusal.read())["message"]
             raise SystemExit(f"{export}: {refusal.code} {refusal.read()}")
+        assert not is_refused
         self.cookie = reply.headers.get("set-cookie", self.cookie).split(";")[0]
         return json.loads(reply.read() or "null")
 
@@ -113,6 +116,11 @@ def run_full_buses(secretary, members):
     going, _ = run_full_bus(secretary, members, "A seat for everyone", CLUB, lambda n: {"limit": 40})
     assert len(going) == CLUB
     wait_for("The bus costs \\$12,499.99", CLUB)
+
+    going, desk = run_full_bus(secretary, members, "Half left out", CLUB, lambda n: {"limit": 10} if n % 2 else {})
+    seen = secretary.call("desk/overview", id=desk["proposal"]["outing_id"])["proposal"]
+    refusal = secretary.timed("deciding/correct_cost", is_refused=True, seen=seen, cost=10 * CLUB)
+    assert sorted(map(int, re.findall(r"m(\d+)@", refusal))) == list(range(1, CLUB, 2))
 
 
 def run_ring(secretary, members):
