@@ -18,7 +18,16 @@ pub type Mailroom {
   max_connections: Int? = none,
 }
 
-pub shared port Relay = Mailroom { set_trouble, next_trouble, accept, inbox, empty_inboxes, limit_connections, connect, disconnect }
+pub shared port Relay = Mailroom {
+  set_trouble,
+  next_trouble,
+  accept,
+  inbox,
+  empty_inboxes,
+  limit_connections,
+  connect,
+  disconnect,
+}
 
 pub fn Mailroom.new() -> Mailroom { Mailroom {} }
 
@@ -70,11 +79,17 @@ pub fn switch_relay() {
 
 pub fn serve() {
   listener = net.listen("127.0.0.1", port) catch e { panic("{e}") }
-  tasks.workers(() => listener.next_client(), client => {
-    if not Relay.connect() { return client.add("421 4.7.0 Too many connections\r\n") catch _ {} }
-    converse(client) catch _ {}
-    Relay.disconnect()
-  })
+  tasks.workers(
+    () => listener.next_client(),
+    client => {
+      if not Relay.connect() {
+        return client.add("421 4.7.0 Too many connections\r\n") catch _ {}
+      }
+
+      converse(client) catch _ {}
+      Relay.disconnect()
+    },
+  )
 }
 
 // This fails if the server hangs up, as it does when it's killed or tired of waiting.
