@@ -112,4 +112,4 @@ For a hosting service, run `stet release --verify --target x86_64-linux-gnu` and
 - DATA is the folder that it saves in, which has to be on a disk that lasts. After the first start, set DATA_THERE=1, so that it won't start empty if that disk is missing. Back it up with `out/backup --from FOLDER --to NEW_FOLDER`, and never with cp.
 - Back up before upgrading from a release that had no waiting list, couldn't correct a cost or didn't keep mail in order. Going back to it takes that backup, since outings and mail are now saved in a form that it refuses.
 - ADMIN_EMAIL and ADMIN_PASSWORD add an admin. Use an address that's yours, since its mail can reset the password. If no admin can sign in, a new address adds another.
-- SMTP is the mail relay's HOST:PORT, and SMTP_LOGIN is user:password@HOST if it needs a login. MAIL_FROM is the sender's address, and SITE_URL is where a mail's links lead.
+- SMTP is the mail relay's HOST:PORT, and SMTP_LOGIN is user:password@HOST if it needs a login. Try a new login with one invitation first: each member's mail is retried on its own, so a wrong one means many failed sign-ins. MAIL_FROM is the sender's address, and SITE_URL is where a mail's links lead.
