@@ -1,13 +1,16 @@
 import calls { Edit, Seen }
 import time
-import server/scenarios { Checkpoint, TestClient, checkpoint, last_as_reply, set_peer, wait }
-import ./account { signed_in }
+import server/scenarios {
+  Checkpoint, TestClient, anonymous, checkpoint, last_as_reply, set_peer, wait,
+}
+import ./account { mailed_code, signed_in }
+import ./reset
 import ./club {
-  Member, Party, edited, member, moved, party_of_four, post, removal_call, remove_member,
-  reply_call, replying, secretary,
+  Five, Member, Party, edited, four_of_five, going, waiting, with_seats, member, moved,
+  party_of_four, post, removal_call, remove_member, reply_call, replying, secretary,
 }
 import ./correcting { confirmed_six, correct }
-import ./deciding { confirm_now, look_at }
+import ./deciding { cancel_now, confirm_now, look_at }
 import ./desk
 import ./group { at_most, plain }
 import ./main { play }
@@ -70,6 +73,38 @@ test "a change of cost or destination is mailed, but a corrected description isn
     editing = Server.planning.update(offer.outing_id, Edit.of(gardens(), details))
     expect mail_after(["ann"], () => _ = secretary().send(editing))[0].contains("has changed")
       == is_news
+  })
+}
+
+test "nobody is mailed about more seats, even as they get one, or a new day to reply by" {
+  play(() => {
+    Five { offer: first, ed, .. } = four_of_five(seats: 4)
+    ed.change_to(first, :yes(plain()))
+    expect waiting(first) == "1 Ed"
+
+    everyone: [Str] = ["ann", "bo", "cy", "di", "ed", "admin"]
+    var offer = copy first
+    expect mail_after(everyone, () => offer = with_seats(offer, 5)).all(text => text == "")
+    expect going(offer) == "Ann $24.00, Bo $24.00, Cy $24.00, Di $24.00, Ed $24.00"
+    sooner = Details { ..offer.details, reply_by: day("2027-05-01") }
+    expect mail_after(everyone, () => _ = edited(offer, sooner)).all(text => text == "")
+  })
+}
+
+test "someone who is invited hears only the news from after they've accepted" {
+  play(() => {
+    (sue, since) = (secretary(), checkpoint())
+    sue.send(Server.people.invite("Harold", "harold@example.com", :member))
+    code = mailed_code("harold", since)
+    offer = four_of_five().offer
+    expect sue.send(Server.desk.overview(offer.outing_id)).yet_to_reply.has("Harold")
+    wait(1m)
+    anonymous().send(Server.reset.set_password(code, "a-password"))
+    wait(1h)
+    cancel_now(offer)
+    wait(1m)
+    expect since.outgoing_calls("MAIL harold@").map(sent => sent.header("Subject"))
+      == ["You're invited to Club Outings", "Canceled: Gardens"]
   })
 }
 

@@ -105,6 +105,24 @@ test "inviting the same person again sends a link that works" with scenarios {
   })
 }
 
+test "someone who is invited afresh isn't the companion whose invitation was withdrawn"
+    with scenarios, test_tabs {
+  play(() => {
+    (Five { offer, ann, .. }, sue) = (four_of_five(), secretary())
+    sue.send(Server.people.invite("Ivy", "ivy@example.com", :member))
+    ann.change_to(offer, :yes(only_with(id_of(sue, "ivy"))))
+    sue.send(Server.people.withdraw(id_of(sue, "ivy")))
+    tab = open_desk(offer)
+    expect [1, 2, 3].map(it => column(tab, it)[3]) == ["Ann", "Left out", "a former member"]
+    expect going(offer) == "Bo $40.00, Cy $40.00, Di $40.00"
+
+    wait(1m)
+    _ = replying("Ivy", offer, :yes(plain()))
+    expect ann.notice(offer).summary.place == :left_out(:companion)
+    expect going(offer) == "Bo $30.00, Cy $30.00, Di $30.00, Ivy $30.00"
+  })
+}
+
 // ## A mistyped address
 
 test "a companion whose address is corrected is still the one who was named"

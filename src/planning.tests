@@ -1,4 +1,5 @@
 import test_tabs { BrowserTab, css }
+import time
 import server/scenarios { anonymous, kill, start, wait }
 import ./account { joined, signed_in }
 import ./club { post, replying, secretary }
@@ -54,6 +55,41 @@ test "a mistake in the form is explained, and what was typed stays" with test_ta
   })
 }
 
+// Posts an outing with one field changed to a value that `Details` may be unable to hold.
+fn post_with(field: Str, json: Str) -> scenarios.Reply {
+  details = Details { ..gardens(seats: 7), title: "x", meeting_place: "x", description: "x" }
+  call = secretary().new_call(Server.planning.post("UTC", details))
+  was = if field == "seats" { "7" } else { `"x"` }
+  body = call.body.replace("\"{field}\":{was}", "\"{field}\":{json}")
+  expect body != call.body
+  scenarios.Call { ..call, body }.send()
+}
+
+test "the limits on an outing's texts count characters, and not bytes" {
+  (field, most, why) = each(
+    ("title", 80, "Name the outing, in up to 80 characters."),
+    ("meeting_place", 120, "Say where to meet, in up to 120 characters."),
+    ("description", 2_000, "Keep this to 2,000 characters."),
+  )
+
+  play(() => {
+    expect post_with(field, "\"{"é".repeat(most)}\"").status() == 200
+    expect post_with(field, "\"{"é".repeat(most + 1)}\"").contains(why)
+    expect secretary().send(Server.outings.upcoming()).size == 1
+  })
+}
+
+test "a bus has from 1 to 500 seats" {
+  play(() => {
+    for seats in ["1", "500"] { expect post_with("seats", seats).status() == 200 }
+    for seats in ["0", "501"] {
+      expect post_with("seats", seats).contains("Enter from 1 to 500 seats, or leave this blank.")
+    }
+
+    expect secretary().send(Server.outings.upcoming()).map(it => it.details.seats) == [1, 500]
+  })
+}
+
 test "only a secretary can post" {
   play(() => {
     posting = Server.planning.post("UTC", gardens())
@@ -74,6 +110,23 @@ test "the bus leaves by the secretary's clock, and not the server's" {
     expect sue.send(Server.outings.upcoming()).size == 1
     wait(1h)
     expect sue.send(Server.outings.upcoming()).is_empty()
+  })
+}
+
+test "a time that comes twice is the second, and one that's skipped goes by the old clock" {
+  (date, clock, utc) = each(
+    ("2027-11-07", "01:30", "2027-11-07T06:30:00Z"),
+    ("2027-03-14", "02:30", "2027-03-14T07:30:00Z"),
+  )
+
+  departure = time.TimeOfDay.parse(clock) else never
+  details = Details { ..gardens(), day: day(date), departure }
+  play(() => {
+    id = secretary().send(Server.planning.post("America/New_York", details))
+    wait((time.parse(utc) else never) - 10s - Clock.now(), jumps: 20)
+    expect secretary().send(Server.outings.one(id)).summary.stage is :open
+    wait(10s)
+    expect secretary().send(Server.outings.one(id)).summary.stage is :lapsed
   })
 }
 

@@ -2,9 +2,11 @@
 import test_tabs { BrowserTab, css }
 import server/scenarios { wait }
 import ./club {
-  Member, Party, going, party_of_four, post, removal_call, remove_member, reply_call, secretary,
+  Five, Member, Party, four_of_five, going, party_of_four, post, removal_call, remove_member,
+  reply_call, secretary,
 }
-import ./deciding { confirm_now, look_at, stage_of }
+import ./deciding { cancel_now, confirm_now, look_at, reopen_now, stage_of }
+import ./desk { column, open_desk }
 import ./group { plain }
 import ./letters { mail_after }
 import ./main { play }
@@ -53,6 +55,34 @@ test "removing someone who isn't a passenger leaves the list confirmed, and mail
     mail = mail_after(everyone, () => remove_member(di.id))
     expect mail.all(text => text.is_empty())
     expect going(offer) == "Ann $40.00, Bo $40.00, Cy $40.00" and stage_of(offer) is :confirmed
+  })
+}
+
+test "a list that was confirmed while someone was away stands until it's reopened" {
+  play(() => {
+    Five { offer, di, .. } = four_of_five()
+    confirm_now(offer)
+    remove_member(di.id)
+    confirm_now(offer)
+    mail = mail_after(everyone, () => secretary().send(Server.people.welcome_back(di.id)))
+    expect mail.all(text => text.is_empty())
+    expect going(offer) == "Ann $40.00, Bo $40.00, Cy $40.00" and stage_of(offer) is :confirmed
+
+    expect mail_after(everyone, () => reopen_now(offer)).all(it => it.contains("reopened the list"))
+    expect going(offer) == "Ann $30.00, Bo $30.00, Cy $30.00, Di $30.00"
+  })
+}
+
+test "a removal leaves a canceled outing canceled, and its desk goes by today's members"
+    with test_tabs {
+  play(() => {
+    Five { offer, di, .. } = four_of_five()
+    confirm_now(offer)
+    cancel_now(offer)
+    expect mail_after(everyone, () => remove_member(di.id)).all(text => text.is_empty())
+    expect going(offer) == "Ann $40.00, Bo $40.00, Cy $40.00" and stage_of(offer) is :canceled
+    tab = open_desk(offer)
+    expect [1, 2].map(it => column(tab, it)[3]) == ["Di", "Left the club"]
   })
 }
 

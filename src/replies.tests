@@ -1,9 +1,9 @@
 import test_tabs { BrowserTab, css }
 import server/scenarios { anonymous, becomes_true, wait }
-import ./club { member, post, reply_call, replying }
+import ./club { Five, edited, four_of_five, going, member, post, reply_call, replying }
 import ./group { at_most, only_with, plain }
 import ./main { play }
-import ./outing { gardens }
+import ./outing { day, gardens }
 import ./outings
 
 with scenarios
@@ -44,6 +44,16 @@ test "a stranger can't reply, and nobody can once the bus has left" {
     wait(24h * 17)
     expect ann.send(reply_call(offer, :no)) fails e
       and e.message == "The time for this outing has passed."
+  })
+}
+
+test "a reply is taken after the day that replies were asked for by" {
+  play(() => {
+    Five { offer: first, ed, .. } = four_of_five()
+    offer = edited(first, Details { ..first.details, reply_by: day("2027-03-02") })
+    wait(72h)
+    ed.change_to(offer, :yes(plain()))
+    expect going(offer) == "Ann $24.00, Bo $24.00, Cy $24.00, Di $24.00, Ed $24.00"
   })
 }
 
