@@ -1,9 +1,6 @@
-// Joining, signing in, and a user's own account.
+// Signing in, and a member's own account.
 import calls { Edit }
-import error
 import server/backend { Password, Session, User }
-import ../share/joining { anyone_may_join }
-import ./account_mail
 import ./roles { Role }
 import ./state { database, State, is_same_name }
 
@@ -33,10 +30,8 @@ pub fn set_name(edit db: State, user_id: Str, name: UserName) {
 export query is_staff(user: User) -> Bool { user.role >= Role.secretary.rank() }
 export query is_admin(user: User) -> Bool { user.role >= Role.admin.rank() }
 
-// The page calls this twice: the first call mails a code, and the second brings it. Without that, a
-// stranger could take someone's address, and be given their records by staff who go by it. The
-// function that's passed last runs in the transaction that adds the user. It can refuse them or
-// save rows.
+// People join only by invitation. The page never calls this, and anyone who does is told so.
+// allow(unread): the parameters decide which calls are turned away first, as malformed.
 export mutation join(
   edit session: Session,
   name: UserName,
@@ -46,11 +41,7 @@ export mutation join(
 ) by anyone {
   safe to repeat
 
-  if not anyone_may_join { fail calls.forbidden("You need an invitation to join.") }
-  account_mail.check_can_send()
-  backend.sign_up_with_code(edit session, email, password, code, database, (draft, user) => {
-    set_name(edit draft.state, user.id, name) catch _ { fail error.new(409, name_is_taken) }
-  })
+  fail calls.forbidden("You need an invitation to join.")
 }
 
 export mutation sign_in(edit session: Session, email: Text, password: Password) by anyone {
