@@ -2,14 +2,16 @@ import calls { Edit }
 import server/access_test { Customer }
 import server/scenarios { anonymous }
 import server/two_worlds
-import ./account { joined, signed_in }
-import ./club { member, post, removal_call, reply_call, secretary }
-import ./deciding { confirm_now, look_at }
-import ./group { Conditions, at_most, only_with, plain }
+import ./club {
+  at_most, confirm_now, gardens, look_at, member, only_with, plain, post, removal_call, reply_call,
+  secretary,
+}
+import ./deciding
+import ./group { Conditions }
 import ./main { play }
-import ./outing { Details, gardens }
+import ./outing { Details }
 import ./outings
-import ./people { invited }
+import ./people
 import ./planning
 import ./reply { Answer }
 
@@ -30,7 +32,7 @@ test "each route keeps users apart" with scenarios {
 test "only staff can tell what a member's email address is" with scenarios {
   set_time_limit(5m)
   two_worlds.run(play, worlds => {
-    (admin, (bo, _), offer) = (signed_in("admin"), invited("bo"), post(gardens()))
+    (admin, bo, offer) = (secretary(), member("bo").client, post(gardens()))
     _ = worlds.secretly_either(
       owner: admin,
       outsiders: [bo, anonymous()],
@@ -125,16 +127,15 @@ const only_for_admins = """
 
 // This is called for each of two users, on one server.
 fn set_up_users(name: Str) -> Customer {
-  (user, signed_out, admin) = (joined(name), joined("old-{name}"), signed_in("admin"))
+  (user, signed_out, admin) = (member(name).client, member("old-{name}").client, secretary())
   expect signed_out.post("/_calls/sign_out", "").status() == 204
-  ((clerk, _), (leaver, leaver_id)) =
-    (invited("clerk-{name}", :secretary), invited("left-{name}", :secretary))
+  (clerk, leaver) = (member("clerk-{name}", :secretary).client, member("left-{name}", :secretary))
   _ = user.send(reply_call(post(gardens()), :yes(at_most(73.5))))
   Customer {
     people: [user],
     staff: [copy admin, copy clerk],  // They may see every user's data.
     staff_only: ["/_calls/people/*", "/_calls/planning/*", "/_calls/desk/*", "/_calls/deciding/*"],
     refused: [(signed_out, "/_calls/account/my_name"), (clerk, only_for_admins)],
-    leavers: [(leaver, admin.new_call(removal_call(leaver_id)))],
+    leavers: [(copy leaver.client, admin.new_call(removal_call(leaver.id)))],
   }
 }

@@ -1,43 +1,24 @@
 // Correcting the cost of a confirmed outing.
-import calls { ExportCall, Seen }
 import tasks
 import test_tabs { BrowserTab, css }
 import server/scenarios { anonymous, becomes_true, kill, start, wait }
 import ../share/money { Amount }
 import ./club {
-  Five, Six, at_30, four_of_five, going, remove_member, secretary, six_for_four_seats, waiting,
-  with_a_couple,
+  Five, Six, all_at, at_most, cancel_now, column, confirm_now, confirmed_six, correct_now,
+  correction_call, desk_of, edited, four_of_five, going, id_of, look_at, mail_after, member,
+  only_with, open_desk, plain, remove_member, reopen_now, secretary, signed_in, six_for_four_seats,
+  stage_of, steps_in, waiting, with_a_couple, with_seats,
 }
-import ./deciding { cancel_now, confirm_now, look_at, reopen_now, stage_of }
-import ./desk { column, open_desk, steps_in }
-import ./group { Conditions, at_most, only_with, plain }
-import ./letters { mail_after }
+import ./deciding
+import ./group { Conditions }
 import ./main { play }
-import ./people { invited }
+import ./outing
+import ./outings
+import ./people
 import ./replies { Offer }
 import ./upgrade { play_upgraded, saved_outing }
-import ./outing
-import ./account
-import ./outings
 
 with scenarios
-
-// Ann, Bo, Cy and Di are confirmed at $30. Ed is waiting as 1, and Flo as 2.
-pub fn confirmed_six() -> Six {
-  six = six_for_four_seats()
-  confirm_now(six.offer)
-  six
-}
-
-fn correction(offer: Offer, cost: Amount) -> ExportCall<()> {
-  Server.deciding.correct_cost(look_at(offer), cost)
-}
-
-pub fn correct(offer: Offer, cost: Amount) { secretary().send(correction(offer, cost)) }
-
-fn desk_of(offer: Offer) -> desk.Desk { secretary().send(Server.desk.overview(offer.outing_id)) }
-
-fn all_at(names: Str, share: Str) -> Text { at_30(names).replace("$30.00", share) }
 
 const everyone: [Str] = ["ann", "bo", "cy", "di", "ed", "flo", "admin"]
 
@@ -50,7 +31,7 @@ fn expect_no_effect(offer: Offer, attempt: fn()) {
 test "the same passengers split the new cost and the rest still wait, even after a restart" {
   play(() => {
     Six { offer, ann, flo, .. } = confirmed_six()
-    correct(offer, 130)
+    correct_now(offer, 130)
     for _ in 0..2 {
       expect stage_of(offer) is :confirmed and waiting(offer) == "1 Ed, 2 Flo"
       expect going(offer) == all_at("Ann Bo Cy Di", "$32.50")
@@ -66,7 +47,7 @@ test "the same passengers split the new cost and the rest still wait, even after
 test "the odd cents go to the longest-standing passengers" {
   play(() => {
     offer = confirmed_six().offer
-    correct(offer, 100.02)
+    correct_now(offer, 100.02)
     expect going(offer) == "Ann $25.01, Bo $25.01, Cy $25.00, Di $25.00"
     expect desk_of(offer).summary.price == 25.01
   })
@@ -75,7 +56,7 @@ test "the odd cents go to the longest-standing passengers" {
 test "each passenger is mailed once, with their new share, and nobody else is" {
   play(() => {
     offer = confirmed_six().offer
-    mail = mail_after(everyone, () => correct(offer, 130))
+    mail = mail_after(everyone, () => correct_now(offer, 130))
     for text in mail[..4] {
       expect text.contains("has been corrected. Your place stands, and your share is now $32.50.")
       expect text.contains("The bus costs $130.00")
@@ -88,10 +69,10 @@ test "each passenger is mailed once, with their new share, and nobody else is" {
 test "a share that's the same isn't mailed, and entering the same cost changes nothing" {
   play(() => {
     offer = confirmed_six().offer
-    mail = mail_after(everyone, () => correct(offer, 120.01))
+    mail = mail_after(everyone, () => correct_now(offer, 120.01))
     expect mail[0].contains("your share is now $30.01.") and mail[1..].all(text => text == "")
-    expect going(offer) == "Ann $30.01, {at_30("Bo Cy Di")}"
-    expect_no_effect(offer, () => correct(offer, 120.01))
+    expect going(offer) == "Ann $30.01, {all_at("Bo Cy Di", "$30.00")}"
+    expect_no_effect(offer, () => correct_now(offer, 120.01))
   })
 }
 
@@ -99,7 +80,7 @@ test "a couple who were passed over still wait, and reopening keeps the new cost
   play(() => {
     offer = with_a_couple().offer
     confirm_now(offer)
-    correct(offer, 140)
+    correct_now(offer, 140)
     expect going(offer) == all_at("Ann Bo Cy Flo", "$35.00") and waiting(offer) == "1 Di, 2 Ed"
     reopen_now(offer)
     expect stage_of(offer) is :open and desk_of(offer).summary.details.cost == 140
@@ -111,7 +92,7 @@ test "nobody's number moves, though someone ahead of them has left the club" {
   play(() => {
     Six { offer, ed, flo, .. } = confirmed_six()
     remove_member(ed.id)
-    correct(offer, 130)
+    correct_now(offer, 130)
     expect going(offer) == all_at("Ann Bo Cy Di", "$32.50")
     expect flo.notice(offer).summary.place == :waiting(2)
   })
@@ -123,16 +104,16 @@ test "someone who was welcomed back doesn't get a seat by a correction" {
     remove_member(ann.id)
     confirm_now(offer)
     secretary().send(Server.people.welcome_back(ann.id))
-    correct(offer, 130)
+    correct_now(offer, 130)
     expect going(offer) == all_at("Bo Cy Di Ed", "$32.50") and waiting(offer) == "1 Flo"
   })
 }
 
 test "a correction stops another, or a Reopen, from the desk as it was" {
   play(() => {
-    (offer, (other, _)) = (confirmed_six().offer, invited("Sue", :secretary))
+    (offer, other) = (confirmed_six().offer, member("Sue", :secretary).client)
     seen = look_at(offer)
-    correct(offer, 130)
+    correct_now(offer, 130)
     for call in [
       Server.deciding.correct_cost(seen, 140),
       Server.deciding.correct_cost(seen, 130),
@@ -151,14 +132,14 @@ test "when corrections race with each other and with Reopen, just one of them ha
   play(() => {
     (offer, sue) = (confirmed_six().offer, secretary())
     rivals = [
-      correction(offer, 130),
-      correction(offer, 140),
+      correction_call(offer, 130),
+      correction_call(offer, 140),
       Server.deciding.reopen(look_at(offer)),
     ]
     simulate(only: [], () => {
       saved = tasks.map(rivals, call => sue.post_call(call).status() < 300)
       expect saved.count(it => it) == 1
-      shown = sue.send(Server.desk.overview(offer.outing_id))
+      shown = desk_of(offer, sue)
       cost = if saved[0] { 130 } else if saved[1] { 140 } else { 120 }
       expect shown.summary.details.cost.units == cost * 100
       expect shown.proposal.shares.values().sum().units == cost * 100
@@ -180,10 +161,10 @@ fn confirmed_with_limits(count: Int) -> Offer {
 test "the odd cents pass over someone at their limit, and one cent more is refused" {
   play(() => {
     offer = confirmed_with_limits(2)
-    correct(offer, 120.02)
+    correct_now(offer, 120.02)
     expect going(offer) == "Ann $30.00, Bo $30.00, Cy $30.01, Di $30.01"
     expect_no_effect(offer, () => {
-      expect correct(offer, 120.03) fails e
+      expect correct_now(offer, 120.03) fails e
         and e.message.starts_with("At $120.03, a share would be over the limit set by Ann, Bo.")
     })
   })
@@ -196,7 +177,7 @@ test "the limits of those who aren't going don't matter, and a lower cost lets n
     flo.change_to(offer, :yes(at_most(30)))
     confirm_now(offer)
     (cost, share) = each((Amount(130), "$32.50"), (Amount(100), "$25.00"))
-    correct(offer, cost)
+    correct_now(offer, cost)
     expect going(offer) == all_at("Ann Cy Di Ed", share) and waiting(offer) == "1 Flo"
   })
 }
@@ -213,7 +194,7 @@ fn confirmed_without_ed() -> Five {
 
 fn expect_refusal_for(names: Str, offer: Offer, cost: Amount) {
   expect_no_effect(offer, () => {
-    expect correct(offer, cost) fails e
+    expect correct_now(offer, cost) fails e
       and e.message.contains(", {names} would get a seat.")
       and e.message.contains("Reopen")
   })
@@ -223,8 +204,8 @@ test "a cost at which someone else could go is refused, to the cent" {
   play(() => {
     offer = confirmed_without_ed().offer
     for cost in [Amount(80), Amount(100.04)] { expect_refusal_for("Ed", offer, cost) }
-    expect going(offer) == at_30("Ann Bo Cy Di")
-    correct(offer, 100.05)
+    expect going(offer) == all_at("Ann Bo Cy Di", "$30.00")
+    correct_now(offer, 100.05)
     expect going(offer) == "Ann $25.02, {all_at("Bo Cy Di", "$25.01")}"
   })
 }
@@ -239,7 +220,7 @@ test "someone who is out of the club, or was at the confirmation, doesn't stop a
       secretary().send(Server.people.welcome_back(ed.id))
     }
 
-    correct(offer, 80)
+    correct_now(offer, 80)
     expect going(offer) == all_at("Ann Bo Cy Di", "$20.00")
   })
 }
@@ -251,7 +232,7 @@ test "a cost that would fill an empty seat takes reopening" {
     confirm_now(offer)
     expect_refusal_for("Di", offer, 100)
     reopen_now(offer)
-    confirm_now(club.edited(offer, outing.Details { ..offer.details, cost: 100 }))
+    confirm_now(edited(offer, outing.Details { ..offer.details, cost: 100 }))
     expect going(offer) == all_at("Ann Bo Cy Di", "$25.00")
   })
 }
@@ -262,7 +243,7 @@ test "someone who would only wait doesn't stop a correction, and doesn't join th
     ann.change_to(offer, :yes(at_most(25)))
     ed.change_to(offer, :yes(plain()))
     confirm_now(offer)
-    expect mail_after(["ann"], () => correct(offer, 100)) == [""]
+    expect mail_after(["ann"], () => correct_now(offer, 100)) == [""]
     expect going(offer) == all_at("Bo Cy Di Ed", "$25.00") and waiting(offer) == ""
   })
 }
@@ -274,8 +255,8 @@ test "someone who came back after the confirmation doesn't lower the price for a
     remove_member(di.id)
     confirm_now(offer)
     secretary().send(Server.people.welcome_back(di.id))
-    correct(offer, 90)
-    expect going(offer) == at_30("Ann Bo Cy")
+    correct_now(offer, 90)
+    expect going(offer) == all_at("Ann Bo Cy", "$30.00")
     expect_refusal_for("Ed", offer, 80)
   })
 }
@@ -287,7 +268,8 @@ test "even a higher cost is refused if reopening would give someone a passenger'
     for it in [ann, bo] { it.change_to(offer, :yes(at_most(30))) }
     confirm_now(offer)
     expect_refusal_for("Ed, Flo", offer, 120.02)
-    expect correct(offer, 120.03) fails e and e.message.contains("over the limit set by Ann, Bo.")
+    expect correct_now(offer, 120.03) fails e
+      and e.message.contains("over the limit set by Ann, Bo.")
   })
 }
 
@@ -309,8 +291,8 @@ test "only a secretary corrects a cost" {
   play(() => {
     Six { offer, ann, .. } = confirmed_six()
     expect_no_effect(offer, () => {
-      expect ann.client.send(correction(offer, 130)) fails e and e.kind is :forbidden
-      expect anonymous().send(correction(offer, 130)) fails e and e.kind is :signed_out
+      expect ann.client.send(correction_call(offer, 130)) fails e and e.kind is :forbidden
+      expect anonymous().send(correction_call(offer, 130)) fails e and e.kind is :signed_out
     })
   })
 }
@@ -318,7 +300,7 @@ test "only a secretary corrects a cost" {
 test "a cost is from $0 to $100,000" {
   play(() => {
     offer = confirmed_six().offer
-    call = secretary().new_call(correction(offer, 777))
+    call = secretary().new_call(correction_call(offer, 777))
     expect_no_effect(offer, () => {
       for cost in ["-1", "-0.01", "100000.01"] {
         refusal = scenarios.Call { ..call, body: call.body.replace("777.00", cost) }.send()
@@ -326,9 +308,9 @@ test "a cost is from $0 to $100,000" {
       }
     })
 
-    correct(offer, 0)
+    correct_now(offer, 0)
     expect going(offer) == all_at("Ann Bo Cy Di", "$0.00")
-    correct(offer, 100_000)
+    correct_now(offer, 100_000)
     expect going(offer) == all_at("Ann Bo Cy Di", "$25,000.00")
   })
 }
@@ -345,7 +327,7 @@ test "an outing that's open, is canceled or has left isn't corrected" {
 
     expect_no_effect(offer, () => {
       for cost in [Amount(130), Amount(120)] {
-        expect correct(offer, cost) fails e and e.message.contains(why)
+        expect correct_now(offer, cost) fails e and e.message.contains(why)
       }
     })
   })
@@ -355,11 +337,11 @@ test "a list that an earlier release left with a removed passenger is corrected 
   play_upgraded(() => {
     (sue, offer) = (secretary(), saved_outing("Lighthouse"))
     expect_no_effect(offer, () => {
-      expect correct(offer, 130) fails e and e.message.starts_with("Ed has left the club")
+      expect correct_now(offer, 130) fails e and e.message.starts_with("Ed has left the club")
     })
 
-    sue.send(Server.people.welcome_back(people.id_of(sue, "ed")))
-    correct(offer, 130)
+    sue.send(Server.people.welcome_back(id_of(sue, "ed")))
+    correct_now(offer, 130)
     expect going(offer) == all_at("Ann Cy Di Ed", "$32.50")
   })
 }
@@ -379,7 +361,7 @@ test "she sees the new price and agrees, and every screen has the new figures" w
     expect tab.is_visible("That's $25.01 each, for 4 people. Some pay a cent less.")
     tab.type("New cost of the bus", "130")
     expect tab.is_visible("That's $32.50 each, for 4 people.")
-    expect going(offer) == at_30("Ann Bo Cy Di")
+    expect going(offer) == all_at("Ann Bo Cy Di", "$30.00")
     tab.click("Yes, correct it")
 
     expect tab.count(css("dialog[open]")) == 0
@@ -443,7 +425,7 @@ test "the page says why a cost is refused, and never sends the one typed before 
 test "another secretary's change stops the correction that she's entering" with test_tabs {
   play(() => {
     offer = confirmed_six().offer
-    tab = invited("Sue", :secretary).0.open_tab("/outings/{offer.outing_id}/desk")
+    tab = member("Sue", :secretary).client.open_tab("/outings/{offer.outing_id}/desk")
     enter_cost(tab, "140")
 
     // Her page either hears of it before she presses, or sends its request too late.
@@ -453,7 +435,7 @@ test "another secretary's change stops the correction that she's entering" with 
       tab.click("Yes, correct it")
     }
 
-    correct(offer, 130)
+    correct_now(offer, 130)
     wait(5s)
     if not is_overtaken { tab.click("Yes, correct it") }
     expect tab.has_text(css("dialog[open]"), "changed since")
@@ -483,7 +465,7 @@ test "the desk's steps still account for every yes, and a preview goes by the ne
     Six { offer, ed, .. } = six_for_four_seats()
     ed.change_to(offer, :yes(at_most(30)))
     confirm_now(offer)
-    for cost in [Amount(140), Amount(130)] { correct(offer, cost) }
+    for cost in [Amount(140), Amount(130)] { correct_now(offer, cost) }
     kill()
     start([])
     tab = open_desk(offer)
@@ -512,20 +494,20 @@ test "those who were left out keep their reasons at a lower cost, until it's reo
     with test_tabs {
   play(() => {
     Six { offer: first, ed, flo, .. } = six_for_four_seats()
-    offer = club.with_seats(first, 6)
+    offer = with_seats(first, 6)
     ed.change_to(offer, :yes(Conditions { companion: copy flo.id, limit: 15 }))
     flo.change_to(offer, :yes(only_with(ed.id)))
     confirm_now(offer)
     expect_refusal_for("Ed, Flo", offer, 90)
     remove_member(flo.id)
-    correct(offer, 90)
+    correct_now(offer, 90)
     secretary().send(Server.people.welcome_back(flo.id))
     expect ed.open(offer).has_text(
       css(".your-place"),
       "When the list was confirmed, the bus cost $120.00, and your share would have been over your limit.",
     )
 
-    expect account.signed_in("flo").send(Server.outings.one(offer.outing_id)).summary.place
+    expect signed_in("flo").send(Server.outings.one(offer.outing_id)).summary.place
       == :left_out(:companion)
     expect steps_in(open_desk(offer), ".reasoning") == [
       "6 people said yes",

@@ -1,32 +1,15 @@
 import tasks
 import test_tabs { css }
 import server/scenarios { anonymous, becomes_true, kill, start, wait }
-import ./club { member, post, removal_call, remove_member, reply_call, replying, secretary }
-import ./desk { open_desk }
-import ./group { at_most, only_with, plain }
+import ./club {
+  at_most, cancel_now, confirm_now, desk_of, gardens, look_at, member, only_with, open_desk, plain,
+  post, removal_call, remove_member, reply_call, replying, secretary, stage_of,
+}
 import ./main { play }
-import ./outing { gardens }
-import ./replies { Offer }
-import ./reply { Answer }
-import ./desk
-import ./outings
 import ./people
+import ./reply { Answer }
 
 with scenarios
-
-pub fn look_at(offer: Offer) -> Seen<Proposal> {
-  Seen.of(secretary().send(Server.desk.overview(offer.outing_id)).proposal)
-}
-
-pub fn confirm_now(offer: Offer) { secretary().send(Server.deciding.confirm(look_at(offer))) }
-
-pub fn reopen_now(offer: Offer) { secretary().send(Server.deciding.reopen(look_at(offer))) }
-
-pub fn cancel_now(offer: Offer) { secretary().send(Server.deciding.cancel(look_at(offer))) }
-
-pub fn stage_of(offer: Offer) -> outing.Stage {
-  secretary().send(Server.outings.one(offer.outing_id)).summary.stage
-}
 
 test "confirming fixes the shares and closes the replies, even after a restart" {
   play(() => {
@@ -125,7 +108,7 @@ test "when a withdrawal races with confirming, just one of them happens" {
       })
 
       expect saved[0] != saved[1]
-      shares = sue.send(Server.desk.overview(offer.outing_id)).proposal.shares
+      shares = desk_of(offer, sue).proposal.shares
       expect shares.size == if saved[0] { 2 } else { 0 }
     })
   })
@@ -141,7 +124,7 @@ test "when a removal races with confirming, just one of them happens" {
     simulate(only: [], () => {
       [is_confirmed, is_removed] =
         tasks.map(rivals, call => sue.post_call(call).status() < 300) else never
-      shown = sue.send(Server.desk.overview(offer.outing_id))
+      shown = desk_of(offer, sue)
       expect is_removed != is_confirmed and (shown.summary.stage is :confirmed) == is_confirmed
       expect shown.proposal.shares.size == if is_confirmed { 2 } else { 1 }
     })
@@ -182,11 +165,7 @@ test "nothing more happens to an outing that's canceled, or whose bus has left" 
     ann = replying("ann", offer, :yes(plain())).client
     if each(false, true) { confirm_now(offer) }
     is_canceled = each(false, true)
-    if is_canceled {
-      secretary().send(Server.deciding.cancel(look_at(offer)))
-    } else {
-      wait(24h * 17)
-    }
+    if is_canceled { cancel_now(offer) } else { wait(24h * 17) }
 
     why = if is_canceled {
       "This outing has been canceled."

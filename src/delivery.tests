@@ -3,13 +3,14 @@ import random
 import server/scenarios { becomes_true, checkpoint, kill, set_peer, start, wait }
 import ../share/money { dollars }
 import ./backlog { News }
-import ./club { Five, four_of_five, member, moved, secretary }
-import ./correcting { correct }
-import ./deciding { cancel_now, confirm_now, reopen_now }
+import ./club {
+  Five, cancel_now, confirm_now, correct_now, four_of_five, member, moved, post, reopen_now,
+  secretary,
+}
 import ./letters { Event, Story }
 import ./main { play, play_on }
-import ./relay { Mailroom, Relay, Trouble, subjects, switch_relay }
 import ./planning
+import ./relay { Mailroom, Relay, Trouble, subjects, switch_relay }
 
 with scenarios, Relay = Mailroom()
 
@@ -29,9 +30,9 @@ fn last_text(name: Str) -> Text { Relay.inbox(name).last()?.text else "" }
 test "a mistyped share that's slow to go doesn't follow the right one, or hold up the others'" {
   play_with_relay(five => {
     Relay.set_trouble("ann", :slow(20s))
-    correct(five.offer, 1_300)
+    correct_now(five.offer, 1_300)
     wait(10s)
-    correct(five.offer, 130)
+    correct_now(five.offer, 130)
     wait(1s)
     expect last_text("bo").contains("is now $32.50.")
     wait(1m)
@@ -154,7 +155,7 @@ test "no trouble loses a letter, however long it lasts, or holds up another memb
     for pause in [10s, 5m, 20m, 24h * 80] {
       wait(pause, jumps: 40)
       Relay.empty_inboxes()
-      _ = club.post(five.offer.details)
+      _ = post(five.offer.details)
       wait(1s)
       expect subjects("ed") == ["New outing"]
     }
@@ -201,7 +202,7 @@ test "after an outage, one member's stall doesn't hold up the rest" {
     wait(each(10s, 24h))
     Relay.set_trouble(names[stalled], :never_answers)
     Relay.limit_connections(none)
-    _ = club.post(five.offer.details)
+    _ = post(five.offer.details)
     wait(5s)
     expect names.count(name => subjects(name).has("New outing")) == 5
   })

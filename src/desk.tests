@@ -1,30 +1,16 @@
-import test_tabs { BrowserTab, css }
+import test_tabs { css }
 import server/scenarios { becomes_true, wait }
-import ./account { signed_in }
-import ./club { Member, busy_outing, member, post, remove_member, reply_call, replying, secretary }
-import ./deciding { confirm_now, look_at }
-import ./group { at_most, only_with, plain }
+import ./club {
+  at_most, busy_outing, column, confirm_now, gardens, look_at, member, only_with, open_desk, plain,
+  post, remove_member, reopen_now, reply_call, replying, secretary, signed_in, steps_in,
+  warning_for,
+}
 import ./main { play }
-import ./outing { gardens }
 import ./people
-import ./replies { Offer }
 import ./reply { Answer }
 import ./upgrade { play_upgraded, saved_member, saved_outing }
 
 with scenarios
-
-pub fn open_desk(offer: Offer) -> BrowserTab {
-  secretary().open_tab("/outings/{offer.outing_id}/desk")
-}
-
-// The lines of the steps that are shown inside `area`.
-pub fn steps_in(tab: BrowserTab, area: Str) -> List<Text> {
-  tab.texts(css("{area} .steps h3, {area} .steps p"))
-}
-
-pub fn column(tab: BrowserTab, position: Int) -> List<Text> {
-  tab.texts(css("tbody td:nth-child({position})"))
-}
 
 test "the secretary sees every reply, and how the list was worked out" with test_tabs {
   play(() => {
@@ -184,7 +170,7 @@ test "a confirmed list's preview allows for a passenger whom an earlier release 
     expect steps_in(tab, ".what-if") == ["1 person withdraws", "2 people can go, at $60.00 each"]
     expect tab.has_text(css(".what-if"), "left the club or come back")
 
-    sue.send(Server.deciding.reopen(look_at(offer)))
+    reopen_now(offer)
     _ = ann.client.send(reply_call(offer, :no, was: Answer.yes(plain())))
     expect look_at(offer).value.shares.values() == [60, 60]
   })
@@ -227,13 +213,4 @@ test "the desk and each passenger agree on what their withdrawal would do" with 
     expect warning_for(ann, offer)
       == "If you withdraw, 1 other person loses their place, and the rest will pay $100.00 each."
   })
-}
-
-pub fn warning_for(passenger: Member, offer: Offer) -> Text {
-  tab = passenger.open(offer)
-  tab.click("No, not this time")
-  warning = tab.texts(css(".knock-on")).join("")
-  tab.click("Yes, I'd like to")
-  tab.close()
-  warning
 }

@@ -1,6 +1,4 @@
-pub fn plain() -> Conditions { Conditions {} }
-pub fn only_with(companion: Str) -> Conditions { Conditions { companion: Text(companion) } }
-pub fn at_most(limit: Amount) -> Conditions { Conditions { limit } }
+import ./club { at_most, only_with, plain }
 
 fn going(cost: Amount, take yeses: List<(Text, Conditions)>) -> List<Text> {
   settle(Map.of_pairs(yeses), cost).group.keys().sorted()

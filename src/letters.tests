@@ -1,39 +1,22 @@
-import calls { Edit, Seen }
+import calls { Edit }
 import time
-import server/scenarios {
-  Checkpoint, TestClient, anonymous, checkpoint, last_as_reply, set_peer, wait,
-}
-import ./account { mailed_code, signed_in }
-import ./reset
+import server/scenarios { TestClient, anonymous, checkpoint, set_peer, wait }
 import ./club {
-  Five, Member, Party, edited, four_of_five, going, waiting, with_seats, member, moved,
-  party_of_four, post, removal_call, remove_member, reply_call, replying, secretary,
+  Five, Member, Party, at_most, cancel_now, confirm_now, confirmed_six, correct_now, day, desk_of,
+  edited, four_of_five, gardens, going, look_at, mail_after, mailed_code, member, moved,
+  party_of_four, plain, post, removal_call, remove_member, reopen_now, reply_call, replying,
+  secretary, signed_in, waiting, with_seats,
 }
-import ./correcting { confirmed_six, correct }
-import ./deciding { cancel_now, confirm_now, look_at }
-import ./desk
-import ./group { at_most, plain }
+import ./deciding
 import ./main { play }
-import ./outing { Confirmation, Details, day, gardens }
+import ./outing { Confirmation, Details }
 import ./people
 import ./planning
 import ./replies { Offer }
 import ./reply { Answer }
+import ./reset
 
 with scenarios
-
-// Does something, and returns the text of the mail that each of these people then gets, or "".
-pub fn mail_after(names: [Str], act: fn()) -> List<Text> {
-  wait(1m)
-  since = checkpoint()
-  act()
-  wait(1m)
-  names.map(name => {
-    sent = since.outgoing_calls("MAIL {name}@example.com")
-    expect sent.size <= 1
-    if sent.is_empty() { "" } else { copy last_as_reply(sent).body }
-  })
-}
 
 test "a new outing is mailed to members, but not to one who has left" {
   play(() => {
@@ -55,9 +38,9 @@ test "everyone who said yes is told their own outcome, and told again if it's un
     expect ann.contains("Your share of the bus is $50.01.") and bo.contains("is $50.00.")
     expect cy.contains("confirmed without you") and di == ""
 
-    reopened = mail_after(everyone, () => secretary().send(Server.deciding.reopen(look_at(offer))))
+    reopened = mail_after(everyone, () => reopen_now(offer))
     expect reopened.map(text => text.contains("reopened the list")) == [true, true, true, false]
-    canceled = mail_after(everyone, () => secretary().send(Server.deciding.cancel(look_at(offer))))
+    canceled = mail_after(everyone, () => cancel_now(offer))
     expect canceled.all(text => text.contains("called this outing off"))
   })
 }
@@ -97,7 +80,7 @@ test "someone who is invited hears only the news from after they've accepted" {
     sue.send(Server.people.invite("Harold", "harold@example.com", :member))
     code = mailed_code("harold", since)
     offer = four_of_five().offer
-    expect sue.send(Server.desk.overview(offer.outing_id)).yet_to_reply.has("Harold")
+    expect desk_of(offer).yet_to_reply.has("Harold")
     wait(1m)
     anonymous().send(Server.reset.set_password(code, "a-password"))
     wait(1h)
@@ -171,8 +154,7 @@ test "someone who was welcomed back is told when the list is reopened" {
     remove_member(bo.id)
     confirm_now(offer)
     sue.send(Server.people.welcome_back(bo.id))
-    expect mail_after(["bo"], () => sue.send(Server.deciding.reopen(look_at(offer))))[0]
-      .contains("reopened the list")
+    expect mail_after(["bo"], () => reopen_now(offer))[0].contains("reopened the list")
   })
 }
 
@@ -207,7 +189,7 @@ test "someone who has withdrawn isn't told that a condition of theirs wasn't met
     (_, bo) = (replying("ann", offer, :yes(plain())), replying("bo", offer, :yes(plain())))
     subjects = held_up_for_bo(() => {
       confirm_now(offer)
-      secretary().send(Server.deciding.reopen(look_at(offer)))
+      reopen_now(offer)
       _ = bo.client.send(reply_call(offer, :no, was: Answer.yes(plain())))
       confirm_now(offer)
     })
@@ -221,8 +203,8 @@ test "a held-up correction gives way to a later one only for those whose share c
     offer = confirmed_six().offer
     [to_ann, to_bo] = mail_after(["ann", "bo"], () => {
       set_peer("smtp", :down, optional: true)
-      correct(offer, 130)
-      correct(offer, 130.01)
+      correct_now(offer, 130)
+      correct_now(offer, 130.01)
       set_peer("smtp", :ok)
       wait(2m)
     }) else never
@@ -298,7 +280,7 @@ pub fn Story.go_on(edit self, sue: TestClient, event: Event) {
       }
     }
     :decision => {
-      seen = Seen.of(sue.send(Server.desk.overview(@offer.outing_id)).proposal)
+      seen = look_at(@offer, sue)
       sue.send(
         if @is_confirmed { Server.deciding.reopen(seen) } else { Server.deciding.confirm(seen) }
       )
@@ -312,7 +294,7 @@ pub fn Story.go_on(edit self, sue: TestClient, event: Event) {
     }
     :correction => if @is_confirmed {
       @offer.details.cost = if @offer.details.cost == 100 { 130 } else { 100 }
-      seen = Seen.of(sue.send(Server.desk.overview(@offer.outing_id)).proposal)
+      seen = look_at(@offer, sue)
       sue.send(Server.deciding.correct_cost(seen, @offer.details.cost))
       @has_unheard_share = @has_unheard_place
       if @has_unheard_place { @news.push(:corrected) }

@@ -4,22 +4,20 @@ import tasks
 import test_tabs { css }
 import time
 import server/scenarios { becomes_true, wait }
-import ./club { Party, edited, going, moved, party_of_four, remove_member, reply_call, secretary }
-import ./deciding { confirm_now, look_at }
-import ./desk
-import ./desk { column, open_desk }
-import ./group { only_with, plain }
+import ./club {
+  Party, column, confirm_now, day, desk_of, edited, going, look_at, moved, only_with, open_desk,
+  party_of_four, plain, remove_member, reply_call, secretary,
+}
+import ./deciding
 import ./main { play }
-import ./outing { Details, day }
+import ./outing { Details }
 import ./planning
 import ./replies { Offer }
 import ./reply { Answer }
 
 with scenarios
 
-fn yet_to_reply(offer: Offer) -> List<Text> {
-  secretary().send(Server.desk.overview(offer.outing_id)).yet_to_reply
-}
+fn yet_to_reply(offer: Offer) -> List<Text> { desk_of(offer).yet_to_reply }
 
 test "nobody is going, or can be confirmed, just after the day has moved" {
   play(() => {

@@ -1,11 +1,11 @@
 import test_tabs { css }
 import server/scenarios { wait }
-import ./account { signed_in }
-import ./club { busy_outing, member, post, reply_call, replying }
-import ./deciding { confirm_now }
-import ./group { at_most, only_with, plain }
+import ./club {
+  at_most, busy_outing, confirm_now, day, gardens, member, only_with, plain, post, reply_call,
+  replying, secretary, signed_in,
+}
 import ./main { play }
-import ./outing { Details, day, gardens }
+import ./outing { Details }
 import ./planning
 
 with scenarios
@@ -101,7 +101,7 @@ test "a page of past outings has a next one only if some are left, and a strange
 
 test "the second page of past outings starts where the first one ends" with test_tabs {
   play(() => {
-    sue = signed_in("admin")
+    sue = secretary()
     for number in 1..=22 {
       _ = sue.send(Server.planning.post("UTC", Details { ..gardens(), title: "Trip {number}" }))
     }

@@ -1,38 +1,23 @@
 import calls { Edit, ExportCall, Seen }
 import tasks
 import test_tabs { css, open_tab }
-import server/scenarios { TestClient, anonymous, checkpoint, kill, set_peer, start, wait }
-import ./account { mailed_code, signed_in }
+import server/scenarios { anonymous, checkpoint, kill, set_peer, start, wait }
+import ./account
 import ./club {
-  Five, Member, four_of_five, going, member, post, removal_call, remove_member, reply_call,
-  replying, secretary,
+  Five, Member, column, confirm_now, desk_of, four_of_five, gardens, going, id_of, look_at,
+  mailed_code, member, only_with, open_desk, plain, post, removal_call, remove_member, reply_call,
+  replying, secretary, signed_in,
 }
-import ./deciding { confirm_now, look_at }
-import ./desk { column, open_desk }
-import ./group { only_with, plain }
+import ./deciding
 import ./main { play }
-import ./outing { gardens }
 import ./people
 import ./reset
 import ./roles { Role }
 
-// Returns someone whom the admin has invited, and their account's id. Ann Lee signs in as "ann".
-pub fn invited(name: Str, role: Role = :member) -> (TestClient, Text) {
-  (admin, since, login) = (signed_in("admin"), checkpoint(), name.cut(' ').0.lower_ascii())
-  admin.send(Server.people.invite(name, "{login}@example.com", role))
-  anonymous().send(Server.reset.set_password(mailed_code(login, since), "a-password"))
-  (signed_in(login), id_of(admin, login))
-}
-
-pub fn id_of(staff: TestClient, name: Str) -> Text {
-  everyone = staff.send(Server.people.list())
-  copy (everyone.first_where(it => it.email == "{name}@example.com") else panic("not listed")).id
-}
-
 test "an admin invites someone as staff, demotes them, and disables them"
     with scenarios, test_tabs {
   play(() => {
-    (office, since) = (signed_in("admin").open_tab("/account"), checkpoint())
+    (office, since) = (secretary().open_tab("/account"), checkpoint())
     office.click("Members")
     office.type("Their name", "ann")
     office.type("Their email", "ann@example.com")
@@ -54,7 +39,7 @@ test "an admin invites someone as staff, demotes them, and disables them"
 
 test "staff can't give a role, or change their equals or an admin" with scenarios {
   play(() => {
-    ((ann, _), _) = (invited("ann", :secretary), invited("bo", :secretary))
+    (ann, _) = (member("ann", :secretary).client, member("bo", :secretary))
     inviting = Server.people.invite("cy", "cy@example.com", :secretary)
     expect ann.send(inviting) fails e and e.kind is :forbidden
     for person in ann.send(Server.people.list()) {
@@ -65,7 +50,7 @@ test "staff can't give a role, or change their equals or an admin" with scenario
 
 test "an admin can disable another, even the first, but not themselves" with scenarios {
   play(() => {
-    ((ann, ann_id), first) = (invited("ann", :admin), signed_in("admin"))
+    (Member { client: ann, id: ann_id }, first) = (member("ann", :admin), secretary())
     ann.send(removal_call(id_of(ann, "admin")))
     expect first.send(Server.people.list()) fails e and e.kind is :signed_out
     expect ann.send(Server.people.remove(Seen.of(ann.send(Server.people.removal(ann_id))))) fails e
@@ -90,8 +75,7 @@ test "someone who shares an address doesn't take over the invitation that's wait
     sue.send(Server.people.invite("Harold Marsh", "marsh@example.com", :member))
     _ = bo.send(reply_call(offer, :yes(only_with(id_of(sue, "marsh")))))
     reply = sue.post_call(Server.people.invite("Edith Marsh", "marsh@example.com", :member))
-    expect sue.send(Server.desk.overview(offer.outing_id)).respondents[0].companion
-      == "Harold Marsh"
+    expect desk_of(offer).respondents[0].companion == "Harold Marsh"
     expect reply.contains("That address already has an invitation, for Harold Marsh.")
   })
 }
@@ -100,7 +84,7 @@ test "inviting the same person again sends a link that works" with scenarios {
   play(() => {
     secretary().send(Server.people.invite("Ann Lee", "ann@example.com", :member))
     wait(24h * 8)
-    (ann, _) = invited(each("Ann Lee", "ann  lee"))
+    ann = member(each("Ann Lee", "ann  lee")).client
     expect ann.send(Server.account.my_name()) == "Ann Lee"
   })
 }
@@ -160,7 +144,7 @@ fn mistyped(role: Role = :member) -> (Text, Text) {
   (id_of(sue, "harlod"), mailed_code("harlod", since))
 }
 
-fn correction(
+fn readdress_call(
   id: Str,
   email: Str = "harold@example.com",
   was: Str = "harlod@example.com",
@@ -181,14 +165,14 @@ test "just those who may withdraw an invitation may correct it, and only its add
   play(() => {
     (own_role, role) =
       (each(Role.member, Role.secretary, Role.admin), each(Role.member, Role.secretary, Role.admin))
-    ((caller, _), (id, _)) = (invited("Sue", own_role), mistyped(role))
+    (caller, (id, _)) = (member("Sue", own_role).client, mistyped(role))
     before = listed(id)
     if own_role is :admin or (own_role is :secretary and role is :member) {
-      expect caller.send(correction(id)) == "harold@example.com"
+      expect caller.send(readdress_call(id)) == "harold@example.com"
       expect listed(id) == Person { ..before, email: "harold@example.com" }
       caller.send(Server.people.withdraw(id))
     } else {
-      expect caller.send(correction(id)) fails e and e.kind is :forbidden
+      expect caller.send(readdress_call(id)) fails e and e.kind is :forbidden
       expect caller.send(Server.people.withdraw(id)) fails e and e.kind is :forbidden
       expect listed(id) == before
     }
@@ -202,11 +186,11 @@ test "an address that's invalid or someone else's is refused, and the first link
     remove_member(member("bo").id)
     sue.send(Server.people.invite("Cy", "cy@example.com", :member))
     for email in ["", "harold", "a b@example.com", "a@example.com\r\nBcc: b@example.com"] {
-      expect sue.send(correction(id, email)) fails e and e.message == "Enter an email address."
+      expect sue.send(readdress_call(id, email)) fails e and e.message == "Enter an email address."
     }
 
     for email in ["ADMIN@example.com", "bo@example.com", "cy@example.com"] {
-      expect sue.send(correction(id, email)) fails e
+      expect sue.send(readdress_call(id, email)) fails e
         and e.message == "Someone else has that address."
     }
 
@@ -220,7 +204,7 @@ test "nobody corrects the address of someone who has accepted, even once they've
     ((id, code), admin) = (mistyped(), secretary())
     accept(code)
     if each(false, true) { remove_member(id) }
-    expect admin.send(correction(id)) fails e and e.message.starts_with("They've accepted")
+    expect admin.send(readdress_call(id)) fails e and e.message.starts_with("They've accepted")
     expect listed(id).email == "harlod@example.com"
   })
 }
@@ -229,7 +213,7 @@ test "when accepting races with a correction, just one of them happens" with sce
   play(() => {
     ((id, code), sue) = (mistyped(), secretary())
     rivals = [
-      sue.new_call(correction(id)),
+      sue.new_call(readdress_call(id)),
       anonymous().new_call(Server.reset.set_password(code, "a-password")),
     ]
     simulate(only: [], () => {
@@ -245,8 +229,8 @@ test "when accepting races with a correction, just one of them happens" with sce
 test "a correction from a screen that shows an older address is refused" with scenarios {
   play(() => {
     (id, _) = mistyped()
-    _ = secretary().send(correction(id))
-    expect secretary().send(correction(id, "hal@example.com")) fails e
+    _ = secretary().send(readdress_call(id))
+    expect secretary().send(readdress_call(id, "hal@example.com")) fails e
       and e.code == "changed_elsewhere"
   })
 }
@@ -255,7 +239,7 @@ test "a corrected invitation can be sent again, and its first address is free" w
   play(() => {
     (id, _) = mistyped()
     wait(24h * 8)
-    _ = secretary().send(correction(id))
+    _ = secretary().send(readdress_call(id))
     wait(1h)
     since = checkpoint()
     if each(false, true) {
@@ -265,7 +249,7 @@ test "a corrected invitation can be sent again, and its first address is free" w
     }
 
     accept(mailed_code("harold", since))
-    expect not listed(id).is_invited and invited("Harlod").1 != id
+    expect not listed(id).is_invited and member("Harlod").id != id
   })
 }
 
@@ -274,7 +258,7 @@ test "an invitation that was held up goes only to the corrected address" with sc
     (sue, since) = (secretary(), checkpoint())
     set_peer("smtp", :down, optional: true)
     sue.send(Server.people.invite("Harold", "harlod@example.com", :member))
-    _ = sue.send(correction(id_of(sue, "harlod")))
+    _ = sue.send(readdress_call(id_of(sue, "harlod")))
     set_peer("smtp", :ok)
     wait(1h)
     expect since.outgoing_calls("MAIL").size == 1
@@ -297,7 +281,7 @@ test "a correction doesn't bring back someone who was removed before they accept
     (id, _) = mistyped()
     remove_member(id)
     before = listed(id)
-    _ = secretary().send(correction(id))
+    _ = secretary().send(readdress_call(id))
     expect listed(id) == Person { ..before, email: "harold@example.com" }
   })
 }
@@ -338,7 +322,7 @@ test "a confirmed list stays as it is when people who aren't on it leave or come
     confirm_now(offer)
     sue.send(Server.people.welcome_back(ann.id))
     remove_member(cy.id)
-    respondents = sue.send(Server.desk.overview(offer.outing_id)).respondents
+    respondents = desk_of(offer).respondents
     expect respondents.map(who => who.place) == [:not_counted, :going(100), :left_out(:companion)]
   })
 }
@@ -347,7 +331,7 @@ test "a former member isn't waited for, and can't be named as a companion" with 
   play(() => {
     (ann, bo, offer) = (member("ann"), member("bo"), post(gardens()))
     remove_member(ann.id)
-    expect secretary().send(Server.desk.overview(offer.outing_id)).yet_to_reply == ["Admin", "bo"]
+    expect desk_of(offer).yet_to_reply == ["Admin", "bo"]
     expect bo.client.send(reply_call(offer, :yes(only_with(ann.id)))) fails e
       and e.message == "That companion isn't in the club."
   })

@@ -1,13 +1,11 @@
 import test_tabs { BrowserTab, css }
 import time
 import server/scenarios { anonymous, kill, start, wait }
-import ./account { joined, signed_in }
-import ./club { post, replying, secretary }
-import ./deciding { confirm_now, look_at }
-import ./desk { open_desk }
-import ./group { at_most, plain }
+import ./club {
+  at_most, confirm_now, day, gardens, look_at, member, open_desk, plain, post, replying, secretary,
+}
+import ./deciding
 import ./main { play }
-import ./outing { day, gardens }
 import ./outings
 
 with scenarios
@@ -23,24 +21,24 @@ fn fill_in(tab: BrowserTab, date: Str, cost: Str) {
 
 test "the secretary posts an outing, and members see the soonest first" with test_tabs {
   play(() => {
-    sue = signed_in("admin")
+    sue = secretary()
     tab = sue.open_tab("/")
     expect tab.is_visible("No outings are planned")
     _ = sue.send(Server.planning.post("UTC", gardens()))
     fill_in(tab, "2027-03-09", "1250.5")
     tab.click("Post it")
 
-    member = joined("ann").open_tab("/")
-    expect member.texts(css(".outing-card h2")) == ["Lighthouse", "Rose gardens"]
-    expect member.has_text(css("main"), "Tuesday, March 9, 2027")
-    expect member.has_text(css("main"), "$1,250.50")
-    expect not member.is_visible("Post an outing")
+    anns_tab = member("ann").client.open_tab("/")
+    expect anns_tab.texts(css(".outing-card h2")) == ["Lighthouse", "Rose gardens"]
+    expect anns_tab.has_text(css("main"), "Tuesday, March 9, 2027")
+    expect anns_tab.has_text(css("main"), "$1,250.50")
+    expect not anns_tab.is_visible("Post an outing")
   })
 }
 
 test "a mistake in the form is explained, and what was typed stays" with test_tabs {
   play(() => {
-    tab = signed_in("admin").open_tab("/")
+    tab = secretary().open_tab("/")
     fill_in(tab, "2027-02-28", "-5")
     tab.click("Post it")
     expect tab.is_visible("Enter an amount from $0 to $100,000.")
@@ -93,14 +91,14 @@ test "a bus has from 1 to 500 seats" {
 test "only a secretary can post" {
   play(() => {
     posting = Server.planning.post("UTC", gardens())
-    expect joined("ann").send(posting) fails e and e.kind is :forbidden
+    expect member("ann").client.send(posting) fails e and e.kind is :forbidden
     expect anonymous().send(posting) fails e and e.kind is :signed_out
   })
 }
 
 test "the bus leaves by the secretary's clock, and not the server's" {
   play(() => {
-    sue = signed_in("admin")
+    sue = secretary()
 
     // It's 9:00 in London and 1:00 in Los Angeles, where 8:30 is still to come.
     today = Details { ..gardens(), day: day("2027-03-01") }
@@ -132,7 +130,7 @@ test "a time that comes twice is the second, and one that's skipped goes by the 
 
 test "an outing is posted once, even if it's sent again after the server is killed" {
   play(() => {
-    same_call = signed_in("admin").with_header("idempotency-key", "k1")
+    same_call = secretary().with_header("idempotency-key", "k1")
     id = same_call.send(Server.planning.post("UTC", gardens()))
     kill()
     start([])

@@ -1,9 +1,9 @@
-import ./group
+import ./club { plain }
 import ./reply { Reply }
 
 // A yes from before there was a queue, given this many minutes into the day.
 fn undated(minutes: Int) -> Reply {
-  Reply { answer: :yes(group.plain()), given_at: Moment.epoch() + 1m * minutes }
+  Reply { answer: :yes(plain()), given_at: Moment.epoch() + 1m * minutes }
 }
 
 // They all arrive within one instant.

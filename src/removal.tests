@@ -2,17 +2,13 @@
 import test_tabs { BrowserTab, css }
 import server/scenarios { wait }
 import ./club {
-  Five, Member, Party, four_of_five, going, party_of_four, post, removal_call, remove_member,
-  reply_call, secretary,
+  Five, Member, Party, cancel_now, column, confirm_now, day, four_of_five, gardens, going,
+  mail_after, member, open_desk, party_of_four, plain, post, removal_call, remove_member,
+  reopen_now, reply_call, secretary, stage_of,
 }
-import ./deciding { cancel_now, confirm_now, look_at, reopen_now, stage_of }
-import ./desk { column, open_desk }
-import ./group { plain }
-import ./letters { mail_after }
 import ./main { play }
-import ./outing { Details, day, gardens }
+import ./outing { Details }
 import ./people
-import ./people { invited }
 import ./replies { Offer }
 import ./reply { Answer }
 
@@ -101,7 +97,7 @@ test "a removal reopens each of their lists that's to come, and no other" {
     gone = confirmed_for([bo, cy], "Abbey", "2027-03-02")
     canceled = confirmed_for([bo, cy], "Casino", "2027-04-02")
     without_him = confirmed_for([cy], "Zoo", "2027-04-03")
-    secretary().send(Server.deciding.cancel(look_at(canceled)))
+    cancel_now(canceled)
     wait(24h)
     expect named_for(bo) == ["Lighthouse", "Gardens"]
     remove_member(bo.id)
@@ -114,7 +110,7 @@ test "a removal reopens each of their lists that's to come, and no other" {
 test "a removal that's refused reopens nothing" {
   play(() => {
     Party { offer, bo, .. } = all_four_confirmed()
-    (clerk, _) = invited("Flo", :secretary)
+    clerk = member("Sue", :secretary).client
     secretary().send(Server.people.set_role(bo.id, :secretary))
     expect clerk.send(removal_call(bo.id)) fails e and e.kind is :forbidden
     expect stage_of(offer) is :confirmed

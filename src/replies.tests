@@ -1,9 +1,10 @@
 import test_tabs { BrowserTab, css }
 import server/scenarios { anonymous, becomes_true, wait }
-import ./club { Five, edited, four_of_five, going, member, post, reply_call, replying }
-import ./group { at_most, only_with, plain }
+import ./club {
+  Five, at_most, day, edited, four_of_five, gardens, going, member, only_with, plain, post,
+  reply_call, replying,
+}
 import ./main { play }
-import ./outing { day, gardens }
 import ./outings
 
 with scenarios

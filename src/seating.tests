@@ -1,6 +1,6 @@
 import random
 import ../share/money { Money }
-import ./group { at_most, only_with, plain }
+import ./club { at_most, only_with, plain }
 
 fn seated(cost: Amount, seats: Seats, take queue: List<(Text, Conditions)>) -> List<Text> {
   hopefuls: Group = Map.of_pairs(queue)

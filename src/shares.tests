@@ -1,4 +1,5 @@
-import ./group { Conditions, at_most, plain }
+import ./club { at_most, plain }
+import ./group { Conditions }
 
 fn shares_of(cost: Amount, take yeses: List<(Text, Conditions)>) -> List<Money> {
   reckon(Map.of_pairs(yeses), cost).shares.values()

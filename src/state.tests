@@ -3,8 +3,8 @@
 import time
 import ../share/money { Money }
 import ./backlog { News, Unsent }
-import ./group { at_most, only_with, plain }
-import ./outing { Confirmation, Details, Status, day, gardens }
+import ./club { at_most, day, gardens, only_with, plain }
+import ./outing { Confirmation, Details, Status }
 import ./queue { Arrival, promote }
 import ./reply { Answer }
 

@@ -1,4 +1,4 @@
-import ./group { at_most, only_with, plain }
+import ./club { at_most, only_with, plain }
 import ./reply { Answer }
 
 fn tally_of(cost: Amount, answers: [(Text, Answer)], seats: Seats? = none) -> Tally {

@@ -6,12 +6,12 @@
 // - Lighthouse is confirmed for Ann, Cy, Di and Ed, who all said a plain yes. Ed was then removed.
 import calls { Edit }
 import server/scenarios { Checkpoint, anonymous, checkpoint, kill, move_clock, start, wait }
-import ./account { mailed_code, signed_in }
-import ./club { Member, at_30, edited, going, moved, secretary, waiting, with_seats }
-import ./correcting { correct }
-import ./deciding { confirm_now, look_at, stage_of }
-import ./desk
-import ./group { at_most, plain }
+import ./account
+import ./club {
+  Member, all_at, at_most, confirm_now, correct_now, desk_of, edited, gardens, going, id_of,
+  look_at, mailed_code, moved, plain, post, reopen_now, secretary, signed_in, stage_of, waiting,
+  with_seats,
+}
 import ./main { play_on }
 import ./outing { Details }
 import ./outings
@@ -40,7 +40,7 @@ fn choose_password(login: Str) {
 
 pub fn saved_member(login: Str) -> Member {
   choose_password(login)
-  Member { client: signed_in(login), id: people.id_of(secretary(), login) }
+  Member { client: signed_in(login), id: id_of(secretary(), login) }
 }
 
 pub fn saved_outing(title: Str) -> Offer {
@@ -58,7 +58,7 @@ test "an earlier release's replies are for the day that their outing had at the 
     for date in ["2027-06-08", "2027-05-25", "2027-06-01"] {
       offer = moved(offer, date)
       for _ in 0..2 {
-        overview = secretary().send(Server.desk.overview(offer.outing_id))
+        overview = desk_of(offer)
         if date == "2027-06-01" {
           expect going(offer) == all_three and overview.to_reply_again.is_empty()
         } else {
@@ -91,9 +91,7 @@ test "saving an earlier release's reply again is a change only on a new day" {
 test "a list that an earlier release left with a removed passenger stays, even as they come back" {
   play_upgraded(() => {
     (sue, offer) = (secretary(), saved_outing("Lighthouse"))
-    if each(false, true) {
-      sue.send(Server.people.welcome_back(people.id_of(sue, "ed")))
-    }
+    if each(false, true) { sue.send(Server.people.welcome_back(id_of(sue, "ed"))) }
 
     expect going(offer) == "Ann $30.00, Cy $30.00, Di $30.00, Ed $30.00"
     expect stage_of(offer) is :confirmed
@@ -121,22 +119,22 @@ test "yeses from before the queue keep their places through a new limit and a mo
   play_unqueued(() => {
     (first, bo) = (saved_outing("Gardens"), saved_member("bo"))
     if each(false, true) { saved_member("ann").change_to(first, :yes(at_most(50))) }
-    expect going(first) == at_30("Ann Bo Cy Di") and waiting(first) == "1 Ed, 2 Flo"
+    expect going(first) == all_at("Ann Bo Cy Di", "$30.00") and waiting(first) == "1 Ed, 2 Flo"
 
     later = moved(first, "2027-06-08")
     bo.reply_again(later)
     offer = moved(later, "2027-06-01")
-    expect going(offer) == at_30("Ann Cy Di Ed") and waiting(offer) == "1 Flo"
+    expect going(offer) == all_at("Ann Cy Di Ed", "$30.00") and waiting(offer) == "1 Flo"
     expect bo.notice(offer).summary.place == :to_reply_again
     bo.reply_again(offer)
-    expect going(offer) == at_30("Ann Cy Di Ed") and waiting(offer) == "1 Flo, 2 Bo"
+    expect going(offer) == all_at("Ann Cy Di Ed", "$30.00") and waiting(offer) == "1 Flo, 2 Bo"
   })
 }
 
 test "passengers who were confirmed before the queue are at its front, by time of reply" {
   play_unqueued(() => {
     offer = saved_outing("Lighthouse")
-    secretary().send(Server.deciding.reopen(look_at(offer)))
+    reopen_now(offer)
     kill()
     start([])
     saved_member("ed").change_to(offer, :yes(plain()))
@@ -199,16 +197,16 @@ test "a letter that an earlier release gave up on a week ago is sent after all" 
 test "a list that an earlier release corrected to leave someone out stays, until its next change" {
   play_unordered(() => {
     offer = saved_outing("Gardens")
-    expect correct(offer, 59) fails e and e.message.contains("Pat O'Neil would get a seat.")
-    expect going(offer) == at_30("Ann Bo")
-    correct(offer, 80)
+    expect correct_now(offer, 59) fails e and e.message.contains("Pat O'Neil would get a seat.")
+    expect going(offer) == all_at("Ann Bo", "$30.00")
+    correct_now(offer, 80)
     expect going(offer) == "Ann $40.00, Bo $40.00"
   })
 }
 
 test "members whose saved names would be refused today can reply, keep them or take others" {
   play_unordered(() => {
-    offer = club.post(outing.gardens(cost: 90))
+    offer = post(gardens(cost: 90))
     members = [saved_member("pat"), saved_member("patsy"), saved_member("cy")]
     for it in members { it.change_to(offer, :yes(plain())) }
     expect going(offer) == "Pat O'Neil $30.00, Pat O’Neil $30.00, \u{2800} $30.00"
@@ -221,6 +219,6 @@ test "members whose saved names would be refused today can reply, keep them or t
       }
     }
 
-    expect going(offer) == at_30("Cy Pat Patsy")
+    expect going(offer) == all_at("Cy Pat Patsy", "$30.00")
   })
 }

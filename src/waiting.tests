@@ -3,15 +3,13 @@ import tasks
 import test_tabs { css }
 import server/scenarios { kill, start }
 import ./club {
-  Six, at_30, going, member, post, remove_member, reply_call, secretary, six_for_four_seats,
-  waiting, with_a_couple, with_seats,
+  Six, all_at, at_most, column, confirm_now, edited, gardens, going, mail_after, member, only_with,
+  open_desk, plain, post, remove_member, reopen_now, reply_call, secretary, six_for_four_seats,
+  stage_of, steps_in, waiting, warning_for, with_a_couple, with_seats,
 }
-import ./deciding { confirm_now, look_at, stage_of }
-import ./desk { column, open_desk, steps_in, warning_for }
-import ./group { Conditions, at_most, only_with, plain }
-import ./letters { mail_after }
+import ./group { Conditions }
 import ./main { play }
-import ./outing { Details, gardens }
+import ./outing { Details }
 import ./people
 import ./replies { Offer }
 
@@ -19,12 +17,10 @@ with scenarios
 
 const all_six = "Ann $20.00, Bo $20.00, Cy $20.00, Di $20.00, Ed $20.00, Flo $20.00"
 
-fn reopen(offer: Offer) { secretary().send(Server.deciding.reopen(look_at(offer))) }
-
 test "the first to say yes have the seats, however many there are" {
   play(() => {
     offer = six_for_four_seats().offer
-    expect going(offer) == at_30("Ann Bo Cy Di") and waiting(offer) == "1 Ed, 2 Flo"
+    expect going(offer) == all_at("Ann Bo Cy Di", "$30.00") and waiting(offer) == "1 Ed, 2 Flo"
     smaller = with_seats(offer, 3)
     expect going(offer) == "Ann $40.00, Bo $40.00, Cy $40.00"
     expect waiting(offer) == "1 Di, 2 Ed, 3 Flo"
@@ -42,9 +38,9 @@ test "those who wait are mailed their numbers, which stand even if one of them i
     expect not (to_ed + to_flo).contains("condition")
 
     expect mail_after(["ann", "flo"], () => remove_member(ed.id)) == ["", ""]
-    expect stage_of(offer) is :confirmed and going(offer) == at_30("Ann Bo Cy Di")
+    expect stage_of(offer) is :confirmed and going(offer) == all_at("Ann Bo Cy Di", "$30.00")
     expect waiting(offer) == "1 Ed, 2 Flo" and flo.notice(offer).summary.place == :waiting(2)
-    reopen(offer)
+    reopen_now(offer)
     expect waiting(offer) == "1 Flo"
   })
 }
@@ -53,28 +49,28 @@ test "a new limit or a welcome back keeps one's place, and a yes after a no join
   play(() => {
     Six { offer, ann, bo, .. } = six_for_four_seats()
     ann.change_to(offer, :yes(at_most(50)))
-    expect going(offer) == at_30("Ann Bo Cy Di")
+    expect going(offer) == all_at("Ann Bo Cy Di", "$30.00")
     bo.change_to(offer, :no)
     bo.change_to(offer, :yes(plain()))
     for _ in 0..2 {
-      expect going(offer) == at_30("Ann Cy Di Ed") and waiting(offer) == "1 Flo, 2 Bo"
+      expect going(offer) == all_at("Ann Cy Di Ed", "$30.00") and waiting(offer) == "1 Flo, 2 Bo"
       kill()
       start([])
     }
 
     remove_member(ann.id)
-    expect going(offer) == at_30("Cy Di Ed Flo") and waiting(offer) == "1 Bo"
+    expect going(offer) == all_at("Cy Di Ed Flo", "$30.00") and waiting(offer) == "1 Bo"
     secretary().send(Server.people.welcome_back(ann.id))
-    expect going(offer) == at_30("Ann Cy Di Ed") and waiting(offer) == "1 Flo, 2 Bo"
+    expect going(offer) == all_at("Ann Cy Di Ed", "$30.00") and waiting(offer) == "1 Flo, 2 Bo"
   })
 }
 
 test "a couple wait for two seats, and then take one from someone behind them" {
   play(() => {
     Six { offer, ann, .. } = with_a_couple()
-    expect going(offer) == at_30("Ann Bo Cy Flo") and waiting(offer) == "1 Di, 2 Ed"
+    expect going(offer) == all_at("Ann Bo Cy Flo", "$30.00") and waiting(offer) == "1 Di, 2 Ed"
     ann.change_to(offer, :no)
-    expect going(offer) == at_30("Bo Cy Di Ed") and waiting(offer) == "1 Flo"
+    expect going(offer) == all_at("Bo Cy Di Ed", "$30.00") and waiting(offer) == "1 Flo"
   })
 }
 
@@ -82,11 +78,11 @@ test "confirmed passengers come first once the list is reopened" {
   play(() => {
     Six { offer, ann, bo, .. } = with_a_couple()
     confirm_now(offer)
-    reopen(offer)
+    reopen_now(offer)
     ann.change_to(offer, :no)
     expect going(offer) == "Bo $40.00, Cy $40.00, Flo $40.00" and waiting(offer) == "1 Di, 2 Ed"
     bo.change_to(offer, :no)
-    expect going(offer) == at_30("Cy Di Ed Flo") and waiting(offer) == ""
+    expect going(offer) == all_at("Cy Di Ed Flo", "$30.00") and waiting(offer) == ""
   })
 }
 
@@ -94,7 +90,7 @@ test "a passenger keeps their place at the front through a new limit, but not th
   play(() => {
     Six { offer, ann, flo, .. } = with_a_couple()
     confirm_now(offer)
-    reopen(offer)
+    reopen_now(offer)
     flo.change_to(offer, :yes(at_most(120)))
     ann.change_to(offer, :no)
     ann.change_to(offer, :yes(plain()))
@@ -108,7 +104,7 @@ test "a companion is seated ahead of their turn, and a limit below a full bus's 
     Six { offer, ann, bo, flo, .. } = six_for_four_seats()
     ann.change_to(offer, :yes(only_with(flo.id)))
     bo.change_to(offer, :yes(at_most(25)))
-    expect going(offer) == at_30("Ann Cy Di Flo") and waiting(offer) == "1 Ed"
+    expect going(offer) == all_at("Ann Cy Di Flo", "$30.00") and waiting(offer) == "1 Ed"
     expect bo.notice(offer).summary.place == :left_out(:price)
     _ = with_seats(offer, 6)
     expect going(offer) == all_six
@@ -124,14 +120,14 @@ test "the first in the queue waits if no group that has her works" {
       one.change_to(offer, :yes(Conditions { companion: other.id, limit: 30 }))
     }
 
-    expect going(offer) == at_30("Bo Cy Di Ed") and waiting(offer) == "1 Ann"
+    expect going(offer) == all_at("Bo Cy Di Ed", "$30.00") and waiting(offer) == "1 Ann"
   })
 }
 
 test "a limit has to cover the odd cent only if there aren't seats for everyone" {
   play(() => {
     Six { offer: first, ann, di, ed, flo, .. } = six_for_four_seats()
-    offer = club.edited(first, Details { ..first.details, cost: 100, seats: 3 })
+    offer = edited(first, Details { ..first.details, cost: 100, seats: 3 })
     ann.change_to(offer, :yes(at_most(33.33)))
     expect going(offer) == "Bo $33.34, Cy $33.33, Di $33.33" and waiting(offer) == "1 Ed, 2 Flo"
     expect ann.notice(offer).summary.place == :left_out(:price)
@@ -290,7 +286,7 @@ test "a preview knows that confirmed passengers come first" with test_tabs {
     confirm_now(offer)
     expect preview_of("Ann", offer)
       == ["Nobody else would drop out, and the rest would each pay $10.00 more."]
-    reopen(offer)
+    reopen_now(offer)
     expect warning_for(ann, offer)
       == "If you withdraw, the others will pay $40.00 each. Nobody will get your seat."
   })
