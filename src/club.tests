@@ -239,31 +239,8 @@ pub fn warning_for(passenger: Member, offer: Offer) -> Text {
 
 // ## Outings to start from
 
-pub data Party { offer: Offer, ann: Member, bo: Member, cy: Member, di: Member }
-
-// Gardens is on June 1, with a $120 bus. Ann goes only with Bo, Cy would pay up to $70, and Di says
-// no. So Ann, Bo and Cy are going at $40 each.
-pub fn party_of_four() -> Party {
-  (ann, bo, cy, di) = (member("Ann"), member("Bo"), member("Cy"), member("Di"))
-  offer = post(Details { ..gardens(cost: 120), title: "Gardens", day: day("2027-06-01") })
-  _ = ann.client.send(reply_call(offer, :yes(only_with(bo.id))))
-  _ = bo.client.send(reply_call(offer, :yes(plain())))
-  _ = cy.client.send(reply_call(offer, :yes(at_most(70))))
-  _ = di.client.send(reply_call(offer, :no))
-  Party { offer, ann, bo, cy, di }
-}
-
-pub data Five { offer: Offer, ann: Member, bo: Member, cy: Member, di: Member, ed: Member }
-
-// Gardens is on June 1, with a $120 bus. The first four say a plain yes, and Ed hasn't replied.
-pub fn four_of_five(seats: Int? = none) -> Five {
-  offer = post(Details { ..gardens(120, seats), title: "Gardens", day: day("2027-06-01") })
-  names: [Str] = ["Ann", "Bo", "Cy", "Di"]
-  [ann, bo, cy, di] = names.map(name => replying(name, offer, :yes(plain()))) else never
-  Five { offer, ann, bo, cy, di, ed: member("Ed") }
-}
-
-pub data Six {
+// Six members, who joined in this order, and Gardens, which is on June 1 with a $120 bus.
+pub data Party {
   offer: Offer,
   ann: Member,
   bo: Member,
@@ -273,24 +250,38 @@ pub data Six {
   flo: Member,
 }
 
-// Gardens is on June 1, with a 4-seat bus at $120. All six say a plain yes, in the order that they
-// joined.
-pub fn six_for_four_seats() -> Six {
-  offer = post(Details { ..gardens(cost: 120, seats: 4), title: "Gardens", day: day("2027-06-01") })
-  names: [Str] = ["Ann", "Bo", "Cy", "Di", "Ed", "Flo"]
-  [ann, bo, cy, di, ed, flo] = names.map(name => replying(name, offer, :yes(plain()))) else never
-  Six { offer, ann, bo, cy, di, ed, flo }
+// The first few say a plain yes, in order, and the rest haven't replied.
+pub fn party(yeses: Int, seats: Int? = none) -> Party {
+  members = ["Ann", "Bo", "Cy", "Di", "Ed", "Flo"].map(name => member(name))
+  offer = post(Details { ..gardens(120, seats), title: "Gardens", day: day("2027-06-01") })
+  for it in members[..yeses] { _ = it.client.send(reply_call(offer, :yes(plain()))) }
+  [ann, bo, cy, di, ed, flo] = members else never
+  Party { offer, ann, bo, cy, di, ed, flo }
 }
 
-// Ann, Bo, Cy and Di are confirmed at $30. Ed is waiting as 1, and Flo as 2.
-pub fn confirmed_six() -> Six {
+// Ann goes only with Bo, Cy would pay up to $70, and Di says no. So Ann, Bo and Cy are going at $40
+// each.
+pub fn mixed_replies() -> Party {
+  six = party(yeses: 0)
+  six.ann.change_to(six.offer, :yes(only_with(six.bo.id)))
+  six.bo.change_to(six.offer, :yes(plain()))
+  six.cy.change_to(six.offer, :yes(at_most(70)))
+  six.di.change_to(six.offer, :no)
+  six
+}
+
+// Ann, Bo, Cy and Di are going at $30. Ed is waiting as 1, and Flo as 2.
+pub fn six_for_four_seats() -> Party { party(yeses: 6, seats: 4) }
+
+// The same, once it's confirmed.
+pub fn confirmed_six() -> Party {
   six = six_for_four_seats()
   confirm_now(six.offer)
   six
 }
 
-// Di and Ed each go only with the other.
-pub fn with_a_couple() -> Six {
+// All six say yes for four seats, but Di and Ed each go only with the other.
+pub fn with_a_couple() -> Party {
   six = six_for_four_seats()
   six.di.change_to(six.offer, :yes(only_with(six.ed.id)))
   six.ed.change_to(six.offer, :yes(only_with(six.di.id)))

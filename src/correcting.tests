@@ -4,10 +4,10 @@ import test_tabs { BrowserTab, css }
 import server/scenarios { anonymous, becomes_true, kill, start, wait }
 import ../share/money { Amount }
 import ./club {
-  Five, Six, all_at, at_most, cancel_now, column, confirm_now, confirmed_six, correct_now,
-  correction_call, desk_of, edited, four_of_five, going, id_of, look_at, mail_after, member,
-  only_with, open_desk, plain, remove_member, reopen_now, secretary, signed_in, six_for_four_seats,
-  stage_of, steps_in, waiting, with_a_couple, with_seats,
+  Party, all_at, at_most, cancel_now, column, confirm_now, confirmed_six, correct_now,
+  correction_call, desk_of, edited, going, id_of, look_at, mail_after, member, only_with, open_desk,
+  party, plain, remove_member, reopen_now, secretary, signed_in, six_for_four_seats, stage_of,
+  steps_in, waiting, with_a_couple, with_seats,
 }
 import ./deciding
 import ./group { Conditions }
@@ -30,7 +30,7 @@ fn expect_no_effect(offer: Offer, attempt: fn()) {
 
 test "the same passengers split the new cost and the rest still wait, even after a restart" {
   play(() => {
-    Six { offer, ann, flo, .. } = confirmed_six()
+    Party { offer, ann, flo, .. } = confirmed_six()
     correct_now(offer, 130)
     for _ in 0..2 {
       expect stage_of(offer) is :confirmed and waiting(offer) == "1 Ed, 2 Flo"
@@ -90,7 +90,7 @@ test "a couple who were passed over still wait, and reopening keeps the new cost
 
 test "nobody's number moves, though someone ahead of them has left the club" {
   play(() => {
-    Six { offer, ed, flo, .. } = confirmed_six()
+    Party { offer, ed, flo, .. } = confirmed_six()
     remove_member(ed.id)
     correct_now(offer, 130)
     expect going(offer) == all_at("Ann Bo Cy Di", "$32.50")
@@ -100,7 +100,7 @@ test "nobody's number moves, though someone ahead of them has left the club" {
 
 test "someone who was welcomed back doesn't get a seat by a correction" {
   play(() => {
-    Six { offer, ann, .. } = six_for_four_seats()
+    Party { offer, ann, .. } = six_for_four_seats()
     remove_member(ann.id)
     confirm_now(offer)
     secretary().send(Server.people.welcome_back(ann.id))
@@ -152,7 +152,7 @@ test "when corrections race with each other and with Reopen, just one of them ha
 
 // Four are confirmed with nobody waiting, and the first few would pay no more than $30.
 fn confirmed_with_limits(count: Int) -> Offer {
-  Five { offer, ann, bo, cy, di, .. } = four_of_five(seats: 4)
+  Party { offer, ann, bo, cy, di, .. } = party(yeses: 4, seats: 4)
   for it in [ann, bo, cy, di][..count] { it.change_to(offer, :yes(at_most(30))) }
   confirm_now(offer)
   offer
@@ -172,7 +172,7 @@ test "the odd cents pass over someone at their limit, and one cent more is refus
 
 test "the limits of those who aren't going don't matter, and a lower cost lets nobody in" {
   play(() => {
-    Six { offer, bo, flo, .. } = six_for_four_seats()
+    Party { offer, bo, flo, .. } = six_for_four_seats()
     bo.change_to(offer, :yes(at_most(25)))
     flo.change_to(offer, :yes(at_most(30)))
     confirm_now(offer)
@@ -185,11 +185,11 @@ test "the limits of those who aren't going don't matter, and a lower cost lets n
 // ## Someone else could go
 
 // Four are confirmed at $30, and Ed is left out by his limit of $20.
-fn confirmed_without_ed() -> Five {
-  five = four_of_five()
-  five.ed.change_to(five.offer, :yes(at_most(20)))
-  confirm_now(five.offer)
-  five
+fn confirmed_without_ed() -> Party {
+  six = party(yeses: 4)
+  six.ed.change_to(six.offer, :yes(at_most(20)))
+  confirm_now(six.offer)
+  six
 }
 
 fn expect_refusal_for(names: Str, offer: Offer, cost: Amount) {
@@ -212,7 +212,7 @@ test "a cost at which someone else could go is refused, to the cent" {
 
 test "someone who is out of the club, or was at the confirmation, doesn't stop a correction" {
   play(() => {
-    Five { offer, ed, .. } = confirmed_without_ed()
+    Party { offer, ed, .. } = confirmed_without_ed()
     remove_member(ed.id)
     if each(false, true) {
       reopen_now(offer)
@@ -227,7 +227,7 @@ test "someone who is out of the club, or was at the confirmation, doesn't stop a
 
 test "a cost that would fill an empty seat takes reopening" {
   play(() => {
-    Five { offer, di, .. } = four_of_five(seats: 4)
+    Party { offer, di, .. } = party(yeses: 4, seats: 4)
     di.change_to(offer, :yes(at_most(25)))
     confirm_now(offer)
     expect_refusal_for("Di", offer, 100)
@@ -239,7 +239,7 @@ test "a cost that would fill an empty seat takes reopening" {
 
 test "someone who would only wait doesn't stop a correction, and doesn't join the waiting list" {
   play(() => {
-    Five { offer, ann, ed, .. } = four_of_five(seats: 4)
+    Party { offer, ann, ed, .. } = party(yeses: 4, seats: 4)
     ann.change_to(offer, :yes(at_most(25)))
     ed.change_to(offer, :yes(plain()))
     confirm_now(offer)
@@ -250,7 +250,7 @@ test "someone who would only wait doesn't stop a correction, and doesn't join th
 
 test "someone who came back after the confirmation doesn't lower the price for another" {
   play(() => {
-    Five { offer, di, ed, .. } = four_of_five()
+    Party { offer, di, ed, .. } = party(yeses: 4)
     ed.change_to(offer, :yes(at_most(20)))
     remove_member(di.id)
     confirm_now(offer)
@@ -264,7 +264,7 @@ test "someone who came back after the confirmation doesn't lower the price for a
 // With others waiting, a passenger's limit has to cover the odd cent too.
 test "even a higher cost is refused if reopening would give someone a passenger's seat" {
   play(() => {
-    Six { offer, ann, bo, .. } = six_for_four_seats()
+    Party { offer, ann, bo, .. } = six_for_four_seats()
     for it in [ann, bo] { it.change_to(offer, :yes(at_most(30))) }
     confirm_now(offer)
     expect_refusal_for("Ed, Flo", offer, 120.02)
@@ -289,7 +289,7 @@ test "the page says who would get a seat" with test_tabs {
 
 test "only a secretary corrects a cost" {
   play(() => {
-    Six { offer, ann, .. } = confirmed_six()
+    Party { offer, ann, .. } = confirmed_six()
     expect_no_effect(offer, () => {
       expect ann.client.send(correction_call(offer, 130)) fails e and e.kind is :forbidden
       expect anonymous().send(correction_call(offer, 130)) fails e and e.kind is :signed_out
@@ -355,7 +355,7 @@ fn enter_cost(tab: BrowserTab, cost: Str) {
 
 test "she sees the new price and agrees, and every screen has the new figures" with test_tabs {
   play(() => {
-    Six { offer, di, ed, .. } = confirmed_six()
+    Party { offer, di, ed, .. } = confirmed_six()
     (tab, dis_tab) = (open_desk(offer), di.open(offer))
     enter_cost(tab, "100.02")
     expect tab.is_visible("That's $25.01 each, for 4 people. Some pay a cent less.")
@@ -462,7 +462,7 @@ test "only a confirmed outing that hasn't left offers a correction" with test_ta
 test "the desk's steps still account for every yes, and a preview goes by the new cost"
     with test_tabs {
   play(() => {
-    Six { offer, ed, .. } = six_for_four_seats()
+    Party { offer, ed, .. } = six_for_four_seats()
     ed.change_to(offer, :yes(at_most(30)))
     confirm_now(offer)
     for cost in [Amount(140), Amount(130)] { correct_now(offer, cost) }
@@ -493,7 +493,7 @@ test "the desk's steps still account for every yes, and a preview goes by the ne
 test "those who were left out keep their reasons at a lower cost, until it's reopened"
     with test_tabs {
   play(() => {
-    Six { offer: first, ed, flo, .. } = six_for_four_seats()
+    Party { offer: first, ed, flo, .. } = six_for_four_seats()
     offer = with_seats(first, 6)
     ed.change_to(offer, :yes(Conditions { companion: copy flo.id, limit: 15 }))
     flo.change_to(offer, :yes(only_with(ed.id)))

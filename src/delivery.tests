@@ -4,8 +4,8 @@ import server/scenarios { becomes_true, checkpoint, kill, set_peer, start, wait 
 import ../share/money { dollars }
 import ./backlog { News }
 import ./club {
-  Five, cancel_now, confirm_now, correct_now, four_of_five, member, moved, post, reopen_now,
-  secretary,
+  Party, cancel_now, confirm_now, correct_now, member, moved, party, post, remove_member,
+  reopen_now, secretary,
 }
 import ./letters { Event, Story }
 import ./main { play, play_on }
@@ -14,12 +14,12 @@ import ./relay { Mailroom, Relay, Trouble, subjects, switch_relay }
 
 with scenarios, Relay = Mailroom()
 
-fn play_with_relay(is_confirmed: Bool = true, scene: fn(Five)) {
+fn play_with_relay(is_confirmed: Bool = true, scene: fn(Party)) {
   play_on([], beside: relay.serve, () => {
-    five = four_of_five()
-    if is_confirmed { confirm_now(five.offer) }
+    six = party(yeses: 4)
+    if is_confirmed { confirm_now(six.offer) }
     switch_relay()
-    scene(five)
+    scene(six)
   })
 }
 
@@ -28,11 +28,11 @@ fn last_text(name: Str) -> Text { Relay.inbox(name).last()?.text else "" }
 // ## Order
 
 test "a mistyped share that's slow to go doesn't follow the right one, or hold up the others'" {
-  play_with_relay(five => {
+  play_with_relay(six => {
     Relay.set_trouble("ann", :slow(20s))
-    correct_now(five.offer, 1_300)
+    correct_now(six.offer, 1_300)
     wait(10s)
-    correct_now(five.offer, 130)
+    correct_now(six.offer, 130)
     wait(1s)
     expect last_text("bo").contains("is now $32.50.")
     wait(1m)
@@ -41,44 +41,44 @@ test "a mistyped share that's slow to go doesn't follow the right one, or hold u
 }
 
 test "a slow reopening doesn't follow the next confirmation" {
-  play_with_relay(five => {
+  play_with_relay(six => {
     Relay.set_trouble("ann", :slow(20s))
-    reopen_now(five.offer)
+    reopen_now(six.offer)
     wait(10s)
-    confirm_now(five.offer)
+    confirm_now(six.offer)
     wait(1m)
     expect subjects("ann") == ["Reopened", "You're going"]
   })
 }
 
 test "a slow confirmation doesn't follow the cancellation" {
-  play_with_relay(is_confirmed: false, five => {
+  play_with_relay(is_confirmed: false, six => {
     Relay.set_trouble("ann", :slow(20s))
-    confirm_now(five.offer)
+    confirm_now(six.offer)
     wait(10s)
-    cancel_now(five.offer)
+    cancel_now(six.offer)
     wait(1m)
     expect subjects("ann") == ["You're going", "Canceled"]
   })
 }
 
 test "a slow change of day, which is never dropped, doesn't follow the confirmation" {
-  play_with_relay(is_confirmed: false, five => {
+  play_with_relay(is_confirmed: false, six => {
     Relay.set_trouble("ann", :slow(20s))
-    five.ann.reply_again(moved(five.offer, "2027-06-08"))
-    confirm_now(five.offer)
+    six.ann.reply_again(moved(six.offer, "2027-06-08"))
+    confirm_now(six.offer)
     wait(1m)
     expect subjects("ann") == ["Please reply again", "You're going"]
   })
 }
 
 test "a passenger who has since withdrawn isn't left with a letter that says they're going" {
-  play_with_relay(is_confirmed: false, five => {
+  play_with_relay(is_confirmed: false, six => {
     Relay.set_trouble("ann", :slow(20s))
-    confirm_now(five.offer)
-    reopen_now(five.offer)
-    five.ann.change_to(five.offer, :no)
-    confirm_now(five.offer)
+    confirm_now(six.offer)
+    reopen_now(six.offer)
+    six.ann.change_to(six.offer, :no)
+    confirm_now(six.offer)
     wait(1m)
     expect subjects("ann") == ["You're going", "Reopened"]
     expect last_text("ann").contains("has since been confirmed without you")
@@ -91,7 +91,7 @@ const mailbox_full = Trouble.refuses("552 5.2.2 Mailbox full")
 
 // Returns the subjects of what Ann gets within an hour of the relay's coming back.
 fn after_canceling_in(outage: fn()) -> List<Text> {
-  offer = four_of_five().offer
+  offer = party(yeses: 4).offer
   confirm_now(offer)
   wait(1m)
   since = checkpoint()
@@ -125,11 +125,11 @@ test "a cancellation is dropped once the bus would have left" {
 }
 
 test "a full mailbox gets its letter once there's room, and holds up nobody else's" {
-  play_with_relay(five => {
+  play_with_relay(six => {
     Relay.set_trouble("ann", mailbox_full)
-    cancel_now(five.offer)
+    cancel_now(six.offer)
     wait(1s)
-    for name in ["bo", "cy", "di", "ed"] { expect subjects(name) == ["Canceled"] }
+    for name in ["bo", "cy", "di", "ed", "flo"] { expect subjects(name) == ["Canceled"] }
     wait(48h)
     expect subjects("ann").is_empty()
     Relay.set_trouble("ann", none)
@@ -149,13 +149,13 @@ test "no trouble loses a letter, however long it lasts, or holds up another memb
     Trouble.refuses("nonsense"),
   )
 
-  play_with_relay(five => {
+  play_with_relay(six => {
     Relay.set_trouble("ann", trouble)
-    cancel_now(five.offer)
+    cancel_now(six.offer)
     for pause in [10s, 5m, 20m, 24h * 80] {
       wait(pause, jumps: 40)
       Relay.empty_inboxes()
-      _ = post(five.offer.details)
+      _ = post(six.offer.details)
       wait(1s)
       expect subjects("ed") == ["New outing"]
     }
@@ -167,24 +167,22 @@ test "no trouble loses a letter, however long it lasts, or holds up another memb
 }
 
 test "a relay that always takes minutes over an address is waited for" {
-  play_with_relay(five => {
+  play_with_relay(six => {
     Relay.set_trouble("ann", :always_slow(4m))
-    cancel_now(five.offer)
+    cancel_now(six.offer)
     wait(1h)
     expect subjects("ann") == ["Canceled"]
   })
 }
 
 test "someone whose letters about many outings are all stuck holds up nobody else" {
-  play_with_relay(five => {
+  play_with_relay(six => {
     Relay.set_trouble("ann", :never_answers)
     sue = secretary()
-    for _ in 0..40 {
-      _ = sue.send(Server.planning.post("UTC", five.offer.details))
-    }
+    for _ in 0..40 { _ = sue.send(Server.planning.post("UTC", six.offer.details)) }
 
     wait(each(0s, 6m))
-    cancel_now(five.offer)
+    cancel_now(six.offer)
     wait(1s)
     expect subjects("bo").size == 41
     wait(24h)
@@ -195,28 +193,27 @@ test "someone whose letters about many outings are all stuck holds up nobody els
 }
 
 test "after an outage, one member's stall doesn't hold up the rest" {
-  (names, stalled) = (["admin", "ann", "bo", "cy", "di", "ed"], each(0..6))
-  play_with_relay(five => {
+  (names, stalled) = (["admin", "ann", "bo", "cy", "di", "ed", "flo"], each(0..7))
+  play_with_relay(six => {
     Relay.limit_connections(0)
-    cancel_now(five.offer)
+    cancel_now(six.offer)
     wait(each(10s, 24h))
     Relay.set_trouble(names[stalled], :never_answers)
     Relay.limit_connections(none)
-    _ = post(five.offer.details)
+    _ = post(six.offer.details)
     wait(5s)
-    expect names.count(name => subjects(name).has("New outing")) == 5
+    expect names.count(name => subjects(name).has("New outing")) == 6
   })
 }
 
 test "a relay that takes one connection at a time is kept busy" {
-  play_with_relay(five => {
+  play_with_relay(six => {
+    remove_member(six.flo.id)  // The time below is for six people's mail.
     names = ["admin", "ann", "bo", "cy", "di", "ed"]
     Relay.limit_connections(1)
     for name in names { Relay.set_trouble(name, :always_slow(1s)) }
     sue = secretary()
-    for _ in 0..40 {
-      _ = sue.send(Server.planning.post("UTC", five.offer.details))
-    }
+    for _ in 0..40 { _ = sue.send(Server.planning.post("UTC", six.offer.details)) }
 
     wait(10m)  // It has four minutes' work.
     expect names.map(name => subjects(name).size) == List.filled(6, 40)

@@ -2,10 +2,10 @@ import calls { Edit }
 import time
 import server/scenarios { TestClient, anonymous, checkpoint, set_peer, wait }
 import ./club {
-  Five, Member, Party, at_most, cancel_now, confirm_now, confirmed_six, correct_now, day, desk_of,
-  edited, four_of_five, gardens, going, look_at, mail_after, mailed_code, member, moved,
-  party_of_four, plain, post, removal_call, remove_member, reopen_now, reply_call, replying,
-  secretary, signed_in, waiting, with_seats,
+  Member, Party, at_most, cancel_now, confirm_now, confirmed_six, correct_now, day, desk_of, edited,
+  gardens, going, look_at, mail_after, mailed_code, member, mixed_replies, moved, party, plain,
+  post, removal_call, remove_member, reopen_now, reply_call, replying, secretary, signed_in,
+  waiting, with_seats,
 }
 import ./deciding
 import ./main { play }
@@ -61,7 +61,7 @@ test "a change of cost or destination is mailed, but a corrected description isn
 
 test "nobody is mailed about more seats, even as they get one, or a new day to reply by" {
   play(() => {
-    Five { offer: first, ed, .. } = four_of_five(seats: 4)
+    Party { offer: first, ed, .. } = party(yeses: 4, seats: 4)
     ed.change_to(first, :yes(plain()))
     expect waiting(first) == "1 Ed"
 
@@ -79,7 +79,7 @@ test "someone who is invited hears only the news from after they've accepted" {
     (sue, since) = (secretary(), checkpoint())
     sue.send(Server.people.invite("Harold", "harold@example.com", :member))
     code = mailed_code("harold", since)
-    offer = four_of_five().offer
+    offer = party(yeses: 4).offer
     expect desk_of(offer).yet_to_reply.has("Harold")
     wait(1m)
     anonymous().send(Server.reset.set_password(code, "a-password"))
@@ -93,7 +93,7 @@ test "someone who is invited hears only the news from after they've accepted" {
 
 test "each change of plan asks for a new reply from just those whose reply is for another day" {
   play(() => {
-    Party { offer: first, cy, .. } = party_of_four()
+    Party { offer: first, cy, .. } = mixed_replies()
     everyone: [Str] = ["ann", "bo", "cy", "di", "admin"]
     var offer = copy first
     on_moving = mail_after(everyone, () => offer = moved(offer, "2027-06-08"))
@@ -121,7 +121,7 @@ fn gist(text: Str) -> Text {
 
 test "someone whose reply is for another day isn't told that a condition of theirs wasn't met" {
   play(() => {
-    Party { offer: first, ann, bo, .. } = party_of_four()
+    Party { offer: first, ann, bo, .. } = mixed_replies()
     offer = moved(first, "2027-06-08")
     for it in [ann, bo] { it.reply_again(offer) }
     [to_ann, to_cy] = mail_after(["ann", "cy"], () => confirm_now(offer)) else never

@@ -5,8 +5,8 @@ import test_tabs { css }
 import time
 import server/scenarios { becomes_true, wait }
 import ./club {
-  Party, column, confirm_now, day, desk_of, edited, going, look_at, moved, only_with, open_desk,
-  party_of_four, plain, remove_member, reply_call, secretary,
+  Party, column, confirm_now, day, desk_of, edited, going, look_at, mixed_replies, moved, only_with,
+  open_desk, plain, remove_member, reply_call, secretary,
 }
 import ./deciding
 import ./main { play }
@@ -17,16 +17,15 @@ import ./reply { Answer }
 
 with scenarios
 
-fn yet_to_reply(offer: Offer) -> List<Text> { desk_of(offer).yet_to_reply }
-
 test "nobody is going, or can be confirmed, just after the day has moved" {
   play(() => {
-    Party { offer, ann, bo, .. } = party_of_four()
+    Party { offer, ann, bo, .. } = mixed_replies()
     expect going(offer) == "Ann $40.00, Bo $40.00, Cy $40.00"
     expect bo.notice(offer).named_by == ["Ann"]
     _ = moved(offer, "2027-06-08")
     expect confirm_now(offer) fails e and e.message.starts_with("Nobody can go yet")
-    expect going(offer) == "" and yet_to_reply(offer) == ["Admin", "Ann", "Bo", "Cy", "Di"]
+    expect going(offer) == ""
+    expect desk_of(offer).yet_to_reply == ["Admin", "Ann", "Bo", "Cy", "Di", "Ed", "Flo"]
     expect ann.notice(offer).answer == Answer.yes(only_with(bo.id))
     expect bo.notice(offer).named_by.is_empty()
   })
@@ -34,7 +33,7 @@ test "nobody is going, or can be confirmed, just after the day has moved" {
 
 test "the same answer for a new day is a change of reply" {
   play(() => {
-    Party { offer: first, ann, bo, .. } = party_of_four()
+    Party { offer: first, ann, bo, .. } = mixed_replies()
     offer = moved(first, "2027-06-08")
     ann.reply_again(offer)
     expect ann.notice(offer).summary.place == :left_out(:companion)
@@ -52,18 +51,19 @@ test "the same answer for a new day is a change of reply" {
 
 test "moving back revives the replies of those who haven't replied since" {
   play(() => {
-    Party { offer: first, cy, di, .. } = party_of_four()
+    Party { offer: first, cy, di, .. } = mixed_replies()
     later = moved(first, "2027-06-08")
     cy.reply_again(later)
     offer = moved(later, "2027-06-01")
     expect going(offer) == "Ann $60.00, Bo $60.00"
-    expect di.notice(offer).summary.place is :declined and yet_to_reply(offer) == ["Admin", "Cy"]
+    expect di.notice(offer).summary.place is :declined
+    expect desk_of(offer).yet_to_reply == ["Admin", "Cy", "Ed", "Flo"]
   })
 }
 
 test "any other edit keeps the replies" {
   play(() => {
-    offer = party_of_four().offer
+    offer = mixed_replies().offer
     departure = time.TimeOfDay.parse("23:45") else never
     _ = edited(offer, Details {
       ..offer.details,
@@ -80,7 +80,7 @@ test "any other edit keeps the replies" {
 
 test "an old answer can't be given again if its companion has left the club" {
   play(() => {
-    Party { offer: first, ann, bo, .. } = party_of_four()
+    Party { offer: first, ann, bo, .. } = mixed_replies()
     offer = moved(first, "2027-06-08")
     remove_member(bo.id)
     expect ann.reply_again(offer) fails e and e.message == "That companion isn't in the club."
@@ -89,7 +89,7 @@ test "an old answer can't be given again if its companion has left the club" {
 
 test "when a yes races with a change of day, it never counts for the new one" {
   play(() => {
-    Party { offer, di, .. } = party_of_four()
+    Party { offer, di, .. } = mixed_replies()
     (sue, later) = (secretary(), Details { ..offer.details, day: day("2027-06-08") })
     simulate(only: [], () => {
       [is_moved, is_taken] = tasks.map_index(2, i => {
@@ -113,7 +113,7 @@ test "when a yes races with a change of day, it never counts for the new one" {
 test "the secretary is warned before she moves the day, and then sees who has to reply again"
     with test_tabs {
   play(() => {
-    Party { offer, ann, di, .. } = party_of_four()
+    Party { offer, ann, di, .. } = mixed_replies()
     tab = open_desk(offer)
     tab.click("Edit")
     expect tab.has_text(css("hgroup"), "A new day means new replies")
@@ -128,7 +128,7 @@ test "the secretary is warned before she moves the day, and then sees who has to
     tab.click("Save the changes")
     expect tab.is_disabled("Confirm the list") and tab.texts(css(".stats dd"))[0] == "0"
     expect tab.texts(css(".to-reply-again")) == ["Ann, Bo, Cy, and Di"]
-    expect tab.texts(css(".yet-to-reply")) == ["Admin"]
+    expect tab.texts(css(".yet-to-reply")) == ["Admin, Ed, and Flo"]
 
     di.reply_again(Offer { ..offer, details: di.notice(offer).summary.details })
     remove_member(ann.id)
@@ -141,7 +141,7 @@ test "the secretary is warned before she moves the day, and then sees who has to
 test "a member is told that the day has moved, and one press gives their old answer for it"
     with test_tabs {
   play(() => {
-    Party { offer: first, ann, bo, di, .. } = party_of_four()
+    Party { offer: first, ann, bo, di, .. } = mixed_replies()
     bos_tab = bo.open(first)
     expect bos_tab.is_visible("Ann will only go if you do.")
     offer = moved(first, "2027-06-08")
@@ -173,7 +173,7 @@ test "a member is told that the day has moved, and one press gives their old ans
 test "someone who didn't reply again is told why the list was confirmed without them"
     with test_tabs {
   play(() => {
-    Party { offer: first, bo, cy, .. } = party_of_four()
+    Party { offer: first, bo, cy, .. } = mixed_replies()
     offer = moved(first, "2027-06-08")
     bo.reply_again(offer)
     confirm_now(offer)

@@ -4,9 +4,9 @@ import test_tabs { css, open_tab }
 import server/scenarios { anonymous, checkpoint, kill, set_peer, start, wait }
 import ./account
 import ./club {
-  Five, Member, column, confirm_now, desk_of, four_of_five, gardens, going, id_of, look_at,
-  mailed_code, member, only_with, open_desk, plain, post, removal_call, remove_member, reply_call,
-  replying, secretary, signed_in,
+  Member, Party, column, confirm_now, desk_of, gardens, going, id_of, look_at, mailed_code, member,
+  only_with, open_desk, party, plain, post, removal_call, remove_member, reply_call, replying,
+  secretary, signed_in,
 }
 import ./deciding
 import ./main { play }
@@ -92,7 +92,7 @@ test "inviting the same person again sends a link that works" with scenarios {
 test "someone who is invited afresh isn't the companion whose invitation was withdrawn"
     with scenarios, test_tabs {
   play(() => {
-    (Five { offer, ann, .. }, sue) = (four_of_five(), secretary())
+    (Party { offer, ann, .. }, sue) = (party(yeses: 4), secretary())
     sue.send(Server.people.invite("Ivy", "ivy@example.com", :member))
     ann.change_to(offer, :yes(only_with(id_of(sue, "ivy"))))
     sue.send(Server.people.withdraw(id_of(sue, "ivy")))
@@ -112,7 +112,7 @@ test "someone who is invited afresh isn't the companion whose invitation was wit
 test "a companion whose address is corrected is still the one who was named"
     with scenarios, test_tabs {
   play(() => {
-    (Five { offer, ann, .. }, sue, since) = (four_of_five(), secretary(), checkpoint())
+    (Party { offer, ann, .. }, sue, since) = (party(yeses: 4), secretary(), checkpoint())
     sue.send(Server.people.invite("Harold", "harlod@example.com", :member))
     (id, first_code) = (id_of(sue, "harlod"), mailed_code("harlod", since))
     ann.change_to(offer, :yes(only_with(id)))

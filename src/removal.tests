@@ -2,15 +2,14 @@
 import test_tabs { BrowserTab, css }
 import server/scenarios { wait }
 import ./club {
-  Five, Member, Party, cancel_now, column, confirm_now, day, four_of_five, gardens, going,
-  mail_after, member, open_desk, party_of_four, plain, post, removal_call, remove_member,
-  reopen_now, reply_call, secretary, stage_of,
+  Member, Party, cancel_now, column, confirm_now, day, gardens, going, mail_after, member,
+  mixed_replies, open_desk, party, plain, post, removal_call, remove_member, reopen_now, reply_call,
+  secretary, stage_of,
 }
 import ./main { play }
 import ./outing { Details }
 import ./people
 import ./replies { Offer }
-import ./reply { Answer }
 
 with scenarios
 
@@ -18,10 +17,10 @@ const everyone: [Str] = ["ann", "bo", "cy", "di"]
 
 // Di changes to yes, and the four are confirmed at $30 each.
 fn all_four_confirmed() -> Party {
-  party = party_of_four()
-  _ = party.di.client.send(reply_call(party.offer, :yes(plain()), was: Answer.no))
-  confirm_now(party.offer)
-  party
+  six = mixed_replies()
+  six.di.change_to(six.offer, :yes(plain()))
+  confirm_now(six.offer)
+  six
 }
 
 fn named_for(leaver: Member) -> List<Text> {
@@ -45,7 +44,7 @@ test "removing a passenger reopens the list, and welcoming them back doesn't con
 
 test "removing someone who isn't a passenger leaves the list confirmed, and mails nobody" {
   play(() => {
-    Party { offer, di, .. } = party_of_four()
+    Party { offer, di, .. } = mixed_replies()
     confirm_now(offer)
     expect named_for(di).is_empty()
     mail = mail_after(everyone, () => remove_member(di.id))
@@ -56,7 +55,7 @@ test "removing someone who isn't a passenger leaves the list confirmed, and mail
 
 test "a list that was confirmed while someone was away stands until it's reopened" {
   play(() => {
-    Five { offer, di, .. } = four_of_five()
+    Party { offer, di, .. } = party(yeses: 4)
     confirm_now(offer)
     remove_member(di.id)
     confirm_now(offer)
@@ -72,7 +71,7 @@ test "a list that was confirmed while someone was away stands until it's reopene
 test "a removal leaves a canceled outing canceled, and its desk goes by today's members"
     with test_tabs {
   play(() => {
-    Five { offer, di, .. } = four_of_five()
+    Party { offer, di, .. } = party(yeses: 4)
     confirm_now(offer)
     cancel_now(offer)
     expect mail_after(everyone, () => remove_member(di.id)).all(text => text.is_empty())
@@ -146,7 +145,7 @@ fn ask_to_remove(tab: BrowserTab, name: Str) {
 
 test "the secretary is shown what a removal would reopen, and can back out" with test_tabs {
   play(() => {
-    Party { offer, ann, bo, .. } = party_of_four()
+    Party { offer, ann, bo, .. } = mixed_replies()
     confirm_now(offer)
     _ = confirmed_for([bo], "Lighthouse", "2027-04-01")
     tab = secretary().open_tab("/people")
@@ -177,7 +176,7 @@ test "the secretary is shown what a removal would reopen, and can back out" with
 
 test "a list that's confirmed while she's being asked isn't reopened unseen" with test_tabs {
   play(() => {
-    offer = party_of_four().offer
+    offer = mixed_replies().offer
     tab = secretary().open_tab("/people")
     ask_to_remove(tab, "Bo")
     confirm_now(offer)

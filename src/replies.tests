@@ -1,8 +1,8 @@
 import test_tabs { BrowserTab, css }
 import server/scenarios { anonymous, becomes_true, wait }
 import ./club {
-  Five, at_most, day, edited, four_of_five, gardens, going, member, only_with, plain, post,
-  reply_call, replying,
+  Party, at_most, day, edited, gardens, going, member, only_with, party, plain, post, reply_call,
+  replying,
 }
 import ./main { play }
 import ./outings
@@ -50,7 +50,7 @@ test "a stranger can't reply, and nobody can once the bus has left" {
 
 test "a reply is taken after the day that replies were asked for by" {
   play(() => {
-    Five { offer: first, ed, .. } = four_of_five()
+    Party { offer: first, ed, .. } = party(yeses: 4)
     offer = edited(first, Details { ..first.details, reply_by: day("2027-03-02") })
     wait(72h)
     ed.change_to(offer, :yes(plain()))

@@ -1,7 +1,7 @@
 // Starts the server on data that was saved by the last release whose replies had no day. That
 // release wrote the files in earlier_release/, so don't edit them. They hold two outings, each with
 // a $120 bus:
-// - Gardens is open, and has the replies of `party_of_four`. It was then moved from May 25 to
+// - Gardens is open, and has the replies of `mixed_replies`. It was then moved from May 25 to
 //   June 1.
 // - Lighthouse is confirmed for Ann, Cy, Di and Ed, who all said a plain yes. Ed was then removed.
 import calls { Edit }

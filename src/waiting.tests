@@ -3,9 +3,9 @@ import tasks
 import test_tabs { css }
 import server/scenarios { kill, start }
 import ./club {
-  Six, all_at, at_most, column, confirm_now, edited, gardens, going, mail_after, member, only_with,
-  open_desk, plain, post, remove_member, reopen_now, reply_call, secretary, six_for_four_seats,
-  stage_of, steps_in, waiting, warning_for, with_a_couple, with_seats,
+  Party, all_at, at_most, column, confirm_now, edited, gardens, going, mail_after, member,
+  only_with, open_desk, plain, post, remove_member, reopen_now, reply_call, secretary,
+  six_for_four_seats, stage_of, steps_in, waiting, warning_for, with_a_couple, with_seats,
 }
 import ./group { Conditions }
 import ./main { play }
@@ -31,7 +31,7 @@ test "the first to say yes have the seats, however many there are" {
 
 test "those who wait are mailed their numbers, which stand even if one of them is removed" {
   play(() => {
-    Six { offer, ed, flo, .. } = six_for_four_seats()
+    Party { offer, ed, flo, .. } = six_for_four_seats()
     [to_di, to_ed, to_flo] = mail_after(["di", "ed", "flo"], () => confirm_now(offer)) else never
     expect to_di.contains("Your share of the bus is $30.00.")
     expect to_ed.contains("number 1 on the waiting") and to_flo.contains("number 2 on the waiting")
@@ -47,7 +47,7 @@ test "those who wait are mailed their numbers, which stand even if one of them i
 
 test "a new limit or a welcome back keeps one's place, and a yes after a no joins the back" {
   play(() => {
-    Six { offer, ann, bo, .. } = six_for_four_seats()
+    Party { offer, ann, bo, .. } = six_for_four_seats()
     ann.change_to(offer, :yes(at_most(50)))
     expect going(offer) == all_at("Ann Bo Cy Di", "$30.00")
     bo.change_to(offer, :no)
@@ -67,7 +67,7 @@ test "a new limit or a welcome back keeps one's place, and a yes after a no join
 
 test "a couple wait for two seats, and then take one from someone behind them" {
   play(() => {
-    Six { offer, ann, .. } = with_a_couple()
+    Party { offer, ann, .. } = with_a_couple()
     expect going(offer) == all_at("Ann Bo Cy Flo", "$30.00") and waiting(offer) == "1 Di, 2 Ed"
     ann.change_to(offer, :no)
     expect going(offer) == all_at("Bo Cy Di Ed", "$30.00") and waiting(offer) == "1 Flo"
@@ -76,7 +76,7 @@ test "a couple wait for two seats, and then take one from someone behind them" {
 
 test "confirmed passengers come first once the list is reopened" {
   play(() => {
-    Six { offer, ann, bo, .. } = with_a_couple()
+    Party { offer, ann, bo, .. } = with_a_couple()
     confirm_now(offer)
     reopen_now(offer)
     ann.change_to(offer, :no)
@@ -88,7 +88,7 @@ test "confirmed passengers come first once the list is reopened" {
 
 test "a passenger keeps their place at the front through a new limit, but not through a no" {
   play(() => {
-    Six { offer, ann, flo, .. } = with_a_couple()
+    Party { offer, ann, flo, .. } = with_a_couple()
     confirm_now(offer)
     reopen_now(offer)
     flo.change_to(offer, :yes(at_most(120)))
@@ -101,7 +101,7 @@ test "a passenger keeps their place at the front through a new limit, but not th
 
 test "a companion is seated ahead of their turn, and a limit below a full bus's price is left out" {
   play(() => {
-    Six { offer, ann, bo, flo, .. } = six_for_four_seats()
+    Party { offer, ann, bo, flo, .. } = six_for_four_seats()
     ann.change_to(offer, :yes(only_with(flo.id)))
     bo.change_to(offer, :yes(at_most(25)))
     expect going(offer) == all_at("Ann Cy Di Flo", "$30.00") and waiting(offer) == "1 Ed"
@@ -113,7 +113,7 @@ test "a companion is seated ahead of their turn, and a limit below a full bus's 
 
 test "the first in the queue waits if no group that has her works" {
   play(() => {
-    Six { offer, ann, bo, cy, di, ed, flo } = six_for_four_seats()
+    Party { offer, ann, bo, cy, di, ed, flo } = six_for_four_seats()
     flo.change_to(offer, :no)
     ann.change_to(offer, :yes(at_most(30)))
     for (one, other) in [(bo, cy), (cy, bo), (di, ed), (ed, di)] {
@@ -126,7 +126,7 @@ test "the first in the queue waits if no group that has her works" {
 
 test "a limit has to cover the odd cent only if there aren't seats for everyone" {
   play(() => {
-    Six { offer: first, ann, di, ed, flo, .. } = six_for_four_seats()
+    Party { offer: first, ann, di, ed, flo, .. } = six_for_four_seats()
     offer = edited(first, Details { ..first.details, cost: 100, seats: 3 })
     ann.change_to(offer, :yes(at_most(33.33)))
     expect going(offer) == "Bo $33.34, Cy $33.33, Di $33.33" and waiting(offer) == "1 Ed, 2 Flo"
@@ -167,7 +167,7 @@ test "when yeses race for the last seat, nobody is overtaken once they've been t
 
 test "someone who is waiting sees their number, on the outing and in the list" with test_tabs {
   play(() => {
-    Six { offer, ed, flo, .. } = six_for_four_seats()
+    Party { offer, ed, flo, .. } = six_for_four_seats()
     if each(false, true) { confirm_now(offer) }
     for (who, number) in [(ed, 1), (flo, 2)] {
       tab = who.client.open_tab("/")
@@ -184,7 +184,7 @@ test "someone who is waiting sees their number, on the outing and in the list" w
 test "someone whose limit is below a full bus's price isn't told to wait for more people"
     with test_tabs {
   play(() => {
-    Six { offer, bo, .. } = six_for_four_seats()
+    Party { offer, bo, .. } = six_for_four_seats()
     bo.change_to(offer, :yes(at_most(25)))
     expect bo.open(offer).texts(css(".your-place p"))
       == ["Your share would be over your limit of $25.00. Even a full bus is $30.00 each."]
@@ -194,7 +194,7 @@ test "someone whose limit is below a full bus's price isn't told to wait for mor
 test "the desk shows the waiting list in order, and the printed list has only the passengers"
     with test_tabs {
   play(() => {
-    Six { offer, bo, .. } = six_for_four_seats()
+    Party { offer, bo, .. } = six_for_four_seats()
     bo.change_to(offer, :no)
     bo.change_to(offer, :yes(plain()))
     tab = open_desk(offer)
@@ -216,7 +216,7 @@ test "the desk shows the waiting list in order, and the printed list has only th
 
 test "the desk's steps account for every yes" with test_tabs {
   play(() => {
-    Six { offer: first, ann, bo, cy, .. } = six_for_four_seats()
+    Party { offer: first, ann, bo, cy, .. } = six_for_four_seats()
     offer = with_seats(first, 2)
     ann.change_to(offer, :yes(at_most(1)))
     bo.change_to(offer, :yes(at_most(25)))
@@ -259,7 +259,7 @@ fn preview_of(name: Str, offer: Offer) -> List<Text> {
 
 test "a preview names who would move up, and the passenger is told only how many" with test_tabs {
   play(() => {
-    Six { offer, bo, .. } = six_for_four_seats()
+    Party { offer, bo, .. } = six_for_four_seats()
     expect preview_of("Bo", offer)
       == ["Ed would get a seat.", "Nobody else would drop out, and the price would stay at $30.00."]
     expect warning_for(bo, offer)
@@ -269,7 +269,7 @@ test "a preview names who would move up, and the passenger is told only how many
 
 test "a preview names who would lose their seat to a couple ahead of them" with test_tabs {
   play(() => {
-    Six { offer, ann, .. } = with_a_couple()
+    Party { offer, ann, .. } = with_a_couple()
     expect preview_of("Ann", offer) == [
       "Di and Ed would get a seat.",
       "Flo would lose a seat.",
@@ -282,7 +282,7 @@ test "a preview names who would lose their seat to a couple ahead of them" with 
 
 test "a preview knows that confirmed passengers come first" with test_tabs {
   play(() => {
-    Six { offer, ann, .. } = with_a_couple()
+    Party { offer, ann, .. } = with_a_couple()
     confirm_now(offer)
     expect preview_of("Ann", offer)
       == ["Nobody else would drop out, and the rest would each pay $10.00 more."]
@@ -294,7 +294,7 @@ test "a preview knows that confirmed passengers come first" with test_tabs {
 
 test "a preview's steps don't go over those who are left out already" with test_tabs {
   play(() => {
-    Six { offer: first, ann, bo, ed, .. } = six_for_four_seats()
+    Party { offer: first, ann, bo, ed, .. } = six_for_four_seats()
     offer = with_seats(first, 2)
     bo.change_to(offer, :yes(at_most(40)))
     ed.change_to(offer, :yes(only_with(ann.id)))
