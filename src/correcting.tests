@@ -10,13 +10,13 @@ import ./club {
   steps_in, waiting, with_a_couple, with_seats,
 }
 import ./deciding
+import ./earlier_releases { play_upgraded, saved_outing }
 import ./group { Conditions }
 import ./main { play }
 import ./outing
 import ./outings
 import ./people
 import ./replies { Offer }
-import ./upgrade { play_upgraded, saved_outing }
 
 with scenarios
 
@@ -334,7 +334,7 @@ test "an outing that's open, is canceled or has left isn't corrected" {
 }
 
 test "a list that an earlier release left with a removed passenger is corrected once they're back" {
-  play_upgraded(() => {
+  play_upgraded(:before_reply_days, () => {
     (sue, offer) = (secretary(), saved_outing("Lighthouse"))
     expect_no_effect(offer, () => {
       expect correct_now(offer, 130) fails e and e.message.starts_with("Ed has left the club")

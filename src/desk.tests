@@ -5,10 +5,10 @@ import ./club {
   post, remove_member, reopen_now, reply_call, replying, secretary, signed_in, steps_in,
   warning_for,
 }
+import ./earlier_releases { play_upgraded, saved_member, saved_outing }
 import ./main { play }
 import ./people
 import ./reply { Answer }
-import ./upgrade { play_upgraded, saved_member, saved_outing }
 
 with scenarios
 
@@ -161,7 +161,7 @@ test "several withdrawals can be tried at once" with test_tabs {
 
 test "a confirmed list's preview allows for a passenger whom an earlier release removed"
     with test_tabs {
-  play_upgraded(() => {
+  play_upgraded(:before_reply_days, () => {
     (sue, offer, ann) = (secretary(), saved_outing("Lighthouse"), saved_member("ann"))
     tab = open_desk(offer)
     expect column(tab, 7)
