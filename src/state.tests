@@ -8,7 +8,6 @@ import ./outing { Confirmation, Details, Status }
 import ./queue { Arrival, promote }
 import ./reply { Answer }
 
-const secretary = Role.secretary.rank()
 const departure = Moment.epoch() + 24h
 
 fn open_outing() -> Outing {
@@ -30,27 +29,34 @@ fn put_reply(
   current.replies.put(("1", member_id), Private(owner else member_id, reply))
 }
 
-// Returns whether the rules let `user_id` make this edit, starting from a State with one outing,
-// which Ann has declined.
-fn is_allowed(
-  user_id: Str,
-  role: Int = 0,
+// One open outing, which Ann has declined.
+fn with_a_no() -> State {
+  var current = State {}
+  current.outings.insert("1", open_outing())
+  put_reply(edit current, "ann", :no)
+  current
+}
+
+// Returns the first rule that this edit breaks. A bad change often breaks several, so a test that
+// only expected a refusal wouldn't miss one of them. The editor is Di, a secretary, by default.
+fn broken_by(
+  before: State,
+  user: Str = "di",
+  role: Role = :secretary,
   now: Moment = Moment.epoch(),
   make_edit: fn(edit State),
-) -> Bool {
-  var before = State {}
-  before.outings.insert("1", open_outing())
-  put_reply(edit before, "ann", :no)
-  var after = copy before, tx = saved_state.fake_tx(user_id, now, role)
+) -> Text? {
+  var after = copy before, tx = saved_state.fake_tx(user, now, role.rank())
   make_edit(edit after)
   saved_state.run_rules(before, after, edit tx)
-  tx.broken_rule is none  // It's an Error, whose text() is the rule's message, or else its name.
+  tx.broken_rule.map(error => Text("{error.text()}"))
 }
 
 test "only staff can set someone else's name" {
-  expect is_allowed("ann", current => current.names.put("ann", "Ann"))
-  expect not is_allowed("bo", current => current.names.put("ann", "Ann"))
-  expect is_allowed("bo", secretary, current => current.names.put("ann", "Ann"))
+  rule = "only staff can set someone else's name"
+  expect broken_by(with_a_no(), "ann", :member, it => it.names.put("ann", "Ann")) is none
+  expect broken_by(with_a_no(), "bo", :member, it => it.names.put("ann", "Ann")) == rule
+  expect broken_by(with_a_no(), "bo", :secretary, it => it.names.put("ann", "Ann")) is none
 }
 
 test "once a member has a name, only they can change it" {
@@ -127,35 +133,39 @@ test "two names are the same just when they read the same" (
 }
 
 test "only a secretary posts or changes an outing" {
-  expect is_allowed("sue", secretary, current => current.put_outing("2", open_outing()))
-  expect not is_allowed("bo", current => current.put_outing("2", open_outing()))
+  rule = "only a secretary posts or changes an outing"
+  expect broken_by(with_a_no(), "sue", :secretary, it => it.put_outing("2", open_outing())) is none
+  expect broken_by(with_a_no(), "bo", :member, it => it.put_outing("2", open_outing())) == rule
 }
 
 test "only a member can give or change their own reply" {
-  expect is_allowed("ann", current => put_reply(edit current, "ann", :yes(plain())))
-  expect not is_allowed("ann", current => put_reply(edit current, "ann", :no, owner: "bo"))
+  rule = "only a member can give or change their own reply"
+  before = with_a_no()
+  expect broken_by(before, "ann", :member, it => put_reply(edit it, "ann", :yes(plain()))) is none
+  expect broken_by(before, "ann", :member, it => put_reply(edit it, "ann", :no, owner: "bo"))
+    == rule
 
-  role = each(0, secretary, Role.admin.rank())
-  expect not is_allowed(
-    "bo",
-    role,
-    current => put_reply(edit current, each("ann", "cy"), :yes(plain())),
-  )
-  expect not is_allowed("bo", role, current => {
-    current.replies.remove(("1", "ann"))
-    current.next_revision("1")
-  })
+  (role, other) = (each(Role.member, Role.secretary, Role.admin), each("ann", "cy"))
+  expect broken_by(before, "bo", role, it => put_reply(edit it, other, :yes(plain()))) == rule
+  expect broken_by(before, "bo", role, it => {
+    it.replies.remove(("1", "ann"))
+    it.next_revision("1")
+  }) == rule
 }
 
 test "replies change only while an outing is open" {
-  expect is_allowed("bo", 0, departure - 1s, current => put_reply(edit current, "bo", :no))
-  expect not is_allowed("bo", 0, departure, current => put_reply(edit current, "bo", :no))
+  rule = "replies change only while an outing is open"
+  before = with_a_no()
+  expect broken_by(before, "bo", :member, departure - 1s, it => put_reply(edit it, "bo", :no))
+    is none
+  expect broken_by(before, "bo", :member, departure, it => put_reply(edit it, "bo", :no)) == rule
 }
 
 test "every change raises the outing's revision" {
-  expect not is_allowed("ann", current => current.replies.remove(("1", "ann")))
-  expect not is_allowed("ann", current => current.revisions.put("1", 0))
-  expect not is_allowed("sue", secretary, current => current.outings.put("2", open_outing()))
+  rule = "every change raises the outing's revision"
+  expect broken_by(with_a_no(), "ann", :member, it => it.replies.remove(("1", "ann"))) == rule
+  expect broken_by(with_a_no(), "ann", :member, it => it.revisions.put("1", 0)) == rule
+  expect broken_by(with_a_no(), it => it.outings.put("2", open_outing())) == rule
 }
 
 // ## Confirmed lists
@@ -178,15 +188,6 @@ fn with_replies(take status: Status) -> State {
 
 fn all_four(bo: Money = 25, cy: Money = 25, di: Money = 25, ed: Money = 25) -> Status {
   confirmed([("bo", bo), ("cy", cy), ("di", di), ("ed", ed)])
-}
-
-// Returns the first rule that this edit by Di, who is a secretary, breaks. A bad list often breaks
-// several, so a test that only expected a refusal wouldn't miss one of them.
-fn broken_by(before: State, now: Moment = Moment.epoch(), make_edit: fn(edit State)) -> Text? {
-  var after = copy before, tx = saved_state.fake_tx("di", now, secretary)
-  make_edit(edit after)
-  saved_state.run_rules(before, after, edit tx)
-  tx.broken_rule.map(error => Text("{error.text()}"))
 }
 
 fn broken_by_move(before: State, to: Status, cost: Money = 100, seats: Int? = none) -> Text? {
@@ -425,8 +426,9 @@ test "a confirmed or canceled outing takes no replies" {
 }
 
 test "only a secretary removes or restores a member" {
-  expect is_allowed("sue", secretary, current => current.set_departure("ann", departure))
-  expect not is_allowed("bo", current => current.set_departure("ann", departure))
+  rule = "only a secretary removes or restores a member"
+  expect broken_by(with_a_no(), "sue", :secretary, it => it.set_departure("ann", departure)) is none
+  expect broken_by(with_a_no(), "bo", :member, it => it.set_departure("ann", departure)) == rule
 }
 
 test "leaving or coming back raises the revision of each open outing that's been replied to" {
@@ -443,16 +445,17 @@ test "leaving or coming back raises the revision of each open outing that's been
 
 test "someone who leaves the club keeps no place on a bus that hasn't left" {
   settled = with_replies(all_four())
-  expect broken_by(settled, departure - 1s, current => current.departures.put("cy", departure))
+  expect broken_by(settled, now: departure - 1s, current => current.departures.put("cy", departure))
     == "someone who leaves the club keeps no place on a bus that hasn't left"
-  expect broken_by(settled, departure, current => current.departures.put("cy", departure)) is none
+  expect broken_by(settled, now: departure, current => current.departures.put("cy", departure))
+    is none
 }
 
 test "an outing doesn't change once its time has passed" {
   settled = with_replies(all_four())
-  expect broken_by(settled, departure - 1s, current => current.put_outing("1", open_outing()))
+  expect broken_by(settled, now: departure - 1s, current => current.put_outing("1", open_outing()))
     is none
-  expect broken_by(settled, departure, current => current.put_outing("1", open_outing()))
+  expect broken_by(settled, now: departure, current => current.put_outing("1", open_outing()))
     == "an outing doesn't change once its time has passed"
 }
 
