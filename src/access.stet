@@ -126,10 +126,10 @@ pub fn tally(db: State, _staff: Staff, outing_id: Str, saved: Outing) -> Tally {
 }
 
 fn whole_tally(db: State, outing_id: Str, saved: Outing) -> Tally {
-  claim result.current.cost == saved.details.cost and result.current.seats == saved.details.seats
-  claim result.first_cost == saved.first_cost()
+  claim result.today.cost == saved.details.cost and result.today.seats == saved.details.seats
+  claim result.when_decided.cost == saved.first_cost()
   claim if identical(db.outings.row(outing_id), some(saved)) {
-    is_saved_demand(result.current, db, outing_id, saved)
+    is_saved_demand(result.today, db, outing_id, saved)
   }
 
   claim every id: Text {
@@ -145,35 +145,27 @@ fn whole_tally(db: State, outing_id: Str, saved: Outing) -> Tally {
   }
 
   claim every id: Text {
-    result.former_members.has(id) == match saved.status {
+    result.absent_when_decided.has(id) == match saved.status {
       :confirmed(list) => list.former_members.has(id)
       :open | :canceled => result.replies.has(id) and db.departures.has(id)
     }
   }
 
   claim every id: Text {
-    result.yeses.get(id) == counted_yes(result.replies, result.former_members, id)
+    result.when_decided.yeses.get(id) == counted_yes(result.replies, result.absent_when_decided, id)
   }
 
   claim match saved.status {
     :confirmed(list) =>
-      identical(result.reckoning.shares, list.shares) and result.reckoning.waiting == list.waiting
-    :open | :canceled => is_right(result.reckoning.shares, result.reckoning.waiting, result.current)
+      identical(result.allotment.shares, list.shares) and result.allotment.waiting == list.waiting
+    :open | :canceled => is_right(result.allotment.shares, result.allotment.waiting, result.today)
   }
 
   var replies = all_replies(db, outing_id)
   to_reply_again = replies.keys().filter(id => not replies[id].is_for_day_of(saved))
   replies.retain((_, reply) => reply.is_for_day_of(saved))
-  departed = replies.keys().filter(id => db.departures.has(id))
-  Tally(
-    saved.details.cost,
-    saved.details.seats,
-    replies,
-    to_reply_again,
-    departed,
-    saved.front,
-    if saved.status is :confirmed(list) { list } else { none },
-  )
+  absent_today = replies.keys().filter(id => db.departures.has(id))
+  Tally(saved, replies, to_reply_again, absent_today)
 }
 
 fn all_replies(db: State, outing_id: Str) -> Map<Text, Reply> {

@@ -13,29 +13,32 @@ import ./shares { Reckoning, Shares, reckon, split }
 // All that a list depends on. `queue` has a turn for each of the yeses.
 pub data Demand { yeses: Group, queue: Queue, cost: Amount, seats: Seats? }
 
-// `waiting` is ids, in queue order. `could_go` is the head count if seats were no limit, and
+// `waiting` is ids, in queue order.
+pub data Allotment { shares: Shares, waiting: List<Text> = [], explanation: Explanation }
+
+// How a list was worked out at `cost`. `could_go` is the head count if seats were no limit, and
 // `rounds` shows how those who neither go nor wait came to be left out.
-pub data Allotment { shares: Shares, waiting: List<Text> = [], could_go: Size, rounds: List<Round> }
+pub data Explanation { cost: Amount, could_go: Size, rounds: List<Round> }
 
 pub fn allot(demand: Demand) -> Allotment {
   claim is_right(result.shares, result.waiting, demand)
 
   Reckoning { shares: everyone, rounds: first_rounds } = reckon(demand.yeses, demand.cost)
-  could_go = everyone.size
+  var explanation = Explanation { cost: demand.cost, could_go: everyone.size, rounds: first_rounds }
   proof promises.fullest_decides_fit(everyone, demand)
   seats = match demand.seats {
-    some(count) if count < could_go => count
-    else => return Allotment { shares: everyone, could_go, rounds: first_rounds }
+    some(count) if count < everyone.size => count
+    else => return Allotment { shares: everyone, explanation }
   }
 
   affording = who_can_afford_full_bus(everyone, demand, seats)
   Reckoning { shares: remaining, rounds: later_rounds } = reckon(affording, demand.cost)
   proof are_those_who_remain(remaining, affording, demand)
-  rounds = first_rounds + [full_bus_round(everyone, affording, seats)] + later_rounds
-  if remaining.size <= seats { return Allotment { shares: remaining, could_go, rounds } }
+  explanation.rounds += [full_bus_round(everyone, affording, seats)] + later_rounds
+  if remaining.size <= seats { return Allotment { shares: remaining, explanation } }
 
   (shares, waiting) = seat_by_queue(remaining, demand, seats)
-  Allotment { shares, waiting, could_go, rounds }
+  Allotment { shares, waiting, explanation }
 }
 
 fn who_can_afford_full_bus(everyone: Shares, demand: Demand, seats: Seats) -> Group {

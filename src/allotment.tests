@@ -74,7 +74,7 @@ test "who goes and who waits, before and after a withdrawal, is as trying every 
       found = if leaving.is_empty() { allot(demand) } else { allot_without(leaving, demand) }
       (going, waiting) = model(people, staying, cost, seats)
       expect (found.shares.keys(), found.waiting) == (ids(going.sorted()), ids(waiting))
-      expect found.could_go == fullest_by_trying_all(people, staying, cost).size
+      expect found.explanation.could_go == fullest_by_trying_all(people, staying, cost).size
     }
   })
 }
@@ -82,8 +82,8 @@ test "who goes and who waits, before and after a withdrawal, is as trying every 
 test "everyone who said yes goes, waits or is left out in one round, and only one of those" {
   set_time_limit(2m)
   check_small_clubs((_, _, demand) => {
-    Allotment { shares, waiting, rounds, .. } = allot(demand)
-    left_out = rounds.flat_map(round => round.left_out.keys())
+    Allotment { shares, waiting, explanation } = allot(demand)
+    left_out = explanation.rounds.flat_map(round => round.left_out.keys())
     expect (shares.keys() + waiting + left_out).sorted() == demand.yeses.keys()
   })
 }

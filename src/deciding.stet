@@ -36,7 +36,7 @@ export mutation confirm(staff: Staff, edit db: State, edit tx: Tx, seen: Seen<Pr
   outing = access.outing_to_run(db, staff, id)
   outing.check_is_open(tx.now)
   tally = access.tally(db, staff, id, outing)
-  shares = tally.reckoning.shares
+  shares = tally.allotment.shares
   seen.check_unchanged(Proposal { outing_id: id, revision: db.revision(id), shares }, has_changed)
 
   if shares.is_empty() {
@@ -45,13 +45,13 @@ export mutation confirm(staff: Staff, edit db: State, edit tx: Tx, seen: Seen<Pr
 
   list = Confirmation {
     shares,
-    former_members: tally.former_members,
-    waiting: tally.reckoning.waiting,
+    former_members: tally.absent_when_decided,
+    waiting: tally.allotment.waiting,
   }
 
-  front = move_to_front(outing.front, shares, tally.current.queue, db.revision(id))
+  front = move_to_front(outing.front, shares, tally.today.queue, db.revision(id))
   db.put_outing(id, Outing { ..outing, status: :confirmed(list), front })
-  letters.announce(edit db, edit tx, id, :confirmed, tally.yeses.keys())
+  letters.announce(edit db, edit tx, id, :confirmed, tally.when_decided.yeses.keys())
 }
 
 fn move_to_front(front: Front, passengers: Shares, queue: Queue, revision: Int) -> Front {
@@ -92,7 +92,7 @@ spec fn is_ready(proposal: Proposal, db: State, now: Moment) -> Bool {
 
 spec fn is_on_desk(proposal: Proposal, db: State, staff: Staff) -> Bool {
   db.outings.row(proposal.outing_id) is some(outing)
-    and proposal.shares == access.tally(db, staff, proposal.outing_id, outing).reckoning.shares
+    and proposal.shares == access.tally(db, staff, proposal.outing_id, outing).allotment.shares
 }
 
 spec fn is_confirmed_as_seen(proposal: Proposal, before: State, after: State) -> Bool {
@@ -162,7 +162,7 @@ export mutation correct_cost(
     panic("no release has confirmed an empty or an overfull bus")
   }
 
-  demand = Demand { ..access.tally(db, staff, id, outing).current, cost }
+  demand = Demand { ..access.tally(db, staff, id, outing).today, cost }
   shares = split_again(db, list.shares, demand.yeses, cost)
   missing = kept_out(list, demand)
   if not missing.is_empty() {
@@ -277,7 +277,7 @@ export mutation reopen(staff: Staff, edit db: State, edit tx: Tx, seen: Seen<Pro
 // Mails today's members who said yes.
 pub fn announce_reopening(staff: Staff, edit db: State, edit tx: Tx, id: Str) {
   tally = access.tally(db, staff, id, access.outing_to_run(db, staff, id))
-  letters.announce(edit db, edit tx, id, :reopened, tally.current.yeses.keys())
+  letters.announce(edit db, edit tx, id, :reopened, tally.today.yeses.keys())
 }
 
 export mutation cancel(staff: Staff, edit db: State, edit tx: Tx, seen: Seen<Proposal>) {

@@ -1,11 +1,11 @@
 // The secretary's view of an outing: every reply, and how the list was worked out.
 import server/backend { Now, Staff }
-import ../share/money { Amount, Money }
+import ../share/money { Money }
 import ./access
 import ./account { name_of }
-import ./allotment { Allotment, Demand }
+import ./allotment { Allotment, Demand, Explanation }
 import ./deciding { Proposal }
-import ./group { Conditions, Obstacle, Round }
+import ./group { Conditions, Obstacle }
 import ./outings { Summary, is_place_in, sorted_names, summarize, sums_up }
 import ./promises {
   dropouts, foretells, has_replied, is_list_of, is_price_of, is_right_without, is_saved_demand,
@@ -79,13 +79,14 @@ export query overview(staff: Staff, db: State, now: Now, id: Text) -> Desk {
   tally = access.tally(db, staff, id, outing)
   respondents = tally.replies.keys().map(member_id => respondent(db, tally, member_id))
   silent = db.member_ids().filter(member_id => not tally.replies.has(member_id))
+  explanation = tally.allotment.explanation
   Desk {
     summary: summarize(id, outing, tally.standing_of(staff.id), now),
-    proposal: Proposal { outing_id: id, revision: db.revision(id), shares: tally.reckoning.shares },
+    proposal: Proposal { outing_id: id, revision: db.revision(id), shares: tally.allotment.shares },
     respondents: respondents.sorted_by(who => who.name.lower_ascii()),
-    steps: tally.reckoning.rounds.map(round => step(db, tally, round, tally.rounds_cost)),
-    steps_cost: tally.rounds_cost,
-    could_go: tally.reckoning.could_go,
+    steps: steps_of(db, tally, explanation),
+    steps_cost: explanation.cost,
+    could_go: explanation.could_go,
     yet_to_reply: sorted_names(db, silent),
     to_reply_again: sorted_names(
       db,
@@ -130,16 +131,16 @@ export query preview(staff: Staff, db: State, id: Text, member_ids: List<Text>) 
 
   tally = access.tally(db, staff, id, access.outing_to_run(db, staff, id))
   after = tally.without(member_ids)
-  proof promises.price_is_largest_share(after.shares, tally.current.cost)
+  proof promises.price_is_largest_share(after.shares, tally.today.cost)
   Preview {
-    withdrawing: tally.reckoning.shares.keys().count(member_id => member_ids.has(member_id)),
+    withdrawing: tally.allotment.shares.keys().count(member_id => member_ids.has(member_id)),
     losing: tally.losing(member_ids, after.shares),
     gaining: tally.gaining(after.shares),
-    steps: preview_steps(db, tally, after.rounds),
+    steps: preview_steps(db, tally, after.explanation),
     waiting: after.waiting.size,
     head_count: after.shares.size,
-    price: price_each(tally.current.cost, after.shares.size),
-    has_club_changed: tally.current.yeses != tally.yeses,
+    price: price_each(tally.today.cost, after.shares.size),
+    has_club_changed: tally.today.yeses != tally.when_decided.yeses,
   }
 }
 
@@ -156,9 +157,9 @@ pub spec fn names_who_moves(
 }
 
 // If the bus is full, the rounds go over those whom it has left out already, which isn't news.
-fn preview_steps(db: State, tally: Tally, rounds: [Round]) -> List<Step> {
-  var steps = rounds.map(round => step(db, tally, round, tally.current.cost))
-  if tally.reckoning.could_go > tally.reckoning.shares.size {
+fn preview_steps(db: State, tally: Tally, explanation: Explanation) -> List<Step> {
+  var steps = steps_of(db, tally, explanation)
+  if tally.allotment.explanation.could_go > tally.allotment.shares.size {
     for edit it in steps {
       it.dropouts.retain(dropout => dropout.who.place is not :left_out(_))
     }
@@ -170,7 +171,7 @@ fn preview_steps(db: State, tally: Tally, rounds: [Round]) -> List<Step> {
 }
 
 fn respondent(db: State, tally: Tally, id: Str) -> Respondent {
-  conditions = tally.yeses.get(id) else tally.current.yeses.get(id) else Conditions {}
+  conditions = tally.when_decided.yeses.get(id) else tally.today.yeses.get(id) else Conditions {}
   Respondent {
     id,
     name: name_of(db, id),
@@ -181,13 +182,15 @@ fn respondent(db: State, tally: Tally, id: Str) -> Respondent {
   }
 }
 
-fn step(db: State, tally: Tally, round: Round, cost: Amount) -> Step {
-  leaving =
-    round.left_out.map((id, obstacle) => Dropout { who: respondent(db, tally, id), obstacle })
-  Step {
-    head_count: round.head_count,
-    seats: round.seats,
-    price: price_each(cost, round.seats else round.head_count),
-    dropouts: leaving.sorted_by(dropout => dropout.who.name[..]),
-  }
+fn steps_of(db: State, tally: Tally, explanation: Explanation) -> List<Step> {
+  explanation.rounds.map(round => {
+    leaving =
+      round.left_out.map((id, obstacle) => Dropout { who: respondent(db, tally, id), obstacle })
+    Step {
+      head_count: round.head_count,
+      seats: round.seats,
+      price: price_each(explanation.cost, round.seats else round.head_count),
+      dropouts: leaving.sorted_by(dropout => dropout.who.name[..]),
+    }
+  })
 }

@@ -50,10 +50,10 @@ pub proof fn preview_comes_true(
     before = access.tally(db, staff, id, was)
     after = access.tally(later, staff, id, outing)
     foreseen = before.without(withdrawing)
-    prove is_demand_without(withdrawing, after.current, before.current)
+    prove is_demand_without(withdrawing, after.today, before.today)
     promises.only_one_is_right(
-      foreseen.shares, foreseen.waiting, after.reckoning.shares, after.reckoning.waiting,
-      after.current,
+      foreseen.shares, foreseen.waiting, after.allotment.shares, after.allotment.waiting,
+      after.today,
     )
   }
 }
@@ -77,13 +77,13 @@ pub proof fn preview_accounts_for_everyone(
   // If everyone fits, nobody gains by another's withdrawal.
   claim if db.outings.row(id) is some(outing)
       and desk.preview(staff, db, id, withdrawing) returns foreseen
-      and everyone_fits(access.tally(db, staff, id, outing).current) {
+      and everyone_fits(access.tally(db, staff, id, outing).today) {
     foreseen.gaining.is_empty()
   }
 
   if db.outings.row(id) is some(outing) {
     tally = access.tally(db, staff, id, outing)
-    counts_add_up(withdrawing, tally.reckoning.shares, tally.without(withdrawing).shares)
+    counts_add_up(withdrawing, tally.allotment.shares, tally.without(withdrawing).shares)
   }
 }
 

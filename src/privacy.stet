@@ -48,12 +48,13 @@ spec fn own_words(db: State, id: Text, viewer: Str) -> (Text, Reply)? {
 
 // All that a member may learn from the others' replies to an outing.
 spec fn agree_on_what_is_told(one: Tally, other: Tally, viewer: Text) -> Bool {
-  (shares, other_shares) = (one.reckoning.shares, other.reckoning.shares)
+  (shares, other_shares) = (one.allotment.shares, other.allotment.shares)
   who_goes = every id: Text { shares.has(id) == other_shares.has(id) }
   own_share = shares.get(viewer) == other_shares.get(viewer)
-  own_number = one.reckoning.waiting.find(viewer) == other.reckoning.waiting.find(viewer)
+  own_number = one.allotment.waiting.find(viewer) == other.allotment.waiting.find(viewer)
   who_named_them = every id: Text {
-    (one.yeses.get(id)?.companion == viewer) == (other.yeses.get(id)?.companion == viewer)
+    (one.when_decided.yeses.get(id)?.companion == viewer)
+      == (other.when_decided.yeses.get(id)?.companion == viewer)
   }
 
   (knock_on, other_knock_on) = (one.knock_on(viewer), other.knock_on(viewer))
@@ -231,20 +232,20 @@ proof fn standing_tells_no_more(user: User, one: State, other: State, id: Text, 
 
 proof fn standings_agree(one: Tally, other: Tally, viewer: Text) {
   require agree_on_what_is_told(one, other, viewer)
-  require one.current.cost == other.current.cost and one.current.seats == other.current.seats
-  require one.first_cost == other.first_cost
-  require identical(one.yeses.get(viewer), other.yeses.get(viewer))
+  require one.today.cost == other.today.cost and one.today.seats == other.today.seats
+  require one.when_decided.cost == other.when_decided.cost
+  require identical(one.when_decided.yeses.get(viewer), other.when_decided.yeses.get(viewer))
   require one.replies.has(viewer) == other.replies.has(viewer)
   require one.to_reply_again.has(viewer) == other.to_reply_again.has(viewer)
-  require one.former_members.has(viewer) == other.former_members.has(viewer)
+  require one.absent_when_decided.has(viewer) == other.absent_when_decided.has(viewer)
   claim if one.standing_of(viewer) returns first and other.standing_of(viewer) returns second {
     identical(first, second)
   }
 
-  sorts_agree(one.reckoning.shares.keys(), other.reckoning.shares.keys())
+  sorts_agree(one.allotment.shares.keys(), other.allotment.shares.keys())
   sorts_agree(one.named_by(viewer), other.named_by(viewer))
-  prove one.reckoning.shares.keys().sorted().size == one.reckoning.shares.size
-  prove one.reckoning.shares.size == other.reckoning.shares.size
+  prove one.allotment.shares.keys().sorted().size == one.allotment.shares.size
+  prove one.allotment.shares.size == other.allotment.shares.size
   prove identical(one.place_of(viewer), other.place_of(viewer))
   prove identical(one.knock_on(viewer), other.knock_on(viewer))
 }

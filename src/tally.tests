@@ -1,9 +1,11 @@
-import ./club { at_most, only_with, plain }
+import ./club { at_most, gardens, only_with, plain }
+import ./outing { Details, Seats }
 import ./reply { Answer }
 
 fn tally_of(cost: Amount, answers: [(Text, Answer)], seats: Seats? = none) -> Tally {
   replies = Map.of(answers, ((id, answer)) => (copy id, Reply { answer, given_at: Moment.epoch() }))
-  Tally(cost, seats, replies, [], [], Map(), none)
+  details = Details { ..gardens(cost), seats }
+  Tally(Outing { details, zone: "UTC", leaves_at: Moment.epoch() }, replies, [], [])
 }
 
 fn both(companion: Str, limit: Amount) -> Answer {
@@ -49,8 +51,8 @@ fn drawn_tally(cost: Cents, drawn: Map<Who, Drawn>) -> Tally {
 
 test "the reason that someone is given is true" (cost: Cents, drawn: Map<Who, Drawn>) {
   tally = drawn_tally(cost, drawn)
-  going = tally.reckoning.shares
-  for id, conditions in tally.yeses {
+  going = tally.allotment.shares
+  for id, conditions in tally.when_decided.yeses {
     match tally.place_of(id) {
       :left_out(:companion) => expect conditions.companion is some(other) and not going.has(other)
       :left_out(:price) =>
@@ -68,8 +70,8 @@ test "a preview's rounds name each of the others who would drop out, once" (
   (tally, withdrawing) = (drawn_tally(cost, drawn), who.map(it => Text(it.name)))
   after = tally.without(withdrawing)
   lost =
-    tally.reckoning.shares.keys().filter(id => not withdrawing.has(id) and not after.shares.has(id))
-  expect after.rounds.flat_map(round => round.left_out.keys()).sorted() == lost.sorted()
+    tally.allotment.shares.keys().filter(id => not withdrawing.has(id) and not after.shares.has(id))
+  expect after.explanation.rounds.flat_map(round => round.left_out.keys()).sorted() == lost.sorted()
 }
 
 // The privacy proof lets a member know the list and their knock-on. This checks that those don't
@@ -80,11 +82,14 @@ test "to the others, a yes that's left out is just like a no" (
 ) {
   tally = drawn_tally(cost, drawn)
   for absent, _ in drawn {
-    if tally.reckoning.shares.has(absent.name) { continue }
+    if tally.allotment.shares.has(absent.name) { continue }
     var declined = copy drawn
     declined[absent] = :no
     for viewer in Who.all {
-      if viewer == absent or tally.yeses.get(absent.name)?.companion == viewer.name { continue }
+      if viewer == absent or tally.when_decided.yeses.get(absent.name)?.companion == viewer.name {
+        continue
+      }
+
       expect tally.standing_of(viewer.name) == drawn_tally(cost, declined).standing_of(viewer.name)
     }
   }
