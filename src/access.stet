@@ -5,7 +5,7 @@ import server/private_rows
 import server/store
 import ./outing { Outing }
 import ./promises { has_replied, is_right, is_saved_demand, leaves_before, saved_answer, saved_day }
-import ./reply { Reply }
+import ./reply { Reply, ReplyStatus }
 import ./state { State }
 import ./tally { Standing, Tally, counted_yes }
 
@@ -107,14 +107,14 @@ pub fn own_reply(db: State, user: User, outing_id: Str) -> Reply? {
   stored.read(private_rows.read_as(user.id))
 }
 
-// Whether a member's reply is for the day that the outing is on, or none if they've never replied.
-// It's for their own mail.
-pub fn reply_stands(db: State, member_id: Str, outing_id: Str) -> Bool? {
-  claim (result == true) == has_replied(db, outing_id, member_id)
-  claim (result is none) == (saved_day(db, outing_id, member_id) is none)
+// This is for the member's own mail.
+pub fn reply_status(db: State, member_id: Str, outing_id: Str) -> ReplyStatus {
+  claim (result is :stands) == has_replied(db, outing_id, member_id)
+  claim (result is :never_given) == (saved_day(db, outing_id, member_id) is none)
 
-  outing = try db.outings.get(outing_id)
-  saved_reply(db, outing_id, member_id).map(reply => reply.is_for_day_of(outing))
+  outing = db.outings.get(outing_id) else return :never_given
+  reply = saved_reply(db, outing_id, member_id) else return :never_given
+  if reply.is_for_day_of(outing) { :stands } else { :for_another_day }
 }
 
 pub fn standing(db: State, user: User, outing_id: Str, saved: Outing) -> Standing {

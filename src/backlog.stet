@@ -9,22 +9,3 @@ pub News is Json
 pub data Unsent { news: News, is_replaced: Bool = false }
 
 pub data Backlog { items: List<Unsent> = [] }
-
-pub fn Backlog.add(edit self, news: News) {
-  // A correction needn't change every share, so it's replaced for one member at a time.
-  if news is :confirmed | :corrected { @mark_replaced(:corrected) }
-  @items.push(Unsent { news })
-}
-
-pub fn Backlog.mark_replaced(edit self, news: News) {
-  for edit item in @items {
-    if item.news == news { item.is_replaced = true }
-  }
-}
-
-// The member was told of a confirmed list, and has yet to hear that it was reopened. They're in no
-// later confirmation, so no other letter will put them right.
-pub fn Backlog.owes_reopening(self) -> Bool {
-  decisions = @items.map(item => item.news).filter(news => news is :confirmed | :reopened)
-  decisions.first() is some(:reopened) and decisions.last() is some(:reopened)
-}

@@ -6,7 +6,7 @@ import ./access
 import ./account { name_of }
 import ./allotment { Demand, kept_out }
 import ./group { Group }
-import ./letters
+import ./outbox
 import ./outing { Confirmation, Details, Outing, Status }
 import ./promises {
   are_saved_yeses, follows_from_replies, is_acceptable, is_ahead, is_saved_demand, keeps_nobody_out,
@@ -51,7 +51,7 @@ export mutation confirm(staff: Staff, edit db: State, edit tx: Tx, seen: Seen<Pr
 
   front = move_to_front(outing.front, shares, tally.today.queue, db.revision(id))
   db.put_outing(id, Outing { ..outing, status: :confirmed(list), front })
-  letters.announce(edit db, edit tx, id, :confirmed, tally.when_decided.yeses.keys())
+  outbox.announce(edit db, edit tx, id, :confirmed, tally.when_decided.yeses.keys())
 }
 
 fn move_to_front(front: Front, passengers: Shares, queue: Queue, revision: Int) -> Front {
@@ -137,10 +137,10 @@ export mutation correct_cost(
   claim if succeeds and not is_same_cost { keeps_nobody_out(cost, db, outing_id) }
 
   // A refusal, or the same cost, saves nothing and mails nobody.
-  claim if fails or is_same_cost { identical(db, old db) and letters.announce never called }
+  claim if fails or is_same_cost { identical(db, old db) and outbox.announce never called }
 
   // The letters are for just those whose share changed.
-  claim every letters.announce(_, _, _, _, member_ids) returned _ {
+  claim every outbox.announce(_, _, _, _, member_ids) returned _ {
     every member_id: Text {
       member_ids.has(member_id)
         == (saved_share(db, outing_id, member_id) != saved_share(old db, outing_id, member_id))
@@ -178,7 +178,7 @@ export mutation correct_cost(
   })
 
   affected = shares.keys().filter(member_id => shares.get(member_id) != list.shares.get(member_id))
-  letters.announce(edit db, edit tx, id, :corrected, affected)
+  outbox.announce(edit db, edit tx, id, :corrected, affected)
 }
 
 // Nobody can be dropped, so this refuses unless every passenger's conditions hold at the new cost.
@@ -277,13 +277,13 @@ export mutation reopen(staff: Staff, edit db: State, edit tx: Tx, seen: Seen<Pro
 // Mails today's members who said yes.
 pub fn announce_reopening(staff: Staff, edit db: State, edit tx: Tx, id: Str) {
   tally = access.tally(db, staff, id, access.outing_to_run(db, staff, id))
-  letters.announce(edit db, edit tx, id, :reopened, tally.today.yeses.keys())
+  outbox.announce(edit db, edit tx, id, :reopened, tally.today.yeses.keys())
 }
 
 export mutation cancel(staff: Staff, edit db: State, edit tx: Tx, seen: Seen<Proposal>) {
   outing = as_seen(db, staff, seen, tx.now)
   db.put_outing(seen.value.outing_id, Outing { ..outing, status: :canceled })
-  letters.announce(edit db, edit tx, seen.value.outing_id, :canceled, db.member_ids())
+  outbox.announce(edit db, edit tx, seen.value.outing_id, :canceled, db.member_ids())
 }
 
 // Returns the outing, if it's still to come and is as the secretary saw it.

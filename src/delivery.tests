@@ -7,10 +7,10 @@ import ./club {
   Party, cancel_now, confirm_now, correct_now, member, moved, party, post, remove_member,
   reopen_now, secretary,
 }
-import ./letters { Event, Story }
 import ./main { play, play_on }
 import ./planning
 import ./relay { Mailroom, Relay, Trouble, subjects, switch_relay }
+import ./story { Event, Story }
 
 with scenarios, Relay = Mailroom()
 

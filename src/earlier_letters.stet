@@ -5,7 +5,7 @@ import server/backend { Tx }
 import server/jobs
 import server/rules { no_caller }
 import ./backlog { News }
-import ./letters
+import ./outbox
 import ./state { database, State }
 
 data Letter { outing_id: Text, member_id: Text, news: News }
@@ -25,7 +25,7 @@ pub fn adopt() {
   database.change(no_caller(), (db, tx) => {
     Letters {}.retry_all_now(edit tx)  // This brings back those that were given up.
     for job in take_all(db, edit tx).sorted_by(it => it.added_at) {
-      letters.enqueue(edit db, edit tx, job.value.outing_id, job.value.member_id, job.value.news)
+      outbox.enqueue(edit db, edit tx, job.value.outing_id, job.value.member_id, job.value.news)
     }
   })
 }

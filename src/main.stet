@@ -14,9 +14,9 @@ import server/members
 import server/private_rows
 import server/saved_state
 import ./access
+import ./delivery
 import ./earlier_letters
 import ./foresight
-import ./letters
 import ./outings
 import ./people
 import ./privacy
@@ -26,14 +26,14 @@ import ./state { database }
 // Only these can look inside a saved reply.
 claim never uses private_rows.read_as except [
   access.own_reply,
-  access.reply_stands,
+  access.reply_status,
   access.standing,
   access.tally,
   state.State.rules,
 ]
 
 // This looks at anyone's reply, so it's only used in writing to them.
-claim never uses access.reply_stands except [letters.send_all]
+claim never uses access.reply_status except [delivery.send_all]
 
 // Only these tell a member what the others' replies come to, and privacy.stet has a proof for each.
 claim never uses access.standing except [outings.one, outings.upcoming, outings.past]

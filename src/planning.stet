@@ -4,7 +4,7 @@ import tzdata
 import zone
 import server/backend { Staff, Tx }
 import ./access
-import ./letters
+import ./outbox
 import ./outing { Details, Outing }
 import ./state { State }
 
@@ -21,7 +21,7 @@ export mutation post(
   id = tx.new_id()
   db.outings.insert(id, Outing { details, zone: known_zone, leaves_at })
   db.next_revision(id)
-  letters.announce(edit db, edit tx, id, :posted, db.member_ids())
+  outbox.announce(edit db, edit tx, id, :posted, db.member_ids())
   id
 }
 
@@ -47,7 +47,7 @@ export mutation update(
   }
 
   if affects_plans(outing.details, details) {
-    letters.announce(edit db, edit tx, id, :changed, db.member_ids())
+    outbox.announce(edit db, edit tx, id, :changed, db.member_ids())
   }
 
   details

@@ -10,6 +10,9 @@ pub type Answer = yes(Conditions) | no
 // none, and are for the outing's `first_day()`. Nor do they have `joined`, so ask `arrival()`.
 pub data Reply { answer: Answer, given_at: Moment, day: time.Date? = none, joined: Arrival? = none }
 
+// Whether a member's latest reply, yes or no, is for the day that the outing is on.
+pub type ReplyStatus = never_given | stands | for_another_day
+
 // While the outing is on another day, a reply counts nowhere.
 pub fn Reply.is_for_day_of(self, outing: Outing) -> Bool {
   (@day else outing.first_day()) == outing.details.day

@@ -4,8 +4,8 @@ import server/http
 import ./account
 import ./account_mail
 import ./deciding
+import ./delivery
 import ./desk
-import ./letters
 import ./outings
 import ./people
 import ./planning
@@ -31,7 +31,7 @@ pub fn add(edit router: backend.Router) {
   reset.add_routes(edit router)
   backend.add_sign_out(edit router, database)
   router.background(() => account_mail.send_links(database))
-  router.background(() => letters.send_all())
+  router.background(() => delivery.send_all())
 }
 
 // Says who sent each request.
