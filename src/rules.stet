@@ -5,12 +5,12 @@ import ./allotment { Demand, allot, kept_out }
 import ./group { Conditions, Group }
 import ./outing { Confirmation, Details, Outing }
 import ./promises {
-  are_saved_yeses, everyone_fits, fits, is_demand_without, is_fullest, is_right, is_saved_demand,
+  are_saved_yeses, everyone_fits, is_demand_without, is_right, is_saved_demand,
   keeps_nobody_out, leaves_nobody_out,
 }
 import ./queue { Front, Queue }
 import ./reply { Reply }
-import ./shares { Shares, reckon }
+import ./shares { Shares }
 import ./state { State }
 
 // A companion is chosen by name and saved by id, so renaming someone would change others' replies.
@@ -178,39 +178,6 @@ pub fn leavers_hold_no_places(before: State, after: State, now: Moment) -> Bool 
   })
 }
 
-pub fn nobody_is_left_out(before: State, after: State) -> Bool {
-  after.outings.all_changes(before.outings, (outing_id, old_outing, new_outing) => {
-    outing = new_outing else return true
-    :confirmed(list) = outing.status else return true
-    is_confirmed(old_outing) or has_everyone(after, outing_id, outing, list.shares)
-  })
-}
-
-// A running server can't try every other list, so this reckons again. The claim says that it comes
-// to the same thing.
-fn has_everyone(db: State, outing_id: Str, outing: Outing, shares: Shares) -> Bool {
-  claim every demand: Demand {
-    if demand.cost == outing.details.cost
-        and demand.seats == outing.details.seats
-        and are_saved_yeses(demand.yeses, db, outing_id) {
-      result == (not everyone_fits(demand) or leaves_nobody_out(shares, demand.yeses, demand.cost))
-    }
-  }
-
-  everyone = reckon(current_yeses(db, outing_id), outing.details.cost).shares
-  prove every demand: Demand {
-    if demand.cost == outing.details.cost and are_saved_yeses(demand.yeses, db, outing_id) {
-      is_fullest(everyone, demand.yeses, demand.cost)
-        and everyone_fits(demand) == fits(everyone, demand)
-    }
-  } by {
-    promises.fullest_decides_fit(everyone, demand)
-  }
-
-  is_too_many = outing.details.seats is some(seats) and everyone.size > seats
-  is_too_many or everyone.all((member_id, _) => shares.has(member_id))
-}
-
 // This goes by the queue as it was before the passengers moved to the front.
 pub fn seats_go_by_the_queue(before: State, after: State) -> Bool {
   after.outings.all_changes(before.outings, (outing_id, old_outing, new_outing) => {
@@ -237,6 +204,11 @@ fn has_the_right_people(demand: Demand, list: Confirmation) -> Bool {
     }
   }
 
+  // So if everyone fits, nobody is left out who could have gone.
+  claim if result and everyone_fits(demand) {
+    leaves_nobody_out(list.shares, demand.yeses, demand.cost)
+  }
+
   right = allot(demand)
   prove every saved: Demand {
     if is_demand_without([], demand, saved) and is_right(list.shares, list.waiting, saved) {
@@ -253,7 +225,7 @@ fn has_the_right_people(demand: Demand, list: Confirmation) -> Bool {
     and list.shares.all((id, _) => right.shares.has(id))
 }
 
-// The two rules above judge a list as it's confirmed, and this one judges it at each new cost.
+// The rule above judges a list as it's confirmed, and this one judges it at each new cost.
 pub fn corrections_keep_nobody_out(before: State, after: State) -> Bool {
   after.outings.all_changes(before.outings, (outing_id, old_outing, new_outing) => {
     not (is_confirmed(old_outing) and is_confirmed(new_outing))

@@ -289,12 +289,6 @@ pub State is saved_state.Stored {
     )
     proved require kept_places
 
-    kept_everyone = tx.keeps_rule(
-      "if everyone fits, nobody is left out who could have gone",
-      rules.nobody_is_left_out(before, after),
-    )
-    proved require kept_everyone
-
     kept_order = tx.keeps_rule(
       "seats and numbers on the waiting list go by the queue",
       rules.seats_go_by_the_queue(before, after),

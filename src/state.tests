@@ -301,7 +301,7 @@ test "nobody is confirmed who has left the club, and nobody waits for them" {
 
 test "if everyone fits, nobody is left out who could have gone" {
   two = confirmed([("di", 50), ("ed", 50)])
-  expect broken_by_confirming(two) == "if everyone fits, nobody is left out who could have gone"
+  expect broken_by_confirming(two) == "seats and numbers on the waiting list go by the queue"
 
   // At $26 each, Cy can't go, and so nor can Bo.
   expect broken_by_confirming(confirmed([("di", 52), ("ed", 52)]), cost: 104) is none
