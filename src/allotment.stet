@@ -3,8 +3,9 @@ import ../share/money { Amount }
 import ./group { Group, Obstacle, Round, settle }
 import ./outing { Confirmation, Seats }
 import ./promises {
-  covers_price, has_all_who_could_go, is_best, leaves_nobody_out, is_fullest, rest_fit, has_to_wait,
-  is_acceptable, is_demand_without, is_in_order, is_right, is_right_without, suits_full_bus, works,
+  covers_price, contains_the_right_list, is_best, contains_every_acceptable_list, is_fullest,
+  rest_fit, has_to_wait, is_acceptable, is_demand_without, is_in_order, is_right, is_right_without,
+  suits_full_bus, works,
 }
 import ./queue { Queue, in_order }
 import ./seating { choose, is_closed_part, lines_up, passes_nobody_over, works_among }
@@ -42,7 +43,8 @@ pub fn allot(demand: Demand) -> Allotment {
 }
 
 fn who_can_afford_full_bus(everyone: Shares, demand: Demand, seats: Seats) -> Group {
-  proved require demand.seats == seats and leaves_nobody_out(everyone, demand.yeses, demand.cost)
+  proved require demand.seats == seats
+    and contains_every_acceptable_list(everyone, demand.yeses, demand.cost)
   claim every list: Shares {
     suits_full_bus(list, demand) == is_acceptable(list, result, demand.cost)
   }
@@ -132,7 +134,7 @@ pub fn kept_out(list: Confirmation, demand: Demand) -> List<Text> {
   claim any counted: Demand { is_demand_without(list.former_members, counted, demand) }
   claim every counted: Demand {
     if is_demand_without(list.former_members, counted, demand) {
-      result.is_empty() == has_all_who_could_go(list.shares, counted)
+      result.is_empty() == contains_the_right_list(list.shares, counted)
     }
   }
 
@@ -144,7 +146,7 @@ pub fn kept_out(list: Confirmation, demand: Demand) -> List<Text> {
   prove missing.is_empty() == every id, _ in again.shares { list.shares.has(id) }
   prove every counted: Demand {
     if is_demand_without(list.former_members, counted, demand) {
-      missing.is_empty() == has_all_who_could_go(list.shares, counted)
+      missing.is_empty() == contains_the_right_list(list.shares, counted)
     }
   } by {
     promises.right_carries_over(again.shares, again.waiting, fewer, counted)
@@ -158,7 +160,7 @@ pub fn kept_out(list: Confirmation, demand: Demand) -> List<Text> {
 
 proof fn right_list_has_all(right: Allotment, shares: Shares, demand: Demand) {
   require is_right(right.shares, right.waiting, demand)
-  claim has_all_who_could_go(shares, demand) == every id, _ in right.shares { shares.has(id) }
+  claim contains_the_right_list(shares, demand) == every id, _ in right.shares { shares.has(id) }
 
   prove every other: Allotment {
     if is_right(other.shares, other.waiting, demand) {

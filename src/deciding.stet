@@ -9,7 +9,8 @@ import ./group { Group }
 import ./outbox
 import ./outing { Confirmation, Details, Outing, Status }
 import ./promises {
-  are_saved_yeses, follows_from_replies, is_acceptable, is_ahead, is_saved_demand, keeps_nobody_out,
+  are_saved_yeses, follows_from_replies, is_acceptable, is_ahead, is_saved_demand,
+  reopening_seats_only_passengers,
 }
 import ./queue { Front, Queue, in_order, promote }
 import ./shares { Shares, split }
@@ -134,7 +135,7 @@ export mutation correct_cost(
   }
 
   // The new price keeps out nobody who could have had a seat.
-  claim if succeeds and not is_same_cost { keeps_nobody_out(cost, db, outing_id) }
+  claim if succeeds and not is_same_cost { reopening_seats_only_passengers(cost, db, outing_id) }
 
   // A refusal, or the same cost, saves nothing and mails nobody.
   claim if fails or is_same_cost { identical(db, old db) and outbox.announce never called }
@@ -149,7 +150,8 @@ export mutation correct_cost(
 
   // It's accepted if there's any way for the same passengers to split the cost, and nobody else
   // could go.
-  spec is_fair = can_be_split(outing_id, cost, old db) and keeps_nobody_out(cost, old db, outing_id)
+  spec is_fair = can_be_split(outing_id, cost, old db)
+    and reopening_seats_only_passengers(cost, old db, outing_id)
   claim if is_in_time and (is_same_cost or is_fair) { succeeds }
 
   outing = as_seen(db, staff, seen, tx.now)
@@ -212,7 +214,7 @@ fn split_again(db: State, passengers: Shares, yeses: Group, cost: Amount) -> Sha
       every _, conditions in going { conditions.obstacle(going, cost) is none }
     }
   } by {
-    promises.nobody_is_lost(other, going, yeses, cost)
+    promises.round_spares_acceptable_list(other, going, yeses, cost)
   }
 
   unwilling = going.filter((_, conditions) => conditions.obstacle(going, cost) is not none)

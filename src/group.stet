@@ -2,7 +2,7 @@
 // conditions fail. Leaving someone out never helps anyone else, so what remains is the one largest
 // group that works.
 import ../share/money { Amount }
-import ./promises { is_acceptable, loses_nobody }
+import ./promises { is_acceptable, contains_every_acceptable_list }
 import ./shares { Shares }
 
 // What a yes depends on: a companion's id, and the most that they'd pay.
@@ -24,14 +24,14 @@ pub fn settle(yeses: Group, cost: Amount) -> Settled {
     yeses.get(id) == conditions and conditions.obstacle(result.group, cost) is none
   }
 
-  claim loses_nobody(result.group, yeses, cost)
+  claim contains_every_acceptable_list(result.group, yeses, cost)
   claim terminates
 
   var group = copy yeses, rounds = List<Round>()
   loop {
     // The group only loses people, and never one who could go.
     invariant every id, conditions in group { yeses.get(id) == conditions }
-    invariant loses_nobody(group, yeses, cost)
+    invariant contains_every_acceptable_list(group, yeses, cost)
     decreases group.size
 
     var staying = copy group
@@ -41,7 +41,7 @@ pub fn settle(yeses: Group, cost: Amount) -> Settled {
         every id, _ in shares { staying.has(id) }
       }
     } by {
-      promises.nobody_is_lost(shares, group, yeses, cost)
+      promises.round_spares_acceptable_list(shares, group, yeses, cost)
     }
 
     if staying.size == group.size { return Settled { group, rounds } }

@@ -33,11 +33,15 @@ pub spec fn splits_evenly(shares: Shares, cost: Amount) -> Bool {
   adds_up and is_even
 }
 
-// Everyone who is on any acceptable list has a share.
-pub spec fn leaves_nobody_out(shares: Shares, yeses: Group, cost: Amount) -> Bool {
+// Everyone who is on any acceptable list is among `people`, which is a list of shares or a group.
+pub spec fn contains_every_acceptable_list<V: Copy + Owned>(
+  people: Map<Text, V>,
+  yeses: Group,
+  cost: Amount,
+) -> Bool {
   every other: Shares {
     if is_acceptable(other, yeses, cost) {
-      every id, _ in other { shares.has(id) }
+      every id, _ in other { people.has(id) }
     }
   }
 }
@@ -45,7 +49,7 @@ pub spec fn leaves_nobody_out(shares: Shares, yeses: Group, cost: Amount) -> Boo
 // The list that the club promises if seats are no limit. It's empty only if no list is acceptable.
 pub spec fn is_fullest(shares: Shares, yeses: Group, cost: Amount) -> Bool {
   (shares.is_empty() or is_acceptable(shares, yeses, cost))
-    and leaves_nobody_out(shares, yeses, cost)
+    and contains_every_acceptable_list(shares, yeses, cost)
 }
 
 // ## A bus with only so many seats
@@ -135,7 +139,7 @@ pub spec fn is_fair_on_full_bus(shares: Shares, waiting: [Text], demand: Demand)
 // The list that the club promises, and the waiting list.
 pub spec fn is_right(shares: Shares, waiting: [Text], demand: Demand) -> Bool {
   has_the_right_people = if everyone_fits(demand) {
-    leaves_nobody_out(shares, demand.yeses, demand.cost) and waiting.is_empty()
+    contains_every_acceptable_list(shares, demand.yeses, demand.cost) and waiting.is_empty()
   } else {
     is_fair_on_full_bus(shares, waiting, demand)
   }
@@ -169,7 +173,7 @@ pub spec fn is_right_without(
 
 // Nobody who would get a seat is missing from this list. So if everyone fits, nobody is missing who
 // is on any acceptable list.
-pub spec fn has_all_who_could_go(shares: Shares, demand: Demand) -> Bool {
+pub spec fn contains_the_right_list(shares: Shares, demand: Demand) -> Bool {
   has_all_who_would_be_seated = every right: Allotment {
     if is_right(right.shares, right.waiting, demand) {
       every id, _ in right.shares { shares.has(id) }
@@ -177,7 +181,8 @@ pub spec fn has_all_who_could_go(shares: Shares, demand: Demand) -> Bool {
   }
 
   has_all_who_would_be_seated
-    and (not everyone_fits(demand) or leaves_nobody_out(shares, demand.yeses, demand.cost))
+    and (not everyone_fits(demand)
+      or contains_every_acceptable_list(shares, demand.yeses, demand.cost))
 }
 
 // ## Figures
@@ -287,10 +292,10 @@ pub spec fn is_demand_on_reopening(
 
 // At this cost, the confirmed list has everyone who could go. That doesn't count anyone who is out
 // of the club, or was when it was confirmed.
-pub spec fn keeps_nobody_out(cost: Amount, db: State, outing_id: Str) -> Bool {
+pub spec fn reopening_seats_only_passengers(cost: Amount, db: State, outing_id: Str) -> Bool {
   db.outings.row(outing_id)?.status is some(:confirmed(list)) and every demand: Demand {
     if is_demand_on_reopening(demand, db, outing_id, cost, list.former_members) {
-      has_all_who_could_go(list.shares, demand)
+      contains_the_right_list(list.shares, demand)
     }
   }
 }
@@ -324,17 +329,13 @@ pub spec fn is_reopened_if(should: Bool, before: State, after: State, outing_id:
 
 // ## Lemmas
 
-// Everyone who is on any acceptable list is in `going`.
-pub spec fn loses_nobody(going: Group, yeses: Group, cost: Amount) -> Bool {
-  every shares: Shares {
-    if is_acceptable(shares, yeses, cost) {
-      every id, _ in shares { going.has(id) }
-    }
-  }
-}
-
 // While a group has everyone from an acceptable list, a round leaves none of them out.
-pub proof fn nobody_is_lost(shares: Shares, going: Group, yeses: Group, cost: Amount) {
+pub proof fn round_spares_acceptable_list(
+  shares: Shares,
+  going: Group,
+  yeses: Group,
+  cost: Amount,
+) {
   require is_acceptable(shares, yeses, cost)
   require every id, _ in shares { going.has(id) }
   require every id, conditions in going { yeses.get(id) == conditions }

@@ -6,7 +6,7 @@ import ./group { Conditions, Group }
 import ./outing { Confirmation, Details, Outing }
 import ./promises {
   are_saved_yeses, everyone_fits, is_demand_without, is_right, is_saved_demand,
-  keeps_nobody_out, leaves_nobody_out,
+  reopening_seats_only_passengers, contains_every_acceptable_list,
 }
 import ./queue { Front, Queue }
 import ./reply { Reply }
@@ -185,11 +185,11 @@ pub fn seats_go_by_the_queue(before: State, after: State) -> Bool {
     :confirmed(list) = outing.status else return true
     if is_confirmed(old_outing) { return true }
     unmoved = Outing { ..outing, front: old_outing?.front else Front() }
-    has_the_right_people(current_demand(after, outing_id, unmoved), list)
+    matches_the_allotment(current_demand(after, outing_id, unmoved), list)
   })
 }
 
-fn has_the_right_people(demand: Demand, list: Confirmation) -> Bool {
+fn matches_the_allotment(demand: Demand, list: Confirmation) -> Bool {
   claim every saved: Demand {
     if is_demand_without([], demand, saved) and is_right(list.shares, list.waiting, saved) {
       result
@@ -206,7 +206,7 @@ fn has_the_right_people(demand: Demand, list: Confirmation) -> Bool {
 
   // So if everyone fits, nobody is left out who could have gone.
   claim if result and everyone_fits(demand) {
-    leaves_nobody_out(list.shares, demand.yeses, demand.cost)
+    contains_every_acceptable_list(list.shares, demand.yeses, demand.cost)
   }
 
   right = allot(demand)
@@ -226,17 +226,17 @@ fn has_the_right_people(demand: Demand, list: Confirmation) -> Bool {
 }
 
 // The rule above judges a list as it's confirmed, and this one judges it at each new cost.
-pub fn corrections_keep_nobody_out(before: State, after: State) -> Bool {
+pub fn corrections_deny_no_seat(before: State, after: State) -> Bool {
   after.outings.all_changes(before.outings, (outing_id, old_outing, new_outing) => {
     not (is_confirmed(old_outing) and is_confirmed(new_outing))
-      or is_still_complete(after, outing_id)
+      or would_seat_only_passengers(after, outing_id)
   })
 }
 
-fn is_still_complete(db: State, outing_id: Str) -> Bool {
+fn would_seat_only_passengers(db: State, outing_id: Str) -> Bool {
   claim result
     == (db.outings.row(outing_id) is some(saved)
-      and keeps_nobody_out(saved.details.cost, db, outing_id))
+      and reopening_seats_only_passengers(saved.details.cost, db, outing_id))
 
   outing = db.outings.get(outing_id) else return false
   :confirmed(list) = outing.status else return false
@@ -282,7 +282,8 @@ pub fn decisions_stand(before: State, after: State) -> Bool {
     match was.status {
       :open => true
       :confirmed(list) => match now.status {
-        :confirmed(corrected) => has_only_a_new_cost(was, now) and has_same_people(list, corrected)
+        :confirmed(corrected) =>
+          has_only_a_new_cost(was, now) and has_only_new_shares(list, corrected)
         :open | :canceled => now.details == was.details
       }
       :canceled => false
@@ -297,7 +298,7 @@ fn has_only_a_new_cost(was: Outing, now: Outing) -> Bool {
     and now.first_cost() == was.first_cost()
 }
 
-fn has_same_people(was: Confirmation, now: Confirmation) -> Bool {
+fn has_only_new_shares(was: Confirmation, now: Confirmation) -> Bool {
   now.waiting == was.waiting
     and now.former_members == was.former_members
     and was.shares.all((id, _) => now.shares.has(id))

@@ -303,7 +303,7 @@ pub State is saved_state.Stored {
 
     kept_corrections = tx.keeps_rule(
       "a corrected cost keeps out nobody who could have had a seat",
-      rules.corrections_keep_nobody_out(before, after),
+      rules.corrections_deny_no_seat(before, after),
     )
     proved require kept_corrections
 
