@@ -1,8 +1,9 @@
 // Signing in, and a member's own account.
 import calls { Edit }
 import server/backend { Password, Session, User }
+import ./names { is_same_name }
 import ./roles { Role }
-import ./state { database, State, is_same_name }
+import ./state { database, State }
 
 pub type UserName = state.UserName
 

@@ -15,10 +15,11 @@ import ./account
 import ./account { UserName }
 import ./account_mail
 import ./deciding
+import ./names { is_same_name }
 import ./promises { holds_place, is_reopened_if }
 import ./roles
 import ./roles { Role }
-import ./state { database, State, is_same_name }
+import ./state { database, State }
 
 // Nobody can join uninvited, so the first admin comes from the server's settings. If no admin can
 // sign in, a new ADMIN_EMAIL adds another, who can then disable the old ones.

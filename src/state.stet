@@ -1,11 +1,11 @@
 // What the server saves, and the rules that it follows. Rows are held in memory, and each change is
 // synced to a log on disk before the reply is sent.
-import unicode
 import server/members
 import server/private_rows { Private }
 import server/saved_state
 import server/store
 import ./backlog { Backlog }
+import ./names { name_key }
 import ./outing { Outing }
 import ./promises { holds_place, is_reopened_if }
 import ./reply { Reply }
@@ -55,24 +55,6 @@ pub fn State.is_anothers_name(self, member_id: Str, name: Str) -> Bool {
   }
 
   false
-}
-
-pub fn is_same_name(one: Str, other: Str) -> Bool { name_key(one) == name_key(other) }
-
-// Leaves out what a reader wouldn't see, such as a zero-width mark, or the kind of space or
-// apostrophe.
-fn name_key(name: Str) -> Text {
-  visible = unicode.split_where(name, is_invisible).join("").replace(blank_braille, " ")
-  folded = unicode.words(unicode.name_key(unicode.nfkc(visible))).join(" ")
-  unicode.split_where(folded, it => it is '‘' | '’' | 'ʼ').join("'")
-}
-
-const blank_braille = "\u{2800}"
-
-fn is_invisible(character: Char) -> Bool {
-  is_space = character is '\t'..='\r' | '\u{85}'
-  unicode.is_default_ignorable(character)
-    or (unicode.category(character) is :control and not is_space)
 }
 
 pub fn State.revision(self, outing_id: Str) -> Int { @revisions.get(outing_id) else 0 }
