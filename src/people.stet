@@ -211,6 +211,7 @@ export mutation remove(staff: Staff, edit db: State, edit tx: Tx, seen: Seen<Rem
 export mutation welcome_back(staff: Staff, edit db: State, edit tx: Tx, id: Text) {
   claim if succeeds { not db.departures.has(id) }
   claim identical(db.outings, old db.outings)
+  claim db.departures.differs_only_at(old db.departures, id)
 
   members.enable(edit tx, id, members.as_staff(staff), database)
   db.set_departure(id, none)

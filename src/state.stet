@@ -10,7 +10,11 @@ import ./outing { Outing }
 import ./promises { holds_place, is_reopened_if }
 import ./reply { Reply }
 import ./roles { Role }
-import ./rules
+import ./rules/list_rules
+import ./rules/mail_rules
+import ./rules/member_rules
+import ./rules/outing_rules
+import ./rules/reply_rules
 
 // A form shows the message that follows each `where`.
 pub type UserName = Text
@@ -163,147 +167,17 @@ pub State is saved_state.Stored {
   // This runs after every change, whichever mutation or job made it. If a rule is broken,
   // nothing is saved. state.tests breaks each rule on purpose.
   fn rules(before: State, after: State, edit tx: saved_state.Tx) {
-    // A new table won't compile until it's listed here. Give it a rule in rules.stet.
-    State { names, departures, outings, replies: _, revisions: _, backlogs: _ } = after
+    // A new table won't compile until it's listed here. Give it a rule in src/rules.
+    State { names: _, departures: _, outings: _, replies: _, revisions: _, backlogs: _ } = after
 
-    only_own_name = names.all_changes(before.names, (member_id, _, _) => member_id == tx.user_id)
-    kept_names = tx.keeps_rule(
-      "only staff can set someone else's name",
-      only_own_name or tx.role >= Role.secretary.rank(),
-    )
-    proved require kept_names
+    member_rules.check(before, after, edit tx)
+    reply_rules.check(before, after, edit tx)
+    outing_rules.check(before, after, edit tx)
+    list_rules.check(before, after, edit tx)
+    mail_rules.check(before, after, edit tx)
 
-    kept_identities = tx.keeps_rule(
-      "once a member has a name, only they can change it",
-      rules.only_own_renames(before, after, tx.user_id),
-    )
-    proved require kept_identities
-
-    tx.guard_rule("no two members have the same name", rules.names_differ(before, after))
-
-    kept_membership = tx.keeps_rule(
-      "only a secretary removes or restores a member",
-      tx.role >= Role.secretary.rank()
-        or departures.all_changes(before.departures, (_, _, _) => false),
-    )
-    proved require kept_membership
-
-    by_secretary =
-      tx.role >= Role.secretary.rank() or outings.all_changes(before.outings, (_, _, _) => false)
-    kept_by_secretary = tx.keeps_rule("only a secretary posts or changes an outing", by_secretary)
-    proved require kept_by_secretary
-
-    kept_only_own = tx.keeps_rule(
-      "only a member can give or change their own reply",
-      rules.only_own_replies(before, after, tx.user_id),
-    )
-    proved require kept_only_own
-
-    kept_in_time = tx.keeps_rule(
-      "replies change only while an outing is open",
-      rules.replies_while_open(before, after, tx.now),
-    )
-    proved require kept_in_time
-
-    kept_dated = tx.keeps_rule(
-      "a reply is for the day that the outing has as it's given",
-      rules.replies_are_dated(before, after),
-    )
-    proved require kept_dated
-
-    kept_first_days = tx.keeps_rule(
-      "moving an outing doesn't take an undated reply with it",
-      rules.first_days_stand(before, after),
-    )
-    proved require kept_first_days
-
-    kept_arrivals = tx.keeps_rule(
-      "a changed yes keeps its place in the queue, and any other joins the back",
-      rules.yeses_queue_fairly(before, after),
-    )
-    proved require kept_arrivals
-
-    kept_counted = tx.keeps_rule(
-      "every change raises the outing's revision",
-      rules.revisions_rise(before, after),
-    )
-    proved require kept_counted
-
-    kept_departures = tx.keeps_rule(
-      "leaving or coming back raises the revision of each open outing that's been replied to",
-      rules.departures_raise_revisions(before, after),
-    )
-    proved require kept_departures
-
-    kept_conditions = tx.keeps_rule(
-      "nobody is confirmed unless their conditions hold",
-      rules.conditions_hold(before, after),
-    )
-    proved require kept_conditions
-
-    kept_days = tx.keeps_rule(
-      "nobody is confirmed for a day that they didn't say yes to",
-      rules.confirmed_for_their_day(before, after),
-    )
-    proved require kept_days
-
-    kept_fit = tx.keeps_rule(
-      "the shares add up, and everyone has a seat",
-      rules.lists_fit_the_bus(before, after),
-    )
-    proved require kept_fit
-
-    kept_even = tx.keeps_rule(
-      "no two shares differ by more than a cent",
-      rules.shares_are_even(before, after),
-    )
-    proved require kept_even
-
-    kept_members = tx.keeps_rule(
-      "nobody is confirmed who has left the club",
-      rules.only_members_confirmed(before, after),
-    )
-    proved require kept_members
-
-    kept_places = tx.keeps_rule(
-      "someone who leaves the club keeps no place on a bus that hasn't left",
-      rules.leavers_hold_no_places(before, after, tx.now),
-    )
-    proved require kept_places
-
-    kept_order = tx.keeps_rule(
-      "seats and numbers on the waiting list go by the queue",
-      rules.seats_go_by_the_queue(before, after),
-    )
-    proved require kept_order
-
-    kept_decisions = tx.keeps_rule(
-      "a confirmed list changes only by a new cost, and a cancellation isn't undone",
-      rules.decisions_stand(before, after),
-    )
-    proved require kept_decisions
-
-    kept_corrections = tx.keeps_rule(
-      "a corrected cost keeps out nobody who could have had a seat",
-      rules.corrections_deny_no_seat(before, after),
-    )
-    proved require kept_corrections
-
-    kept_front = tx.keeps_rule(
-      "only the passengers of a list that's being confirmed move to the front",
-      rules.only_passengers_move_up(before, after),
-    )
-    proved require kept_front
-
-    kept_past = tx.keeps_rule(
-      "an outing doesn't change once its time has passed",
-      rules.the_past_stands(before, after, tx.now),
-    )
-    proved require kept_past
-
-    tx.guard_rule(
-      "news joins the back of a backlog, and leaves from the front",
-      rules.news_keeps_its_order(before, after),
-    )
+    // With a `proved require` of its own, this passes theirs on, for every mutation and job to
+    // prove.
+    proved require true
   }
 }
