@@ -1,4 +1,4 @@
-// These tests break each rule in `State.rules` on purpose. The mutations never do, so nothing else
+// These tests break each rule in src/rules on purpose. The mutations never do, so nothing else
 // would notice if a rule were weakened or removed.
 import time
 import ../share/money { Money }
@@ -9,6 +9,7 @@ import ./queue { Arrival, promote }
 import ./reply { Answer }
 
 const departure = Moment.epoch() + 24h
+const next_week = day("2027-03-25")
 
 fn open_outing() -> Outing {
   Outing { details: gardens(), zone: "UTC", leaves_at: departure }
@@ -52,69 +53,6 @@ fn broken_by(
   tx.broken_rule.map(error => Text("{error.text()}"))
 }
 
-test "only staff can set someone else's name" {
-  rule = "only staff can set someone else's name"
-  expect broken_by(with_a_no(), "ann", :member, it => it.names.put("ann", "Ann")) is none
-  expect broken_by(with_a_no(), "bo", :member, it => it.names.put("ann", "Ann")) == rule
-  expect broken_by(with_a_no(), "bo", :secretary, it => it.names.put("ann", "Ann")) is none
-}
-
-test "once a member has a name, only they can change it" {
-  var before = State {}
-  for id in ["ann", "di"] { before.names.put(id, UserName.of(id) else never) }
-  expect broken_by(before, current => current.names.put("ann", "Edith"))
-    == "once a member has a name, only they can change it"
-  expect broken_by(before, current => current.names.put(each("di", "newcomer"), "Edith")) is none
-  expect broken_by(before, current => _ = current.names.remove("ann")) is none
-}
-
-test "no two members have the same name" {
-  var before = State {}
-  before.names.put("di", "Ann Lee")
-  expect broken_by(before, current => current.names.put("bo", "ann  LEE"))
-    == "no two members have the same name"
-  expect broken_by(before, current => current.names.put("bo", "Ann Lee B.")) is none
-  expect broken_by(before, current => current.names.put("di", "ANN LEE")) is none
-}
-
-test "only a secretary posts or changes an outing" {
-  rule = "only a secretary posts or changes an outing"
-  expect broken_by(with_a_no(), "sue", :secretary, it => it.put_outing("2", open_outing())) is none
-  expect broken_by(with_a_no(), "bo", :member, it => it.put_outing("2", open_outing())) == rule
-}
-
-test "only a member can give or change their own reply" {
-  rule = "only a member can give or change their own reply"
-  before = with_a_no()
-  expect broken_by(before, "ann", :member, it => put_reply(edit it, "ann", :yes(plain()))) is none
-  expect broken_by(before, "ann", :member, it => put_reply(edit it, "ann", :no, owner: "bo"))
-    == rule
-
-  (role, other) = (each(Role.member, Role.secretary, Role.admin), each("ann", "cy"))
-  expect broken_by(before, "bo", role, it => put_reply(edit it, other, :yes(plain()))) == rule
-  expect broken_by(before, "bo", role, it => {
-    it.replies.remove(("1", "ann"))
-    it.next_revision("1")
-  }) == rule
-}
-
-test "replies change only while an outing is open" {
-  rule = "replies change only while an outing is open"
-  before = with_a_no()
-  expect broken_by(before, "bo", :member, departure - 1s, it => put_reply(edit it, "bo", :no))
-    is none
-  expect broken_by(before, "bo", :member, departure, it => put_reply(edit it, "bo", :no)) == rule
-}
-
-test "every change raises the outing's revision" {
-  rule = "every change raises the outing's revision"
-  expect broken_by(with_a_no(), "ann", :member, it => it.replies.remove(("1", "ann"))) == rule
-  expect broken_by(with_a_no(), "ann", :member, it => it.revisions.put("1", 0)) == rule
-  expect broken_by(with_a_no(), it => it.outings.put("2", open_outing())) == rule
-}
-
-// ## Confirmed lists
-
 fn confirmed(take shares: List<(Text, Money)>) -> Status {
   :confirmed(Confirmation { shares: Map.of_pairs(shares) })
 }
@@ -146,14 +84,78 @@ fn broken_by_confirming(list: Status, cost: Money = 100, seats: Int? = none) -> 
   broken_by_move(with_replies(:open), list, cost, seats)
 }
 
-test "nobody is confirmed unless their conditions hold" {
-  rule = "nobody is confirmed unless their conditions hold"
-  expect broken_by_confirming(all_four()) is none
-  expect broken_by_confirming(confirmed([(each("ann", "bo", "stranger"), 50), ("di", 50)])) == rule
-  expect broken_by_confirming(all_four(cy: 25.01), cost: 100.01) == rule
+// All four were confirmed at $100. This corrects that to $80, and then makes one more edit.
+fn broken_by_correction(slip: fn(edit Outing)) -> Text? {
+  var corrected = Outing { ..open_outing(), details: gardens(80), status: all_four(20, 20, 20, 20) }
+  slip(edit corrected)
+  if edit corrected.status is :confirmed(list) { list.first_cost = list.first_cost else 100 }
+  broken_by(with_replies(all_four()), current => current.put_outing("1", corrected))
 }
 
-const next_week = day("2027-03-25")
+// ## Members
+
+test "only staff can set someone else's name" {
+  rule = "only staff can set someone else's name"
+  expect broken_by(with_a_no(), "ann", :member, it => it.names.put("ann", "Ann")) is none
+  expect broken_by(with_a_no(), "bo", :member, it => it.names.put("ann", "Ann")) == rule
+  expect broken_by(with_a_no(), "bo", :secretary, it => it.names.put("ann", "Ann")) is none
+}
+
+test "once a member has a name, only they can change it" {
+  var before = State {}
+  for id in ["ann", "di"] { before.names.put(id, UserName.of(id) else never) }
+  expect broken_by(before, current => current.names.put("ann", "Edith"))
+    == "once a member has a name, only they can change it"
+  expect broken_by(before, current => current.names.put(each("di", "newcomer"), "Edith")) is none
+  expect broken_by(before, current => _ = current.names.remove("ann")) is none
+}
+
+test "no two members have the same name" {
+  var before = State {}
+  before.names.put("di", "Ann Lee")
+  expect broken_by(before, current => current.names.put("bo", "ann  LEE"))
+    == "no two members have the same name"
+  expect broken_by(before, current => current.names.put("bo", "Ann Lee B.")) is none
+  expect broken_by(before, current => current.names.put("di", "ANN LEE")) is none
+}
+
+test "only a secretary removes or restores a member" {
+  rule = "only a secretary removes or restores a member"
+  expect broken_by(with_a_no(), "sue", :secretary, it => it.set_departure("ann", departure)) is none
+  expect broken_by(with_a_no(), "bo", :member, it => it.set_departure("ann", departure)) == rule
+}
+
+// ## Replies
+
+test "only a member can give or change their own reply" {
+  rule = "only a member can give or change their own reply"
+  before = with_a_no()
+  expect broken_by(before, "ann", :member, it => put_reply(edit it, "ann", :yes(plain()))) is none
+  expect broken_by(before, "ann", :member, it => put_reply(edit it, "ann", :no, owner: "bo"))
+    == rule
+
+  (role, other) = (each(Role.member, Role.secretary, Role.admin), each("ann", "cy"))
+  expect broken_by(before, "bo", role, it => put_reply(edit it, other, :yes(plain()))) == rule
+  expect broken_by(before, "bo", role, it => {
+    it.replies.remove(("1", "ann"))
+    it.next_revision("1")
+  }) == rule
+}
+
+test "replies change only while an outing is open" {
+  rule = "replies change only while an outing is open"
+  before = with_a_no()
+  expect broken_by(before, "bo", :member, departure - 1s, it => put_reply(edit it, "bo", :no))
+    is none
+  expect broken_by(before, "bo", :member, departure, it => put_reply(edit it, "bo", :no)) == rule
+}
+
+test "a confirmed or canceled outing takes no replies" {
+  expect broken_by(with_replies(:open), current => put_reply(edit current, "di", :no)) is none
+  closed = with_replies(each(all_four(), :canceled))
+  expect broken_by(closed, current => put_reply(edit current, "di", :no))
+    == "replies change only while an outing is open"
+}
 
 test "a reply is for the day that the outing has as it's given" {
   wrong = each(none, some(next_week))
@@ -192,81 +194,12 @@ test "a changed yes keeps its place in the queue, and any other joins the back" 
   expect broken == if is_fair { none } else { some(rule) }
 }
 
-test "only the passengers of a list that's being confirmed move to the front" {
-  rule = "only the passengers of a list that's being confirmed move to the front"
-  before = with_replies(:open)
-  (status, moved) =
-    each((Status.open, "ed"), (all_four(), "bo cy di"), (all_four(), "ann bo cy di ed"))
+// ## Outings
 
-  front = promote(Map(), moved.words().list().map(id => Text(id)), before.revision("1"))
-  expect broken_by(before, current => current.put_outing("1", Outing {
-    ..open_outing(),
-    status,
-    front,
-  })) == rule
-}
-
-test "nobody is confirmed for a day that they didn't say yes to" {
-  rule = "nobody is confirmed for a day that they didn't say yes to"
-  var before = with_replies(:open)
-  put_reply(edit before, "ed", :yes(plain()), given_for: next_week)
-  expect broken_by_move(before, all_four()) == rule
-  expect broken_by_move(before, confirmed([("di", 100)])) is none
-
-  // An undated reply is for the first day.
-  put_reply(edit before, "ed", :yes(plain()), given_for: none)
-  expect broken_by_move(before, all_four()) is none
-  moved = Outing { ..open_outing(), first_moved_from: next_week }
-  before.put_outing("1", moved)
-  expect broken_by(before, current => current.put_outing("1", Outing {
-    ..moved,
-    status: all_four(),
-  })) == rule
-}
-
-test "the shares add up, and everyone has a seat" {
-  rule = "the shares add up, and everyone has a seat"
-  expect broken_by_confirming(all_four(ed: each(24.99, 25.01))) == rule
-  expect broken_by_confirming(all_four(), seats: 3) == rule
-  expect broken_by_confirming(all_four(), seats: 4) is none
-}
-
-test "no two shares differ by more than a cent" {
-  expect broken_by_confirming(all_four(ed: 25.01), cost: 100.01) is none
-  expect broken_by_confirming(all_four(di: 24.99, ed: 25.01))
-    == "no two shares differ by more than a cent"
-}
-
-test "nobody is confirmed who has left the club, and nobody waits for them" {
-  var before = with_replies(:open)
-  before.departures.put("ed", Moment.epoch())
-  expect broken_by_move(before, all_four()) == "nobody is confirmed who has left the club"
-  expect broken_by_move(before, confirmed([("di", 100)])) is none
-}
-
-test "if everyone fits, nobody is left out who could have gone" {
-  two = confirmed([("di", 50), ("ed", 50)])
-  expect broken_by_confirming(two) == "seats and numbers on the waiting list go by the queue"
-
-  // At $26 each, Cy can't go, and so nor can Bo.
-  expect broken_by_confirming(confirmed([("di", 52), ("ed", 52)]), cost: 104) is none
-}
-
-test "seats and numbers on the waiting list go by the queue" {
-  // With one seat, Cy's limit is too low, and Bo needs Cy. Di said yes before Ed.
-  (passenger, waiting, is_fair) =
-    each(("di", "ed", true), ("ed", "di", false), ("di", "", false), ("di", "ed bo", false))
-  list = Confirmation {
-    shares: Map.of_pairs([(Text(passenger), 100)]),
-    waiting: waiting.words().list().map(id => Text(id)),
-  }
-
-  expect broken_by_confirming(:confirmed(list), seats: 1)
-    == if is_fair {
-      none
-    } else {
-      some("seats and numbers on the waiting list go by the queue")
-    }
+test "only a secretary posts or changes an outing" {
+  rule = "only a secretary posts or changes an outing"
+  expect broken_by(with_a_no(), "sue", :secretary, it => it.put_outing("2", open_outing())) is none
+  expect broken_by(with_a_no(), "bo", :member, it => it.put_outing("2", open_outing())) == rule
 }
 
 test "a confirmed list changes only by a new cost, and a cancellation isn't undone" {
@@ -277,14 +210,6 @@ test "a confirmed list changes only by a new cost, and a cancellation isn't undo
   expect broken_by_move(with_replies(confirmed([("di", 100)])), all_four()) == rule
   expect broken_by_move(settled, :open, cost: 90) == rule
   expect broken_by_move(with_replies(:canceled), :open) == rule
-}
-
-// All four were confirmed at $100. This corrects that to $80, and then makes one more edit.
-fn broken_by_correction(slip: fn(edit Outing)) -> Text? {
-  var corrected = Outing { ..open_outing(), details: gardens(80), status: all_four(20, 20, 20, 20) }
-  slip(edit corrected)
-  if edit corrected.status is :confirmed(list) { list.first_cost = list.first_cost else 100 }
-  broken_by(with_replies(all_four()), current => current.put_outing("1", corrected))
 }
 
 test "a correction changes nothing but the cost and the shares" {
@@ -313,6 +238,88 @@ test "the odd cents can't be moved without a new cost" {
     == "a confirmed list changes only by a new cost, and a cancellation isn't undone"
 }
 
+test "an outing doesn't change once its time has passed" {
+  settled = with_replies(all_four())
+  expect broken_by(settled, now: departure - 1s, current => current.put_outing("1", open_outing()))
+    is none
+  expect broken_by(settled, now: departure, current => current.put_outing("1", open_outing()))
+    == "an outing doesn't change once its time has passed"
+}
+
+test "every change raises the outing's revision" {
+  rule = "every change raises the outing's revision"
+  expect broken_by(with_a_no(), "ann", :member, it => it.replies.remove(("1", "ann"))) == rule
+  expect broken_by(with_a_no(), "ann", :member, it => it.revisions.put("1", 0)) == rule
+  expect broken_by(with_a_no(), it => it.outings.put("2", open_outing())) == rule
+}
+
+test "leaving or coming back raises the revision of each open outing that's been replied to" {
+  rule = "leaving or coming back raises the revision of each open outing that's been replied to"
+  var before = with_replies(:open)
+  before.departures.put("ed", Moment.epoch())
+  expect broken_by(before, current => current.departures.put("bo", departure)) == rule
+  expect broken_by(before, current => _ = current.departures.remove("ed")) == rule
+  expect broken_by(before, current => current.set_departure("ed", none)) is none
+  expect broken_by(before, current => current.departures.put("stranger", departure)) is none
+  expect broken_by(with_replies(all_four()), current => current.departures.put("ann", departure))
+    is none
+}
+
+// ## Confirmed lists
+
+test "nobody is confirmed unless their conditions hold" {
+  rule = "nobody is confirmed unless their conditions hold"
+  expect broken_by_confirming(all_four()) is none
+  expect broken_by_confirming(confirmed([(each("ann", "bo", "stranger"), 50), ("di", 50)])) == rule
+  expect broken_by_confirming(all_four(cy: 25.01), cost: 100.01) == rule
+}
+
+test "nobody is confirmed for a day that they didn't say yes to" {
+  rule = "nobody is confirmed for a day that they didn't say yes to"
+  var before = with_replies(:open)
+  put_reply(edit before, "ed", :yes(plain()), given_for: next_week)
+  expect broken_by_move(before, all_four()) == rule
+  expect broken_by_move(before, confirmed([("di", 100)])) is none
+
+  // An undated reply is for the first day.
+  put_reply(edit before, "ed", :yes(plain()), given_for: none)
+  expect broken_by_move(before, all_four()) is none
+  moved = Outing { ..open_outing(), first_moved_from: next_week }
+  before.put_outing("1", moved)
+  expect broken_by(before, current => current.put_outing("1", Outing {
+    ..moved,
+    status: all_four(),
+  })) == rule
+}
+
+test "nobody is confirmed who has left the club, and nobody waits for them" {
+  var before = with_replies(:open)
+  before.departures.put("ed", Moment.epoch())
+  expect broken_by_move(before, all_four()) == "nobody is confirmed who has left the club"
+  expect broken_by_move(before, confirmed([("di", 100)])) is none
+}
+
+test "someone who leaves the club keeps no place on a bus that hasn't left" {
+  settled = with_replies(all_four())
+  expect broken_by(settled, now: departure - 1s, current => current.departures.put("cy", departure))
+    == "someone who leaves the club keeps no place on a bus that hasn't left"
+  expect broken_by(settled, now: departure, current => current.departures.put("cy", departure))
+    is none
+}
+
+test "the shares add up, and everyone has a seat" {
+  rule = "the shares add up, and everyone has a seat"
+  expect broken_by_confirming(all_four(ed: each(24.99, 25.01))) == rule
+  expect broken_by_confirming(all_four(), seats: 3) == rule
+  expect broken_by_confirming(all_four(), seats: 4) is none
+}
+
+test "no two shares differ by more than a cent" {
+  expect broken_by_confirming(all_four(ed: 25.01), cost: 100.01) is none
+  expect broken_by_confirming(all_four(di: 24.99, ed: 25.01))
+    == "no two shares differ by more than a cent"
+}
+
 test "a correction has to keep within limits, add up and be even" {
   expect broken_by_correction(it => {
     (it.details.cost, it.status) = (104, all_four(26, 26, 26, 26))
@@ -322,6 +329,31 @@ test "a correction has to keep within limits, add up and be even" {
     == "the shares add up, and everyone has a seat"
   expect broken_by_correction(it => { it.status = all_four(19.99, 20, 20, 20.01) })
     == "no two shares differ by more than a cent"
+}
+
+test "if everyone fits, nobody is left out who could have gone" {
+  two = confirmed([("di", 50), ("ed", 50)])
+  expect broken_by_confirming(two) == "seats and numbers on the waiting list go by the queue"
+
+  // At $26 each, Cy can't go, and so nor can Bo.
+  expect broken_by_confirming(confirmed([("di", 52), ("ed", 52)]), cost: 104) is none
+}
+
+test "seats and numbers on the waiting list go by the queue" {
+  // With one seat, Cy's limit is too low, and Bo needs Cy. Di said yes before Ed.
+  (passenger, waiting, is_fair) =
+    each(("di", "ed", true), ("ed", "di", false), ("di", "", false), ("di", "ed bo", false))
+  list = Confirmation {
+    shares: Map.of_pairs([(Text(passenger), 100)]),
+    waiting: waiting.words().list().map(id => Text(id)),
+  }
+
+  expect broken_by_confirming(:confirmed(list), seats: 1)
+    == if is_fair {
+      none
+    } else {
+      some("seats and numbers on the waiting list go by the queue")
+    }
 }
 
 test "a corrected cost keeps out nobody who could have had a seat" {
@@ -363,46 +395,21 @@ test "a corrected cost keeps out nobody who could have had a seat" {
     }
 }
 
-test "a confirmed or canceled outing takes no replies" {
-  expect broken_by(with_replies(:open), current => put_reply(edit current, "di", :no)) is none
-  closed = with_replies(each(all_four(), :canceled))
-  expect broken_by(closed, current => put_reply(edit current, "di", :no))
-    == "replies change only while an outing is open"
+test "only the passengers of a list that's being confirmed move to the front" {
+  rule = "only the passengers of a list that's being confirmed move to the front"
+  before = with_replies(:open)
+  (status, moved) =
+    each((Status.open, "ed"), (all_four(), "bo cy di"), (all_four(), "ann bo cy di ed"))
+
+  front = promote(Map(), moved.words().list().map(id => Text(id)), before.revision("1"))
+  expect broken_by(before, current => current.put_outing("1", Outing {
+    ..open_outing(),
+    status,
+    front,
+  })) == rule
 }
 
-test "only a secretary removes or restores a member" {
-  rule = "only a secretary removes or restores a member"
-  expect broken_by(with_a_no(), "sue", :secretary, it => it.set_departure("ann", departure)) is none
-  expect broken_by(with_a_no(), "bo", :member, it => it.set_departure("ann", departure)) == rule
-}
-
-test "leaving or coming back raises the revision of each open outing that's been replied to" {
-  rule = "leaving or coming back raises the revision of each open outing that's been replied to"
-  var before = with_replies(:open)
-  before.departures.put("ed", Moment.epoch())
-  expect broken_by(before, current => current.departures.put("bo", departure)) == rule
-  expect broken_by(before, current => _ = current.departures.remove("ed")) == rule
-  expect broken_by(before, current => current.set_departure("ed", none)) is none
-  expect broken_by(before, current => current.departures.put("stranger", departure)) is none
-  expect broken_by(with_replies(all_four()), current => current.departures.put("ann", departure))
-    is none
-}
-
-test "someone who leaves the club keeps no place on a bus that hasn't left" {
-  settled = with_replies(all_four())
-  expect broken_by(settled, now: departure - 1s, current => current.departures.put("cy", departure))
-    == "someone who leaves the club keeps no place on a bus that hasn't left"
-  expect broken_by(settled, now: departure, current => current.departures.put("cy", departure))
-    is none
-}
-
-test "an outing doesn't change once its time has passed" {
-  settled = with_replies(all_four())
-  expect broken_by(settled, now: departure - 1s, current => current.put_outing("1", open_outing()))
-    is none
-  expect broken_by(settled, now: departure, current => current.put_outing("1", open_outing()))
-    == "an outing doesn't change once its time has passed"
-}
+// ## Mail
 
 fn put_backlog(edit current: State, all_news: [News]) {
   current.backlogs.put(("1", "ann"), Backlog { items: all_news.map(news => Unsent { news }) })
