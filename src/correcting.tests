@@ -1,4 +1,3 @@
-// Correcting the cost of a confirmed outing.
 import tasks
 import test_tabs { BrowserTab, css }
 import server/scenarios { anonymous, becomes_true, kill, start, wait }

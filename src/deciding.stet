@@ -1,19 +1,17 @@
-// The secretary confirms an outing, corrects its cost, reopens it or cancels it.
+// The secretary confirms an outing, reopens it, cancels it or corrects its cost.
 import calls { Seen }
 import server/backend { Staff, Tx }
-import ../share/money { Amount, Money, dollars }
+import ../share/money { Amount }
 import ./access
-import ./account { name_of }
-import ./allotment { Demand, kept_out }
-import ./group { Group }
+import ./allotment { Demand }
+import ./correcting { can_be_split, is_corrected, saved_share }
 import ./outbox
-import ./outing { Confirmation, Details, Outing, Status }
+import ./outing { Confirmation, Outing }
 import ./promises {
-  are_saved_yeses, follows_from_replies, is_acceptable, is_ahead, is_saved_demand,
-  reopening_seats_only_passengers,
+  follows_from_replies, is_ahead, is_saved_demand, reopening_seats_only_passengers,
 }
 import ./queue { Front, Queue, in_order, promote }
-import ./shares { Shares, split }
+import ./shares { Shares }
 import ./state { State }
 
 // What the secretary was looking at when she decided.
@@ -110,7 +108,39 @@ spec fn is_confirmed_as_seen(proposal: Proposal, before: State, after: State) ->
     and after.outings.differs_only_at(before.outings, proposal.outing_id)
 }
 
-// Splits a new cost among the same passengers. The outing stays confirmed.
+// Lets members change their replies again. The old shares no longer stand.
+export mutation reopen(staff: Staff, edit db: State, edit tx: Tx, seen: Seen<Proposal>) {
+  outing = as_seen(db, staff, seen, tx.now)
+  if outing.status is not :confirmed(_) { fail calls.invalid("This outing is already open.") }
+  id = seen.value.outing_id
+  db.put_outing(id, Outing { ..outing, status: :open })
+  announce_reopening(staff, edit db, edit tx, id)
+}
+
+// Mails today's members who said yes.
+pub fn announce_reopening(staff: Staff, edit db: State, edit tx: Tx, id: Str) {
+  tally = access.tally(db, staff, id, access.outing_to_run(db, staff, id))
+  outbox.announce(edit db, edit tx, id, :reopened, tally.today.yeses.keys())
+}
+
+export mutation cancel(staff: Staff, edit db: State, edit tx: Tx, seen: Seen<Proposal>) {
+  outing = as_seen(db, staff, seen, tx.now)
+  db.put_outing(seen.value.outing_id, Outing { ..outing, status: :canceled })
+  outbox.announce(edit db, edit tx, seen.value.outing_id, :canceled, db.member_ids())
+}
+
+// Returns the outing, if it's still to come and is as the secretary saw it.
+fn as_seen(db: State, staff: Staff, seen: Seen<Proposal>, now: Moment) -> Outing {
+  id = seen.value.outing_id
+  outing = access.outing_to_run(db, staff, id)
+  outing.check_is_to_come(now)
+  seen.check_unchanged(Proposal { ..seen.value, revision: db.revision(id) }, has_changed)
+  outing
+}
+
+// ## Correcting the cost
+
+// correcting.stet does the work. This stays here since a call's address has its file's name.
 export mutation correct_cost(
   staff: Staff,
   edit db: State,
@@ -155,88 +185,7 @@ export mutation correct_cost(
   claim if is_in_time and (is_same_cost or is_fair) { succeeds }
 
   outing = as_seen(db, staff, seen, tx.now)
-  :confirmed(list) = outing.status
-    else fail calls.invalid("This outing isn't confirmed, so change its cost with Edit.")
-
-  if cost == outing.details.cost { return }
-  id = seen.value.outing_id
-  if list.shares.is_empty() or (outing.details.seats is some(seats) and list.shares.size > seats) {
-    panic("no release has confirmed an empty or an overfull bus")
-  }
-
-  demand = Demand { ..access.tally(db, staff, id, outing).today, cost }
-  shares = split_again(db, list.shares, demand.yeses, cost)
-  missing = kept_out(list, demand)
-  if not missing.is_empty() {
-    fail calls.invalid(
-      "At {dollars(cost)}, {names_of(db, missing)} would get a seat. To use that cost, press Reopen, edit the cost and confirm again."
-    )
-  }
-
-  db.put_outing(id, Outing {
-    ..outing,
-    details: Details { ..outing.details, cost },
-    status: :confirmed(Confirmation { ..list, shares, first_cost: outing.first_cost() }),
-  })
-
-  affected = shares.keys().filter(member_id => shares.get(member_id) != list.shares.get(member_id))
-  outbox.announce(edit db, edit tx, id, :corrected, affected)
-}
-
-// Nobody can be dropped, so this refuses unless every passenger's conditions hold at the new cost.
-// `yeses` are those of today's members.
-fn split_again(db: State, passengers: Shares, yeses: Group, cost: Amount) -> Shares {
-  proved require not passengers.is_empty()
-  claim if succeeds {
-    are_same_people(result, passengers)
-      and result.size == passengers.size
-      and is_acceptable(result, yeses, cost)
-  }
-
-  claim every other: Shares {
-    if are_same_people(other, passengers) and is_acceptable(other, yeses, cost) { succeeds }
-  }
-
-  // Only an earlier release could have left someone on the list as they were removed.
-  if passengers.keys().first_where(id => not yeses.has(id)) is some(leaver) {
-    fail calls.invalid(
-      "{name_of(db, leaver)} has left the club, so reopen the list to change its cost."
-    )
-  }
-
-  going = yeses.filter((id, _) => passengers.has(id))
-  prove every id: Text {
-    going.get(id) == if passengers.has(id) { yeses.get(id) } else { none }
-  }
-
-  prove every other: Shares {
-    if are_same_people(other, passengers) and is_acceptable(other, yeses, cost) {
-      every _, conditions in going { conditions.obstacle(going, cost) is none }
-    }
-  } by {
-    promises.round_spares_acceptable_list(other, going, yeses, cost)
-  }
-
-  unwilling = going.filter((_, conditions) => conditions.obstacle(going, cost) is not none)
-  if not unwilling.is_empty() {
-    names = names_of(db, unwilling.keys())
-    fail calls.invalid(
-      "At {dollars(cost)}, a share would be over the limit set by {names}. To charge that much, reopen the list and edit the cost."
-    )
-  }
-
-  split(going, cost)
-}
-
-fn names_of(db: State, ids: [Text]) -> Text { ids.map(id => name_of(db, id)).sorted().join(", ") }
-
-spec fn are_same_people(one: Shares, other: Shares) -> Bool {
-  every id: Text { one.has(id) == other.has(id) }
-}
-
-spec fn saved_share(db: State, outing_id: Text, member_id: Text) -> Money? {
-  :confirmed(list) = (try db.outings.row(outing_id)).status else return none
-  list.shares.get(member_id)
+  correcting.apply(staff, edit db, edit tx, seen.value.outing_id, outing, cost)
 }
 
 spec fn is_correctable(proposal: Proposal, db: State, now: Moment) -> Bool {
@@ -244,55 +193,4 @@ spec fn is_correctable(proposal: Proposal, db: State, now: Moment) -> Bool {
   outing.status is :confirmed(_)
     and now < outing.leaves_at
     and proposal.revision == db.revision(proposal.outing_id)
-}
-
-spec fn can_be_split(id: Text, cost: Amount, db: State) -> Bool {
-  db.outings.row(id)?.status is some(:confirmed(list)) and any yeses: Group {
-    are_saved_yeses(yeses, db, id) and any shares: Shares {
-      are_same_people(shares, list.shares) and is_acceptable(shares, yeses, cost)
-    }
-  }
-}
-
-spec fn is_corrected(id: Text, cost: Amount, before: State, after: State) -> Bool {
-  was = before.outings.row(id) else return false
-  now = after.outings.row(id) else return false
-  (:confirmed(first), :confirmed(list)) = (was.status, now.status) else return false
-  identical(now, Outing { ..was, details: Details { ..was.details, cost }, status: now.status })
-    and are_same_people(list.shares, first.shares)
-    and list.waiting == first.waiting
-    and (any yeses: Group {
-      are_saved_yeses(yeses, before, id) and is_acceptable(list.shares, yeses, cost)
-    })
-    and after.outings.differs_only_at(before.outings, id)
-}
-
-// Lets members change their replies again. The old shares no longer stand.
-export mutation reopen(staff: Staff, edit db: State, edit tx: Tx, seen: Seen<Proposal>) {
-  outing = as_seen(db, staff, seen, tx.now)
-  if outing.status is not :confirmed(_) { fail calls.invalid("This outing is already open.") }
-  id = seen.value.outing_id
-  db.put_outing(id, Outing { ..outing, status: :open })
-  announce_reopening(staff, edit db, edit tx, id)
-}
-
-// Mails today's members who said yes.
-pub fn announce_reopening(staff: Staff, edit db: State, edit tx: Tx, id: Str) {
-  tally = access.tally(db, staff, id, access.outing_to_run(db, staff, id))
-  outbox.announce(edit db, edit tx, id, :reopened, tally.today.yeses.keys())
-}
-
-export mutation cancel(staff: Staff, edit db: State, edit tx: Tx, seen: Seen<Proposal>) {
-  outing = as_seen(db, staff, seen, tx.now)
-  db.put_outing(seen.value.outing_id, Outing { ..outing, status: :canceled })
-  outbox.announce(edit db, edit tx, seen.value.outing_id, :canceled, db.member_ids())
-}
-
-// Returns the outing, if it's still to come and is as the secretary saw it.
-fn as_seen(db: State, staff: Staff, seen: Seen<Proposal>, now: Moment) -> Outing {
-  id = seen.value.outing_id
-  outing = access.outing_to_run(db, staff, id)
-  outing.check_is_to_come(now)
-  seen.check_unchanged(Proposal { ..seen.value, revision: db.revision(id) }, has_changed)
-  outing
 }

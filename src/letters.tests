@@ -40,7 +40,7 @@ test "everyone who said yes is told their own outcome, and told again if it's un
   })
 }
 
-test "a change of cost or destination is mailed, but a corrected description isn't" {
+test "a change of cost or destination is mailed, but a reworded description isn't" {
   play(() => {
     (_, offer) = (member("ann"), post(gardens()))
     (details, is_news) = each(

@@ -121,7 +121,11 @@ pub fn readdress(edit tx: Tx, staff: Staff, id: Str, change: Edit<Text>) -> Text
 
   email = change.over(invitee.name)
 
-  // One admin may demote another, but can only change the address of someone of a lower rank.
+  // Stet only lets staff change the address of someone of a lower rank, so that nobody can take
+  // over an equal's account. To get around that for an invited admin, this demotes them and then
+  // promotes them again. That's safe: only an admin can demote one, an invitation has no account
+  // to take over yet, and it's all one change, so nobody sees the lower role and a refusal undoes
+  // it.
   permission = members.as_staff(staff)
   is_admin = invitee.role == Role.admin.rank()
   if is_admin {

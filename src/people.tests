@@ -109,7 +109,7 @@ test "someone who is invited afresh isn't the companion whose invitation was wit
 
 // ## A mistyped address
 
-test "a companion whose address is corrected is still the one who was named"
+test "a companion whose invitation is readdressed is still the one who was named"
     with scenarios, test_tabs {
   play(() => {
     (Party { offer, ann, .. }, sue, since) = (party(yeses: 4), secretary(), checkpoint())
@@ -160,7 +160,7 @@ fn listed(id: Str) -> Person {
   secretary().send(Server.people.list()).first_where(it => it.id == id) else panic("not listed")
 }
 
-test "just those who may withdraw an invitation may correct it, and only its address changes"
+test "just those who may withdraw an invitation may readdress it, and only its address changes"
     with scenarios {
   play(() => {
     (own_role, role) =
@@ -198,7 +198,7 @@ test "an address that's invalid or someone else's is refused, and the first link
   })
 }
 
-test "nobody corrects the address of someone who has accepted, even once they've left"
+test "nobody changes the address of someone who has accepted, even once they've left"
     with scenarios {
   play(() => {
     ((id, code), admin) = (mistyped(), secretary())
@@ -209,7 +209,7 @@ test "nobody corrects the address of someone who has accepted, even once they've
   })
 }
 
-test "when accepting races with a correction, just one of them happens" with scenarios {
+test "when accepting races with readdressing, just one of them happens" with scenarios {
   play(() => {
     ((id, code), sue) = (mistyped(), secretary())
     rivals = [
@@ -217,16 +217,16 @@ test "when accepting races with a correction, just one of them happens" with sce
       anonymous().new_call(Server.reset.set_password(code, "a-password")),
     ]
     simulate(only: [], () => {
-      [is_corrected, has_accepted] =
+      [is_readdressed, has_accepted] =
         tasks.map(rivals, call => call.send().status() < 300) else never
       harold = listed(id)
-      expect is_corrected != has_accepted and harold.is_invited == is_corrected
-      expect (harold.email == "harold@example.com") == is_corrected
+      expect is_readdressed != has_accepted and harold.is_invited == is_readdressed
+      expect (harold.email == "harold@example.com") == is_readdressed
     })
   })
 }
 
-test "a correction from a screen that shows an older address is refused" with scenarios {
+test "readdressing from a screen that shows an older address is refused" with scenarios {
   play(() => {
     (id, _) = mistyped()
     _ = secretary().send(readdress_call(id))
@@ -235,7 +235,7 @@ test "a correction from a screen that shows an older address is refused" with sc
   })
 }
 
-test "a corrected invitation can be sent again, and its first address is free" with scenarios {
+test "a readdressed invitation can be sent again, and its first address is free" with scenarios {
   play(() => {
     (id, _) = mistyped()
     wait(24h * 8)
@@ -253,7 +253,7 @@ test "a corrected invitation can be sent again, and its first address is free" w
   })
 }
 
-test "an invitation that was held up goes only to the corrected address" with scenarios {
+test "an invitation that was held up goes only to the new address" with scenarios {
   play(() => {
     (sue, since) = (secretary(), checkpoint())
     set_peer("smtp", :down, optional: true)
@@ -276,7 +276,7 @@ test "leaving the address as it is sends a new link too" with scenarios, test_ta
   })
 }
 
-test "a correction doesn't bring back someone who was removed before they accepted" with scenarios {
+test "readdressing doesn't bring back someone who was removed before they accepted" with scenarios {
   play(() => {
     (id, _) = mistyped()
     remove_member(id)

@@ -1,4 +1,4 @@
-// The secretary posts an outing, and corrects it.
+// The secretary posts an outing, and edits it.
 import calls { Edit }
 import tzdata
 import zone

@@ -1,4 +1,5 @@
-// The buttons with which the secretary confirms, corrects, reopens or cancels an outing.
+// The buttons with which the secretary confirms, reopens or cancels an outing, or corrects its
+// cost.
 import calls
 import icons { Icon }
 import widgets/dialog

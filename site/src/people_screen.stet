@@ -75,7 +75,7 @@ view PersonRow(person: Person, is_admin: Bool) {
 }
 
 view PersonMenu(person: Person, is_admin: Bool) {
-  var is_correcting = false
+  var is_readdressing = false
 
   fn remove() {
     removal = await Server.people.removal(person.id)
@@ -103,14 +103,14 @@ view PersonMenu(person: Person, is_admin: Bool) {
       <MenuItem on.click={await remove()}>"Remove from the club"</MenuItem>
     }
     if person.is_invited {
-      <MenuItem on.click={@is_correcting = true}>"Correct the address"</MenuItem>
+      <MenuItem on.click={@is_readdressing = true}>"Correct the address"</MenuItem>
       <MenuItem on.click={await Server.people.withdraw(person.id)}>
         "Withdraw the invitation"
       </MenuItem>
     }
   </Menu>
-  if @is_correcting {
-    <AddressDialog person={person} on.close={@is_correcting = false}/>
+  if @is_readdressing {
+    <AddressDialog person={person} on.close={@is_readdressing = false}/>
   }
 }
 

@@ -1,4 +1,4 @@
-// Where the secretary posts an outing, and corrects it.
+// Where the secretary posts an outing, and edits it.
 import editing { Draft }
 import locale
 import router
