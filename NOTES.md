@@ -35,7 +35,7 @@ The mail:
 - The desk of a canceled or never-confirmed outing has no saved list, so it works one out from today's members.
 
 ### Replies
-- A reply names at most one companion, who has to be another current member, or invited.
+- A reply names at most one companion, who has to be another current member. Someone who is invited can be named, and is listed as yet to reply.
 - A reply, yes or no, is for the day that it was given for. While the outing is on another day it counts nowhere, and the member is yet to reply. It counts again if the day is moved back, unless they've replied since. One from before days were recorded is for the day that its outing had at the upgrade.
 - Any other edit keeps the replies, even a new cost or destination.
 - A reply from a screen that shows the old details is refused. If an outing changes while a member has it on their screen, their first press only tells them so.
@@ -58,14 +58,14 @@ The mail:
 ### Correcting the cost
 - Until the bus leaves, a secretary can correct a confirmed outing's cost, and sees the new price before she agrees. The same passengers split it, and reopening keeps it. Entering the same cost changes nothing.
 - It's refused if the outing has changed since she saw it, if the passengers can't split the cost within their limits, or if an earlier release left a removed passenger on the list. A refusal says why, changes nothing and mails nobody.
-- It's also refused if reopening at that cost would seat someone who isn't a passenger, even for a rise of a cent or two. The refusal names them and points to Reopen. That's judged only at a correction, and without anyone who is out of the club, or was when the list was confirmed. Someone who would only wait doesn't stop it.
+- It's also refused if reopening at that cost would seat someone who isn't a passenger, even for a rise of a cent or two. The refusal names them and points to Reopen. That's judged only at a correction, and without anyone who is out of the club, or was when the list was confirmed. Someone who would only wait doesn't stop it, and doesn't join the waiting list.
 - Someone who was left out keeps the reason that they were given. If it was the price, they're told which cost that was at.
 - The desk's steps, and its count of who could go, use the corrected cost if that leads to the same list. Otherwise they use the cost that was confirmed, and the steps end with the correction.
 
 ### Members
 - No two members have the same name, since companions are chosen by name. Case, spacing and invisible characters make no difference, and a name that's wholly invisible is refused. The blank Braille pattern, U+2800, counts as a space, a control character that isn't a space is invisible, and ', ‘, ’ and ʼ are one apostrophe. Once a member has a name, only they can change it.
 - An admin who is added by ADMIN_EMAIL starts as "Admin", or "Admin 2" and so on if that's taken. Admins can demote or remove each other.
-- Each member needs an email address of their own, so a couple can't share one. Inviting an address again sends a new link to the same person, and is refused under another name.
+- Each member needs an email address of their own, so a couple can't share one, and someone who has none can't be on a list. Inviting an address again sends a new link to the same person, and is refused under another name.
 - A secretary may withdraw or readdress a member's invitation, and an admin anyone's. With "Correct the address" it stays the same person, with the same name, role and standing, so whoever named them still has. The old link stops working, and a new one is sent, even to the same address. An address that's invalid is refused, and so is one that belongs to another member, a former member or another invitation. Someone who is invited afresh after a withdrawal is a new person.
 - A removed member's replies stop counting. Each confirmed outing on which they're a passenger, and whose bus hasn't left, is reopened in the same change. The secretary is first shown those outings, and the removal is refused if they've changed by the time that she agrees. A confirmed waiting list keeps them, and everyone's number, until it's reopened.
 - Welcoming someone back makes their replies count again. It confirms nothing and reopens nothing.
