@@ -5,8 +5,8 @@ import test_tabs { css }
 import time
 import server/scenarios { becomes_true, wait }
 import ./club {
-  Party, column, confirm_now, day, desk_of, edited, going, look_at, mixed_replies, moved, only_with,
-  open_desk, plain, remove_member, reply_call, secretary,
+  Party, column, confirm_now, day, desk_of, edited, gardens, going, look_at, mixed_replies, moved,
+  only_with, open_desk, plain, post, remove_member, reply_call, replying, secretary,
 }
 import ./deciding
 import ./main { play }
@@ -89,7 +89,9 @@ test "an old answer can't be given again if its companion has left the club" {
 
 test "when a yes races with a change of day, it never counts for the new one" {
   play(() => {
-    Party { offer, di, .. } = mixed_replies()
+    // A whole Party would make each run longer, so that fewer orders were tried.
+    offer = post(gardens())
+    (_, di) = (replying("Bo", offer, :yes(plain())), replying("Di", offer, :no))
     (sue, later) = (secretary(), Details { ..offer.details, day: day("2027-06-08") })
     simulate(only: [], () => {
       [is_moved, is_taken] = tasks.map_index(2, i => {

@@ -3,8 +3,8 @@ import test_tabs { BrowserTab, css }
 import server/scenarios { wait }
 import ./club {
   Member, Party, cancel_now, column, confirm_now, day, gardens, going, mail_after, member,
-  mixed_replies, open_desk, party, plain, post, removal_call, remove_member, reopen_now, reply_call,
-  secretary, stage_of,
+  mixed_replies, only_with, open_desk, party, plain, post, removal_call, remove_member, reopen_now,
+  reply_call, replying, secretary, stage_of,
 }
 import ./main { play }
 import ./outing { Details }
@@ -128,7 +128,11 @@ test "a passenger can't be taken out of the club as if they were only invited" {
 test "whatever fails, a removal and its reopening are saved together or not at all" {
   set_time_limit(5m)
   play(() => {
-    Party { offer, bo, .. } = all_four_confirmed()
+    // A whole Party would make each run longer, so that fewer faults were tried.
+    offer = post(gardens())
+    bo = replying("Bo", offer, :yes(plain()))
+    _ = (replying("Ann", offer, :yes(only_with(bo.id))), replying("Cy", offer, :yes(plain())))
+    confirm_now(offer)
     (sue, removing) = (secretary(), removal_call(bo.id))
     simulate(() => _ = sue.post_call(removing))
     is_removed = sue.send(Server.people.list()).any(it => it.is_disabled)
